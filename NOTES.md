@@ -1,0 +1,13 @@
+# Notes
+
+## Open questions
+- **Does a move make its two variables clash?** SPEC.md doesn't define a clash. After `a = b`, with `b` still live, the two hold the same value and could share a register. They're reported as clashing, which is safe but may cost a register.
+- **Is a store dead if only dead stores read it?** Here it isn't, since SPEC.md calls a variable live when any path reads it. Dropping the dead stores and analyzing again finds it.
+
+## Rules that must always hold
+1. Every set operation gives what a plain array of true and false values would, and says that it changed the set exactly when it did.
+2. A spare bit in a set's last word is never a member.
+3. A variable is reported live exactly when some path reads it before overwriting it.
+4. Dropping the stores that are listed as dead never changes what a shader does, and no dead store is missed.
+5. Two variables that aren't listed as clashing can share a register without changing what the shader does.
+6. A shader with thousands of blocks and thousands of variables settles in about a second, and the inner loop doesn't allocate.

@@ -1,0 +1,3 @@
+# liveness
+
+Dense bitsets, and a liveness analysis for a small shader language. SPEC.md describes the goal.
