@@ -1,0 +1,81 @@
+// A dense set of the numbers below a fixed limit, stored as one bit each.
+
+pub module
+
+// The number n is bit n % 64 of word n / 64.
+pub type BitSet { pub readonly limit: Size, words: List<u64> } where words.size == (limit + 63) / 64
+  // The last word's spare bits stay clear, so whole words can be counted, compared and visited.
+  claim every n in @limit..64 * @words.size { not has_bit(@words[n / 64], n % 64) }
+
+BitSet is Equal
+
+// Returns an empty set that can hold the numbers from 0 to limit - 1.
+pub fn BitSet.new(limit: Size) -> BitSet {
+  claim result.limit == limit
+  claim every n in 0..limit { not result.has(n) }
+
+  BitSet { limit, words: List.filled((limit + 63) / 64, u64(0)) }
+}
+
+// Any number may be asked about. One that the set has no room for isn't a member.
+pub fn BitSet.has(self, n: Int) -> Bool {
+  claim if result { 0 <= n < @limit }
+
+  0 <= n < 64 * @words.size and (@words[n / 64] >> (n % 64)) & 1 == 1
+}
+
+// Adds a number, and returns true if it wasn't there before.
+pub fn BitSet.add(edit self, n: Int) -> ignorable Bool {
+  require 0 <= n < @limit
+  claim @limit == old @limit
+  claim every m in 0..@limit { @has(m) == ((old self).has(m) or m == n) }
+  claim result == not (old self).has(n)
+
+  before = @words[n / 64]
+  @words[n / 64] = before | (u64(1) << (n % 64))
+  @words[n / 64] != before
+}
+
+// Removes a number, and returns true if it was there.
+pub fn BitSet.remove(edit self, n: Int) -> ignorable Bool {
+  require 0 <= n < @limit
+  claim @limit == old @limit
+  claim every m in 0..@limit { @has(m) == ((old self).has(m) and m != n) }
+  claim result == (old self).has(n)
+
+  before = @words[n / 64]
+  @words[n / 64] = before & ~(u64(1) << (n % 64))
+  @words[n / 64] != before
+}
+
+pub fn BitSet.clear(edit self) {
+  claim @limit == old @limit
+  claim every n in 0..@limit { not @has(n) }
+
+  @words.fill(0)
+}
+
+pub simd fn BitSet.count(self) -> Int { @words.sum(word => word.count_ones()) }
+
+pub fn BitSet.is_empty(self) -> Bool { @words.all(word => word == 0) }
+
+// Visits the members in ascending order, as in "for n in set.members()".
+pub fn BitSet.members(self) -> Members {
+  Members { words: @words, index: 0, unvisited: @words.first() else 0 }
+}
+
+// unvisited has the bits of words[index] that haven't been returned yet.
+pub type Members { words: [u64], index: Size, unvisited: u64 }
+
+pub Members is Iterator {
+  fn next(edit self) -> Int? {
+    while @unvisited == 0 {
+      @unvisited = try @words.get(@index + 1)
+      @index += 1
+    }
+
+    bit = @unvisited.trailing_zeros()
+    @unvisited &= @unvisited - 1
+    64 * @index + bit
+  }
+}
