@@ -55,6 +55,74 @@ pub fn BitSet.clear(edit self) {
   @words.fill(0)
 }
 
+// Swaps the members for the numbers that weren't members.
+pub simd fn BitSet.invert(edit self) {
+  claim @limit == old @limit
+  claim every n in 0..@limit { @has(n) == not (old self).has(n) }
+
+  for i in 0..@words.size { @words[i] = ~@words[i] }
+  if @limit % 64 != 0 { @words[@limit / 64] &= (u64(1) << (@limit % 64)) - 1 }
+}
+
+// Gives this set the other's members, without allocating.
+pub fn BitSet.copy_from(edit self, other: BitSet) {
+  require other.limit == @limit
+  claim @limit == old @limit
+  claim every n in 0..@limit { @has(n) == other.has(n) }
+
+  @words.copy_from(other.words)
+}
+
+// The next three loops gather their changes in a word instead of branching, so they're vectorized.
+
+// Adds the other set's members, and returns true if any of them was new.
+pub simd fn BitSet.union_with(edit self, other: BitSet) -> ignorable Bool {
+  require other.limit == @limit
+  claim @limit == old @limit
+  claim every n in 0..@limit { @has(n) == ((old self).has(n) or other.has(n)) }
+  claim result == (self != old self)
+
+  var added: u64 = 0
+  for i in 0..@words.size {
+    added |= other.words[i] & ~@words[i]
+    @words[i] |= other.words[i]
+  }
+
+  added != 0
+}
+
+// Removes the other set's members, and returns true if any of them was here.
+pub simd fn BitSet.subtract(edit self, other: BitSet) -> ignorable Bool {
+  require other.limit == @limit
+  claim @limit == old @limit
+  claim every n in 0..@limit { @has(n) == ((old self).has(n) and not other.has(n)) }
+  claim result == (self != old self)
+
+  var removed: u64 = 0
+  for i in 0..@words.size {
+    removed |= @words[i] & other.words[i]
+    @words[i] &= ~other.words[i]
+  }
+
+  removed != 0
+}
+
+// Keeps only the members that the other set has too, and returns true if that removed any.
+pub simd fn BitSet.intersect_with(edit self, other: BitSet) -> ignorable Bool {
+  require other.limit == @limit
+  claim @limit == old @limit
+  claim every n in 0..@limit { @has(n) == ((old self).has(n) and other.has(n)) }
+  claim result == (self != old self)
+
+  var removed: u64 = 0
+  for i in 0..@words.size {
+    removed |= @words[i] & ~other.words[i]
+    @words[i] &= other.words[i]
+  }
+
+  removed != 0
+}
+
 pub simd fn BitSet.count(self) -> Int { @words.sum(word => word.count_ones()) }
 
 pub fn BitSet.is_empty(self) -> Bool { @words.all(word => word == 0) }

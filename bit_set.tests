@@ -49,3 +49,67 @@ test "members are found at the ends of words, and past empty words" {
 }
 
 test "a set with no room is empty" { expect_same(BitSet(0), []) }
+
+fn set_of(flags: [Bool]) -> BitSet {
+  var set = BitSet(flags.size)
+  for n in members_of(flags) { set.add(n) }
+  set
+}
+
+type Operation = union | difference | intersection | replacement | inversion
+
+fn expect_operation_agrees(operation: Operation, left: [Bool], right: [Bool]) {
+  expected = List.filled_by(left.size, n => match operation {
+    :union => left[n] or right[n]
+    :difference => left[n] and not right[n]
+    :intersection => left[n] and right[n]
+    :replacement => right[n]
+    :inversion => not left[n]
+  })
+
+  var set = set_of(left)
+  other = set_of(right)
+  match operation {
+    :union => expect set.union_with(other) == (expected != left)
+    :difference => expect set.subtract(other) == (expected != left)
+    :intersection => expect set.intersect_with(other) == (expected != left)
+    :replacement => set.copy_from(other)
+    :inversion => set.invert()
+  }
+
+  expect_same(set, expected)
+  expect (set == other) == (expected == right)
+}
+
+// A few exceptions among equal flags make it likely that an operation changes one bit, or none.
+data Pattern { usual: Bool, exceptions: List<u16> }
+
+fn Pattern.flags(self, limit: Limit) -> List<Bool> {
+  var flags = List.filled(limit, @usual)
+  for pick in @exceptions { flags[Int(pick) % limit] = not @usual }
+  flags
+}
+
+test "operations on whole sets agree with lists of flags" (limit: Limit, a: Pattern, b: Pattern) {
+  for operation in Operation.all {
+    expect_operation_agrees(operation, a.flags(limit), b.flags(limit))
+  }
+}
+
+test "a change is reported wherever its one bit is" {
+  empty = List.filled(130, false)
+  full = List.filled(130, true)
+  for at in 0..130 {
+    expect_operation_agrees(:union, empty, List.filled_by(130, n => n == at))
+    expect_operation_agrees(:difference, full, List.filled_by(130, n => n == at))
+    expect_operation_agrees(:intersection, full, List.filled_by(130, n => n != at))
+  }
+}
+
+test "inverting leaves the spare bits out, however many there are" {
+  for limit in 0..=193 {
+    var set = BitSet(limit)
+    set.invert()
+    expect_same(set, List.filled(limit, true))
+  }
+}
