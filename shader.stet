@@ -87,6 +87,9 @@ pub fn Exit.each_successor<E>(self, visit: fn(BlockId) fails E) fails E {
 
 pub data Block { name: Text, instructions: List<Instruction>, exit: Exit }
 
+// An instruction's position in its block. The exit's index is one more than the last instruction's.
+pub data Place { block: BlockId, index: Size }
+
 // Only a Builder makes a Shader, so it has an entry, and has every variable and block that it
 // names.
 pub type Shader { pub readonly variable_names: List<Text>, pub readonly blocks: List<Block> }

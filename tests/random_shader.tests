@@ -1,0 +1,51 @@
+import random
+import ../shader { BlockId, Builder, Exit, Instruction, Shader, Variable }
+
+// Makes a small shader with any shape of graph, including blocks that are never reached, loops
+// with several entries and loops with no way out. It uses only a few of the variables that it
+// declares, so that reads often meet writes, and those few are spread over several words.
+pub fn random_shader(seed: u32) -> Shader {
+  var rng = random.new(seed), builder = Builder()
+  declared = List.filled_by(1 + rng.below(200), n => builder.variable("v{n}"))
+  var dice = Dice {
+    variables: List.filled_by(1 + rng.below(10), _ => declared[rng.below(declared.size)]),
+    blocks: List.filled_by(1 + rng.below(12), n => builder.block("b{n}")),
+    rng,
+  }
+
+  for block in copy dice.blocks {
+    for _ in 0..dice.rng.below(5) { builder.add(block, dice.instruction()) }
+    builder.set_exit(block, dice.exit())
+  }
+
+  builder.build()
+}
+
+type Dice { rng: random.Rng, variables: List<Variable>, blocks: List<BlockId> }
+
+fn Dice.variable(edit self) -> Variable { @variables[@rng.below(@variables.size)] }
+
+fn Dice.block(edit self) -> BlockId { @blocks[@rng.below(@blocks.size)] }
+
+fn Dice.instruction(edit self) -> Instruction {
+  match @rng.below(9) {
+    0 => :constant(@variable(), F32(@rng.below(100)))
+    1 => :input(@variable(), u32(@rng.below(100)))
+    2 => :move(@variable(), @variable())
+    3 => :unary(@variable(), :sin, @variable())
+    4 => :binary(@variable(), :add, @variable(), @variable())
+    5 => :mix(@variable(), @variable(), @variable(), @variable())
+    6 => :sample(@variable(), 0, @variable())
+    else => :output(0, @variable())
+  }
+}
+
+fn Dice.exit(edit self) -> Exit {
+  match @rng.below(12) {
+    0 => :finish
+    1 => :discard
+    2 | 3 => :switch(@variable(), List.filled_by(@rng.below(4), _ => @block()), @block())
+    4..=7 => :branch(@variable(), @block(), @block())
+    else => :jump(@block())
+  }
+}
