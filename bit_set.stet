@@ -17,6 +17,16 @@ pub fn BitSet.new(limit: Size) -> BitSet {
   BitSet { limit, words: List.filled((limit + 63) / 64, u64(0)) }
 }
 
+// Returns the set of all the numbers from 0 to limit - 1.
+pub fn BitSet.full(limit: Size) -> BitSet {
+  claim result.limit == limit
+  claim every n in 0..limit { result.has(n) }
+
+  var set = BitSet(limit)
+  set.invert()
+  set
+}
+
 // Any number may be asked about. One that the set has no room for isn't a member.
 pub fn BitSet.has(self, n: Int) -> Bool {
   claim if result { 0 <= n < @limit }

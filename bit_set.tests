@@ -111,5 +111,6 @@ test "inverting leaves the spare bits out, however many there are" {
     var set = BitSet(limit)
     set.invert()
     expect_same(set, List.filled(limit, true))
+    expect BitSet.full(limit) == set
   }
 }

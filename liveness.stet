@@ -4,7 +4,7 @@
 pub module
 
 import ./bit_set { BitSet }
-import ./shader { BlockId, Place, Shader }
+import ./shader { BlockId, Place, Shader, Variable }
 import ./worklist
 
 // The analysis of one shader. Each set that it returns holds variables by their numbers, so test
@@ -36,6 +36,33 @@ pub fn Liveness.live_before(self, place: Place) -> BitSet {
   }
 
   live
+}
+
+// Returns the instructions that write a variable which isn't live afterward, in the shader's order.
+// Dropping them can leave others dead, which a new analysis will find.
+pub fn Liveness.dead_stores(self) -> List<Place> {
+  var dead = List<Place>()
+  @each_store((place, target, live_after) => {
+    if not live_after.has(Int(target)) { dead.push(place) }
+  })
+
+  dead.reverse()
+  dead
+}
+
+// Calls visit with each write and the variables that are live just after it, last write first.
+fn Liveness.each_store(self, visit: fn(Place, Variable, BitSet)) {
+  var live = @no_variables()
+  for number, block in reverse @shader.blocks {
+    worklist.find_live_before_exit(edit live, block.exit, @live_at_start)
+    for index, instruction in reverse block.instructions {
+      if instruction.target() is some(target) {
+        visit(Place { block: BlockId(number), index }, target, live)
+      }
+
+      worklist.step_back(edit live, instruction)
+    }
+  }
 }
 
 fn Liveness.no_variables(self) -> BitSet { BitSet(@shader.variable_names.size) }

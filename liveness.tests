@@ -1,4 +1,5 @@
 import ./shader { Builder }
+import ./tests/machine
 import ./tests/random_shader { random_shader }
 import ./tests/slow_search
 
@@ -47,4 +48,43 @@ test "a shader may have no variables" {
   builder.set_exit(start, :jump(start))
   shader = builder.build()
   expect analyze(shader).live_in(start).is_empty()
+}
+
+test "a store is listed as dead exactly when a slow search finds no read" (seed: u32) {
+  shader = random_shader(seed)
+  expected = slow_search.stores(shader)
+    .filter(((place, v)) => not slow_search.is_read_from(shader, [slow_search.after(place)], v))
+    .map(((place, _)) => place)
+
+  expect analyze(shader).dead_stores() == expected
+}
+
+test "dropping dead stores, until none are left, never changes what a shader does" (seed: u32) {
+  original = random_shader(seed)
+  var shader = copy original
+  loop {
+    dead = analyze(shader).dead_stores()
+    if dead.is_empty() { break }
+    shader = shader.without(dead)
+  }
+
+  registers = List.filled_by(shader.variable_names.size, n => n)
+  for run in 0..4 {
+    expect machine.run(shader, registers, run) == machine.run(original, registers, run)
+  }
+}
+
+test "a store that only a dead store reads is found by the next analysis" {
+  var builder = Builder()
+  [a, b] = ["a", "b"].map(name => builder.variable(name)) else never
+  start = builder.block("start")
+  builder.add(start, :input(a, 0))
+  builder.add(start, :unary(b, :sqrt, a))
+  builder.set_exit(start, :finish)
+
+  shader = builder.build()
+  dead = analyze(shader).dead_stores()
+  expect dead == [Place { block: start, index: 1 }]
+  smaller = shader.without(dead)
+  expect analyze(smaller).dead_stores() == [Place { block: start, index: 0 }]
 }

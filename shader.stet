@@ -2,6 +2,8 @@
 
 pub module
 
+import ./bit_set { BitSet }
+
 // Variables and blocks are numbered from 0, in the order that they were declared. Use each only
 // with the builder that it came from, and with that builder's shader.
 pub type Variable = distinct u32
@@ -97,6 +99,21 @@ pub type Shader { pub readonly variable_names: List<Text>, pub readonly blocks: 
 pub fn Shader.name(self, variable: Variable) -> Str { @variable_names[Int(variable)] }
 
 pub fn Shader.block(self, id: BlockId) -> read Block { @blocks[Int(id)] }
+
+// Returns the shader without the instructions at these places, which may be in any order. Blocks
+// and variables keep their numbers.
+pub fn Shader.without(self, places: [Place]) -> Shader {
+  var kept = @blocks.map(block => BitSet.full(block.instructions.size))
+  for place in places { kept[Int(place.block)].remove(place.index) }
+
+  var blocks = List<Block>()
+  for number, block in @blocks {
+    instructions = kept[number].members().map(index => block.instructions[index])
+    blocks.push(Block { name: block.name, instructions, exit: block.exit })
+  }
+
+  Shader { variable_names: @variable_names, blocks }
+}
 
 // Each case but the first begins with the name of the block that's at fault.
 pub type BuildError =

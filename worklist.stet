@@ -32,13 +32,11 @@ fn Worklist.new(shader: Shader) -> Worklist {
   successors = Graph(block_count, edges)
   predecessors = Graph(block_count, edges.map(edge => Edge { from: edge.to, to: edge.from }))
 
-  var pending = BitSet(block_count)
-  pending.invert()
   Worklist {
     // The entry is the first root, and the others bring in any blocks that it can't reach.
     order: successors.postorder(List.filled_by(block_count, n => u32(n))),
     predecessors,
-    pending,
+    pending: BitSet.full(block_count),
     live_in: List.filled(block_count, BitSet(variable_count)),
     scratch: BitSet(variable_count),
   }

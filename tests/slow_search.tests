@@ -36,6 +36,20 @@ pub fn live_at(shader: Shader, starts: [Place]) -> List<Int> {
   read_anywhere.filter(v => is_read_from(shader, starts, v)).map(v => Int(v))
 }
 
+// Returns each instruction that writes a variable, with that variable, in the shader's order.
+pub fn stores(shader: Shader) -> List<(Place, Variable)> {
+  var found = List<(Place, Variable)>()
+  for number, block in shader.blocks {
+    for index, instruction in block.instructions {
+      if written_by(instruction) is some(variable) {
+        found.push((Place { block: BlockId(number), index }, variable))
+      }
+    }
+  }
+
+  found
+}
+
 pub fn after(place: Place) -> Place { Place { ..place, index: place.index + 1 } }
 
 pub fn places_after(exit: Exit) -> List<Place> {
