@@ -4,7 +4,8 @@
 pub module
 
 import ./bit_set { BitSet }
-import ./shader { BlockId, Place, Shader, Variable }
+import ./clashes { Clashes }
+import ./shader { BlockId, Place, Shader, Variable, entry_block }
 import ./worklist
 
 // The analysis of one shader. Each set that it returns holds variables by their numbers, so test
@@ -48,6 +49,19 @@ pub fn Liveness.dead_stores(self) -> List<Place> {
 
   dead.reverse()
   dead
+}
+
+// Two variables clash if one is written where the other is live afterward. A dead store counts too,
+// since it still overwrites its register. The result takes one bit for each ordered pair.
+pub fn Liveness.clashes(self) -> Clashes {
+  var rows = List.filled(@shader.variable_names.size, @no_variables())
+  @each_store((_, target, live_after) => { rows[Int(target)].union_with(live_after) })
+
+  // A variable that's live at the entry gets its value from outside, as if it were written there.
+  preset = @live_in(entry_block)
+  for variable in preset.members() { rows[variable].union_with(preset) }
+
+  Clashes.from_rows(rows)
 }
 
 // Calls visit with each write and the variables that are live just after it, last write first.

@@ -48,6 +48,7 @@ test "a shader may have no variables" {
   builder.set_exit(start, :jump(start))
   shader = builder.build()
   expect analyze(shader).live_in(start).is_empty()
+  expect analyze(shader).clashes().pairs() == []
 }
 
 test "a store is listed as dead exactly when a slow search finds no read" (seed: u32) {
@@ -87,4 +88,59 @@ test "a store that only a dead store reads is found by the next analysis" {
   expect dead == [Place { block: start, index: 1 }]
   smaller = shader.without(dead)
   expect analyze(smaller).dead_stores() == [Place { block: start, index: 0 }]
+}
+
+test "the clashes are those that a slow search finds" (seed: u32) {
+  shader = random_shader(seed)
+  preset = slow_search.live_at(shader, [Place { block: entry_block, index: 0 }])
+  var found = preset.flat_map(a => preset.map(b => (a, b)))
+  for (place, target) in slow_search.stores(shader) {
+    for live in slow_search.live_at(shader, [slow_search.after(place)]) {
+      found.extend([(Int(target), live), (live, Int(target))])
+    }
+  }
+
+  found.retain(((a, b)) => a != b)
+  found.sort()
+  found.dedup()
+
+  clashes = analyze(shader).clashes()
+  expected = found.filter(((a, b)) => a < b).map(((a, b)) => (Variable(a), Variable(b)))
+  expect clashes.pairs() == expected and clashes.count() == expected.size
+  for a in 0..shader.variable_names.size {
+    expect clashes.of(Variable(a)).members().list() == found.filter(p => p.0 == a).map(p => p.1)
+  }
+}
+
+test "any two variables that don't clash can share a register" (seed: u32) {
+  shader = random_shader(seed)
+  clashes = analyze(shader).clashes()
+  preset = slow_search.live_at(shader, [Place { block: entry_block, index: 0 }])
+  separate = List.filled_by(shader.variable_names.size, n => n)
+  expected = machine.run(shader, separate, seed, preset)
+
+  in_use = Set.of(slow_search.stores(shader).map(store => Int(store.1)) + preset)
+  for a in in_use {
+    for b in in_use {
+      if a >= b or clashes.has(Variable(a), Variable(b)) { continue }
+      shared = separate.map(n => if n == b { a } else { n })
+      expect machine.run(shader, shared, seed, preset) == expected
+    }
+  }
+}
+
+test "a dead store clashes with what it would overwrite, and a last read doesn't clash" {
+  var builder = Builder()
+  [kept, unused, last] = ["kept", "unused", "last"].map(name => builder.variable(name)) else never
+  start = builder.block("start")
+  builder.add(start, :input(kept, 0))
+  builder.add(start, :constant(unused, 1.0))
+  builder.add(start, :unary(last, :floor, kept))
+  builder.add(start, :output(0, last))
+  builder.set_exit(start, :finish)
+
+  shader = builder.build()
+  clashes = analyze(shader).clashes()
+  expect clashes.pairs() == [(kept, unused)]
+  expect clashes.has(unused, kept) and not clashes.has(kept, last) and not clashes.has(kept, kept)
 }
