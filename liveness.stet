@@ -3,10 +3,25 @@
 
 pub module
 
-import ./bit_set { BitSet }
-import ./clashes { Clashes }
-import ./shader { BlockId, Place, Shader, Variable, entry_block }
+import ./bit_set
+import ./clashes
+import ./shader as language { entry_block }
 import ./worklist
+
+// A caller needs only this module.
+pub type BitSet = bit_set.BitSet
+pub type Clashes = clashes.Clashes
+pub type Builder = language.Builder
+pub type BuildError = language.BuildError
+pub type Shader = language.Shader
+pub type Block = language.Block
+pub type BlockId = language.BlockId
+pub type Place = language.Place
+pub type Variable = language.Variable
+pub type Instruction = language.Instruction
+pub type Exit = language.Exit
+pub type Unary = language.Unary
+pub type Binary = language.Binary
 
 // The analysis of one shader. Each set that it returns holds variables by their numbers, so test
 // one with "live.has(Int(variable))".

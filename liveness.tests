@@ -1,4 +1,3 @@
-import ./shader { Builder }
 import ./tests/machine
 import ./tests/random_shader { random_shader }
 import ./tests/slow_search

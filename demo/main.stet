@@ -1,0 +1,80 @@
+// Builds a shader that adds up several lights, prints what the analysis finds in it, drops its dead
+// stores and gives each variable a register.
+import liveness { Builder, Clashes, Shader, Variable }
+import ./listing
+
+fn lighting_shader() -> Shader {
+  var b = Builder()
+  normal = b.variable("normal")
+  count = b.variable("count")
+  one = b.variable("one")
+  color = b.variable("color")
+  light = b.variable("light")
+  glow = b.variable("glow")
+  fog = b.variable("fog")
+
+  start = b.block("start")
+  check = b.block("check")
+  add_light = b.block("add_light")
+  done = b.block("done")
+
+  b.add(start, :input(normal, 0))
+  b.add(start, :input(count, 1))
+  b.add(start, :input(fog, 2))
+  b.add(start, :constant(one, 1.0))
+  b.add(start, :constant(color, 0.0))
+  b.add(start, :constant(glow, 0.0))  // The loop overwrites this before it's read.
+  b.set_exit(start, :jump(check))
+
+  b.set_exit(check, :branch(count, add_light, done))
+
+  b.add(add_light, :sample(light, 0, count))
+  b.add(add_light, :binary(glow, :dot, normal, light))
+  b.add(add_light, :binary(color, :add, color, glow))
+  b.add(add_light, :binary(count, :subtract, count, one))
+  b.set_exit(add_light, :jump(check))
+
+  b.add(done, :binary(fog, :multiply, fog, color))  // Its author forgot to output this.
+  b.add(done, :output(0, color))
+  b.set_exit(done, :finish)
+
+  b.build()
+}
+
+// Gives each variable the lowest register that no earlier variable that it clashes with has.
+fn assign_registers(variable_count: Size, clashes: Clashes) -> List<Int> {
+  var registers = List<Int>()
+  for number in 0..variable_count {
+    taken = clashes.of(Variable(number)).members().filter_map(other => registers.get(other))
+    var register = 0
+    while taken.has(register) { register += 1 }
+    registers.push(register)
+  }
+
+  registers
+}
+
+fn main() {
+  var shader = lighting_shader()
+  listing.print(shader)
+
+  // Dropping a store can leave the ones that fed it dead, so repeat until there are none.
+  loop {
+    dead = liveness.analyze(shader).dead_stores()
+    if dead.is_empty() { break }
+    for place in dead {
+      instruction = shader.block(place.block).instructions[place.index]
+      Console.print("drop {listing.instruction_text(shader, instruction)}")
+    }
+
+    shader = shader.without(dead)
+  }
+
+  Console.print("")
+  clashes = liveness.analyze(shader).clashes()
+  for number, register in assign_registers(shader.variable_names.size, clashes) {
+    name = shader.variable_names[number].pad_end(7)
+    others = listing.names(shader, clashes.of(Variable(number)))
+    Console.print("r{register}  {name} clashes with {others}")
+  }
+}
