@@ -33,13 +33,25 @@ fn Worklist.new(shader: Shader) -> Worklist {
   predecessors = Graph(block_count, edges.map(edge => Edge { from: edge.to, to: edge.from }))
 
   Worklist {
-    // The entry is the first root, and the others bring in any blocks that it can't reach.
-    order: successors.postorder(List.filled_by(block_count, n => u32(n))),
+    order: visiting_order(successors, predecessors),
     predecessors,
     pending: BitSet.full(block_count),
     live_in: List.filled(block_count, BitSet(variable_count)),
     scratch: BitSet(variable_count),
   }
+}
+
+// Returns two sweeps over all of the blocks. The first carries liveness from anywhere in a nest of
+// loops up to its head, and the second from the head back to everywhere in the nest. With only the
+// first, liveness would cross one back edge in each sweep, and a deep nest would take quadratic
+// time. The answer is the same in any order that has every block.
+fn visiting_order(successors: Graph, predecessors: Graph) -> List<u32> {
+  // The entry is the first root, and the others bring in any blocks that it can't reach.
+  inward = successors.postorder(List.filled_by(successors.node_count(), n => u32(n)))
+
+  // As in Kosaraju's algorithm, each root's search covers exactly one nest, starting at its head.
+  outward = predecessors.postorder(inward.reversed()).reversed()
+  inward + outward
 }
 
 fn Worklist.settle(edit self, shader: Shader) {

@@ -1,0 +1,128 @@
+// Times the analysis on large shaders of several shapes, and checks some variables of each against
+// a search that follows just that variable. The argument is the number of blocks and of variables.
+import liveness { BlockId, Builder, Exit, Instruction, Liveness, Shader, Variable }
+import random
+
+const default_size = 5000
+const instructions_per_block = 10
+const variables_checked = 40
+
+// SPEC.md asks for about a second. This leaves room for a slow or busy machine.
+const time_limit = 3s
+
+type Shape = small_loops | nested_loops | ladder | overlapping_loops | wide_switch | tangle
+
+fn exit_of(shape: Shape, at: Int, size: Int, selector: Variable, edit rng: random.Rng) -> Exit {
+  if at == size - 1 { return :finish }
+
+  next = BlockId(at + 1)
+  other = match shape {
+    :small_loops => if at % 8 == 7 { at - 7 } else { min(at + 2, size - 1) }
+    // The first half are the loops' heads, and each leaves for the block that repeats its parent.
+    :nested_loops => if at < size / 2 {
+      size - 1 - at
+    } else {
+      return :jump(BlockId(size - 2 - at))
+    }
+    :ladder => max(at - 1, 0)
+    :overlapping_loops => max(at - rng.below(6), 0)
+    :wide_switch => {
+      if at > 0 { return :jump(BlockId(0)) }
+      return :switch(selector, List.filled_by(size, n => BlockId(n)), next)
+    }
+    :tangle => rng.below(size)
+  }
+
+  :branch(selector, next, BlockId(other))
+}
+
+// Each variable is read in about one block and written in about one other, both chosen at random,
+// so it's live across much of the shader. The other instructions work on a few temporaries.
+fn generate(shape: Shape, size: Int) -> Shader {
+  var rng = random.new(1), builder = Builder()
+  variables = List.filled_by(size, n => builder.variable("v{n}"))
+  blocks = List.filled_by(size, n => builder.block("b{n}"))
+  for at, block in blocks {
+    builder.add(block, :move(variables[0], variables[rng.below(size)]))
+    for n in 1..instructions_per_block - 1 {
+      builder.add(block, :binary(variables[n], :add, variables[n - 1], variables[rng.below(n)]))
+    }
+
+    last = variables[instructions_per_block - 2]
+    builder.add(block, :move(variables[rng.below(size)], last))
+    builder.set_exit(block, exit_of(shape, at, size, last, edit rng))
+  }
+
+  builder.build()
+}
+
+// Searches backward from the blocks that read the variable, and stops at those that write it.
+fn blocks_where_live(shader: Shader, variable: Variable) -> List<Bool> {
+  var predecessors = List.filled(shader.blocks.size, List<Int>())
+  var is_written = List.filled(shader.blocks.size, false), unexplored = List<Int>()
+  for at, block in shader.blocks {
+    block.exit.each_successor(next => predecessors[Int(next)].push(at))
+    for instruction in block.instructions {
+      instruction.each_read(operand => {
+        if operand == variable and not is_written[at] { unexplored.push(at) }
+      })
+
+      if instruction.target() == variable { is_written[at] = true }
+    }
+
+    if block.exit.selector() == variable and not is_written[at] { unexplored.push(at) }
+  }
+
+  var is_live = List.filled(shader.blocks.size, false)
+  while unexplored.pop() is some(at) {
+    if is_live[at] { continue }
+    is_live[at] = true
+    unexplored.append(predecessors[at].filter(before => not is_written[before]))
+  }
+
+  is_live
+}
+
+fn is_right(shader: Shader, analysis: Liveness, variable: Variable) -> Bool {
+  blocks_where_live(shader, variable)
+    == List.filled_by(shader.blocks.size, at => analysis.live_in(BlockId(at)).has(Int(variable)))
+}
+
+fn main() -> u8 {
+  size = if Env.args().first() is some(text) { text.to_int() else 0 } else { default_size }
+  if size < variables_checked {
+    Log.line("the size has to be a number, and at least {variables_checked}")
+    return 2
+  }
+
+  for shape in Shape.all {
+    shader = generate(shape, size)
+    started = Clock.monotonic()
+    analysis = liveness.analyze(shader)
+    settled = Clock.monotonic()
+    dead = analysis.dead_stores()
+    clashes = analysis.clashes()
+    compared = Clock.monotonic()
+    pairs = clashes.pairs()
+    listed = Clock.monotonic()
+    Console.print(
+      "{shape.name.pad_end(18)} settled in {settled - started}, found {dead.size} dead"
+        + " stores and the clashes in {compared - settled}, listed {pairs.size} in {listed - compared}"
+    )
+
+    for n in 0..variables_checked {
+      variable = Variable(n * (size - 1) / (variables_checked - 1))
+      if not is_right(shader, analysis, variable) {
+        Log.line("the search disagrees about variable {variable}")
+        return 1
+      }
+    }
+
+    if size <= default_size and compared - started > time_limit {
+      Log.line("that took more than {time_limit}")
+      return 1
+    }
+  }
+
+  0
+}
