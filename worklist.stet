@@ -15,10 +15,14 @@ pub fn solve(shader: Shader) -> List<BitSet> {
 // is pending from the time that one of its successors' sets grows until it's next visited.
 type Worklist {
   predecessors: Graph,
-  order: List<u32>,
+  postorder: List<u32>,
   pending: BitSet,
   live_in: List<BitSet>,
-  scratch: BitSet,
+
+  // These are scratch space, which is made once so that settling doesn't allocate.
+  live: BitSet,
+  stacked: BitSet,
+  stack: List<u32>,
 }
 
 fn Worklist.new(shader: Shader) -> Worklist {
@@ -29,46 +33,71 @@ fn Worklist.new(shader: Shader) -> Worklist {
     block.exit.each_successor(to => edges.push(Edge { from: u32(from), to: u32(to) }))
   }
 
-  successors = Graph(block_count, edges)
-  predecessors = Graph(block_count, edges.map(edge => Edge { from: edge.to, to: edge.from }))
-
   Worklist {
-    order: visiting_order(successors, predecessors),
-    predecessors,
+    predecessors: Graph(block_count, edges.map(edge => Edge { from: edge.to, to: edge.from })),
+    // The entry is the first root, and the others bring in any blocks that it can't reach.
+    postorder: Graph(block_count, edges).postorder(List.filled_by(block_count, n => u32(n))),
     pending: BitSet.full(block_count),
     live_in: List.filled(block_count, BitSet(variable_count)),
-    scratch: BitSet(variable_count),
+    live: BitSet(variable_count),
+    stacked: BitSet(block_count),
+    stack: List.filled(block_count, u32(0)),
   }
 }
 
-// Returns two sweeps over all of the blocks. The first carries liveness from anywhere in a nest of
-// loops up to its head, and the second from the head back to everywhere in the nest. With only the
-// first, liveness would cross one back edge in each sweep, and a deep nest would take quadratic
-// time. The answer is the same in any order that has every block.
-fn visiting_order(successors: Graph, predecessors: Graph) -> List<u32> {
-  // The entry is the first root, and the others bring in any blocks that it can't reach.
-  inward = successors.postorder(List.filled_by(successors.node_count(), n => u32(n)))
-
-  // As in Kosaraju's algorithm, each root's search covers exactly one nest, starting at its head.
-  outward = predecessors.postorder(inward.reversed()).reversed()
-  inward + outward
-}
-
+// Any order gives the same answer. But with postorder alone, liveness would cross one back edge in
+// each sweep, and a deep nest of loops would take quadratic time. So two kinds of sweep take turns.
 fn Worklist.settle(edit self, shader: Shader) {
   claim never allocates
 
   while not @pending.is_empty() {
-    for at in @order {
-      if not @pending.remove(at) { continue }
+    @gather(shader)
+    @spread(shader)
+  }
+}
 
-      block = shader.blocks[at]
-      find_live_before_exit(edit @scratch, block.exit, @live_in)
-      for instruction in reverse block.instructions { step_back(edit @scratch, instruction) }
-      if @live_in[at].union_with(@scratch) {
-        for predecessor in @predecessors.neighbors(at) { @pending.add(predecessor) }
+// Visits successors first, which carries liveness from anywhere in a nest of loops up to its head.
+fn Worklist.gather(edit self, shader: Shader) {
+  for i in 0..@postorder.size {
+    at = @postorder[i]
+    if @pending.has(at) { _ = @visit(shader, at) }
+  }
+}
+
+// Carries liveness from the outermost heads back into their loops, by following each change depth
+// first. It visits a block at most once, and leaves it pending if another change reaches it.
+fn Worklist.spread(edit self, shader: Shader) {
+  @stacked.clear()
+  for i in reverse 0..@postorder.size {
+    root = @postorder[i]
+    if not (@pending.has(root) and @stacked.add(root)) { continue }
+
+    @stack[0] = root
+    var depth = 1
+    while depth > 0 {
+      depth -= 1
+      at = @stack[depth]
+      if not @visit(shader, at) { continue }
+      for predecessor in @predecessors.neighbors(at) {
+        if @stacked.add(predecessor) {
+          @stack[depth] = predecessor
+          depth += 1
+        }
       }
     }
   }
+}
+
+// Brings one block's set up to date with its successors', and returns true if it grew.
+fn Worklist.visit(edit self, shader: Shader, at: u32) -> Bool {
+  @pending.remove(at)
+  block = shader.blocks[at]
+  find_live_before_exit(edit @live, block.exit, @live_in)
+  for instruction in reverse block.instructions { step_back(edit @live, instruction) }
+  if not @live_in[at].union_with(@live) { return false }
+
+  for predecessor in @predecessors.neighbors(at) { @pending.add(predecessor) }
+  true
 }
 
 // Sets live to the variables that are live after a block's last instruction.

@@ -10,7 +10,14 @@ const variables_checked = 40
 // SPEC.md asks for about a second. This leaves room for a slow or busy machine.
 const time_limit = 3s
 
-type Shape = small_loops | nested_loops | ladder | overlapping_loops | wide_switch | tangle
+type Shape =
+  | small_loops
+  | nested_loops
+  | restarted_loops
+  | ladder
+  | overlapping_loops
+  | wide_switch
+  | tangle
 
 fn exit_of(shape: Shape, at: Int, size: Int, selector: Variable, edit rng: random.Rng) -> Exit {
   if at == size - 1 { return :finish }
@@ -19,10 +26,11 @@ fn exit_of(shape: Shape, at: Int, size: Int, selector: Variable, edit rng: rando
   other = match shape {
     :small_loops => if at % 8 == 7 { at - 7 } else { min(at + 2, size - 1) }
     // The first half are the loops' heads, and each leaves for the block that repeats its parent.
-    :nested_loops => if at < size / 2 {
-      size - 1 - at
-    } else {
-      return :jump(BlockId(size - 2 - at))
+    :nested_loops | :restarted_loops => {
+      if at < size / 2 { return :branch(selector, next, BlockId(size - 1 - at)) }
+      head = BlockId(size - 2 - at)
+      if shape == :restarted_loops and at == size / 2 { return :branch(selector, head, BlockId(0)) }
+      return :jump(head)
     }
     :ladder => max(at - 1, 0)
     :overlapping_loops => max(at - rng.below(6), 0)
@@ -42,6 +50,12 @@ fn generate(shape: Shape, size: Int) -> Shader {
   var rng = random.new(1), builder = Builder()
   variables = List.filled_by(size, n => builder.variable("v{n}"))
   blocks = List.filled_by(size, n => builder.block("b{n}"))
+
+  // This makes the restart a shortcut in the graph that no variable is live along.
+  if shape == :restarted_loops {
+    for variable in variables { builder.add(blocks[0], :constant(variable, 0.0)) }
+  }
+
   for at, block in blocks {
     builder.add(block, :move(variables[0], variables[rng.below(size)]))
     for n in 1..instructions_per_block - 1 {
