@@ -137,6 +137,17 @@ pub simd fn BitSet.count(self) -> Int { @words.sum(word => word.count_ones()) }
 
 pub fn BitSet.is_empty(self) -> Bool { @words.all(word => word == 0) }
 
+// Returns the members from 64 * index to 64 * index + 63, as the bits of a word.
+internal fn BitSet.word(self, index: Size) -> u64 { @words[index] }
+
+// Adds the members that bits stands for, which mustn't include a spare one.
+internal fn BitSet.add_word(edit self, index: Size, bits: u64) {
+  require index < @words.size
+  require index < @limit / 64 or bits >> (@limit % 64) == 0
+
+  @words[index] |= bits
+}
+
 // Visits the members in ascending order, as in "for n in set.members()".
 pub fn BitSet.members(self) -> Members {
   Members { words: @words, index: 0, unvisited: @words.first() else 0 }

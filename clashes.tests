@@ -1,0 +1,31 @@
+import random
+
+test "transposing moves each bit across the diagonal" {
+  for i in 0..64 {
+    for j in 0..64 {
+      var tile = [u64(0); 64], expected = [u64(0); 64]
+      tile[i] = u64(1) << j
+      expected[j] = u64(1) << i
+      transpose(edit tile)
+      expect tile == expected
+    }
+  }
+}
+
+test "a clash in either direction is one in both, on each side of a tile's edge" {
+  size = each(0, 1, 63, 64, 65, 128, 150)
+  var rng = random.new(size), one_way = List.filled(size, BitSet(size))
+  for edit row in one_way {
+    for b in 0..size {
+      if rng.below(4) == 0 { row.add(b) }
+    }
+  }
+
+  clashes = Clashes.from_rows(one_way)
+  for a in 0..size {
+    expected =
+      List.filled_by(size, b => b).filter(b => a != b and (one_way[a].has(b) or one_way[b].has(a)))
+
+    expect clashes.of(Variable(a)).members().list() == expected
+  }
+}
