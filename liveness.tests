@@ -65,7 +65,7 @@ test "dropping dead stores, until none are left, never changes what a shader doe
   loop {
     dead = analyze(shader).dead_stores()
     if dead.is_empty() { break }
-    shader = shader.without(dead)
+    shader.remove_instructions(dead)
   }
 
   registers = List.filled_by(shader.variable_names.size, n => n)
@@ -82,11 +82,11 @@ test "a store that only a dead store reads is found by the next analysis" {
   builder.add(start, :unary(b, :sqrt, a))
   builder.set_exit(start, :finish)
 
-  shader = builder.build()
+  var shader = builder.build()
   dead = analyze(shader).dead_stores()
   expect dead == [Place { block: start, index: 1 }]
-  smaller = shader.without(dead)
-  expect analyze(smaller).dead_stores() == [Place { block: start, index: 0 }]
+  shader.remove_instructions(dead)
+  expect analyze(shader).dead_stores() == [Place { block: start, index: 0 }]
 }
 
 test "the clashes are those that a slow search finds" (seed: u32) {

@@ -100,19 +100,15 @@ pub fn Shader.name(self, variable: Variable) -> Str { @variable_names[Int(variab
 
 pub fn Shader.block(self, id: BlockId) -> read Block { @blocks[Int(id)] }
 
-// Returns the shader without the instructions at these places, which may be in any order. Blocks
-// and variables keep their numbers.
-pub fn Shader.without(self, places: [Place]) -> Shader {
+// Removes the instructions at these places, which may be in any order. Later instructions move up,
+// while blocks and variables keep their numbers.
+pub fn Shader.remove_instructions(edit self, places: [Place]) {
   var kept = @blocks.map(block => BitSet.full(block.instructions.size))
   for place in places { kept[Int(place.block)].remove(place.index) }
 
-  var blocks = List<Block>()
-  for number, block in @blocks {
-    instructions = kept[number].members().map(index => block.instructions[index])
-    blocks.push(Block { name: block.name, instructions, exit: block.exit })
+  for number, edit block in @blocks {
+    block.instructions = kept[number].members().map(index => block.instructions[index])
   }
-
-  Shader { variable_names: @variable_names, blocks }
 }
 
 // Each case but the first begins with the name of the block that's at fault.

@@ -80,8 +80,9 @@ expect "{BuildError.no_exit("a")}" == "block a has no exit"
 expect "{BuildError.unknown_variable("a", 7)}" == "block a uses undeclared variable 7"
 expect "{BuildError.unknown_block("a", 7)}" == "block a leads to undeclared block 7"
 
-test "without drops just the instructions that it's given, in any order and even twice" {
-  shader = build_one_block(List.filled_by(4, slot => :input(0, u32(slot))), :discard)
+test "only the instructions that are named are removed, in any order and even twice" {
+  var shader = build_one_block(List.filled_by(4, slot => :input(0, u32(slot))), :discard)
   places = [3, 1, 3].map(index => Place { block: entry_block, index })
-  expect shader.without(places) == build_one_block([:input(0, 0), :input(0, 2)], :discard)
+  shader.remove_instructions(places)
+  expect shader == build_one_block([:input(0, 0), :input(0, 2)], :discard)
 }

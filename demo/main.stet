@@ -67,7 +67,7 @@ fn main() {
       Console.print("drop {listing.instruction_text(shader, instruction)}")
     }
 
-    shader = shader.without(dead)
+    shader.remove_instructions(dead)
   }
 
   Console.print("")
