@@ -90,7 +90,7 @@ pub simd fn BitSet.union_with(edit self, other: BitSet) -> ignorable Bool {
   require other.limit == @limit
   claim @limit == old @limit
   claim every n in 0..@limit { @has(n) == ((old self).has(n) or other.has(n)) }
-  claim result == (self != old self)
+  claim result == any n in 0..@limit { @has(n) != (old self).has(n) }
 
   var added: u64 = 0
   for i in 0..@words.size {
@@ -106,7 +106,7 @@ pub simd fn BitSet.subtract(edit self, other: BitSet) -> ignorable Bool {
   require other.limit == @limit
   claim @limit == old @limit
   claim every n in 0..@limit { @has(n) == ((old self).has(n) and not other.has(n)) }
-  claim result == (self != old self)
+  claim result == any n in 0..@limit { @has(n) != (old self).has(n) }
 
   var removed: u64 = 0
   for i in 0..@words.size {
@@ -122,7 +122,7 @@ pub simd fn BitSet.intersect_with(edit self, other: BitSet) -> ignorable Bool {
   require other.limit == @limit
   claim @limit == old @limit
   claim every n in 0..@limit { @has(n) == ((old self).has(n) and other.has(n)) }
-  claim result == (self != old self)
+  claim result == any n in 0..@limit { @has(n) != (old self).has(n) }
 
   var removed: u64 = 0
   for i in 0..@words.size {
@@ -135,7 +135,11 @@ pub simd fn BitSet.intersect_with(edit self, other: BitSet) -> ignorable Bool {
 
 pub simd fn BitSet.count(self) -> Int { @words.sum(word => word.count_ones()) }
 
-pub fn BitSet.is_empty(self) -> Bool { @words.all(word => word == 0) }
+pub fn BitSet.is_empty(self) -> Bool {
+  claim result == every n in 0..@limit { not @has(n) }
+
+  @words.all(word => word == 0)
+}
 
 // Returns the members from 64 * index to 64 * index + 63, as the bits of a word.
 internal fn BitSet.word(self, index: Size) -> u64 { @words[index] }
@@ -150,14 +154,36 @@ internal fn BitSet.add_word(edit self, index: Size, bits: u64) {
 
 // Visits the members in ascending order, as in "for n in set.members()".
 pub fn BitSet.members(self) -> Members {
+  claim every n: Int { result.has_left(n) == @has(n) }
+
   Members { words: @words, index: 0, unvisited: @words.first() else 0 }
 }
 
 // unvisited has the bits of words[index] that haven't been returned yet.
 pub type Members { words: [u64], index: Size, unvisited: u64 }
 
+// Whether the number is still to be visited.
+pub spec fn Members.has_left(self, n: Int) -> Bool {
+  if n < 64 * @index { return false }
+  if n / 64 == @index {
+    has_bit(@unvisited, n % 64)
+  } else {
+    n / 64 < @words.size and has_bit(@words[n / 64], n % 64)
+  }
+}
+
 pub Members is Iterator {
   fn next(edit self) -> Int? {
+    // Each call takes the least number that's left, so none is missed or visited twice.
+    claim if result is some(least) {
+      (old self).has_left(least) and every n: Int {
+        @has_left(n) == ((old self).has_left(n) and n != least)
+          and (n >= least or not (old self).has_left(n))
+      }
+    } else {
+      every n: Int { not (old self).has_left(n) }
+    }
+
     while @unvisited == 0 {
       @unvisited = try @words.get(@index + 1)
       @index += 1
