@@ -11,3 +11,12 @@
 4. Dropping the stores that are listed as dead never changes what a shader does, and no dead store is missed.
 5. Two variables that aren't listed as clashing can share a register without changing what the shader does.
 6. A shader with thousands of blocks and thousands of variables settles in about a second, and the inner loop doesn't allocate.
+
+## Other rules
+- An instruction reads its operands before it writes, so its result may take the register of an operand that dies there.
+- A write replaces the whole variable. There are no write masks.
+- A branch's or a switch's selector counts as read, and every block that it names counts as a path, whatever the values are. Nothing is live after `finish` or `discard`.
+- A variable that's read before any write isn't an error. It's live at the entry, and is taken to be given its value there.
+- A block that's never reached is analyzed like any other, so its stores can be dead and can add clashes.
+- A variable or a block from another builder is only noticed if its number is out of range.
+- Setting a block's exit again replaces it.
