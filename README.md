@@ -55,7 +55,7 @@ test/large.stet times seven shapes of graph, including loops nested thousands de
 | Blocks, and variables | Settling | Dead stores and clashes | Listing the pairs |
 |-|-|-|-|
 | 5,000 | 2 ms | 4 ms | 45 ms for up to 9 million |
-| 10,000 | 10 ms | 21 ms | 170 ms for up to 37 million |
+| 10,000 | 15 ms | 23 ms | 210 ms for up to 37 million |
 
 The analysis keeps a bit for each block and variable, and `clashes()` one for each ordered pair of variables, so each takes 12.5 MB at the larger size. `pairs()` takes 8 bytes a pair. The worklist's order is a heuristic, and a graph that's built to defeat it can need a sweep for each level of nesting.
 

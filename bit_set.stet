@@ -148,6 +148,10 @@ internal fn BitSet.word(self, index: Size) -> u64 { @words[index] }
 internal fn BitSet.add_word(edit self, index: Size, bits: u64) {
   require index < @words.size
   require index < @limit / 64 or bits >> (@limit % 64) == 0
+  claim @limit == old @limit
+  claim every n in 0..@limit {
+    @has(n) == ((old self).has(n) or has_bit(bits, n - 64 * index))
+  }
 
   @words[index] |= bits
 }
