@@ -1,5 +1,7 @@
+import ./test/load/plans { Numbering, Plan, Sizes }
 import ./tests/machine
-import ./tests/random_shader { random_shader }
+import ./tests/plain
+import ./tests/random_shader { random_shader, wide_shader }
 import ./tests/slow_search
 
 test "a variable is live exactly when a slow search finds a read" (seed: u32) {
@@ -142,4 +144,54 @@ test "a dead store clashes with what it would overwrite, and a last read doesn't
   clashes = analyze(shader).clashes()
   expect clashes.pairs() == [(kept, unused)]
   expect clashes.has(unused, kept) and not clashes.has(kept, last) and not clashes.has(kept, kept)
+}
+
+fn expect_plain_answers(shader: Shader) {
+  liveness = analyze(shader)
+  live = plain.live_sets(shader)
+  for number, block in shader.blocks {
+    id = BlockId(number)
+    expect liveness.live_in(id) == live[number][0]
+    expect liveness.live_out(id) == plain.live_out(live, block)
+    for index, set in live[number] {
+      expect liveness.live_before(Place { block: id, index }) == set
+    }
+  }
+
+  expect liveness.dead_stores() == plain.dead_stores(shader, live)
+
+  clashes = liveness.clashes()
+  var pairs = List<(Variable, Variable)>()
+  for a, row in plain.clashes(shader, live) {
+    expect clashes.of(Variable(a)) == row
+    for b in row.members() {
+      if a < b { pairs.push((Variable(a), Variable(b))) }
+    }
+  }
+
+  expect clashes.pairs() == pairs and clashes.count() == pairs.size
+}
+
+fn expect_plain_answers_around_a_round(take original: Shader) {
+  var shader = original
+  expect_plain_answers(shader)
+  dead = analyze(shader).dead_stores()
+  expected = plain.instructions_without(shader, dead)
+  shader.remove_instructions(dead)
+  expect shader.blocks.map(block => block.instructions) == expected
+  expect_plain_answers(shader)
+}
+
+test "every answer about a wide shader is the plain analysis's" (seed: u32) {
+  expect_plain_answers_around_a_round(wide_shader(seed))
+}
+
+test "every answer about a shader like the batch's is the plain analysis's" {
+  sizes = each(
+    Sizes { blocks: 48, variables: 200, instructions: 360, locals: 70 },
+    Sizes { blocks: 200, variables: 1200, instructions: 2200, locals: 300 },
+    Sizes { blocks: 1, variables: 900, instructions: 1300, locals: 60 },
+  )
+
+  expect_plain_answers_around_a_round(Plan(1, sizes, each(Numbering.all)).build())
 }

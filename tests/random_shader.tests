@@ -21,6 +21,31 @@ pub fn random_shader(seed: u32) -> Shader {
   builder.build()
 }
 
+// Makes a larger one, with up to 1,500 variables and some long blocks. Each block uses some of the
+// variables that all of them share, and a run of its own, which may overlap another block's.
+pub fn wide_shader(seed: u32) -> Shader {
+  var rng = random.new(seed), builder = Builder()
+  declared = List.filled_by(1 + rng.below(1500), n => builder.variable("v{n}"))
+  shared_end = 1 + rng.below(declared.size) / (1 + rng.below(4))
+  shared = List.filled_by(1 + rng.below(shared_end), _ => declared[rng.below(shared_end)])
+  var dice = Dice {
+    variables: [],
+    blocks: List.filled_by(1 + rng.below(90), n => builder.block("b{n}")),
+    rng: random.new(rng.below(1 << 32)),
+  }
+
+  for block in copy dice.blocks {
+    length = rng.below(if rng.below(12) == 0 { 300 } else { 12 })
+    own = declared[rng.below(declared.size)..].first_items(length / 2)
+    for variable in own { builder.add(block, :input(variable, 0)) }
+    dice.variables = List.filled_by(1 + length, _ => shared[rng.below(shared.size)]) + own
+    for _ in 0..length { builder.add(block, dice.instruction()) }
+    builder.set_exit(block, dice.exit())
+  }
+
+  builder.build()
+}
+
 type Dice { rng: random.Rng, variables: List<Variable>, blocks: List<BlockId> }
 
 fn Dice.variable(edit self) -> Variable { @variables[@rng.below(@variables.size)] }
