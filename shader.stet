@@ -2,8 +2,6 @@
 
 pub module
 
-import ./bit_set { BitSet }
-
 // Variables and blocks are numbered from 0, in the order that they were declared. Use each only
 // with the builder that it came from, and with that builder's shader.
 pub type Variable = distinct u32
@@ -92,6 +90,10 @@ pub data Block { name: Text, instructions: List<Instruction>, exit: Exit }
 // An instruction's position in its block. The exit's index is one more than the last instruction's.
 pub data Place { block: BlockId, index: Size }
 
+internal fn Place.is_before(self, other: Place) -> Bool {
+  (Int(@block), @index) < (Int(other.block), other.index)
+}
+
 // Only a Builder makes a Shader, so it has an entry, and has every variable and block that it
 // names.
 pub type Shader { pub readonly variable_names: List<Text>, pub readonly blocks: List<Block> }
@@ -103,11 +105,30 @@ pub fn Shader.block(self, id: BlockId) -> read Block { @blocks[Int(id)] }
 // Removes the instructions at these places, which may be in any order. Later instructions move up,
 // while blocks and variables keep their numbers.
 pub fn Shader.remove_instructions(edit self, places: [Place]) {
-  var kept = @blocks.map(block => BitSet.full(block.instructions.size))
-  for place in places { kept[Int(place.block)].remove(place.index) }
+  var is_ordered = true
+  for n in 1..places.size { is_ordered &= places[n - 1].is_before(places[n]) }
+  if is_ordered { return @remove_in_order(places) }
 
-  for number, edit block in @blocks {
-    block.instructions = kept[number].members().map(index => block.instructions[index])
+  var ordered = places.sorted_by(place => (Int(place.block), place.index))
+  ordered.dedup()
+  @remove_in_order(ordered)
+}
+
+// Each place closes the gap as far as the next one, so no instruction moves twice.
+fn Shader.remove_in_order(edit self, places: [Place]) {
+  var gap = 0
+  for n, place in places {
+    edit instructions = @blocks[Int(place.block)].instructions
+    if place.index >= instructions.size { panic("there's no instruction at that place") }
+
+    is_last_in_block = n + 1 == places.size or places[n + 1].block != place.block
+    end = if is_last_in_block { instructions.size } else { places[n + 1].index }
+    gap += 1
+    for index in place.index + 1..end { instructions[index - gap] = instructions[index] }
+    if is_last_in_block {
+      instructions.truncate(end - gap)
+      gap = 0
+    }
   }
 }
 

@@ -1,3 +1,6 @@
+import ./tests/plain
+import ./tests/random_shader { random_shader }
+
 test "blocks can be filled in any order" {
   var builder = Builder()
   color = builder.variable("color")
@@ -85,4 +88,21 @@ test "only the instructions that are named are removed, in any order and even tw
   places = [3, 1, 3].map(index => Place { block: entry_block, index })
   shader.remove_instructions(places)
   expect shader == build_one_block([:input(0, 0), :input(0, 2)], :discard)
+}
+
+test "any places can be removed, across blocks" (seed: u32, picks: List<u8>, is_sorted: Bool) {
+  var shader = random_shader(seed), everywhere = List<Place>()
+  for number, block in shader.blocks {
+    for index in 0..block.instructions.size {
+      everywhere.push(Place { block: BlockId(number), index })
+    }
+  }
+
+  if everywhere.is_empty() { return }
+  var positions = picks.map(pick => Int(pick) % everywhere.size)
+  if is_sorted { positions.sort() }
+  places = positions.map(position => everywhere[position])
+  expected = plain.instructions_without(shader, places)
+  shader.remove_instructions(places)
+  expect shader.blocks.map(block => block.instructions) == expected
 }
