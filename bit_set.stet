@@ -27,6 +27,16 @@ pub fn BitSet.full(limit: Size) -> BitSet {
   set
 }
 
+// Returns a set that begins with these words, which mustn't include a spare bit.
+internal fn BitSet.from_words(limit: Size, first_words: [u64]) -> BitSet {
+  require first_words.size <= (limit + 63) / 64
+  require first_words.size <= limit / 64 or first_words[limit / 64] >> (limit % 64) == 0
+
+  var words = List.filled((limit + 63) / 64, u64(0))
+  words[..first_words.size].copy_from(first_words)
+  BitSet { limit, words }
+}
+
 // Any number may be asked about. One that the set has no room for isn't a member.
 pub fn BitSet.has(self, n: Int) -> Bool {
   claim if result { 0 <= n < @limit }

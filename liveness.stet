@@ -5,8 +5,10 @@ pub module
 
 import ./bit_set
 import ./clashes
+import ./flow { LiveSets }
+import ./narrow
 import ./shader as language { entry_block }
-import ./worklist
+import ./wide
 
 // A caller needs only this module.
 pub type BitSet = bit_set.BitSet
@@ -25,14 +27,21 @@ pub type Binary = language.Binary
 
 // The analysis of one shader. Each set that it returns holds variables by their numbers, so test
 // one with "live.has(Int(variable))".
-pub type Liveness { shader: read Shader, live_at_start: List<BitSet> }
+pub type Liveness { shader: read Shader, live: LiveSets, dead: List<Place> }
 
 pub fn analyze(shader: Shader) -> Liveness {
-  Liveness { shader, live_at_start: worklist.solve(shader) }
+  variable_count = shader.variable_names.size
+  (settled, dead) = if variable_count <= narrow.max_variables {
+    narrow.analyze(shader)
+  } else {
+    wide.analyze(shader)
+  }
+
+  Liveness { shader, live: settled.live_sets(variable_count), dead }
 }
 
 // Returns the variables that are live at the start of a block.
-pub fn Liveness.live_in(self, block: BlockId) -> read BitSet { @live_at_start[Int(block)] }
+pub fn Liveness.live_in(self, block: BlockId) -> read BitSet { @live.at_start(block) }
 
 // Returns the variables that are live once a block's exit has been taken.
 pub fn Liveness.live_out(self, block: BlockId) -> BitSet {
@@ -46,25 +55,15 @@ pub fn Liveness.live_out(self, block: BlockId) -> BitSet {
 pub fn Liveness.live_before(self, place: Place) -> BitSet {
   block = @shader.block(place.block)
   var live = @no_variables()
-  worklist.find_live_before_exit(edit live, block.exit, @live_at_start)
-  for instruction in reverse block.instructions[place.index..] {
-    worklist.step_back(edit live, instruction)
-  }
+  @find_live_before_exit(edit live, block.exit)
+  for instruction in reverse block.instructions[place.index..] { step_back(edit live, instruction) }
 
   live
 }
 
 // Returns the instructions that write a variable which isn't live afterward, in the shader's order.
 // Dropping them can leave others dead, which a new analysis will find.
-pub fn Liveness.dead_stores(self) -> List<Place> {
-  var dead = List<Place>()
-  @each_store((place, target, live_after) => {
-    if not live_after.has(Int(target)) { dead.push(place) }
-  })
-
-  dead.reverse()
-  dead
-}
+pub fn Liveness.dead_stores(self) -> List<Place> { @dead }
 
 // Two variables clash if one is written where the other is live afterward. A dead store counts too,
 // since it still overwrites its register. The result takes one bit for each ordered pair.
@@ -83,15 +82,29 @@ pub fn Liveness.clashes(self) -> Clashes {
 fn Liveness.each_store(self, visit: fn(Place, Variable, BitSet)) {
   var live = @no_variables()
   for number, block in reverse @shader.blocks {
-    worklist.find_live_before_exit(edit live, block.exit, @live_at_start)
+    @find_live_before_exit(edit live, block.exit)
     for index, instruction in reverse block.instructions {
       if instruction.target() is some(target) {
         visit(Place { block: BlockId(number), index }, target, live)
       }
 
-      worklist.step_back(edit live, instruction)
+      step_back(edit live, instruction)
     }
   }
 }
 
 fn Liveness.no_variables(self) -> BitSet { BitSet(@shader.variable_names.size) }
+
+// Sets live to the variables that are live after a block's last instruction.
+fn Liveness.find_live_before_exit(self, edit live: BitSet, exit: Exit) {
+  live.clear()
+  exit.each_successor(next => { live.union_with(@live_in(next)) })
+  if exit.selector() is some(selector) { live.add(Int(selector)) }
+}
+
+// Turns the variables that are live after an instruction into those that are live before it. The
+// write goes first, so that "x = x + y" leaves x live.
+fn step_back(edit live: BitSet, instruction: Instruction) {
+  if instruction.target() is some(target) { live.remove(Int(target)) }
+  instruction.each_read(variable => { live.add(Int(variable)) })
+}

@@ -61,6 +61,53 @@ pub fn Instruction.each_read<E>(self, visit: fn(Variable) fails E) fails E {
   }
 }
 
+// Calls visit with each operand and false, and then with the target and true. It branches on the
+// kind of instruction once, where target and each_read would each have to.
+internal inline fn Instruction.each_access(self, visit: fn(Variable, Bool)) {
+  match self {
+    :constant(target, _) | :input(target, _) => visit(target, true)
+    :move(target, a) | :unary(target, _, a) | :sample(target, _, a) => {
+      visit(a, false)
+      visit(target, true)
+    }
+    :binary(target, _, a, b) => {
+      visit(a, false)
+      visit(b, false)
+      visit(target, true)
+    }
+    :mix(target, a, b, weight) => {
+      visit(a, false)
+      visit(b, false)
+      visit(weight, false)
+      visit(target, true)
+    }
+    :output(_, a) => visit(a, false)
+  }
+}
+
+// The same, but with the target first, so that a backward walk over "x = x + y" leaves x live.
+internal inline fn Instruction.each_access_backward(self, visit: fn(Variable, Bool)) {
+  match self {
+    :constant(target, _) | :input(target, _) => visit(target, true)
+    :move(target, a) | :unary(target, _, a) | :sample(target, _, a) => {
+      visit(target, true)
+      visit(a, false)
+    }
+    :binary(target, _, a, b) => {
+      visit(target, true)
+      visit(a, false)
+      visit(b, false)
+    }
+    :mix(target, a, b, weight) => {
+      visit(target, true)
+      visit(a, false)
+      visit(b, false)
+      visit(weight, false)
+    }
+    :output(_, a) => visit(a, false)
+  }
+}
+
 // Returns the variable that chooses the next block, if there's a choice.
 pub fn Exit.selector(self) -> Variable? {
   match self {

@@ -1,115 +1,117 @@
 // Pushes liveness backwards through a shader's blocks until nothing moves.
 
-import ./bit_set { BitSet }
-import ./graph { Edge, Graph }
-import ./shader { Exit, Instruction, Shader }
+import ./bands { Band, is_empty, union, without }
+import ./graph { Graph, Node }
 
-// Returns, for each block, the variables that are live at its start.
-pub fn solve(shader: Shader) -> List<BitSet> {
-  var worklist = Worklist(shader)
-  worklist.settle(shader)
-  worklist.live_in
-}
+// One block's part of one band. live starts as the variables that the block reads before it writes
+// them, and grows until it has all that are live at the block's start.
+pub data Cell { live: Band = bands.empty, written: Band = bands.empty }
 
-// Every set starts empty and only grows, so nothing becomes live without a path to a read. A block
-// is pending from the time that one of its successors' sets grows until it's next visited.
-type Worklist {
-  predecessors: Graph,
-  postorder: List<u32>,
-  pending: BitSet,
-  live_in: List<BitSet>,
+// Sets only grow, so nothing becomes live without a path to a read. A block is pending from the
+// time that one of its successors' sets grows until it's next visited. The bits are by rank.
+pub type Worklist { pending: List<u64>, stacked: List<u64>, stack: List<u32> }
 
-  // These are scratch space, which is made once so that settling doesn't allocate.
-  live: BitSet,
-  stacked: BitSet,
-  stack: List<u32>,
-}
-
-fn Worklist.new(shader: Shader) -> Worklist {
-  block_count = shader.blocks.size
-  variable_count = shader.variable_names.size
-  var edges = List<Edge>()
-  for from, block in shader.blocks {
-    block.exit.each_successor(to => edges.push(Edge { from: u32(from), to: u32(to) }))
-  }
-
+pub fn Worklist.new(block_count: Size) -> Worklist {
+  words = block_count.ceil_div(64)
   Worklist {
-    predecessors: Graph(block_count, edges.map(edge => Edge { from: edge.to, to: edge.from })),
-    // The entry is the first root, and the others bring in any blocks that it can't reach.
-    postorder: Graph(block_count, edges).postorder(List.filled_by(block_count, n => u32(n))),
-    pending: BitSet.full(block_count),
-    live_in: List.filled(block_count, BitSet(variable_count)),
-    live: BitSet(variable_count),
-    stacked: BitSet(block_count),
+    pending: List.filled(words, u64(0)),
+    stacked: List.filled(words, u64(0)),
     stack: List.filled(block_count, u32(0)),
   }
 }
 
+// This many are enough for loops that are nested six deep.
+const plain_sweeps = 8
+
 // Any order gives the same answer. But with postorder alone, liveness would cross one back edge in
-// each sweep, and a deep nest of loops would take quadratic time. So two kinds of sweep take turns.
-fn Worklist.settle(edit self, shader: Shader) {
+// each sweep, and a deep nest of loops would take quadratic time. So if the first few sweeps aren't
+// enough, two kinds take turns.
+pub simd fn Worklist.settle(edit self, graph: Graph, edit cells: [Cell]) {
   claim never allocates
 
-  while not @pending.is_empty() {
-    @gather(shader)
-    @spread(shader)
+  count = graph.nodes.size
+  @pending.fill(u64.max_value())
+  if count % 64 != 0 { @pending[count / 64] = (u64(1) << (count % 64)) - 1 }
+  var sweeps = 0
+  while @pending.any(word => word != 0) {
+    gather(edit @pending, graph, edit cells)
+    sweeps += 1
+    if sweeps >= plain_sweeps { @spread(graph, edit cells) }
   }
 }
 
 // Visits successors first, which carries liveness from anywhere in a nest of loops up to its head.
-fn Worklist.gather(edit self, shader: Shader) {
-  for i in 0..@postorder.size {
-    at = @postorder[i]
-    if @pending.has(at) { _ = @visit(shader, at) }
+simd fn gather(edit pending: [u64], graph: Graph, edit cells: [Cell]) {
+  for word in 0..pending.size {
+    var ahead = pending[word], behind: u64 = 0
+    while ahead != 0 {
+      rank = 64 * word + ahead.trailing_zeros()
+      passed = ahead ^ (ahead - 1)
+      ahead &= ahead - 1
+      node = graph.nodes[rank]
+      if not visit(graph, edit cells, node) { continue }
+
+      near = node.near_predecessors
+      ahead |= near & ~passed
+      behind |= near & passed
+      graph.each_in(node.far_predecessors, far => { pending[far / 64] |= u64(1) << (far % 64) })
+    }
+
+    pending[word] = behind
   }
 }
 
 // Carries liveness from the outermost heads back into their loops, by following each change depth
 // first. It visits a block at most once, and leaves it pending if another change reaches it.
-fn Worklist.spread(edit self, shader: Shader) {
-  @stacked.clear()
-  for i in reverse 0..@postorder.size {
-    root = @postorder[i]
-    if not (@pending.has(root) and @stacked.add(root)) { continue }
+simd fn Worklist.spread(edit self, graph: Graph, edit cells: [Cell]) {
+  @stacked.fill(0)
+  for word in reverse 0..@pending.size {
+    loop {
+      roots = @pending[word] & ~@stacked[word]
+      if roots == 0 { break }
 
-    @stack[0] = root
-    var depth = 1
-    while depth > 0 {
-      depth -= 1
-      at = @stack[depth]
-      if not @visit(shader, at) { continue }
-      for predecessor in @predecessors.neighbors(at) {
-        if @stacked.add(predecessor) {
-          @stack[depth] = predecessor
-          depth += 1
-        }
+      var depth = @push(0, word, u64(1) << (roots.bit_width() - 1))
+      while depth > 0 {
+        depth -= 1
+        rank = @stack[depth]
+        @pending[rank / 64] &= ~(u64(1) << (rank % 64))
+        node = graph.nodes[rank]
+        if not visit(graph, edit cells, node) { continue }
+
+        depth = @push(depth, rank / 64, node.near_predecessors)
+        graph.each_in(node.far_predecessors, far => {
+          depth = @push(depth, far / 64, u64(1) << (far % 64))
+        })
       }
     }
   }
 }
 
+// Makes some of one word's ranks pending, and stacks those that are new. Returns the stack's depth.
+inline fn Worklist.push(edit self, depth: Int, word: Int, ranks: u64) -> Int {
+  var fresh = ranks & ~@stacked[word], top = depth
+  @pending[word] |= ranks
+  @stacked[word] |= ranks
+  while fresh != 0 {
+    @stack[top] = u32(64 * word + fresh.trailing_zeros())
+    top += 1
+    fresh &= fresh - 1
+  }
+
+  top
+}
+
 // Brings one block's set up to date with its successors', and returns true if it grew.
-fn Worklist.visit(edit self, shader: Shader, at: u32) -> Bool {
-  @pending.remove(at)
-  block = shader.blocks[at]
-  find_live_before_exit(edit @live, block.exit, @live_in)
-  for instruction in reverse block.instructions { step_back(edit @live, instruction) }
-  if not @live_in[at].union_with(@live) { return false }
-
-  for predecessor in @predecessors.neighbors(at) { @pending.add(predecessor) }
-  true
+inline fn visit(graph: Graph, edit cells: [Cell], node: Node) -> Bool {
+  after = live_after(graph, cells, node)
+  edit cell = cells[node.block]
+  added = without(without(after, cell.written), cell.live)
+  cell.live = union(cell.live, without(after, cell.written))
+  not is_empty(added)
 }
 
-// Sets live to the variables that are live after a block's last instruction.
-pub fn find_live_before_exit(edit live: BitSet, exit: Exit, live_in: [BitSet]) {
-  live.clear()
-  exit.each_successor(next => { live.union_with(live_in[Int(next)]) })
-  if exit.selector() is some(selector) { live.add(Int(selector)) }
-}
-
-// Turns the variables that are live after an instruction into those that are live before it. The
-// write goes first, so that "x = x + y" leaves x live.
-pub fn step_back(edit live: BitSet, instruction: Instruction) {
-  if instruction.target() is some(target) { live.remove(Int(target)) }
-  instruction.each_read(variable => { live.add(Int(variable)) })
+pub inline fn live_after(graph: Graph, cells: [Cell], node: Node) -> Band {
+  var after = bands.empty
+  graph.each_successor(node, next => { after = union(after, cells[next].live) })
+  after
 }

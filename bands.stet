@@ -1,0 +1,29 @@
+// Variables don't affect each other's liveness, so it's found for a band of them at a time. A band
+// is a set that fits in one vector register.
+
+pub const band_words = 4
+pub const band_size = 64 * band_words
+
+pub type Band = [u64; band_words]
+
+pub const empty: Band = [0; band_words]
+
+pub inline fn union(a: Band, b: Band) -> Band {
+  var band = empty
+  for k in 0..band_words { band[k] = a[k] | b[k] }
+  band
+}
+
+pub inline fn intersection(a: Band, b: Band) -> Band {
+  var band = empty
+  for k in 0..band_words { band[k] = a[k] & b[k] }
+  band
+}
+
+pub inline fn without(a: Band, b: Band) -> Band {
+  var band = empty
+  for k in 0..band_words { band[k] = a[k] & ~b[k] }
+  band
+}
+
+pub inline fn is_empty(band: Band) -> Bool { band == empty }

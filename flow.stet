@@ -1,0 +1,116 @@
+// The liveness of every band at the start of every block.
+
+import ./bands { Band, band_size, band_words }
+import ./bit_set { BitSet }
+import ./graph { Graph }
+import ./shader { BlockId }
+import ./worklist { Cell, Worklist }
+
+// Each variable that might be live between blocks has a slot, which is its bit among the bands.
+pub data Flow {
+  // Each band has a cell for each block, and then one for the end of a run.
+  cells: List<Cell>,
+  cells_per_band: Size,
+  band_count: Size,
+  // The variable in each slot, or none if each variable's slot is its own number.
+  variables: List<u32>?,
+  // Each variable that has a slot is below this.
+  variable_limit: Size,
+}
+
+pub fn Flow.new(
+  block_count: Size,
+  variable_limit: Size,
+  take variables: List<u32>? = none,
+) -> Flow {
+  band_count = (variables?.size else variable_limit).ceil_div(band_size)
+  cells = List.filled(band_count * (block_count + 1), Cell {})
+  Flow { cells, cells_per_band: block_count + 1, band_count, variables, variable_limit }
+}
+
+pub fn Flow.band(self, number: Size) -> edit [Cell] { @cells.chunk(number, @cells_per_band) }
+
+pub fn Flow.settle(edit self, graph: Graph) {
+  var list = Worklist(graph.nodes.size)
+  for number in 0..@band_count { list.settle(graph, edit @band(number)) }
+}
+
+// A BitSet has a bit for every variable, so making one can cost more than settling it did. Many
+// blocks have the same one, and those share it.
+pub type LiveSets {
+  sets: List<BitSet>,
+  set_numbers: List<u32>,
+  pub readonly used_words: Size,  // No set has a member past this many words.
+}
+
+pub fn LiveSets.at_start(self, block: BlockId) -> read BitSet { @sets[@set_numbers[Int(block)]] }
+
+pub simd fn Flow.live_sets(self, variable_count: Size) -> LiveSets {
+  (owners, set_numbers) = @find_distinct_sets()
+  used_words = @variable_limit.ceil_div(64)
+  LiveSets { sets: @make_sets(owners, variable_count), set_numbers, used_words }
+}
+
+// Returns the first block to have each set, and for each block, its set's position among those. A
+// collision in the hash table only means that a set is made twice.
+simd fn Flow.find_distinct_sets(self) -> (List<u32>, List<u32>) {
+  block_count = @cells_per_band - 1
+  shift = 63 - u64(block_count).bit_width()
+  var latest = List.filled(1 << (64 - shift), u32(0))
+  var set_numbers = List.filled(block_count, u32(0))
+  var owners = List.filled(block_count, u32(0)), count = 1
+  for block in 1..block_count {
+    var hash: u64 = 0
+    for band in 0..@band_count {
+      live = @cells[band * @cells_per_band + block].live
+      folded = live[0] ^ live[1].rotate_left(16) ^ live[2].rotate_left(32) ^ live[3].rotate_left(48)
+      hash = (hash.rotate_left(29) ^ folded) *% 0x9e37_79b9_7f4a_7c15
+    }
+
+    other = replace(edit latest[Int(hash >> shift)], u32(block))
+    var is_new = false
+    for band in 0..@band_count {
+      is_new |= @cells[band * @cells_per_band + block].live
+        != @cells[band * @cells_per_band + other].live
+    }
+
+    owners[count] = u32(block)
+    set_numbers[block] = u32(count)
+    set_numbers[block] = set_numbers[if is_new { block } else { other }]
+    count += Int(is_new)
+  }
+
+  owners.truncate(count)
+  (owners, set_numbers)
+}
+
+simd fn Flow.make_sets(self, blocks: [u32], variable_count: Size) -> List<BitSet> {
+  used_words = @variable_limit.ceil_div(64)
+  var words = List.filled(used_words.round_up(band_words), u64(0)), previous = @cells_per_band - 1
+  blocks.map(block => {
+    for band in 0..@band_count {
+      live = @cells[band * @cells_per_band + block].live
+      if @variables is some(variables) {
+        before = @cells[band * @cells_per_band + previous].live
+        toggle_changes(edit words, before, live, variables[band * band_size..])
+      } else {
+        words.chunk(band, band_words).copy_from(live)
+      }
+    }
+
+    previous = block
+    BitSet.from_words(variable_count, words[..used_words])
+  })
+}
+
+// One block's set is much like the last one's, so this is quicker than setting each member's bit.
+inline fn toggle_changes(edit words: [u64], before: Band, after: Band, variables: [u32]) {
+  for k in 0..band_words {
+    var changed = before[k] ^ after[k]
+    while changed != 0 {
+      variable = variables[64 * k + changed.trailing_zeros()]
+      words[variable / 64] ^= u64(1) << (variable % 64)
+      changed &= changed - 1
+    }
+  }
+}
