@@ -27,13 +27,11 @@ pub fn BitSet.full(limit: Size) -> BitSet {
   set
 }
 
-// Returns a set that begins with these words, which mustn't include a spare bit.
-internal fn BitSet.from_words(limit: Size, first_words: [u64]) -> BitSet {
-  require first_words.size <= (limit + 63) / 64
-  require first_words.size <= limit / 64 or first_words[limit / 64] >> (limit % 64) == 0
+// Makes a set of these words, which mustn't include a spare bit.
+internal fn BitSet.from_words(limit: Size, take words: List<u64>) -> BitSet {
+  require words.size == (limit + 63) / 64
+  require limit % 64 == 0 or words[limit / 64] >> (limit % 64) == 0
 
-  var words = List.filled((limit + 63) / 64, u64(0))
-  words[..first_words.size].copy_from(first_words)
   BitSet { limit, words }
 }
 
@@ -150,6 +148,8 @@ pub fn BitSet.is_empty(self) -> Bool {
 
   @words.all(word => word == 0)
 }
+
+internal fn BitSet.all_words(self) -> [u64] { @words }
 
 // Returns the members from 64 * index to 64 * index + 63, as the bits of a word.
 internal fn BitSet.word(self, index: Size) -> u64 { @words[index] }

@@ -3,7 +3,8 @@
 import ./bands { Band, band_size, band_words }
 import ./bit_set { BitSet }
 import ./graph { Graph }
-import ./shader { BlockId }
+import ./shader { BlockId, Exit }
+import ./word_sets
 import ./worklist { Cell, Worklist }
 
 // Each variable that might be live between blocks has a slot, which is its bit among the bands.
@@ -44,6 +45,15 @@ pub type LiveSets {
 }
 
 pub fn LiveSets.at_start(self, block: BlockId) -> read BitSet { @sets[@set_numbers[Int(block)]] }
+
+// Adds the variables that are live after a block's last instruction.
+pub inline fn LiveSets.add_before_exit(self, edit live: [u64], exit: Exit) {
+  exit.each_successor(next => {
+    word_sets.add_all(edit live[..@used_words], @at_start(next).all_words()[..@used_words])
+  })
+
+  if exit.selector() is some(selector) { word_sets.add(edit live, Int(selector)) }
+}
 
 pub simd fn Flow.live_sets(self, variable_count: Size) -> LiveSets {
   (owners, set_numbers) = @find_distinct_sets()
@@ -99,7 +109,9 @@ simd fn Flow.make_sets(self, blocks: [u32], variable_count: Size) -> List<BitSet
     }
 
     previous = block
-    BitSet.from_words(variable_count, words[..used_words])
+    var all = List.filled(variable_count.ceil_div(64), u64(0))
+    word_sets.add_all(edit all[..used_words], words[..used_words])
+    BitSet.from_words(variable_count, all)
   })
 }
 

@@ -4,11 +4,13 @@
 pub module
 
 import ./bit_set
+import ./checkpoints { Checkpoints }
 import ./clashes
 import ./flow { LiveSets }
 import ./narrow
 import ./shader as language { entry_block }
 import ./wide
+import ./word_sets
 
 // A caller needs only this module.
 pub type BitSet = bit_set.BitSet
@@ -27,7 +29,12 @@ pub type Binary = language.Binary
 
 // The analysis of one shader. Each set that it returns holds variables by their numbers, so test
 // one with "live.has(Int(variable))".
-pub type Liveness { shader: read Shader, live: LiveSets, dead: List<Place> }
+pub type Liveness {
+  shader: read Shader,
+  live: LiveSets,
+  dead: List<Place>,
+  checkpoints: Checkpoints,
+}
 
 pub fn analyze(shader: Shader) -> Liveness {
   variable_count = shader.variable_names.size
@@ -37,7 +44,8 @@ pub fn analyze(shader: Shader) -> Liveness {
     wide.analyze(shader)
   }
 
-  Liveness { shader, live: settled.live_sets(variable_count), dead }
+  live = settled.live_sets(variable_count)
+  Liveness { shader, dead, checkpoints: Checkpoints(shader, live), live }
 }
 
 // Returns the variables that are live at the start of a block.
@@ -51,14 +59,20 @@ pub fn Liveness.live_out(self, block: BlockId) -> BitSet {
 }
 
 // Returns the variables that are live just before an instruction or an exit. It walks back from the
-// end of the block on each call.
-pub fn Liveness.live_before(self, place: Place) -> BitSet {
+// end of the block, or in a long one, from the next checkpoint.
+pub simd fn Liveness.live_before(self, place: Place) -> BitSet {
   block = @shader.block(place.block)
-  var live = @no_variables()
-  @find_live_before_exit(edit live, block.exit)
-  for instruction in reverse block.instructions[place.index..] { step_back(edit live, instruction) }
+  variable_count = @shader.variable_names.size
+  var live = word_sets.empty(variable_count), end = block.instructions.size
+  if @checkpoints.next_from(place, end) is some(checkpoint) {
+    live.copy_from(checkpoint.live)
+    end = checkpoint.place.index
+  } else {
+    @live.add_before_exit(edit live, block.exit)
+  }
 
-  live
+  word_sets.walk_back(edit live, block.instructions[place.index..end])
+  BitSet.from_words(variable_count, live)
 }
 
 // Returns the instructions that write a variable which isn't live afterward, in the shader's order.

@@ -5,6 +5,7 @@ import ./bands { Band, band_size, band_words, intersection, is_empty, union, wit
 import ./flow { Flow }
 import ./graph { Graph }
 import ./shader { Block, BlockId, Place, Shader, Variable }
+import ./word_sets
 import ./worklist { Cell }
 
 // Each band takes a pass over the instructions, so past two of them, wide.stet is quicker.
@@ -115,16 +116,14 @@ inline fn add_dead_stores(edit dead: List<Place>, id: BlockId, block: Block, set
     live.chunk(band, band_words).copy_from(after)
   }
 
-  if block.exit.selector() is some(selector) {
-    live[Int(selector) / 64] |= u64(1) << (Int(selector) % 64)
-  }
-
+  if block.exit.selector() is some(selector) { word_sets.add(edit live, Int(selector)) }
   for index, instruction in reverse block.instructions {
     instruction.each_access_backward((variable, is_write) => {
-      edit word = live[Int(variable) / 64]
-      bit = u64(1) << (Int(variable) % 64)
-      if is_write and word & bit == 0 { dead.push(Place { block: id, index }) }
-      word = if is_write { word & ~bit } else { word | bit }
+      if is_write and not word_sets.has(live, Int(variable)) {
+        dead.push(Place { block: id, index })
+      }
+
+      word_sets.step_back(edit live, variable, is_write)
     })
   }
 }

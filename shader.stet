@@ -117,7 +117,7 @@ pub fn Exit.selector(self) -> Variable? {
 }
 
 // Calls visit with each block that may come next, as often as the exit names it.
-pub fn Exit.each_successor<E>(self, visit: fn(BlockId) fails E) fails E {
+pub inline fn Exit.each_successor<E>(self, visit: fn(BlockId) fails E) fails E {
   match self {
     :jump(next) => visit(next)
     :branch(_, then, otherwise) => {

@@ -1,0 +1,31 @@
+// Sets as bare words, laid out as a BitSet's are. The analysis works on these where it knows that
+// only some of a set's words matter, and makes a BitSet of the result.
+
+import ./shader { Instruction, Variable }
+
+pub fn empty(limit: Size) -> List<u64> { List.filled(limit.ceil_div(64), u64(0)) }
+
+pub inline fn has(set: [u64], n: Size) -> Bool { (set[n / 64] >> (n % 64)) & 1 == 1 }
+
+pub inline fn add(edit set: [u64], n: Size) { set[n / 64] |= u64(1) << (n % 64) }
+
+pub inline fn remove(edit set: [u64], n: Size) { set[n / 64] &= ~(u64(1) << (n % 64)) }
+
+pub inline fn add_all(edit set: [u64], other: [u64]) {
+  require other.size == set.size
+
+  for i in 0..set.size { set[i] |= other[i] }
+}
+
+// Turns the variables that are live after a read or a write into those that are live before it.
+pub inline fn step_back(edit live: [u64], variable: Variable, is_write: Bool) {
+  if is_write { remove(edit live, Int(variable)) } else { add(edit live, Int(variable)) }
+}
+
+pub inline fn walk_back(edit live: [u64], instructions: [Instruction]) {
+  for instruction in reverse instructions {
+    instruction.each_access_backward(
+      (variable, is_write) => step_back(edit live, variable, is_write)
+    )
+  }
+}
