@@ -31,6 +31,8 @@ pub fn BitSet.full(limit: Size) -> BitSet {
 internal fn BitSet.from_words(limit: Size, take words: List<u64>) -> BitSet {
   require words.size == (limit + 63) / 64
   require limit % 64 == 0 or words[limit / 64] >> (limit % 64) == 0
+  claim result.limit == limit
+  claim every n in 0..limit { result.has(n) == has_bit(words[n / 64], n % 64) }
 
   BitSet { limit, words }
 }
@@ -150,21 +152,6 @@ pub fn BitSet.is_empty(self) -> Bool {
 }
 
 internal fn BitSet.all_words(self) -> [u64] { @words }
-
-// Returns the members from 64 * index to 64 * index + 63, as the bits of a word.
-internal fn BitSet.word(self, index: Size) -> u64 { @words[index] }
-
-// Adds the members that bits stands for, which mustn't include a spare one.
-internal fn BitSet.add_word(edit self, index: Size, bits: u64) {
-  require index < @words.size
-  require index < @limit / 64 or bits >> (@limit % 64) == 0
-  claim @limit == old @limit
-  claim every n in 0..@limit {
-    @has(n) == ((old self).has(n) or has_bit(bits, n - 64 * index))
-  }
-
-  @words[index] |= bits
-}
 
 // Visits the members in ascending order, as in "for n in set.members()".
 pub fn BitSet.members(self) -> Members {

@@ -2,32 +2,133 @@
 
 pub module
 
+import masks
 import ./bit_set { BitSet }
-import ./shader { Variable }
+import ./flow { LiveSets }
+import ./shader { Shader, Variable, entry_block }
+import ./word_sets
 
-// Row a has b exactly when row b has a, and no row has itself.
-pub type Clashes { rows: List<BitSet> }
+// Row a has b exactly when row b has a, and no row has itself. A variable that's no longer used
+// needs no row of its own.
+pub type Clashes {
+  rows: List<BitSet?>,
+  empty_row: BitSet,
+  // For each group of 64 rows, the number of words past which none of them has a member.
+  ends: List<Size>,
+}
 
-// Row a of one_way has the variables that a would overwrite if they shared its register.
-internal fn Clashes.from_rows(take one_way: List<BitSet>) -> Clashes {
-  var rows = one_way
-  for a in 0..rows.size { rows[a].remove(a) }
+internal fn Clashes.new(shader: Shader, sets: LiveSets) -> Clashes {
+  var one_way = OneWay(shader.variable_names.size, sets.used_words)
+  one_way.add_stores(shader, sets)
 
-  // Mirroring a bit at a time would miss the cache for each pair, so this mirrors 64 by 64 tiles.
-  tiles = rows.size.ceil_div(64)
-  for down in 0..tiles {
-    for across in 0..tiles { mirror_tile(edit rows, down, across) }
+  // A variable that's live at the entry gets its value from outside, as if it were written there.
+  preset = sets.at_start(entry_block)
+  for variable in preset.members() { one_way.add(variable, preset.all_words(), Span {}) }
+
+  one_way.mirror()
+}
+
+// Row a has the variables that a would overwrite if they shared its register, or no words if it
+// hasn't needed any. A temporary only meets what's live between blocks, and its own block's other
+// temporaries. So a row's members are all in its first shared_words, or in its group's span.
+type OneWay { rows: List<List<u64>>, shared_words: Size, spans: List<Span> }
+
+// A range of words, which starts out empty.
+type Span { start: Size = u32.max_value(), end: Size = 0 }
+
+fn Span.cover(edit self, other: Span) {
+  @start = min(@start, other.start)
+  @end = max(@end, other.end)
+}
+
+fn OneWay.new(variable_count: Size, shared_words: Size) -> OneWay {
+  OneWay {
+    rows: List.filled(variable_count, List<u64>()),
+    shared_words,
+    spans: List.filled(variable_count.ceil_div(64), Span {}),
+  }
+}
+
+simd fn OneWay.add_stores(edit self, shader: Shader, sets: LiveSets) {
+  shared_words = @shared_words
+  var live = word_sets.empty(@rows.size)
+  for block in shader.blocks {
+    // The last block's walk left just what's live at its start, so the later words are clear.
+    live[..shared_words].fill(0)
+    sets.add_before_exit(edit live, block.exit)
+    var span = Span {}
+    if block.exit.selector() is some(selector) { span = span_of(selector, shared_words) }
+    for instruction in reverse block.instructions {
+      instruction.each_access_backward((variable, is_write) => {
+        if is_write {
+          @add(Int(variable), live, span)
+        } else {
+          span.cover(span_of(variable, shared_words))
+        }
+
+        word_sets.step_back(edit live, variable, is_write)
+      })
+    }
+  }
+}
+
+fn span_of(variable: Variable, shared_words: Size) -> Span {
+  word = Int(variable) / 64
+  if word < shared_words { Span {} } else { Span { start: word, end: word + 1 } }
+}
+
+// Adds a set whose members are all in the shared words or in the span.
+inline fn OneWay.add(edit self, a: Size, set: [u64], span: Span) {
+  shared_words = @shared_words
+  @spans[a / 64].cover(span)
+  edit row = @row(a)
+  word_sets.add_all(edit row[..shared_words], set[..shared_words])
+  for i in span.start..span.end { row[i] |= set[i] }
+  word_sets.remove(edit row, a)
+}
+
+inline fn OneWay.row(edit self, a: Size) -> edit [u64] {
+  if @rows[a].is_empty() { @rows[a] = word_sets.empty(@rows.size) }
+  @rows[a]
+}
+
+// Mirroring a bit at a time would miss the cache for each pair, so this mirrors 64 by 64 tiles.
+simd fn OneWay.mirror(take self) -> Clashes {
+  var both_ways = take self
+  var ends = List.filled(both_ways.spans.size, Size(0))
+  for down in 0..ends.size {
+    span = both_ways.spans[down]
+    for across in 0..both_ways.shared_words { both_ways.mirror_tile(down, across, edit ends) }
+    for across in span.start..span.end { both_ways.mirror_tile(down, across, edit ends) }
   }
 
-  Clashes { rows }
+  size = both_ways.rows.size
+  var rows = List<BitSet?>()
+  rows.reserve_exact(size)
+  for row in take both_ways.rows {
+    rows.push(if row.is_empty() { none } else { BitSet.from_words(size, row) })
+  }
+
+  Clashes { rows, empty_row: BitSet(size), ends }
 }
 
 // Adds one tile's reflection to the tile that's opposite it, across the diagonal.
-fn mirror_tile(edit rows: [BitSet], down: Size, across: Size) {
+simd fn OneWay.mirror_tile(edit self, down: Size, across: Size, edit ends: [Size]) {
   var tile = [u64(0); 64]
-  for k in 0..min(64, rows.size - 64 * down) { tile[k] = rows[64 * down + k].word(across) }
+  for k, row in @rows[64 * down..].first_items(64) {
+    if not row.is_empty() { tile[k] = row[across] }
+  }
+
+  if tile.all(word => word == 0) { return }
+  ends[down] = max(ends[down], across + 1)
+  ends[across] = max(ends[across], down + 1)
   transpose(edit tile)
-  for k in 0..min(64, rows.size - 64 * across) { rows[64 * across + k].add_word(down, tile[k]) }
+  var occupied = masks.bitmask_x64(k => tile[k] != 0)
+  while occupied != 0 {
+    k = masks.first_set_bit(occupied)
+    @row(64 * across + k)[down] |= tile[k]
+    occupied = masks.clear_first_set_bit(occupied)
+  }
 }
 
 // Swaps bit j of word i with bit i of word j. It swaps two quarters of the tile, then two quarters
@@ -53,22 +154,44 @@ inline fn swap_quarters(edit tile: [u64; 64], width: Int, low_halves: u64) {
   }
 }
 
-pub fn Clashes.has(self, a: Variable, b: Variable) -> Bool { @rows[Int(a)].has(Int(b)) }
+pub fn Clashes.has(self, a: Variable, b: Variable) -> Bool { @of(a).has(Int(b)) }
 
 // Returns the numbers of the variables that clash with this one.
-pub fn Clashes.of(self, variable: Variable) -> read BitSet { @rows[Int(variable)] }
+pub fn Clashes.of(self, variable: Variable) -> read BitSet { @rows[Int(variable)] else @empty_row }
 
 // Counts the pairs without listing them.
-pub fn Clashes.count(self) -> Int { @rows.sum(row => row.count()) / 2 }
+pub simd fn Clashes.count(self) -> Int {
+  var count = 0
+  for a in 0..@rows.size {
+    @each_word_above(a, (_, word) => { count += word.count_ones() })
+  }
+
+  count
+}
+
+// Calls visit with the position of each word of row a that may have a member above a, and those
+// members.
+inline fn Clashes.each_word_above(self, a: Size, visit: fn(Size, u64)) {
+  words = @of(Variable(a)).all_words()
+  var above = ~u64(1) <<% (a % 64)
+  for at in a / 64..@ends[a / 64] {
+    visit(at, words[at] & above)
+    above = u64.max_value()
+  }
+}
 
 // Lists each pair once, in ascending order, with the lower variable first.
-pub fn Clashes.pairs(self) -> List<(Variable, Variable)> {
+pub simd fn Clashes.pairs(self) -> List<(Variable, Variable)> {
   var pairs = List<(Variable, Variable)>()
-  pairs.reserve(@count())
-  for a, row in @rows {
-    for b in row.members() {
-      if a < b { pairs.push((Variable(a), Variable(b))) }
-    }
+  pairs.reserve_exact(@count())
+  for a in 0..@rows.size {
+    @each_word_above(a, (at, word) => {
+      var rest = word
+      while rest != 0 {
+        pairs.push((Variable(a), Variable(64 * at + rest.trailing_zeros())))
+        rest &= rest - 1
+      }
+    })
   }
 
   pairs

@@ -21,7 +21,14 @@ test "a clash in either direction is one in both, on each side of a tile's edge"
     }
   }
 
-  clashes = Clashes.from_rows(one_way)
+  words = size.ceil_div(64)
+  shared_words = each(0..=words)
+  var rows = OneWay(size, shared_words)
+  for a, row in one_way {
+    rows.add(a, row.all_words(), Span { start: shared_words, end: words })
+  }
+
+  clashes = rows.mirror()
   for a in 0..size {
     expected =
       List.filled_by(size, b => b).filter(b => a != b and (one_way[a].has(b) or one_way[b].has(a)))

@@ -53,7 +53,7 @@ pub fn Liveness.live_in(self, block: BlockId) -> read BitSet { @live.at_start(bl
 
 // Returns the variables that are live once a block's exit has been taken.
 pub fn Liveness.live_out(self, block: BlockId) -> BitSet {
-  var live = @no_variables()
+  var live = BitSet(@shader.variable_names.size)
   @shader.block(block).exit.each_successor(next => { live.union_with(@live_in(next)) })
   live
 }
@@ -81,44 +81,4 @@ pub fn Liveness.dead_stores(self) -> List<Place> { @dead }
 
 // Two variables clash if one is written where the other is live afterward. A dead store counts too,
 // since it still overwrites its register. The result takes one bit for each ordered pair.
-pub fn Liveness.clashes(self) -> Clashes {
-  var rows = List.filled(@shader.variable_names.size, @no_variables())
-  @each_store((_, target, live_after) => { rows[Int(target)].union_with(live_after) })
-
-  // A variable that's live at the entry gets its value from outside, as if it were written there.
-  preset = @live_in(entry_block)
-  for variable in preset.members() { rows[variable].union_with(preset) }
-
-  Clashes.from_rows(rows)
-}
-
-// Calls visit with each write and the variables that are live just after it, last write first.
-fn Liveness.each_store(self, visit: fn(Place, Variable, BitSet)) {
-  var live = @no_variables()
-  for number, block in reverse @shader.blocks {
-    @find_live_before_exit(edit live, block.exit)
-    for index, instruction in reverse block.instructions {
-      if instruction.target() is some(target) {
-        visit(Place { block: BlockId(number), index }, target, live)
-      }
-
-      step_back(edit live, instruction)
-    }
-  }
-}
-
-fn Liveness.no_variables(self) -> BitSet { BitSet(@shader.variable_names.size) }
-
-// Sets live to the variables that are live after a block's last instruction.
-fn Liveness.find_live_before_exit(self, edit live: BitSet, exit: Exit) {
-  live.clear()
-  exit.each_successor(next => { live.union_with(@live_in(next)) })
-  if exit.selector() is some(selector) { live.add(Int(selector)) }
-}
-
-// Turns the variables that are live after an instruction into those that are live before it. The
-// write goes first, so that "x = x + y" leaves x live.
-fn step_back(edit live: BitSet, instruction: Instruction) {
-  if instruction.target() is some(target) { live.remove(Int(target)) }
-  instruction.each_read(variable => { live.add(Int(variable)) })
-}
+pub fn Liveness.clashes(self) -> Clashes { Clashes(@shader, @live) }
