@@ -157,16 +157,17 @@ internal fn BitSet.all_words(self) -> [u64] { @words }
 pub fn BitSet.members(self) -> Members {
   claim every n: Int { result.has_left(n) == @has(n) }
 
-  Members { words: @words, index: 0, unvisited: @words.first() else 0 }
+  Members { words: @words, base: 0, unvisited: @words.first() else 0 }
 }
 
-// unvisited has the bits of words[index] that haven't been returned yet.
-pub type Members { words: [u64], index: Size, unvisited: u64 }
+// unvisited has the bits of words[base / 64] that haven't been returned yet.
+pub type Members { words: [u64], base: Size, unvisited: u64 }
+  claim @base % 64 == 0
 
 // Whether the number is still to be visited.
 pub spec fn Members.has_left(self, n: Int) -> Bool {
-  if n < 64 * @index { return false }
-  if n / 64 == @index {
+  if n < @base { return false }
+  if n / 64 == @base / 64 {
     has_bit(@unvisited, n % 64)
   } else {
     n / 64 < @words.size and has_bit(@words[n / 64], n % 64)
@@ -174,9 +175,10 @@ pub spec fn Members.has_left(self, n: Int) -> Bool {
 }
 
 pub Members is Iterator {
-  fn next(edit self) -> Int? {
+  // Unless it's inlined into the caller's loop, this takes three times as long.
+  inline fn next(edit self) -> Int? {
     // Each call takes the least number that's left, so none is missed or visited twice.
-    claim if result is some(least) {
+    tested claim if result is some(least) {
       (old self).has_left(least) and every n: Int {
         @has_left(n) == ((old self).has_left(n) and n != least)
           and (n >= least or not (old self).has_left(n))
@@ -185,13 +187,33 @@ pub Members is Iterator {
       every n: Int { not (old self).has_left(n) }
     }
 
-    while @unvisited == 0 {
-      @unvisited = try @words.get(@index + 1)
-      @index += 1
-    }
+    loop {
+      word = @unvisited
+      if word != 0 {
+        @unvisited = word & (word - 1)
+        return @base + word.trailing_zeros()
+      }
 
-    bit = @unvisited.trailing_zeros()
-    @unvisited &= @unvisited - 1
-    64 * @index + bit
+      index = skip_empty(@words, @base / 64 + 1)
+      @unvisited = try @words.get(index)
+      @base = 64 * index
+    }
   }
+}
+
+// Returns the position of the first word from start on that has a member, or one past the words.
+// A set of clashes is mostly a long run of empty words, so they're tested eight at a time.
+inline fn skip_empty(words: [u64], start: Size) -> Size {
+  var at = start
+  if at >= words.size or words[at] != 0 { return at }
+
+  while at + 8 <= words.size {
+    var bits: u64 = 0
+    for k in 0..8 { bits |= words[at + k] }
+    if bits != 0 { break }
+    at += 8
+  }
+
+  while at < words.size and words[at] == 0 { at += 1 }
+  at
 }

@@ -48,6 +48,14 @@ test "members are found at the ends of words, and past empty words" {
   expect set.members().list() == [0, 63, 64, 319, 320]
 }
 
+test "a member is found after a run of empty words of any length" {
+  for word in 0..30 {
+    var set = BitSet(30 * 64)
+    for n in [0, 64 * word + 1] { set.add(n) }
+    expect set.members().list() == [0, 64 * word + 1]
+  }
+}
+
 test "a set with no room is empty" { expect_same(BitSet(0), []) }
 
 fn set_of(flags: [Bool]) -> BitSet {
