@@ -182,17 +182,53 @@ inline fn Clashes.each_word_above(self, a: Size, visit: fn(Size, u64)) {
 
 // Lists each pair once, in ascending order, with the lower variable first.
 pub simd fn Clashes.pairs(self) -> List<(Variable, Variable)> {
-  var pairs = List<(Variable, Variable)>()
+  var pairs = List<(Variable, Variable)>(), members = List.filled(@rows.size + 64, Variable(0))
   pairs.reserve_exact(@count())
-  for a in 0..@rows.size {
-    @each_word_above(a, (at, word) => {
-      var rest = word
-      while rest != 0 {
-        pairs.push((Variable(a), Variable(64 * at + rest.trailing_zeros())))
-        rest &= rest - 1
-      }
-    })
+  for number in 0..@rows.size {
+    // Pairing is a loop of its own, since that's the only way that it's vectorized.
+    a = Variable(number)
+    count = @list_above(number, edit members)
+    for b in members[..count] { pairs.push((a, b)) }
   }
 
   pairs
 }
+
+// Lists row a's members that are above a, and counts them. It needs room for 64 more than that.
+inline fn Clashes.list_above(self, a: Size, edit members: [Variable]) -> Size {
+  var count: Size = 0
+  @each_word_above(a, (at, word) => {
+    if word == 0 { return }
+    list_word(word, u32(64 * at), edit members[count..count + 64])
+    count += word.count_ones()
+  })
+
+  count
+}
+
+// Lists a word's members a byte at a time. Each byte stores eight, and the next overwrites the
+// rest.
+inline fn list_word(word: u64, base: u32, edit members: [Variable]) {
+  require members.size == 64
+
+  var count = 0
+  for n in 0..8 {
+    byte = u8.wrap(word >> (8 * n))
+    for k in 0..8 {
+      members[count + k] = Variable(base | u32(8 * n) | bit_positions[byte][k])
+    }
+
+    count += byte.count_ones()
+  }
+}
+
+// The positions of each byte's set bits, followed by zeros.
+const bit_positions: List<[u32; 8]> = List.filled_by(256, byte => {
+  var positions = [u32(0); 8], rest = u8(byte)
+  for k in 0..rest.count_ones() {
+    positions[k] = u32(rest.trailing_zeros())
+    rest &= rest - 1
+  }
+
+  positions
+})
