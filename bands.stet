@@ -27,3 +27,12 @@ pub inline fn without(a: Band, b: Band) -> Band {
 }
 
 pub inline fn is_empty(band: Band) -> Bool { band == empty }
+
+// Overwrites the first of the words. If there are too few, the rest of the band has to be empty.
+pub inline fn store(band: Band, edit words: [u64]) {
+  if words.size >= band_words {
+    words[..band_words].copy_from(band)
+  } else {
+    for k in 0..words.size { words[k] = band[k] }
+  }
+}

@@ -3,6 +3,7 @@
 pub module
 
 import masks
+import parallel
 import ./bit_set { BitSet }
 import ./flow { LiveSets }
 import ./shader { Shader, Variable, entry_block }
@@ -180,18 +181,43 @@ inline fn Clashes.each_word_above(self, a: Size, visit: fn(Size, u64)) {
   }
 }
 
+const pairs_per_job = 1 << 18
+
 // Lists each pair once, in ascending order, with the lower variable first.
 pub simd fn Clashes.pairs(self) -> List<(Variable, Variable)> {
-  var pairs = List<(Variable, Variable)>(), members = List.filled(@rows.size + 64, Variable(0))
-  pairs.reserve_exact(@count())
-  for number in 0..@rows.size {
+  // Most of a long list's time goes on getting its memory, so each core fills runs of rows.
+  var first_rows: List<Size> = [0], bounds: List<Int> = [0], count = 0
+  for a in 0..@rows.size {
+    @each_word_above(a, (_, word) => { count += word.count_ones() })
+    if a + 1 == @rows.size or count - bounds[bounds.size - 1] >= pairs_per_job {
+      first_rows.push(a + 1)
+      bounds.push(count)
+    }
+  }
+
+  var pairs = List.filled(count, (Variable(0), Variable(0)))
+  parallel.parts(edit pairs, bounds, (part, edit room) => {
+    @list_pairs(first_rows[part], first_rows[part + 1], edit room)
+  })
+
+  pairs
+}
+
+simd fn Clashes.list_pairs(
+  self,
+  first_row: Size,
+  end_row: Size,
+  edit pairs: [(Variable, Variable)],
+) {
+  var listed: Size = 0, members = List.filled(@rows.size + 64, Variable(0))
+  for number in first_row..end_row {
     // Pairing is a loop of its own, since that's the only way that it's vectorized.
     a = Variable(number)
     count = @list_above(number, edit members)
-    for b in members[..count] { pairs.push((a, b)) }
+    edit room = pairs[listed..listed + count]
+    for n, b in members[..count] { room[n] = (a, b) }
+    listed += count
   }
-
-  pairs
 }
 
 // Lists row a's members that are above a, and counts them. It needs room for 64 more than that.

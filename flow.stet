@@ -1,5 +1,6 @@
 // The liveness of every band at the start of every block.
 
+import parallel
 import ./bands { Band, band_size, band_words }
 import ./bit_set { BitSet }
 import ./graph { Graph }
@@ -31,9 +32,28 @@ pub fn Flow.new(
 
 pub fn Flow.band(self, number: Size) -> edit [Cell] { @cells.chunk(number, @cells_per_band) }
 
+inline fn Flow.live(self, band: Size, block: Int) -> Band {
+  @cells[band * @cells_per_band + block].live
+}
+
+// Each of these is about the least work that's worth handing to another core.
+const cells_per_job = 2000
+const bits_per_job = 2_000_000
+
 pub fn Flow.settle(edit self, graph: Graph) {
+  cells_per_band = @cells_per_band
+  if @cells.size <= cells_per_job { return settle_bands(graph, edit @cells, cells_per_band) }
+
+  @cells.parallel_chunks(cells_per_job.round_up(cells_per_band), (_, edit cells) => {
+    settle_bands(graph, edit cells, cells_per_band)
+  })
+}
+
+fn settle_bands(graph: Graph, edit cells: [Cell], cells_per_band: Size) {
   var list = Worklist(graph.nodes.size)
-  for number in 0..@band_count { list.settle(graph, edit @band(number)) }
+  for band in 0..cells.size / cells_per_band {
+    list.settle(graph, edit cells.chunk(band, cells_per_band))
+  }
 }
 
 // A BitSet has a bit for every variable, so making one can cost more than settling it did. Many
@@ -55,10 +75,19 @@ pub inline fn LiveSets.add_before_exit(self, edit live: [u64], exit: Exit) {
   if exit.selector() is some(selector) { word_sets.add(edit live, Int(selector)) }
 }
 
-pub simd fn Flow.live_sets(self, variable_count: Size) -> LiveSets {
+pub fn Flow.live_sets(self, variable_count: Size) -> LiveSets {
   (owners, set_numbers) = @find_distinct_sets()
   used_words = @variable_limit.ceil_div(64)
-  LiveSets { sets: @make_sets(owners, variable_count), set_numbers, used_words }
+  sets_per_job = bits_per_job.ceil_div(variable_count + 1)
+  if owners.size <= sets_per_job {
+    return LiveSets { sets: @make_sets(owners, variable_count), set_numbers, used_words }
+  }
+
+  parts =
+    parallel.map(owners.chunks(sets_per_job).list(), blocks => @make_sets(blocks, variable_count))
+  var sets = List<BitSet>()
+  for part in take parts { sets.append(part) }
+  LiveSets { sets, set_numbers, used_words }
 }
 
 // Returns the first block to have each set, and for each block, its set's position among those. A
@@ -72,18 +101,16 @@ simd fn Flow.find_distinct_sets(self) -> (List<u32>, List<u32>) {
   for block in 1..block_count {
     var hash: u64 = 0
     for band in 0..@band_count {
-      live = @cells[band * @cells_per_band + block].live
+      live = @live(band, block)
       folded = live[0] ^ live[1].rotate_left(16) ^ live[2].rotate_left(32) ^ live[3].rotate_left(48)
       hash = (hash.rotate_left(29) ^ folded) *% 0x9e37_79b9_7f4a_7c15
     }
 
     other = replace(edit latest[Int(hash >> shift)], u32(block))
     var is_new = false
-    for band in 0..@band_count {
-      is_new |= @cells[band * @cells_per_band + block].live
-        != @cells[band * @cells_per_band + other].live
-    }
+    for band in 0..@band_count { is_new |= @live(band, block) != @live(band, other) }
 
+    // Whether a set is new is hard to predict, so these lines don't branch on it.
     owners[count] = u32(block)
     set_numbers[block] = u32(count)
     set_numbers[block] = set_numbers[if is_new { block } else { other }]
@@ -95,23 +122,39 @@ simd fn Flow.find_distinct_sets(self) -> (List<u32>, List<u32>) {
 }
 
 simd fn Flow.make_sets(self, blocks: [u32], variable_count: Size) -> List<BitSet> {
-  used_words = @variable_limit.ceil_div(64)
-  var words = List.filled(used_words.round_up(band_words), u64(0)), previous = @cells_per_band - 1
+  if @variables is some(variables) {
+    return @make_renumbered_sets(blocks, variables, variable_count)
+  }
+
+  blocks.map(block => {
+    var words = word_sets.empty(variable_count)
+    for band in 0..@band_count {
+      bands.store(@live(band, block), edit words[band * band_words..])
+    }
+
+    BitSet.from_words(variable_count, words)
+  })
+}
+
+simd fn Flow.make_renumbered_sets(
+  self,
+  blocks: [u32],
+  variables: [u32],
+  variable_count: Size,
+) -> List<BitSet> {
+  var words = word_sets.empty(variable_count), previous = @cells_per_band - 1
   blocks.map(block => {
     for band in 0..@band_count {
-      live = @cells[band * @cells_per_band + block].live
-      if @variables is some(variables) {
-        before = @cells[band * @cells_per_band + previous].live
-        toggle_changes(edit words, before, live, variables[band * band_size..])
-      } else {
-        words.chunk(band, band_words).copy_from(live)
-      }
+      toggle_changes(
+        edit words,
+        @live(band, previous),
+        @live(band, block),
+        variables[band * band_size..],
+      )
     }
 
     previous = block
-    var all = List.filled(variable_count.ceil_div(64), u64(0))
-    word_sets.add_all(edit all[..used_words], words[..used_words])
-    BitSet.from_words(variable_count, all)
+    BitSet.from_words(variable_count, words)
   })
 }
 

@@ -199,15 +199,24 @@ test "every answer about a shader like the batch's is the plain analysis's" {
 test "liveness crosses a long ladder of back edges, however many variables there are" {
   var builder = Builder()
   variables = List.filled_by(each(1, 64, 256, 257, 512, 513, 1024), n => builder.variable("v{n}"))
-  blocks = List.filled_by(70, n => builder.block("b{n}"))
+  blocks = List.filled_by(300, n => builder.block("b{n}"))
   for at, block in blocks {
     last = variables.size - 1
     builder.add(
       block,
       :move(variables[at * 37 % variables.size], variables[last - at % variables.size]),
     )
-    builder.set_exit(block, :branch(variables[0], blocks[min(at + 1, 69)], blocks[max(at - 1, 0)]))
+    builder.set_exit(
+      block,
+      :branch(variables[0], blocks[min(at + 1, 299)], blocks[max(at - 12, 0)]),
+    )
   }
 
   expect_plain_answers(builder.build())
+}
+
+test "every answer is the plain analysis's when the work is split into several jobs" {
+  set_time_limit(120s)
+  sizes = Sizes { blocks: 1100, variables: 4000, instructions: 8000, locals: 280 }
+  expect_plain_answers(Plan(1, sizes, each(Numbering.all)).build())
 }

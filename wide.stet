@@ -2,7 +2,8 @@
 // it can be live between blocks, and temporaries aren't, so most variables need no slot.
 
 import masks
-import ./bands { band_size, band_words }
+import parallel
+import ./bands { Band, band_size, band_words }
 import ./flow { Flow }
 import ./graph { Graph }
 import ./shader { Block, BlockId, Place, Shader, Variable }
@@ -10,14 +11,29 @@ import ./worklist
 
 // Returns the settled flow and the dead stores.
 pub fn analyze(shader: Shader) -> (Flow, List<Place>) {
-  graph = Graph(shader.blocks)
-  var accesses = Accesses(shader)
-  var found = accesses.assign_slots(shader.blocks.size)
-  accesses.summarize(edit found)
+  (graph, scanned) = parallel.both_complete(() => Graph(shader.blocks), () => scan_in_parts(shader))
+  var parts = scanned
+  var found = assign_slots(edit parts, shader.blocks.size)
+  for part in parts { part.summarize(edit found) }
   found.settle(graph)
-  dead = accesses.find_dead_stores(graph, found)
-  (found, dead)
+
+  live_out = find_live_out(graph, found)
+  dead = parallel.map(parts, part => part.find_dead_stores(live_out, u32(shader.blocks.size)))
+  (found, dead.flatten())
 }
+
+// A block's accesses don't depend on any other block's, so runs of blocks are scanned side by side.
+fn scan_in_parts(shader: Shader) -> List<Accesses> {
+  blocks = shader.blocks
+  part_size = max(min_part_size, blocks.size.ceil_div(max_parts))
+  parallel.filled_by(blocks.size.ceil_div(part_size), n => {
+    Accesses(blocks.chunk_up_to(n, part_size), n * part_size, shader.variable_names.size)
+  })
+}
+
+// Each part has a table with an entry for every variable, so there are only a few.
+const max_parts = 6
+const min_part_size = 64
 
 type Access { variable: u32, block: u32 }
 
@@ -26,27 +42,29 @@ const open: u8 = 0
 const overwritten: u8 = 1
 const used: u8 = 2
 
-// Instructions are numbered from 1, through the whole shader. Each has an entry in writes and in
+// Instructions are numbered from 1, through a run of blocks. Each has an entry in writes and in
 // fates, and for an output, or for number 0, those are no_variable and used.
 type Accesses {
   // The reads of values that come from outside the reader's block.
   incoming: List<Access>,
   writes: List<Access>,
   fates: List<u8>,
-  first_numbers: List<Size>,
+  first_block: Size,
+  first_numbers: List<Size>,  // Each block's first instruction.
 }
 
 const no_variable: u32 = u32.max_value()
 
-fn Accesses.new(shader: Shader) -> Accesses {
-  count = 1 + shader.blocks.sum(block => block.instructions.size)
-  var incoming = List.filled(3 * count + shader.blocks.size, Access { variable: 0, block: 0 })
+fn Accesses.new(blocks: [Block], first_block: Size, variable_count: Size) -> Accesses {
+  count = 1 + blocks.sum(block => block.instructions.size)
+  var incoming = List.filled(3 * count + blocks.size, Access { variable: 0, block: 0 })
   var writes = List.filled(count, Access { variable: no_variable, block: 0 })
   var fates = List.filled(count.round_up(64), used)
-  var first_numbers = List.filled(shader.blocks.size, Size(0))
-  var last_writes = List.filled(shader.variable_names.size, Size(0))
+  var first_numbers = List.filled(blocks.size, Size(0))
+  var last_writes = List.filled(variable_count, Size(0))
   found = scan(
-    shader.blocks,
+    blocks,
+    first_block,
     edit last_writes,
     edit incoming,
     edit writes,
@@ -54,13 +72,14 @@ fn Accesses.new(shader: Shader) -> Accesses {
     edit first_numbers,
   )
   incoming.truncate(found)
-  Accesses { incoming, writes, fates, first_numbers }
+  Accesses { incoming, writes, fates, first_block, first_numbers }
 }
 
 // Returns the number of incoming reads. This is the only pass that takes instructions apart, since
 // that mispredicts a branch. Every read is stored, and only kept if it's incoming, to save another.
 simd fn scan(
   blocks: [Block],
+  first_block: Size,
   edit last_writes: [Size],
   edit incoming: [Access],
   edit writes: [Access],
@@ -71,7 +90,7 @@ simd fn scan(
 
   var found = 0, first: Size = 1
   for at, block in blocks {
-    id = u32(at)
+    id = u32(first_block + at)
     first_numbers[at] = first
     for index, instruction in block.instructions {
       instruction.each_access((variable, is_write) => {
@@ -104,24 +123,31 @@ simd fn scan(
 }
 
 // Returns an empty flow, and leaves slots in place of the variables in the accesses.
-simd fn Accesses.assign_slots(edit self, block_count: Size) -> Flow {
+simd fn assign_slots(edit parts: [Accesses], block_count: Size) -> Flow {
   var limit: Size = 0
-  for access in @incoming { limit = max(limit, Int(access.variable) + 1) }
+  for part in parts {
+    for access in part.incoming { limit = max(limit, Int(access.variable) + 1) }
+  }
+
   if limit <= 2 * band_size { return Flow(block_count, limit) }
 
   var slots = List.filled(limit, no_variable), variables = List<u32>()
-  for access in @incoming {
-    if slots[access.variable] != no_variable { continue }
-    slots[access.variable] = u32(variables.size)
-    variables.push(access.variable)
+  for part in parts {
+    for access in part.incoming {
+      if slots[access.variable] != no_variable { continue }
+      slots[access.variable] = u32(variables.size)
+      variables.push(access.variable)
+    }
   }
 
   // Renumbering has to be undone for each set, so it's only worth it if it saves many slots.
   if variables.size > limit / 2 { return Flow(block_count, limit) }
-  for edit access in @incoming { access.variable = slots[access.variable] }
-  for edit access in @writes {
-    access.variable = slots.get(access.variable) else no_variable
-  }
+  parts.parallel_each((_, edit part) => {
+    for edit access in part.incoming { access.variable = slots[access.variable] }
+    for edit access in part.writes {
+      access.variable = slots.get(access.variable) else no_variable
+    }
+  })
 
   Flow(block_count, limit, variables)
 }
@@ -145,7 +171,8 @@ simd fn Accesses.summarize(self, edit found: Flow) {
   }
 }
 
-simd fn Accesses.find_dead_stores(self, graph: Graph, settled: Flow) -> List<Place> {
+// Returns, for each band in turn, what's live after each block.
+simd fn find_live_out(graph: Graph, settled: Flow) -> List<Band> {
   block_count = u32(graph.nodes.size)
   var live_out = List.filled(settled.band_count * block_count, bands.empty)
   for band in 0..settled.band_count {
@@ -154,6 +181,10 @@ simd fn Accesses.find_dead_stores(self, graph: Graph, settled: Flow) -> List<Pla
     for node in graph.nodes { sets[node.block] = worklist.live_after(graph, cells, node) }
   }
 
+  live_out
+}
+
+simd fn Accesses.find_dead_stores(self, live_out: [Band], block_count: u32) -> List<Place> {
   var dead = List<Place>()
   for group in 0..@fates.size / 64 {
     fates = @fates.chunk(group, 64)
@@ -167,7 +198,10 @@ simd fn Accesses.find_dead_stores(self, graph: Graph, settled: Flow) -> List<Pla
         and at < live_out.size
         and (live_out[at][slot / 64 % band_words] >> (slot % 64)) & 1 == 1
       if not is_live {
-        dead.push(Place { block: BlockId(block), index: 64 * group + k - @first_numbers[block] })
+        dead.push(Place {
+          block: BlockId(block),
+          index: 64 * group + k - @first_numbers[block - @first_block],
+        })
       }
     }
   }
