@@ -224,12 +224,28 @@ simd fn Clashes.list_pairs(
 inline fn Clashes.list_above(self, a: Size, edit members: [Variable]) -> Size {
   var count: Size = 0
   @each_word_above(a, (at, word) => {
-    if word == 0 { return }
-    list_word(word, u32(64 * at), edit members[count..count + 64])
+    edit room = members[count..count + 64]
+    if word.count_ones() <= few_members {
+      list_sparse_word(word, u32(64 * at), edit room)
+    } else {
+      list_word(word, u32(64 * at), edit room)
+    }
+
     count += word.count_ones()
   })
 
   count
+}
+
+const few_members = 4
+
+// This always stores few_members, which saves a branch. Any past the word's own mean nothing.
+inline fn list_sparse_word(word: u64, base: u32, edit members: [Variable]) {
+  var rest = word
+  for k in 0..few_members {
+    members[k] = Variable(base | u32(rest.trailing_zeros()))
+    rest &= rest -% 1
+  }
 }
 
 // Lists a word's members a byte at a time. Each byte stores eight, and the next overwrites the

@@ -86,7 +86,8 @@ internal inline fn Instruction.each_access(self, visit: fn(Variable, Bool)) {
 }
 
 // The same, but with the target first, so that a backward walk over "x = x + y" leaves x live.
-internal inline fn Instruction.each_access_backward(self, visit: fn(Variable, Bool)) {
+internal inline fn Instruction.each_access_backward<E>(self, visit: fn(Variable, Bool) fails E)
+    fails E {
   match self {
     :constant(target, _) | :input(target, _) => visit(target, true)
     :move(target, a) | :unary(target, _, a) | :sample(target, _, a) => {
@@ -230,6 +231,7 @@ pub fn Builder.build(take self) -> Shader fails BuildError {
   variable_count = @variable_names.size
   block_count = @drafts.size
   var blocks = List<Block>()
+  blocks.reserve_exact(block_count)
   for draft in take @drafts {
     Draft { name, instructions, exit } = take draft
     block = Block { exit: exit else fail :no_exit(name), name, instructions }
@@ -249,8 +251,7 @@ pub fn Builder.build(take self) -> Shader fails BuildError {
 
 fn Block.each_variable<E>(self, visit: fn(Variable) fails E) fails E {
   for instruction in @instructions {
-    if instruction.target() is some(target) { visit(target) }
-    instruction.each_read(visit)
+    instruction.each_access_backward((variable, _) => visit(variable))
   }
 
   if @exit.selector() is some(selector) { visit(selector) }
