@@ -178,7 +178,7 @@ pub Members is Iterator {
   // Unless it's inlined into the caller's loop, this takes three times as long.
   inline fn next(edit self) -> Int? {
     // Each call takes the least number that's left, so none is missed or visited twice.
-    tested claim if result is some(least) {
+    claim if result is some(least) {
       (old self).has_left(least) and every n: Int {
         @has_left(n) == ((old self).has_left(n) and n != least)
           and (n >= least or not (old self).has_left(n))
@@ -187,7 +187,10 @@ pub Members is Iterator {
       every n: Int { not (old self).has_left(n) }
     }
 
+    // This goes round at most twice, but compiles to a tighter loop in the caller than an if does.
     loop {
+      invariant every n: Int { @has_left(n) == (old self).has_left(n) }
+
       word = @unvisited
       if word != 0 {
         @unvisited = word & (word - 1)
@@ -204,16 +207,25 @@ pub Members is Iterator {
 // Returns the position of the first word from start on that has a member, or one past the words.
 // A set of clashes is mostly a long run of empty words, so they're tested eight at a time.
 inline fn skip_empty(words: [u64], start: Size) -> Size {
+  claim result >= start
+  claim result >= words.size or words[result] != 0
+  claim every i in start..min(result, words.size) { words[i] == 0 }
+
   var at = start
   if at >= words.size or words[at] != 0 { return at }
 
-  while at + 8 <= words.size {
-    var bits: u64 = 0
-    for k in 0..8 { bits |= words[at + k] }
-    if bits != 0 { break }
-    at += 8
-  }
-
+  while at + 8 <= words.size and are_eight_empty(words, at) { at += 8 }
   while at < words.size and words[at] == 0 { at += 1 }
   at
+}
+
+inline fn are_eight_empty(words: [u64], start: Size) -> Bool {
+  require start + 8 <= words.size
+  claim if result {
+    every i in start..start + 8 { words[i] == 0 }
+  }
+
+  var bits: u64 = 0
+  for k in 0..8 { bits |= words[start + k] }
+  bits == 0
 }

@@ -8,7 +8,7 @@ import ./checkpoints { Checkpoints }
 import ./clashes
 import ./flow { LiveSets }
 import ./narrow
-import ./shader as language { entry_block }
+import ./shader as language
 import ./wide
 import ./word_sets
 

@@ -1,3 +1,4 @@
+import ./shader { entry_block }
 import ./test/load/plans { Numbering, Plan, Sizes }
 import ./tests/machine
 import ./tests/plain

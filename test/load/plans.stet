@@ -86,6 +86,7 @@ fn Writer.write_region(edit self, end: Int, depth: Int) {
   while @blocks.size < end and depth < max_nesting {
     room = min(end - @blocks.size, 200) / 2
     match @rng.below(40) {
+      // allow(may-not-terminate): each call is one deeper, and none is made past max_nesting.
       0 => @write_choice(3 + @rng.below(4), room / 3, depth + 1)
       1..=11 => @write_loop(room, depth + 1)
       else => @write_choice(1 + @rng.below(2), room, depth + 1)
