@@ -9,11 +9,10 @@ import ./flow { LiveSets }
 import ./shader { Shader, Variable, entry_block }
 import ./word_sets
 
-// Row a has b exactly when row b has a, and no row has itself. A variable that's no longer used
-// needs no row of its own.
+// Row a has b exactly when row b has a, and no row has itself. Equal rows can share a set.
 pub type Clashes {
-  rows: List<BitSet?>,
-  empty_row: BitSet,
+  sets: List<BitSet>,
+  rows: List<Size>,  // The position of each variable's set.
   // For each group of 64 rows, the number of words past which none of them has a member.
   ends: List<Size>,
 }
@@ -29,9 +28,10 @@ internal fn Clashes.new(shader: Shader, sets: LiveSets) -> Clashes {
   one_way.mirror()
 }
 
-// Row a has the variables that a would overwrite if they shared its register, or no words if it
-// hasn't needed any. A temporary only meets what's live between blocks, and its own block's other
-// temporaries. So a row's members are all in its first shared_words, or in its group's span.
+// Row a has the variables that a would overwrite if they shared its register. A temporary only
+// meets what's live between blocks, and its own block's other temporaries. So a row's members are
+// all in its first shared_words, or in its group's span. A row starts with no words, and grows to
+// have the shared ones or all of them.
 type OneWay { rows: List<List<u64>>, shared_words: Size, spans: List<Span> }
 
 // A range of words, which starts out empty.
@@ -61,13 +61,12 @@ simd fn OneWay.add_stores(edit self, shader: Shader, sets: LiveSets) {
     if block.exit.selector() is some(selector) { span = span_of(selector, shared_words) }
     for instruction in reverse block.instructions {
       instruction.each_access_backward((variable, is_write) => {
+        word_sets.step_back(edit live, variable, is_write)
         if is_write {
           @add(Int(variable), live, span)
         } else {
           span.cover(span_of(variable, shared_words))
         }
-
-        word_sets.step_back(edit live, variable, is_write)
       })
     }
   }
@@ -82,15 +81,28 @@ fn span_of(variable: Variable, shared_words: Size) -> Span {
 inline fn OneWay.add(edit self, a: Size, set: [u64], span: Span) {
   shared_words = @shared_words
   @spans[a / 64].cover(span)
-  edit row = @row(a)
+  var past_shared: u64 = 0
+  for i in span.start..span.end { past_shared |= set[i] }
+
+  edit row = @row(a, past_shared != 0)
   word_sets.add_all(edit row[..shared_words], set[..shared_words])
-  for i in span.start..span.end { row[i] |= set[i] }
-  word_sets.remove(edit row, a)
+  if past_shared != 0 {
+    word_sets.add_all(edit row[span.start..span.end], set[span.start..span.end])
+  }
+
+  if a / 64 < row.size { word_sets.remove(edit row, a) }
 }
 
-inline fn OneWay.row(edit self, a: Size) -> edit [u64] {
-  if @rows[a].is_empty() { @rows[a] = word_sets.empty(@rows.size) }
+inline fn OneWay.row(edit self, a: Size, needs_all_words: Bool) -> edit [u64] {
+  size = if needs_all_words { @spans.size } else { @shared_words }
+  if @rows[a].size < size { @rows[a] = widened(@rows[a], size) }
   @rows[a]
+}
+
+fn widened(row: [u64], size: Size) -> List<u64> {
+  var words = List.filled(size, u64(0))
+  words[..row.size].copy_from(row)
+  words
 }
 
 // Mirroring a bit at a time would miss the cache for each pair, so this mirrors 64 by 64 tiles.
@@ -103,21 +115,42 @@ simd fn OneWay.mirror(take self) -> Clashes {
     for across in span.start..span.end { both_ways.mirror_tile(down, across, edit ends) }
   }
 
-  size = both_ways.rows.size
-  var rows = List<BitSet?>()
+  share_rows(both_ways.rows, ends)
+}
+
+// A set has a bit for every variable, so sets are nearly all of the memory. Variables that are no
+// longer used share the empty one, and neighboring temporaries that meet the same locals share one.
+simd fn share_rows(take all: List<List<u64>>, take ends: List<Size>) -> Clashes {
+  size = all.size
+  var sets: List<BitSet> = [BitSet(size)], rows = List<Size>()
+  var short_row = List<u64>(), short_row_set: Size = 0
+  sets.reserve_exact(size)
   rows.reserve_exact(size)
-  for row in take both_ways.rows {
-    rows.push(if row.is_empty() { none } else { BitSet.from_words(size, row) })
+  for row in take all {
+    if row.is_empty() {
+      rows.push(0)
+    } else if row.size == ends.size {
+      rows.push(sets.size)
+      sets.push(BitSet.from_words(size, row))
+    } else {
+      if row != short_row {
+        short_row_set = sets.size
+        sets.push(BitSet.from_words(size, widened(row, ends.size)))
+        short_row = row
+      }
+
+      rows.push(short_row_set)
+    }
   }
 
-  Clashes { rows, empty_row: BitSet(size), ends }
+  Clashes { sets, rows, ends }
 }
 
 // Adds one tile's reflection to the tile that's opposite it, across the diagonal.
 simd fn OneWay.mirror_tile(edit self, down: Size, across: Size, edit ends: [Size]) {
   var tile = [u64(0); 64]
   for k, row in @rows[64 * down..].first_items(64) {
-    if not row.is_empty() { tile[k] = row[across] }
+    if across < row.size { tile[k] = row[across] }
   }
 
   if tile.all(word => word == 0) { return }
@@ -127,7 +160,7 @@ simd fn OneWay.mirror_tile(edit self, down: Size, across: Size, edit ends: [Size
   var occupied = masks.bitmask_x64(k => tile[k] != 0)
   while occupied != 0 {
     k = masks.first_set_bit(occupied)
-    @row(64 * across + k)[down] |= tile[k]
+    @row(64 * across + k, down >= @shared_words)[down] |= tile[k]
     occupied = masks.clear_first_set_bit(occupied)
   }
 }
@@ -158,7 +191,7 @@ inline fn swap_quarters(edit tile: [u64; 64], width: Int, low_halves: u64) {
 pub fn Clashes.has(self, a: Variable, b: Variable) -> Bool { @of(a).has(Int(b)) }
 
 // Returns the numbers of the variables that clash with this one.
-pub fn Clashes.of(self, variable: Variable) -> read BitSet { @rows[Int(variable)] else @empty_row }
+pub fn Clashes.of(self, variable: Variable) -> read BitSet { @sets[@rows[Int(variable)]] }
 
 // Counts the pairs without listing them.
 pub simd fn Clashes.count(self) -> Int {

@@ -80,5 +80,5 @@ pub simd fn Liveness.live_before(self, place: Place) -> BitSet {
 pub fn Liveness.dead_stores(self) -> List<Place> { @dead }
 
 // Two variables clash if one is written where the other is live afterward. A dead store counts too,
-// since it still overwrites its register. The result takes one bit for each ordered pair.
+// since it still overwrites its register. The result takes up to a bit for each ordered pair.
 pub fn Liveness.clashes(self) -> Clashes { Clashes(@shader, @live) }
