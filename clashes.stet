@@ -188,7 +188,12 @@ inline fn swap_quarters(edit tile: [u64; 64], width: Int, low_halves: u64) {
   }
 }
 
-pub fn Clashes.has(self, a: Variable, b: Variable) -> Bool { @of(a).has(Int(b)) }
+pub fn Clashes.has(self, a: Variable, b: Variable) -> Bool {
+  // A set would just say false, which here would mean that the two can share a register.
+  require Int(b) < @of(a).limit
+
+  @of(a).has(Int(b))
+}
 
 // Returns the numbers of the variables that clash with this one.
 pub fn Clashes.of(self, variable: Variable) -> read BitSet { @sets[@rows[Int(variable)]] }
