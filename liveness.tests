@@ -2,11 +2,13 @@ import ./shader { entry_block }
 import ./test/load/plans { Numbering, Plan, Sizes }
 import ./tests/machine
 import ./tests/plain
-import ./tests/random_shader { random_shader, wide_shader }
+import ./tests/random_shader {
+  Width, random_shader, scattered_shader, shader_of_lengths, wide_shader,
+}
 import ./tests/slow_search
 
-test "a variable is live exactly when a slow search finds a read" (seed: u32) {
-  shader = random_shader(seed)
+test "a variable is live exactly when a slow search finds a read" (seed: u32, width: Width) {
+  shader = random_shader(seed, width)
   liveness = analyze(shader)
   for number, block in shader.blocks {
     id = BlockId(number)
@@ -53,8 +55,11 @@ test "a shader may have no variables" {
   expect analyze(shader).clashes().pairs() == []
 }
 
-test "a store is listed as dead exactly when a slow search finds no read" (seed: u32) {
-  shader = random_shader(seed)
+test "a store is listed as dead exactly when a slow search finds no read" (
+  seed: u32,
+  width: Width,
+) {
+  shader = random_shader(seed, width)
   expected = slow_search.stores(shader)
     .filter(((place, v)) => not slow_search.is_read_from(shader, [slow_search.after(place)], v))
     .map(((place, _)) => place)
@@ -62,8 +67,8 @@ test "a store is listed as dead exactly when a slow search finds no read" (seed:
   expect analyze(shader).dead_stores() == expected
 }
 
-test "dropping dead stores, until none are left, never changes what a shader does" (seed: u32) {
-  original = random_shader(seed)
+// Goes on dropping them until none are left.
+fn expect_same_runs_without_dead_stores(original: Shader) {
   var shader = copy original
   loop {
     dead = analyze(shader).dead_stores()
@@ -75,6 +80,15 @@ test "dropping dead stores, until none are left, never changes what a shader doe
   for run in 0..4 {
     expect machine.run(shader, registers, run) == machine.run(original, registers, run)
   }
+}
+
+test "dropping dead stores never changes what a small shader does" (seed: u32, width: Width) {
+  expect_same_runs_without_dead_stores(random_shader(seed, width))
+}
+
+test "dropping dead stores never changes what a large shader does" (seed: u32) {
+  expect_same_runs_without_dead_stores(wide_shader(seed))
+  expect_same_runs_without_dead_stores(scattered_shader(seed, 600, 3))
 }
 
 test "a store that only a dead store reads is found by the next analysis" {
@@ -92,8 +106,8 @@ test "a store that only a dead store reads is found by the next analysis" {
   expect analyze(shader).dead_stores() == [Place { block: start, index: 0 }]
 }
 
-test "the clashes are those that a slow search finds" (seed: u32) {
-  shader = random_shader(seed)
+test "the clashes are those that a slow search finds" (seed: u32, width: Width) {
+  shader = random_shader(seed, width)
   preset = slow_search.live_at(shader, [Place { block: entry_block, index: 0 }])
   var found = preset.flat_map(a => preset.map(b => (a, b)))
   for (place, target) in slow_search.stores(shader) {
@@ -114,8 +128,8 @@ test "the clashes are those that a slow search finds" (seed: u32) {
   }
 }
 
-test "any two variables that don't clash can share a register" (seed: u32) {
-  shader = random_shader(seed)
+test "any two variables that don't clash can share a register" (seed: u32, width: Width) {
+  shader = random_shader(seed, width)
   clashes = analyze(shader).clashes()
   preset = slow_search.live_at(shader, [Place { block: entry_block, index: 0 }])
   separate = List.filled_by(shader.variable_names.size, n => n)
@@ -129,6 +143,31 @@ test "any two variables that don't clash can share a register" (seed: u32) {
       expect machine.run(shader, shared, seed, preset) == expected
     }
   }
+}
+
+// Gives each variable the first register that it can share, as a compiler would.
+fn expect_same_runs_in_shared_registers(shader: Shader) {
+  clashes = analyze(shader).clashes()
+  var registers = List<Int>()
+  for a in 0..shader.variable_names.size {
+    var is_taken = List.filled(a + 1, false)
+    for b in clashes.of(Variable(a)).members() {
+      if b < a { is_taken[registers[b]] = true }
+    }
+
+    registers.push(is_taken.find(false) else never)
+  }
+
+  preset = plain.live_sets(shader)[0][0].members().list()
+  separate = List.filled_by(registers.size, n => n)
+  for run in 0..4 {
+    expect machine.run(shader, registers, run, preset) == machine.run(shader, separate, run, preset)
+  }
+}
+
+test "a large shader does the same in as few registers as its clashes allow" (seed: u32) {
+  expect_same_runs_in_shared_registers(wide_shader(seed))
+  expect_same_runs_in_shared_registers(scattered_shader(seed, 600, 3))
 }
 
 test "a dead store clashes with what it would overwrite, and a last read doesn't clash" {
@@ -147,9 +186,7 @@ test "a dead store clashes with what it would overwrite, and a last read doesn't
   expect clashes.has(unused, kept) and not clashes.has(kept, last) and not clashes.has(kept, kept)
 }
 
-fn expect_plain_answers(shader: Shader) {
-  liveness = analyze(shader)
-  live = plain.live_sets(shader)
+fn expect_plain_liveness(shader: Shader, liveness: Liveness, live: [List<BitSet>]) {
   for number, block in shader.blocks {
     id = BlockId(number)
     expect liveness.live_in(id) == live[number][0]
@@ -160,6 +197,12 @@ fn expect_plain_answers(shader: Shader) {
   }
 
   expect liveness.dead_stores() == plain.dead_stores(shader, live)
+}
+
+fn expect_plain_answers(shader: Shader) {
+  liveness = analyze(shader)
+  live = plain.live_sets(shader)
+  expect_plain_liveness(shader, liveness, live)
 
   clashes = liveness.clashes()
   var pairs = List<(Variable, Variable)>()
@@ -220,4 +263,16 @@ test "every answer is the plain analysis's when the work is split into several j
   set_time_limit(120s)
   sizes = Sizes { blocks: 1100, variables: 4000, instructions: 8000, locals: 280 }
   expect_plain_answers(Plan(1, sizes, each(Numbering.all)).build())
+}
+
+test "every answer is the plain analysis's when variables are renumbered into several bands" {
+  live_count = each(256, 257, 512, 513, 768, 769, 1100)
+  expect_plain_answers(scattered_shader(1, live_count, each(2, 3)))
+}
+
+// The spacing is 32 up to 4,223 variables, and at 20,000 it's more than the shortest long block.
+test "live_before is right at every place in a block, however far apart its checkpoints are" {
+  variable_count = each(20, 4223, 4224, 9000, 20_000)
+  shader = shader_of_lengths(1, variable_count, [127, 128, 3, 155, 156, 132, 320, 0, 140])
+  expect_plain_liveness(shader, analyze(shader), plain.live_sets(shader))
 }

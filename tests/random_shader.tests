@@ -1,12 +1,20 @@
 import random
 import ../shader { BlockId, Builder, Exit, Instruction, Shader, Variable }
 
+// How many variables a shader declares, which decides how it's analyzed.
+pub table Width | fewest: Size | range: Size {
+  one_band      | 1            | 200
+  two_bands     | 257          | 256
+  barely_wide   | 513          | 20
+  wide          | 1000         | 500
+}
+
 // Makes a small shader with any shape of graph, including blocks that are never reached, loops
 // with several entries and loops with no way out. It uses only a few of the variables that it
 // declares, so that reads often meet writes, and those few are spread over several words.
-pub fn random_shader(seed: u32) -> Shader {
+pub fn random_shader(seed: u32, width: Width = :one_band) -> Shader {
   var rng = random.new(seed), builder = Builder()
-  declared = List.filled_by(1 + rng.below(200), n => builder.variable("v{n}"))
+  declared = List.filled_by(width.fewest + rng.below(width.range), n => builder.variable("v{n}"))
   var dice = Dice {
     variables: List.filled_by(1 + rng.below(10), _ => declared[rng.below(declared.size)]),
     blocks: List.filled_by(1 + rng.below(12), n => builder.block("b{n}")),
@@ -40,6 +48,51 @@ pub fn wide_shader(seed: u32) -> Shader {
     for variable in own { builder.add(block, :input(variable, 0)) }
     dice.variables = List.filled_by(1 + length, _ => shared[rng.below(shared.size)]) + own
     for _ in 0..length { builder.add(block, dice.instruction()) }
+    builder.set_exit(block, dice.exit())
+  }
+
+  builder.build()
+}
+
+// Makes one in which each variable whose number is a multiple of stride is live between blocks. The
+// others are temporaries. With a stride of 3 or more, the analysis renumbers the first kind.
+pub fn scattered_shader(seed: u32, live_count: Size, stride: Size) -> Shader {
+  var builder = Builder()
+  declared = List.filled_by(live_count * stride, n => builder.variable("v{n}"))
+  crossing = List.filled_by(live_count, n => declared[n * stride])
+  var dice = Dice {
+    variables: crossing,
+    blocks: List.filled_by(20, n => builder.block("b{n}")),
+    rng: random.new(seed),
+  }
+
+  for variable in crossing { builder.add(dice.block(), :output(0, variable)) }
+  for block in copy dice.blocks {
+    for _ in 0..20 {
+      temporary = declared[dice.rng.below(declared.size)]
+      builder.add(block, :move(temporary, dice.variable()))
+      builder.add(block, dice.instruction())
+      builder.add(block, :move(dice.variable(), temporary))
+    }
+
+    builder.set_exit(block, dice.exit())
+  }
+
+  builder.build()
+}
+
+// Makes one whose blocks have these lengths, and use a few variables from all over their range.
+pub fn shader_of_lengths(seed: u32, variable_count: Size, lengths: [Size]) -> Shader {
+  var rng = random.new(seed), builder = Builder()
+  declared = List.filled_by(variable_count, n => builder.variable("v{n}"))
+  var dice = Dice {
+    variables: List.filled_by(12, _ => declared[rng.below(declared.size)]),
+    blocks: lengths.map(length => builder.block("of {length}")),
+    rng,
+  }
+
+  for number, block in copy dice.blocks {
+    for _ in 0..lengths[number] { builder.add(block, dice.instruction()) }
     builder.set_exit(block, dice.exit())
   }
 
