@@ -2,6 +2,13 @@
 
 pub module
 
+part proofs/shader
+
+import ./meaning {
+  are_without, is_in_order, is_instruction, is_well_formed, kept, leads_only_below, selects_only,
+  names_only, reads, selects, uses_only, writes,
+}
+
 // Variables and blocks are numbered from 0, in the order that they were declared. Use each only
 // with the builder that it came from, and with that builder's shader.
 pub type Variable = distinct u32
@@ -37,6 +44,8 @@ pub type Exit =
   | discard  // Ends the run and throws the fragment away.
 
 pub fn Instruction.target(self) -> Variable? {
+  claim every v: Variable { (result == v) == writes(self, Int(v)) }
+
   match self {
     :constant(target, _) | :input(target, _) | :move(target, _) | :unary(target, _, _) => target
     :binary(target, _, _, _) | :mix(target, _, _, _) | :sample(target, _, _) => target
@@ -111,6 +120,8 @@ internal inline fn Instruction.each_access_backward<E>(self, visit: fn(Variable,
 
 // Returns the variable that chooses the next block, if there's a choice.
 pub fn Exit.selector(self) -> Variable? {
+  claim every v: Variable { (result == v) == selects(self, Int(v)) }
+
   match self {
     :branch(selector, _, _) | :switch(selector, _, _) => selector
     :jump(_) | :finish | :discard => none
@@ -145,6 +156,7 @@ internal fn Place.is_before(self, other: Place) -> Bool {
 // Only a Builder makes a Shader, so it has an entry, and has every variable and block that it
 // names.
 pub type Shader { pub readonly variable_names: List<Text>, pub readonly blocks: List<Block> }
+  claim is_well_formed(@blocks, @variable_names.size)
 
 pub fn Shader.name(self, variable: Variable) -> Str { @variable_names[Int(variable)] }
 
@@ -153,30 +165,113 @@ pub fn Shader.block(self, id: BlockId) -> read Block { @blocks[Int(id)] }
 // Removes the instructions at these places, which may be in any order. Later instructions move up,
 // while blocks and variables keep their numbers.
 pub fn Shader.remove_instructions(edit self, places: [Place]) {
+  // It only returns if each place is an instruction's, and then nothing else has changed.
+  claim every place in places { is_instruction(old @blocks, place) }
+  claim @variable_names == old @variable_names
+  claim are_without(@blocks, old @blocks, places)
+
   var is_ordered = true
-  for n in 1..places.size { is_ordered &= places[n - 1].is_before(places[n]) }
+  for n in 1..places.size {
+    invariant if is_ordered { is_in_order(places[..min(n, places.size)]) }
+
+    is_ordered &= places[n - 1].is_before(places[n])
+  }
+
   if is_ordered { return @remove_in_order(places) }
 
   var ordered = places.sorted_by(place => (Int(place.block), place.index))
   ordered.dedup()
+  prove every n, block in @blocks {
+    identical(
+      kept(block.instructions, block.instructions.size, n, ordered),
+      kept(block.instructions, block.instructions.size, n, places),
+    )
+  } by {
+    order_is_ignored(block.instructions, block.instructions.size, n, ordered, places)
+  }
+
   @remove_in_order(ordered)
 }
 
 // Each place closes the gap as far as the next one, so no instruction moves twice.
 fn Shader.remove_in_order(edit self, places: [Place]) {
+  proved require is_in_order(places)
+  claim every place in places { is_instruction(old @blocks, place) }
+  claim @variable_names == old @variable_names
+  claim are_without(@blocks, old @blocks, places)
+
+  spec originals = @blocks
   var gap = 0
+  prove every b, block in originals {
+    is_partly_removed(block.instructions, block.instructions, b, places, 0, 0)
+  } by {
+    next_block_is_ready(block.instructions, b, places, 0)
+  }
+
   for n, place in places {
+    invariant @blocks.size == originals.size
+    invariant every k in 0..n { is_instruction(originals, places[k]) }
+    invariant every b, block in originals {
+      @blocks[b].name == block.name and @blocks[b].exit == block.exit
+    }
+
+    invariant every b, block in originals {
+      is_partly_removed(@blocks[b].instructions, block.instructions, b, places, n, gap)
+    }
+
     edit instructions = @blocks[Int(place.block)].instructions
     if place.index >= instructions.size { panic("there's no instruction at that place") }
 
     is_last_in_block = n + 1 == places.size or places[n + 1].block != place.block
     end = if is_last_in_block { instructions.size } else { places[n + 1].index }
     gap += 1
-    for index in place.index + 1..end { instructions[index - gap] = instructions[index] }
+    spec original = originals[Int(place.block)].instructions
+    move_up(edit instructions, place.index + 1, end, gap)
+    proof unlisted_run_is_kept(original, Int(place.block), places, place.index + 1, end)
+    prove identical(instructions[..end - gap], kept(original, end, Int(place.block), places))
     if is_last_in_block {
       instructions.truncate(end - gap)
       gap = 0
+      prove every b in Int(place.block) + 1..originals.size {
+        is_partly_removed(originals[b].instructions, originals[b].instructions, b, places, n + 1, 0)
+      } by {
+        next_block_is_ready(originals[b].instructions, b, places, n + 1)
+      }
     }
+  }
+
+  prove every b, block in @blocks {
+    every instruction in block.instructions { uses_only(instruction, @variable_names.size) }
+  } by {
+    kept_are_originals(
+      originals[b].instructions,
+      originals[b].instructions.size,
+      b,
+      places,
+      @variable_names.size,
+    )
+  }
+}
+
+inline fn move_up(edit instructions: [Instruction], start: Int, end: Int, gap: Int) {
+  proved require 0 < gap <= start <= end, start <= instructions.size
+  claim end <= instructions.size
+  claim identical(
+    instructions[..end - gap],
+    (old instructions)[..start - gap] + (old instructions)[start..end],
+  )
+  claim every i in end..instructions.size { identical(instructions[i], (old instructions)[i]) }
+
+  for index in start..end {
+    invariant index <= instructions.size
+    invariant every i in 0..instructions.size {
+      identical(
+        instructions[i],
+        (old instructions)[if start - gap <= i < index - gap { i + gap } else { i }],
+      )
+    }
+
+    instructions[index - gap] = instructions[index]
   }
 }
 
@@ -226,33 +321,70 @@ pub fn Builder.set_exit(edit self, block: BlockId, take exit: Exit) {
 }
 
 pub fn Builder.build(take self) -> Shader fails BuildError {
+  // It refuses just what it has to, and the shader is what it was given.
+  claim succeeds == (@drafts.size > 0 and every draft in @drafts { @accepts(draft) })
+  claim (fails :no_blocks) == (@drafts.size == 0)
+  claim if succeeds {
+    result.variable_names == @variable_names
+      and result.blocks.size == @drafts.size
+      and every n, draft in @drafts { draft.became(result.blocks[n]) }
+  }
+
   if @drafts.is_empty() { fail :no_blocks }
 
   variable_count = @variable_names.size
   block_count = @drafts.size
   var blocks = List<Block>()
   blocks.reserve_exact(block_count)
-  for draft in take @drafts {
+  for n, draft in take @drafts {
+    invariant blocks.size == n
+    invariant every k in 0..n {
+      (old self).accepts((old @drafts)[k]) and (old @drafts)[k].became(blocks[k])
+    }
+
     Draft { name, instructions, exit } = take draft
     block = Block { exit: exit else fail :no_exit(name), name, instructions }
-    block.each_variable(variable => {
-      if Int(variable) >= variable_count { fail BuildError.unknown_variable(block.name, variable) }
-    })
-
-    block.exit.each_successor(next => {
-      if Int(next) >= block_count { fail BuildError.unknown_block(block.name, next) }
-    })
-
+    block.check_variables(variable_count)
+    block.check_successors(block_count)
     blocks.push(block)
   }
 
   Shader { variable_names: @variable_names, blocks }
 }
 
-fn Block.each_variable<E>(self, visit: fn(Variable) fails E) fails E {
+fn Block.check_variables(self, count: Size) fails BuildError {
+  claim succeeds
+    == ((every instruction in @instructions { uses_only(instruction, count) })
+      and selects_only(@exit, count))
+
+  claim never fails :no_blocks
+
   for instruction in @instructions {
-    instruction.each_access_backward((variable, _) => visit(variable))
+    instruction.each_access_backward((variable, _) => @check_variable(variable, count))
   }
 
-  if @exit.selector() is some(selector) { visit(selector) }
+  if @exit.selector() is some(selector) { @check_variable(selector, count) }
+}
+
+inline fn Block.check_variable(self, variable: Variable, count: Size) fails BuildError {
+  if Int(variable) >= count { fail :unknown_variable(@name, variable) }
+}
+
+fn Block.check_successors(self, count: Size) fails BuildError {
+  claim succeeds == leads_only_below(@exit, count)
+
+  claim never fails :no_blocks
+
+  @exit.each_successor(next => {
+    if Int(next) >= count { fail BuildError.unknown_block(@name, next) }
+  })
+}
+
+spec fn Builder.accepts(self, draft: Draft) -> Bool {
+  draft.exit is some(exit)
+    and names_only(draft.instructions, exit, @variable_names.size, @drafts.size)
+}
+
+spec fn Draft.became(self, block: Block) -> Bool {
+  block.name == @name and identical(block.instructions, @instructions) and @exit == block.exit
 }

@@ -1,0 +1,118 @@
+// What the package's claims mean by their words. None of this is compiled, and it calls none of the
+// package's code. Variables and blocks are given by their numbers.
+
+import ./shader { Block, Exit, Instruction, Place }
+
+pub spec fn reads(instruction: Instruction, v: Int) -> Bool {
+  match instruction {
+    :constant(_, _) | :input(_, _) => false
+    :move(_, a) | :unary(_, _, a) | :sample(_, _, a) | :output(_, a) => Int(a) == v
+    :binary(_, _, a, b) => Int(a) == v or Int(b) == v
+    :mix(_, a, b, c) => Int(a) == v or Int(b) == v or Int(c) == v
+  }
+}
+
+pub spec fn writes(instruction: Instruction, v: Int) -> Bool {
+  match instruction {
+    :constant(a, _) | :input(a, _) | :move(a, _) | :unary(a, _, _) => Int(a) == v
+    :binary(a, _, _, _) | :mix(a, _, _, _) | :sample(a, _, _) => Int(a) == v
+    :output(_, _) => false
+  }
+}
+
+pub spec fn selects(exit: Exit, v: Int) -> Bool {
+  exit is :branch(a, _, _) | :switch(a, _, _) and Int(a) == v
+}
+
+pub spec fn leads_to(exit: Exit, next: Int) -> Bool {
+  match exit {
+    :jump(a) => Int(a) == next
+    :branch(_, a, b) => Int(a) == next or Int(b) == next
+    :switch(_, cases, a) => Int(a) == next or any case in cases { Int(case) == next }
+    :finish | :discard => false
+  }
+}
+
+// Whether each variable that the instruction names is below this count.
+pub spec fn uses_only(instruction: Instruction, count: Int) -> Bool {
+  match instruction {
+    :constant(a, _) | :input(a, _) | :output(_, a) => Int(a) < count
+    :move(a, b) | :unary(a, _, b) | :sample(a, _, b) => Int(a) < count and Int(b) < count
+    :binary(a, _, b, c) => Int(a) < count and Int(b) < count and Int(c) < count
+    :mix(a, b, c, d) => Int(a) < count and Int(b) < count and Int(c) < count and Int(d) < count
+  }
+}
+
+pub spec fn selects_only(exit: Exit, count: Int) -> Bool {
+  if exit is :branch(a, _, _) | :switch(a, _, _) { Int(a) < count } else { true }
+}
+
+pub spec fn leads_only_below(exit: Exit, count: Int) -> Bool {
+  match exit {
+    :jump(a) => Int(a) < count
+    :branch(_, a, b) => Int(a) < count and Int(b) < count
+    :switch(_, cases, a) => Int(a) < count and every case in cases { Int(case) < count }
+    :finish | :discard => true
+  }
+}
+
+// Whether these instructions and this exit name only variables and blocks that were declared.
+pub spec fn names_only(
+  instructions: [Instruction],
+  exit: Exit,
+  variable_count: Int,
+  block_count: Int,
+) -> Bool {
+  (every instruction in instructions { uses_only(instruction, variable_count) })
+    and selects_only(exit, variable_count)
+    and leads_only_below(exit, block_count)
+}
+
+pub spec fn is_well_formed(blocks: [Block], variable_count: Int) -> Bool {
+  blocks.size > 0 and every block in blocks {
+    names_only(block.instructions, block.exit, variable_count, blocks.size)
+  }
+}
+
+pub spec fn is_instruction(blocks: [Block], place: Place) -> Bool {
+  Int(place.block) < blocks.size and place.index < blocks[Int(place.block)].instructions.size
+}
+
+pub spec fn comes_before(a: Place, b: Place) -> Bool {
+  Int(a.block) < Int(b.block) or (a.block == b.block and a.index < b.index)
+}
+
+// Whether the places are in the shader's order, with none twice.
+pub spec fn is_in_order(places: [Place]) -> Bool {
+  every j in 0..places.size {
+    every i in 0..j { comes_before(places[i], places[j]) }
+  }
+}
+
+pub spec fn is_listed(places: [Place], block: Int, index: Int) -> Bool {
+  any place in places { Int(place.block) == block and place.index == index }
+}
+
+// The instructions before end that aren't at one of the places, if they're in this block.
+pub spec fn kept(
+  instructions: [Instruction],
+  end: Int,
+  block: Int,
+  places: [Place],
+) -> [Instruction] {
+  if not (0 < end <= instructions.size) { return [] }
+  earlier = kept(instructions, end - 1, block, places)
+  if is_listed(places, block, end - 1) { earlier } else { earlier + [instructions[end - 1]] }
+}
+
+// Whether the blocks are the originals, less the instructions at these places.
+pub spec fn are_without(blocks: [Block], originals: [Block], places: [Place]) -> Bool {
+  blocks.size == originals.size and every n, original in originals {
+    blocks[n].name == original.name
+      and blocks[n].exit == original.exit
+      and identical(
+        blocks[n].instructions,
+        kept(original.instructions, original.instructions.size, n, places),
+      )
+  }
+}
