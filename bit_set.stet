@@ -2,12 +2,29 @@
 
 pub module
 
+part proofs/bit_set
+
 // The number n is bit n % 64 of word n / 64.
 pub type BitSet { pub readonly limit: Size, words: List<u64> } where words.size == (limit + 63) / 64
   // The last word's spare bits stay clear, so whole words can be counted, compared and visited.
   claim every n in @limit..64 * @words.size { not has_bit(@words[n / 64], n % 64) }
 
 BitSet is Equal
+
+// Two sets are equal exactly when they have the same limit and the same members.
+pub proof fn equal_sets_have_the_same_members(a: BitSet, b: BitSet) {
+  claim (a == b) == (a.limit == b.limit and every n in 0..a.limit { a.has(n) == b.has(n) })
+
+  if a.limit == b.limit and every n in 0..a.limit { a.has(n) == b.has(n) } {
+    prove every i in 0..a.words.size { a.words[i] == b.words[i] } by {
+      prove every k in 0..64 { has_bit(a.words[i], k) == has_bit(b.words[i], k) } by {
+        prove a.has(64 * i + k) == b.has(64 * i + k)
+      }
+
+      same_bits_are_equal(a.words[i], b.words[i])
+    }
+  }
+}
 
 // Returns an empty set that can hold the numbers from 0 to limit - 1.
 pub fn BitSet.new(limit: Size) -> BitSet {
@@ -143,7 +160,12 @@ pub simd fn BitSet.intersect_with(edit self, other: BitSet) -> ignorable Bool {
   removed != 0
 }
 
-pub simd fn BitSet.count(self) -> Int { @words.sum(word => word.count_ones()) }
+pub simd fn BitSet.count(self) -> Int {
+  claim result == range_list(0, @limit).count(n => @has(n))
+
+  proof counts_each_member(self)
+  @words.sum(word => word.count_ones())
+}
 
 pub fn BitSet.is_empty(self) -> Bool {
   claim result == every n in 0..@limit { not @has(n) }

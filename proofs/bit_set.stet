@@ -1,0 +1,55 @@
+// Why adding up the words' counts counts the members.
+
+part of bit_set
+
+proof fn same_bits_are_equal(a: u64, b: u64) {
+  require every k in 0..64 { has_bit(a, k) == has_bit(b, k) }
+  claim a == b
+}
+
+spec fn members_below(set: BitSet, end: Int) -> Int {
+  range_list(0, end).count(n => 0 <= n < set.limit and set.has(n))
+}
+
+proof fn counts_low_bits(set: BitSet, at: Int, bits: Int) {
+  require 0 <= at < set.words.size, 0 <= bits <= 64
+  decreases bits
+  claim members_below(set, 64 * at + bits)
+    == members_below(set, 64 * at)
+      + set.words[at].count_ones()
+      - high_bits(set.words[at], bits).count_ones()
+
+  if bits > 0 {
+    counts_low_bits(set, at, bits - 1)
+    counts_one_bit(set.words[at], bits - 1)
+  }
+}
+
+spec fn high_bits(word: u64, start: Int) -> u64 {
+  if 0 <= start < 64 { word >> start } else { 0 }
+}
+
+proof fn counts_one_bit(word: u64, k: Int) {
+  require 0 <= k < 64
+  claim high_bits(word, k).count_ones()
+    == high_bits(word, k + 1).count_ones() + Int(has_bit(word, k))
+}
+
+proof fn counts_whole_words(set: BitSet, end: Int) {
+  require 0 <= end <= set.words.size
+  decreases end
+  claim set.words[..end].sum(word => word.count_ones()) == members_below(set, 64 * end)
+
+  if end > 0 {
+    counts_whole_words(set, end - 1)
+    counts_low_bits(set, end - 1, 64)
+  }
+}
+
+proof fn counts_each_member(set: BitSet) {
+  claim set.words.sum(word => word.count_ones()) == members_below(set, set.limit)
+
+  counts_whole_words(set, set.words.size)
+  prove range_list(set.limit, 64 * set.words.size).count(n => 0 <= n < set.limit and set.has(n))
+    == 0
+}
