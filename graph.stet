@@ -1,9 +1,30 @@
 // A shader's control flow, in the compact form that the worklist runs on.
 
-import ./shader { Block }
+part proofs/graph
+
+import ./meaning { leads_to }
+import ./shader { Block, Exit }
 
 // The nodes are in postorder, and a node's position among them is its rank.
-pub type Graph { pub readonly nodes: List<Node>, links: List<Link> }
+pub type Graph {
+  pub readonly nodes: List<Node>,
+  pub readonly links: List<Link>,
+  pub readonly blocks: ProofOnly<List<Block>>,
+  pub readonly ranks: ProofOnly<List<u32>>,
+}
+  claim are_chains(@links)
+  // Each block has one node, which has just the block's successors, and all of its predecessors.
+  claim @blocks.size == @nodes.size and are_ranked(@nodes, @ranks)
+  claim every node in @nodes {
+    stands_for(node.successors, @links, @blocks[node.block].exit, @nodes.size)
+  }
+  claim every from in 0..@nodes.size {
+    every to in 0..@nodes.size {
+      if leads_to(@blocks[@nodes[from].block].exit, @nodes[to].block) {
+        has_predecessor(@nodes[to], to, @links, from)
+      }
+    }
+  }
 
 // The number after the last block's stands for the end of a run.
 pub data Node {
@@ -22,34 +43,115 @@ pub data Successors { first: u32, second: u32, cases: Chain = no_links }
 // A list of numbers, given by the position of its first link.
 pub type Chain = Size
 
-type Link { number: u32, rest: Chain }
+pub data Link { number: u32, rest: Chain }
 
 const no_links: Chain = 0
 
+pub spec fn is_in_chain(links: [Link], chain: Int, n: Int) -> Bool {
+  decreases max(chain, 0)
+
+  if not (0 < chain < links.size) { return false }
+  links[chain].number == n
+    or (links[chain].rest < chain and is_in_chain(links, links[chain].rest, n))
+}
+
+pub spec fn are_chains(links: [Link]) -> Bool {
+  links.size > 0 and every at in 1..links.size { links[at].rest < at }
+}
+
+pub spec fn are_ranked(nodes: [Node], ranks: [u32]) -> Bool {
+  ranks.size == nodes.size
+    and (every rank, node in nodes { node.block < ranks.size and ranks[node.block] == rank })
+    and (every block, rank in ranks { rank < nodes.size and nodes[rank].block == block })
+}
+
+pub spec fn names(successors: Successors, links: [Link], next: Int) -> Bool {
+  successors.first == next
+    or successors.second == next
+    or is_in_chain(links, successors.cases, next)
+}
+
+pub spec fn stands_for(
+  successors: Successors,
+  links: [Link],
+  exit: Exit,
+  block_count: Int,
+) -> Bool {
+  successors.cases < links.size
+    and every next in 0..block_count { names(successors, links, next) == leads_to(exit, next) }
+}
+
+// Whether the node, whose rank is to, lists the rank from.
+pub spec fn has_predecessor(node: Node, to: Int, links: [Link], from: Int) -> Bool {
+  if to / 64 == from / 64 {
+    has_bit(node.near_predecessors, from % 64)
+  } else {
+    is_in_chain(links, node.far_predecessors, from)
+  }
+}
+
 pub fn Graph.new(blocks: [Block]) -> Graph {
+  claim identical(result.blocks, blocks)
+  claim terminates
+
   end = u32(blocks.size)
   var links: List<Link> = [Link { number: 0, rest: no_links }]
-  exits = blocks.map(block => match block.exit {
-    :jump(next) => Successors { first: u32(next), second: u32(next) }
-    :branch(_, then, otherwise) => Successors { first: u32(then), second: u32(otherwise) }
-    :switch(_, choices, otherwise) => {
-      var cases = no_links
-      for next in choices { prepend(edit links, edit cases, u32(next)) }
-      Successors { first: u32(otherwise), second: u32(otherwise), cases }
-    }
-    :finish | :discard => Successors { first: end, second: end }
-  })
+  var exits = List.filled(blocks.size, Successors { first: end, second: end })
+  for at, block in blocks {
+    invariant are_chains(links)
+    invariant every b in 0..at { stands_for(exits[b], links, blocks[b].exit, end) }
+
+    exits[at] = successors_of(block.exit, end, edit links)
+  }
 
   var ranks = List.filled(blocks.size + 1, unseen)
   var nodes = search(exits, links, edit ranks)
   link_predecessors(edit nodes, edit links, ranks[..blocks.size])
-  Graph { nodes, links }
+  Graph { nodes, links, blocks: proof_only(blocks), ranks: proof_only(ranks[..blocks.size]) }
+}
+
+inline fn successors_of(exit: Exit, end: u32, edit links: List<Link>) -> Successors {
+  proved require are_chains(links)
+  claim extends(links, old links)
+  claim stands_for(result, links, exit, end)
+
+  match exit {
+    :jump(next) => Successors { first: u32(next), second: u32(next) }
+    :branch(_, then, otherwise) => Successors { first: u32(then), second: u32(otherwise) }
+    :switch(_, choices, otherwise) => {
+      var cases = no_links
+      for at, next in choices {
+        invariant extends(links, old links) and cases < links.size
+        invariant every n: Int {
+          is_in_chain(links, cases, n) == any k in 0..at { Int(choices[k]) == n }
+        }
+
+        prepend(edit links, edit cases, u32(next))
+      }
+
+      Successors { first: u32(otherwise), second: u32(otherwise), cases }
+    }
+    :finish | :discard => Successors { first: end, second: end }
+  }
 }
 
 fn prepend(edit links: List<Link>, edit chain: Chain, number: u32) {
+  proved require are_chains(links), chain < links.size
+  claim extends(links, old links) and chain < links.size
+  claim every n: Int {
+    is_in_chain(links, chain, n) == (n == number or is_in_chain(old links, old chain, n))
+  }
+
   if chain != no_links and links[chain].number == number { return }
   links.push(Link { number, rest: chain })
   chain = links.size - 1
+  prove every other in 0..chain {
+    every n: Int {
+      is_in_chain(links, other, n) == is_in_chain(old links, other, n)
+    }
+  } by {
+    push_keeps_chain(old links, links, other)
+  }
 }
 
 const unseen = u32.max_value()
@@ -58,21 +160,38 @@ const unseen = u32.max_value()
 // as the search leaves it. It keeps its own stack, since a path can be as long as the graph.
 fn search(exits: [Successors], links: [Link], edit ranks: [u32]) -> List<Node> {
   require ranks.size == exits.size + 1
+  proved require exits.size <= unseen, are_chains(links), every rank in ranks { rank == unseen }
+  claim are_ranked(result, ranks[..exits.size])
+  claim every node in result {
+    node.successors == exits[node.block] and node.far_predecessors == no_links
+  }
 
   var nodes = List<Node>(), path = List.filled(exits.size, Visit { block: 0, untried: no_links })
   nodes.reserve_exact(exits.size)
   ranks[exits.size] = 0
+  spec var depths = range_list(0, exits.size)
   for root in 0..exits.size {
+    invariant is_searched(exits, ranks, nodes, path, 0, depths, -1)
+    invariant ranks.count_of(unseen) + nodes.size == exits.size
+    invariant every block in 0..root { ranks[block] != unseen }
+
     if nodes.size == exits.size { break }
     if ranks[root] != unseen { continue }
 
     var visit = Visit { block: u32(root), untried: exits[root].cases }, depth = 0
     ranks[root] = 0
     loop {
+      invariant is_searched(exits, ranks, nodes, path, depth, depths, visit.block)
+      invariant ranks.count_of(unseen) + nodes.size + depth + 1 == exits.size
+      invariant every block in 0..root + 1 { ranks[block] != unseen }
+      decreases 2 * ranks.count_of(unseen) + depth
+
       successors = exits[visit.block]
       var next = successors.first
       if ranks[next] != unseen { next = successors.second }
       while visit.untried != no_links and ranks[next] != unseen {
+        decreases visit.untried
+
         next = links[visit.untried].number
         visit.untried = links[visit.untried].rest
       }
@@ -80,6 +199,7 @@ fn search(exits: [Successors], links: [Link], edit ranks: [u32]) -> List<Node> {
       if ranks[next] == unseen {
         ranks[next] = 0
         path[depth] = visit
+        spec depths = depths.with_item_at(visit.block, depth)
         depth += 1
         visit = Visit { block: next, untried: exits[next].cases }
       } else {
@@ -98,12 +218,45 @@ fn search(exits: [Successors], links: [Link], edit ranks: [u32]) -> List<Node> {
 type Visit { block: u32, untried: Chain }
 
 simd fn link_predecessors(edit nodes: [Node], edit links: List<Link>, ranks: [u32]) {
+  proved require are_chains(links), are_ranked(nodes, ranks)
+  proved require every node in nodes {
+    node.far_predecessors == no_links and node.successors.cases < links.size
+  }
+
+  claim adds_edges(nodes, links, old nodes, old links)
+  claim every from in 0..nodes.size {
+    every next in 0..ranks.size {
+      if names((old nodes)[from].successors, old links, next) {
+        has_edge(nodes, links, from, ranks, next)
+      }
+    }
+  }
+
   for from in 0..nodes.size {
+    invariant adds_edges(nodes, links, old nodes, old links)
+    invariant every done in 0..from {
+      every next in 0..ranks.size {
+        if names((old nodes)[done].successors, old links, next) {
+          has_edge(nodes, links, done, ranks, next)
+        }
+      }
+    }
+
     Successors { first, second, cases } = nodes[from].successors
+    spec (nodes_before, links_before) = (nodes, links)
     add_edge(edit nodes, edit links, from, ranks.get(first))
     add_edge(edit nodes, edit links, from, ranks.get(second))
     var rest = cases
     while rest != no_links {
+      invariant adds_edges(nodes, links, nodes_before, links_before) and rest < links_before.size
+      invariant every next in 0..ranks.size {
+        if names((old nodes)[from].successors, old links, next) {
+          has_edge(nodes, links, from, ranks, next) or is_in_chain(links_before, rest, next)
+        }
+      }
+
+      decreases rest
+
       add_edge(edit nodes, edit links, from, ranks.get(links[rest].number))
       rest = links[rest].rest
     }
@@ -111,6 +264,12 @@ simd fn link_predecessors(edit nodes: [Node], edit links: List<Link>, ranks: [u3
 }
 
 inline fn add_edge(edit nodes: [Node], edit links: List<Link>, from: Size, successor: u32?) {
+  proved require are_chains(links), every node in nodes { node.far_predecessors < links.size }
+  claim adds_edges(nodes, links, old nodes, old links)
+  claim if successor is some(to) {
+    to < nodes.size and has_predecessor(nodes[to], to, links, from)
+  }
+
   to = successor else return
   if to / 64 == from / 64 {
     nodes[to].near_predecessors |= u64(1) << (from % 64)
@@ -119,17 +278,18 @@ inline fn add_edge(edit nodes: [Node], edit links: List<Link>, from: Size, succe
   }
 }
 
-pub inline fn Graph.each_in(self, chain: Chain, visit: fn(u32)) {
-  var rest = chain
-  while rest != no_links {
-    visit(@links[rest].number)
-    rest = @links[rest].rest
-  }
+// Visits a chain's numbers.
+pub inline fn Graph.numbers_in(self, chain: Chain) -> Numbers {
+  Numbers { links: @links, rest: chain }
 }
 
-// Calls visit at least once with each block that may come after the node's.
-pub inline fn Graph.each_successor(self, node: Node, visit: fn(u32)) {
-  visit(node.successors.first)
-  visit(node.successors.second)
-  @each_in(node.successors.cases, visit)
+pub type Numbers { pub readonly links: [Link], pub readonly rest: Chain }
+
+pub Numbers is Iterator {
+  inline fn next(edit self) -> u32? {
+    if @rest == no_links { return none }
+    link = @links[@rest]
+    @rest = link.rest
+    link.number
+  }
 }

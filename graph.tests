@@ -1,4 +1,4 @@
-import ./shader { BlockId, Exit }
+import ./shader { BlockId }
 
 // Gives each node the kind of exit that suits its number of edges.
 fn graph_of(size: Size, edges: [(u32, u32)]) -> Graph {
@@ -34,16 +34,18 @@ test "each node has just the edges that it was given" (pairs: List<(Pick, Pick)>
 
   graph = spaced_graph(pairs)
   rank = try graph.postorder().find(spacing * node)
-  var found = Set<u32>()
-  graph.each_successor(graph.nodes[rank], next => { found.add(next) })
-  expect found == expected
+  Successors { first, second, cases } = graph.nodes[rank].successors
+  expect Set.of(graph.numbers_in(cases).list() + [first, second]) == expected
 }
 
 test "a node's predecessors are those with an edge to it" (pairs: List<(Pick, Pick)>, node: Pick) {
   graph = spaced_graph(pairs)
   rank = try graph.postorder().find(spacing * node)
   var found = Set<u32>()
-  graph.each_in(graph.nodes[rank].far_predecessors, far => { found.add(graph.postorder()[far]) })
+  for far in graph.numbers_in(graph.nodes[rank].far_predecessors) {
+    found.add(graph.postorder()[far])
+  }
+
   for bit in 0..64 {
     if (graph.nodes[rank].near_predecessors >> bit) & 1 == 1 {
       found.add(graph.postorder()[rank / 64 * 64 + bit])

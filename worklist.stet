@@ -54,7 +54,9 @@ simd fn gather(edit pending: [u64], graph: Graph, edit cells: [Cell]) {
       near = node.near_predecessors
       ahead |= near & ~passed
       behind |= near & passed
-      graph.each_in(node.far_predecessors, far => { pending[far / 64] |= u64(1) << (far % 64) })
+      for far in graph.numbers_in(node.far_predecessors) {
+        pending[far / 64] |= u64(1) << (far % 64)
+      }
     }
 
     pending[word] = behind
@@ -79,9 +81,9 @@ simd fn Worklist.spread(edit self, graph: Graph, edit cells: [Cell]) {
         if not visit(graph, edit cells, node) { continue }
 
         depth = @push(depth, rank / 64, node.near_predecessors)
-        graph.each_in(node.far_predecessors, far => {
+        for far in graph.numbers_in(node.far_predecessors) {
           depth = @push(depth, far / 64, u64(1) << (far % 64))
-        })
+        }
       }
     }
   }
@@ -111,7 +113,7 @@ inline fn visit(graph: Graph, edit cells: [Cell], node: Node) -> Bool {
 }
 
 pub inline fn live_after(graph: Graph, cells: [Cell], node: Node) -> Band {
-  var after = bands.empty
-  graph.each_successor(node, next => { after = union(after, cells[next].live) })
+  var after = union(cells[node.successors.first].live, cells[node.successors.second].live)
+  for next in graph.numbers_in(node.successors.cases) { after = union(after, cells[next].live) }
   after
 }
