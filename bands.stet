@@ -1,6 +1,8 @@
 // Variables don't affect each other's liveness, so it's found for a band of them at a time. A band
 // is a set that fits in one vector register.
 
+import ./word_sets { is_in }
+
 pub const band_words = 4
 pub const band_size = 64 * band_words
 
@@ -9,24 +11,39 @@ pub type Band = [u64; band_words]
 pub const empty: Band = [0; band_words]
 
 pub inline fn union(a: Band, b: Band) -> Band {
+  claim every k in 0..band_words { result[k] == a[k] | b[k] }
+  claim every n: Int { is_in(n, result) == (is_in(n, a) or is_in(n, b)) }
+
   var band = empty
   for k in 0..band_words { band[k] = a[k] | b[k] }
   band
 }
 
 pub inline fn intersection(a: Band, b: Band) -> Band {
+  claim every n: Int { is_in(n, result) == (is_in(n, a) and is_in(n, b)) }
+
   var band = empty
   for k in 0..band_words { band[k] = a[k] & b[k] }
   band
 }
 
 pub inline fn without(a: Band, b: Band) -> Band {
+  claim every k in 0..band_words { result[k] == a[k] & ~b[k] }
+  claim every n: Int { is_in(n, result) == (is_in(n, a) and not is_in(n, b)) }
+
   var band = empty
   for k in 0..band_words { band[k] = a[k] & ~b[k] }
   band
 }
 
-pub inline fn is_empty(band: Band) -> Bool { band == empty }
+pub inline fn is_empty(band: Band) -> Bool {
+  claim result == (band[0] == 0 and band[1] == 0 and band[2] == 0 and band[3] == 0)
+  claim if result {
+    every n: Int { not is_in(n, band) }
+  }
+
+  band == empty
+}
 
 // Overwrites the first of the words. If there are too few, the rest of the band has to be empty.
 pub inline fn store(band: Band, edit words: [u64]) {

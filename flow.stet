@@ -41,6 +41,8 @@ const cells_per_job = 2000
 const bits_per_job = 2_000_000
 
 pub fn Flow.settle(edit self, graph: Graph) {
+  require @cells_per_band == graph.nodes.size + 1
+
   cells_per_band = @cells_per_band
   if @cells.size <= cells_per_job { return settle_bands(graph, edit @cells, cells_per_band) }
 
@@ -50,8 +52,12 @@ pub fn Flow.settle(edit self, graph: Graph) {
 }
 
 fn settle_bands(graph: Graph, edit cells: [Cell], cells_per_band: Size) {
+  proved require cells_per_band == graph.nodes.size + 1
+
   var list = Worklist(graph.nodes.size)
   for band in 0..cells.size / cells_per_band {
+    invariant list.suits(graph.nodes.size)
+
     list.settle(graph, edit cells.chunk(band, cells_per_band))
   }
 }

@@ -90,6 +90,10 @@ pub spec fn has_predecessor(node: Node, to: Int, links: [Link], from: Int) -> Bo
   }
 }
 
+pub spec fn Graph.has(self, node: Node) -> Bool {
+  node.block < @nodes.size and @nodes[@ranks[node.block]] == node
+}
+
 pub fn Graph.new(blocks: [Block]) -> Graph {
   claim identical(result.blocks, blocks)
   claim terminates

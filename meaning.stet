@@ -1,6 +1,8 @@
 // What the package's claims mean by their words. None of this is compiled, and it calls none of the
 // package's code. Variables and blocks are given by their numbers.
 
+part proofs/paths
+
 import ./shader { Block, Exit, Instruction, Place }
 
 pub spec fn reads(instruction: Instruction, v: Int) -> Bool {
@@ -30,6 +32,41 @@ pub spec fn leads_to(exit: Exit, next: Int) -> Bool {
     :branch(_, a, b) => Int(a) == next or Int(b) == next
     :switch(_, cases, a) => Int(a) == next or any case in cases { Int(case) == next }
     :finish | :discard => false
+  }
+}
+
+// Whether some path from just before this instruction, or this exit, reads the variable within so
+// many steps, and doesn't overwrite it first.
+pub spec fn is_read_within(blocks: [Block], block: Int, index: Int, v: Int, steps: Int) -> Bool {
+  decreases max(steps, 0)
+
+  if steps <= 0 or not (0 <= block < blocks.size) or index < 0 { return false }
+  if index < blocks[block].instructions.size {
+    instruction = blocks[block].instructions[index]
+    reads(instruction, v)
+      or (not writes(instruction, v) and is_read_within(blocks, block, index + 1, v, steps - 1))
+  } else {
+    exit = blocks[block].exit
+    selects(exit, v) or any next in 0..blocks.size {
+      leads_to(exit, next) and is_read_within(blocks, next, 0, v, steps - 1)
+    }
+  }
+}
+
+// A path may be of any length, and this count has no limit.
+pub spec data Steps { count: Int }
+
+// A variable is live at a place if some path from there reads it before overwriting it.
+pub spec fn is_live(blocks: [Block], block: Int, index: Int, v: Int) -> Bool {
+  opaque
+  any steps: Steps { is_read_within(blocks, block, index, v, steps.count) }
+}
+
+// Whether it's live once the block's exit has been taken.
+pub spec fn is_live_out(blocks: [Block], block: Int, v: Int) -> Bool {
+  opaque
+  0 <= block < blocks.size and any next in 0..blocks.size {
+    leads_to(blocks[block].exit, next) and is_live(blocks, next, 0, v)
   }
 }
 

@@ -3,6 +3,11 @@
 
 import ./shader { Instruction, Variable }
 
+pub spec fn is_in(n: Int, set: [u64]) -> Bool {
+  opaque
+  0 <= n < 64 * set.size and has_bit(set[n / 64], n % 64)
+}
+
 pub fn empty(limit: Size) -> List<u64> { List.filled(limit.ceil_div(64), u64(0)) }
 
 pub inline fn has(set: [u64], n: Size) -> Bool { (set[n / 64] >> (n % 64)) & 1 == 1 }
@@ -28,4 +33,10 @@ pub inline fn walk_back(edit live: [u64], instructions: [Instruction]) {
       (variable, is_write) => step_back(edit live, variable, is_write)
     )
   }
+}
+
+pub proof fn with_word(set: [u64], at: Int, word: u64, n: Int) {
+  require 0 <= at < set.size, n >= 0
+  claim is_in(n, set.with_item_at(at, word))
+    == if n / 64 == at { has_bit(word, n % 64) } else { is_in(n, set) }
 }

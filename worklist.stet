@@ -1,23 +1,58 @@
 // Pushes liveness backwards through a shader's blocks until nothing moves.
 
-import ./bands { Band, is_empty, union, without }
-import ./graph { Graph, Node }
+part proofs/worklist
+
+import ./bands { Band, band_size, is_empty, union, without }
+import ./graph { Graph, Node, has_predecessor, is_in_chain }
+import ./meaning { is_live, is_live_out, leads_to, overwrites, reads_first }
+import ./shader { Block }
+import ./word_sets { is_in }
 
 // One block's part of one band. live starts as the variables that the block reads before it writes
 // them, and grows until it has all that are live at the block's start.
 pub data Cell { live: Band = bands.empty, written: Band = bands.empty }
+
+// Whether this bit of a band's cells stands for the variable, and is somewhere on its way from what
+// each block reads to what's live there. The last cell is for the end of a run.
+pub spec fn tracks(cells: [Cell], bit: Int, blocks: [Block], v: Int) -> Bool {
+  opaque
+  cells.size == blocks.size + 1
+    and not is_in(bit, cells[blocks.size].live)
+    and every b in 0..blocks.size {
+      is_in(bit, cells[b].written) == overwrites(blocks[b], 0, v)
+        and if is_in(bit, cells[b].live) {
+          is_live(blocks, b, 0, v)
+        } else {
+          not reads_first(blocks[b], 0, v)
+        }
+    }
+}
+
+// Whether this bit of a band's cells is set just where the variable is live.
+pub spec fn is_exact(cells: [Cell], bit: Int, blocks: [Block], v: Int) -> Bool {
+  opaque
+  cells.size == blocks.size + 1
+    and not is_in(bit, cells[blocks.size].live)
+    and every b in 0..blocks.size { is_in(bit, cells[b].live) == is_live(blocks, b, 0, v) }
+}
 
 // Sets only grow, so nothing becomes live without a path to a read. A block is pending from the
 // time that one of its successors' sets grows until it's next visited. The bits are by rank.
 pub type Worklist { pending: List<u64>, stacked: List<u64>, stack: List<u32> }
 
 pub fn Worklist.new(block_count: Size) -> Worklist {
+  claim result.suits(block_count)
+
   words = block_count.ceil_div(64)
   Worklist {
     pending: List.filled(words, u64(0)),
     stacked: List.filled(words, u64(0)),
     stack: List.filled(block_count, u32(0)),
   }
+}
+
+pub spec fn Worklist.suits(self, block_count: Int) -> Bool {
+  @pending.size == (block_count + 63) / 64
 }
 
 // This many are enough for loops that are nested six deep.
@@ -27,6 +62,15 @@ const plain_sweeps = 8
 // each sweep, and a deep nest of loops would take quadratic time. So if the first few sweeps aren't
 // enough, two kinds take turns.
 pub simd fn Worklist.settle(edit self, graph: Graph, edit cells: [Cell]) {
+  proved require @suits(graph.nodes.size), cells.size == graph.nodes.size + 1
+  claim every bit in 0..band_size {
+    every v: Int {
+      if tracks(old cells, bit, graph.blocks, v) { is_exact(cells, bit, graph.blocks, v) }
+    }
+  }
+
+  claim @suits(graph.nodes.size)
+  claim terminates
   claim never allocates
 
   count = graph.nodes.size
@@ -34,28 +78,90 @@ pub simd fn Worklist.settle(edit self, graph: Graph, edit cells: [Cell]) {
   if count % 64 != 0 { @pending[count / 64] = (u64(1) << (count % 64)) - 1 }
   var sweeps = 0
   while @pending.any(word => word != 0) {
+    invariant keeps_track(cells, old cells, graph.blocks)
+    invariant are_pending_or_settled(@pending, graph, cells)
+    decreases (room(cells), Int(not is_clear(@pending)))
+
     gather(edit @pending, graph, edit cells)
     sweeps += 1
     if sweeps >= plain_sweeps { @spread(graph, edit cells) }
+  }
+
+  prove every bit in 0..band_size {
+    every v: Int {
+      if tracks(cells, bit, graph.blocks, v) { is_exact(cells, bit, graph.blocks, v) }
+    }
+  } by {
+    if tracks(cells, bit, graph.blocks, v) { settled_is_exact(graph, cells, bit, v) }
   }
 }
 
 // Visits successors first, which carries liveness from anywhere in a nest of loops up to its head.
 simd fn gather(edit pending: [u64], graph: Graph, edit cells: [Cell]) {
+  proved require are_pending_or_settled(pending, graph, cells)
+  claim are_pending_or_settled(pending, graph, cells)
+  claim keeps_track(cells, old cells, graph.blocks)
+  claim room(cells) < room(old cells) or (room(cells) == room(old cells) and is_clear(pending))
+
   for word in 0..pending.size {
+    invariant are_pending_or_settled(pending, graph, cells)
+    invariant keeps_track(cells, old cells, graph.blocks)
+    invariant room(cells) < room(old cells)
+      or (room(cells) == room(old cells) and is_clear(pending[..word]))
+
     var ahead = pending[word], behind: u64 = 0
     while ahead != 0 {
+      invariant are_pending_or_settled(pending.with_item_at(word, ahead | behind), graph, cells)
+      invariant keeps_track(cells, old cells, graph.blocks)
+      invariant room(cells) < room(old cells)
+        or (room(cells) == room(old cells) and is_clear(pending[..word]) and behind == 0)
+      decreases 64 - ahead.trailing_zeros()
+
       rank = 64 * word + ahead.trailing_zeros()
       passed = ahead ^ (ahead - 1)
+      spec was_waiting = ahead | behind
+      spec waiting = pending.with_item_at(word, was_waiting)
+      prove every other in 0..graph.nodes.size {
+        if other != rank and is_in(other, waiting) {
+          is_in(other, pending.with_item_at(word, (ahead & (ahead - 1)) | behind))
+        }
+      }
+
+      spec lowest = ahead.trailing_zeros()
+      prove every later: u64 {
+        ((ahead & (ahead - 1)) | (later & ~passed)).trailing_zeros() > lowest
+      }
+
       ahead &= ahead - 1
       node = graph.nodes[rank]
       if not visit(graph, edit cells, node) { continue }
 
       near = node.near_predecessors
+      spec still_waiting = ahead | behind
       ahead |= near & ~passed
       behind |= near & passed
+      prove ahead | behind == still_waiting | near and rank / 64 == word
+      spec marked = pending
       for far in graph.numbers_in(node.far_predecessors) {
+        invariant _rest.links == graph.links
+        invariant every other in 0..graph.nodes.size {
+          if is_in(other, marked) or is_in_chain(graph.links, node.far_predecessors, other) {
+            is_in(other, pending) or is_in_chain(graph.links, _rest.rest, other)
+          }
+        }
+
         pending[far / 64] |= u64(1) << (far % 64)
+      }
+
+      spec now_waiting = pending.with_item_at(word, ahead | behind)
+      prove every other in 0..graph.nodes.size {
+        if (other != rank and is_in(other, waiting))
+            or has_predecessor(node, rank, graph.links, other) {
+          is_in(other, now_waiting)
+        }
+      } by {
+        word_sets.with_word(pending, word, ahead | behind, other)
+        word_sets.with_word(marked, word, was_waiting, other)
       }
     }
 
@@ -66,14 +172,36 @@ simd fn gather(edit pending: [u64], graph: Graph, edit cells: [Cell]) {
 // Carries liveness from the outermost heads back into their loops, by following each change depth
 // first. It visits a block at most once, and leaves it pending if another change reaches it.
 simd fn Worklist.spread(edit self, graph: Graph, edit cells: [Cell]) {
+  proved require are_pending_or_settled(@pending, graph, cells)
+  claim are_pending_or_settled(@pending, graph, cells)
+  claim keeps_track(cells, old cells, graph.blocks)
+  claim room(cells) <= room(old cells)
+  claim if is_clear(old @pending) { is_clear(@pending) }
+
   @stacked.fill(0)
   for word in reverse 0..@pending.size {
+    invariant @pending.size == old @pending.size and are_pending_or_settled(@pending, graph, cells)
+    invariant keeps_track(cells, old cells, graph.blocks) and room(cells) <= room(old cells)
+    invariant if is_clear(old @pending) { is_clear(@pending) }
+
     loop {
+      invariant are_pending_or_settled(@pending, graph, cells)
+      invariant keeps_track(cells, old cells, graph.blocks) and room(cells) <= room(old cells)
+      invariant if is_clear(old @pending) { is_clear(@pending) }
+      decreases (room(cells), ~(@stacked.get(word) else 0))
+
       roots = @pending[word] & ~@stacked[word]
       if roots == 0 { break }
 
       var depth = @push(0, word, u64(1) << (roots.bit_width() - 1))
+      spec (room_before, stacked_before) = (room(cells), @stacked)
       while depth > 0 {
+        invariant are_pending_or_settled(@pending, graph, cells)
+        invariant keeps_track(cells, old cells, graph.blocks)
+        invariant room(cells) < room_before
+          or (room(cells) == room_before and @stacked == stacked_before)
+        decreases (room(cells), max(depth, 0))
+
         depth -= 1
         rank = @stack[depth]
         @pending[rank / 64] &= ~(u64(1) << (rank % 64))
@@ -81,7 +209,15 @@ simd fn Worklist.spread(edit self, graph: Graph, edit cells: [Cell]) {
         if not visit(graph, edit cells, node) { continue }
 
         depth = @push(depth, rank / 64, node.near_predecessors)
+        spec marked = @pending
         for far in graph.numbers_in(node.far_predecessors) {
+          invariant _rest.links == graph.links and @pending.size == marked.size
+          invariant every other in 0..graph.nodes.size {
+            if is_in(other, marked) or is_in_chain(graph.links, node.far_predecessors, other) {
+              is_in(other, @pending) or is_in_chain(graph.links, _rest.rest, other)
+            }
+          }
+
           depth = @push(depth, far / 64, u64(1) << (far % 64))
         }
       }
@@ -91,6 +227,11 @@ simd fn Worklist.spread(edit self, graph: Graph, edit cells: [Cell]) {
 
 // Makes some of one word's ranks pending, and stacks those that are new. Returns the stack's depth.
 inline fn Worklist.push(edit self, depth: Int, word: Int, ranks: u64) -> Int {
+  claim 0 <= word < @pending.size
+    and @pending == (old @pending).with_item_at(word, (old @pending)[word] | ranks)
+  claim word < @stacked.size
+    and @stacked == (old @stacked).with_item_at(word, (old @stacked)[word] | ranks)
+
   var fresh = ranks & ~@stacked[word], top = depth
   @pending[word] |= ranks
   @stacked[word] |= ranks
@@ -105,15 +246,78 @@ inline fn Worklist.push(edit self, depth: Int, word: Int, ranks: u64) -> Int {
 
 // Brings one block's set up to date with its successors', and returns true if it grew.
 inline fn visit(graph: Graph, edit cells: [Cell], node: Node) -> Bool {
+  proved require graph.has(node), cells.size == graph.nodes.size + 1
+  claim keeps_track(cells, old cells, graph.blocks)
+  claim if result { room(cells) < room(old cells) } else { cells == old cells }
+
+  // It settles the block, and can only unsettle those that lead to it.
+  claim every rank, other in graph.nodes {
+    if other == node or is_settled(graph.blocks, old cells, other.block) {
+      is_settled(graph.blocks, cells, other.block)
+        or (result and has_predecessor(node, graph.ranks[node.block], graph.links, rank))
+    }
+  }
+
   after = live_after(graph, cells, node)
   edit cell = cells[node.block]
   added = without(without(after, cell.written), cell.live)
   cell.live = union(cell.live, without(after, cell.written))
+  proof growth_takes_room(
+    old cells,
+    cells,
+    node.block,
+    without(after, (old cells)[node.block].written),
+  )
+  prove every bit in 0..band_size {
+    every v: Int {
+      if tracks(old cells, bit, graph.blocks, v) { tracks(cells, bit, graph.blocks, v) }
+    }
+  } by {
+    meaning.live_across_block(graph.blocks, node.block, 0, v)
+    unfold tracks(old cells, bit, graph.blocks, v)
+    unfold tracks(cells, bit, graph.blocks, v)
+    unfold is_live_out(graph.blocks, node.block, v)
+  }
+
   not is_empty(added)
 }
 
 pub inline fn live_after(graph: Graph, cells: [Cell], node: Node) -> Band {
+  proved require graph.has(node), cells.size == graph.nodes.size + 1
+  claim every bit in 0..band_size {
+    if is_in_successor(graph.blocks, cells, node.block, bit) {
+      is_in(bit, result)
+    } else {
+      is_in(bit, cells[graph.nodes.size].live) or not is_in(bit, result)
+    }
+  }
+
   var after = union(cells[node.successors.first].live, cells[node.successors.second].live)
-  for next in graph.numbers_in(node.successors.cases) { after = union(after, cells[next].live) }
+  for next in graph.numbers_in(node.successors.cases) {
+    invariant _rest.links == graph.links
+    invariant every next in 0..cells.size {
+      if is_in_chain(graph.links, _rest.rest, next) {
+        is_in_chain(graph.links, node.successors.cases, next)
+      }
+    }
+
+    invariant every bit in 0..band_size {
+      every next in 0..graph.nodes.size {
+        if leads_to(graph.blocks[node.block].exit, next) and is_in(bit, cells[next].live) {
+          is_in(bit, after) or is_in_chain(graph.links, _rest.rest, next)
+        }
+      }
+    }
+
+    invariant every bit in 0..band_size {
+      if is_in(bit, after) {
+        is_in_successor(graph.blocks, cells, node.block, bit)
+          or is_in(bit, cells[graph.nodes.size].live)
+      }
+    }
+
+    after = union(after, cells[next].live)
+  }
+
   after
 }
