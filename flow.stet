@@ -1,12 +1,15 @@
 // The liveness of every band at the start of every block.
 
+part proofs/flow
+
 import parallel
 import ./bands { Band, band_size, band_words }
 import ./bit_set { BitSet }
 import ./graph { Graph }
-import ./shader { BlockId, Exit }
-import ./word_sets
-import ./worklist { Cell, Worklist }
+import ./meaning { is_live, is_live_out, leads_to, reads_first, selects }
+import ./shader { Block, BlockId, Exit }
+import ./word_sets { is_in }
+import ./worklist { Cell, Worklist, is_exact, is_summary, settles }
 
 // Each variable that might be live between blocks has a slot, which is its bit among the bands.
 pub data Flow {
@@ -20,11 +23,84 @@ pub data Flow {
   variable_limit: Size,
 }
 
+// The items that chunk gives, or none if they aren't all there.
+pub spec fn chunk_of<T: Exact>(items: [T], number: Int, size: Int) -> [T] {
+  opaque
+  if number < 0 or size < 0 or number * size + size > items.size { return [] }
+  items[number * size..number * size + size]
+}
+
+pub spec fn Flow.cells_of(self, band: Int) -> [Cell] { chunk_of(@cells, band, @cells_per_band) }
+
+// A slot that's left over stands for -1, which nothing reads or writes.
+pub spec fn Flow.variable_in(self, slot: Int) -> Int {
+  variables = @variables else return slot
+  if 0 <= slot < variables.size { Int(variables[slot]) } else { -1 }
+}
+
+pub spec fn Flow.is_shaped_for(self, block_count: Int) -> Bool {
+  slot_count = if @variables is some(variables) { variables.size } else { @variable_limit }
+  @cells_per_band == block_count + 1
+    and @band_count == (slot_count + band_size - 1) / band_size
+    and @cells.size == @band_count * @cells_per_band
+}
+
+// Whether each variable that some block reads before writing it has a slot, and none has two.
+pub spec fn Flow.has_slots_for(self, blocks: [Block]) -> Bool {
+  are_slots_for(blocks, @variables, @variable_limit)
+}
+
+pub spec fn are_slots_for(blocks: [Block], variables: List<u32>?, limit: Int) -> Bool {
+  (every block in blocks {
+    every v: Int {
+      if reads_first(block, 0, v) {
+        0 <= v < limit
+          and if variables is some(listed) {
+            any other in listed { Int(other) == v }
+          } else {
+            true
+          }
+      }
+    }
+  })
+    and if variables is some(listed) {
+      are_distinct(listed) and every v in listed { v < limit }
+    } else {
+      true
+    }
+}
+
+pub spec fn are_distinct(variables: [u32]) -> Bool {
+  every j in 0..variables.size {
+    every i in 0..j { variables[i] != variables[j] }
+  }
+}
+
+pub spec fn Flow.summarizes(self, blocks: [Block]) -> Bool {
+  @is_shaped_for(blocks.size) and @has_slots_for(blocks) and every band in 0..@band_count {
+    every bit in 0..band_size {
+      is_summary(@cells_of(band), bit, blocks, @variable_in(band_size * band + bit))
+    }
+  }
+}
+
+pub spec fn Flow.is_settled_for(self, blocks: [Block]) -> Bool {
+  @is_shaped_for(blocks.size) and @has_slots_for(blocks) and every band in 0..@band_count {
+    every bit in 0..band_size {
+      is_exact(@cells_of(band), bit, blocks, @variable_in(band_size * band + bit))
+    }
+  }
+}
+
 pub fn Flow.new(
   block_count: Size,
   variable_limit: Size,
   take variables: List<u32>? = none,
 ) -> Flow {
+  claim result.is_shaped_for(block_count)
+  claim result.variables == variables and result.variable_limit == variable_limit
+  claim every cell in result.cells { cell == Cell {} }
+
   band_count = (variables?.size else variable_limit).ceil_div(band_size)
   cells = List.filled(band_count * (block_count + 1), Cell {})
   Flow { cells, cells_per_band: block_count + 1, band_count, variables, variable_limit }
@@ -42,21 +118,60 @@ const bits_per_job = 2_000_000
 
 pub fn Flow.settle(edit self, graph: Graph) {
   require @cells_per_band == graph.nodes.size + 1
+  claim if (old self).summarizes(graph.blocks) { @is_settled_for(graph.blocks) }
+  claim self == Flow { ..old self, cells: @cells }
 
-  cells_per_band = @cells_per_band
-  if @cells.size <= cells_per_job { return settle_bands(graph, edit @cells, cells_per_band) }
+  settle_in_jobs(graph, edit @cells, @cells_per_band)
+  prove if (old self).is_shaped_for(graph.blocks.size) {
+    every band in 0..@band_count {
+      settles((old self).cells_of(band), @cells_of(band), graph.blocks)
+    }
+  } by {
+    prove every band in 0..@band_count {
+      settles((old self).cells_of(band), @cells_of(band), graph.blocks)
+    } by {
+      each_band_settles(old @cells, @cells, graph.blocks, @band_count, band)
+    }
+  }
+}
 
-  @cells.parallel_chunks(cells_per_job.round_up(cells_per_band), (_, edit cells) => {
-    settle_bands(graph, edit cells, cells_per_band)
+fn settle_in_jobs(graph: Graph, edit cells: [Cell], cells_per_band: Size) {
+  proved require cells_per_band == graph.nodes.size + 1
+  claim if cells.size % cells_per_band == 0 { all_settle(old cells, cells, graph.blocks) }
+
+  if cells.size <= cells_per_job { return settle_bands(graph, edit cells, cells_per_band) }
+
+  cells.parallel_chunks(cells_per_job.round_up(cells_per_band), (start, edit some_bands) => {
+    spec done = min(start, cells.size)
+
+    invariant cells[done..] == (old cells)[done..]
+    invariant if cells.size % cells_per_band == 0 { (cells.size - done) % cells_per_band == 0 }
+    invariant if cells.size % cells_per_band == 0 {
+      all_settle((old cells)[..done], cells[..done], graph.blocks)
+    }
+
+    spec (unsettled, earlier) = (some_bands, cells[..start])
+    settle_bands(graph, edit some_bands, cells_per_band)
+    spec end = start + some_bands.size
+    proof if cells.size % cells_per_band == 0 {
+      prove some_bands.size % cells_per_band == 0
+      prove (old cells)[..end][start..] == unsettled
+      runs_of_bands_join((old cells)[..end], earlier + some_bands, graph.blocks, start)
+    }
   })
 }
 
 fn settle_bands(graph: Graph, edit cells: [Cell], cells_per_band: Size) {
   proved require cells_per_band == graph.nodes.size + 1
+  claim if cells.size % cells_per_band == 0 { all_settle(old cells, cells, graph.blocks) }
 
   var list = Worklist(graph.nodes.size)
   for band in 0..cells.size / cells_per_band {
+    spec done = band * cells_per_band
+
     invariant list.suits(graph.nodes.size)
+    invariant done <= cells.size and cells[done..] == (old cells)[done..]
+    invariant all_settle((old cells)[..done], cells[..done], graph.blocks)
 
     list.settle(graph, edit cells.chunk(band, cells_per_band))
   }

@@ -12,19 +12,15 @@ import ./word_sets { is_in }
 // them, and grows until it has all that are live at the block's start.
 pub data Cell { live: Band = bands.empty, written: Band = bands.empty }
 
-// Whether this bit of a band's cells stands for the variable, and is somewhere on its way from what
-// each block reads to what's live there. The last cell is for the end of a run.
-pub spec fn tracks(cells: [Cell], bit: Int, blocks: [Block], v: Int) -> Bool {
+// Whether this bit of a band's cells says what each block does with the variable. The last cell is
+// for the end of a run.
+pub spec fn is_summary(cells: [Cell], bit: Int, blocks: [Block], v: Int) -> Bool {
   opaque
   cells.size == blocks.size + 1
     and not is_in(bit, cells[blocks.size].live)
     and every b in 0..blocks.size {
-      is_in(bit, cells[b].written) == overwrites(blocks[b], 0, v)
-        and if is_in(bit, cells[b].live) {
-          is_live(blocks, b, 0, v)
-        } else {
-          not reads_first(blocks[b], 0, v)
-        }
+      is_in(bit, cells[b].live) == reads_first(blocks[b], 0, v)
+        and is_in(bit, cells[b].written) == overwrites(blocks[b], 0, v)
     }
 }
 
@@ -34,6 +30,15 @@ pub spec fn is_exact(cells: [Cell], bit: Int, blocks: [Block], v: Int) -> Bool {
   cells.size == blocks.size + 1
     and not is_in(bit, cells[blocks.size].live)
     and every b in 0..blocks.size { is_in(bit, cells[b].live) == is_live(blocks, b, 0, v) }
+}
+
+pub spec fn settles(before: [Cell], after: [Cell], blocks: [Block]) -> Bool {
+  opaque
+  every bit in 0..band_size {
+    every v: Int {
+      if is_summary(before, bit, blocks, v) { is_exact(after, bit, blocks, v) }
+    }
+  }
 }
 
 // Sets only grow, so nothing becomes live without a path to a read. A block is pending from the
@@ -63,12 +68,7 @@ const plain_sweeps = 8
 // enough, two kinds take turns.
 pub simd fn Worklist.settle(edit self, graph: Graph, edit cells: [Cell]) {
   proved require @suits(graph.nodes.size), cells.size == graph.nodes.size + 1
-  claim every bit in 0..band_size {
-    every v: Int {
-      if tracks(old cells, bit, graph.blocks, v) { is_exact(cells, bit, graph.blocks, v) }
-    }
-  }
-
+  claim settles(old cells, cells, graph.blocks)
   claim @suits(graph.nodes.size)
   claim terminates
   claim never allocates
@@ -87,13 +87,7 @@ pub simd fn Worklist.settle(edit self, graph: Graph, edit cells: [Cell]) {
     if sweeps >= plain_sweeps { @spread(graph, edit cells) }
   }
 
-  prove every bit in 0..band_size {
-    every v: Int {
-      if tracks(cells, bit, graph.blocks, v) { is_exact(cells, bit, graph.blocks, v) }
-    }
-  } by {
-    if tracks(cells, bit, graph.blocks, v) { settled_is_exact(graph, cells, bit, v) }
-  }
+  proof nothing_pending_is_settled(graph, old cells, cells)
 }
 
 // Visits successors first, which carries liveness from anywhere in a nest of loops up to its head.

@@ -2,6 +2,22 @@
 
 part of worklist
 
+// Whether this bit of a band's cells stands for the variable, and is somewhere on its way from what
+// each block reads to what's live there.
+spec fn tracks(cells: [Cell], bit: Int, blocks: [Block], v: Int) -> Bool {
+  opaque
+  cells.size == blocks.size + 1
+    and not is_in(bit, cells[blocks.size].live)
+    and every b in 0..blocks.size {
+      is_in(bit, cells[b].written) == overwrites(blocks[b], 0, v)
+        and if is_in(bit, cells[b].live) {
+          is_live(blocks, b, 0, v)
+        } else {
+          not reads_first(blocks[b], 0, v)
+        }
+    }
+}
+
 // Whether each bit that stood for a variable still does.
 spec fn keeps_track(cells: [Cell], earlier: [Cell], blocks: [Block]) -> Bool {
   every bit in 0..band_size {
@@ -35,6 +51,34 @@ spec fn are_pending_or_settled(pending: [u64], graph: Graph, cells: [Cell]) -> B
 
 spec fn is_clear(words: [u64]) -> Bool {
   every word in words { word == 0 }
+}
+
+proof fn nothing_pending_is_settled(graph: Graph, before: [Cell], after: [Cell]) {
+  require keeps_track(after, before, graph.blocks)
+  require every node in graph.nodes { is_settled(graph.blocks, after, node.block) }
+  claim settles(before, after, graph.blocks)
+
+  prove every bit in 0..band_size {
+    every v: Int {
+      if is_summary(before, bit, graph.blocks, v) { is_exact(after, bit, graph.blocks, v) }
+    }
+  } by {
+    if is_summary(before, bit, graph.blocks, v) {
+      summary_tracks(before, bit, graph.blocks, v)
+      settled_is_exact(graph, after, bit, v)
+    }
+  }
+}
+
+proof fn summary_tracks(cells: [Cell], bit: Int, blocks: [Block], v: Int) {
+  require is_summary(cells, bit, blocks, v)
+  claim tracks(cells, bit, blocks, v)
+
+  prove every b in 0..blocks.size {
+    if reads_first(blocks[b], 0, v) { is_live(blocks, b, 0, v) }
+  } by {
+    meaning.live_across_block(blocks, b, 0, v)
+  }
 }
 
 proof fn settled_is_exact(graph: Graph, cells: [Cell], bit: Int, v: Int) {
