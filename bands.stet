@@ -53,3 +53,20 @@ pub inline fn store(band: Band, edit words: [u64]) {
     for k in 0..words.size { words[k] = band[k] }
   }
 }
+
+// Whether the words are the earlier ones, with this band in place of the one that has its number.
+pub proof fn is_stored(words: [u64], earlier: [u64], number: Int, band: Band) {
+  require number >= 0, words.size == earlier.size
+  require every at in 0..words.size {
+    words[at] == if at / band_words == number { band[at % band_words] } else { earlier[at] }
+  }
+
+  claim every n in 0..64 * words.size {
+    is_in(n, words)
+      == if n / band_size == number {
+        is_in(n - band_size * number, band)
+      } else {
+        is_in(n, earlier)
+      }
+  }
+}

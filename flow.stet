@@ -7,7 +7,7 @@ import ./bands { Band, band_size, band_words }
 import ./bit_set { BitSet }
 import ./graph { Graph }
 import ./meaning { is_live, is_live_out, leads_to, reads_first, selects }
-import ./shader { Block, BlockId, Exit }
+import ./shader { Block, BlockId, Exit, Shader }
 import ./word_sets { is_in }
 import ./worklist { Cell, Worklist, is_exact, is_summary, settles }
 
@@ -288,5 +288,32 @@ inline fn toggle_changes(edit words: [u64], before: Band, after: Band, variables
       words[variable / 64] ^= u64(1) << (variable % 64)
       changed &= changed - 1
     }
+  }
+}
+
+pub proof fn live_has_slot(blocks: [Block], variables: List<u32>?, limit: Int, block: Int, v: Int) {
+  require are_slots_for(blocks, variables, limit),
+    0 <= block < blocks.size,
+    is_live(blocks, block, 0, v)
+  claim 0 <= v < limit
+  claim if variables is some(listed) {
+    any other in listed { Int(other) == v }
+  }
+
+  if every other in blocks { not reads_first(other, 0, v) } {
+    meaning.unread_is_not_live(blocks, block, v)
+  }
+}
+
+pub proof fn declared_have_slots(shader: Shader) {
+  claim are_slots_for(shader.blocks, none, shader.variable_names.size)
+
+  spec count = shader.variable_names.size
+  prove every block in shader.blocks {
+    every v: Int {
+      if reads_first(block, 0, v) { 0 <= v < count }
+    }
+  } by {
+    if not (0 <= v < count) { meaning.undeclared_is_unread(block, 0, v, count) }
   }
 }

@@ -3,7 +3,8 @@
 
 part proofs/paths
 
-import ./shader { Block, Exit, Instruction, Place }
+import ./shader { Block, BlockId, Exit, Instruction, Place }
+import ./word_sets { is_in }
 
 pub spec fn reads(instruction: Instruction, v: Int) -> Bool {
   match instruction {
@@ -14,12 +15,17 @@ pub spec fn reads(instruction: Instruction, v: Int) -> Bool {
   }
 }
 
-pub spec fn writes(instruction: Instruction, v: Int) -> Bool {
+// An output writes no variable, which is given as -1.
+pub spec fn target_of(instruction: Instruction) -> Int {
   match instruction {
-    :constant(a, _) | :input(a, _) | :move(a, _) | :unary(a, _, _) => Int(a) == v
-    :binary(a, _, _, _) | :mix(a, _, _, _) | :sample(a, _, _) => Int(a) == v
-    :output(_, _) => false
+    :constant(a, _) | :input(a, _) | :move(a, _) | :unary(a, _, _) => Int(a)
+    :binary(a, _, _, _) | :mix(a, _, _, _) | :sample(a, _, _) => Int(a)
+    :output(_, _) => -1
   }
+}
+
+pub spec fn writes(instruction: Instruction, v: Int) -> Bool {
+  v >= 0 and target_of(instruction) == v
 }
 
 pub spec fn selects(exit: Exit, v: Int) -> Bool {
@@ -128,6 +134,28 @@ pub spec fn is_in_order(places: [Place]) -> Bool {
 
 pub spec fn is_listed(places: [Place], block: Int, index: Int) -> Bool {
   any place in places { Int(place.block) == block and place.index == index }
+}
+
+// Whether there's an instruction here, and it writes a variable that isn't live afterward.
+pub spec fn is_dead_store(blocks: [Block], block: Int, index: Int) -> Bool {
+  opaque
+  if not (0 <= block < blocks.size and 0 <= index < blocks[block].instructions.size) {
+    return false
+  }
+
+  v = target_of(blocks[block].instructions[index])
+  v >= 0 and not is_live(blocks, block, index + 1, v)
+}
+
+// Whether these are all of the dead stores and nothing else, in the shader's order.
+pub spec fn are_the_dead_stores(places: [Place], blocks: [Block]) -> Bool {
+  is_in_order(places)
+    and (every place in places { is_dead_store(blocks, Int(place.block), place.index) })
+    and every block in 0..blocks.size {
+      every index: Int {
+        if is_dead_store(blocks, block, index) { is_listed(places, block, index) }
+      }
+    }
 }
 
 // The instructions before end that aren't at one of the places, if they're in this block.

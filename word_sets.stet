@@ -8,13 +8,30 @@ pub spec fn is_in(n: Int, set: [u64]) -> Bool {
   0 <= n < 64 * set.size and has_bit(set[n / 64], n % 64)
 }
 
-pub fn empty(limit: Size) -> List<u64> { List.filled(limit.ceil_div(64), u64(0)) }
+pub fn empty(limit: Size) -> List<u64> {
+  claim result.size == (limit + 63) / 64
+  claim every n: Int { not is_in(n, result) }
 
-pub inline fn has(set: [u64], n: Size) -> Bool { (set[n / 64] >> (n % 64)) & 1 == 1 }
+  List.filled(limit.ceil_div(64), u64(0))
+}
 
-pub inline fn add(edit set: [u64], n: Size) { set[n / 64] |= u64(1) << (n % 64) }
+pub inline fn has(set: [u64], n: Size) -> Bool {
+  claim result == is_in(n, set)
 
-pub inline fn remove(edit set: [u64], n: Size) { set[n / 64] &= ~(u64(1) << (n % 64)) }
+  (set[n / 64] >> (n % 64)) & 1 == 1
+}
+
+pub inline fn add(edit set: [u64], n: Size) {
+  claim every m: Int { is_in(m, set) == (is_in(m, old set) or m == n) }
+
+  set[n / 64] |= u64(1) << (n % 64)
+}
+
+pub inline fn remove(edit set: [u64], n: Size) {
+  claim every m: Int { is_in(m, set) == (is_in(m, old set) and m != n) }
+
+  set[n / 64] &= ~(u64(1) << (n % 64))
+}
 
 pub inline fn add_all(edit set: [u64], other: [u64]) {
   require other.size == set.size

@@ -286,6 +286,14 @@ pub inline fn live_after(graph: Graph, cells: [Cell], node: Node) -> Band {
     }
   }
 
+  claim every bit in 0..band_size {
+    every v: Int {
+      if is_exact(cells, bit, graph.blocks, v) {
+        is_in(bit, result) == is_live_out(graph.blocks, node.block, v)
+      }
+    }
+  }
+
   var after = union(cells[node.successors.first].live, cells[node.successors.second].live)
   for next in graph.numbers_in(node.successors.cases) {
     invariant _rest.links == graph.links

@@ -173,3 +173,59 @@ pub proof fn undeclared_is_unread(block: Block, index: Int, v: Int, count: Int) 
 
   if 0 <= index < block.instructions.size { undeclared_is_unread(block, index + 1, v, count) }
 }
+
+// The blocks that the exit names, in the order that each_successor visits them.
+pub spec fn successors(exit: Exit) -> [BlockId] {
+  claim every next: Int {
+    leads_to(exit, next) == any id in result { Int(id) == next }
+  }
+
+  match exit {
+    :jump(a) => [a]
+    :branch(_, a, b) => [a, b]
+    :switch(_, cases, a) => cases + [a]
+    :finish | :discard => []
+  }
+}
+
+// Whether the variable is live at the start of one of the first count blocks that the exit names.
+pub spec fn is_live_after_first(blocks: [Block], exit: Exit, count: Int, v: Int) -> Bool {
+  any k in 0..min(count, successors(exit).size) { is_live(blocks, Int(successors(exit)[k]), 0, v) }
+}
+
+pub proof fn live_after_all(blocks: [Block], block: Int, count: Int) {
+  require 0 <= block < blocks.size,
+    leads_only_below(blocks[block].exit, blocks.size),
+    count == successors(blocks[block].exit).size
+  claim every v: Int {
+    is_live_after_first(blocks, blocks[block].exit, count, v) == is_live_out(blocks, block, v)
+  }
+}
+
+// The words hold just the variables that are live at this place.
+pub spec fn holds_live(words: [u64], blocks: [Block], block: Int, index: Int) -> Bool {
+  every v: Int { is_in(v, words) == is_live(blocks, block, index, v) }
+}
+
+pub proof fn step_back_over(blocks: [Block], block: Int, index: Int) {
+  require 0 <= block < blocks.size, 0 <= index < blocks[block].instructions.size
+
+  spec instruction = blocks[block].instructions[index]
+  claim every v: Int {
+    is_live(blocks, block, index, v)
+      == (reads(instruction, v)
+        or (not writes(instruction, v) and is_live(blocks, block, index + 1, v)))
+  } by {
+    live_before_instruction(blocks, block, index, v)
+  }
+}
+
+pub proof fn step_back_over_exit(blocks: [Block], block: Int) {
+  require 0 <= block < blocks.size
+  claim every v: Int {
+    is_live(blocks, block, blocks[block].instructions.size, v)
+      == (selects(blocks[block].exit, v) or is_live_out(blocks, block, v))
+  } by {
+    live_before_exit(blocks, block, v)
+  }
+}
