@@ -33,9 +33,9 @@ pub spec fn chunk_of<T: Exact>(items: [T], number: Int, size: Int) -> [T] {
 pub spec fn Flow.cells_of(self, band: Int) -> [Cell] { chunk_of(@cells, band, @cells_per_band) }
 
 // A slot that's left over stands for -1, which nothing reads or writes.
-pub spec fn Flow.variable_in(self, slot: Int) -> Int {
-  variables = @variables else return slot
-  if 0 <= slot < variables.size { Int(variables[slot]) } else { -1 }
+pub spec fn variable_in(variables: List<u32>?, slot: Int) -> Int {
+  listed = variables else return slot
+  if 0 <= slot < listed.size { Int(listed[slot]) } else { -1 }
 }
 
 pub spec fn Flow.is_shaped_for(self, block_count: Int) -> Bool {
@@ -79,7 +79,7 @@ pub spec fn are_distinct(variables: [u32]) -> Bool {
 pub spec fn Flow.summarizes(self, blocks: [Block]) -> Bool {
   @is_shaped_for(blocks.size) and @has_slots_for(blocks) and every band in 0..@band_count {
     every bit in 0..band_size {
-      is_summary(@cells_of(band), bit, blocks, @variable_in(band_size * band + bit))
+      is_summary(@cells_of(band), bit, blocks, variable_in(@variables, band_size * band + bit))
     }
   }
 }
@@ -87,7 +87,7 @@ pub spec fn Flow.summarizes(self, blocks: [Block]) -> Bool {
 pub spec fn Flow.is_settled_for(self, blocks: [Block]) -> Bool {
   @is_shaped_for(blocks.size) and @has_slots_for(blocks) and every band in 0..@band_count {
     every bit in 0..band_size {
-      is_exact(@cells_of(band), bit, blocks, @variable_in(band_size * band + bit))
+      is_exact(@cells_of(band), bit, blocks, variable_in(@variables, band_size * band + bit))
     }
   }
 }

@@ -1,16 +1,28 @@
 // Analyzes a shader that has any number of variables. Only one that some block reads before writing
 // it can be live between blocks, and temporaries aren't, so most variables need no slot.
 
+part proofs/scan
+
 import masks
 import parallel
 import ./bands { Band, band_size, band_words }
-import ./flow { Flow }
+import ./flow { Flow, chunk_of, variable_in }
 import ./graph { Graph }
 import ./shader { Block, BlockId, Place, Shader, Variable }
-import ./worklist
+import ./meaning {
+  are_the_dead_stores, comes_before, is_dead_store, is_in_order, is_listed, is_live, is_live_out,
+  overwrites, reads, reads_first, selects, target_of,
+}
+import ./word_sets { is_in }
+import ./worklist { Cell, is_exact, is_summary }
+
+// The last band of numbers is left out, so that no_variable is never a slot.
+const max_variables = (1 << 32) - band_size
 
 // Returns the settled flow and the dead stores.
 pub fn analyze(shader: Shader) -> (Flow, List<Place>) {
+  require shader.variable_names.size <= max_variables
+
   (graph, scanned) = parallel.both_complete(() => Graph(shader.blocks), () => scan_in_parts(shader))
   var parts = scanned
   var found = assign_slots(edit parts, shader.blocks.size)
@@ -24,6 +36,9 @@ pub fn analyze(shader: Shader) -> (Flow, List<Place>) {
 
 // A block's accesses don't depend on any other block's, so runs of blocks are scanned side by side.
 fn scan_in_parts(shader: Shader) -> List<Accesses> {
+  proved require shader.variable_names.size <= max_variables
+  claim describe(result, shader.blocks, none)
+
   blocks = shader.blocks
   part_size = max(min_part_size, blocks.size.ceil_div(max_parts))
   parallel.filled_by(blocks.size.ceil_div(part_size), n => {
@@ -54,11 +69,15 @@ type Accesses {
 }
 
 const no_variable: u32 = u32.max_value()
+const no_write = Access { variable: no_variable, block: 0 }
 
 fn Accesses.new(blocks: [Block], first_block: Size, variable_count: Size) -> Accesses {
+  proved require variable_count <= max_variables
+  claim result.first_block == first_block and result.describes(blocks, none)
+
   count = 1 + blocks.sum(block => block.instructions.size)
   var incoming = List.filled(3 * count + blocks.size, Access { variable: 0, block: 0 })
-  var writes = List.filled(count, Access { variable: no_variable, block: 0 })
+  var writes = List.filled(count, no_write)
   var fates = List.filled(count.round_up(64), used)
   var first_numbers = List.filled(blocks.size, Size(0))
   var last_writes = List.filled(variable_count, Size(0))
@@ -87,12 +106,46 @@ simd fn scan(
   edit first_numbers: [Size],
 ) -> Int {
   require fates.size == writes.size, first_numbers.size == blocks.size
+  proved require last_writes.size <= max_variables, every source in last_writes { source == 0 }
+  proved require writes.size == 1 + blocks.sum(block => block.instructions.size)
+  proved require every k in 0..writes.size { writes[k] == no_write and fates[k] == used }
+  claim 0 <= result <= incoming.size
+  claim are_incoming(incoming[..result], blocks, first_block, none)
+  claim are_numbered(first_numbers, blocks, blocks.size, writes.size)
+  claim are_stores(writes, fates, first_numbers, blocks, first_block, none)
 
   var found = 0, first: Size = 1
   for at, block in blocks {
+    invariant 0 <= found <= incoming.size
+      and first == 1 + blocks[..at].sum(block => block.instructions.size)
+    invariant every source in last_writes { source < first }
+    invariant are_all_incoming(incoming[..found], blocks, first_block, none)
+      and has_all_incoming(incoming[..found], blocks, first_block, at, none)
+    invariant are_numbered(first_numbers, blocks, at, first)
+    invariant every k in first..writes.size { writes[k] == no_write and fates[k] == used }
+    invariant every b in 0..at {
+      has_stores_of(writes, fates, first_numbers[b], blocks[b], first_block + b, none)
+    }
+
+    invariant writes[0] == no_write and fates[0] == used
+
     id = u32(first_block + at)
     first_numbers[at] = first
+    spec (writes_before, fates_before) = (writes, fates)
+    proof numbers_fit(blocks, at)
     for index, instruction in block.instructions {
+      invariant 0 <= found <= incoming.size
+      invariant are_all_incoming(incoming[..found], blocks, first_block, none)
+        and has_all_incoming(incoming[..found], blocks, first_block, at, none)
+      invariant has_incoming_so_far(incoming[..found], last_writes, first, block, id, index)
+      invariant every k in 0..writes.size {
+        if not (first <= k < first + index) {
+          writes[k] == writes_before[k] and fates[k] == fates_before[k]
+        }
+      }
+
+      invariant has_stores_so_far(writes, fates, last_writes, first, block, id, index)
+
       instruction.each_access((variable, is_write) => {
         source = last_writes[Int(variable)]
         access = Access { variable: u32(variable), block: id }
@@ -173,6 +226,8 @@ simd fn Accesses.summarize(self, edit found: Flow) {
 
 // Returns, for each band in turn, what's live after each block.
 simd fn find_live_out(graph: Graph, settled: Flow) -> List<Band> {
+  require settled.cells_per_band == graph.nodes.size + 1
+
   block_count = u32(graph.nodes.size)
   var live_out = List.filled(settled.band_count * block_count, bands.empty)
   for band in 0..settled.band_count {
