@@ -1,7 +1,7 @@
 // Analyzes a shader that has any number of variables. Only one that some block reads before writing
 // it can be live between blocks, and temporaries aren't, so most variables need no slot.
 
-part proofs/scan
+part proofs/scan, proofs/slots
 
 import masks
 import parallel
@@ -22,15 +22,31 @@ const max_variables = (1 << 32) - band_size
 // Returns the settled flow and the dead stores.
 pub fn analyze(shader: Shader) -> (Flow, List<Place>) {
   require shader.variable_names.size <= max_variables
+  claim result.0.is_settled_for(shader.blocks)
+  claim are_the_dead_stores(result.1, shader.blocks)
 
   (graph, scanned) = parallel.both_complete(() => Graph(shader.blocks), () => scan_in_parts(shader))
   var parts = scanned
-  var found = assign_slots(edit parts, shader.blocks.size)
-  for part in parts { part.summarize(edit found) }
+  var found = assign_slots(edit parts, shader)
+  spec empty = found
+  proof nothing_is_summarized(found, shader.blocks)
+  for _n, part in parts {
+    invariant found == Flow { ..empty, cells: found.cells } and found.cells.size == empty.cells.size
+    invariant is_summarized_below(found, shader.blocks, start_of(parts, _n))
+
+    spec before = found
+    proof accesses_are_in_blocks(part, shader.blocks, found.variables)
+    part.summarize(edit found)
+    proof part_is_summarized(part, before, found, shader.blocks)
+  }
+
+  proof all_is_summarized(found, shader.blocks)
   found.settle(graph)
 
   live_out = find_live_out(graph, found)
-  dead = parallel.map(parts, part => part.find_dead_stores(live_out, u32(shader.blocks.size)))
+  settled: ProofOnly<Flow> = proof_only(found)
+  dead = parallel.map(parts, part => part.find_dead_stores(live_out, shader.blocks, settled))
+  proof runs_join(dead, parts, shader.blocks, parts.size)
   (found, dead.flatten())
 }
 
@@ -176,17 +192,43 @@ simd fn scan(
 }
 
 // Returns an empty flow, and leaves slots in place of the variables in the accesses.
-simd fn assign_slots(edit parts: [Accesses], block_count: Size) -> Flow {
+simd fn assign_slots(edit parts: [Accesses], shader: Shader) -> Flow {
+  proved require shader.variable_names.size <= max_variables, describe(parts, shader.blocks, none)
+  claim describe(parts, shader.blocks, result.variables)
+  claim result.is_shaped_for(shader.blocks.size) and result.has_slots_for(shader.blocks)
+  claim result.variable_limit <= shader.variable_names.size
+    and band_size * result.band_count <= max_variables
+  claim every cell in result.cells { cell == Cell {} }
+
+  block_count = shader.blocks.size
   var limit: Size = 0
-  for part in parts {
-    for access in part.incoming { limit = max(limit, Int(access.variable) + 1) }
+  proof incoming_are_declared(parts, shader)
+  for _n, part in parts {
+    invariant limit <= shader.variable_names.size
+    invariant every done in 0.._n { are_below(parts[done].incoming, limit) }
+
+    spec before = limit
+    for _at, access in part.incoming {
+      invariant before <= limit <= shader.variable_names.size
+        and are_below(part.incoming[.._at], limit)
+
+      limit = max(limit, Int(access.variable) + 1)
+    }
   }
 
+  proof incoming_have_slots(parts, shader.blocks, none, limit)
   if limit <= 2 * band_size { return Flow(block_count, limit) }
 
   var slots = List.filled(limit, no_variable), variables = List<u32>()
-  for part in parts {
-    for access in part.incoming {
+  for _n, part in parts {
+    invariant slots.size == limit and is_numbering(slots, variables)
+    invariant every done in 0.._n { have_slots(parts[done].incoming, slots) }
+
+    for _at, access in part.incoming {
+      invariant slots.size == limit and is_numbering(slots, variables)
+      invariant every done in 0.._n { have_slots(parts[done].incoming, slots) }
+      invariant have_slots(part.incoming[.._at], slots)
+
       if slots[access.variable] != no_variable { continue }
       slots[access.variable] = u32(variables.size)
       variables.push(access.variable)
@@ -195,56 +237,169 @@ simd fn assign_slots(edit parts: [Accesses], block_count: Size) -> Flow {
 
   // Renumbering has to be undone for each set, so it's only worth it if it saves many slots.
   if variables.size > limit / 2 { return Flow(block_count, limit) }
-  parts.parallel_each((_, edit part) => {
-    for edit access in part.incoming { access.variable = slots[access.variable] }
-    for edit access in part.writes {
-      access.variable = slots.get(access.variable) else no_variable
-    }
+  proof incoming_have_slots(parts, shader.blocks, variables, limit)
+  parts.parallel_each((n, edit part) => {
+    invariant every done in 0..n { parts[done].is_renumbered((old parts)[done], slots) }
+    invariant every later in n..parts.size { parts[later] == (old parts)[later] }
+
+    part.renumber(slots)
   })
+
+  prove every n, part in parts { part.describes_its_run(shader.blocks, variables) } by {
+    renumbering_keeps_description(
+      part,
+      (old parts)[n],
+      shader.blocks[part.first_block..part.end_block()],
+      slots,
+      variables,
+    )
+  }
 
   Flow(block_count, limit, variables)
 }
 
+inline fn Accesses.renumber(edit self, slots: [u32]) {
+  claim @is_renumbered(old self, slots)
+
+  for edit access in @incoming { access.variable = slots[access.variable] }
+  for edit access in @writes {
+    access.variable = slots.get(access.variable) else no_variable
+  }
+}
+
 // Fills in the cells. A variable with no slot adds no bit to the last one, which saves a branch.
 simd fn Accesses.summarize(self, edit found: Flow) {
+  proved require found.cells.size == found.band_count * found.cells_per_band
+  proved require every access in @incoming { access.block < found.cells_per_band }
+  proved require every access in @writes { access.block < found.cells_per_band }
+  claim found == Flow { ..old found, cells: found.cells }
+    and found.cells.size == old found.cells.size
+  claim has_bits_added(
+    found.cells,
+    old found.cells,
+    found.band_count,
+    found.cells_per_band,
+    @incoming,
+    @writes,
+  )
+
   if found.band_count == 0 { return }
 
   stride = u32(found.cells_per_band)
   last_slot = u32(found.band_count * band_size - 1)
   edit cells = found.cells[..]
-  for Access { variable: slot, block } in @incoming {
+  for _at, Access { variable: slot, block } in @incoming {
+    invariant has_bits_added(
+      cells,
+      old found.cells,
+      old found.band_count,
+      stride,
+      @incoming[.._at],
+      [],
+    )
+
+    spec before = cells
     edit cell = cells[Int(slot / band_size) * stride + block]
     cell.live[slot / 64 % band_words] |= u64(1) << (slot % 64)
+    proof adds_read(cells, before, old found.cells, old found.band_count, stride, @incoming, _at)
   }
 
-  for Access { variable, block } in @writes {
+  for _at, Access { variable, block } in @writes {
+    invariant has_bits_added(
+      cells,
+      old found.cells,
+      old found.band_count,
+      stride,
+      @incoming,
+      @writes[.._at],
+    )
+
+    spec before = cells
     slot = min(variable, last_slot)
     edit cell = cells[Int(slot / band_size) * stride + block]
     cell.written[slot / 64 % band_words] |= u64(slot == variable) << (slot % 64)
+    proof adds_write(
+      cells,
+      before,
+      old found.cells,
+      old found.band_count,
+      stride,
+      @incoming,
+      @writes,
+      _at,
+    )
   }
 }
 
 // Returns, for each band in turn, what's live after each block.
 simd fn find_live_out(graph: Graph, settled: Flow) -> List<Band> {
-  require settled.cells_per_band == graph.nodes.size + 1
+  proved require settled.is_settled_for(graph.blocks)
+  claim is_live_out_of(result, settled, graph.blocks)
 
   block_count = u32(graph.nodes.size)
   var live_out = List.filled(settled.band_count * block_count, bands.empty)
   for band in 0..settled.band_count {
+    invariant live_out.size == settled.band_count * block_count
+    invariant every done in 0..band {
+      is_live_out_of_band(
+        chunk_of(live_out, done, block_count),
+        done,
+        settled.variables,
+        graph.blocks,
+      )
+    }
+
+    spec before = live_out
     cells = settled.band(band)
     edit sets = live_out.chunk(band, block_count)
-    for node in graph.nodes { sets[node.block] = worklist.live_after(graph, cells, node) }
+    prove cells == settled.cells_of(band)
+    for _rank, node in graph.nodes {
+      invariant every b in 0..block_count {
+        if graph.ranks[b] < _rank {
+          is_live_out_of_block(sets[b], band, settled.variables, graph.blocks, b)
+        }
+      }
+
+      sets[node.block] = worklist.live_after(graph, cells, node)
+    }
+
+    prove is_live_out_of_band(
+      chunk_of(live_out, band, block_count),
+      band,
+      settled.variables,
+      graph.blocks,
+    )
+    prove every done in 0..band {
+      chunk_of(live_out, done, block_count) == chunk_of(before, done, block_count)
+    }
   }
 
   live_out
 }
 
-simd fn Accesses.find_dead_stores(self, live_out: [Band], block_count: u32) -> List<Place> {
+simd fn Accesses.find_dead_stores(
+  self,
+  live_out: [Band],
+  blocks: [Block],
+  settled: ProofOnly<Flow>,
+) -> List<Place> {
+  proved require @describes_its_run(blocks, settled.variables),
+    is_live_out_of(live_out, settled, blocks)
+  proved require settled.is_settled_for(blocks), band_size * settled.band_count <= max_variables
+  claim are_dead_between(result, blocks, @first_block, @end_block())
+
+  block_count = u32(blocks.size)
   var dead = List<Place>()
   for group in 0..@fates.size / 64 {
+    invariant @are_dead_below(dead, blocks, 64 * group)
+
     fates = @fates.chunk(group, 64)
     var unused = masks.bitmask_x64(k => fates[k] != used)
+    spec var next = 0
     while unused != 0 {
+      invariant 0 <= next <= 64 and @are_dead_below(dead, blocks, 64 * group + next)
+      invariant every bit in 0..64 { has_bit(unused, bit) == (bit >= next and fates[bit] != used) }
+
       k = masks.first_set_bit(unused)
       unused = masks.clear_first_set_bit(unused)
       Access { variable: slot, block } = @writes[64 * group + k]
@@ -252,6 +407,10 @@ simd fn Accesses.find_dead_stores(self, live_out: [Band], block_count: u32) -> L
       is_live = fates[k] == open
         and at < live_out.size
         and (live_out[at][slot / 64 % band_words] >> (slot % 64)) & 1 == 1
+      proof used_are_not_dead(self, dead, blocks, 64 * group + next, 64 * group + k)
+      proof store_is_judged(self, blocks, live_out, settled, 64 * group + k)
+      prove is_live == not @is_dead_at(blocks, 64 * group + k)
+      spec next = k + 1
       if not is_live {
         dead.push(Place {
           block: BlockId(block),
@@ -259,7 +418,10 @@ simd fn Accesses.find_dead_stores(self, live_out: [Band], block_count: u32) -> L
         })
       }
     }
+
+    proof used_are_not_dead(self, dead, blocks, 64 * group + next, 64 * group + 64)
   }
 
+  proof numbers_are_places(self, dead, blocks, settled.variables)
   dead
 }

@@ -39,3 +39,9 @@ proof fn each_band_settles(before: [Cell], after: [Cell], blocks: [Block], count
     each_band_settles(before[..last], after[..last], blocks, count - 1, band)
   }
 }
+
+pub proof fn chunk_is_there<T: Exact>(items: [T], count: Int, size: Int, number: Int) {
+  require items.size == count * size, size >= 0, 0 <= number < count
+  claim 0 <= number * size and number * size + size <= items.size
+  claim identical(chunk_of(items, number, size), items[number * size..number * size + size])
+}

@@ -229,3 +229,11 @@ pub proof fn step_back_over_exit(blocks: [Block], block: Int) {
     live_before_exit(blocks, block, v)
   }
 }
+
+pub proof fn nothing_reads_negative(block: Block, index: Int, v: Int) {
+  require v < 0
+  decreases max(block.instructions.size - index, 0)
+  claim not reads_first(block, index, v)
+
+  if 0 <= index < block.instructions.size { nothing_reads_negative(block, index + 1, v) }
+}
