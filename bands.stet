@@ -47,6 +47,10 @@ pub inline fn is_empty(band: Band) -> Bool {
 
 // Overwrites the first of the words. If there are too few, the rest of the band has to be empty.
 pub inline fn store(band: Band, edit words: [u64]) {
+  claim every at in 0..words.size {
+    words[at] == if at < band_words { band[at] } else { (old words)[at] }
+  }
+
   if words.size >= band_words {
     words[..band_words].copy_from(band)
   } else {

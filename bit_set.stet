@@ -4,6 +4,8 @@ pub module
 
 part proofs/bit_set
 
+import ./word_sets { is_in }
+
 // The number n is bit n % 64 of word n / 64.
 pub type BitSet { pub readonly limit: Size, words: List<u64> } where words.size == (limit + 63) / 64
   // The last word's spare bits stay clear, so whole words can be counted, compared and visited.
@@ -49,7 +51,7 @@ internal fn BitSet.from_words(limit: Size, take words: List<u64>) -> BitSet {
   require words.size == (limit + 63) / 64
   require limit % 64 == 0 or words[limit / 64] >> (limit % 64) == 0
   claim result.limit == limit
-  claim every n in 0..limit { result.has(n) == has_bit(words[n / 64], n % 64) }
+  claim every n: Int { result.has(n) == is_in(n, words) }
 
   BitSet { limit, words }
 }
@@ -173,7 +175,12 @@ pub fn BitSet.is_empty(self) -> Bool {
   @words.all(word => word == 0)
 }
 
-internal fn BitSet.all_words(self) -> [u64] { @words }
+internal fn BitSet.all_words(self) -> [u64] {
+  claim result.size == (@limit + 63) / 64
+  claim every n: Int { is_in(n, result) == @has(n) }
+
+  @words
+}
 
 // Visits the members in ascending order, as in "for n in set.members()".
 pub fn BitSet.members(self) -> Members {

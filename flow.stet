@@ -109,6 +109,8 @@ pub fn Flow.new(
 pub fn Flow.band(self, number: Size) -> edit [Cell] { @cells.chunk(number, @cells_per_band) }
 
 inline fn Flow.live(self, band: Size, block: Int) -> Band {
+  claim result == @live_at(band, block)
+
   @cells[band * @cells_per_band + block].live
 }
 
@@ -185,6 +187,21 @@ pub type LiveSets {
   pub readonly used_words: Size,  // No set has a member past this many words.
 }
 
+// Whether the set has just the variables that are live at the block's start.
+pub spec fn is_live_in(set: BitSet, shader: Shader, block: Int) -> Bool {
+  opaque
+  set.limit == shader.variable_names.size
+    and every v: Int { set.has(v) == is_live(shader.blocks, block, 0, v) }
+}
+
+pub spec fn LiveSets.describe(self, shader: Shader) -> Bool {
+  @set_numbers.size == shader.blocks.size and every b, number in @set_numbers {
+    number < @sets.size and is_live_in(@sets[number], shader, b) and every v: Int {
+      if is_live(shader.blocks, b, 0, v) { 0 <= v < 64 * @used_words }
+    }
+  }
+}
+
 pub fn LiveSets.at_start(self, block: BlockId) -> read BitSet { @sets[@set_numbers[Int(block)]] }
 
 // Adds the variables that are live after a block's last instruction.
@@ -196,30 +213,56 @@ pub inline fn LiveSets.add_before_exit(self, edit live: [u64], exit: Exit) {
   if exit.selector() is some(selector) { word_sets.add(edit live, Int(selector)) }
 }
 
-pub fn Flow.live_sets(self, variable_count: Size) -> LiveSets {
+pub fn Flow.live_sets(self, shader: Shader) -> LiveSets {
+  proved require @is_settled_for(shader.blocks), @variable_limit <= shader.variable_names.size
+  claim result.describe(shader)
+
   (owners, set_numbers) = @find_distinct_sets()
-  used_words = @variable_limit.ceil_div(64)
-  sets_per_job = bits_per_job.ceil_div(variable_count + 1)
-  if owners.size <= sets_per_job {
-    return LiveSets { sets: @make_sets(owners, variable_count), set_numbers, used_words }
+  sets = @make_sets_in_jobs(owners, shader)
+  prove every b in 0..shader.blocks.size { is_live_in(sets[set_numbers[b]], shader, b) } by {
+    equal_bands_are_equal_sets(self, shader, sets[set_numbers[b]], owners[set_numbers[b]], b)
   }
 
-  parts =
-    parallel.map(owners.chunks(sets_per_job).list(), blocks => @make_sets(blocks, variable_count))
+  proof only_slots_are_live(self, shader.blocks)
+  LiveSets { sets, set_numbers, used_words: @variable_limit.ceil_div(64) }
+}
+
+fn Flow.make_sets_in_jobs(self, blocks: [u32], shader: Shader) -> List<BitSet> {
+  proved require @can_make_sets(blocks, shader)
+  claim are_live_in(result, shader, blocks)
+
+  sets_per_job = bits_per_job.ceil_div(shader.variable_names.size + 1)
+  if blocks.size <= sets_per_job { return @make_sets(blocks, shader) }
+
+  parts = parallel.filled_by(
+    blocks.size.ceil_div(sets_per_job),
+    n => @make_sets(blocks.chunk_up_to(n, sets_per_job), shader),
+  )
   var sets = List<BitSet>()
-  for part in take parts { sets.append(part) }
-  LiveSets { sets, set_numbers, used_words }
+  for _n, part in take parts {
+    invariant are_live_in(sets, shader, blocks[..min(_n * sets_per_job, blocks.size)])
+
+    sets.append(part)
+  }
+
+  sets
 }
 
 // Returns the first block to have each set, and for each block, its set's position among those. A
 // collision in the hash table only means that a set is made twice.
 simd fn Flow.find_distinct_sets(self) -> (List<u32>, List<u32>) {
+  proved require @cells_per_band > 1
+  claim result.1.size == @cells_per_band - 1 and @are_owners(result.0, result.1)
+
   block_count = @cells_per_band - 1
   shift = 63 - u64(block_count).bit_width()
   var latest = List.filled(1 << (64 - shift), u32(0))
   var set_numbers = List.filled(block_count, u32(0))
   var owners = List.filled(block_count, u32(0)), count = 1
   for block in 1..block_count {
+    invariant 1 <= count <= block and @are_owners(owners[..count], set_numbers[..block])
+    invariant every other in latest { other < block }
+
     var hash: u64 = 0
     for band in 0..@band_count {
       live = @live(band, block)
@@ -229,7 +272,11 @@ simd fn Flow.find_distinct_sets(self) -> (List<u32>, List<u32>) {
 
     other = replace(edit latest[Int(hash >> shift)], u32(block))
     var is_new = false
-    for band in 0..@band_count { is_new |= @live(band, block) != @live(band, other) }
+    for band in 0..@band_count {
+      invariant is_new or every done in 0..band { @live_at(done, block) == @live_at(done, other) }
+
+      is_new |= @live(band, block) != @live(band, other)
+    }
 
     // Whether a set is new is hard to predict, so these lines don't branch on it.
     owners[count] = u32(block)
@@ -242,78 +289,126 @@ simd fn Flow.find_distinct_sets(self) -> (List<u32>, List<u32>) {
   (owners, set_numbers)
 }
 
-simd fn Flow.make_sets(self, blocks: [u32], variable_count: Size) -> List<BitSet> {
-  if @variables is some(variables) {
-    return @make_renumbered_sets(blocks, variables, variable_count)
-  }
+simd fn Flow.make_sets(self, blocks: [u32], shader: Shader) -> List<BitSet> {
+  proved require @can_make_sets(blocks, shader)
+  claim are_live_in(result, shader, blocks)
 
-  blocks.map(block => {
-    var words = word_sets.empty(variable_count)
-    for band in 0..@band_count {
-      bands.store(@live(band, block), edit words[band * band_words..])
+  if @variables is some(variables) { return @make_renumbered_sets(blocks, variables, shader) }
+  blocks.map(block => @make_set(block, shader))
+}
+
+inline fn Flow.make_set(self, block: u32, shader: Shader) -> BitSet {
+  proved require @can_make_sets([block], shader), @variables is none
+  claim is_live_in(result, shader, block)
+
+  proof bands_hold_live(self, shader.blocks, block)
+  proof only_slots_are_live(self, shader.blocks)
+  var words = word_sets.empty(shader.variable_names.size)
+  for band in 0..@band_count {
+    invariant words.size == (shader.variable_names.size + 63) / 64
+    invariant every v in 0..64 * words.size {
+      is_in(v, words) == (v < band_size * band and is_live(shader.blocks, block, 0, v))
     }
 
-    BitSet.from_words(variable_count, words)
-  })
+    spec before = words
+    bands.store(@live(band, block), edit words[band * band_words..])
+    proof bands.is_stored(words, before, band, @live_at(band, block))
+  }
+
+  BitSet.from_words(shader.variable_names.size, words)
 }
 
 simd fn Flow.make_renumbered_sets(
   self,
   blocks: [u32],
   variables: [u32],
-  variable_count: Size,
+  shader: Shader,
 ) -> List<BitSet> {
-  var words = word_sets.empty(variable_count), previous = @cells_per_band - 1
-  blocks.map(block => {
+  proved require @can_make_sets(blocks, shader), @variables is some(listed) and listed == variables
+  claim are_live_in(result, shader, blocks)
+
+  variable_count = shader.variable_names.size
+  var words = word_sets.empty(variable_count), previous = @cells_per_band - 1, sets = List<BitSet>()
+  sets.reserve_exact(blocks.size)
+  for _n, block in blocks {
+    invariant 0 <= previous <= shader.blocks.size and are_live_in(sets, shader, blocks[.._n])
+    invariant is_between(words, variables, shader.blocks, previous, previous, 0)
+
+    proof bands_hold_live(self, shader.blocks, previous)
+    proof bands_hold_live(self, shader.blocks, block)
     for band in 0..@band_count {
+      invariant is_between(words, variables, shader.blocks, previous, block, band_size * band)
+
+      spec before = words
       toggle_changes(
         edit words,
         @live(band, previous),
         @live(band, block),
         variables[band * band_size..],
       )
+      proof toggling_moves_on(
+        words,
+        before,
+        variables,
+        shader.blocks,
+        previous,
+        block,
+        band,
+        @live_at(band, previous),
+        @live_at(band, block),
+      )
     }
 
+    proof toggled_is_live(
+      words,
+      variables,
+      @variable_limit,
+      shader.blocks,
+      previous,
+      block,
+      band_size * @band_count,
+    )
     previous = block
-    BitSet.from_words(variable_count, words)
-  })
+    sets.push(BitSet.from_words(variable_count, words))
+  }
+
+  sets
 }
 
 // One block's set is much like the last one's, so this is quicker than setting each member's bit.
 inline fn toggle_changes(edit words: [u64], before: Band, after: Band, variables: [u32]) {
+  proved require are_distinct(variables)
+  claim is_toggled(words, old words, before, after, variables, band_size)
+
   for k in 0..band_words {
+    invariant is_toggled(words, old words, before, after, variables, 64 * k)
+
     var changed = before[k] ^ after[k]
+    spec var next = 0
     while changed != 0 {
+      invariant 0 <= next <= 64
+        and is_toggled(words, old words, before, after, variables, 64 * k + next)
+      invariant every bit in 0..64 {
+        has_bit(changed, bit) == (bit >= next and has_bit(before[k] ^ after[k], bit))
+      }
+
       variable = variables[64 * k + changed.trailing_zeros()]
-      words[variable / 64] ^= u64(1) << (variable % 64)
+      proof unchanged_need_no_toggle(
+        words,
+        old words,
+        before,
+        after,
+        variables,
+        k,
+        next,
+        changed.trailing_zeros(),
+      )
+      spec next = changed.trailing_zeros() + 1
+      prove is_in(64 * k + next - 1, before) != is_in(64 * k + next - 1, after)
+      word_sets.toggle(edit words, variable)
       changed &= changed - 1
     }
-  }
-}
 
-pub proof fn live_has_slot(blocks: [Block], variables: List<u32>?, limit: Int, block: Int, v: Int) {
-  require are_slots_for(blocks, variables, limit),
-    0 <= block < blocks.size,
-    is_live(blocks, block, 0, v)
-  claim 0 <= v < limit
-  claim if variables is some(listed) {
-    any other in listed { Int(other) == v }
-  }
-
-  if every other in blocks { not reads_first(other, 0, v) } {
-    meaning.unread_is_not_live(blocks, block, v)
-  }
-}
-
-pub proof fn declared_have_slots(shader: Shader) {
-  claim are_slots_for(shader.blocks, none, shader.variable_names.size)
-
-  spec count = shader.variable_names.size
-  prove every block in shader.blocks {
-    every v: Int {
-      if reads_first(block, 0, v) { 0 <= v < count }
-    }
-  } by {
-    if not (0 <= v < count) { meaning.undeclared_is_unread(block, 0, v, count) }
+    proof unchanged_need_no_toggle(words, old words, before, after, variables, k, next, 64)
   }
 }

@@ -44,7 +44,7 @@ pub fn analyze(shader: Shader) -> Liveness {
     wide.analyze(shader)
   }
 
-  live = settled.live_sets(variable_count)
+  live = settled.live_sets(shader)
   Liveness { shader, dead, checkpoints: Checkpoints(shader, live), live }
 }
 

@@ -21,6 +21,7 @@ pub const max_variables = 2 * band_size
 pub fn analyze(shader: Shader) -> (Flow, List<Place>) {
   require shader.variable_names.size <= max_variables
   claim result.0.is_settled_for(shader.blocks)
+    and result.0.variable_limit <= shader.variable_names.size
   claim are_the_dead_stores(result.1, shader.blocks)
 
   graph = Graph(shader.blocks)

@@ -33,8 +33,15 @@ pub inline fn remove(edit set: [u64], n: Size) {
   set[n / 64] &= ~(u64(1) << (n % 64))
 }
 
+pub inline fn toggle(edit set: [u64], n: Size) {
+  claim every m: Int { is_in(m, set) == (is_in(m, old set) != (m == n)) }
+
+  set[n / 64] ^= u64(1) << (n % 64)
+}
+
 pub inline fn add_all(edit set: [u64], other: [u64]) {
   require other.size == set.size
+  claim every n: Int { is_in(n, set) == (is_in(n, old set) or is_in(n, other)) }
 
   for i in 0..set.size { set[i] |= other[i] }
 }
