@@ -7,7 +7,8 @@ import parallel
 import ./bit_set { BitSet }
 import ./flow { LiveSets }
 import ./shader { Shader, Variable, entry_block }
-import ./word_sets
+import ./meaning { holds_live, is_live }
+import ./word_sets { is_in }
 
 // Row a has b exactly when row b has a, and no row has itself. Equal rows can share a set.
 pub type Clashes {
@@ -18,6 +19,8 @@ pub type Clashes {
 }
 
 internal fn Clashes.new(shader: Shader, sets: LiveSets) -> Clashes {
+  proved require sets.describe(shader)
+
   var one_way = OneWay(shader.variable_names.size, sets.used_words)
   one_way.add_stores(shader, sets)
 
@@ -51,15 +54,29 @@ fn OneWay.new(variable_count: Size, shared_words: Size) -> OneWay {
 }
 
 simd fn OneWay.add_stores(edit self, shader: Shader, sets: LiveSets) {
-  shared_words = @shared_words
+  proved require sets.describe(shader)
+
+  shared_words = sets.used_words
   var live = word_sets.empty(@rows.size)
-  for block in shader.blocks {
+  for number, block in shader.blocks {
+    invariant every v: Int {
+      if is_in(v, live) { v < 64 * shared_words }
+    }
+
     // The last block's walk left just what's live at its start, so the later words are clear.
+    spec before = live
     live[..shared_words].fill(0)
-    sets.add_before_exit(edit live, block.exit)
+    prove every v: Int { not is_in(v, live) } by {
+      prove if v >= 64 * shared_words { is_in(v, live) == is_in(v, before) }
+    }
+
+    sets.add_before_exit(edit live, shader, number)
     var span = Span {}
     if block.exit.selector() is some(selector) { span = span_of(selector, shared_words) }
-    for instruction in reverse block.instructions {
+    for _index, instruction in reverse block.instructions {
+      invariant holds_live(live, shader.blocks, number, _index)
+
+      proof meaning.step_back_over(shader.blocks, number, _index)
       instruction.each_access_backward((variable, is_write) => {
         word_sets.step_back(edit live, variable, is_write)
         if is_write {

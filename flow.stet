@@ -6,7 +6,9 @@ import parallel
 import ./bands { Band, band_size, band_words }
 import ./bit_set { BitSet }
 import ./graph { Graph }
-import ./meaning { is_live, is_live_out, leads_to, reads_first, selects }
+import ./meaning {
+  holds_live, is_live_after_first, is_live, is_live_out, leads_to, reads_first, selects,
+}
 import ./shader { Block, BlockId, Exit, Shader }
 import ./word_sets { is_in }
 import ./worklist { Cell, Worklist, is_exact, is_summary, settles }
@@ -204,13 +206,40 @@ pub spec fn LiveSets.describe(self, shader: Shader) -> Bool {
 
 pub fn LiveSets.at_start(self, block: BlockId) -> read BitSet { @sets[@set_numbers[Int(block)]] }
 
-// Adds the variables that are live after a block's last instruction.
-pub inline fn LiveSets.add_before_exit(self, edit live: [u64], exit: Exit) {
+// Fills an empty set with the variables that are live once a block's exit has been taken.
+pub inline fn LiveSets.add_after_exit(self, edit live: [u64], shader: Shader, block: Size) {
+  proved require @describe(shader), every v: Int { not is_in(v, live) }
+  claim block < shader.blocks.size
+    and every v: Int { is_in(v, live) == is_live_out(shader.blocks, block, v) }
+
+  exit = shader.blocks[block].exit
+  spec var visited = 0
   exit.each_successor(next => {
+    invariant every v: Int {
+      is_in(v, live) == is_live_after_first(shader.blocks, exit, visited, v)
+    }
+
+    prove meaning.successors(exit).get(visited) == next
+    spec before = live
     word_sets.add_all(edit live[..@used_words], @at_start(next).all_words()[..@used_words])
+    proof word_sets.range_is_added(live, before, @at_start(next).all_words(), 0, @used_words)
+    spec visited += 1
   })
 
-  if exit.selector() is some(selector) { word_sets.add(edit live, Int(selector)) }
+  proof meaning.live_after_all(shader.blocks, block, visited)
+}
+
+// The same, for those that are live after the block's last instruction.
+pub inline fn LiveSets.add_before_exit(self, edit live: [u64], shader: Shader, block: Size) {
+  proved require @describe(shader), every v: Int { not is_in(v, live) }
+  claim block < shader.blocks.size
+    and holds_live(live, shader.blocks, block, shader.blocks[block].instructions.size)
+
+  @add_after_exit(edit live, shader, block)
+  proof meaning.step_back_over_exit(shader.blocks, block)
+  if shader.blocks[block].exit.selector() is some(selector) {
+    word_sets.add(edit live, Int(selector))
+  }
 }
 
 pub fn Flow.live_sets(self, shader: Shader) -> LiveSets {

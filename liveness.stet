@@ -7,6 +7,7 @@ import ./bit_set
 import ./checkpoints { Checkpoints }
 import ./clashes
 import ./flow { LiveSets }
+import ./meaning { are_the_dead_stores, is_live, is_live_out }
 import ./narrow
 import ./shader as language
 import ./wide
@@ -35,8 +36,12 @@ pub type Liveness {
   dead: List<Place>,
   checkpoints: Checkpoints,
 }
+  claim @live.describe(@shader) and @checkpoints.describe(@shader)
+  claim are_the_dead_stores(@dead, @shader.blocks)
 
 pub fn analyze(shader: Shader) -> Liveness {
+  claim identical(result.shader, shader)
+
   variable_count = shader.variable_names.size
   (settled, dead) = if variable_count <= narrow.max_variables {
     narrow.analyze(shader)
@@ -49,35 +54,53 @@ pub fn analyze(shader: Shader) -> Liveness {
 }
 
 // Returns the variables that are live at the start of a block.
-pub fn Liveness.live_in(self, block: BlockId) -> read BitSet { @live.at_start(block) }
+pub fn Liveness.live_in(self, block: BlockId) -> read BitSet {
+  claim every v: Int { result.has(v) == is_live(@shader.blocks, Int(block), 0, v) }
+  claim result.limit == @shader.variable_names.size
+
+  @live.at_start(block)
+}
 
 // Returns the variables that are live once a block's exit has been taken.
 pub fn Liveness.live_out(self, block: BlockId) -> BitSet {
-  var live = BitSet(@shader.variable_names.size)
-  @shader.block(block).exit.each_successor(next => { live.union_with(@live_in(next)) })
-  live
+  claim every v: Int { result.has(v) == is_live_out(@shader.blocks, Int(block), v) }
+  claim result.limit == @shader.variable_names.size
+
+  var live = word_sets.empty(@shader.variable_names.size)
+  @live.add_after_exit(edit live, @shader, Int(block))
+  BitSet.from_words(@shader.variable_names.size, live)
 }
 
 // Returns the variables that are live just before an instruction or an exit. It walks back from the
 // end of the block, or in a long one, from the next checkpoint.
 pub simd fn Liveness.live_before(self, place: Place) -> BitSet {
+  claim every v: Int {
+    result.has(v) == is_live(@shader.blocks, Int(place.block), place.index, v)
+  }
+
+  claim result.limit == @shader.variable_names.size
+
   block = @shader.block(place.block)
   variable_count = @shader.variable_names.size
   var live = word_sets.empty(variable_count), end = block.instructions.size
-  if @checkpoints.next_from(place, end) is some(checkpoint) {
+  if @checkpoints.next_from(place, @shader) is some(checkpoint) {
     live.copy_from(checkpoint.live)
     end = checkpoint.place.index
   } else {
-    @live.add_before_exit(edit live, block.exit)
+    @live.add_before_exit(edit live, @shader, Int(place.block))
   }
 
-  word_sets.walk_back(edit live, block.instructions[place.index..end])
+  word_sets.walk_back(edit live, @shader.blocks, Int(place.block), place.index, end)
   BitSet.from_words(variable_count, live)
 }
 
 // Returns the instructions that write a variable which isn't live afterward, in the shader's order.
 // Dropping them can leave others dead, which a new analysis will find.
-pub fn Liveness.dead_stores(self) -> List<Place> { @dead }
+pub fn Liveness.dead_stores(self) -> List<Place> {
+  claim are_the_dead_stores(result, @shader.blocks)
+
+  @dead
+}
 
 // Two variables clash if one is written where the other is live afterward. A dead store counts too,
 // since it still overwrites its register. The result takes up to a bit for each ordered pair.

@@ -1,7 +1,8 @@
 // Sets as bare words, laid out as a BitSet's are. The analysis works on these where it knows that
 // only some of a set's words matter, and makes a BitSet of the result.
 
-import ./shader { Instruction, Variable }
+import ./meaning { holds_live }
+import ./shader { Block, Variable }
 
 pub spec fn is_in(n: Int, set: [u64]) -> Bool {
   opaque
@@ -41,7 +42,7 @@ pub inline fn toggle(edit set: [u64], n: Size) {
 
 pub inline fn add_all(edit set: [u64], other: [u64]) {
   require other.size == set.size
-  claim every n: Int { is_in(n, set) == (is_in(n, old set) or is_in(n, other)) }
+  claim every at in 0..set.size { set[at] == (old set)[at] | other[at] }
 
   for i in 0..set.size { set[i] |= other[i] }
 }
@@ -51,11 +52,29 @@ pub inline fn step_back(edit live: [u64], variable: Variable, is_write: Bool) {
   if is_write { remove(edit live, Int(variable)) } else { add(edit live, Int(variable)) }
 }
 
-pub inline fn walk_back(edit live: [u64], instructions: [Instruction]) {
-  for instruction in reverse instructions {
+// Turns the variables that are live at one index of a block into those at an earlier one.
+pub inline fn walk_back(edit live: [u64], blocks: [Block], block: Size, start: Int, end: Int) {
+  proved require holds_live(live, blocks, block, end)
+  claim holds_live(live, blocks, block, start)
+
+  for _at, instruction in reverse blocks[block].instructions[start..end] {
+    invariant holds_live(live, blocks, block, start + _at)
+
+    proof meaning.step_back_over(blocks, block, start + _at)
     instruction.each_access_backward(
       (variable, is_write) => step_back(edit live, variable, is_write)
     )
+  }
+}
+
+pub proof fn range_is_added(set: [u64], earlier: [u64], other: [u64], start: Int, end: Int) {
+  require set.size == earlier.size, 0 <= start <= end <= min(set.size, other.size)
+  require every at in 0..set.size {
+    set[at] == if start <= at < end { earlier[at] | other[at] } else { earlier[at] }
+  }
+
+  claim every n: Int {
+    is_in(n, set) == (is_in(n, earlier) or (64 * start <= n < 64 * end and is_in(n, other)))
   }
 }
 
