@@ -2,12 +2,14 @@
 
 pub module
 
+part proofs/clashes
+
 import masks
 import parallel
 import ./bit_set { BitSet }
 import ./flow { LiveSets }
-import ./shader { Shader, Variable, entry_block }
-import ./meaning { holds_live, is_live }
+import ./shader { Block, Shader, Variable, entry_block }
+import ./meaning { clash, holds_live, is_live, target_of, would_overwrite }
 import ./word_sets { is_in }
 
 // Row a has b exactly when row b has a, and no row has itself. Equal rows can share a set.
@@ -17,16 +19,51 @@ pub type Clashes {
   // For each group of 64 rows, the number of words past which none of them has a member.
   ends: List<Size>,
 }
+  claim every row in @rows { row < @sets.size and @sets[row].limit == @rows.size }
+  claim every a: Int {
+    every b: Int {
+      if is_held(@sets, @rows, a, b) {
+        a != b and is_held(@sets, @rows, b, a) and is_within_ends(@ends, a, b)
+      }
+    }
+  }
+
+// Whether these two variables are listed as clashing.
+pub spec fn Clashes.holds(self, a: Int, b: Int) -> Bool { is_held(@sets, @rows, a, b) }
 
 internal fn Clashes.new(shader: Shader, sets: LiveSets) -> Clashes {
   proved require sets.describe(shader)
+  claim every a: Int {
+    every b: Int { result.holds(a, b) == clash(shader.blocks, a, b) }
+  }
 
   var one_way = OneWay(shader.variable_names.size, sets.used_words)
   one_way.add_stores(shader, sets)
 
   // A variable that's live at the entry gets its value from outside, as if it were written there.
   preset = sets.at_start(entry_block)
-  for variable in preset.members() { one_way.add(variable, preset.all_words(), Span {}) }
+  for variable in preset.members() {
+    invariant one_way.is_in_shape() and one_way.shared_words == sets.used_words
+    invariant one_way.is_justified(shader.blocks)
+      and one_way.has_stores_below(shader.blocks, shader.blocks.size)
+    invariant every a: Int {
+      if _rest.has_left(a) { preset.has(a) }
+    }
+
+    invariant every a: Int {
+      every b: Int {
+        if preset.has(a) and preset.has(b) and a != b { _rest.has_left(a) or one_way.has(a, b) }
+      }
+    }
+
+    one_way.add(variable, preset.all_words(), Span {})
+  }
+
+  prove every a: Int {
+    every b: Int {
+      one_way.has(a, b) == (a != b and would_overwrite(shader.blocks, a, b))
+    }
+  }
 
   one_way.mirror()
 }
@@ -41,11 +78,21 @@ type OneWay { rows: List<List<u64>>, shared_words: Size, spans: List<Span> }
 type Span { start: Size = u32.max_value(), end: Size = 0 }
 
 fn Span.cover(edit self, other: Span) {
+  claim every word: Int {
+    if (old self).covers(word) or other.covers(word) { @covers(word) }
+  }
+
   @start = min(@start, other.start)
   @end = max(@end, other.end)
 }
 
 fn OneWay.new(variable_count: Size, shared_words: Size) -> OneWay {
+  proved require shared_words <= (variable_count + 63) / 64
+  claim result.is_in_shape() and result.shared_words == shared_words
+  claim every a: Int {
+    every b: Int { not result.has(a, b) }
+  }
+
   OneWay {
     rows: List.filled(variable_count, List<u64>()),
     shared_words,
@@ -54,11 +101,18 @@ fn OneWay.new(variable_count: Size, shared_words: Size) -> OneWay {
 }
 
 simd fn OneWay.add_stores(edit self, shader: Shader, sets: LiveSets) {
-  proved require sets.describe(shader)
+  proved require sets.describe(shader),
+    @is_in_shape(),
+    @shared_words == sets.used_words,
+    @is_justified(shader.blocks)
+  claim @is_in_shape() and @shared_words == sets.used_words
+  claim @is_justified(shader.blocks) and @has_stores_below(shader.blocks, shader.blocks.size)
 
   shared_words = sets.used_words
   var live = word_sets.empty(@rows.size)
   for number, block in shader.blocks {
+    invariant @is_in_shape() and @shared_words == shared_words
+    invariant @is_justified(shader.blocks) and @has_stores_below(shader.blocks, number)
     invariant every v: Int {
       if is_in(v, live) { v < 64 * shared_words }
     }
@@ -73,10 +127,18 @@ simd fn OneWay.add_stores(edit self, shader: Shader, sets: LiveSets) {
     sets.add_before_exit(edit live, shader, number)
     var span = Span {}
     if block.exit.selector() is some(selector) { span = span_of(selector, shared_words) }
+    proof only_shared_are_live_out(sets, shader, number)
+    proof meaning.step_back_over_exit(shader.blocks, number)
     for _index, instruction in reverse block.instructions {
+      invariant @is_in_shape()
+        and @shared_words == shared_words
+        and is_confined(live, shared_words, span)
+      invariant @is_justified(shader.blocks) and @has_stores_below(shader.blocks, number)
+      invariant @has_stores_from(shader.blocks, number, _index)
       invariant holds_live(live, shader.blocks, number, _index)
 
       proof meaning.step_back_over(shader.blocks, number, _index)
+      proof store_would_overwrite(shader.blocks, number, _index)
       instruction.each_access_backward((variable, is_write) => {
         word_sets.step_back(edit live, variable, is_write)
         if is_write {
@@ -96,15 +158,35 @@ fn span_of(variable: Variable, shared_words: Size) -> Span {
 
 // Adds a set whose members are all in the shared words or in the span.
 inline fn OneWay.add(edit self, a: Size, set: [u64], span: Span) {
+  proved require @is_in_shape(), is_confined(set, @shared_words, span)
+  claim @is_in_shape() and @shared_words == old @shared_words
+  claim every x: Int {
+    every b: Int {
+      @has(x, b) == ((old self).has(x, b) or (x == a and b != a and is_in(b, set)))
+    }
+  }
+
   shared_words = @shared_words
   @spans[a / 64].cover(span)
   var past_shared: u64 = 0
-  for i in span.start..span.end { past_shared |= set[i] }
+  for i in span.start..span.end {
+    invariant past_shared != 0 or every done in span.start..i { done < set.size and set[done] == 0 }
+
+    past_shared |= set[i]
+  }
+
+  prove past_shared != 0 or every b: Int {
+    if is_in(b, set) { b < 64 * shared_words }
+  }
 
   edit row = @row(a, past_shared != 0)
+  spec before = row
   word_sets.add_all(edit row[..shared_words], set[..shared_words])
+  proof word_sets.range_is_added(row, before, set, 0, shared_words)
   if past_shared != 0 {
+    spec with_shared = row
     word_sets.add_all(edit row[span.start..span.end], set[span.start..span.end])
+    proof word_sets.range_is_added(row, with_shared, set, span.start, span.end)
   }
 
   if a / 64 < row.size { word_sets.remove(edit row, a) }
@@ -117,6 +199,8 @@ inline fn OneWay.row(edit self, a: Size, needs_all_words: Bool) -> edit [u64] {
 }
 
 fn widened(row: [u64], size: Size) -> List<u64> {
+  claim result.size == size and every n: Int { is_in(n, result) == is_in(n, row) }
+
   var words = List.filled(size, u64(0))
   words[..row.size].copy_from(row)
   words
@@ -124,12 +208,35 @@ fn widened(row: [u64], size: Size) -> List<u64> {
 
 // Mirroring a bit at a time would miss the cache for each pair, so this mirrors 64 by 64 tiles.
 simd fn OneWay.mirror(take self) -> Clashes {
+  proved require @is_in_shape()
+  claim every a: Int {
+    every b: Int { result.holds(a, b) == (@has(a, b) or @has(b, a)) }
+  }
+
+  spec original = self
   var both_ways = take self
   var ends = List.filled(both_ways.spans.size, Size(0))
   for down in 0..ends.size {
+    invariant both_ways.is_mirrored(original, ends, down, 0, 0)
+
     span = both_ways.spans[down]
-    for across in 0..both_ways.shared_words { both_ways.mirror_tile(down, across, edit ends) }
-    for across in span.start..span.end { both_ways.mirror_tile(down, across, edit ends) }
+    for across in 0..both_ways.shared_words {
+      invariant both_ways.is_mirrored(original, ends, down, across, 0)
+
+      both_ways.mirror_tile(down, across, edit ends)
+    }
+
+    for across in span.start..span.end {
+      invariant both_ways.is_mirrored(
+        original,
+        ends,
+        down,
+        original.shared_words,
+        if span.start < span.end { across } else { 0 },
+      )
+
+      both_ways.mirror_tile(down, across, edit ends)
+    }
   }
 
   share_rows(both_ways.rows, ends)
@@ -138,12 +245,30 @@ simd fn OneWay.mirror(take self) -> Clashes {
 // A set has a bit for every variable, so sets are nearly all of the memory. Variables that are no
 // longer used share the empty one, and neighboring temporaries that meet the same locals share one.
 simd fn share_rows(take all: List<List<u64>>, take ends: List<Size>) -> Clashes {
+  proved require every a: Int {
+    every b: Int {
+      if is_in_row(all, a, b) {
+        a != b and is_in_row(all, b, a) and is_within_ends(ends, a, b)
+      }
+    }
+  }
+
+  claim every a: Int {
+    every b: Int { result.holds(a, b) == is_in_row(all, a, b) }
+  }
+
   size = all.size
   var sets: List<BitSet> = [BitSet(size)], rows = List<Size>()
   var short_row = List<u64>(), short_row_set: Size = 0
   sets.reserve_exact(size)
   rows.reserve_exact(size)
-  for row in take all {
+  for _a, row in take all {
+    invariant rows.size == _a and sets.size > 0 and is_set_of(sets[0], [], size)
+    invariant short_row_set < sets.size and is_set_of(sets[short_row_set], short_row, size)
+    invariant every a in 0.._a {
+      rows[a] < sets.size and is_set_of(sets[rows[a]], (old all)[a], size)
+    }
+
     if row.is_empty() {
       rows.push(0)
     } else if row.size == ends.size {
@@ -160,31 +285,82 @@ simd fn share_rows(take all: List<List<u64>>, take ends: List<Size>) -> Clashes 
     }
   }
 
+  prove every a: Int {
+    every b: Int { is_held(sets, rows, a, b) == is_in_row(old all, a, b) }
+  }
+
   Clashes { sets, rows, ends }
 }
 
 // Adds one tile's reflection to the tile that's opposite it, across the diagonal.
 simd fn OneWay.mirror_tile(edit self, down: Size, across: Size, edit ends: [Size]) {
+  claim @spans == old @spans and @shared_words == old @shared_words
+  claim every a: Int {
+    every b: Int {
+      @has(a, b)
+        == ((old self).has(a, b) or (is_in_tile(b, a, down, across) and (old self).has(b, a)))
+    }
+  }
+
+  claim every at in 0..ends.size { ends[at] >= (old ends)[at] }
+  claim every a: Int {
+    every b: Int {
+      if is_in_tile(a, b, down, across) and (old self).has(a, b) {
+        is_within_ends(ends, a, b) and is_within_ends(ends, b, a)
+      }
+    }
+  }
+
   var tile = [u64(0); 64]
   for k, row in @rows[64 * down..].first_items(64) {
+    invariant every i in 0..64 {
+      tile[i] == if i < k { word_at(@rows, 64 * down + i, across) } else { 0 }
+    }
+
     if across < row.size { tile[k] = row[across] }
   }
 
+  proof tile_is_read(@rows, tile, down, across)
   if tile.all(word => word == 0) { return }
   ends[down] = max(ends[down], across + 1)
   ends[across] = max(ends[across], down + 1)
   transpose(edit tile)
   var occupied = masks.bitmask_x64(k => tile[k] != 0)
+  spec var next = 0
   while occupied != 0 {
+    invariant @spans == old @spans and @shared_words == old @shared_words and 0 <= next <= 64
+    invariant every bit in 0..64 { has_bit(occupied, bit) == (bit >= next and tile[bit] != 0) }
+    invariant has_tile_added(@rows, old @rows, tile, down, across, next)
+
     k = masks.first_set_bit(occupied)
-    @row(64 * across + k, down >= @shared_words)[down] |= tile[k]
+    spec before = @rows
+    @add_word(64 * across + k, down, tile[k])
+    proof tile_row_is_added(@rows, before, old @rows, tile, down, across, next, k)
+    spec next = k + 1
     occupied = masks.clear_first_set_bit(occupied)
+  }
+}
+
+inline fn OneWay.add_word(edit self, a: Size, at: Size, word: u64) {
+  claim @spans == old @spans and @shared_words == old @shared_words
+  claim has_word_added(@rows, old @rows, a, at, word)
+
+  edit row = @row(a, at >= @shared_words)
+  spec before = row
+  row[at] |= word
+  prove every b: Int {
+    is_in(b, row) == (is_in(b, before) or (b >= 0 and b / 64 == at and has_bit(word, b % 64)))
   }
 }
 
 // Swaps bit j of word i with bit i of word j. It swaps two quarters of the tile, then two quarters
 // of each quarter, and so on down to single bits.
 simd fn transpose(edit tile: [u64; 64]) {
+  claim every i in 0..64 {
+    every j in 0..64 { has_bit(tile[i], j) == has_bit((old tile)[j], i) }
+  }
+
+  prove is_swapped(tile, tile, 64)
   swap_quarters(edit tile, 32, 0x0000_0000_ffff_ffff)
   swap_quarters(edit tile, 16, 0x0000_ffff_0000_ffff)
   swap_quarters(edit tile, 8, 0x00ff_00ff_00ff_00ff)
@@ -195,12 +371,44 @@ simd fn transpose(edit tile: [u64; 64]) {
 
 // low_halves has the lower width bits of each group of 2 * width.
 inline fn swap_quarters(edit tile: [u64; 64], width: Int, low_halves: u64) {
+  proved require are_low_halves(low_halves, width)
+  claim every original: [u64; 64] {
+    if is_swapped(old tile, original, 2 * width) { is_swapped(tile, original, width) }
+  }
+
   for square in 0..32 / width {
+    invariant every at in 0..64 {
+      tile[at]
+        == if at < 2 * width * square {
+          swapped_word(old tile, at, width, low_halves)
+        } else {
+          (old tile)[at]
+        }
+    }
+
     for k in 0..width {
+      invariant every at in 0..64 {
+        offset = at - 2 * width * square
+        tile[at]
+          == if offset < k or width <= offset < width + k {
+            swapped_word(old tile, at, width, low_halves)
+          } else {
+            (old tile)[at]
+          }
+      }
+
       i = 2 * width * square + k
       difference = ((tile[i] >> width) ^ tile[i + width]) & low_halves
       tile[i] ^= difference << width
       tile[i + width] ^= difference
+    }
+  }
+
+  prove every original: [u64; 64] {
+    if is_swapped(old tile, original, 2 * width) { is_swapped(tile, original, width) }
+  } by {
+    if is_swapped(old tile, original, 2 * width) {
+      swaps_combine(tile, old tile, original, width, low_halves)
     }
   }
 }
@@ -208,12 +416,18 @@ inline fn swap_quarters(edit tile: [u64; 64], width: Int, low_halves: u64) {
 pub fn Clashes.has(self, a: Variable, b: Variable) -> Bool {
   // A set would just say false, which here would mean that the two can share a register.
   require Int(b) < @of(a).limit
+  claim result == @holds(Int(a), Int(b))
 
   @of(a).has(Int(b))
 }
 
 // Returns the numbers of the variables that clash with this one.
-pub fn Clashes.of(self, variable: Variable) -> read BitSet { @sets[@rows[Int(variable)]] }
+pub fn Clashes.of(self, variable: Variable) -> read BitSet {
+  claim every b: Int { result.has(b) == @holds(Int(variable), b) }
+  claim result.limit == @rows.size
+
+  @sets[@rows[Int(variable)]]
+}
 
 // Counts the pairs without listing them.
 pub simd fn Clashes.count(self) -> Int {

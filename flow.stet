@@ -197,11 +197,13 @@ pub spec fn is_live_in(set: BitSet, shader: Shader, block: Int) -> Bool {
 }
 
 pub spec fn LiveSets.describe(self, shader: Shader) -> Bool {
-  @set_numbers.size == shader.blocks.size and every b, number in @set_numbers {
-    number < @sets.size and is_live_in(@sets[number], shader, b) and every v: Int {
-      if is_live(shader.blocks, b, 0, v) { 0 <= v < 64 * @used_words }
+  @used_words <= (shader.variable_names.size + 63) / 64
+    and @set_numbers.size == shader.blocks.size
+    and every b, number in @set_numbers {
+      number < @sets.size and is_live_in(@sets[number], shader, b) and every v: Int {
+        if is_live(shader.blocks, b, 0, v) { 0 <= v < 64 * @used_words }
+      }
     }
-  }
 }
 
 pub fn LiveSets.at_start(self, block: BlockId) -> read BitSet { @sets[@set_numbers[Int(block)]] }

@@ -7,7 +7,7 @@ import ./bit_set
 import ./checkpoints { Checkpoints }
 import ./clashes
 import ./flow { LiveSets }
-import ./meaning { are_the_dead_stores, is_live, is_live_out }
+import ./meaning { are_the_dead_stores, clash, is_live, is_live_out }
 import ./narrow
 import ./shader as language
 import ./wide
@@ -104,4 +104,10 @@ pub fn Liveness.dead_stores(self) -> List<Place> {
 
 // Two variables clash if one is written where the other is live afterward. A dead store counts too,
 // since it still overwrites its register. The result takes up to a bit for each ordered pair.
-pub fn Liveness.clashes(self) -> Clashes { Clashes(@shader, @live) }
+pub fn Liveness.clashes(self) -> Clashes {
+  claim every a: Int {
+    every b: Int { result.holds(a, b) == clash(@shader.blocks, a, b) }
+  }
+
+  Clashes(@shader, @live)
+}

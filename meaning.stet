@@ -158,6 +158,21 @@ pub spec fn are_the_dead_stores(places: [Place], blocks: [Block]) -> Bool {
     }
 }
 
+// Whether a is written somewhere that b is live afterward. A variable that's live at the entry is
+// given its value there.
+pub spec fn would_overwrite(blocks: [Block], a: Int, b: Int) -> Bool {
+  opaque
+  (is_live(blocks, 0, 0, a) and is_live(blocks, 0, 0, b)) or any number, block in blocks {
+    any index, instruction in block.instructions {
+      writes(instruction, a) and is_live(blocks, number, index + 1, b)
+    }
+  }
+}
+
+pub spec fn clash(blocks: [Block], a: Int, b: Int) -> Bool {
+  a != b and (would_overwrite(blocks, a, b) or would_overwrite(blocks, b, a))
+}
+
 // The instructions before end that aren't at one of the places, if they're in this block.
 pub spec fn kept(
   instructions: [Instruction],
