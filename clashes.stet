@@ -2,7 +2,7 @@
 
 pub module
 
-part proofs/clashes
+part proofs/clashes, proofs/pairs
 
 import masks
 import parallel
@@ -10,7 +10,7 @@ import ./bit_set { BitSet }
 import ./flow { LiveSets }
 import ./shader { Block, Shader, Variable, entry_block }
 import ./meaning { clash, holds_live, is_live, target_of, would_overwrite }
-import ./word_sets { is_in }
+import ./word_sets { is_in, ones_below }
 
 // Row a has b exactly when row b has a, and no row has itself. Equal rows can share a set.
 pub type Clashes {
@@ -429,13 +429,51 @@ pub fn Clashes.of(self, variable: Variable) -> read BitSet {
   @sets[@rows[Int(variable)]]
 }
 
+// The variables between a and end that clash with a, in ascending order.
+pub spec fn Clashes.partners(self, a: Int, end: Int) -> [Int] {
+  decreases max(end, 0)
+
+  if end <= max(a + 1, 0) { return [] }
+  if @holds(a, end - 1) { @partners(a, end - 1) + [end - 1] } else { @partners(a, end - 1) }
+}
+
+// The clashing pairs whose lower variable is from start up to end, in ascending order.
+pub spec fn Clashes.pairs_of(self, start: Int, end: Int) -> [(Int, Int)] {
+  decreases max(end - start, 0)
+
+  if end <= start { return [] }
+  @pairs_of(start, end - 1) + @partners(end - 1, @rows.size).map(b => (end - 1, b))
+}
+
 // Counts the pairs without listing them.
 pub simd fn Clashes.count(self) -> Int {
+  claim result == @pairs_of(0, @rows.size).size
+
   var count = 0
   for a in 0..@rows.size {
-    @each_word_above(a, (_, word) => { count += word.count_ones() })
+    invariant count == @pairs_of(0, a).size
+
+    count += @count_above(a)
   }
 
+  count
+}
+
+inline fn Clashes.count_above(self, a: Size) -> Int {
+  claim result == @partners(a, @rows.size).size
+
+  var count = 0
+  spec var done = a / 64
+  @each_word_above(a, (_at, word) => {
+    invariant count == @partners(a, 64 * done).size
+
+    prove _at == done
+    proof word_is_counted(self, a, done, word)
+    count += word.count_ones()
+    spec done += 1
+  })
+
+  proof rest_has_no_partners(self, a, done)
   count
 }
 
@@ -445,6 +483,9 @@ inline fn Clashes.each_word_above(self, a: Size, visit: fn(Size, u64)) {
   words = @of(Variable(a)).all_words()
   var above = ~u64(1) <<% (a % 64)
   for at in a / 64..@ends[a / 64] {
+    invariant above == mask_above(a, at)
+
+    proof masked_word_is_above(self, a, words, at)
     visit(at, words[at] & above)
     above = u64.max_value()
   }
@@ -454,10 +495,15 @@ const pairs_per_job = 1 << 18
 
 // Lists each pair once, in ascending order, with the lower variable first.
 pub simd fn Clashes.pairs(self) -> List<(Variable, Variable)> {
+  claim result.map(((a, b)) => (Int(a), Int(b))) == @pairs_of(0, @rows.size)
+
   // Most of a long list's time goes on getting its memory, so each core fills runs of rows.
   var first_rows: List<Size> = [0], bounds: List<Int> = [0], count = 0
   for a in 0..@rows.size {
-    @each_word_above(a, (_, word) => { count += word.count_ones() })
+    invariant count == @pairs_of(0, a).size and @are_runs(first_rows, bounds, a)
+    invariant a < @rows.size or first_rows[first_rows.size - 1] == a
+
+    count += @count_above(a)
     if a + 1 == @rows.size or count - bounds[bounds.size - 1] >= pairs_per_job {
       first_rows.push(a + 1)
       bounds.push(count)
@@ -466,6 +512,9 @@ pub simd fn Clashes.pairs(self) -> List<(Variable, Variable)> {
 
   var pairs = List.filled(count, (Variable(0), Variable(0)))
   parallel.parts(edit pairs, bounds, (part, edit room) => {
+    invariant starts_with_pairs(pairs, @pairs_of(0, first_rows.get(part) else @rows.size))
+
+    proof runs_of_pairs_join(self, 0, first_rows[part], first_rows[part + 1])
     @list_pairs(first_rows[part], first_rows[part + 1], edit room)
   })
 
@@ -478,8 +527,13 @@ simd fn Clashes.list_pairs(
   end_row: Size,
   edit pairs: [(Variable, Variable)],
 ) {
+  claim starts_with_pairs(pairs, @pairs_of(first_row, end_row))
+
   var listed: Size = 0, members = List.filled(@rows.size + 64, Variable(0))
   for number in first_row..end_row {
+    invariant listed == @pairs_of(first_row, number).size
+      and starts_with_pairs(pairs, @pairs_of(first_row, number))
+
     // Pairing is a loop of its own, since that's the only way that it's vectorized.
     a = Variable(number)
     count = @list_above(number, edit members)
@@ -491,8 +545,15 @@ simd fn Clashes.list_pairs(
 
 // Lists row a's members that are above a, and counts them. It needs room for 64 more than that.
 inline fn Clashes.list_above(self, a: Size, edit members: [Variable]) -> Size {
+  claim result == @partners(a, @rows.size).size and starts_with(members, @partners(a, @rows.size))
+
   var count: Size = 0
+  spec var done = a / 64
   @each_word_above(a, (at, word) => {
+    invariant count == @partners(a, 64 * done).size
+      and starts_with(members, @partners(a, 64 * done))
+
+    prove at == done
     edit room = members[count..count + 64]
     if word.count_ones() <= few_members {
       list_sparse_word(word, u32(64 * at), edit room)
@@ -500,9 +561,13 @@ inline fn Clashes.list_above(self, a: Size, edit members: [Variable]) -> Size {
       list_word(word, u32(64 * at), edit room)
     }
 
+    proof word_is_counted(self, a, at, word)
+    proof word_is_listed(self, a, at, word, members, count, 64)
     count += word.count_ones()
+    spec done += 1
   })
 
+  proof rest_has_no_partners(self, a, done)
   count
 }
 
@@ -510,31 +575,67 @@ const few_members = 4
 
 // This always stores few_members, which saves a branch. Any past the word's own mean nothing.
 inline fn list_sparse_word(word: u64, base: u32, edit members: [Variable]) {
+  proved require base % 64 == 0 and word.count_ones() <= few_members
+  claim are_placed(members, word, base, 64)
+
   var rest = word
+  spec var next = 0
   for k in 0..few_members {
+    invariant 0 <= next <= 64 and are_placed(members, word, base, next)
+    invariant every bit in 0..64 { has_bit(rest, bit) == (bit >= next and has_bit(word, bit)) }
+    invariant ones_below(word, next) == k or (rest == 0 and ones_below(word, next) < k)
+
+    proof ones_are_skipped(word, next, rest.trailing_zeros())
+    proof ones_rise(word, next)
+    prove rest == 0 or base | u32(rest.trailing_zeros()) == base + rest.trailing_zeros()
+    prove every bit in next..rest.trailing_zeros() { not has_bit(word, bit) }
+    spec next = min(rest.trailing_zeros() + 1, 64)
     members[k] = Variable(base | u32(rest.trailing_zeros()))
     rest &= rest -% 1
   }
+
+  proof word_sets.counts_ones_below(word, 64)
+  proof ones_rise(word, 64)
+  proof ones_grow(word, next, 64)
 }
 
 // Lists a word's members a byte at a time. Each byte stores eight, and the next overwrites the
 // rest.
 inline fn list_word(word: u64, base: u32, edit members: [Variable]) {
   require members.size == 64
+  proved require base % 64 == 0
+  claim are_placed(members, word, base, 64)
 
   var count = 0
   for n in 0..8 {
+    invariant count == ones_below(word, 8 * n) and are_placed(members, word, base, 8 * n)
+
     byte = u8.wrap(word >> (8 * n))
+    spec before = members
     for k in 0..8 {
+      invariant every at in 0..count { members[at] == before[at] }
+      invariant every at in count..count + k {
+        members[at] == Variable(base | u32(8 * n) | bit_positions[byte][at - count])
+      }
+
       members[count + k] = Variable(base | u32(8 * n) | bit_positions[byte][k])
     }
 
+    proof byte_is_placed(members, before, word, base, n, byte, bit_positions)
     count += byte.count_ones()
   }
 }
 
 // The positions of each byte's set bits, followed by zeros.
-const bit_positions: List<[u32; 8]> = List.filled_by(256, byte => {
+type BitPositions = List<[u32; 8]>
+  where it.size == 256 and every byte in 0..256 {
+    every bit in 0..8 {
+      (u64(byte) >> bit) & 1 == 0
+        or it[byte].get(u64(byte).count_ones() - (u64(byte) >> bit).count_ones()) == u32(bit)
+    }
+  }
+
+const bit_positions: BitPositions = List.filled_by(256, byte => {
   var positions = [u32(0); 8], rest = u8(byte)
   for k in 0..rest.count_ones() {
     positions[k] = u32(rest.trailing_zeros())

@@ -1,6 +1,8 @@
 // Sets as bare words, laid out as a BitSet's are. The analysis works on these where it knows that
 // only some of a set's words matter, and makes a BitSet of the result.
 
+part proofs/word_sets
+
 import ./meaning { holds_live }
 import ./shader { Block, Variable }
 
@@ -65,21 +67,4 @@ pub inline fn walk_back(edit live: [u64], blocks: [Block], block: Size, start: I
       (variable, is_write) => step_back(edit live, variable, is_write)
     )
   }
-}
-
-pub proof fn range_is_added(set: [u64], earlier: [u64], other: [u64], start: Int, end: Int) {
-  require set.size == earlier.size, 0 <= start <= end <= min(set.size, other.size)
-  require every at in 0..set.size {
-    set[at] == if start <= at < end { earlier[at] | other[at] } else { earlier[at] }
-  }
-
-  claim every n: Int {
-    is_in(n, set) == (is_in(n, earlier) or (64 * start <= n < 64 * end and is_in(n, other)))
-  }
-}
-
-pub proof fn with_word(set: [u64], at: Int, word: u64, n: Int) {
-  require 0 <= at < set.size, n >= 0
-  claim is_in(n, set.with_item_at(at, word))
-    == if n / 64 == at { has_bit(word, n % 64) } else { is_in(n, set) }
 }

@@ -15,24 +15,9 @@ proof fn counts_low_bits(set: BitSet, at: Int, bits: Int) {
   require 0 <= at < set.words.size, 0 <= bits <= 64
   decreases bits
   claim members_below(set, 64 * at + bits)
-    == members_below(set, 64 * at)
-      + set.words[at].count_ones()
-      - high_bits(set.words[at], bits).count_ones()
+    == members_below(set, 64 * at) + word_sets.ones_below(set.words[at], bits)
 
-  if bits > 0 {
-    counts_low_bits(set, at, bits - 1)
-    counts_one_bit(set.words[at], bits - 1)
-  }
-}
-
-spec fn high_bits(word: u64, start: Int) -> u64 {
-  if 0 <= start < 64 { word >> start } else { 0 }
-}
-
-proof fn counts_one_bit(word: u64, k: Int) {
-  require 0 <= k < 64
-  claim high_bits(word, k).count_ones()
-    == high_bits(word, k + 1).count_ones() + Int(has_bit(word, k))
+  if bits > 0 { counts_low_bits(set, at, bits - 1) }
 }
 
 proof fn counts_whole_words(set: BitSet, end: Int) {
@@ -43,6 +28,7 @@ proof fn counts_whole_words(set: BitSet, end: Int) {
   if end > 0 {
     counts_whole_words(set, end - 1)
     counts_low_bits(set, end - 1, 64)
+    word_sets.counts_ones_below(set.words[end - 1], 64)
   }
 }
 
