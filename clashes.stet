@@ -138,7 +138,7 @@ simd fn OneWay.add_stores(edit self, shader: Shader, sets: LiveSets) {
       invariant holds_live(live, shader.blocks, number, _index)
 
       proof meaning.step_back_over(shader.blocks, number, _index)
-      proof store_would_overwrite(shader.blocks, number, _index)
+      proof meaning.store_would_overwrite(shader.blocks, number, _index)
       instruction.each_access_backward((variable, is_write) => {
         word_sets.step_back(edit live, variable, is_write)
         if is_write {

@@ -68,15 +68,6 @@ proof fn only_shared_are_live_out(sets: LiveSets, shader: Shader, block: Int) {
   }
 }
 
-proof fn store_would_overwrite(blocks: [Block], block: Int, index: Int) {
-  require 0 <= block < blocks.size, 0 <= index < blocks[block].instructions.size
-
-  spec a = target_of(blocks[block].instructions[index])
-  claim every b: Int {
-    if a >= 0 and is_live(blocks, block, index + 1, b) { would_overwrite(blocks, a, b) }
-  }
-}
-
 spec fn is_in_tile(a: Int, b: Int, down: Int, across: Int) -> Bool {
   a >= 0 and b >= 0 and a / 64 == down and b / 64 == across
 }

@@ -237,3 +237,12 @@ pub proof fn nothing_reads_negative(block: Block, index: Int, v: Int) {
 
   if 0 <= index < block.instructions.size { nothing_reads_negative(block, index + 1, v) }
 }
+
+pub proof fn store_would_overwrite(blocks: [Block], block: Int, index: Int) {
+  require 0 <= block < blocks.size, 0 <= index < blocks[block].instructions.size
+
+  spec a = target_of(blocks[block].instructions[index])
+  claim every b: Int {
+    if a >= 0 and is_live(blocks, block, index + 1, b) { would_overwrite(blocks, a, b) }
+  }
+}

@@ -1,0 +1,178 @@
+// The harm that a compiler must never come to by acting on the answers. These claims don't mention
+// liveness. They compare what two versions of a shader do when they're run.
+
+part proofs/runs
+
+import ./bit_set { BitSet }
+import ./liveness { Clashes, analyze }
+import ./meaning { leads_to, target_of }
+import ./shader { Block, Exit, Instruction, Place, Shader, Variable, entry_block }
+
+// Dropping the stores that are listed as dead never changes what a shader does.
+pub fn without_dead_stores(shader: Shader) -> Shader {
+  spec separate = range_list(0, shader.variable_names.size)
+  claim every route: List<u32> {
+    every start: Machine {
+      if is_route(shader.blocks, route) {
+        identical(
+          run(result.blocks, route, separate, start).seen,
+          run(shader.blocks, route, separate, start).seen,
+        )
+      }
+    }
+  }
+
+  claim every n, block in shader.blocks { result.blocks.get(n)?.exit == block.exit }
+
+  var stripped = copy shader
+  dead = analyze(shader).dead_stores()
+  stripped.remove_instructions(dead)
+  prove every route: List<u32> {
+    every start: Machine {
+      if is_route(shader.blocks, route) {
+        identical(
+          run(stripped.blocks, route, separate, start).seen,
+          run(shader.blocks, route, separate, start).seen,
+        )
+      }
+    }
+  } by {
+    if is_route(shader.blocks, route) {
+      runs_agree(shader, stripped.blocks, dead, route, separate, start, start)
+    }
+  }
+
+  stripped
+}
+
+// Nor does any sharing of registers between variables that aren't listed as clashing. Only the
+// variables that are listed as live at the entry need to be given their values there.
+pub fn clashes_and_preset(shader: Shader) -> (Clashes, BitSet) {
+  claim every registers: List<Int> {
+    every route: List<u32> {
+      if is_route(shader.blocks, route) and keeps_apart(registers, result.0, shader) {
+        can_share(shader, registers, result.1, route)
+      }
+    }
+  }
+
+  analysis = analyze(shader)
+  clashes = analysis.clashes()
+  preset = copy analysis.live_in(entry_block)
+  prove every registers: List<Int> {
+    every route: List<u32> {
+      if is_route(shader.blocks, route) and keeps_apart(registers, clashes, shader) {
+        can_share(shader, registers, preset, route)
+      }
+    }
+  } by {
+    if is_route(shader.blocks, route) and keeps_apart(registers, clashes, shader) {
+      sharing_agrees(shader, registers, route, preset)
+    }
+  }
+
+  (clashes, preset)
+}
+
+// Whether each variable has a register, and no two that are listed as clashing have the same one.
+pub spec fn keeps_apart(registers: [Int], clashes: Clashes, shader: Shader) -> Bool {
+  registers.size == shader.variable_names.size and every a in 0..registers.size {
+    every b in 0..registers.size { registers[a] != registers[b] or not clashes.holds(a, b) }
+  }
+}
+
+// Whether the shader does the same in these registers as with one for each variable.
+pub spec fn can_share(shader: Shader, registers: [Int], preset: BitSet, route: [u32]) -> Bool {
+  opaque
+  count = shader.variable_names.size
+  separate = range_list(0, count)
+  identical(
+    run(shader.blocks, route, registers, loaded(registers, count, preset)).seen,
+    run(shader.blocks, route, separate, loaded(separate, count, none)).seen,
+  )
+}
+
+// A value is the whole story of how it was made, so two are only equal if they would be whatever
+// the operations meant.
+pub spec type Value = junk | given(Int) | made(Instruction, List<Value>)
+
+// What's seen is each output and each selector, in order. So two runs that see the same along every
+// route also choose the same route.
+pub spec data Machine { registers: SpecMap<Int, Value>, seen: List<Value> }
+
+// Whether a run can go through these blocks.
+pub spec fn is_route(blocks: [Block], route: [u32]) -> Bool {
+  route.size > 0
+    and route[0] == 0
+    and (every block in route { block < blocks.size })
+    and every n in 1..route.size { leads_to(blocks[route[n - 1]].exit, route[n]) }
+}
+
+// Variable v is kept in register number registers[v].
+pub spec fn run(blocks: [Block], route: [u32], registers: [Int], start: Machine) -> Machine {
+  last = route.last() else return start
+  block = blocks.get(last) else return start
+  before = run(blocks, route[..route.size - 1], registers, start)
+  before.after_all(block.instructions, registers).after_exit(block.exit, registers)
+}
+
+// Gives their values to the variables below end, or just those that are in the set.
+pub spec fn loaded(registers: [Int], end: Int, only: BitSet?) -> Machine {
+  if not (0 < end <= min(registers.size, 1 << 56)) {
+    return Machine { registers: SpecMap<Int, Value>(), seen: [] }
+  }
+
+  before = loaded(registers, end - 1, only)
+  if only is some(set) and not set.has(end - 1) {
+    before
+  } else {
+    before.with_value(end - 1, :given(end - 1), registers)
+  }
+}
+
+spec fn Machine.value_of(self, v: Int, registers: [Int]) -> Value {
+  register = registers.get(v) else return :junk
+  @registers.get(register) else :junk
+}
+
+spec fn Machine.with_value(self, v: Int, value: Value, registers: [Int]) -> Machine {
+  register = registers.get(v) else return self
+  Machine { ..self, registers: @registers.with_entry(register, value) }
+}
+
+spec fn Machine.after_all(self, instructions: [Instruction], registers: [Int]) -> Machine {
+  last = instructions.last() else return self
+  @after_all(instructions[..instructions.size - 1], registers).after(last, registers)
+}
+
+spec fn Machine.after(self, instruction: Instruction, registers: [Int]) -> Machine {
+  value: Value = :made(instruction, @operands_of(instruction, registers))
+  if instruction is :output(_, _) {
+    Machine { ..self, seen: @seen + [value] }
+  } else {
+    @with_value(target_of(instruction), value, registers)
+  }
+}
+
+spec fn Machine.operands_of(self, instruction: Instruction, registers: [Int]) -> [Value] {
+  match instruction {
+    :constant(_, _) | :input(_, _) => []
+    :move(_, a) | :unary(_, _, a) | :sample(_, _, a) | :output(_, a) => [
+      @value_of(Int(a), registers),
+    ]
+    :binary(_, _, a, b) => [@value_of(Int(a), registers), @value_of(Int(b), registers)]
+    :mix(_, a, b, c) => [
+      @value_of(Int(a), registers),
+      @value_of(Int(b), registers),
+      @value_of(Int(c), registers),
+    ]
+  }
+}
+
+spec fn Machine.after_exit(self, exit: Exit, registers: [Int]) -> Machine {
+  if exit is :branch(a, _, _) | :switch(a, _, _) {
+    Machine { ..self, seen: @seen + [@value_of(Int(a), registers)] }
+  } else {
+    self
+  }
+}
