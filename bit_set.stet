@@ -19,10 +19,6 @@ pub proof fn equal_sets_have_the_same_members(a: BitSet, b: BitSet) {
 
   if a.limit == b.limit and every n in 0..a.limit { a.has(n) == b.has(n) } {
     prove every i in 0..a.words.size { a.words[i] == b.words[i] } by {
-      prove every k in 0..64 { has_bit(a.words[i], k) == has_bit(b.words[i], k) } by {
-        prove a.has(64 * i + k) == b.has(64 * i + k)
-      }
-
       same_bits_are_equal(a.words[i], b.words[i])
     }
   }

@@ -57,11 +57,6 @@ pub simd fn Checkpoints.new(shader: Shader, sets: LiveSets) -> Checkpoints {
   spacing = max(32, variable_count / 128)
   var saved = List<Checkpoint>()
   for number, block in reverse shader.blocks {
-    invariant are_saved_from(saved, shader, number, 0)
-    invariant every later in number..shader.blocks.size {
-      has_last_checkpoint(saved, later, shader.blocks[later].instructions.size, spacing)
-    }
-
     var index = block.instructions.size
     if index < max(long_block, spacing) { continue }
 

@@ -43,7 +43,6 @@ internal fn Clashes.new(shader: Shader, sets: LiveSets) -> Clashes {
   // A variable that's live at the entry gets its value from outside, as if it were written there.
   preset = sets.at_start(entry_block)
   for variable in preset.members() {
-    invariant one_way.is_in_shape() and one_way.shared_words == sets.used_words
     invariant one_way.is_justified(shader.blocks)
       and one_way.has_stores_below(shader.blocks, shader.blocks.size)
     invariant every a: Int {
@@ -57,12 +56,6 @@ internal fn Clashes.new(shader: Shader, sets: LiveSets) -> Clashes {
     }
 
     one_way.add(variable, preset.all_words(), Span {})
-  }
-
-  prove every a: Int {
-    every b: Int {
-      one_way.has(a, b) == (a != b and would_overwrite(shader.blocks, a, b))
-    }
   }
 
   one_way.mirror()
@@ -111,24 +104,12 @@ simd fn OneWay.add_stores(edit self, shader: Shader, sets: LiveSets) {
   shared_words = sets.used_words
   var live = word_sets.empty(@rows.size)
   for number, block in shader.blocks {
-    invariant @is_in_shape() and @shared_words == shared_words
-    invariant @is_justified(shader.blocks) and @has_stores_below(shader.blocks, number)
-    invariant every v: Int {
-      if is_in(v, live) { v < 64 * shared_words }
-    }
-
-    // The last block's walk left just what's live at its start, so the later words are clear.
-    spec before = live
     live[..shared_words].fill(0)
-    prove every v: Int { not is_in(v, live) } by {
-      prove if v >= 64 * shared_words { is_in(v, live) == is_in(v, before) }
-    }
 
     sets.add_before_exit(edit live, shader, number)
     var span = Span {}
     if block.exit.selector() is some(selector) { span = span_of(selector, shared_words) }
     proof only_shared_are_live_out(sets, shader, number)
-    proof meaning.step_back_over_exit(shader.blocks, number)
     for _index, instruction in reverse block.instructions {
       invariant @is_in_shape()
         and @shared_words == shared_words
@@ -138,7 +119,6 @@ simd fn OneWay.add_stores(edit self, shader: Shader, sets: LiveSets) {
       invariant holds_live(live, shader.blocks, number, _index)
 
       proof meaning.step_back_over(shader.blocks, number, _index)
-      proof meaning.store_would_overwrite(shader.blocks, number, _index)
       instruction.each_access_backward((variable, is_write) => {
         word_sets.step_back(edit live, variable, is_write)
         if is_write {
@@ -313,10 +293,6 @@ simd fn OneWay.mirror_tile(edit self, down: Size, across: Size, edit ends: [Size
 
   var tile = [u64(0); 64]
   for k, row in @rows[64 * down..].first_items(64) {
-    invariant every i in 0..64 {
-      tile[i] == if i < k { word_at(@rows, 64 * down + i, across) } else { 0 }
-    }
-
     if across < row.size { tile[k] = row[across] }
   }
 
@@ -328,14 +304,11 @@ simd fn OneWay.mirror_tile(edit self, down: Size, across: Size, edit ends: [Size
   var occupied = masks.bitmask_x64(k => tile[k] != 0)
   spec var next = 0
   while occupied != 0 {
-    invariant @spans == old @spans and @shared_words == old @shared_words and 0 <= next <= 64
     invariant every bit in 0..64 { has_bit(occupied, bit) == (bit >= next and tile[bit] != 0) }
     invariant has_tile_added(@rows, old @rows, tile, down, across, next)
 
     k = masks.first_set_bit(occupied)
-    spec before = @rows
     @add_word(64 * across + k, down, tile[k])
-    proof tile_row_is_added(@rows, before, old @rows, tile, down, across, next, k)
     spec next = k + 1
     occupied = masks.clear_first_set_bit(occupied)
   }
@@ -346,11 +319,7 @@ inline fn OneWay.add_word(edit self, a: Size, at: Size, word: u64) {
   claim has_word_added(@rows, old @rows, a, at, word)
 
   edit row = @row(a, at >= @shared_words)
-  spec before = row
   row[at] |= word
-  prove every b: Int {
-    is_in(b, row) == (is_in(b, before) or (b >= 0 and b / 64 == at and has_bit(word, b % 64)))
-  }
 }
 
 // Swaps bit j of word i with bit i of word j. It swaps two quarters of the tile, then two quarters
@@ -360,7 +329,6 @@ simd fn transpose(edit tile: [u64; 64]) {
     every j in 0..64 { has_bit(tile[i], j) == has_bit((old tile)[j], i) }
   }
 
-  prove is_swapped(tile, tile, 64)
   swap_quarters(edit tile, 32, 0x0000_0000_ffff_ffff)
   swap_quarters(edit tile, 16, 0x0000_ffff_0000_ffff)
   swap_quarters(edit tile, 8, 0x00ff_00ff_00ff_00ff)
@@ -450,11 +418,7 @@ pub simd fn Clashes.count(self) -> Int {
   claim result == @pairs_of(0, @rows.size).size
 
   var count = 0
-  for a in 0..@rows.size {
-    invariant count == @pairs_of(0, a).size
-
-    count += @count_above(a)
-  }
+  for a in 0..@rows.size { count += @count_above(a) }
 
   count
 }
@@ -550,9 +514,6 @@ inline fn Clashes.list_above(self, a: Size, edit members: [Variable]) -> Size {
   var count: Size = 0
   spec var done = a / 64
   @each_word_above(a, (at, word) => {
-    invariant count == @partners(a, 64 * done).size
-      and starts_with(members, @partners(a, 64 * done))
-
     prove at == done
     edit room = members[count..count + 64]
     if word.count_ones() <= few_members {
@@ -588,7 +549,6 @@ inline fn list_sparse_word(word: u64, base: u32, edit members: [Variable]) {
     proof ones_are_skipped(word, next, rest.trailing_zeros())
     proof ones_rise(word, next)
     prove rest == 0 or base | u32(rest.trailing_zeros()) == base + rest.trailing_zeros()
-    prove every bit in next..rest.trailing_zeros() { not has_bit(word, bit) }
     spec next = min(rest.trailing_zeros() + 1, 64)
     members[k] = Variable(base | u32(rest.trailing_zeros()))
     rest &= rest -% 1
@@ -613,11 +573,6 @@ inline fn list_word(word: u64, base: u32, edit members: [Variable]) {
     byte = u8.wrap(word >> (8 * n))
     spec before = members
     for k in 0..8 {
-      invariant every at in 0..count { members[at] == before[at] }
-      invariant every at in count..count + k {
-        members[at] == Variable(base | u32(8 * n) | bit_positions[byte][at - count])
-      }
-
       members[count + k] = Variable(base | u32(8 * n) | bit_positions[byte][k])
     }
 

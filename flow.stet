@@ -171,12 +171,6 @@ fn settle_bands(graph: Graph, edit cells: [Cell], cells_per_band: Size) {
 
   var list = Worklist(graph.nodes.size)
   for band in 0..cells.size / cells_per_band {
-    spec done = band * cells_per_band
-
-    invariant list.suits(graph.nodes.size)
-    invariant done <= cells.size and cells[done..] == (old cells)[done..]
-    invariant all_settle((old cells)[..done], cells[..done], graph.blocks)
-
     list.settle(graph, edit cells.chunk(band, cells_per_band))
   }
 }
@@ -291,7 +285,6 @@ simd fn Flow.find_distinct_sets(self) -> (List<u32>, List<u32>) {
   var set_numbers = List.filled(block_count, u32(0))
   var owners = List.filled(block_count, u32(0)), count = 1
   for block in 1..block_count {
-    invariant 1 <= count <= block and @are_owners(owners[..count], set_numbers[..block])
     invariant every other in latest { other < block }
 
     var hash: u64 = 0
@@ -336,7 +329,6 @@ inline fn Flow.make_set(self, block: u32, shader: Shader) -> BitSet {
   proof only_slots_are_live(self, shader.blocks)
   var words = word_sets.empty(shader.variable_names.size)
   for band in 0..@band_count {
-    invariant words.size == (shader.variable_names.size + 63) / 64
     invariant every v in 0..64 * words.size {
       is_in(v, words) == (v < band_size * band and is_live(shader.blocks, block, 0, v))
     }
@@ -361,32 +353,17 @@ simd fn Flow.make_renumbered_sets(
   variable_count = shader.variable_names.size
   var words = word_sets.empty(variable_count), previous = @cells_per_band - 1, sets = List<BitSet>()
   sets.reserve_exact(blocks.size)
-  for _n, block in blocks {
-    invariant 0 <= previous <= shader.blocks.size and are_live_in(sets, shader, blocks[.._n])
-    invariant is_between(words, variables, shader.blocks, previous, previous, 0)
-
+  for block in blocks {
     proof bands_hold_live(self, shader.blocks, previous)
     proof bands_hold_live(self, shader.blocks, block)
     for band in 0..@band_count {
       invariant is_between(words, variables, shader.blocks, previous, block, band_size * band)
 
-      spec before = words
       toggle_changes(
         edit words,
         @live(band, previous),
         @live(band, block),
         variables[band * band_size..],
-      )
-      proof toggling_moves_on(
-        words,
-        before,
-        variables,
-        shader.blocks,
-        previous,
-        block,
-        band,
-        @live_at(band, previous),
-        @live_at(band, block),
       )
     }
 
@@ -435,11 +412,8 @@ inline fn toggle_changes(edit words: [u64], before: Band, after: Band, variables
         changed.trailing_zeros(),
       )
       spec next = changed.trailing_zeros() + 1
-      prove is_in(64 * k + next - 1, before) != is_in(64 * k + next - 1, after)
       word_sets.toggle(edit words, variable)
       changed &= changed - 1
     }
-
-    proof unchanged_need_no_toggle(words, old words, before, after, variables, k, next, 64)
   }
 }

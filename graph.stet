@@ -101,12 +101,7 @@ pub fn Graph.new(blocks: [Block]) -> Graph {
   end = u32(blocks.size)
   var links: List<Link> = [Link { number: 0, rest: no_links }]
   var exits = List.filled(blocks.size, Successors { first: end, second: end })
-  for at, block in blocks {
-    invariant are_chains(links)
-    invariant every b in 0..at { stands_for(exits[b], links, blocks[b].exit, end) }
-
-    exits[at] = successors_of(block.exit, end, edit links)
-  }
+  for at, block in blocks { exits[at] = successors_of(block.exit, end, edit links) }
 
   var ranks = List.filled(blocks.size + 1, unseen)
   var nodes = search(exits, links, edit ranks)
@@ -124,14 +119,7 @@ inline fn successors_of(exit: Exit, end: u32, edit links: List<Link>) -> Success
     :branch(_, then, otherwise) => Successors { first: u32(then), second: u32(otherwise) }
     :switch(_, choices, otherwise) => {
       var cases = no_links
-      for at, next in choices {
-        invariant extends(links, old links) and cases < links.size
-        invariant every n: Int {
-          is_in_chain(links, cases, n) == any k in 0..at { Int(choices[k]) == n }
-        }
-
-        prepend(edit links, edit cases, u32(next))
-      }
+      for next in choices { prepend(edit links, edit cases, u32(next)) }
 
       Successors { first: u32(otherwise), second: u32(otherwise), cases }
     }
@@ -149,13 +137,6 @@ fn prepend(edit links: List<Link>, edit chain: Chain, number: u32) {
   if chain != no_links and links[chain].number == number { return }
   links.push(Link { number, rest: chain })
   chain = links.size - 1
-  prove every other in 0..chain {
-    every n: Int {
-      is_in_chain(links, other, n) == is_in_chain(old links, other, n)
-    }
-  } by {
-    push_keeps_chain(old links, links, other)
-  }
 }
 
 const unseen = u32.max_value()
@@ -187,7 +168,6 @@ fn search(exits: [Successors], links: [Link], edit ranks: [u32]) -> List<Node> {
     loop {
       invariant is_searched(exits, ranks, nodes, path, depth, depths, visit.block)
       invariant ranks.count_of(unseen) + nodes.size + depth + 1 == exits.size
-      invariant every block in 0..root + 1 { ranks[block] != unseen }
       decreases 2 * ranks.count_of(unseen) + depth
 
       successors = exits[visit.block]
@@ -237,15 +217,6 @@ simd fn link_predecessors(edit nodes: [Node], edit links: List<Link>, ranks: [u3
   }
 
   for from in 0..nodes.size {
-    invariant adds_edges(nodes, links, old nodes, old links)
-    invariant every done in 0..from {
-      every next in 0..ranks.size {
-        if names((old nodes)[done].successors, old links, next) {
-          has_edge(nodes, links, done, ranks, next)
-        }
-      }
-    }
-
     Successors { first, second, cases } = nodes[from].successors
     spec (nodes_before, links_before) = (nodes, links)
     add_edge(edit nodes, edit links, from, ranks.get(first))

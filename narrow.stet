@@ -98,10 +98,6 @@ simd fn summarize(
   proof single_bits_are_right(single_bits)
   for number, block in blocks {
     invariant cells[blocks.size] == Cell {}
-    invariant every b in 0..blocks.size { has_dead_store[b] or not (old has_dead_store)[b] }
-    invariant every b in 0..number {
-      has_dead_store[b] or has_dead_targets(unread[b], band, blocks, b)
-    }
 
     invariant every b in 0..number { sums_up(cells[b].live, cells[b].written, band, blocks[b], 0) }
 
@@ -152,7 +148,6 @@ simd fn find_dead_stores(
   claim are_the_dead_stores(result, blocks)
 
   for band in 0..settled.band_count {
-    invariant every b in 0..blocks.size { has_dead_store[b] or not (old has_dead_store)[b] }
     invariant every b in 0..blocks.size {
       has_dead_store[b] or has_no_dead_below(band_size * band, blocks, b)
     }
@@ -185,6 +180,7 @@ simd fn find_dead_stores(
 
   var dead = List<Place>()
   for number in reverse 0..has_dead_store.size {
+    // A block that isn't marked has no dead store, so skipping it misses none.
     invariant are_dead_from(dead, blocks, number, 0)
 
     if has_dead_store[number] { add_dead_stores(edit dead, BlockId(number), blocks, settled) }

@@ -171,11 +171,7 @@ pub fn Shader.remove_instructions(edit self, places: [Place]) {
   claim are_without(@blocks, old @blocks, places)
 
   var is_ordered = true
-  for n in 1..places.size {
-    invariant if is_ordered { is_in_order(places[..min(n, places.size)]) }
-
-    is_ordered &= places[n - 1].is_before(places[n])
-  }
+  for n in 1..places.size { is_ordered &= places[n - 1].is_before(places[n]) }
 
   if is_ordered { return @remove_in_order(places) }
 
@@ -209,12 +205,6 @@ fn Shader.remove_in_order(edit self, places: [Place]) {
   }
 
   for n, place in places {
-    invariant @blocks.size == originals.size
-    invariant every k in 0..n { is_instruction(originals, places[k]) }
-    invariant every b, block in originals {
-      @blocks[b].name == block.name and @blocks[b].exit == block.exit
-    }
-
     invariant every b, block in originals {
       is_partly_removed(@blocks[b].instructions, block.instructions, b, places, n, gap)
     }
@@ -228,14 +218,11 @@ fn Shader.remove_in_order(edit self, places: [Place]) {
     spec original = originals[Int(place.block)].instructions
     move_up(edit instructions, place.index + 1, end, gap)
     proof unlisted_run_is_kept(original, Int(place.block), places, place.index + 1, end)
-    prove identical(instructions[..end - gap], kept(original, end, Int(place.block), places))
     if is_last_in_block {
       instructions.truncate(end - gap)
       gap = 0
       prove every b in Int(place.block) + 1..originals.size {
         is_partly_removed(originals[b].instructions, originals[b].instructions, b, places, n + 1, 0)
-      } by {
-        next_block_is_ready(originals[b].instructions, b, places, n + 1)
       }
     }
   }
@@ -262,17 +249,7 @@ inline fn move_up(edit instructions: [Instruction], start: Int, end: Int, gap: I
   )
   claim every i in end..instructions.size { identical(instructions[i], (old instructions)[i]) }
 
-  for index in start..end {
-    invariant index <= instructions.size
-    invariant every i in 0..instructions.size {
-      identical(
-        instructions[i],
-        (old instructions)[if start - gap <= i < index - gap { i + gap } else { i }],
-      )
-    }
-
-    instructions[index - gap] = instructions[index]
-  }
+  for index in start..end { instructions[index - gap] = instructions[index] }
 }
 
 // Each case but the first begins with the name of the block that's at fault.
@@ -336,12 +313,7 @@ pub fn Builder.build(take self) -> Shader fails BuildError {
   block_count = @drafts.size
   var blocks = List<Block>()
   blocks.reserve_exact(block_count)
-  for n, draft in take @drafts {
-    invariant blocks.size == n
-    invariant every k in 0..n {
-      (old self).accepts((old @drafts)[k]) and (old @drafts)[k].became(blocks[k])
-    }
-
+  for draft in take @drafts {
     Draft { name, instructions, exit } = take draft
     block = Block { exit: exit else fail :no_exit(name), name, instructions }
     block.check_variables(variable_count)

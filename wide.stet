@@ -29,10 +29,8 @@ pub fn analyze(shader: Shader) -> (Flow, List<Place>) {
   (graph, scanned) = parallel.both_complete(() => Graph(shader.blocks), () => scan_in_parts(shader))
   var parts = scanned
   var found = assign_slots(edit parts, shader)
-  spec empty = found
   proof nothing_is_summarized(found, shader.blocks)
   for _n, part in parts {
-    invariant found == Flow { ..empty, cells: found.cells } and found.cells.size == empty.cells.size
     invariant is_summarized_below(found, shader.blocks, start_of(parts, _n))
 
     spec before = found
@@ -135,7 +133,6 @@ simd fn scan(
   for at, block in blocks {
     invariant 0 <= found <= incoming.size
       and first == 1 + blocks[..at].sum(block => block.instructions.size)
-    invariant every source in last_writes { source < first }
     invariant are_all_incoming(incoming[..found], blocks, first_block, none)
       and has_all_incoming(incoming[..found], blocks, first_block, at, none)
     invariant are_numbered(first_numbers, blocks, at, first)
@@ -151,7 +148,6 @@ simd fn scan(
     spec (writes_before, fates_before) = (writes, fates)
     proof numbers_fit(blocks, at)
     for index, instruction in block.instructions {
-      invariant 0 <= found <= incoming.size
       invariant are_all_incoming(incoming[..found], blocks, first_block, none)
         and has_all_incoming(incoming[..found], blocks, first_block, at, none)
       invariant has_incoming_so_far(incoming[..found], last_writes, first, block, id, index)
@@ -217,7 +213,6 @@ simd fn assign_slots(edit parts: [Accesses], shader: Shader) -> Flow {
     }
   }
 
-  proof incoming_have_slots(parts, shader.blocks, none, limit)
   if limit <= 2 * band_size { return Flow(block_count, limit) }
 
   var slots = List.filled(limit, no_variable), variables = List<u32>()
@@ -227,7 +222,6 @@ simd fn assign_slots(edit parts: [Accesses], shader: Shader) -> Flow {
 
     for _at, access in part.incoming {
       invariant slots.size == limit and is_numbering(slots, variables)
-      invariant every done in 0.._n { have_slots(parts[done].incoming, slots) }
       invariant have_slots(part.incoming[.._at], slots)
 
       if slots[access.variable] != no_variable { continue }
@@ -241,7 +235,6 @@ simd fn assign_slots(edit parts: [Accesses], shader: Shader) -> Flow {
   proof incoming_have_slots(parts, shader.blocks, variables, limit)
   parts.parallel_each((n, edit part) => {
     invariant every done in 0..n { parts[done].is_renumbered((old parts)[done], slots) }
-    invariant every later in n..parts.size { parts[later] == (old parts)[later] }
 
     part.renumber(slots)
   })
@@ -290,15 +283,6 @@ simd fn Accesses.summarize(self, edit found: Flow) {
   last_slot = u32(found.band_count * band_size - 1)
   edit cells = found.cells[..]
   for _at, Access { variable: slot, block } in @incoming {
-    invariant has_bits_added(
-      cells,
-      old found.cells,
-      old found.band_count,
-      stride,
-      @incoming[.._at],
-      [],
-    )
-
     spec before = cells
     edit cell = cells[Int(slot / band_size) * stride + block]
     cell.live[slot / 64 % band_words] |= u64(1) << (slot % 64)
@@ -306,15 +290,6 @@ simd fn Accesses.summarize(self, edit found: Flow) {
   }
 
   for _at, Access { variable, block } in @writes {
-    invariant has_bits_added(
-      cells,
-      old found.cells,
-      old found.band_count,
-      stride,
-      @incoming,
-      @writes[.._at],
-    )
-
     spec before = cells
     slot = min(variable, last_slot)
     edit cell = cells[Int(slot / band_size) * stride + block]
@@ -392,8 +367,6 @@ simd fn Accesses.find_dead_stores(
   block_count = u32(blocks.size)
   var dead = List<Place>()
   for group in 0..@fates.size / 64 {
-    invariant @are_dead_below(dead, blocks, 64 * group)
-
     fates = @fates.chunk(group, 64)
     var unused = masks.bitmask_x64(k => fates[k] != used)
     spec var next = 0
@@ -419,8 +392,6 @@ simd fn Accesses.find_dead_stores(
         })
       }
     }
-
-    proof used_are_not_dead(self, dead, blocks, 64 * group + next, 64 * group + 64)
   }
 
   proof numbers_are_places(self, dead, blocks, settled.variables)

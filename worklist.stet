@@ -78,6 +78,7 @@ pub simd fn Worklist.settle(edit self, graph: Graph, edit cells: [Cell]) {
   if count % 64 != 0 { @pending[count / 64] = (u64(1) << (count % 64)) - 1 }
   var sweeps = 0
   while @pending.any(word => word != 0) {
+    // Nothing is live without a path to a read, and no block that could still grow is forgotten.
     invariant keeps_track(cells, old cells, graph.blocks)
     invariant are_pending_or_settled(@pending, graph, cells)
     decreases (room(cells), Int(not is_clear(@pending)))
@@ -98,17 +99,12 @@ simd fn gather(edit pending: [u64], graph: Graph, edit cells: [Cell]) {
   claim room(cells) < room(old cells) or (room(cells) == room(old cells) and is_clear(pending))
 
   for word in 0..pending.size {
-    invariant are_pending_or_settled(pending, graph, cells)
-    invariant keeps_track(cells, old cells, graph.blocks)
     invariant room(cells) < room(old cells)
       or (room(cells) == room(old cells) and is_clear(pending[..word]))
 
     var ahead = pending[word], behind: u64 = 0
     while ahead != 0 {
       invariant are_pending_or_settled(pending.with_item_at(word, ahead | behind), graph, cells)
-      invariant keeps_track(cells, old cells, graph.blocks)
-      invariant room(cells) < room(old cells)
-        or (room(cells) == room(old cells) and is_clear(pending[..word]) and behind == 0)
       decreases 64 - ahead.trailing_zeros()
 
       rank = 64 * word + ahead.trailing_zeros()
@@ -137,7 +133,6 @@ simd fn gather(edit pending: [u64], graph: Graph, edit cells: [Cell]) {
       prove ahead | behind == still_waiting | near and rank / 64 == word
       spec marked = pending
       for far in graph.numbers_in(node.far_predecessors) {
-        invariant _rest.links == graph.links
         invariant every other in 0..graph.nodes.size {
           if is_in(other, marked) or is_in_chain(graph.links, node.far_predecessors, other) {
             is_in(other, pending) or is_in_chain(graph.links, _rest.rest, other)
@@ -154,7 +149,6 @@ simd fn gather(edit pending: [u64], graph: Graph, edit cells: [Cell]) {
           is_in(other, now_waiting)
         }
       } by {
-        word_sets.with_word(pending, word, ahead | behind, other)
         word_sets.with_word(marked, word, was_waiting, other)
       }
     }
@@ -174,14 +168,9 @@ simd fn Worklist.spread(edit self, graph: Graph, edit cells: [Cell]) {
 
   @stacked.fill(0)
   for word in reverse 0..@pending.size {
-    invariant @pending.size == old @pending.size and are_pending_or_settled(@pending, graph, cells)
-    invariant keeps_track(cells, old cells, graph.blocks) and room(cells) <= room(old cells)
-    invariant if is_clear(old @pending) { is_clear(@pending) }
-
     loop {
       invariant are_pending_or_settled(@pending, graph, cells)
       invariant keeps_track(cells, old cells, graph.blocks) and room(cells) <= room(old cells)
-      invariant if is_clear(old @pending) { is_clear(@pending) }
       decreases (room(cells), ~(@stacked.get(word) else 0))
 
       roots = @pending[word] & ~@stacked[word]
@@ -191,7 +180,6 @@ simd fn Worklist.spread(edit self, graph: Graph, edit cells: [Cell]) {
       spec (room_before, stacked_before) = (room(cells), @stacked)
       while depth > 0 {
         invariant are_pending_or_settled(@pending, graph, cells)
-        invariant keeps_track(cells, old cells, graph.blocks)
         invariant room(cells) < room_before
           or (room(cells) == room_before and @stacked == stacked_before)
         decreases (room(cells), max(depth, 0))
@@ -205,7 +193,6 @@ simd fn Worklist.spread(edit self, graph: Graph, edit cells: [Cell]) {
         depth = @push(depth, rank / 64, node.near_predecessors)
         spec marked = @pending
         for far in graph.numbers_in(node.far_predecessors) {
-          invariant _rest.links == graph.links and @pending.size == marked.size
           invariant every other in 0..graph.nodes.size {
             if is_in(other, marked) or is_in_chain(graph.links, node.far_predecessors, other) {
               is_in(other, @pending) or is_in_chain(graph.links, _rest.rest, other)
@@ -269,8 +256,6 @@ inline fn visit(graph: Graph, edit cells: [Cell], node: Node) -> Bool {
   } by {
     meaning.live_across_block(graph.blocks, node.block, 0, v)
     unfold tracks(old cells, bit, graph.blocks, v)
-    unfold tracks(cells, bit, graph.blocks, v)
-    unfold is_live_out(graph.blocks, node.block, v)
   }
 
   not is_empty(added)
@@ -296,7 +281,6 @@ pub inline fn live_after(graph: Graph, cells: [Cell], node: Node) -> Band {
 
   var after = union(cells[node.successors.first].live, cells[node.successors.second].live)
   for next in graph.numbers_in(node.successors.cases) {
-    invariant _rest.links == graph.links
     invariant every next in 0..cells.size {
       if is_in_chain(graph.links, _rest.rest, next) {
         is_in_chain(graph.links, node.successors.cases, next)

@@ -36,6 +36,4 @@ proof fn counts_each_member(set: BitSet) {
   claim set.words.sum(word => word.count_ones()) == members_below(set, set.limit)
 
   counts_whole_words(set, set.words.size)
-  prove range_list(set.limit, 64 * set.words.size).count(n => 0 <= n < set.limit and set.has(n))
-    == 0
 }

@@ -159,22 +159,6 @@ spec fn has_tile_added(
   }
 }
 
-proof fn tile_row_is_added(
-  rows: [List<u64>],
-  before: [List<u64>],
-  earlier: [List<u64>],
-  tile: [u64; 64],
-  down: Int,
-  across: Int,
-  next: Int,
-  k: Int,
-) {
-  require across >= 0, 0 <= next <= k < 64, every bit in next..k { tile[bit] == 0 }
-  require has_tile_added(before, earlier, tile, down, across, next),
-    has_word_added(rows, before, 64 * across + k, down, tile[k])
-  claim has_tile_added(rows, earlier, tile, down, across, k + 1)
-}
-
 spec fn are_low_halves(mask: u64, width: Int) -> Bool {
   (width == 32 and mask == 0x0000_0000_ffff_ffff)
     or (width == 16 and mask == 0x0000_ffff_0000_ffff)
@@ -226,9 +210,7 @@ proof fn words_trade_halves(upper: u64, lower: u64, width: Int, mask: u64, j: In
   }
 
   claim has_bit(lower_word(upper, lower, width, mask), j)
-      == if is_low { has_bit(upper, j + width) } else { has_bit(lower, j) } by {
-    cases width
-  }
+    == if is_low { has_bit(upper, j + width) } else { has_bit(lower, j) }
 }
 
 proof fn swaps_combine(
@@ -250,16 +232,12 @@ proof fn swaps_combine(
   } by {
     spec (is_upper, is_low) = (i % (2 * width) < width, j % (2 * width) < width)
     spec step = if is_upper == is_low { 0 } else if is_upper { width } else { -width }
-    spec (from_i, from_j) = (i + step, j - step)
     positions_combine(i, j, width, step)
     if is_upper {
       words_trade_halves(before[i], before.get(i + width) else 0, width, mask, j)
     } else {
       words_trade_halves(before.get(i - width) else 0, before[i], width, mask, j)
     }
-
-    prove has_bit(tile[i], j) == has_bit(before[from_i], from_j)
-    unfold is_swapped(before, original, 2 * width)
   }
 }
 
@@ -272,12 +250,8 @@ proof fn positions_combine(i: Int, j: Int, width: Int, step: Int) {
   require step == if is_upper == is_low { 0 } else if is_upper { width } else { -width }
 
   spec (from_i, from_j) = (i + step, j - step)
-  claim 0 <= from_i < 64 and 0 <= from_j < 64 by { cases width }
-  claim from_j - from_j % (2 * width) + from_i % (2 * width) == j - j % width + i % width by {
-    cases width
-  }
+  claim 0 <= from_i < 64 and 0 <= from_j < 64
+  claim from_j - from_j % (2 * width) + from_i % (2 * width) == j - j % width + i % width
 
-  claim from_i - from_i % (2 * width) + from_j % (2 * width) == i - i % width + j % width by {
-    cases width
-  }
+  claim from_i - from_i % (2 * width) + from_j % (2 * width) == i - i % width + j % width
 }

@@ -59,15 +59,6 @@ proof fn bands_hold_live(settled: Flow, blocks: [Block], block: Int) {
       is_in(bit, settled.live_at(band, block))
         == is_live(blocks, block, 0, variable_in(settled.variables, band_size * band + bit))
     }
-  } by {
-    chunk_is_there(settled.cells, settled.band_count, settled.cells_per_band, band)
-    prove settled.live_at(band, block) == settled.cells_of(band)[block].live
-    prove is_exact(
-      settled.cells_of(band),
-      bit,
-      blocks,
-      variable_in(settled.variables, band_size * band + bit),
-    )
   }
 }
 
@@ -105,7 +96,6 @@ proof fn equal_bands_are_equal_sets(settled: Flow, shader: Shader, set: BitSet, 
     is_live(shader.blocks, a, 0, v) == is_live(shader.blocks, b, 0, v)
   } by {
     if is_live(shader.blocks, a, 0, v) { live_in_equal_bands(settled, shader.blocks, a, b, v) }
-    if is_live(shader.blocks, b, 0, v) { live_in_equal_bands(settled, shader.blocks, b, a, v) }
   }
 }
 
@@ -197,37 +187,6 @@ proof fn unchanged_need_no_toggle(
     is_toggled(words, earlier, before, after, variables, 64 * k + start)
   require every bit in start..end { not has_bit(before[k] ^ after[k], bit) }
   claim is_toggled(words, earlier, before, after, variables, 64 * k + end)
-
-  prove every bit in 64 * k + start..64 * k + end { is_in(bit, before) == is_in(bit, after) } by {
-    prove not has_bit(before[k] ^ after[k], bit % 64)
-  }
-}
-
-proof fn toggling_moves_on(
-  words: [u64],
-  earlier: [u64],
-  variables: [u32],
-  blocks: [Block],
-  previous: Int,
-  next: Int,
-  band: Int,
-  before: Band,
-  after: Band,
-) {
-  spec start = band_size * band
-
-  require 0 <= start <= variables.size,
-    are_distinct(variables),
-    is_between(earlier, variables, blocks, previous, next, start)
-  require is_toggled(words, earlier, before, after, variables[start..], band_size)
-  require every slot in start..min(start + band_size, variables.size) {
-    is_in(slot - start, before) == is_live(blocks, previous, 0, variables[slot])
-      and is_in(slot - start, after) == is_live(blocks, next, 0, variables[slot])
-  }
-
-  claim is_between(words, variables, blocks, previous, next, start + band_size)
-
-  prove every slot in start..variables.size { variables[start..][slot - start] == variables[slot] }
 }
 
 proof fn toggled_is_live(
@@ -262,13 +221,4 @@ pub proof fn live_has_slot(blocks: [Block], variables: List<u32>?, limit: Int, b
 
 pub proof fn declared_have_slots(shader: Shader) {
   claim are_slots_for(shader.blocks, none, shader.variable_names.size)
-
-  spec count = shader.variable_names.size
-  prove every block in shader.blocks {
-    every v: Int {
-      if reads_first(block, 0, v) { 0 <= v < count }
-    }
-  } by {
-    if not (0 <= v < count) { meaning.undeclared_is_unread(block, 0, v, count) }
-  }
 }

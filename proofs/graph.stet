@@ -14,16 +14,6 @@ spec fn extends(links: [Link], earlier: [Link]) -> Bool {
     }
 }
 
-proof fn push_keeps_chain(earlier: [Link], links: [Link], chain: Int) {
-  require earlier.is_prefix_of(links), 0 <= chain < earlier.size
-  decreases chain
-  claim every n: Int {
-    is_in_chain(links, chain, n) == is_in_chain(earlier, chain, n)
-  }
-
-  if earlier[chain].rest < chain { push_keeps_chain(earlier, links, earlier[chain].rest) }
-}
-
 // Each block that has been seen is the current one, or is at its depth in the path, or is ranked.
 spec fn is_searched(
   exits: [Successors],

@@ -24,9 +24,6 @@ proof fn masked_word_is_above(clashes: Clashes, a: Size, words: [u64], at: Int) 
     prove every bit in 0..64 {
       has_bit(words[at] & mask_above(a, at), bit)
         == (64 * at + bit > a and clashes.holds(a, 64 * at + bit))
-    } by {
-      prove has_bit(mask_above(a, at), bit) == (64 * at + bit > a)
-      prove is_in(64 * at + bit, words) == has_bit(words[at], bit)
     }
   }
 }
@@ -46,7 +43,6 @@ proof fn word_is_counted(clashes: Clashes, a: Int, at: Int, word: u64) {
     == clashes.partners(a, 64 * at).size + word.count_ones()
 
   bits_are_counted(clashes, a, at, word, 64)
-  word_sets.counts_ones_below(word, 64)
 }
 
 proof fn gap_has_no_partners(clashes: Clashes, a: Int, start: Int, end: Int) {

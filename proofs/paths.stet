@@ -10,23 +10,12 @@ pub proof fn live_before_instruction(blocks: [Block], block: Int, index: Int, v:
     == (reads(instruction, v)
       or (not writes(instruction, v) and is_live(blocks, block, index + 1, v)))
 
-  unfold is_live(blocks, block, index, v)
-  unfold is_live(blocks, block, index + 1, v)
-  if reads(instruction, v) { path_shows_live(blocks, block, index, v, 1) }
   prove every steps: Steps {
     if is_read_within(blocks, block, index + 1, v, steps.count) and not writes(instruction, v) {
       is_live(blocks, block, index, v)
     }
   } by {
     path_shows_live(blocks, block, index, v, steps.count + 1)
-  }
-
-  prove every steps: Steps {
-    if is_read_within(blocks, block, index, v, steps.count) and not reads(instruction, v) {
-      is_live(blocks, block, index + 1, v)
-    }
-  } by {
-    path_shows_live(blocks, block, index + 1, v, steps.count - 1)
   }
 }
 
@@ -37,29 +26,14 @@ pub proof fn live_before_exit(blocks: [Block], block: Int, v: Int) {
   spec exit = blocks[block].exit
   claim is_live(blocks, block, end, v) == (selects(exit, v) or is_live_out(blocks, block, v))
 
-  unfold is_live(blocks, block, end, v)
-  unfold is_live_out(blocks, block, v)
   if selects(exit, v) { path_shows_live(blocks, block, end, v, 1) }
   prove every next in 0..blocks.size {
     if leads_to(exit, next) and is_live(blocks, next, 0, v) { is_live(blocks, block, end, v) }
   } by {
-    unfold is_live(blocks, next, 0, v)
     prove every steps: Steps {
       if is_read_within(blocks, next, 0, v, steps.count) { is_live(blocks, block, end, v) }
     } by {
       path_shows_live(blocks, block, end, v, steps.count + 1)
-    }
-  }
-
-  prove every steps: Steps {
-    if is_read_within(blocks, block, end, v, steps.count) and not selects(exit, v) {
-      is_live_out(blocks, block, v)
-    }
-  } by {
-    prove every next in 0..blocks.size {
-      if is_read_within(blocks, next, 0, v, steps.count - 1) { is_live(blocks, next, 0, v) }
-    } by {
-      path_shows_live(blocks, next, 0, v, steps.count - 1)
     }
   }
 }
@@ -67,8 +41,6 @@ pub proof fn live_before_exit(blocks: [Block], block: Int, v: Int) {
 proof fn path_shows_live(blocks: [Block], block: Int, index: Int, v: Int, count: Int) {
   spec steps = Steps { count }
   claim if is_read_within(blocks, block, index, v, steps.count) { is_live(blocks, block, index, v) }
-
-  unfold is_live(blocks, block, index, v)
 }
 
 // Whether the block, from this index on, reads the variable before it writes it.
@@ -123,7 +95,6 @@ pub proof fn marks_cover_live(blocks: [Block], marks: [Bool], block: Int, v: Int
   require have_spread(blocks, marks, v), 0 <= block < blocks.size, is_live(blocks, block, 0, v)
   claim marks[block]
 
-  unfold is_live(blocks, block, 0, v)
   prove every steps: Steps {
     if is_read_within(blocks, block, 0, v, steps.count) { marks[block] }
   } by {

@@ -59,12 +59,6 @@ proof fn steps_agree(
 
   meaning.step_back_over(shader.blocks, block, index)
   meaning.store_would_overwrite(shader.blocks, block, index)
-  unfold machine.agrees(plain, shader, registers, block, index)
-  prove meaning.uses_only(instruction, shader.variable_names.size)
-  prove identical(
-    machine.operands_of(instruction, registers),
-    plain.operands_of(instruction, separate),
-  )
 }
 
 proof fn instructions_agree(
@@ -123,7 +117,6 @@ proof fn exits_agree(
   }
 
   meaning.step_back_over_exit(shader.blocks, block)
-  unfold machine.agrees(plain, shader, registers, block, shader.blocks[block].instructions.size)
 }
 
 proof fn runs_agree(

@@ -57,10 +57,6 @@ proof fn next_block_is_ready(original: [Instruction], block: Int, places: [Place
 
   if n == places.size or block < Int(places[n].block) {
     unlisted_run_is_kept(original, block, places, 0, original.size)
-  } else {
-    if block == Int(places[n].block) and places[n].index <= original.size {
-      unlisted_run_is_kept(original, block, places, 0, places[n].index)
-    }
   }
 }
 

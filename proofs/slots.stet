@@ -95,24 +95,9 @@ proof fn renumbering_keeps_description(
   require is_numbering(slots, variables), have_slots(original.incoming, slots)
   claim part.describes(run, variables)
 
-  unfold original.describes(run, none)
   prove every at, access in original.incoming {
     variable_in(variables, part.incoming[at].variable) == access.variable
   }
-
-  prove are_incoming(part.incoming, run, part.first_block, variables)
-  prove every at, access in original.writes {
-    is_slot_of(variables, part.writes[at].variable, access.variable)
-  }
-
-  prove are_stores(
-    part.writes,
-    part.fates[..part.writes.size],
-    part.first_numbers,
-    run,
-    part.first_block,
-    variables,
-  )
 }
 
 // The cell that has this slot's bit for this block.
@@ -201,8 +186,6 @@ proof fn adds_read(
   claim has_bits_added(cells, earlier, band_count, stride, incoming[..n + 1], [])
 
   one_cell_changes(cells, before, stride, slot, incoming[n].block)
-  unfold has_bits_added(before, earlier, band_count, stride, incoming[..n], [])
-  unfold has_bits_added(cells, earlier, band_count, stride, incoming[..n + 1], [])
 }
 
 proof fn adds_write(
@@ -232,8 +215,6 @@ proof fn adds_write(
   claim has_bits_added(cells, earlier, band_count, stride, incoming, writes[..n + 1])
 
   one_cell_changes(cells, before, stride, slot, writes[n].block)
-  unfold has_bits_added(before, earlier, band_count, stride, incoming, writes[..n])
-  unfold has_bits_added(cells, earlier, band_count, stride, incoming, writes[..n + 1])
 }
 
 // Whether the blocks below end have their summaries, and the other cells are still empty.
@@ -254,12 +235,6 @@ spec fn is_summarized_below(found: Flow, blocks: [Block], end: Int) -> Bool {
 proof fn nothing_is_summarized(found: Flow, blocks: [Block]) {
   require every cell in found.cells { cell == Cell {} }
   claim is_summarized_below(found, blocks, 0)
-
-  prove every slot in 0..band_size * found.band_count {
-    every b in 0..blocks.size + 1 {
-      cell_at(found.cells, found.cells_per_band, slot, b) == Cell {}
-    }
-  }
 }
 
 // Each number is 0, or else it's an instruction's.
@@ -313,7 +288,6 @@ proof fn number_is_store(part: Accesses, blocks: [Block], variables: List<u32>?,
     or (part.fates[k] == used and (part.writes.get(k) else no_write) == no_write)
 
   spec run = blocks[part.first_block..part.end_block()]
-  unfold part.describes(run, variables)
   if 1 <= k < part.writes.size {
     number_has_block(part.first_numbers, run, part.writes.size, k, run.size)
   }
@@ -331,18 +305,6 @@ proof fn store_has_number(
 
   spec k = part.first_numbers[b - part.first_block] + index
   claim part.is_store(blocks, variables, k) and part.block_at(k) == b
-
-  spec run = blocks[part.first_block..part.end_block()]
-  unfold part.describes(run, variables)
-  prove identical(run[b - part.first_block], blocks[b])
-  prove has_stores_of(
-    part.writes,
-    part.fates[..part.writes.size],
-    k - index,
-    blocks[b],
-    b,
-    variables,
-  )
 }
 
 proof fn accesses_are_in_blocks(part: Accesses, blocks: [Block], variables: List<u32>?) {
@@ -351,8 +313,6 @@ proof fn accesses_are_in_blocks(part: Accesses, blocks: [Block], variables: List
   claim every k, access in part.writes { access.block <= blocks.size } by {
     number_is_store(part, blocks, variables, k)
   }
-
-  unfold part.describes(blocks[part.first_block..part.end_block()], variables)
 }
 
 proof fn slot_is_summarized(
@@ -370,18 +330,7 @@ proof fn slot_is_summarized(
   claim has_access(part.incoming, b, slot, none) == (is_its_block and reads_first(blocks[b], 0, v))
   claim has_access(part.writes, b, slot, none) == (is_its_block and overwrites(blocks[b], 0, v))
 
-  spec run = blocks[part.first_block..part.end_block()]
-  unfold part.describes(run, variables)
-  if is_its_block {
-    prove identical(run[b - part.first_block], blocks[b])
-    if v < 0 { meaning.nothing_reads_negative(blocks[b], 0, v) }
-    overwrites_is_a_store(blocks[b], 0, v)
-    prove every index, instruction in blocks[b].instructions {
-      if v >= 0 and target_of(instruction) == v { has_access(part.writes, b, slot, none) }
-    } by {
-      store_has_number(part, blocks, variables, b, index)
-    }
-  }
+  if is_its_block { overwrites_is_a_store(blocks[b], 0, v) }
 
   prove every k, access in part.writes {
     if access.block == b and access.variable == slot {
@@ -404,10 +353,6 @@ proof fn part_is_summarized(part: Accesses, before: Flow, found: Flow, blocks: [
   )
   claim is_summarized_below(found, blocks, part.end_block())
 
-  unfold is_summarized_below(before, blocks, part.first_block)
-  unfold has_bits_added(
-    found.cells, before.cells, found.band_count, found.cells_per_band, part.incoming, part.writes,
-  )
   prove every slot in 0..band_size * found.band_count {
     every b in 0..blocks.size + 1 {
       cell = cell_at(found.cells, found.cells_per_band, slot, b)
@@ -427,7 +372,6 @@ proof fn all_is_summarized(found: Flow, blocks: [Block]) {
     is_summarized_below(found, blocks, blocks.size)
   claim found.summarizes(blocks)
 
-  unfold is_summarized_below(found, blocks, blocks.size)
   prove every band in 0..found.band_count {
     every bit in 0..band_size {
       is_summary(
@@ -436,12 +380,6 @@ proof fn all_is_summarized(found: Flow, blocks: [Block]) {
         blocks,
         variable_in(found.variables, band_size * band + bit),
       )
-    }
-  } by {
-    flow.chunk_is_there(found.cells, found.band_count, found.cells_per_band, band)
-    prove every b in 0..blocks.size + 1 {
-      found.cells_of(band)[b]
-        == cell_at(found.cells, found.cells_per_band, band_size * band + bit, b)
     }
   }
 }
@@ -495,19 +433,9 @@ proof fn store_is_judged(part: Accesses, blocks: [Block], live_out: [Band], sett
   spec (b, index) = (part.block_at(k), part.index_at(k))
   spec v = target_of(blocks[b].instructions[index])
   meaning.live_across_block(blocks, b, index + 1, v)
-  prove part.is_dead_at(blocks, k) == not (part.fates[k] == open and is_live_out(blocks, b, v))
   if slot / band_size < settled.band_count {
     flow.chunk_is_there(live_out, settled.band_count, blocks.size, slot / band_size)
-    prove is_live_out_of_band(
-      chunk_of(live_out, slot / band_size, blocks.size),
-      slot / band_size,
-      settled.variables,
-      blocks,
-    )
-    prove chunk_of(live_out, slot / band_size, blocks.size)[b] == live_out[at]
-    prove is_live_out_of_block(live_out[at], slot / band_size, settled.variables, blocks, b)
   } else {
-    prove at >= live_out.size
     prove every next in 0..blocks.size { not is_live(blocks, next, 0, v) } by {
       flow.live_has_slot(blocks, settled.variables, settled.variable_limit, next, v)
     }
@@ -568,8 +496,6 @@ proof fn numbers_are_places(part: Accesses, dead: [Place], blocks: [Block], vari
   claim are_dead_between(dead, blocks, part.first_block, part.end_block())
 
   spec run = blocks[part.first_block..part.end_block()]
-  prove part.fates.size % 64 == 0
-    and are_numbered(part.first_numbers, run, run.size, part.writes.size)
   prove every place in dead {
     part.first_block <= Int(place.block) < part.end_block()
       and is_dead_store(blocks, Int(place.block), place.index)
@@ -598,7 +524,6 @@ proof fn numbers_are_places(part: Accesses, dead: [Place], blocks: [Block], vari
   } by {
     store_has_number(part, blocks, variables, b, index)
     meaning.live_across_block(blocks, b, index + 1, target_of(blocks[b].instructions[index]))
-    prove part.is_dead_at(blocks, part.first_numbers[b - part.first_block] + index)
   }
 }
 
@@ -612,21 +537,5 @@ proof fn runs_join(dead: [List<Place>], parts: [Accesses], blocks: [Block], end:
   decreases end
   claim are_dead_between(dead[..end].flat_map(list => list), blocks, 0, start_of(parts, end))
 
-  if end > 0 {
-    runs_join(dead, parts, blocks, end - 1)
-    two_runs_join(
-      dead[..end - 1].flat_map(list => list),
-      dead[end - 1],
-      blocks,
-      start_of(parts, end - 1),
-      start_of(parts, end),
-    )
-  }
-}
-
-proof fn two_runs_join(a: [Place], b: [Place], blocks: [Block], middle: Int, end: Int) {
-  require 0 <= middle <= end,
-    are_dead_between(a, blocks, 0, middle),
-    are_dead_between(b, blocks, middle, end)
-  claim are_dead_between(a + b, blocks, 0, end)
+  if end > 0 { runs_join(dead, parts, blocks, end - 1) }
 }

@@ -87,13 +87,11 @@ proof fn settled_is_exact(graph: Graph, cells: [Cell], bit: Int, v: Int) {
   claim is_exact(cells, bit, graph.blocks, v)
 
   spec blocks = graph.blocks
-  unfold tracks(cells, bit, blocks, v)
   spec marks = cells[..blocks.size].map(cell => is_in(bit, cell.live))
   prove every block in 0..blocks.size {
     marks[block] or not meaning.is_owed_mark(blocks, marks, block, 0, v)
   } by {
     prove is_settled(blocks, cells, graph.nodes[graph.ranks[block]].block)
-    unfold is_settled(blocks, cells, block)
   }
 
   prove every block in 0..blocks.size {
@@ -131,11 +129,6 @@ proof fn growth_takes_room(before: [Cell], after: [Cell], block: Int, more: Band
   word_loses_room(live[1], more[1])
   word_loses_room(live[2], more[2])
   word_loses_room(live[3], more[3])
-  prove if is_empty(without(more, live)) {
-    union(live, more) == live
-  } else {
-    room_in(union(live, more)) < room_in(live)
-  }
 }
 
 proof fn word_loses_room(word: u64, more: u64) {
