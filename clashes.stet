@@ -8,8 +8,8 @@ import masks
 import parallel
 import ./bit_set { BitSet }
 import ./flow { LiveSets }
-import ./shader { Block, Shader, Variable, entry_block }
 import ./meaning { clash, holds_live, is_live, target_of, would_overwrite }
+import ./shader { Block, Shader, Variable, entry_block }
 import ./word_sets { is_in, ones_below }
 
 // Row a has b exactly when row b has a, and no row has itself. Equal rows can share a set.
@@ -581,7 +581,7 @@ inline fn list_word(word: u64, base: u32, edit members: [Variable]) {
   }
 }
 
-// The positions of each byte's set bits, followed by zeros.
+// The positions of each byte's set bits, followed by zeros. The build checks the positions.
 type BitPositions = List<[u32; 8]>
   where it.size == 256 and every byte in 0..256 {
     every bit in 0..8 {

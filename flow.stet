@@ -6,10 +6,8 @@ import parallel
 import ./bands { Band, band_size, band_words }
 import ./bit_set { BitSet }
 import ./graph { Graph }
-import ./meaning {
-  holds_live, is_live_after_first, is_live, is_live_out, leads_to, reads_first, selects,
-}
-import ./shader { Block, BlockId, Exit, Shader }
+import ./meaning { holds_live, is_live, is_live_after_first, is_live_out, reads_first }
+import ./shader { Block, BlockId, Shader }
 import ./word_sets { is_in }
 import ./worklist { Cell, Worklist, is_exact, is_summary, settles }
 
@@ -78,6 +76,7 @@ pub spec fn are_distinct(variables: [u32]) -> Bool {
   }
 }
 
+// Whether it's ready to be settled, with what each block reads and writes in every slot.
 pub spec fn Flow.summarizes(self, blocks: [Block]) -> Bool {
   @is_shaped_for(blocks.size) and @has_slots_for(blocks) and every band in 0..@band_count {
     every bit in 0..band_size {
@@ -86,6 +85,7 @@ pub spec fn Flow.summarizes(self, blocks: [Block]) -> Bool {
   }
 }
 
+// Whether each slot's bit is set just where its variable is live.
 pub spec fn Flow.is_settled_for(self, blocks: [Block]) -> Bool {
   @is_shaped_for(blocks.size) and @has_slots_for(blocks) and every band in 0..@band_count {
     every bit in 0..band_size {
@@ -190,6 +190,7 @@ pub spec fn is_live_in(set: BitSet, shader: Shader, block: Int) -> Bool {
     and every v: Int { set.has(v) == is_live(shader.blocks, block, 0, v) }
 }
 
+// Whether each block has the right set.
 pub spec fn LiveSets.describe(self, shader: Shader) -> Bool {
   @used_words <= (shader.variable_names.size + 63) / 64
     and @set_numbers.size == shader.blocks.size

@@ -55,22 +55,26 @@ pub spec fn is_in_chain(links: [Link], chain: Int, n: Int) -> Bool {
     or (links[chain].rest < chain and is_in_chain(links, links[chain].rest, n))
 }
 
+// Each link leads to an earlier one, so every chain ends.
 pub spec fn are_chains(links: [Link]) -> Bool {
   links.size > 0 and every at in 1..links.size { links[at].rest < at }
 }
 
+// Whether each block has one node, at the position that its rank gives.
 pub spec fn are_ranked(nodes: [Node], ranks: [u32]) -> Bool {
   ranks.size == nodes.size
     and (every rank, node in nodes { node.block < ranks.size and ranks[node.block] == rank })
     and (every block, rank in ranks { rank < nodes.size and nodes[rank].block == block })
 }
 
+// Whether this is one of the successors.
 pub spec fn names(successors: Successors, links: [Link], next: Int) -> Bool {
   successors.first == next
     or successors.second == next
     or is_in_chain(links, successors.cases, next)
 }
 
+// Whether the successors are the exit's, apart from the end of a run.
 pub spec fn stands_for(
   successors: Successors,
   links: [Link],

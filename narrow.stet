@@ -6,11 +6,11 @@ part proofs/narrow
 import ./bands { Band, band_size, band_words, intersection, is_empty, union, without }
 import ./flow { Flow, chunk_of }
 import ./graph { Graph }
-import ./shader { Block, BlockId, Exit, Place, Shader, Variable }
 import ./meaning {
-  are_the_dead_stores, comes_before, holds_live, is_dead_store, is_listed, is_live_after_first,
-  target_of, is_live, is_live_out, leads_to, overwrites, reads_first, selects,
+  are_the_dead_stores, comes_before, holds_live, is_dead_store, is_listed, is_live,
+  is_live_after_first, is_live_out, overwrites, reads_first, target_of,
 }
+import ./shader { Block, BlockId, Exit, Place, Shader }
 import ./word_sets { is_in }
 import ./worklist { Cell, is_exact, is_summary }
 
@@ -67,7 +67,7 @@ pub fn analyze(shader: Shader) -> (Flow, List<Place>) {
 }
 
 // Entry band_size + n has just bit n, and those on either side are empty, so a slice of this gives
-// any variable's bit in one band without a test.
+// any variable's bit in one band without a test. The build checks that of the table.
 type SingleBits = List<Band>
   where it.size == 3 * band_size and every at in 0..it.size {
     every n in 0..band_size { word_sets.has(it[at], n) == (at == band_size + n) }
@@ -240,6 +240,7 @@ inline fn add_dead_stores(edit dead: List<Place>, id: BlockId, blocks: [Block], 
   }
 }
 
+// Returns one band of what's live once this exit has been taken.
 inline fn live_after(
   exit: Exit,
   cells: [Cell],

@@ -6,7 +6,7 @@ part proofs/runs
 import ./bit_set { BitSet }
 import ./liveness { Clashes, analyze }
 import ./meaning { leads_to, target_of }
-import ./shader { Block, Exit, Instruction, Place, Shader, Variable, entry_block }
+import ./shader { Block, Exit, Instruction, Place, Shader, entry_block }
 
 // Dropping the stores that are listed as dead never changes what a shader does.
 pub fn without_dead_stores(shader: Shader) -> Shader {

@@ -5,8 +5,8 @@ pub module
 part proofs/shader
 
 import ./meaning {
-  are_without, is_in_order, is_instruction, is_well_formed, kept, leads_only_below, selects_only,
-  names_only, reads, selects, uses_only, writes,
+  are_without, is_in_order, is_instruction, is_well_formed, kept, leads_only_below, names_only,
+  selects, selects_only, uses_only, writes,
 }
 
 // Variables and blocks are numbered from 0, in the order that they were declared. Use each only
@@ -172,7 +172,6 @@ pub fn Shader.remove_instructions(edit self, places: [Place]) {
 
   var is_ordered = true
   for n in 1..places.size { is_ordered &= places[n - 1].is_before(places[n]) }
-
   if is_ordered { return @remove_in_order(places) }
 
   var ordered = places.sorted_by(place => (Int(place.block), place.index))
@@ -240,6 +239,7 @@ fn Shader.remove_in_order(edit self, places: [Place]) {
   }
 }
 
+// Moves the instructions from start to end up, into a gap of this size.
 inline fn move_up(edit instructions: [Instruction], start: Int, end: Int, gap: Int) {
   proved require 0 < gap <= start <= end, start <= instructions.size
   claim end <= instructions.size

@@ -8,13 +8,13 @@ import parallel
 import ./bands { Band, band_size, band_words }
 import ./flow { Flow, chunk_of, variable_in }
 import ./graph { Graph }
-import ./shader { Block, BlockId, Place, Shader, Variable }
 import ./meaning {
   are_the_dead_stores, comes_before, is_dead_store, is_in_order, is_listed, is_live, is_live_out,
-  overwrites, reads, reads_first, selects, target_of,
+  overwrites, reads_first, target_of,
 }
+import ./shader { Block, BlockId, Place, Shader }
 import ./word_sets { is_in }
-import ./worklist { Cell, is_exact, is_summary }
+import ./worklist { Cell, is_summary }
 
 // The last band of numbers is left out, so that no_variable is never a slot.
 const max_variables = (1 << 32) - band_size

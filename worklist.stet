@@ -32,6 +32,7 @@ pub spec fn is_exact(cells: [Cell], bit: Int, blocks: [Block], v: Int) -> Bool {
     and every b in 0..blocks.size { is_in(bit, cells[b].live) == is_live(blocks, b, 0, v) }
 }
 
+// Whether each bit that was a variable's summary now says where that variable is live.
 pub spec fn settles(before: [Cell], after: [Cell], blocks: [Block]) -> Bool {
   opaque
   every bit in 0..band_size {
@@ -109,6 +110,8 @@ simd fn gather(edit pending: [u64], graph: Graph, edit cells: [Cell]) {
 
       rank = 64 * word + ahead.trailing_zeros()
       passed = ahead ^ (ahead - 1)
+
+      // Only this rank stops waiting, and whatever joins ahead comes after it.
       spec was_waiting = ahead | behind
       spec waiting = pending.with_item_at(word, was_waiting)
       prove every other in 0..graph.nodes.size {
@@ -142,6 +145,7 @@ simd fn gather(edit pending: [u64], graph: Graph, edit cells: [Cell]) {
         pending[far / 64] |= u64(1) << (far % 64)
       }
 
+      // Every predecessor is now waiting, whether it's near or far.
       spec now_waiting = pending.with_item_at(word, ahead | behind)
       prove every other in 0..graph.nodes.size {
         if (other != rank and is_in(other, waiting))
