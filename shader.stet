@@ -279,22 +279,42 @@ pub fn Builder.new() -> Builder { Builder { variable_names: [], drafts: [] } }
 
 // Declares a variable. Names are only for people to read, and needn't differ.
 pub fn Builder.variable(edit self, take name: Text) -> Variable {
+  claim Int(result) == old @variable_names.size
+  claim identical(self, Builder { ..old self, variable_names: old @variable_names + [name] })
+
   @variable_names.push(name)
   Variable(@variable_names.size - 1)
 }
 
 pub fn Builder.block(edit self, take name: Text) -> BlockId {
+  claim Int(result) == old @drafts.size
+  claim identical(self, Builder { ..old self, drafts: old @drafts + [Draft { name }] })
+
   @drafts.push(Draft { name })
   BlockId(@drafts.size - 1)
 }
 
 // Puts an instruction after the block's others, and before its exit.
 pub fn Builder.add(edit self, block: BlockId, instruction: Instruction) {
+  spec draft = (old @drafts)[Int(block)]
+  claim @changes_only(old self, block, Draft {
+    ..draft,
+    instructions: draft.instructions + [instruction],
+  })
+
   @drafts[Int(block)].instructions.push(instruction)
 }
 
 pub fn Builder.set_exit(edit self, block: BlockId, take exit: Exit) {
+  claim @changes_only(old self, block, Draft { ..(old @drafts)[Int(block)], exit })
+
   @drafts[Int(block)].exit = exit
+}
+
+spec fn Builder.changes_only(self, earlier: Builder, block: BlockId, draft: Draft) -> Bool {
+  Int(block) < earlier.drafts.size
+    and @variable_names == earlier.variable_names
+    and identical(@drafts, earlier.drafts.with_item_at(Int(block), draft))
 }
 
 pub fn Builder.build(take self) -> Shader fails BuildError {

@@ -1,5 +1,6 @@
 import ./tests/plain
 import ./tests/random_shader { random_shader }
+import ./tests/slow_search
 
 test "blocks can be filled in any order" {
   var builder = Builder()
@@ -105,4 +106,16 @@ test "any places can be removed, across blocks" (seed: u32, picks: List<u8>, is_
   expected = plain.instructions_without(shader, places)
   shader.remove_instructions(places)
   expect shader.blocks.map(block => block.instructions) == expected
+}
+
+test "each_read visits an instruction's operands in order" (instruction: Instruction) {
+  var visited = List<Variable>()
+  instruction.each_read(operand => visited.push(operand))
+  expect visited == slow_search.reads(instruction)
+}
+
+test "each_successor visits each block as often as the exit names it" (exit: Exit) {
+  var visited = List<BlockId>()
+  exit.each_successor(next => visited.push(next))
+  expect visited == slow_search.places_after(exit).map(place => place.block)
 }
