@@ -19,4 +19,5 @@
 - A variable that's read before any write isn't an error. It's live at the entry, and is taken to be given its value there.
 - A block that's never reached is analyzed like any other, so its stores can be dead and can add clashes.
 - A variable or a block from another builder is only noticed if its number is out of range.
+- `analyze` panics on a shader of more than 2^32 - 256 variables.
 - Setting a block's exit again replaces it.

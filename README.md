@@ -45,7 +45,7 @@ shader.stet describes the instructions and the ways that a block can end.
 | `live_in(block)`, `live_out(block)` | The variables that are live at a block's start, or after its exit, as a BitSet of their numbers. |
 | `live_before(place)` | The same, just before an instruction or an exit. |
 | `dead_stores()` | The places that write a variable which isn't live afterward. `shader.remove_instructions` drops them. |
-| `clashes()` | The pairs where one variable is written while the other is live afterward, or both are live at the entry. Ask with `has(a, b)`, `of(a)`, `count()` or `pairs()`. |
+| `clashes()` | The pairs of different variables where one is written while the other is live afterward, or both are live at the entry. Ask with `has(a, b)`, `of(a)`, `count()` or `pairs()`. |
 
 `BitSet(limit)` is an empty set with room for the numbers below `limit`, and `BitSet.full(limit)` has them all. `add`, `remove`, `union_with`, `subtract` and `intersect_with` return true if they changed the set. There are also `has`, `count`, `is_empty`, `members`, `clear`, `invert` and `copy_from`.
 
@@ -65,16 +65,33 @@ test/large.stet times seven shapes of graph, including loops nested thousands de
 An analysis keeps up to a bit for each block and variable, and `clashes()` up to one for each ordered pair of variables, so each can take 12.5 MB at the larger size. While it runs, `analyze` needs up to three times that, and about 33 bytes for each instruction. In a block of 128 instructions or more, it keeps up to about 16 bytes for each, so that `live_before` needn't walk the whole block. `pairs()` takes 8 bytes a pair. The worklist's order is a heuristic, and a graph that's built to defeat it can need a sweep for each level of nesting.
 
 ## What's proved, and what's only tested
-Proved, for sets of every size:
-- Each call that makes or changes a set leaves exactly the members that an array of true and false values would have, and reports a change exactly when there was one. `is_empty` is right too.
+The proofs cover sets and shaders of every size, and the tuned code itself, including what runs on other cores. meaning.stet defines "live", "dead" and "clash" for them in about 200 lines, so read that to see just what they say.
+
+Proved about sets:
+- Each call that makes or changes a set leaves exactly the members that an array of true and false values would have, and reports a change exactly when there was one. `is_empty`, `count` and `==` are right too.
 - A spare bit in the last word is never set.
 - `members` visits every member once, in ascending order, and nothing else.
-- The worklist's loop, which settles 256 variables at a time, never allocates.
+
+Proved about shaders:
+- `build` fails exactly when there's no block, a block has no exit, or something that's used wasn't declared. Otherwise the shader has just what the builder was given.
+- `remove_instructions` removes just the instructions at its places, and keeps the rest in order. It never returns if one of the places isn't an instruction's.
+
+Proved about the analysis:
+- `live_in`, `live_out` and `live_before` have a variable exactly when some path from there reads it before overwriting it.
+- `dead_stores` lists every store whose variable isn't live afterward, once each and in order, and nothing else.
+- Two variables are listed as clashing exactly when the table above says that they do. So a clash goes both ways, and no variable clashes with itself. `pairs` lists each pair once, in ascending order, and `count` is their number.
+- Dropping the dead stores never changes a run's outputs or the values that it branches on. Nor does sharing registers in any way that keeps clashing variables apart. proved.stet says what a run is, and these two hold whatever the operations compute.
+- Building the graph ends, and so does the worklist's loop, which settles 256 variables at a time. That loop never allocates.
+
+Where the proofs stop:
+- They're about calls that return. That a call with valid arguments doesn't panic is only tested, and so is that the rest of the analysis ends. An index or a sum that isn't proved safe is checked as it runs, so such a bug would panic, and not give a wrong answer.
+- They assume the claims of Stet's standard library, and that work on several cores has a plain loop's result.
 
 Only tested:
-- `count` and `==`, against lists of flags.
-- That a variable is live exactly when some path reads it before overwriting it, and that the dead stores and clashes are exactly the right ones. They're compared with a slow search on small random shaders, and with a plain analysis on shaders of up to 4,000 variables. In test/large.stet, liveness is compared for a sample of the variables, and test/batch.stet checks a digest of its answers.
-- That dropping dead stores, or giving one register to two variables that don't clash, doesn't change what a shader does when it's run.
-- What the builder refuses, and that settling ends, and how quickly.
+- Speed. test/large.stet fails if analyzing 5,000 blocks and variables takes more than 3 s. Memory is only measured by hand.
+- Which fault a `BuildError` names, apart from `no_blocks`, and its message.
+- `each_read`, and the order in which `each_successor` visits blocks.
 
-Checked at run time, with a panic: adding or removing a number that a set has no room for, combining sets with different limits, and filling or looking up a block, place or variable that doesn't exist.
+The answers are also compared with versions that were written apart from the analysis and from meaning.stet. A slow search gets small random shaders, an interpreter runs shaders of up to 1,800 variables, and a plain analysis gets up to 4,000, or 20,000 for liveness and dead stores alone. In test/large.stet, liveness is compared for a sample of the variables, and test/batch.stet checks a digest of its answers.
+
+Checked at run time, with a panic: adding or removing a number that a set has no room for, combining sets with different limits, removing an exit, and filling or looking up a block, place or variable that doesn't exist. tests/misuse.tests tries each of those.
