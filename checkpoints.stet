@@ -48,7 +48,7 @@ spec fn are_saved_from(saved: [Checkpoint], shader: Shader, block: Int, index: I
 // Every analysis pays for its checkpoints, and most never use them, so shorter blocks get none.
 const long_block = 128
 
-pub simd fn Checkpoints.new(shader: Shader, sets: LiveSets) -> Checkpoints {
+internal simd fn Checkpoints.new(shader: Shader, sets: LiveSets) -> Checkpoints {
   proved require sets.describe(shader)
   claim result.describe(shader)
 
@@ -80,7 +80,7 @@ pub simd fn Checkpoints.new(shader: Shader, sets: LiveSets) -> Checkpoints {
 }
 
 // Returns the first checkpoint at or after a place in its block.
-pub fn Checkpoints.next_from(self, place: Place, shader: Shader) -> read Checkpoint? {
+internal fn Checkpoints.next_from(self, place: Place, shader: Shader) -> read Checkpoint? {
   proved require @describe(shader)
   claim if result is some(next) {
     next.place.block == place.block and next.place.index >= place.index and next.is_right(shader)

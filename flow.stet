@@ -204,7 +204,7 @@ pub spec fn LiveSets.describe(self, shader: Shader) -> Bool {
 pub fn LiveSets.at_start(self, block: BlockId) -> read BitSet { @sets[@set_numbers[Int(block)]] }
 
 // Fills an empty set with the variables that are live once a block's exit has been taken.
-pub inline fn LiveSets.add_after_exit(self, edit live: [u64], shader: Shader, block: Size) {
+internal inline fn LiveSets.add_after_exit(self, edit live: [u64], shader: Shader, block: Size) {
   proved require @describe(shader), every v: Int { not is_in(v, live) }
   claim block < shader.blocks.size
     and every v: Int { is_in(v, live) == is_live_out(shader.blocks, block, v) }
@@ -227,7 +227,7 @@ pub inline fn LiveSets.add_after_exit(self, edit live: [u64], shader: Shader, bl
 }
 
 // The same, for those that are live after the block's last instruction.
-pub inline fn LiveSets.add_before_exit(self, edit live: [u64], shader: Shader, block: Size) {
+internal inline fn LiveSets.add_before_exit(self, edit live: [u64], shader: Shader, block: Size) {
   proved require @describe(shader), every v: Int { not is_in(v, live) }
   claim block < shader.blocks.size
     and holds_live(live, shader.blocks, block, shader.blocks[block].instructions.size)
@@ -239,7 +239,7 @@ pub inline fn LiveSets.add_before_exit(self, edit live: [u64], shader: Shader, b
   }
 }
 
-pub fn Flow.live_sets(self, shader: Shader) -> LiveSets {
+internal fn Flow.live_sets(self, shader: Shader) -> LiveSets {
   proved require @is_settled_for(shader.blocks), @variable_limit <= shader.variable_names.size
   claim result.describe(shader)
 

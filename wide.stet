@@ -44,7 +44,8 @@ pub fn analyze(shader: Shader) -> (Flow, List<Place>) {
 
   live_out = find_live_out(graph, found)
   settled: ProofOnly<Flow> = proof_only(found)
-  dead = parallel.map(parts, part => part.find_dead_stores(live_out, shader.blocks, settled))
+  dead =
+    parallel.filled_by(parts.size, n => parts[n].find_dead_stores(live_out, shader.blocks, settled))
   proof runs_join(dead, parts, shader.blocks, parts.size)
   (found, dead.flatten())
 }

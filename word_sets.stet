@@ -55,7 +55,7 @@ pub inline fn step_back(edit live: [u64], variable: Variable, is_write: Bool) {
 }
 
 // Turns the variables that are live at one index of a block into those at an earlier one.
-pub inline fn walk_back(edit live: [u64], blocks: [Block], block: Size, start: Int, end: Int) {
+internal inline fn walk_back(edit live: [u64], blocks: [Block], block: Size, start: Int, end: Int) {
   proved require holds_live(live, blocks, block, end)
   claim holds_live(live, blocks, block, start)
 

@@ -67,7 +67,7 @@ const plain_sweeps = 8
 // Any order gives the same answer. But with postorder alone, liveness would cross one back edge in
 // each sweep, and a deep nest of loops would take quadratic time. So if the first few sweeps aren't
 // enough, two kinds take turns.
-pub simd fn Worklist.settle(edit self, graph: Graph, edit cells: [Cell]) {
+internal simd fn Worklist.settle(edit self, graph: Graph, edit cells: [Cell]) {
   proved require @suits(graph.nodes.size), cells.size == graph.nodes.size + 1
   claim settles(old cells, cells, graph.blocks)
   claim @suits(graph.nodes.size)
@@ -265,7 +265,7 @@ inline fn visit(graph: Graph, edit cells: [Cell], node: Node) -> Bool {
   not is_empty(added)
 }
 
-pub inline fn live_after(graph: Graph, cells: [Cell], node: Node) -> Band {
+internal inline fn live_after(graph: Graph, cells: [Cell], node: Node) -> Band {
   proved require graph.has(node), cells.size == graph.nodes.size + 1
   claim every bit in 0..band_size {
     if is_in_successor(graph.blocks, cells, node.block, bit) {
