@@ -2,6 +2,7 @@
 // a search that follows just that variable. The argument is the number of blocks and of variables.
 import liveness { BlockId, Builder, Exit, Instruction, Liveness, Shader, Variable }
 import random
+import ./load/trickles { Trickle }
 
 const default_size = 5000
 const instructions_per_block = 10
@@ -102,6 +103,38 @@ fn is_right(shader: Shader, analysis: Liveness, variable: Variable) -> Bool {
     == List.filled_by(shader.blocks.size, at => analysis.live_in(BlockId(at)).has(Int(variable)))
 }
 
+// Prints the times, and returns false if an answer is wrong or late.
+fn passes(name: Str, shader: Shader) -> Bool {
+  started = Clock.monotonic()
+  analysis = liveness.analyze(shader)
+  settled = Clock.monotonic()
+  dead = analysis.dead_stores()
+  clashes = analysis.clashes()
+  compared = Clock.monotonic()
+  pairs = clashes.pairs()
+  listed = Clock.monotonic()
+  Console.print(
+    "{name.pad_end(18)} settled in {settled - started}, found {dead.size} dead"
+      + " stores and the clashes in {compared - settled}, listed {pairs.size} in {listed - compared}"
+  )
+
+  size = shader.variable_names.size
+  for n in 0..variables_checked {
+    variable = Variable(n * (size - 1) / (variables_checked - 1))
+    if not is_right(shader, analysis, variable) {
+      Log.line("the search disagrees about variable {variable}")
+      return false
+    }
+  }
+
+  if size <= default_size and compared - started > time_limit {
+    Log.line("that took more than {time_limit}")
+    return false
+  }
+
+  true
+}
+
 fn main() -> u8 {
   size = if Env.args().first() is some(text) { text.to_int() else 0 } else { default_size }
   if size < variables_checked {
@@ -110,33 +143,9 @@ fn main() -> u8 {
   }
 
   for shape in Shape.all {
-    shader = generate(shape, size)
-    started = Clock.monotonic()
-    analysis = liveness.analyze(shader)
-    settled = Clock.monotonic()
-    dead = analysis.dead_stores()
-    clashes = analysis.clashes()
-    compared = Clock.monotonic()
-    pairs = clashes.pairs()
-    listed = Clock.monotonic()
-    Console.print(
-      "{shape.name.pad_end(18)} settled in {settled - started}, found {dead.size} dead"
-        + " stores and the clashes in {compared - settled}, listed {pairs.size} in {listed - compared}"
-    )
-
-    for n in 0..variables_checked {
-      variable = Variable(n * (size - 1) / (variables_checked - 1))
-      if not is_right(shader, analysis, variable) {
-        Log.line("the search disagrees about variable {variable}")
-        return 1
-      }
-    }
-
-    if size <= default_size and compared - started > time_limit {
-      Log.line("that took more than {time_limit}")
-      return 1
-    }
+    if not passes(shape.name, generate(shape, size)) { return 1 }
   }
 
+  if not passes("trickle", Trickle { size, switches: 100, cases: size }.build()) { return 1 }
   0
 }
