@@ -2,10 +2,12 @@
 // a search that follows just that variable. The argument is the number of blocks and of variables.
 import liveness { BlockId, Builder, Exit, Instruction, Liveness, Shader, Variable }
 import random
-import ./load/trickles { Trickle }
+import ./load/switches { Switches, Targets }
+import ./load/trickles { trickle }
 
 const default_size = 5000
 const instructions_per_block = 10
+const cases_per_block = 64  // On average, once switches have been added.
 const variables_checked = 40
 
 // SPEC.md asks for about a second. This leaves room for a slow or busy machine.
@@ -114,7 +116,7 @@ fn passes(name: Str, shader: Shader) -> Bool {
   pairs = clashes.pairs()
   listed = Clock.monotonic()
   Console.print(
-    "{name.pad_end(18)} settled in {settled - started}, found {dead.size} dead"
+    "{name.pad_end(28)} settled in {settled - started}, found {dead.size} dead"
       + " stores and the clashes in {compared - settled}, listed {pairs.size} in {listed - compared}"
   )
 
@@ -135,6 +137,18 @@ fn passes(name: Str, shader: Shader) -> Bool {
   true
 }
 
+// The same, and then with switches of every kind added, in numbers that are drawn at random.
+fn passes_with_any_switches(name: Str, shader: Shader, edit rng: random.Rng) -> Bool {
+  var is_passing = passes(name, shader)
+  for targets in Targets.all {
+    drawn = Switches.draw(cases_per_block * shader.blocks.size, targets, edit rng)
+    variant = "  {drawn.count} of {drawn.cases} {targets.name}"
+    is_passing &= passes(variant, drawn.added_to(shader, edit rng))
+  }
+
+  is_passing
+}
+
 fn main() -> u8 {
   size = if Env.args().first() is some(text) { text.to_int() else 0 } else { default_size }
   if size < variables_checked {
@@ -142,10 +156,13 @@ fn main() -> u8 {
     return 2
   }
 
+  var rng = random.new(1), is_passing = true
   for shape in Shape.all {
-    if not passes(shape.name, generate(shape, size)) { return 1 }
+    is_passing &= passes_with_any_switches(shape.name, generate(shape, size), edit rng)
   }
 
-  if not passes("trickle", Trickle { size, switches: 100, cases: size }.build()) { return 1 }
-  0
+  is_passing &= passes_with_any_switches("trickle", trickle(size), edit rng)
+  widest = Switches { count: 100, cases: size, targets: :consecutive }
+  is_passing &= passes("  100 to every later block", widest.added_to(trickle(size), edit rng))
+  if is_passing { 0 } else { 1 }
 }

@@ -1,22 +1,17 @@
-// Makes shaders that a worklist is slow to settle. A ladder of blocks passes its variables a few at
-// a time to a hub. Every rung leads to the hub, so each arrival changes all of them again.
+// Makes a shader that a worklist is slow to settle. A ladder of blocks passes its variables a few
+// at a time to a hub. Every rung leads to the hub, so each arrival changes all of them again.
 
-import liveness { BlockId, Builder, Shader }
+import liveness { Builder, Shader }
 
-pub data Trickle {
-  size: Size,      // The number of blocks, and of variables.
-  switches: Size,  // How many of the rungs have more cases.
-  cases: Size,     // How many more each of those has.
-}
-
-pub fn Trickle.build(self) -> Shader {
+// The size is the number of blocks, and of variables.
+pub fn trickle(size: Size) -> Shader {
   var builder = Builder()
-  variables = List.filled_by(@size, n => builder.variable("v{n}"))
+  variables = List.filled_by(size, n => builder.variable("v{n}"))
   [start, hub, reset] = ["start", "hub", "reset"].map(name => builder.block(name)) else never
-  rungs = List.filled_by(@size - 3, n => builder.block("b{n}"))
+  rungs = List.filled_by(size - 3, n => builder.block("b{n}"))
 
   // The variables are read below this rung, and have to climb to it to reach the hub.
-  outlet = @size / 10
+  outlet = size / 10
   selector = variables[0]
   builder.set_exit(start, :branch(selector, hub, rungs[outlet]))
   builder.set_exit(hub, :branch(selector, start, reset))
@@ -27,9 +22,9 @@ pub fn Trickle.build(self) -> Shader {
   }
 
   for at, rung in rungs {
-    var cases: List<BlockId> = [rungs[max(at - 1, 0)], hub]
-    if outlet < at <= outlet + @switches { cases.extend(rungs[at..].first_items(@cases)) }
-    builder.set_exit(rung, :switch(selector, cases, rungs[min(at + 1, rungs.size - 1)]))
+    below = rungs[max(at - 1, 0)]
+    above = rungs[min(at + 1, rungs.size - 1)]
+    builder.set_exit(rung, :switch(selector, [below, hub], above))
   }
 
   builder.build()
