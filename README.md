@@ -62,7 +62,9 @@ test/large.stet times seven shapes of graph, including loops nested thousands de
 | 5,000 | 8 ms | 8 ms | 7 ms for up to 9 million |
 | 10,000 | 29 ms | 31 ms | 24 ms for up to 37 million |
 
-An analysis keeps up to a bit for each block and variable, and `clashes()` up to one for each ordered pair of variables, so each can take 12.5 MB at the larger size. While it runs, `analyze` needs up to three times that, and about 33 bytes for each instruction. In a block of 128 instructions or more, it keeps up to about 16 bytes for each, so that `live_before` needn't walk the whole block. `pairs()` takes 8 bytes a pair. The worklist's order is a heuristic, and a graph that's built to defeat it can need a sweep for each level of nesting.
+It also times a graph that's built to defeat the worklist's order, which settles in 0.1 s, and all eight with some 300,000 switch cases added, which take up to 0.4 s, or 1.5 s on one core. The worklist only gets so many sweeps, and then a search finishes the job, which visits each block once for each variable.
+
+An analysis keeps up to a bit for each block and variable, and `clashes()` up to one for each ordered pair of variables, so each can take 12.5 MB at the larger size. While it runs, `analyze` needs up to three times that, and about 33 bytes for each instruction. In a block of 128 instructions or more, it keeps up to about 16 bytes for each, so that `live_before` needn't walk the whole block. `pairs()` takes 8 bytes a pair.
 
 ## What's proved, and what's only tested
 The proofs cover sets and shaders of every size, and the tuned code itself, including what runs on other cores. meaning.stet defines "live", "dead" and "clash" for them in about 200 lines, so read that to see just what they say.
@@ -81,7 +83,7 @@ Proved about the analysis:
 - `dead_stores` lists every store whose variable isn't live afterward, once each and in order, and nothing else.
 - Two variables are listed as clashing exactly when the table above says that they do. So a clash goes both ways, and no variable clashes with itself. `pairs` lists each pair once, in ascending order, and `count` is their number.
 - Dropping the dead stores never changes a run's outputs or the values that it branches on. Nor does sharing registers in any way that keeps clashing variables apart. proved.stet says what a run is, and these two hold whatever the operations compute.
-- Building the graph ends, and so does the worklist's loop, which settles 256 variables at a time. That loop never allocates.
+- Building the graph ends, and so does settling each band of 256 variables. The worklist's sweeps never allocate, and nor does the search once it has been set up.
 
 Where the proofs stop:
 - They're about calls that return. That a call with valid arguments doesn't panic is only tested, and so is that the rest of the analysis ends. An index or a sum that isn't proved safe is checked as it runs, so such a bug would panic, and not give a wrong answer.

@@ -1,5 +1,8 @@
+import random
 import ./shader { entry_block }
 import ./test/load/plans { Numbering, Plan, Sizes }
+import ./test/load/switches { Switches, Targets }
+import ./test/load/trickles { trickle }
 import ./tests/machine
 import ./tests/plain
 import ./tests/random_shader {
@@ -268,6 +271,12 @@ test "every answer is the plain analysis's when the work is split into several j
 test "every answer is the plain analysis's when variables are renumbered into several bands" {
   live_count = each(256, 257, 512, 513, 768, 769, 1100)
   expect_plain_answers(scattered_shader(1, live_count, each(2, 3)))
+}
+
+test "every answer is the plain analysis's when the sweeps give up and a search takes over" {
+  var rng = random.new(1)
+  added = Switches { count: 400, cases: 100, targets: each(Targets.all) }
+  expect_plain_answers(added.added_to(trickle(each(500, 700)), edit rng))
 }
 
 // The spacing is 32 up to 4,223 variables, and at 20,000 it's more than the shortest long block.

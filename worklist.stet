@@ -5,6 +5,7 @@ part proofs/worklist
 import ./bands { Band, band_size, is_empty, union, without }
 import ./graph { Graph, Node, has_predecessor, is_in_chain }
 import ./meaning { is_live, is_live_out, leads_to, overwrites, reads_first }
+import ./search
 import ./shader { Block }
 import ./word_sets { is_in }
 
@@ -61,35 +62,48 @@ pub spec fn Worklist.suits(self, block_count: Int) -> Bool {
   @pending.size == (block_count + 63) / 64
 }
 
+internal fn Worklist.settle(edit self, graph: Graph, edit cells: [Cell]) {
+  proved require @suits(graph.nodes.size), cells.size == graph.nodes.size + 1
+  claim settles(old cells, cells, graph.blocks)
+  claim @suits(graph.nodes.size)
+  claim terminates
+
+  if not @sweep(graph, edit cells) { search.finish(graph, edit cells) }
+  proof nothing_pending_is_settled(graph, old cells, cells)
+}
+
 // This many are enough for loops that are nested six deep.
 const plain_sweeps = 8
 
 // Any order gives the same answer. But with postorder alone, liveness would cross one back edge in
 // each sweep, and a deep nest of loops would take quadratic time. So if the first few sweeps aren't
-// enough, two kinds take turns.
-internal simd fn Worklist.settle(edit self, graph: Graph, edit cells: [Cell]) {
+// enough, two kinds take turns. Some graphs defeat those too, so this gives up and returns false
+// once they could have taken a step for each block and variable, as a search does.
+simd fn Worklist.sweep(edit self, graph: Graph, edit cells: [Cell]) -> Bool {
   proved require @suits(graph.nodes.size), cells.size == graph.nodes.size + 1
-  claim settles(old cells, cells, graph.blocks)
+  claim keeps_track(cells, old cells, graph.blocks)
+  claim if result {
+    every node in graph.nodes { is_settled(graph.blocks, cells, node.block) }
+  }
+
   claim @suits(graph.nodes.size)
-  claim terminates
   claim never allocates
 
   count = graph.nodes.size
   @pending.fill(u64.max_value())
   if count % 64 != 0 { @pending[count / 64] = (u64(1) << (count % 64)) - 1 }
-  var sweeps = 0
-  while @pending.any(word => word != 0) {
+  max_sweeps = plain_sweeps + band_size * count / (count + graph.links.size)
+  for done in 0..max_sweeps {
     // Nothing is live without a path to a read, and no block that could still grow is forgotten.
     invariant keeps_track(cells, old cells, graph.blocks)
     invariant are_pending_or_settled(@pending, graph, cells)
-    decreases (room(cells), Int(not is_clear(@pending)))
 
+    if done >= plain_sweeps { @spread(graph, edit cells) }
     gather(edit @pending, graph, edit cells)
-    sweeps += 1
-    if sweeps >= plain_sweeps { @spread(graph, edit cells) }
+    if @pending.all(word => word == 0) { return true }
   }
 
-  proof nothing_pending_is_settled(graph, old cells, cells)
+  false
 }
 
 // Visits successors first, which carries liveness from anywhere in a nest of loops up to its head.
@@ -97,12 +111,8 @@ simd fn gather(edit pending: [u64], graph: Graph, edit cells: [Cell]) {
   proved require are_pending_or_settled(pending, graph, cells)
   claim are_pending_or_settled(pending, graph, cells)
   claim keeps_track(cells, old cells, graph.blocks)
-  claim room(cells) < room(old cells) or (room(cells) == room(old cells) and is_clear(pending))
 
   for word in 0..pending.size {
-    invariant room(cells) < room(old cells)
-      or (room(cells) == room(old cells) and is_clear(pending[..word]))
-
     var ahead = pending[word], behind: u64 = 0
     while ahead != 0 {
       invariant are_pending_or_settled(pending.with_item_at(word, ahead | behind), graph, cells)
@@ -167,8 +177,6 @@ simd fn Worklist.spread(edit self, graph: Graph, edit cells: [Cell]) {
   proved require are_pending_or_settled(@pending, graph, cells)
   claim are_pending_or_settled(@pending, graph, cells)
   claim keeps_track(cells, old cells, graph.blocks)
-  claim room(cells) <= room(old cells)
-  claim if is_clear(old @pending) { is_clear(@pending) }
 
   @stacked.fill(0)
   for word in reverse 0..@pending.size {

@@ -4,7 +4,7 @@ part of worklist
 
 // Whether this bit of a band's cells stands for the variable, and is somewhere on its way from what
 // each block reads to what's live there.
-spec fn tracks(cells: [Cell], bit: Int, blocks: [Block], v: Int) -> Bool {
+pub spec fn tracks(cells: [Cell], bit: Int, blocks: [Block], v: Int) -> Bool {
   opaque
   cells.size == blocks.size + 1
     and not is_in(bit, cells[blocks.size].live)
@@ -19,7 +19,7 @@ spec fn tracks(cells: [Cell], bit: Int, blocks: [Block], v: Int) -> Bool {
 }
 
 // Whether each bit that stood for a variable still does.
-spec fn keeps_track(cells: [Cell], earlier: [Cell], blocks: [Block]) -> Bool {
+pub spec fn keeps_track(cells: [Cell], earlier: [Cell], blocks: [Block]) -> Bool {
   every bit in 0..band_size {
     every v: Int {
       if tracks(earlier, bit, blocks, v) { tracks(cells, bit, blocks, v) }
@@ -34,7 +34,7 @@ pub spec fn is_in_successor(blocks: [Block], cells: [Cell], block: Int, bit: Int
 }
 
 // Whether the block already has all that its successors could give it.
-spec fn is_settled(blocks: [Block], cells: [Cell], block: Int) -> Bool {
+pub spec fn is_settled(blocks: [Block], cells: [Cell], block: Int) -> Bool {
   opaque
   0 <= block < blocks.size < cells.size and every bit in 0..band_size {
     if is_in_successor(blocks, cells, block, bit) {
@@ -47,10 +47,6 @@ spec fn are_pending_or_settled(pending: [u64], graph: Graph, cells: [Cell]) -> B
   cells.size == graph.nodes.size + 1 and every rank, node in graph.nodes {
     is_in(rank, pending) or is_settled(graph.blocks, cells, node.block)
   }
-}
-
-spec fn is_clear(words: [u64]) -> Bool {
-  every word in words { word == 0 }
 }
 
 proof fn nothing_pending_is_settled(graph: Graph, before: [Cell], after: [Cell]) {
