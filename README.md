@@ -93,6 +93,7 @@ Only tested:
 - Speed. test/large.stet fails if analyzing 5,000 blocks and variables takes more than 3 s. Memory is only measured by hand.
 - Which fault a `BuildError` names, apart from `no_blocks`, and its message.
 - `each_read`, and the order in which `each_successor` visits blocks.
+- That a new project can add the package, and then prove and run the example above (test/importer.sh).
 
 The answers are also compared with versions that were written apart from the analysis and from meaning.stet. A slow search gets small random shaders, an interpreter runs shaders of up to 1,800 variables, and a plain analysis gets up to 4,000, or 20,000 for liveness and dead stores alone. In test/large.stet, liveness is compared for a sample of the variables, and test/batch.stet checks a digest of its answers.
 
