@@ -15,3 +15,10 @@ sed -n '/^```stet$/,/^```$/p' "$package/README.md" | grep -v '^```' > src/main.s
 stet prove
 stet run src/main.stet > printed.txt
 sed -n 's|.*Console.print.*// \([^,]*\).*|\1|p' src/main.stet | diff - printed.txt
+
+# Every type and constant of a public module can be imported from the main one.
+names=$(grep -l '^pub module' "$package"/*.stet | while read -r module; do
+  sed -n -E 's/^pub (type|data|table|const) ([A-Za-z0-9_]+).*/\2,/p' "$module"
+done | sort -u)
+printf 'import shaders/liveness { %s }\n\nfn main() {}\n' "$(echo $names)" > src/main.stet
+stet check
