@@ -15,6 +15,7 @@ import ./word_sets
 
 // A caller needs only this module.
 pub type BitSet = bit_set.BitSet
+pub type Members = bit_set.Members
 pub type Clashes = clashes.Clashes
 pub type Builder = language.Builder
 pub type BuildError = language.BuildError
@@ -27,6 +28,9 @@ pub type Instruction = language.Instruction
 pub type Exit = language.Exit
 pub type Unary = language.Unary
 pub type Binary = language.Binary
+pub type Slot = language.Slot
+
+pub const entry_block: BlockId = language.entry_block
 
 // The analysis of one shader. Each set that it returns holds variables by their numbers, so test
 // one with "live.has(Int(variable))".

@@ -1,5 +1,4 @@
 import random
-import ./shader { entry_block }
 import ./test/load/plans { Numbering, Plan, Sizes }
 import ./test/load/switches { Switches, Targets }
 import ./test/load/trickles { trickle }
