@@ -5,7 +5,7 @@ import ./test/load/trickles { trickle }
 import ./tests/machine
 import ./tests/plain
 import ./tests/random_shader {
-  Width, random_shader, scattered_shader, shader_of_lengths, wide_shader,
+  Width, edge_shader, random_shader, scattered_shader, shader_of_lengths, wide_shader,
 }
 import ./tests/slow_search
 
@@ -230,6 +230,10 @@ fn expect_plain_answers_around_a_round(take original: Shader) {
 
 test "every answer about a wide shader is the plain analysis's" (seed: u32) {
   expect_plain_answers_around_a_round(wide_shader(seed))
+}
+
+test "no valid call panics when a shader's sizes are at an edge" (seed: u32) {
+  expect_plain_answers_around_a_round(edge_shader(seed))
 }
 
 test "every answer about a shader like the batch's is the plain analysis's" {

@@ -99,6 +99,45 @@ pub fn shader_of_lengths(seed: u32, variable_count: Size, lengths: [Size]) -> Sh
   builder.build()
 }
 
+// Makes one whose sizes are at the edge of a word, a band or a job. Its instructions may be all of
+// one kind, so that nothing is live between blocks, or every read that there's room for is made.
+pub fn edge_shader(seed: u32) -> Shader {
+  var rng = random.new(seed), builder = Builder()
+  variable_count = rng.choice([1, 63, 64, 65, 256, 257, 512, 513, 576, 577, 1024, 1025]) else never
+  block_count = rng.choice([1, 2, 63, 64, 65, 128, 129, 384, 385]) else never
+  declared = List.filled_by(variable_count, n => builder.variable("v{n}"))
+  var dice = Dice {
+    variables: declared.last_items(1 + rng.below(variable_count)),
+    blocks: List.filled_by(block_count, n => builder.block("b{n}")),
+    rng: random.new(rng.below(1 << 32)),
+  }
+
+  filling = rng.choice(Filling.all) else never
+  has_selectors = rng.below(2) == 0
+  for block in copy dice.blocks {
+    for _ in 0..rng.below(2 + 600 / block_count) {
+      match filling {
+        :nothing => {}
+        :writes => builder.add(block, :input(dice.variable(), 0))
+        :reads =>
+          builder.add(block, :mix(declared[0], dice.variable(), dice.variable(), dice.variable()))
+        :temporaries => {
+          own = [dice.variable(), dice.variable()]
+          for variable in own { builder.add(block, :input(variable, 0)) }
+          for variable in own { builder.add(block, :output(0, variable)) }
+        }
+        :anything => builder.add(block, dice.instruction())
+      }
+    }
+
+    builder.set_exit(block, if has_selectors { dice.exit() } else { :jump(dice.block()) })
+  }
+
+  builder.build()
+}
+
+type Filling = nothing | writes | reads | temporaries | anything
+
 type Dice { rng: random.Rng, variables: List<Variable>, blocks: List<BlockId> }
 
 fn Dice.variable(edit self) -> Variable { @variables[@rng.below(@variables.size)] }
