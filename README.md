@@ -82,6 +82,7 @@ Proved about the analysis:
 - `live_in`, `live_out` and `live_before` have a variable exactly when some path from there reads it before overwriting it.
 - `dead_stores` lists every store whose variable isn't live afterward, once each and in order, and nothing else.
 - Two variables are listed as clashing exactly when the table above says that they do. So a clash goes both ways, and no variable clashes with itself. `pairs` lists each pair once, in ascending order, and `count` is their number.
+- Each set that the analysis gives, including a variable's clashes, has the shader's number of variables as its limit, so any two can be combined.
 - Dropping the dead stores never changes a run's outputs or the values that it branches on. Nor does sharing registers in any way that keeps clashing variables apart. proved.stet says what a run is, and these two hold whatever the operations compute.
 - Building the graph ends, and so does settling each band of 256 variables. The worklist's sweeps never allocate, and nor does the search once it has been set up.
 

@@ -31,8 +31,11 @@ pub type Clashes {
 // Whether these two variables are listed as clashing.
 pub spec fn Clashes.holds(self, a: Int, b: Int) -> Bool { is_held(@sets, @rows, a, b) }
 
+pub spec fn Clashes.variable_count(self) -> Int { @rows.size }
+
 internal fn Clashes.new(shader: Shader, sets: LiveSets) -> Clashes {
   proved require sets.describe(shader)
+  claim result.variable_count() == shader.variable_names.size
   claim every a: Int {
     every b: Int { result.holds(a, b) == clash(shader.blocks, a, b) }
   }
@@ -82,6 +85,7 @@ fn Span.cover(edit self, other: Span) {
 fn OneWay.new(variable_count: Size, shared_words: Size) -> OneWay {
   proved require shared_words <= (variable_count + 63) / 64
   claim result.is_in_shape() and result.shared_words == shared_words
+  claim result.rows.size == variable_count
   claim every a: Int {
     every b: Int { not result.has(a, b) }
   }
@@ -98,7 +102,7 @@ simd fn OneWay.add_stores(edit self, shader: Shader, sets: LiveSets) {
     @is_in_shape(),
     @shared_words == sets.used_words,
     @is_justified(shader.blocks)
-  claim @is_in_shape() and @shared_words == sets.used_words
+  claim @is_in_shape() and @shared_words == sets.used_words and @rows.size == old @rows.size
   claim @is_justified(shader.blocks) and @has_stores_below(shader.blocks, shader.blocks.size)
 
   shared_words = sets.used_words
@@ -139,7 +143,7 @@ fn span_of(variable: Variable, shared_words: Size) -> Span {
 // Adds a set whose members are all in the shared words or in the span.
 inline fn OneWay.add(edit self, a: Size, set: [u64], span: Span) {
   proved require @is_in_shape(), is_confined(set, @shared_words, span)
-  claim @is_in_shape() and @shared_words == old @shared_words
+  claim @is_in_shape() and @shared_words == old @shared_words and @rows.size == old @rows.size
   claim every x: Int {
     every b: Int {
       @has(x, b) == ((old self).has(x, b) or (x == a and b != a and is_in(b, set)))
@@ -189,6 +193,7 @@ fn widened(row: [u64], size: Size) -> List<u64> {
 // Mirroring a bit at a time would miss the cache for each pair, so this mirrors 64 by 64 tiles.
 simd fn OneWay.mirror(take self) -> Clashes {
   proved require @is_in_shape()
+  claim result.variable_count() == @rows.size
   claim every a: Int {
     every b: Int { result.holds(a, b) == (@has(a, b) or @has(b, a)) }
   }
@@ -233,6 +238,7 @@ simd fn share_rows(take all: List<List<u64>>, take ends: List<Size>) -> Clashes 
     }
   }
 
+  claim result.variable_count() == all.size
   claim every a: Int {
     every b: Int { result.holds(a, b) == is_in_row(all, a, b) }
   }
@@ -274,7 +280,7 @@ simd fn share_rows(take all: List<List<u64>>, take ends: List<Size>) -> Clashes 
 
 // Adds one tile's reflection to the tile that's opposite it, across the diagonal.
 simd fn OneWay.mirror_tile(edit self, down: Size, across: Size, edit ends: [Size]) {
-  claim @spans == old @spans and @shared_words == old @shared_words
+  claim @spans == old @spans and @shared_words == old @shared_words and @rows.size == old @rows.size
   claim every a: Int {
     every b: Int {
       @has(a, b)
@@ -392,7 +398,7 @@ pub fn Clashes.has(self, a: Variable, b: Variable) -> Bool {
 // Returns the numbers of the variables that clash with this one.
 pub fn Clashes.of(self, variable: Variable) -> read BitSet {
   claim every b: Int { result.has(b) == @holds(Int(variable), b) }
-  claim result.limit == @rows.size
+  claim result.limit == @variable_count()
 
   @sets[@rows[Int(variable)]]
 }

@@ -109,6 +109,7 @@ pub fn Liveness.dead_stores(self) -> List<Place> {
 // Two variables clash if one is written where the other is live afterward. A dead store counts too,
 // since it still overwrites its register. The result takes up to a bit for each ordered pair.
 pub fn Liveness.clashes(self) -> Clashes {
+  claim result.variable_count() == @shader.variable_names.size
   claim every a: Int {
     every b: Int { result.holds(a, b) == clash(@shader.blocks, a, b) }
   }

@@ -275,7 +275,11 @@ pub type Builder { variable_names: List<Text>, drafts: List<Draft> }
 
 type Draft { name: Text, instructions: List<Instruction> = [], exit: Exit? = none }
 
-pub fn Builder.new() -> Builder { Builder { variable_names: [], drafts: [] } }
+pub fn Builder.new() -> Builder {
+  claim result.variable_names.size == 0 and result.drafts.size == 0
+
+  Builder { variable_names: [], drafts: [] }
+}
 
 // Declares a variable. Names are only for people to read, and needn't differ.
 pub fn Builder.variable(edit self, take name: Text) -> Variable {
