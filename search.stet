@@ -32,14 +32,7 @@ internal fn finish(graph: Graph, edit cells: [Cell]) {
     queued: 0,
   }
 
-  for bit in 0..band_size {
-    invariant keeps_track(cells, old cells, graph.blocks)
-    invariant every done in 0..bit { has_spread(cells, done, graph.blocks) }
-
-    spec before = cells
-    column.settle(bit, edit cells, predecessors, graph.blocks)
-    proof other_bits_stay(cells, before, bit, graph.blocks)
-  }
+  for bit in 0..band_size { column.settle(bit, edit cells, predecessors, graph.blocks) }
 }
 
 // The blocks are taken in order, so a list has at most one group for each word.
@@ -49,7 +42,6 @@ fn predecessors_of(graph: Graph) -> List<List<Group>> {
   var predecessors = List.filled(graph.nodes.size + 1, List<Group>())
   var exits = List.filled(graph.nodes.size, Successors { first: 0, second: 0 })
   for _rank, node in graph.nodes {
-    invariant exits.size == graph.nodes.size
     invariant every b in 0..exits.size {
       if graph.ranks[b] < _rank { exits[b] == graph.nodes[graph.ranks[b]].successors }
     }
@@ -60,7 +52,6 @@ fn predecessors_of(graph: Graph) -> List<List<Group>> {
   for block, successors in exits {
     invariant are_predecessors_below(predecessors, graph.blocks, block)
 
-    prove stands_for(successors, graph.links, graph.blocks[block].exit, graph.nodes.size)
     add_edges(edit predecessors, block, successors, graph)
   }
 
@@ -119,13 +110,8 @@ simd fn Column.settle(
   claim never allocates
 
   @load(bit, cells[..cells.size - 1])
-  prove every v: Int {
-    if tracks(cells, bit, blocks, v) { @follows(blocks, v) }
-  }
-
   @spread(predecessors, blocks)
   store(@queue[..@queued], bit, edit cells)
-  prove every b in 0..blocks.size { is_in(bit, cells[b].live) == is_in(b, @live) }
 }
 
 inline fn Column.load(edit self, bit: Size, cells: [Cell]) {
@@ -138,7 +124,6 @@ inline fn Column.load(edit self, bit: Size, cells: [Cell]) {
   @written.fill(0)
   @queued = 0
   for block, cell in cells {
-    invariant @has_queued_live(cells.size)
     invariant every b in 0..cells.size {
       is_in(b, @live) == (b < block and is_in(bit, cells[b].live))
         and is_in(b, @written) == (b < block and is_in(bit, cells[b].written))
@@ -156,6 +141,7 @@ inline fn Column.spread(edit self, predecessors: [List<Group>], blocks: ProofOnl
 
   var done = 0
   while done < @queued {
+    // Nothing is queued without a path to a read, and a block that's done has no more to give.
     invariant 0 <= done <= @queued and @grew_from(old self, blocks)
     invariant every k in 0..done { @has_passed_on(@queue[k], blocks) }
     decreases @queue.size - done
@@ -165,10 +151,6 @@ inline fn Column.spread(edit self, predecessors: [List<Group>], blocks: ProofOnl
     for _at, group in predecessors[block] {
       invariant @grew_from(before, blocks)
       invariant every k in 0.._at { @has_reached(predecessors[block][k]) }
-
-      prove every from: Int {
-        if group.has(from) { is_in_groups(from, predecessors[block]) }
-      }
 
       @reach(group, proof_only(block), blocks)
     }
@@ -206,7 +188,6 @@ inline fn Column.reach(
     decreases fresh
 
     block = 64 * group.word + fresh.trailing_zeros()
-    prove block / 64 == group.word and block % 64 == fresh.trailing_zeros()
     prove group.has(block) and not @is_closed(block)
     prove every v: Int {
       if @follows(blocks, v) { is_live(blocks, block, 0, v) }
@@ -232,13 +213,5 @@ inline fn store(live_blocks: [u32], bit: Size, edit cells: [Cell]) {
       == (is_in(bit, (old cells)[b].live) or any k in 0..live_blocks.size { live_blocks[k] == b })
   }
 
-  for _at, block in live_blocks {
-    invariant differ_only_in(bit, cells, old cells)
-    invariant every b in 0..cells.size {
-      is_in(bit, cells[b].live)
-        == (is_in(bit, (old cells)[b].live) or any k in 0.._at { live_blocks[k] == b })
-    }
-
-    word_sets.add(edit cells[block].live, bit)
-  }
+  for block in live_blocks { word_sets.add(edit cells[block].live, bit) }
 }

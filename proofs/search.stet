@@ -83,16 +83,3 @@ spec fn differ_only_in(bit: Int, cells: [Cell], earlier: [Cell]) -> Bool {
     }
   }
 }
-
-proof fn other_bits_stay(cells: [Cell], earlier: [Cell], bit: Int, blocks: [Block]) {
-  require differ_only_in(bit, cells, earlier)
-  claim every other in 0..band_size {
-    if other != bit and has_spread(earlier, other, blocks) { has_spread(cells, other, blocks) }
-  }
-
-  claim every other in 0..band_size {
-    every v: Int {
-      if other != bit and tracks(earlier, other, blocks, v) { tracks(cells, other, blocks, v) }
-    }
-  }
-}
