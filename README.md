@@ -49,6 +49,14 @@ shader.stet describes the instructions and the ways that a block can end.
 
 `BitSet(limit)` is an empty set with room for the numbers below `limit`, and `BitSet.full(limit)` has them all. `add`, `remove`, `union_with`, `subtract` and `intersect_with` return true if they changed the set. There are also `has`, `count`, `is_empty`, `members`, `clear`, `invert` and `copy_from`.
 
+## Limits
+- A move is a store like any other. After `a = b`, with `b` still live, the two clash although they hold the same value. That's safe, but may cost a register.
+- A store that only dead stores read is useless, but isn't dead.
+- "About a second" doesn't cover millions of switch cases. With 5,000 blocks and variables, a hard graph settles in 0.8 s on four cores if it has a million cases, and in 8 s if it has ten million.
+- Clashes are dense however few pairs there are, and are meant for up to some tens of thousands of variables. For 100,000 they take 1.6 GB.
+- Using another builder's variable or block is the caller's mistake. It's only noticed when its number is out of range, and otherwise stands for this builder's with that number.
+- A block that's never reached counts like any other. Its reads count, and its stores can be dead and can add clashes.
+
 ## Speed
 test/batch.stet times a compiler's batch of 2,000 small shaders, ten large ones and two unrolled ones. Each is built, stripped of dead stores until none are left, and then asked for every answer. Build it with `stet build test/batch.stet -o tmp/batch`, and run `tmp/batch 5`. On an x86-64 server with four cores, a batch takes 0.5 to 0.9 s, depending on how busy the machine is. It peaks at 93 MB, most of which is the benchmark's input and the longest list of pairs.
 
