@@ -92,7 +92,8 @@ Proved about the analysis:
 - Two variables are listed as clashing exactly when the table above says that they do. So a clash goes both ways, and no variable clashes with itself. `pairs` lists each pair once, in ascending order, and `count` is their number.
 - Each set that the analysis gives, including a variable's clashes, has the shader's number of variables as its limit, so any two can be combined.
 - Dropping the dead stores never changes a run's outputs or the values that it branches on. Nor does sharing registers in any way that keeps clashing variables apart. proved.stet says what a run is, and these two hold whatever the operations compute.
-- Building the graph ends, and so does settling each band of 256 variables. The worklist's sweeps never allocate, and nor does the search once it has been set up.
+- Building the graph ends, and so does settling each band of 256 variables.
+- Once a job's room has been set aside, settling its bands never allocates, in the sweeps or in the search. A job is the bands that one core takes at a time.
 
 Where the proofs stop:
 - They're about calls that return. That a call with valid arguments doesn't panic is only tested, and so is that the rest of the analysis ends. An index or a sum that isn't proved safe is checked as it runs, so such a bug would panic, and not give a wrong answer.
@@ -100,6 +101,7 @@ Where the proofs stop:
 
 Only tested:
 - Speed. test/large.stet fails if analyzing 5,000 blocks and variables takes more than 3 s. Memory is only measured by hand.
+- That a job sets aside room for a search just once, and only if one of its bands needs it.
 - Which fault a `BuildError` names, apart from `no_blocks`, and its message.
 - `each_read`, and the order in which `each_successor` visits blocks.
 - That a new project can add the package, and then prove and run the example above (test/importer.sh).

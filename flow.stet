@@ -7,9 +7,10 @@ import ./bands { Band, band_size, band_words }
 import ./bit_set { BitSet }
 import ./graph { Graph }
 import ./meaning { holds_live, is_live, is_live_after_first, is_live_out, reads_first }
+import ./search { Search }
 import ./shader { Block, BlockId, Shader }
 import ./word_sets { is_in }
-import ./worklist { Cell, Worklist, is_exact, is_summary, settles }
+import ./worklist { Cell, Worklist, is_exact, is_settled, is_summary, keeps_track, settles }
 
 // Each variable that might be live between blocks has a slot, which is its bit among the bands.
 pub data Flow {
@@ -165,13 +166,70 @@ fn settle_in_jobs(graph: Graph, edit cells: [Cell], cells_per_band: Size) {
   })
 }
 
+// Does one job. Its room is set aside here, and the loops over its bands are in the two functions
+// that never allocate. Few graphs need a search, so that only gets its room if it's needed.
 fn settle_bands(graph: Graph, edit cells: [Cell], cells_per_band: Size) {
   proved require cells_per_band == graph.nodes.size + 1
   claim if cells.size % cells_per_band == 0 { all_settle(old cells, cells, graph.blocks) }
+  claim terminates
 
-  var list = Worklist(graph.nodes.size)
-  for band in 0..cells.size / cells_per_band {
-    list.settle(graph, edit cells.chunk(band, cells_per_band))
+  var list = Worklist(graph.nodes.size), is_done = List.filled(cells.size / cells_per_band, false)
+  sweep_bands(edit list, graph, edit cells, edit is_done)
+  if is_done.has(false) {
+    var search = Search(graph)
+    finish_bands(edit search, graph, edit cells, is_done)
+  }
+
+  proof if cells.size % cells_per_band == 0 {
+    done_bands_settle(graph, old cells, cells, is_done.size)
+  }
+}
+
+// Sweeps each band, and notes whether that was enough to settle it.
+fn sweep_bands(edit list: Worklist, graph: Graph, edit cells: [Cell], edit is_done: [Bool]) {
+  proved require list.suits(graph.nodes.size), cells.size >= is_done.size * (graph.nodes.size + 1)
+  claim every band in 0..is_done.size { has_advanced(graph, old cells, cells, band, is_done[band]) }
+
+  claim never allocates
+
+  for band in 0..is_done.size {
+    invariant every b in 0..band { has_advanced(graph, old cells, cells, b, is_done[b]) }
+    invariant every b in band..is_done.size {
+      band_of(graph, cells, b) == band_of(graph, old cells, b)
+    }
+
+    spec before = cells
+    is_done[band] = list.sweep(graph, edit cells.chunk(band, graph.nodes.size + 1))
+    proof only_one_band_changed(graph, before, cells, band)
+  }
+}
+
+fn finish_bands(edit search: Search, graph: Graph, edit cells: [Cell], is_done: [Bool]) {
+  proved require search.suits(graph.blocks), cells.size >= is_done.size * (graph.nodes.size + 1)
+  claim every band in 0..is_done.size {
+    if is_done[band] {
+      band_of(graph, cells, band) == band_of(graph, old cells, band)
+    } else {
+      has_advanced(graph, old cells, cells, band, true)
+    }
+  }
+
+  claim never allocates
+
+  for band in 0..is_done.size {
+    invariant every b in 0..is_done.size {
+      if b >= band or is_done[b] {
+        band_of(graph, cells, b) == band_of(graph, old cells, b)
+      } else {
+        has_advanced(graph, old cells, cells, b, true)
+      }
+    }
+
+    if is_done[band] { continue }
+
+    spec before = cells
+    search.finish(graph, edit cells.chunk(band, graph.nodes.size + 1))
+    proof only_one_band_changed(graph, before, cells, band)
   }
 }
 

@@ -17,22 +17,35 @@ type Group { word: Size, blocks: u64 }
 // found to be live.
 type Column { live: List<u64>, written: List<u64>, queue: List<u32>, queued: Size }
 
-internal fn finish(graph: Graph, edit cells: [Cell]) {
-  proved require cells.size == graph.nodes.size + 1
-  claim keeps_track(cells, old cells, graph.blocks)
-  claim every block in 0..graph.nodes.size { is_settled(graph.blocks, cells, block) }
+// All the room that a search needs. One serves any number of a graph's bands.
+pub type Search { predecessors: List<List<Group>>, column: Column }
+
+pub fn Search.new(graph: Graph) -> Search {
+  claim result.suits(graph.blocks)
   claim terminates
 
   count = graph.nodes.size
-  predecessors = predecessors_of(graph)
-  var column = Column {
+  column = Column {
     live: word_sets.empty(count),
     written: word_sets.empty(count),
     queue: List.filled(count, u32(0)),
     queued: 0,
   }
 
-  for bit in 0..band_size { column.settle(bit, edit cells, predecessors, graph.blocks) }
+  Search { predecessors: predecessors_of(graph), column }
+}
+
+pub spec fn Search.suits(self, blocks: [Block]) -> Bool { are_predecessors(@predecessors, blocks) }
+
+internal fn Search.finish(edit self, graph: Graph, edit cells: [Cell]) {
+  proved require @suits(graph.blocks), cells.size == graph.nodes.size + 1
+  claim keeps_track(cells, old cells, graph.blocks)
+  claim every block in 0..graph.nodes.size { is_settled(graph.blocks, cells, block) }
+  claim @suits(graph.blocks)
+  claim terminates
+  claim never allocates
+
+  for bit in 0..band_size { @column.settle(bit, edit cells, @predecessors, graph.blocks) }
 }
 
 // The blocks are taken in order, so a list has at most one group for each word.

@@ -50,6 +50,8 @@ test "a search finds what sweeping until nothing moves would, in any graph" (see
   cells.push(Cell {})
 
   expected = plainly_settled(blocks, cells)
-  finish(Graph(blocks), edit cells)
+  graph = Graph(blocks)
+  var search = Search(graph)
+  search.finish(graph, edit cells)
   expect cells == expected
 }

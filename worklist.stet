@@ -5,7 +5,6 @@ part proofs/worklist
 import ./bands { Band, band_size, is_empty, union, without }
 import ./graph { Graph, Node, has_predecessor, is_in_chain }
 import ./meaning { is_live, is_live_out, leads_to, overwrites, reads_first }
-import ./search
 import ./shader { Block }
 import ./word_sets { is_in }
 
@@ -62,16 +61,6 @@ pub spec fn Worklist.suits(self, block_count: Int) -> Bool {
   @pending.size == (block_count + 63) / 64
 }
 
-internal fn Worklist.settle(edit self, graph: Graph, edit cells: [Cell]) {
-  proved require @suits(graph.nodes.size), cells.size == graph.nodes.size + 1
-  claim settles(old cells, cells, graph.blocks)
-  claim @suits(graph.nodes.size)
-  claim terminates
-
-  if not @sweep(graph, edit cells) { search.finish(graph, edit cells) }
-  proof nothing_pending_is_settled(graph, old cells, cells)
-}
-
 // This many are enough for loops that are nested six deep.
 const plain_sweeps = 8
 
@@ -79,7 +68,7 @@ const plain_sweeps = 8
 // each sweep, and a deep nest of loops would take quadratic time. So if the first few sweeps aren't
 // enough, two kinds take turns. Some graphs defeat those too, so this gives up and returns false
 // once they could have taken a step for each block and variable, as a search does.
-simd fn Worklist.sweep(edit self, graph: Graph, edit cells: [Cell]) -> Bool {
+internal simd fn Worklist.sweep(edit self, graph: Graph, edit cells: [Cell]) -> Bool {
   proved require @suits(graph.nodes.size), cells.size == graph.nodes.size + 1
   claim keeps_track(cells, old cells, graph.blocks)
   claim if result {
@@ -87,6 +76,7 @@ simd fn Worklist.sweep(edit self, graph: Graph, edit cells: [Cell]) -> Bool {
   }
 
   claim @suits(graph.nodes.size)
+  claim terminates
   claim never allocates
 
   count = graph.nodes.size

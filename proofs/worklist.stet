@@ -49,7 +49,7 @@ spec fn are_pending_or_settled(pending: [u64], graph: Graph, cells: [Cell]) -> B
   }
 }
 
-proof fn nothing_pending_is_settled(graph: Graph, before: [Cell], after: [Cell]) {
+pub proof fn nothing_pending_is_settled(graph: Graph, before: [Cell], after: [Cell]) {
   require keeps_track(after, before, graph.blocks)
   require every node in graph.nodes { is_settled(graph.blocks, after, node.block) }
   claim settles(before, after, graph.blocks)
