@@ -11,7 +11,7 @@ import ./word_sets { is_in }
 import ./worklist { Cell, is_settled, keeps_track, tracks }
 
 // The blocks in one word of a set. Many switches can lead to a block, and this takes 64 at a time.
-type Group { word: Size, blocks: u64 }
+pub data Group { word: Size, blocks: u64 }
 
 // One variable's bit of every cell, as two sets of blocks. Each block joins the queue as it's
 // found to be live.
