@@ -10,6 +10,7 @@ import ./flow { LiveSets }
 import ./meaning { are_the_dead_stores, clash, is_live, is_live_out }
 import ./narrow
 import ./shader as language
+import ./useless
 import ./wide
 import ./word_sets
 
@@ -99,7 +100,7 @@ pub simd fn Liveness.live_before(self, place: Place) -> BitSet {
 }
 
 // Returns the instructions that write a variable which isn't live afterward, in the shader's order.
-// Dropping them can leave others dead, which a new analysis will find.
+// Dropping them can leave others dead. useless_stores finds all of those at once.
 pub fn Liveness.dead_stores(self) -> List<Place> {
   claim are_the_dead_stores(result, @shader.blocks)
 
@@ -116,3 +117,8 @@ pub fn Liveness.clashes(self) -> Clashes {
 
   Clashes(@shader, @live)
 }
+
+// Returns the stores that aren't needed, in the shader's order. A store is needed if some path from
+// it reads its variable before overwriting it, and that read is by an output, a selector or a
+// needed store. Dropping the rest leaves no store useless or dead. This doesn't take an analysis.
+pub fn useless_stores(shader: Shader) -> List<Place> { useless.find(shader) }

@@ -49,7 +49,7 @@ internal fn Search.finish(edit self, graph: Graph, edit cells: [Cell]) {
 }
 
 // The blocks are taken in order, so a list has at most one group for each word.
-fn predecessors_of(graph: Graph) -> List<List<Group>> {
+pub fn predecessors_of(graph: Graph) -> List<List<Group>> {
   claim are_predecessors(result, graph.blocks)
 
   var predecessors = List.filled(graph.nodes.size + 1, List<Group>())

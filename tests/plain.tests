@@ -47,6 +47,30 @@ pub fn dead_stores(shader: Shader, live: [List<BitSet>]) -> List<Place> {
     .map(((place, _)) => place)
 }
 
+// Sweeps as live_sets does, but skips the reads of a store whose own variable isn't needed.
+pub fn useless_stores(shader: Shader) -> List<Place> {
+  var needed_in = List.filled(shader.blocks.size, BitSet(shader.variable_names.size))
+  loop {
+    var useless = List<Place>(), has_moved = false
+    for number, block in reverse shader.blocks {
+      var needed = BitSet(shader.variable_names.size)
+      for next in places_after(block.exit) { needed.union_with(needed_in[Int(next.block)]) }
+      if block.exit is :branch(v, _, _) | :switch(v, _, _) { needed.add(Int(v)) }
+      for index, instruction in reverse block.instructions {
+        if written_by(instruction) is some(target) and not needed.remove(Int(target)) {
+          useless.push(Place { block: BlockId(number), index })
+        } else {
+          for operand in reads(instruction) { needed.add(Int(operand)) }
+        }
+      }
+
+      if needed_in[number].union_with(needed) { has_moved = true }
+    }
+
+    if not has_moved { return useless.reversed() }
+  }
+}
+
 // Returns the variables that each variable clashes with.
 pub fn clashes(shader: Shader, live: [List<BitSet>]) -> List<BitSet> {
   preset = live[0][0]

@@ -5,6 +5,16 @@ import ../shader { BlockId, Exit, Instruction, Place, Shader, Variable }
 
 // Whether some path from one of these places reads the variable before overwriting it.
 pub fn is_read_from(shader: Shader, starts: [Place], variable: Variable) -> Bool {
+  is_read_by(shader, starts, variable, _ => true)
+}
+
+// The same, but an instruction's read only counts if its place passes the test.
+fn is_read_by(
+  shader: Shader,
+  starts: [Place],
+  variable: Variable,
+  counts: fn(Place) -> Bool,
+) -> Bool {
   var unexplored = copy starts, seen = List<Place>()
   while unexplored.pop() is some(place) {
     if seen.has(place) { continue }
@@ -12,7 +22,7 @@ pub fn is_read_from(shader: Shader, starts: [Place], variable: Variable) -> Bool
 
     block = shader.blocks[Int(place.block)]
     if block.instructions.get(place.index) is some(instruction) {
-      if reads(instruction).has(variable) { return true }
+      if reads(instruction).has(variable) and counts(place) { return true }
       if written_by(instruction) != variable { unexplored.push(after(place)) }
     } else {
       if block.exit is :branch(v, _, _) | :switch(v, _, _) and v == variable { return true }
@@ -48,6 +58,19 @@ pub fn stores(shader: Shader) -> List<(Place, Variable)> {
   }
 
   found
+}
+
+// Takes every store to be useless, and lets one off whenever anything but a useless store reads it.
+pub fn useless_stores(shader: Shader) -> List<Place> {
+  var suspects = stores(shader)
+  loop {
+    useless = suspects.map(((place, _)) => place)
+    suspects.retain(((place, v)) => {
+      not is_read_by(shader, [after(place)], v, reader => not useless.has(reader))
+    })
+
+    if suspects.size == useless.size { return useless }
+  }
 }
 
 pub fn after(place: Place) -> Place { Place { ..place, index: place.index + 1 } }
