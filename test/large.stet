@@ -115,9 +115,12 @@ fn passes(name: Str, shader: Shader) -> Bool {
   compared = Clock.monotonic()
   pairs = clashes.pairs()
   listed = Clock.monotonic()
+  useless = liveness.useless_stores(shader)
+  searched = Clock.monotonic()
   Console.print(
     "{name.pad_end(28)} settled in {settled - started}, found {dead.size} dead"
       + " stores and the clashes in {compared - settled}, listed {pairs.size} in {listed - compared}"
+      + ", found {useless.size} useless stores in {searched - listed}"
   )
 
   size = shader.variable_names.size
@@ -129,7 +132,12 @@ fn passes(name: Str, shader: Shader) -> Bool {
     }
   }
 
-  if size <= default_size and compared - started > time_limit {
+  if not Set.of(useless).has_all(Set.of(dead)) {
+    Log.line("a dead store isn't listed as useless")
+    return false
+  }
+
+  if size <= default_size and max(compared - started, searched - listed) > time_limit {
     Log.line("that took more than {time_limit}")
     return false
   }
