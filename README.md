@@ -1,6 +1,6 @@
 # liveness
 
-Dense bitsets, and on top of them a liveness analysis for a small shader language. It tells a compiler which variables still matter at each point, which stores are dead, and which variables can't share a register.
+Dense bitsets, and on top of them a liveness analysis for a small shader language. It tells a compiler which variables still matter at each point, which stores can be dropped, and which variables can't share a register.
 
 Add the package to a project with `stet add PATH/TO/THIS/FOLDER shaders/liveness`.
 
@@ -14,16 +14,19 @@ fn main() {
   start = builder.block("start")  // The first block is the entry.
   builder.add(start, :input(color, 0))
   builder.add(start, :input(fog, 1))
+  builder.add(start, :unary(fog, :sqrt, fog))
   builder.add(start, :output(0, color))
   builder.set_exit(start, :finish)
   var shader = builder.build()
 
   analysis = liveness.analyze(shader)
   dead = analysis.dead_stores()
-  Console.print("{dead.map(place => place.index)}")  // [1], since fog is never read
+  Console.print("{dead.map(place => place.index)}")  // [2], since the root is never read
   Console.print("{analysis.clashes().has(color, fog)}")  // true, since fog would overwrite color
 
-  shader.remove_instructions(dead)
+  useless = liveness.useless_stores(shader)
+  Console.print("{useless.map(place => place.index)}")  // [1, 2], since only the root reads the input
+  shader.remove_instructions(useless)
   Console.print("{liveness.analyze(shader).clashes().count()}")  // 0
 
   var seen = BitSet(100), more = BitSet(100)
@@ -41,11 +44,14 @@ shader.stet describes the instructions and the ways that a block can end.
 | Call | What it gives |
 |-|-|
 | `builder.build()` | A Shader. It fails if there's no block, a block has no exit, or something that's used wasn't declared. |
+| `useless_stores(shader)` | The places of the stores that aren't needed, in the shader's order. Pass them to `shader.remove_instructions` to strip it, which leaves no store useless or dead. |
 | `analyze(shader)` | A Liveness, which borrows the shader and has the next five calls. |
 | `live_in(block)`, `live_out(block)` | The variables that are live at a block's start, or after its exit, as a BitSet of their numbers. |
 | `live_before(place)` | The same, just before an instruction or an exit. |
 | `dead_stores()` | The places that write a variable which isn't live afterward. `shader.remove_instructions` drops them. |
 | `clashes()` | The pairs of different variables where one is written while the other is live afterward, or both are live at the entry. Ask with `has(a, b)`, `of(a)`, `count()` or `pairs()`. |
+
+A store is *needed* if some path from just after it reads its variable before overwriting it, and that read is by an output, a branch's or a switch's selector, or a needed store. Every output and selector counts, even before a `discard` or in an endless loop. Every other store is *useless*. That covers the dead stores, the chains that lead only to them, and stores that only feed each other around a loop.
 
 `BitSet(limit)` is an empty set with room for the numbers below `limit`, and `BitSet.full(limit)` has them all. `add`, `remove`, `union_with`, `subtract` and `intersect_with` return true if they changed the set. There are also `has`, `count`, `is_empty`, `members`, `clear`, `invert` and `copy_from`.
 

@@ -19,9 +19,9 @@ done:
   output 0 color                   live: color
   finish                           live: nothing
 
+drop fog = input 2
 drop glow = 0
 drop fog = multiply fog color
-drop fog = input 2
 
 r0  normal  clashes with count one color light glow
 r1  count   clashes with normal one color light glow

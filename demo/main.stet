@@ -1,5 +1,5 @@
-// Builds a shader that adds up several lights, prints what the analysis finds in it, drops its dead
-// stores and gives each variable a register.
+// Builds a shader that adds up several lights, prints what the analysis finds in it, drops its
+// useless stores and gives each variable a register.
 import liveness { Builder, Clashes, Shader, Variable }
 import ./listing
 
@@ -58,17 +58,13 @@ fn main() {
   var shader = lighting_shader()
   listing.print(shader)
 
-  // Dropping a store can leave the ones that fed it dead, so repeat until there are none.
-  loop {
-    dead = liveness.analyze(shader).dead_stores()
-    if dead.is_empty() { break }
-    for place in dead {
-      instruction = shader.block(place.block).instructions[place.index]
-      Console.print("drop {listing.instruction_text(shader, instruction)}")
-    }
-
-    shader.remove_instructions(dead)
+  useless = liveness.useless_stores(shader)
+  for place in useless {
+    instruction = shader.block(place.block).instructions[place.index]
+    Console.print("drop {listing.instruction_text(shader, instruction)}")
   }
+
+  shader.remove_instructions(useless)
 
   Console.print("")
   clashes = liveness.analyze(shader).clashes()

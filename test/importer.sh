@@ -14,7 +14,7 @@ stet add "$package" shaders/liveness
 sed -n '/^```stet$/,/^```$/p' "$package/README.md" | grep -v '^```' > src/main.stet
 stet prove
 stet run src/main.stet > printed.txt
-sed -n 's|.*Console.print.*// \([^,]*\).*|\1|p' src/main.stet | diff - printed.txt
+sed -n 's|, since .*||; s|.*Console.print.*// ||p' src/main.stet | diff - printed.txt
 
 # Every type and constant of a public module can be imported from the main one.
 names=$(grep -l '^pub module' "$package"/*.stet | while read -r module; do
