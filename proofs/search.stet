@@ -2,9 +2,11 @@
 
 part of search
 
-spec fn Group.has(self, n: Int) -> Bool { n >= 0 and n / 64 == @word and has_bit(@blocks, n % 64) }
+pub spec fn Group.has(self, n: Int) -> Bool {
+  n >= 0 and n / 64 == @word and has_bit(@blocks, n % 64)
+}
 
-spec fn is_in_groups(n: Int, groups: [Group]) -> Bool {
+pub spec fn is_in_groups(n: Int, groups: [Group]) -> Bool {
   opaque
   any group in groups { group.has(n) }
 }
