@@ -1,6 +1,7 @@
 // Follows one variable back from its reads to the stores that may supply them.
 
 import ./frontier { BlockSet, Frontier }
+import ./marks { Marks }
 import ./shader { Block, BlockId, Place, Shader }
 import ./word_sets
 
@@ -20,16 +21,16 @@ pub fn for_each_variable(shader: Shader) -> List<Trail> {
   stores.map(places => Trail { stores: places })
 }
 
-// Adds the stores that may supply a read at this place to those that have been found. However many
-// reads there are, a trail only crosses each block once, and doesn't find what's beyond it again.
+// Marks the stores that may supply a read at this place. However many reads there are, a trail only
+// crosses each block once, since what's beyond it has been marked by then.
 internal simd fn Trail.follow(
   edit self,
   place: Place,
   blocks: [Block],
   predecessors: [BlockSet],
-  edit found: List<Place>,
+  edit marks: Marks,
 ) {
-  if last_before(place, @stores) is some(store) { return found.push(store) }
+  if last_before(place, @stores) is some(store) { return marks.add(store) }
 
   if @written.is_empty() {
     @written = blocks_of(@stores, blocks.size)
@@ -43,7 +44,7 @@ internal simd fn Trail.follow(
       block = 64 * group.word + left.trailing_zeros()
       if word_sets.has(@written, block) {
         end = Place { block: BlockId(block), index: blocks[block].instructions.size }
-        found.push(last_before(end, @stores) else panic("a block that writes has a store"))
+        marks.add(last_before(end, @stores) else panic("a block that writes has a store"))
       } else {
         @frontier.add(predecessors[block])
       }

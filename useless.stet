@@ -4,6 +4,7 @@
 
 import ./frontier { BlockSet }
 import ./graph { Graph }
+import ./marks { Marks }
 import ./search
 import ./shader { Block, BlockId, Place, Shader }
 import ./trail
@@ -13,43 +14,40 @@ pub fn find(shader: Shader) -> List<Place> {
   var useless = List<Place>()
   for number, block in shader.blocks {
     for index in 0..block.instructions.size {
-      if not marks[number][index] { useless.push(Place { block: BlockId(number), index }) }
+      place = Place { block: BlockId(number), index }
+      if not marks.includes(place) { useless.push(place) }
     }
   }
 
   useless
 }
 
-// Returns a mark for each instruction and exit, which is false for just the useless stores.
-fn mark_needed(shader: Shader) -> List<List<Bool>> {
+// Marks each output, exit and needed store.
+fn mark_needed(shader: Shader) -> Marks {
   blocks = shader.blocks
   predecessors = search.predecessors_of(Graph(blocks)).map(groups => BlockSet(groups, blocks.size))
-  var marks = blocks.map(block => List.filled(block.instructions.size + 1, false))
-  var trails = trail.for_each_variable(shader), found = outputs_and_exits(blocks)
-  while found.pop() is some(place) {
-    was_marked = replace(edit marks[Int(place.block)][place.index], true)
-    if was_marked { continue }
-
+  var trails = trail.for_each_variable(shader), marks = mark_outputs_and_exits(blocks)
+  while marks.take_pending() is some(place) {
     block = blocks[Int(place.block)]
     if block.instructions.get(place.index) is some(instruction) {
-      instruction.each_read(v => trails[Int(v)].follow(place, blocks, predecessors, edit found))
+      instruction.each_read(v => trails[Int(v)].follow(place, blocks, predecessors, edit marks))
     } else if block.exit.selector() is some(v) {
-      trails[Int(v)].follow(place, blocks, predecessors, edit found)
+      trails[Int(v)].follow(place, blocks, predecessors, edit marks)
     }
   }
 
   marks
 }
 
-fn outputs_and_exits(blocks: [Block]) -> List<Place> {
-  var places = List<Place>()
+fn mark_outputs_and_exits(blocks: [Block]) -> Marks {
+  var marks = Marks(blocks)
   for number, block in blocks {
     for index, instruction in block.instructions {
-      if instruction is :output(_, _) { places.push(Place { block: BlockId(number), index }) }
+      if instruction is :output(_, _) { marks.add(Place { block: BlockId(number), index }) }
     }
 
-    places.push(Place { block: BlockId(number), index: block.instructions.size })
+    marks.add(Place { block: BlockId(number), index: block.instructions.size })
   }
 
-  places
+  marks
 }
