@@ -7,7 +7,7 @@ import ./bit_set
 import ./checkpoints { Checkpoints }
 import ./clashes
 import ./flow { LiveSets }
-import ./meaning { are_the_dead_stores, clash, is_live, is_live_out }
+import ./meaning { are_the_dead_stores, are_the_useless_stores, clash, is_live, is_live_out }
 import ./narrow
 import ./shader as language
 import ./useless
@@ -121,4 +121,8 @@ pub fn Liveness.clashes(self) -> Clashes {
 // Returns the stores that aren't needed, in the shader's order. A store is needed if some path from
 // it reads its variable before overwriting it, and that read is by an output, a selector or a
 // needed store. Dropping the rest leaves no store useless or dead. This doesn't take an analysis.
-pub fn useless_stores(shader: Shader) -> List<Place> { useless.find(shader) }
+pub fn useless_stores(shader: Shader) -> List<Place> {
+  claim are_the_useless_stores(result, shader.blocks)
+
+  useless.find(shader)
+}

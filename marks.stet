@@ -1,8 +1,8 @@
 // The instructions and exits that have been found to matter. Each is pending from when it's first
 // marked until it's taken to have its reads followed.
 
-import ./meaning { is_listed }
-import ./shader { Block, Place }
+import ./meaning { is_in_order, is_instruction, is_listed }
+import ./shader { Block, BlockId, Place }
 
 pub type Marks { is_marked: List<List<Bool>>, pending: List<Place> = [] }
   claim every place in @pending { @has(Int(place.block), place.index) }
@@ -37,12 +37,6 @@ pub fn Marks.new(blocks: [Block]) -> Marks {
   Marks { is_marked: blocks.map(block => List.filled(block.instructions.size + 1, false)) }
 }
 
-pub fn Marks.includes(self, place: Place) -> Bool {
-  claim result == @has(Int(place.block), place.index)
-
-  @is_marked[Int(place.block)][place.index]
-}
-
 pub fn Marks.add(edit self, place: Place) {
   claim every b: Int {
     every i: Int {
@@ -75,4 +69,43 @@ pub fn Marks.take_pending(edit self) -> Place? {
   }
 
   @pending.pop()
+}
+
+// Returns the places of the instructions that have no mark.
+pub fn Marks.unmarked_in(self, blocks: [Block]) -> List<Place> {
+  claim @leaves_out(result, blocks, blocks.size, 0)
+
+  var places = List<Place>()
+  for number, block in blocks {
+    invariant @leaves_out(places, blocks, number, 0)
+
+    for index in 0..block.instructions.size {
+      invariant @leaves_out(places, blocks, number, index)
+
+      if not @is_marked[number][index] { places.push(Place { block: BlockId(number), index }) }
+    }
+  }
+
+  places
+}
+
+// Whether these are just the unmarked instructions that come before this block and index, in order.
+pub spec fn Marks.leaves_out(
+  self,
+  places: [Place],
+  blocks: [Block],
+  block: Int,
+  index: Int,
+) -> Bool {
+  is_in_order(places)
+    and (every place in places {
+      is_instruction(blocks, place)
+        and not @has(Int(place.block), place.index)
+        and (Int(place.block), place.index) < (block, index)
+    })
+    and every b in 0..blocks.size {
+      every i in 0..blocks[b].instructions.size {
+        if (b, i) < (block, index) { @has(b, i) or is_listed(places, b, i) }
+      }
+    }
 }

@@ -1,7 +1,7 @@
 // What the package's claims mean by their words. None of this is compiled, and it calls none of the
 // package's code. Variables and blocks are given by their numbers.
 
-part proofs/paths
+part proofs/paths, proofs/needs
 
 import ./shader { Block, BlockId, Exit, Instruction, Place }
 import ./word_sets { is_in }
@@ -154,6 +154,55 @@ pub spec fn are_the_dead_stores(places: [Place], blocks: [Block]) -> Bool {
     and every block in 0..blocks.size {
       every index: Int {
         if is_dead_store(blocks, block, index) { is_listed(places, block, index) }
+      }
+    }
+}
+
+// This is is_read_within, but a store's read only counts if its own variable is needed afterward.
+// That takes a step too, so stores can't make each other needed just by going round a loop.
+pub spec fn is_needed_within(blocks: [Block], block: Int, index: Int, v: Int, steps: Int) -> Bool {
+  decreases max(steps, 0)
+
+  if steps <= 0 or not (0 <= block < blocks.size) or index < 0 { return false }
+  if index < blocks[block].instructions.size {
+    instruction = blocks[block].instructions[index]
+    target = target_of(instruction)
+    counts = target < 0 or is_needed_within(blocks, block, index + 1, target, steps - 1)
+    (reads(instruction, v) and counts)
+      or (not writes(instruction, v) and is_needed_within(blocks, block, index + 1, v, steps - 1))
+  } else {
+    exit = blocks[block].exit
+    selects(exit, v) or any next in 0..blocks.size {
+      leads_to(exit, next) and is_needed_within(blocks, next, 0, v, steps - 1)
+    }
+  }
+}
+
+// A variable is needed at a place if some path from there reads it before overwriting it, and that
+// read is by an output, a selector or a needed store.
+pub spec fn is_needed(blocks: [Block], block: Int, index: Int, v: Int) -> Bool {
+  opaque
+  any steps: Steps { is_needed_within(blocks, block, index, v, steps.count) }
+}
+
+// Whether there's an instruction here, and it writes a variable that isn't needed afterward.
+pub spec fn is_useless_store(blocks: [Block], block: Int, index: Int) -> Bool {
+  opaque
+  if not (0 <= block < blocks.size and 0 <= index < blocks[block].instructions.size) {
+    return false
+  }
+
+  v = target_of(blocks[block].instructions[index])
+  v >= 0 and not is_needed(blocks, block, index + 1, v)
+}
+
+// Whether these are all of the useless stores and nothing else, in the shader's order.
+pub spec fn are_the_useless_stores(places: [Place], blocks: [Block]) -> Bool {
+  is_in_order(places)
+    and (every place in places { is_useless_store(blocks, Int(place.block), place.index) })
+    and every block in 0..blocks.size {
+      every index in 0..blocks[block].instructions.size {
+        if is_useless_store(blocks, block, index) { is_listed(places, block, index) }
       }
     }
 }

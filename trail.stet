@@ -1,24 +1,48 @@
 // Follows one variable back from its reads to the stores that may supply them.
 
+part proofs/trail
+
 import ./frontier { BlockSet, Frontier }
 import ./marks { Marks }
+import ./meaning {
+  is_in_order, is_listed, is_needed, is_useless_store, last_store, leads_to, writes,
+}
+import ./search { Group }
 import ./shader { Block, BlockId, Place, Shader }
-import ./word_sets
+import ./word_sets { is_in }
 
 // The frontier has reached each block whose end the variable has been followed back to. Most
 // variables never leave their block, so it and written get no room until one does.
 pub type Trail { stores: List<Place>, written: List<u64> = [], frontier: Frontier = Frontier(0) }
 
 pub fn for_each_variable(shader: Shader) -> List<Trail> {
+  claim result.size == shader.variable_names.size
+  claim every v, trail in result {
+    trail.belongs_to(shader.blocks, v) and every b: Int { not trail.has_reached(b) }
+  }
+
+  stores_by_variable(shader).map(stores => Trail { stores })
+}
+
+fn stores_by_variable(shader: Shader) -> List<List<Place>> {
+  claim result.size == shader.variable_names.size
+  claim every v, places in result { are_stores_to(places, shader.blocks, v) }
+
   var stores = List.filled(shader.variable_names.size, List<Place>())
   for number, block in shader.blocks {
+    invariant every v, places in stores { are_stores_before(places, shader.blocks, v, number, 0) }
+
     for index, instruction in block.instructions {
+      invariant every v, places in stores {
+        are_stores_before(places, shader.blocks, v, number, index)
+      }
+
       target = instruction.target() else continue
       stores[Int(target)].push(Place { block: BlockId(number), index })
     }
   }
 
-  stores.map(places => Trail { stores: places })
+  stores
 }
 
 // Marks the stores that may supply a read at this place. However many reads there are, a trail only
@@ -29,38 +53,101 @@ internal simd fn Trail.follow(
   blocks: [Block],
   predecessors: [BlockSet],
   edit marks: Marks,
+  v: ProofOnly<Int>,
 ) {
-  if last_before(place, @stores) is some(store) { return marks.add(store) }
+  proved require @belongs_to(blocks, v), @is_complete(marks, blocks, v)
+  proved require are_predecessors(predecessors, blocks), are_deserved(marks, blocks)
+  proved require Int(place.block) < blocks.size,
+    place.index <= blocks[Int(place.block)].instructions.size,
+    is_needed(blocks, Int(place.block), place.index, v)
+  claim @belongs_to(blocks, v) and @is_complete(marks, blocks, v)
+  claim are_deserved(marks, blocks) and marks.grew_from(old marks)
+  claim every b: Int { @has_reached(b) or not (old self).has_reached(b) }
+  claim @has_followed(marks, blocks, Int(place.block), place.index, v)
+
+  proof meaning.needed_since_last_store(blocks, Int(place.block), place.index, v)
+  if last_before(place, @stores, proof_only(blocks), v) is some(store) { return marks.add(store) }
 
   if @written.is_empty() {
     @written = blocks_of(@stores, blocks.size)
     @frontier = Frontier(blocks.size)
   }
 
+  prove are_writers_of(@written, blocks, v)
   @frontier.add(predecessors[Int(place.block)])
+  spec start = self
   while @frontier.take_group() is some(group) {
-    var left = group.blocks
-    while left != 0 {
-      block = 64 * group.word + left.trailing_zeros()
-      if word_sets.has(@written, block) {
-        end = Place { block: BlockId(block), index: blocks[block].instructions.size }
-        marks.add(last_before(end, @stores) else panic("a block that writes has a store"))
-      } else {
-        @frontier.add(predecessors[block])
-      }
+    invariant @is_on_its_way(marks, blocks, v, Group { word: 0, blocks: 0 })
+    invariant @grew_from(start) and marks.grew_from(old marks)
 
-      left &= left - 1
+    var left = copy group
+    while left.blocks != 0 {
+      invariant @is_on_its_way(marks, blocks, v, left)
+      invariant @grew_from(start) and marks.grew_from(old marks)
+
+      @cross(take_first(edit left), blocks, predecessors, edit marks, v)
     }
   }
 }
 
+// Follows the variable from a block's end, to its last store there or else to the blocks before it.
+inline fn Trail.cross(
+  edit self,
+  block: Size,
+  blocks: [Block],
+  predecessors: [BlockSet],
+  edit marks: Marks,
+  v: ProofOnly<Int>,
+) {
+  proved require are_stores_to(@stores, blocks, v), are_writers_of(@written, blocks, v)
+  proved require are_predecessors(predecessors, blocks), are_deserved(marks, blocks)
+  proved require reaches_only_needs(@frontier, blocks, v), @has_reached(block)
+  claim reaches_only_needs(@frontier, blocks, v) and @grew_from(old self)
+  claim are_deserved(marks, blocks) and marks.grew_from(old marks)
+  claim every b: Int { @frontier.has_taken(b) == (old @frontier).has_taken(b) }
+  claim @has_followed(marks, blocks, block, blocks[block].instructions.size, v)
+
+  proof meaning.needed_since_last_store(blocks, block, blocks[block].instructions.size, v)
+  if not word_sets.has(@written, block) { return @frontier.add(predecessors[block]) }
+
+  end = Place { block: BlockId(block), index: blocks[block].instructions.size }
+  store = last_before(end, @stores, proof_only(blocks), v)
+  marks.add(store else panic("a block that writes a variable has a store to it"))
+}
+
+inline fn take_first(edit group: Group) -> Size {
+  proved require group.blocks != 0
+  claim (old group).has(result)
+  claim every n: Int { group.has(n) == ((old group).has(n) and n != result) }
+
+  first = 64 * group.word + group.blocks.trailing_zeros()
+  group.blocks &= group.blocks - 1
+  first
+}
+
 // Returns the last of the stores that comes before the place, in its own block.
-fn last_before(place: Place, stores: [Place]) -> Place? {
+fn last_before(
+  place: Place,
+  stores: [Place],
+  blocks: ProofOnly<List<Block>>,
+  v: ProofOnly<Int>,
+) -> Place? {
+  proved require are_stores_to(stores, blocks, v),
+    Int(place.block) < blocks.size,
+    place.index <= blocks[Int(place.block)].instructions.size
+  claim (result?.index else -1) == last_store(blocks[Int(place.block)], place.index, v)
+  claim result is none or result?.block == place.block
+
   store = try stores[..stores.partition_point(other => other.is_before(place))].last()
   if store.block == place.block { store } else { none }
 }
 
 fn blocks_of(places: [Place], block_count: Size) -> List<u64> {
+  claim result.size == (block_count + 63) / 64
+  claim every b: Int {
+    is_in(b, result) == any place in places { Int(place.block) == b }
+  }
+
   var blocks = word_sets.empty(block_count)
   for place in places { word_sets.add(edit blocks, Int(place.block)) }
   blocks
