@@ -4,7 +4,7 @@
 part proofs/runs
 
 import ./bit_set { BitSet }
-import ./liveness { Clashes, analyze }
+import ./liveness { Clashes, analyze, useless_stores }
 import ./meaning { leads_to, target_of }
 import ./shader { Block, Exit, Instruction, Place, Shader, entry_block }
 
@@ -27,6 +27,7 @@ pub fn without_dead_stores(shader: Shader) -> Shader {
   var stripped = copy shader
   dead = analyze(shader).dead_stores()
   stripped.remove_instructions(dead)
+  proof meaning.dead_are_useless(shader.blocks, dead)
   prove every route: List<u32> {
     every start: Machine {
       if is_route(shader.blocks, route) {
@@ -39,6 +40,43 @@ pub fn without_dead_stores(shader: Shader) -> Shader {
   } by {
     if is_route(shader.blocks, route) {
       runs_agree(shader, stripped.blocks, dead, route, separate, start, start)
+    }
+  }
+
+  stripped
+}
+
+// Nor does dropping those that are listed as useless.
+pub fn without_useless_stores(shader: Shader) -> Shader {
+  spec separate = range_list(0, shader.variable_names.size)
+  claim every route: List<u32> {
+    every start: Machine {
+      if is_route(shader.blocks, route) {
+        identical(
+          run(result.blocks, route, separate, start).seen,
+          run(shader.blocks, route, separate, start).seen,
+        )
+      }
+    }
+  }
+
+  claim every n, block in shader.blocks { result.blocks.get(n)?.exit == block.exit }
+
+  var stripped = copy shader
+  useless = useless_stores(shader)
+  stripped.remove_instructions(useless)
+  prove every route: List<u32> {
+    every start: Machine {
+      if is_route(shader.blocks, route) {
+        identical(
+          run(stripped.blocks, route, separate, start).seen,
+          run(shader.blocks, route, separate, start).seen,
+        )
+      }
+    }
+  } by {
+    if is_route(shader.blocks, route) {
+      runs_agree(shader, stripped.blocks, useless, route, separate, start, start)
     }
   }
 

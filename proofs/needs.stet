@@ -100,3 +100,68 @@ pub proof fn needed_since_last_store(blocks: [Block], block: Int, index: Int, v:
     needed_since_last_store(blocks, block, index - 1, v)
   }
 }
+
+pub proof fn needs_step_back_over(blocks: [Block], block: Int, index: Int) {
+  require 0 <= block < blocks.size, 0 <= index < blocks[block].instructions.size
+
+  spec instruction = blocks[block].instructions[index]
+  claim every v: Int {
+    is_needed(blocks, block, index, v)
+      == ((reads(instruction, v) and not is_useless_store(blocks, block, index))
+        or (not writes(instruction, v) and is_needed(blocks, block, index + 1, v)))
+  } by {
+    needed_before_instruction(blocks, block, index, v)
+  }
+}
+
+pub proof fn needs_step_back_over_exit(blocks: [Block], block: Int) {
+  require 0 <= block < blocks.size
+
+  spec exit = blocks[block].exit
+  claim every v: Int {
+    is_needed(blocks, block, blocks[block].instructions.size, v)
+      == (selects(exit, v)
+        or any next in 0..blocks.size { leads_to(exit, next) and is_needed(blocks, next, 0, v) })
+  } by {
+    needed_before_exit(blocks, block, v)
+  }
+}
+
+pub proof fn needed_is_live(blocks: [Block], block: Int, index: Int) {
+  claim every v: Int {
+    if is_needed(blocks, block, index, v) { is_live(blocks, block, index, v) }
+  } by {
+    prove every steps: Steps {
+      if is_needed_within(blocks, block, index, v, steps.count) { is_live(blocks, block, index, v) }
+    } by {
+      needing_path_reads(blocks, block, index, v, steps.count)
+    }
+  }
+}
+
+proof fn needing_path_reads(blocks: [Block], block: Int, index: Int, v: Int, steps: Int) {
+  require is_needed_within(blocks, block, index, v, steps)
+  decreases max(steps, 0)
+  claim is_read_within(blocks, block, index, v, steps)
+
+  if index < blocks[block].instructions.size {
+    if not reads(blocks[block].instructions[index], v) {
+      needing_path_reads(blocks, block, index + 1, v, steps - 1)
+    }
+  } else {
+    prove every next in 0..blocks.size {
+      if is_needed_within(blocks, next, 0, v, steps - 1) {
+        is_read_within(blocks, next, 0, v, steps - 1)
+      }
+    } by {
+      needing_path_reads(blocks, next, 0, v, steps - 1)
+    }
+  }
+}
+
+pub proof fn dead_are_useless(blocks: [Block], dead: [Place]) {
+  require are_the_dead_stores(dead, blocks)
+  claim every place in dead { is_useless_store(blocks, Int(place.block), place.index) } by {
+    needed_is_live(blocks, Int(place.block), place.index + 1)
+  }
+}

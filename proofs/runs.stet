@@ -1,5 +1,5 @@
 // Why runs agree. One machine runs the original, with a register for each variable. The other skips
-// some dead stores and shares registers, and both always have the same value for what's live.
+// some useless stores and shares registers, and both always have the same value for what's needed.
 
 part of proved
 
@@ -14,7 +14,7 @@ spec fn Machine.agrees(
   opaque
   count = shader.variable_names.size
   identical(@seen, plain.seen) and every v in 0..count {
-    if meaning.is_live(shader.blocks, block, index, v) {
+    if meaning.is_needed(shader.blocks, block, index, v) {
       identical(@value_of(v, registers), plain.value_of(v, range_list(0, count)))
     }
   }
@@ -24,7 +24,7 @@ spec fn is_safe(shader: Shader, dropped: [Place], registers: [Int]) -> Bool {
   count = shader.variable_names.size
   registers.size == count
     and (every place in dropped {
-      meaning.is_dead_store(shader.blocks, Int(place.block), place.index)
+      meaning.is_useless_store(shader.blocks, Int(place.block), place.index)
     })
     and every a in 0..count {
       every b in 0..count {
@@ -57,7 +57,8 @@ proof fn steps_agree(
 
   claim next.agrees(plain.after(instruction, separate), shader, registers, block, index + 1)
 
-  meaning.step_back_over(shader.blocks, block, index)
+  meaning.needs_step_back_over(shader.blocks, block, index)
+  meaning.needed_is_live(shader.blocks, block, index + 1)
   meaning.store_would_overwrite(shader.blocks, block, index)
 }
 
@@ -116,7 +117,7 @@ proof fn exits_agree(
     if leads_to(exit, next) { after.agrees(plain_after, shader, registers, next, 0) }
   }
 
-  meaning.step_back_over_exit(shader.blocks, block)
+  meaning.needs_step_back_over_exit(shader.blocks, block)
 }
 
 proof fn runs_agree(
@@ -200,6 +201,7 @@ proof fn sharing_agrees(shader: Shader, registers: [Int], route: [u32], preset: 
   spec (start, plain_start) = (loaded(registers, count, preset), loaded(separate, count, none))
   claim can_share(shader, registers, preset, route)
 
+  meaning.needed_is_live(shader.blocks, 0, 0)
   loading_keeps_values(registers, count, preset)
   loading_keeps_values(separate, count, none)
   prove every n, block in shader.blocks {
