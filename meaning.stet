@@ -1,7 +1,7 @@
 // What the package's claims mean by their words. None of this is compiled, and it calls none of the
 // package's code. Variables and blocks are given by their numbers.
 
-part proofs/paths, proofs/needs
+part proofs/paths, proofs/needs, proofs/stripping
 
 import ./shader { Block, BlockId, Exit, Instruction, Place }
 import ./word_sets { is_in }

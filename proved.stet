@@ -1,5 +1,5 @@
 // The harm that a compiler must never come to by acting on the answers. These claims don't mention
-// liveness. They compare what two versions of a shader do when they're run.
+// liveness. All but the last compare what two versions of a shader do when they're run.
 
 part proofs/runs
 
@@ -213,4 +213,25 @@ spec fn Machine.after_exit(self, exit: Exit, registers: [Int]) -> Machine {
   } else {
     self
   }
+}
+
+// One round of stripping is enough, since it leaves no store useless or dead.
+pub fn left_after_stripping(shader: Shader) -> List<Place> {
+  claim result.is_empty()
+
+  var stripped = copy shader
+  useless = useless_stores(shader)
+  stripped.remove_instructions(useless)
+  prove every b, block in stripped.blocks {
+    every i in 0..block.instructions.size {
+      not meaning.is_useless_store(stripped.blocks, b, i)
+        and not meaning.is_dead_store(stripped.blocks, b, i)
+    }
+  } by {
+    meaning.stripping_leaves_none(stripped.blocks, shader.blocks, useless, b)
+  }
+
+  left = useless_stores(stripped) + analyze(stripped).dead_stores()
+  prove if left.size > 0 { meaning.is_instruction(stripped.blocks, left[0]) }
+  left
 }
