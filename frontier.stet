@@ -89,7 +89,6 @@ pub inline fn Frontier.take_group(edit self) -> Group? {
   }
 
   while @lanes != 0 {
-    invariant @taken == old @taken
     invariant every n: Int {
       is_in_lanes(n, @lanes) or is_in(n, @taken) or not is_in(n, @reached)
     }

@@ -77,8 +77,6 @@ pub fn Marks.unmarked_in(self, blocks: [Block]) -> List<Place> {
 
   var places = List<Place>()
   for number, block in blocks {
-    invariant @leaves_out(places, blocks, number, 0)
-
     for index in 0..block.instructions.size {
       invariant @leaves_out(places, blocks, number, index)
 

@@ -30,8 +30,6 @@ fn stores_by_variable(shader: Shader) -> List<List<Place>> {
 
   var stores = List.filled(shader.variable_names.size, List<Place>())
   for number, block in shader.blocks {
-    invariant every v, places in stores { are_stores_before(places, shader.blocks, v, number, 0) }
-
     for index, instruction in block.instructions {
       invariant every v, places in stores {
         are_stores_before(places, shader.blocks, v, number, index)
@@ -83,7 +81,6 @@ internal simd fn Trail.follow(
     var left = copy group
     while left.blocks != 0 {
       invariant @is_on_its_way(marks, blocks, v, left)
-      invariant @grew_from(start) and marks.grew_from(old marks)
 
       @cross(take_first(edit left), blocks, predecessors, edit marks, v)
     }

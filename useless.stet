@@ -103,7 +103,6 @@ fn Tracer.follow_reads(edit self, place: Place, blocks: [Block]) {
 
   variables = read_at(place, blocks)
   for _at, variable in variables {
-    invariant @suits(blocks) and @grew_from(old self, blocks)
     invariant every k in 0.._at {
       @has_followed(blocks, Int(place.block), place.index, Int(variables[k]))
     }

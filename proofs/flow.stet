@@ -45,9 +45,6 @@ proof fn only_one_band_changed(graph: Graph, before: [Cell], after: [Cell], band
   claim band_of(graph, after, band) == after[start..end]
   claim every other: Int {
     other == band or band_of(graph, after, other) == band_of(graph, before, other)
-  } by {
-    prove other >= band or other * size + size <= start
-    prove other <= band or other * size >= end
   }
 }
 

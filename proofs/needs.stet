@@ -10,7 +10,6 @@ pub proof fn needed_before_instruction(blocks: [Block], block: Int, index: Int, 
     == ((reads(instruction, v) and not is_useless_store(blocks, block, index))
       or (not writes(instruction, v) and is_needed(blocks, block, index + 1, v)))
 
-  path_shows_needed(blocks, block, index, v, 1)
   prove every steps: Steps {
     if is_needed_within(blocks, block, index + 1, v, steps.count) and not writes(instruction, v) {
       is_needed(blocks, block, index, v)
@@ -24,8 +23,6 @@ pub proof fn needed_before_instruction(blocks: [Block], block: Int, index: Int, 
         and reads(instruction, v) {
       is_needed(blocks, block, index, v)
     }
-  } by {
-    path_shows_needed(blocks, block, index, v, steps.count + 1)
   }
 }
 

@@ -58,6 +58,8 @@ proof fn steps_agree(
   claim next.agrees(plain.after(instruction, separate), shader, registers, block, index + 1)
 
   meaning.needs_step_back_over(shader.blocks, block, index)
+
+  // What's needed is live, so it clashes with this store's variable and is in another register.
   meaning.needed_is_live(shader.blocks, block, index + 1)
   meaning.store_would_overwrite(shader.blocks, block, index)
 }

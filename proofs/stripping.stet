@@ -64,16 +64,12 @@ proof fn need_survives(
       need_survives(stripped, blocks, useless, next, 0, v, steps - 1)
     }
   } else {
-    if not is_listed(useless, block, index) {
-      unlisted_is_kept(index, original, original.size, block, useless)
-      needed_before_instruction(stripped, block, at, v)
-    }
+    if not is_listed(useless, block, index) { needed_before_instruction(stripped, block, at, v) }
 
     spec target = target_of(original[index])
     if not writes(original[index], v) and is_needed_within(blocks, block, index + 1, v, steps - 1) {
       need_survives(stripped, blocks, useless, block, index + 1, v, steps - 1)
     } else if target >= 0 {
-      path_shows_needed(blocks, block, index + 1, target, steps - 1)
       need_survives(stripped, blocks, useless, block, index + 1, target, steps - 1)
     }
   }
@@ -95,7 +91,6 @@ pub proof fn stripping_leaves_none(
     spec v = target_of(original[index])
     unlisted_is_kept(index, original, original.size, block, useless)
     needed_is_live(stripped, block, at + 1)
-    prove not is_useless_store(blocks, block, index)
     prove every steps: Steps {
       if is_needed_within(blocks, block, index + 1, v, steps.count) {
         is_needed(stripped, block, at + 1, v)

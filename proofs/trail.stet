@@ -36,6 +36,7 @@ spec fn are_stores_to(stores: [Place], blocks: [Block], v: Int) -> Bool {
   are_stores_before(stores, blocks, v, blocks.size, 0)
 }
 
+// Whether the set has been given its room, and has just the blocks that write the variable.
 spec fn are_writers_of(set: [u64], blocks: [Block], v: Int) -> Bool {
   set.size > 0 and every b in 0..blocks.size {
     is_in(b, set) == (last_store(blocks[b], blocks[b].instructions.size, v) >= 0)

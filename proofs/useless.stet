@@ -19,6 +19,7 @@ spec fn has_outputs_and_exit(marks: Marks, blocks: [Block], block: Int) -> Bool 
     }
 }
 
+// What's true between one read and the next.
 spec fn Tracer.suits(self, blocks: [Block]) -> Bool {
   meaning.is_well_formed(blocks, @trails.size)
     and trail.are_predecessors(@predecessors, blocks)
@@ -49,6 +50,7 @@ spec fn Tracer.grew_from(self, earlier: Tracer, blocks: [Block]) -> Bool {
   }
 }
 
+// Whether each output and exit is marked, and the reads of all that's marked have been followed.
 spec fn Tracer.is_finished(self, blocks: [Block]) -> Bool {
   @suits(blocks) and every b in 0..blocks.size {
     has_outputs_and_exit(@marks, blocks, b) and every i: Int {
@@ -75,23 +77,16 @@ proof fn needs_are_followed(
     spec instruction = blocks[block].instructions[index]
     if not writes(instruction, v) and is_needed_within(blocks, block, index + 1, v, steps - 1) {
       needs_are_followed(tracer, blocks, block, index + 1, v, steps - 1)
-    } else {
-      if target_of(instruction) >= 0 {
-        needs_are_followed(tracer, blocks, block, index + 1, target_of(instruction), steps - 1)
-      }
-
-      prove tracer.marks.has(block, index) and is_read_at(blocks, block, index, v)
+    } else if target_of(instruction) >= 0 {
+      // The read is by a needed store, which was marked when its own variable was followed to it.
+      needs_are_followed(tracer, blocks, block, index + 1, target_of(instruction), steps - 1)
     }
-  } else if selects(blocks[block].exit, v) {
-    prove tracer.marks.has(block, index) and is_read_at(blocks, block, index, v)
-  } else {
+  } else if not selects(blocks[block].exit, v) {
     prove every next in 0..blocks.size {
       if is_needed_within(blocks, next, 0, v, steps - 1) { tracer.has_followed(blocks, next, 0, v) }
     } by {
       needs_are_followed(tracer, blocks, next, 0, v, steps - 1)
     }
-
-    prove 0 <= v < tracer.trails.size and tracer.trails[v].has_reached(block)
   }
 }
 
