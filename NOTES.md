@@ -1,7 +1,7 @@
 # Notes
 
 ## Open questions
-None.
+- **How many thousands does "about a second" cover for useless stores?** It's taken to be the 5,000 blocks and variables of the owner's cases, where the hardest graph that was tried takes just under 1 s. At 10,000 of each, graphs of branches and loops still take under 1 s, but one with ten random switch cases in every block takes 2.5 s.
 
 ## Rules that must always hold
 1. Every set operation gives what a plain array of true and false values would, and says that it changed the set exactly when it did.

@@ -21,11 +21,11 @@ fn main() {
 
   analysis = liveness.analyze(shader)
   dead = analysis.dead_stores()
-  Console.print("{dead.map(place => place.index)}")  // [2], since the root is never read
+  Console.print("{dead.map(place => place.index)}")  // [2], since the square root is never read
   Console.print("{analysis.clashes().has(color, fog)}")  // true, since fog would overwrite color
 
   useless = liveness.useless_stores(shader)
-  Console.print("{useless.map(place => place.index)}")  // [1, 2], since only the root reads the input
+  Console.print("{useless.map(place => place.index)}")  // [1, 2], since fog is never output
   shader.remove_instructions(useless)
   Console.print("{liveness.analyze(shader).clashes().count()}")  // 0
 
@@ -80,8 +80,17 @@ It also times a graph that's built to defeat the worklist's order, which settles
 
 An analysis keeps up to a bit for each block and variable, and `clashes()` up to one for each ordered pair of variables, so each can take 12.5 MB at the larger size. While it runs, `analyze` needs up to three times that, and about 33 bytes for each instruction. In a block of 128 instructions or more, it keeps up to about 16 bytes for each, so that `live_before` needn't walk the whole block. `pairs()` takes 8 bytes a pair.
 
+`useless_stores` runs on one core, and shares no work with `analyze`. It crosses each block at most once for each variable, so a chain's length and direction don't matter. test/chains.stet and test/large.stet time it:
+
+| Blocks, and variables | A plain chain of stores | The eight graphs above | A chain with 10 random switch cases in each block | With 200 |
+|-|-|-|-|-|
+| 5,000 | 3 ms | up to 0.3 s | 0.5 s | 0.7 s |
+| 10,000 | 20 ms | up to 0.9 s | 2.5 s | 5 s |
+
+While it runs, it keeps three bits for each block and each variable that's needed across blocks.
+
 ## What's proved, and what's only tested
-The proofs cover sets and shaders of every size, and the tuned code itself, including what runs on other cores. meaning.stet defines "live", "dead" and "clash" for them in about 200 lines, so read that to see just what they say.
+The proofs cover sets and shaders of every size, and the tuned code itself, including what runs on other cores. meaning.stet defines "live", "dead", "useless" and "clash" for them in about 250 lines, so read that to see just what they say.
 
 Proved about sets:
 - Each call that makes or changes a set leaves exactly the members that an array of true and false values would have, and reports a change exactly when there was one. `is_empty`, `count` and `==` are right too.
@@ -101,17 +110,22 @@ Proved about the analysis:
 - Building the graph ends, and so does settling each band of 256 variables.
 - Once a job's room has been set aside, settling its bands never allocates, in the sweeps or in the search. A job is the bands that one core takes at a time.
 
+Proved about useless stores:
+- `useless_stores` lists every useless store, once each and in order, and nothing else.
+- Dropping them never changes a run's outputs or the values that it branches on.
+- Once they're dropped, no store is useless or dead.
+
 Where the proofs stop:
-- They're about calls that return. That a call with valid arguments doesn't panic is only tested, and so is that the rest of the analysis ends. An index or a sum that isn't proved safe is checked as it runs, so such a bug would panic, and not give a wrong answer.
+- They're about calls that return. That a call with valid arguments doesn't panic is only tested, and so is that `useless_stores` and the rest of the analysis end. An index or a sum that isn't proved safe is checked as it runs, so such a bug would panic, and not give a wrong answer.
 - They assume the claims of Stet's standard library, and that work on several cores has a plain loop's result.
 
 Only tested:
-- Speed. test/large.stet fails if analyzing 5,000 blocks and variables takes more than 3 s. Memory is only measured by hand.
+- Speed. test/large.stet fails if analyzing 5,000 blocks and variables takes more than 3 s, and both it and test/chains.stet fail if finding their useless stores does. Memory is only measured by hand.
 - That a job sets aside room for a search just once, and only if one of its bands needs it.
 - Which fault a `BuildError` names, apart from `no_blocks`, and its message.
-- `each_read`, and the order in which `each_successor` visits blocks.
+- How often and in what order `each_read` visits operands, and the order in which `each_successor` visits blocks.
 - That a new project can add the package, and then prove and run the example above (test/importer.sh).
 
-The answers are also compared with versions that were written apart from the analysis and from meaning.stet. A slow search gets small random shaders, an interpreter runs shaders of up to 1,800 variables, and a plain analysis gets up to 4,000, or 20,000 for liveness and dead stores alone. In test/large.stet, liveness is compared for a sample of the variables, and test/batch.stet checks a digest of its answers.
+The answers are also compared with versions that were written apart from the analysis and from meaning.stet. A slow search gets small random shaders, an interpreter runs shaders of up to 1,800 variables, and a plain analysis gets up to 4,000, or 20,000 for liveness and dead stores alone. All three check useless stores too, with up to 1,800 variables. In test/large.stet, liveness is compared for a sample of the variables, and test/batch.stet checks a digest of its answers.
 
 Checked at run time, with a panic: adding or removing a number that a set has no room for, combining sets with different limits, removing an exit, and filling or looking up a block, place or variable that doesn't exist. tests/misuse.tests tries each of those.
