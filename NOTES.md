@@ -1,7 +1,7 @@
 # Notes
 
 ## Open questions
-- **How many thousands does "about a second" cover for useless stores?** It's taken to be the 5,000 blocks and variables of the owner's cases, where the hardest graph that was tried takes just under 1 s. At 10,000 of each, graphs of branches and loops still take under 1 s, but one with ten random switch cases in every block takes 2.5 s.
+None.
 
 ## Rules that must always hold
 1. Every set operation gives what a plain array of true and false values would, and says that it changed the set exactly when it did.
@@ -9,10 +9,18 @@
 3. A variable is reported live exactly when some path reads it before overwriting it.
 4. Dropping the stores that are listed as dead never changes what a shader does, and no dead store is missed.
 5. Two variables that aren't listed as clashing can share a register without changing what the shader does.
-6. A shader with thousands of blocks and thousands of variables settles in about a second. Its useless stores are found in about a second too, however long their chains are and whichever way they run.
+6. A shader with thousands of blocks and thousands of variables settles in about a second. With up to 5,000 of each, its useless stores are found in about a second too, however long their chains are and whichever way they run.
 7. Once its room has been set aside, settling a band never allocates, even in the search. Room is set aside at most once for each job, and not again for each band or variable.
 8. Dropping the stores that are listed as useless never changes what a shader does.
 9. Exactly the useless stores are listed, so once they're dropped, no store is useless or dead. A store is needed if some path from just after it reads its variable before overwriting it, and that read is by an output, a selector or a needed store. Every other store is useless.
+10. A shader that's been fitted into a budget of registers does just what the original does, if each variable that's live at the entry is given its value in its home.
+11. A fitted shader keeps every pin, uses no register outside the budget, and names a slot only in a move to or from a register.
+12. Fitting 5,000 blocks and variables takes about a second, whatever the budget.
+13. Each named variable has one home, and clashing variables never share one. The same input always gives the same homes.
+14. Nothing is spilled if the unpinned variables can be taken away one at a time, each clashing with fewer of those that are left than the budget has registers.
+15. If anything is spilled, the three highest registers without a pin are scratch, and are nobody's home. A variable is spilled only if, in each other register, those that clash with it include a pinned one, or together cost at least as much as it does.
+16. An unpinned variable never passes over a lower register, scratch apart, or a lower slot, where nothing clashes with it.
+17. Fitting adds only the loads and stores of spilled variables, and keeps every block, instruction and exit.
 
 ## Other rules
 - An instruction reads its operands before it writes, so its result may take the register of an operand that dies there.
@@ -22,3 +30,7 @@
 - A variable that's read before any write isn't an error. It's live at the entry, and is taken to be given its value there.
 - `analyze` panics on a shader of more than 2^32 - 256 variables.
 - Setting a block's exit again replaces it.
+- An empty list of weights is the wrong number of them. Only leaving them out gives each block a weight of 1.
+- A pin on a variable that's never named doesn't stop its register from being scratch.
+- If a call to `fit` has several faults, it reports the first of these: the budget, the weights, each pin in turn, clashing pins, and a budget that's too small.
+- A shader that rule 14 doesn't cover may still fit with no spill, but `fit` doesn't search for a way. So it may spill, or call a budget too small, where a cleverer choice of registers exists.
