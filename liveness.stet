@@ -9,6 +9,7 @@ import ./clashes
 import ./flow { LiveSets }
 import ./meaning { are_the_dead_stores, are_the_useless_stores, clash, is_live, is_live_out }
 import ./narrow
+import ./request
 import ./shader as language
 import ./useless
 import ./wide
@@ -30,8 +31,13 @@ pub type Exit = language.Exit
 pub type Unary = language.Unary
 pub type Binary = language.Binary
 pub type Slot = language.Slot
+pub type Pin = request.Pin
+pub type FitError = request.FitError
+pub type NamedVariable = request.NamedVariable
 
 pub const entry_block: BlockId = language.entry_block
+pub const max_budget = request.max_budget
+pub const max_weight = request.max_weight
 
 // The analysis of one shader. Each set that it returns holds variables by their numbers, so test
 // one with "live.has(Int(variable))".
