@@ -6,10 +6,12 @@ pub module
 import ./bit_set
 import ./checkpoints { Checkpoints }
 import ./clashes
+import ./fitting
 import ./flow { LiveSets }
+import ./homes
 import ./meaning { are_the_dead_stores, are_the_useless_stores, clash, is_live, is_live_out }
 import ./narrow
-import ./request
+import ./request { Request }
 import ./shader as language
 import ./useless
 import ./wide
@@ -31,6 +33,8 @@ pub type Exit = language.Exit
 pub type Unary = language.Unary
 pub type Binary = language.Binary
 pub type Slot = language.Slot
+pub type Fitted = fitting.Fitted
+pub type Home = homes.Home
 pub type Pin = request.Pin
 pub type FitError = request.FitError
 pub type NamedVariable = request.NamedVariable
@@ -131,4 +135,12 @@ pub fn useless_stores(shader: Shader) -> List<Place> {
   claim are_the_useless_stores(result, shader.blocks)
 
   useless.find(shader)
+}
+
+// Fits a shader into this many registers, spilling variables to slots if it has to. Each time that
+// a variable is named, its block's weight is added to what spilling it would cost. There's one
+// weight for each block, and without them, each is 1.
+pub fn fit(shader: Shader, budget: Int, pins: [Pin] = [], weights: [Int]? = none) -> Fitted
+    fails FitError {
+  Fitted(Request(shader, analyze(shader).clashes(), budget, pins, weights))
 }

@@ -23,6 +23,7 @@ pub type FitError =
   | pin_outside_budget(NamedVariable, Int)
   | pinned_twice(NamedVariable, Int, Int)
   | pins_clash(NamedVariable, NamedVariable, Int)
+  | budget_too_small(Int)
 
 NamedVariable is Shown {
   fn text(self) -> Text { "variable {@variable} ({@name})" }
@@ -42,6 +43,8 @@ FitError is Shown {
       :pinned_twice(variable, first, second) =>
         "{variable} is pinned to both r{first} and r{second}"
       :pins_clash(a, b, register) => "{a} and {b} clash, but both are pinned to r{register}"
+      :budget_too_small(budget) =>
+        "a budget of {budget} is too small, since spilling takes three registers with no pin"
     }
   }
 }

@@ -1,0 +1,196 @@
+import random
+import ./liveness { Exit, Instruction, Pin, Shader, Variable, fit, useless_stores }
+import ./tests/fit_rules { Rules }
+import ./tests/random_shader { Width, random_shader, wide_shader }
+import ./tests/samples { a, b, c, chain, d, e, f, five_around_a_loop, lettered, pins, two_inputs }
+import ./tests/slow_search
+
+fn homes_of(fitted: Fitted) -> Text {
+  fitted.homes.map(home => if home is some(found) { "{found}" } else { "-" }).join(" ")
+}
+
+test "variables that don't clash share r0, and one that's never named has no home" {
+  fitted = fit(chain(), 8, pins(each([], [(d, 5)])))
+  expect homes_of(fitted) == "r0 r0 r0 -" and fitted.spill_cost == 0
+}
+
+test "a variable takes the lowest register that the pins leave it" {
+  expect homes_of(fit(two_inputs(), 4, pins([(b, 0)]))) == "r1 r0"
+  expect homes_of(fit(two_inputs(), 4, pins([(b, 3)]))) == "r0 r3"
+}
+
+test "pins that clash are accepted once the useless store is dropped" {
+  var shader = two_inputs()
+  both = pins([(a, 2), (b, 2)])
+  expect fit(shader, 4, both) fails :pins_clash(_, _, 2)
+  shader.remove_instructions(useless_stores(shader))
+  expect homes_of(fit(shader, 4, both)) == "r2 -"
+}
+
+fn five_at_once() -> Shader {
+  inputs = [a, b, c, d, e].map(v => Instruction.input(v, 0))
+  rest: List<Instruction> = [
+    :mix(a, a, b, c),
+    :binary(a, :add, a, d),
+    :binary(e, :add, e, e),
+    :output(0, a),
+    :output(1, e),
+  ]
+
+  lettered(5, [(inputs + rest, :finish)])
+}
+
+test "five variables that clash fit five registers, and with four only the costliest has one" {
+  expect fit(five_at_once(), 5).spill_cost == 0
+  fitted = fit(five_at_once(), 4)
+  expect homes_of(fitted) == "r0 s1 s2 s3 s0" and fitted.spill_cost == 11
+}
+
+test "a loop's weight keeps its variable in a register" {
+  even = fit(five_around_a_loop(), 4)
+  expect homes_of(even) == "r0 s0 s1 s2 s3" and even.spill_cost == 10
+  weighted = fit(five_around_a_loop(), 4, weights: [1, 10, 1])
+  expect homes_of(weighted) == "s0 r0 s1 s2 s3" and weighted.spill_cost == 13
+}
+
+fn live_at_the_entry() -> Shader {
+  lettered(6, [
+    (
+      [:output(0, b), :output(0, c), :output(0, d), :move(f, e), :output(0, f), :output(0, a)],
+      :finish,
+    ),
+  ])
+}
+
+test "scratch is below a pin on the highest register" {
+  fitted = fit(live_at_the_entry(), 4, pins([(a, 3)]))
+  expect homes_of(fitted) == "r3 s0 s1 s2 s3 s0" and fitted.spill_cost == 6
+}
+
+test "a path of clashes fits two registers, whatever order it's declared in, but not one" {
+  shader = lettered(4, [
+    (
+      [
+        :input(a, 0),
+        :input(c, 0),
+        :output(0, a),
+        :input(d, 0),
+        :output(0, c),
+        :input(b, 0),
+        :output(0, d),
+        :output(0, b),
+      ],
+      :finish,
+    ),
+  ])
+
+  expect ["r0 r1 r1 r0", "r1 r0 r0 r1"].has(homes_of(fit(shader, 2)))
+  _ = fit(shader, 1) catch error {
+    expect "{error}"
+      == "a budget of 1 is too small, since spilling takes three registers with no pin"
+    return
+  }
+
+  expect false
+}
+
+test "spilling takes three registers with no pin, and an ignored pin doesn't count" {
+  unnamed = lettered(6, [(five_at_once().blocks[0].instructions, :finish)])
+  expect fit(unnamed, 4, pins([(a, 0), (b, 1)])) fails :budget_too_small(4)
+  expect homes_of(fit(unnamed, 4, pins([(b, 1), (f, 0)]))) == "s0 r1 s2 s3 s1 -"
+  expect homes_of(fit(unnamed, 3)) == "s0 s2 s3 s4 s1 -"
+}
+
+// Makes a shader in which just these pairs clash. Each has a block of its own.
+fn clashing(variable_count: Size, pairs: [(Int, Int)]) -> Shader {
+  var blocks: List<(List<Instruction>, Exit)> = [([], :finish)]
+  for (x, y) in pairs {
+    blocks.push(
+      ([:input(Variable(x), 0), :input(Variable(y), 0), :output(0, Variable(x))], :finish)
+    )
+  }
+
+  lettered(variable_count, blocks)
+}
+
+// Returns the fitted shader, or none if it was refused, and checks that either was allowed.
+fn checked_fit(shader: Shader, budget: Int, pinned: [Pin], weights: [Int]) -> Fitted? {
+  rules = Rules(shader, budget, pinned, weights)
+  fitted = fit(shader, budget, pinned, weights) catch error {
+    if rules.has_clashing_pins() {
+      expect error is :pins_clash(_, _, _)
+    } else {
+      expect error == :budget_too_small(budget)
+      expect rules.may_spill() and rules.registers_without_pin().size < 3
+    }
+
+    return none
+  }
+
+  rules.expect_homes(fitted)
+  expect fit(shader, budget, pinned, weights) == fitted
+  fitted
+}
+
+test "when going by cost spills nothing after all, no register is left as scratch" {
+  // Each even variable below 12 clashes with five odd ones, so in turn they'd need six registers.
+  var pairs = List<(Int, Int)>()
+  for x in 0..12 by 2 {
+    for y in 1..12 by 2 {
+      if y != x + 1 { pairs.push((x, y)) }
+    }
+  }
+
+  // But by cost, 12 to 17 go first and keep the odd ones out of r0, and then two are enough. The
+  // heavy blocks only name variables, since none clashes with itself.
+  for n in 0..6 {
+    pairs.append([(12 + n, 2 * n + 1), (2 * n, 2 * n), (12 + n, 12 + n)])
+  }
+
+  pairs.append([(1, 1), (3, 3), (5, 5), (7, 7), (9, 9), (11, 11), (18, 18)])
+  weights = [1] + pairs.map(((x, y)) => if x != y {
+    1
+  } else {
+    100 * (if x < 12 { 12 - x } else { 20 })
+  })
+
+  fitted = checked_fit(clashing(19, pairs), 5, pins([(18, 4)]), weights) else never
+  expect homes_of(fitted) == "r0 r1 ".repeat(6) + "r0 ".repeat(6) + "r4"
+}
+
+fn expect_any_request_is_met(shader: Shader, most_registers: Int, edit rng: random.Rng) {
+  budget = 1 + rng.below(most_registers)
+  heaviest = rng.choice([1, 5, 1_000_000_000]) else never
+  weights = shader.blocks.map(_ => 1 + rng.below(heaviest))
+
+  // Nearly all that a small shader declares are never named, so most pins go on its stores.
+  var pinned = List<Pin>()
+  for variable in [a] + slow_search.stores(shader).map(((_, target)) => target) {
+    if pinned.size < 4 and rng.below(8) == 0 and pinned.all(pin => pin.variable != variable) {
+      pinned.push(Pin { variable, register: rng.below(budget) })
+    }
+  }
+
+  _ = checked_fit(shader, budget, pinned, weights)
+}
+
+test "a small shader is fitted within the rules" (seed: u32, width: Width) {
+  var rng = random.new(seed)
+  for _ in 0..4 {
+    expect_any_request_is_met(random_shader(seed, width), 9, edit rng)
+  }
+}
+
+test "a large shader is fitted within the rules" (seed: u32) {
+  var rng = random.new(seed)
+  expect_any_request_is_met(wide_shader(seed), 1 << rng.below(9), edit rng)
+}
+
+test "any graph of clashes is fitted within the rules" (seed: u32) {
+  var rng = random.new(seed)
+  count = 2 + rng.below(24)
+  pairs = List.filled_by(rng.below(count * 6), _ => (rng.below(count), rng.below(count)))
+  for _ in 0..4 {
+    expect_any_request_is_met(clashing(count, pairs), 9, edit rng)
+  }
+}
