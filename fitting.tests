@@ -1,6 +1,6 @@
 import random
-import ./liveness { Exit, Instruction, Pin, Shader, Variable, fit, useless_stores }
-import ./tests/fit_rules { Rules }
+import ./liveness { Exit, Instruction, Pin, Shader, Variable, analyze, fit, useless_stores }
+import ./tests/fit_rules { Rules, lines_of }
 import ./tests/random_shader { Width, random_shader, wide_shader }
 import ./tests/samples { a, b, c, chain, d, e, f, five_around_a_loop, lettered, pins, two_inputs }
 import ./tests/slow_search
@@ -9,14 +9,25 @@ fn homes_of(fitted: Fitted) -> Text {
   fitted.homes.map(home => if home is some(found) { "{found}" } else { "-" }).join(" ")
 }
 
+fn counts_of(fitted: Fitted) -> (Size, Size) { (fitted.register_count, fitted.slot_count) }
+
+fn instruction_count(shader: Shader) -> Int { shader.blocks.sum(block => block.instructions.size) }
+
 test "variables that don't clash share r0, and one that's never named has no home" {
   fitted = fit(chain(), 8, pins(each([], [(d, 5)])))
   expect homes_of(fitted) == "r0 r0 r0 -" and fitted.spill_cost == 0
+  expect counts_of(fitted) == (1, 0) and fitted.variable_for(d) is none
+}
+
+test "a shader that names nothing fits with no registers" {
+  fitted = fit(lettered(each(0, 2), [([], :finish)]), 1)
+  expect counts_of(fitted) == (0, 0) and lines_of(fitted.shader, 0) == ["finish"]
 }
 
 test "a variable takes the lowest register that the pins leave it" {
   expect homes_of(fit(two_inputs(), 4, pins([(b, 0)]))) == "r1 r0"
   expect homes_of(fit(two_inputs(), 4, pins([(b, 3)]))) == "r0 r3"
+  expect fit(two_inputs(), 4, pins([(b, 3)])).shader.variable_names == ["r0", "r1", "r2", "r3"]
 }
 
 test "pins that clash are accepted once the useless store is dropped" {
@@ -41,16 +52,26 @@ fn five_at_once() -> Shader {
 }
 
 test "five variables that clash fit five registers, and with four only the costliest has one" {
-  expect fit(five_at_once(), 5).spill_cost == 0
+  roomy = fit(five_at_once(), 5)
+  expect roomy.spill_cost == 0 and counts_of(roomy) == (5, 0)
+  expect instruction_count(roomy.shader) == 10
+
   fitted = fit(five_at_once(), 4)
   expect homes_of(fitted) == "r0 s1 s2 s3 s0" and fitted.spill_cost == 11
+  expect counts_of(fitted) == (3, 4) and instruction_count(fitted.shader) == 10 + 10
+  lines = lines_of(fitted.shader, 0).join("; ")
+  expect lines.contains("r1 = s1; r2 = s2; r0 = mix r0 r1 r2")
+  expect lines.contains("r1 = s0; r1 = add r1 r1; s0 = r1")
 }
 
 test "a loop's weight keeps its variable in a register" {
   even = fit(five_around_a_loop(), 4)
   expect homes_of(even) == "r0 s0 s1 s2 s3" and even.spill_cost == 10
+  expect lines_of(even.shader, 1).join("; ")
+    == "r1 = s0; r1 = sin r1; s0 = r1; r1 = s0; branch r1 1 2"
   weighted = fit(five_around_a_loop(), 4, weights: [1, 10, 1])
   expect homes_of(weighted) == "s0 r0 s1 s2 s3" and weighted.spill_cost == 13
+  expect lines_of(weighted.shader, 1) == ["r0 = sin r0", "branch r0 1 2"]
 }
 
 fn live_at_the_entry() -> Shader {
@@ -65,6 +86,42 @@ fn live_at_the_entry() -> Shader {
 test "scratch is below a pin on the highest register" {
   fitted = fit(live_at_the_entry(), 4, pins([(a, 3)]))
   expect homes_of(fitted) == "r3 s0 s1 s2 s3 s0" and fitted.spill_cost == 6
+  expect lines_of(fitted.shader, 0)[6..8] == ["r0 = s3", "s0 = r0"]
+  expect instruction_count(fitted.shader) == 11
+}
+
+test "a spilled variable that's only moved to and from registers takes no scratch" {
+  saves = [b, c, d, e].map(v => Instruction.move(v, a))
+  restores = [b, c, d, e].map(v => Instruction.move(a, v))
+  shader = lettered(5, [(saves + [:output(0, a)] + restores, :finish)])
+  fitted = checked_fit(shader, 4, [], [1]) else never
+  expect counts_of(fitted) == (1, 4)
+    and instruction_count(fitted.shader) == instruction_count(shader)
+}
+
+test "each instruction keeps what it computes, even with three operands in slots" {
+  instructions: List<Instruction> = [
+    :constant(a, 1.5),
+    :input(b, 7),
+    :sample(c, 8, a),
+    :unary(d, :floor, b),
+    :binary(e, :less, d, c),
+    :mix(b, e, a, d),
+    :mix(a, c, b, c),
+    :output(9, a),
+    :move(a, a),
+  ]
+
+  shader = lettered(5, [(instructions, :switch(e, [1, 0], 1)), ([], :discard)])
+  expect checked_fit(shader, each(3, 4, 5), [], [1, 1]) is not none
+}
+
+test "the other calls accept a fitted shader, even with the highest register that there is" {
+  var fitted = fit(two_inputs(), 65_536, pins([(b, 65_535)])).shader
+  expect analyze(fitted).clashes().pairs() == [(Variable(0), Variable(65_535))]
+  expect fit(fitted, 2).shader.variable_names == ["r0", "r1"]
+  fitted.remove_instructions(useless_stores(fitted))
+  expect lines_of(fitted, 0) == ["r0 = input 0", "output 0 r0", "finish"]
 }
 
 test "a path of clashes fits two registers, whatever order it's declared in, but not one" {
@@ -128,6 +185,8 @@ fn checked_fit(shader: Shader, budget: Int, pinned: [Pin], weights: [Int]) -> Fi
   }
 
   rules.expect_homes(fitted)
+  rules.expect_shader(fitted)
+  rules.expect_same_runs(fitted)
   expect fit(shader, budget, pinned, weights) == fitted
   fitted
 }
@@ -182,6 +241,7 @@ test "a small shader is fitted within the rules" (seed: u32, width: Width) {
 }
 
 test "a large shader is fitted within the rules" (seed: u32) {
+  set_time_limit(120s)
   var rng = random.new(seed)
   expect_any_request_is_met(wide_shader(seed), 1 << rng.below(9), edit rng)
 }

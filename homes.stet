@@ -20,6 +20,14 @@ Home is Shown {
   }
 }
 
+// Returns the home as a variable of a fitted shader that has this many registers.
+internal fn Home.variable(self, register_count: Size) -> Variable {
+  match self {
+    :register(number) => Variable(number)
+    :slot(number) => Variable(register_count + number)
+  }
+}
+
 // No instruction has more operands than this.
 const scratch_count = 3
 

@@ -142,5 +142,5 @@ pub fn useless_stores(shader: Shader) -> List<Place> {
 // weight for each block, and without them, each is 1.
 pub fn fit(shader: Shader, budget: Int, pins: [Pin] = [], weights: [Int]? = none) -> Fitted
     fails FitError {
-  Fitted(Request(shader, analyze(shader).clashes(), budget, pins, weights))
+  Fitted(shader, Request(shader, analyze(shader).clashes(), budget, pins, weights))
 }

@@ -153,10 +153,16 @@ internal fn Place.is_before(self, other: Place) -> Bool {
   (Int(@block), @index) < (Int(other.block), other.index)
 }
 
-// Only a Builder makes a Shader, so it has an entry, and has every variable and block that it
-// names.
+// A caller can only make a Shader with a Builder, so it has an entry, and has every variable and
+// block that it names.
 pub type Shader { pub readonly variable_names: List<Text>, pub readonly blocks: List<Block> }
   claim is_well_formed(@blocks, @variable_names.size)
+
+internal fn Shader.new(take variable_names: List<Text>, take blocks: List<Block>) -> Shader {
+  proved require is_well_formed(blocks, variable_names.size)
+
+  Shader { variable_names, blocks }
+}
 
 pub fn Shader.name(self, variable: Variable) -> Str { @variable_names[Int(variable)] }
 

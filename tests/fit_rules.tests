@@ -3,7 +3,8 @@
 // analysis.
 
 import ../bit_set { BitSet }
-import ../liveness { Fitted, Home, Pin, Shader, Variable }
+import ../liveness { Block, Exit, Fitted, Home, Instruction, Pin, Shader, Variable }
+import ./machine
 import ./plain
 import ./slow_search { reads, written_by }
 
@@ -11,6 +12,7 @@ pub type Rules {
   shader: read Shader,
   budget: Int,
   rows: List<BitSet>,
+  preset: List<Int>,  // The variables that are live at the entry.
   costs: List<Int>,
   pins: List<Pin>,
 }
@@ -23,8 +25,17 @@ pub fn Rules.new(shader: Shader, budget: Int, pins: [Pin], weights: [Int]) -> Ru
     for variable in named { costs[Int(variable)] += weights[number] }
   }
 
-  rows = plain.clashes(shader, plain.live_sets(shader))
-  Rules { shader, budget, rows, pins: pins.filter(pin => costs[Int(pin.variable)] > 0), costs }
+  live = plain.live_sets(shader)
+  rows = plain.clashes(shader, live)
+  preset = live[0][0].members().list()
+  Rules {
+    shader,
+    budget,
+    rows,
+    preset,
+    pins: pins.filter(pin => costs[Int(pin.variable)] > 0),
+    costs,
+  }
 }
 
 fn below(end: Int) -> List<Int> { List.filled_by(end, n => n) }
@@ -86,6 +97,120 @@ pub fn Rules.expect_homes(self, fitted: Fitted) {
         }
       }
     }
+  }
+}
+
+// The fitted shader is the original in its homes, with just the moves that it needs.
+pub fn Rules.expect_shader(self, fitted: Fitted) {
+  scratch = @registers_without_pin().last_items(3).map(register => "r{register}")
+  homes = fitted.homes.map(home => if home is some(found) { "{found}" } else { "-" })
+  expect fitted.shader.blocks.map(block => block.name) == @shader.blocks.map(block => block.name)
+  var words = Set<Text>()
+  for number, block in @shader.blocks {
+    expected = rewritten(block, homes, scratch)
+    expect lines_of(fitted.shader, number) == expected
+    for line in expected { words.extend(line.words().map(word => "{word}")) }
+  }
+
+  expect fitted.shader.variable_names
+    == below(fitted.register_count).map(n => "r{n}") + below(fitted.slot_count).map(n => "s{n}")
+  expect fitted.register_count <= @budget
+  expect fitted.register_count == 0 or words.has("r{fitted.register_count - 1}")
+  expect fitted.slot_count == 0 or words.has("s{fitted.slot_count - 1}")
+}
+
+fn rewritten(block: Block, homes: [Text], scratch: [Text]) -> List<Text> {
+  var lines = List<Text>()
+  for instruction in block.instructions {
+    target = written_by(instruction).map(v => homes[Int(v)])
+    if instruction is :move(to, from) {
+      (left, right) = (homes[Int(to)], homes[Int(from)])
+      if left.starts_with("s") and right.starts_with("s") {
+        lines.append(["{scratch[0]} = {right}", "{left} = {scratch[0]}"])
+      } else {
+        lines.push("{left} = {right}")
+      }
+
+      continue
+    }
+
+    operands = load(reads(instruction), homes, scratch, edit lines)
+    if target is some(slot) and slot.starts_with("s") {
+      lines.append([line_of(instruction, scratch[0], operands), "{slot} = {scratch[0]}"])
+    } else {
+      lines.push(line_of(instruction, target, operands))
+    }
+  }
+
+  selector = load(selectors(block.exit), homes, scratch, edit lines)
+  lines + [exit_line(block.exit, selector)]
+}
+
+// Adds the loads for these operands, and returns the register that each is then in.
+fn load(
+  operands: [Variable],
+  homes: [Text],
+  scratch: [Text],
+  edit lines: List<Text>,
+) -> List<Text> {
+  var loaded = Map<Variable, Text>()
+  for v in operands {
+    if homes[Int(v)].starts_with("s") and not loaded.has(v) {
+      lines.push("{scratch[loaded.size]} = {homes[Int(v)]}")
+      loaded[v] = copy scratch[loaded.size]
+    }
+  }
+
+  operands.map(v => loaded.get(v) else homes[Int(v)])
+}
+
+// Writes out a block's instructions, and then its exit.
+pub fn lines_of(shader: Shader, number: Int) -> List<Text> {
+  block = shader.blocks[number]
+  names = shader.variable_names
+  lines = block.instructions.map(instruction => {
+    target = written_by(instruction).map(v => names[Int(v)])
+    line_of(instruction, target, reads(instruction).map(v => names[Int(v)]))
+  })
+
+  lines + [exit_line(block.exit, selectors(block.exit).map(v => names[Int(v)]))]
+}
+
+fn line_of(instruction: Instruction, target: Text?, operands: [Text]) -> Text {
+  operation: List<Text> = match instruction {
+    :constant(_, value) => ["{value}"]
+    :input(_, slot) => ["input {slot}"]
+    :move(_, _) => []
+    :unary(_, operator, _) => [operator.name]
+    :binary(_, operator, _, _) => [operator.name]
+    :mix(_, _, _, _) => ["mix"]
+    :sample(_, slot, _) => ["sample {slot}"]
+    :output(slot, _) => ["output {slot}"]
+  }
+
+  (if target is some(name) { "{name} = " } else { "" }) + (operation + operands).join(" ")
+}
+
+fn selectors(exit: Exit) -> List<Variable> {
+  if exit is :branch(selector, _, _) | :switch(selector, _, _) { [selector] } else { [] }
+}
+
+fn exit_line(exit: Exit, selector: [Text]) -> Text {
+  match exit {
+    :jump(next) => "jump {next}"
+    :branch(_, then, otherwise) => "branch {selector[0]} {then} {otherwise}"
+    :switch(_, cases, otherwise) => "switch {selector[0]} {cases} {otherwise}"
+    :finish => "finish"
+    :discard => "discard"
+  }
+}
+
+// Only the variables that are live at the entry are given values, and everything else holds junk.
+pub fn Rules.expect_same_runs(self, fitted: Fitted) {
+  given = @preset.map(v => (fitted.variable_for(Variable(v)) else never, v))
+  for seed in 0..3 {
+    expect machine.run_given(fitted.shader, below(fitted.shader.variable_names.size), seed, given)
+      == machine.run(@shader, below(@shader.variable_names.size), seed, @preset)
   }
 }
 

@@ -9,12 +9,22 @@ const max_blocks_run = 60
 // Returns the outputs and the blocks that a run goes through. Variable n is kept in registers[n].
 // The variables in preset are given values of their own first, and the other registers hold junk.
 pub fn run(shader: Shader, registers: [Int], seed: Int, preset: [Int] = []) -> List<u64> {
+  run_given(shader, registers, seed, preset.map(n => (Variable(n), n)))
+}
+
+// The same, but each of these variables is given the value that goes with the number beside it.
+pub fn run_given(
+  shader: Shader,
+  registers: [Int],
+  seed: Int,
+  given: [(Variable, Int)],
+) -> List<u64> {
   var machine = Machine {
     registers,
     values: List.filled_by(registers.size, n => hash([1, u64(seed), u64(n)])),
   }
 
-  for n in preset { machine.set(Variable(n), [2, u64(seed), u64(n)]) }
+  for (variable, n) in given { machine.set(variable, [2, u64(seed), u64(n)]) }
 
   var seen = List<u64>(), at = entry_block
   for step in 0..max_blocks_run {
