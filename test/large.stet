@@ -9,6 +9,7 @@ const default_size = 5000
 const instructions_per_block = 10
 const cases_per_block = 64  // On average, once switches have been added.
 const variables_checked = 40
+const budget = 64  // Few enough registers that fit has to spill, which is the most work.
 
 // SPEC.md asks for about a second. This leaves room for a slow or busy machine.
 const time_limit = 3s
@@ -117,10 +118,13 @@ fn passes(name: Str, shader: Shader) -> Bool {
   listed = Clock.monotonic()
   useless = liveness.useless_stores(shader)
   searched = Clock.monotonic()
+  slots = liveness.fit(shader, budget).slot_count
+  fitted = Clock.monotonic()
   Console.print(
     "{name.pad_end(28)} settled in {settled - started}, found {dead.size} dead"
       + " stores and the clashes in {compared - settled}, listed {pairs.size} in {listed - compared}"
       + ", found {useless.size} useless stores in {searched - listed}"
+      + ", fitted with {slots} slots in {fitted - searched}"
   )
 
   size = shader.variable_names.size
@@ -137,7 +141,8 @@ fn passes(name: Str, shader: Shader) -> Bool {
     return false
   }
 
-  if size <= default_size and max(compared - started, searched - listed) > time_limit {
+  slowest = max(compared - started, max(searched - listed, fitted - searched))
+  if size <= default_size and slowest > time_limit {
     Log.line("that took more than {time_limit}")
     return false
   }
