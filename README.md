@@ -1,11 +1,11 @@
 # liveness
 
-Dense bitsets, and on top of them a liveness analysis for a small shader language. It tells a compiler which variables still matter at each point, which stores can be dropped, and which variables can't share a register.
+Dense bitsets, and on top of them a liveness analysis for a small shader language. It tells a compiler which variables still matter at each point, which stores can be dropped, and which variables can't share a register. It can also fit a shader into a budget of registers.
 
 Add the package to a project with `stet add PATH/TO/THIS/FOLDER shaders/liveness`.
 
 ```stet
-import shaders/liveness { BitSet, Builder }
+import shaders/liveness { BitSet, Builder, Pin }
 
 fn main() {
   var builder = Builder()
@@ -24,6 +24,10 @@ fn main() {
   Console.print("{dead.map(place => place.index)}")  // [2], since the square root is never read
   Console.print("{analysis.clashes().has(color, fog)}")  // true, since fog would overwrite color
 
+  fitted = liveness.fit(shader, 4, [Pin { variable: fog, register: 0 }])
+  Console.print("{fitted.homes[Int(color)] else never}")  // r1, since fog has r0
+  Console.print("{fitted.shader.variable_names.join(" ")}")  // r0 r1
+
   useless = liveness.useless_stores(shader)
   Console.print("{useless.map(place => place.index)}")  // [1, 2], since fog is never output
   shader.remove_instructions(useless)
@@ -36,7 +40,7 @@ fn main() {
 }
 ```
 
-demo/main.stet goes further, with a loop, an annotated listing and a small register allocator. Build it with `stet build demo/main.stet -o tmp/demo`, and run `tmp/demo`.
+demo/main.stet goes further, with a loop, an annotated listing and a budget that's tight enough to spill. Build it with `stet build demo/main.stet -o tmp/demo`, and run `tmp/demo`.
 
 ## Calls
 shader.stet describes the instructions and the ways that a block can end.
@@ -45,6 +49,7 @@ shader.stet describes the instructions and the ways that a block can end.
 |-|-|
 | `builder.build()` | A Shader. It fails if there's no block, a block has no exit, or something that's used wasn't declared. |
 | `useless_stores(shader)` | The places of the stores that aren't needed, in the shader's order. Pass them to `shader.remove_instructions` to strip it, which leaves no store useless or dead. |
+| `fit(shader, budget, pins, weights)` | A Fitted, with a home for each variable and a new shader that uses those homes. The pins and weights are optional. See below. |
 | `analyze(shader)` | A Liveness, which borrows the shader and has the next five calls. |
 | `live_in(block)`, `live_out(block)` | The variables that are live at a block's start, or after its exit, as a BitSet of their numbers. |
 | `live_before(place)` | The same, just before an instruction or an exit. |
@@ -55,9 +60,40 @@ A store is *needed* if some path from just after it reads its variable before ov
 
 `BitSet(limit)` is an empty set with room for the numbers below `limit`, and `BitSet.full(limit)` has them all. `add`, `remove`, `union_with`, `subtract` and `intersect_with` return true if they changed the set. There are also `has`, `count`, `is_empty`, `members`, `clear`, `invert` and `copy_from`.
 
+## Fitting a shader into registers
+`fit` takes a budget of 1 to 65,536 registers, from r0. A `Pin` gives a variable the register that it must have, which others may share. `weights` has a whole number from 1 to a billion for each block, and without it each is 1. Each time that a variable is named as a target, operand or selector, its block's weight is added to its *cost*.
+
+| A Fitted has | Which is |
+|-|-|
+| `homes` | For each variable, `:register(n)`, or `:slot(n)` if it's *spilled*. One that's never named has none, and its pin is checked and then ignored. |
+| `spill_cost` | The spilled variables' total cost. |
+| `shader` | The same blocks, instructions and exits, with homes in place of variables. |
+| `register_count`, `slot_count` | That shader's variables are r0 up to the highest register that it uses, and then the slots from s0. |
+| `variable_for(original)` | A variable's home, as one of those. If it's live at the entry, give it its value there. |
+
+Clashing variables never share a home, and the same input always gives the same answer.
+- Nothing is spilled if the unpinned variables can be taken away one at a time, each clashing with fewer of those that are left than the budget has registers.
+- If anything is spilled, the three highest registers without a pin are *scratch*, and are nobody's home.
+- A variable is spilled only if, in each register but scratch, those that clash with it include a pinned one, or together cost at least as much as it does.
+- An unpinned variable never passes over a lower register, scratch apart, or a lower slot, where nothing clashes with it.
+
+Only a move names a slot, and never on both sides. So these moves are added, and no others:
+- Just before an instruction or exit, each different spilled variable that it reads is loaded into scratch, lowest first, in operand order.
+- A spilled target is written to the lowest scratch register, and stored straight afterward.
+- An original move stays one move, unless both sides are spilled. Then it becomes a load and a store through the lowest scratch register.
+
+`fit` fails with a `FitError` that says what's at fault, for:
+- a budget or weight out of range, or the wrong number of weights;
+- a pin on an undeclared variable or outside the budget, or one variable pinned to two different registers;
+- clashing variables pinned to one register;
+- a budget that's too small, since it would spill and fewer than three registers have no pin.
+
+A useless store still clashes, so strip a shader before you fit it.
+
 ## Limits
 - A move is a store like any other. After `a = b`, with `b` still live, the two clash although they hold the same value. That's safe, but may cost a register.
 - A store that only dead stores read is useless, but isn't dead.
+- "About a second" for useless stores covers 5,000 blocks and variables. Twice as many can take several seconds, as the table under Speed shows.
 - "About a second" doesn't cover millions of switch cases. With 5,000 blocks and variables, a hard graph settles in 0.8 s on four cores if it has a million cases, and in 8 s if it has ten million.
 - Clashes are dense however few pairs there are, and are meant for up to some tens of thousands of variables. For 100,000 they take 1.6 GB.
 - Using another builder's variable or block is the caller's mistake. It's only noticed when its number is out of range, and otherwise stands for this builder's with that number.

@@ -23,10 +23,43 @@ drop fog = input 2
 drop glow = 0
 drop fog = multiply fog color
 
-r0  normal  clashes with count one color light glow
-r1  count   clashes with normal one color light glow
-r2  one     clashes with normal count color light glow
-r3  color   clashes with normal count one light glow
-r4  light   clashes with normal count one color
-r4  glow    clashes with normal count one color
-r0  fog     clashes with nothing
+s2  normal  clashes with count one color light glow
+s0  count   clashes with normal one color light glow
+s3  one     clashes with normal count color light glow
+r0  color   clashes with normal count one light glow
+s1  light   clashes with normal count one color
+s1  glow    clashes with normal count one color
+    fog     is never named
+
+3 registers and 4 slots, at a cost of 84
+start:
+  r1 = input 0                     live: nothing
+  s2 = move r1                     live: r1
+  r1 = input 1                     live: s2
+  s0 = move r1                     live: r1 s2
+  r1 = 1                           live: s0 s2
+  s3 = move r1                     live: r1 s0 s2
+  r0 = 0                           live: s0 s2 s3
+  jump check                       live: r0 s0 s2 s3
+check:
+  r1 = move s0                     live: r0 s0 s2 s3
+  branch r1 add_light done         live: r0 r1 s0 s2 s3
+add_light:
+  r1 = move s0                     live: r0 s0 s2 s3
+  r1 = sample 0 r1                 live: r0 r1 s0 s2 s3
+  s1 = move r1                     live: r0 r1 s0 s2 s3
+  r1 = move s2                     live: r0 s0 s1 s2 s3
+  r2 = move s1                     live: r0 r1 s0 s1 s2 s3
+  r1 = dot r1 r2                   live: r0 r1 r2 s0 s2 s3
+  s1 = move r1                     live: r0 r1 s0 s2 s3
+  r1 = move s1                     live: r0 s0 s1 s2 s3
+  r0 = add r0 r1                   live: r0 r1 s0 s2 s3
+  r1 = move s0                     live: r0 s0 s2 s3
+  r2 = move s3                     live: r0 r1 s2 s3
+  r1 = subtract r1 r2              live: r0 r1 r2 s2 s3
+  s0 = move r1                     live: r0 r1 s2 s3
+  jump check                       live: r0 s0 s2 s3
+done:
+  output 0 r0                      live: r0
+  finish                           live: nothing
+

@@ -1,6 +1,6 @@
 // Builds a shader that adds up several lights, prints what the analysis finds in it, drops its
-// useless stores and gives each variable a register.
-import liveness { Builder, Clashes, Shader, Variable }
+// useless stores and fits it into four registers.
+import liveness { Builder, Pin, Shader, Variable }
 import ./listing
 
 fn lighting_shader() -> Shader {
@@ -41,19 +41,6 @@ fn lighting_shader() -> Shader {
   b.build()
 }
 
-// Gives each variable the lowest register that no earlier variable that it clashes with has.
-fn assign_registers(variable_count: Size, clashes: Clashes) -> List<Int> {
-  var registers = List<Int>()
-  for number in 0..variable_count {
-    taken = clashes.of(Variable(number)).members().filter_map(other => registers.get(other))
-    var register = 0
-    while taken.has(register) { register += 1 }
-    registers.push(register)
-  }
-
-  registers
-}
-
 fn main() {
   var shader = lighting_shader()
   listing.print(shader)
@@ -67,10 +54,26 @@ fn main() {
   shader.remove_instructions(useless)
 
   Console.print("")
+
+  // The caller expects the color in r0, and the loop runs about eight times.
+  color = Variable(shader.variable_names.find("color") else never)
+  fitted = liveness.fit(shader, 4, [Pin { variable: color, register: 0 }], weights: [1, 9, 8, 1])
   clashes = liveness.analyze(shader).clashes()
-  for number, register in assign_registers(shader.variable_names.size, clashes) {
+  for number, home in fitted.homes {
     name = shader.variable_names[number].pad_end(7)
     others = listing.names(shader, clashes.of(Variable(number)))
-    Console.print("r{register}  {name} clashes with {others}")
+    Console.print(
+      if home is some(found) {
+        "{found}  {name} clashes with {others}"
+      } else {
+        "    {name} is never named"
+      }
+    )
   }
+
+  Console.print("")
+  Console.print(
+    "{fitted.register_count} registers and {fitted.slot_count} slots, at a cost of {fitted.spill_cost}"
+  )
+  listing.print(fitted.shader)
 }
