@@ -4,6 +4,11 @@
 pub module
 
 import ./clashes { Clashes }
+import ./fit_meaning {
+  are_valid_pins, are_valid_weights, cost_before, cost_of, has_pin, is_named, is_pinned_to,
+  is_valid_request, times_named, times_named_in,
+}
+import ./meaning { clash }
 import ./shader { Block, BlockId, Shader, Variable }
 
 pub const max_budget = 65_536
@@ -50,7 +55,47 @@ FitError is Shown {
 }
 
 // The lists have an item for each variable. One that's never named has a cost of 0, and no pin.
-internal data Request { budget: Size, clashes: Clashes, costs: List<Int>, pinned: List<Size?> }
+internal type Request {
+  pub readonly budget: Size,
+  pub readonly clashes: Clashes,
+  pub readonly costs: List<Int>,
+  pub readonly pinned: List<Size?>,
+}
+  claim @costs.size == @pinned.size and @pinned.size == @clashes.variable_count()
+  claim every v, pin in @pinned {
+    if pin is some(register) { register < @budget and @costs[v] > 0 }
+  }
+  claim are_apart(@pinned, @clashes)
+  claim every a in 0..@costs.size {
+    every b: Int { @costs[a] > 0 or not @clashes.holds(a, b) }
+  }
+
+// Whether no two variables that clash have the same number.
+internal spec fn are_apart(numbers: [Size?], clashes: Clashes) -> Bool {
+  every a in 0..numbers.size {
+    every b in 0..numbers.size {
+      numbers[a] is none or numbers[a] != numbers[b] or not clashes.holds(a, b)
+    }
+  }
+}
+
+internal spec fn are_the_clashes(clashes: Clashes, shader: Shader) -> Bool {
+  clashes.variable_count() == shader.variable_names.size and every a: Int {
+    every b: Int { clashes.holds(a, b) == clash(shader.blocks, a, b) }
+  }
+}
+
+internal spec fn Request.describes(self, shader: Shader, pins: [Pin], weights: [Int]?) -> Bool {
+  are_the_clashes(@clashes, shader)
+    and (every v, cost in @costs {
+      cost == cost_of(shader.blocks, weights, v) and (cost > 0) == is_named(shader.blocks, v)
+    })
+    and every v, pin in @pinned {
+      every register: Int {
+        (pin is some(own) and own == register) == is_pinned_to(shader.blocks, pins, v, register)
+      }
+    }
+}
 
 internal fn Request.new(
   shader: Shader,
@@ -59,10 +104,28 @@ internal fn Request.new(
   pins: [Pin],
   weights: [Int]?,
 ) -> Request fails FitError {
+  proved require are_the_clashes(clashes, shader)
+  claim succeeds == is_valid_request(shader, budget, pins, weights)
+  claim if succeeds {
+    result.budget == budget and result.describes(shader, pins, weights)
+  }
+
   if not (1 <= budget <= max_budget) { fail :budget_out_of_range(budget) }
   if weights is some(given) { check_weights(given, shader.blocks.size) }
 
   costs = costs_of(shader, weights)
+  prove every v, cost in costs { (cost > 0) == is_named(shader.blocks, v) } by {
+    fit_meaning.named_has_a_cost(shader.blocks, weights, shader.blocks.size, v)
+  }
+
+  prove every a: Int {
+    every b: Int {
+      if clash(shader.blocks, a, b) { is_named(shader.blocks, a) and is_named(shader.blocks, b) }
+    }
+  } by {
+    fit_meaning.clashing_are_named(shader.blocks, a, b)
+  }
+
   checked = register_for_each(shader, budget, pins)
   pinned = List.filled_by(costs.size, v => if costs[v] > 0 { checked[v] } else { none })
   check_pins_are_apart(shader, clashes, pinned)
@@ -70,6 +133,8 @@ internal fn Request.new(
 }
 
 fn check_weights(weights: [Int], block_count: Size) fails FitError {
+  claim succeeds == are_valid_weights(weights, block_count)
+
   if weights.size != block_count { fail :wrong_weight_count(weights.size, block_count) }
   for number, weight in weights {
     if not (1 <= weight <= max_weight) { fail :weight_out_of_range(BlockId(number), weight) }
@@ -77,8 +142,13 @@ fn check_weights(weights: [Int], block_count: Size) fails FitError {
 }
 
 fn costs_of(shader: Shader, weights: [Int]?) -> List<Int> {
+  claim result.size == shader.variable_names.size
+  claim every v, cost in result { cost == cost_of(shader.blocks, weights, v) }
+
   var costs = List.filled(shader.variable_names.size, 0)
   for number, block in shader.blocks {
+    invariant every v, cost in costs { cost == cost_before(shader.blocks, weights, number, v) }
+
     add_costs(edit costs, block, if weights is some(given) { given[number] } else { 1 })
   }
 
@@ -86,7 +156,13 @@ fn costs_of(shader: Shader, weights: [Int]?) -> List<Int> {
 }
 
 fn add_costs(edit costs: [Int], block: Block, weight: Int) {
-  for instruction in block.instructions {
+  claim every v, cost in costs { cost == (old costs)[v] + weight * times_named_in(block, v) }
+
+  for _at, instruction in block.instructions {
+    invariant every v, cost in costs {
+      cost == (old costs)[v] + weight * block.instructions[.._at].sum(done => times_named(done, v))
+    }
+
     instruction.each_access((variable, _) => { costs[Int(variable)] += weight })
   }
 
@@ -95,8 +171,15 @@ fn add_costs(edit costs: [Int], block: Block, weight: Int) {
 
 // Returns the register that each variable is pinned to, if any.
 fn register_for_each(shader: Shader, budget: Int, pins: [Pin]) -> List<Size?> fails FitError {
+  claim succeeds == are_valid_pins(pins, shader.variable_names.size, budget)
+  claim if succeeds {
+    result.size == shader.variable_names.size and are_the_pins(result, pins)
+  }
+
   var pinned = List<Size?>.filled(shader.variable_names.size, none)
-  for pin in pins {
+  for _at, pin in pins {
+    invariant are_valid_pins(pins[.._at], pinned.size, budget) and are_the_pins(pinned, pins[.._at])
+
     v = Int(pin.variable)
     if v >= pinned.size { fail :pin_on_unknown_variable(pin.variable) }
     if not (0 <= pin.register < budget) { fail :pin_outside_budget(named(shader, v), pin.register) }
@@ -110,10 +193,35 @@ fn register_for_each(shader: Shader, budget: Int, pins: [Pin]) -> List<Size?> fa
   pinned
 }
 
+spec fn are_the_pins(pinned: [Size?], pins: [Pin]) -> Bool {
+  (every pin in pins {
+    pinned.get(Int(pin.variable)) is some(some(own)) and own == pin.register
+  })
+    and every v, pin in pinned {
+      if pin is some(register) { has_pin(pins, v, register) }
+    }
+}
+
 fn check_pins_are_apart(shader: Shader, clashes: Clashes, pinned: [Size?]) fails FitError {
+  claim succeeds == are_apart(pinned, clashes)
+
   for a, pin in pinned {
+    invariant every done in 0..a {
+      every b in 0..pinned.size {
+        pinned[done] is none or pinned[done] != pinned[b] or not clashes.holds(done, b)
+      }
+    }
+
     register = pin else continue
     for b in clashes.of(Variable(a)).members() {
+      invariant every other: Int {
+        if _rest.has_left(other) { clashes.holds(a, other) }
+      }
+
+      invariant every other in 0..pinned.size {
+        if clashes.holds(a, other) { _rest.has_left(other) or pinned[other] != register }
+      }
+
       if pinned[b] == register {
         fail :pins_clash(named(shader, a), named(shader, b), register)
       }
