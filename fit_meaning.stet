@@ -3,6 +3,7 @@
 
 part proofs/names
 
+import ./homes { Home }
 import ./meaning { clash, is_live, reads, selects, writes }
 import ./request { Pin }
 import ./shader { Block, Instruction, Shader }
@@ -80,3 +81,11 @@ pub spec fn is_valid_request(shader: Shader, budget: Int, pins: [Pin], weights: 
       }
     }
 }
+
+pub spec fn is_in_register(home: Home?, n: Int) -> Bool {
+  home is some(:register(own)) and own == n
+}
+
+pub spec fn is_in_slot(home: Home?, n: Int) -> Bool { home is some(:slot(own)) and own == n }
+
+pub spec fn is_spilled(home: Home?) -> Bool { home is some(:slot(_)) }

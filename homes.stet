@@ -3,9 +3,12 @@
 
 pub module
 
+part proofs/homes
+
 import ./bit_set { BitSet }
 import ./clashes { Clashes }
-import ./request { FitError, Request }
+import ./fit_meaning { is_in_register, is_in_slot, is_spilled }
+import ./request { FitError, Request, are_apart }
 import ./shader { Variable }
 
 // A variable that's been spilled has a slot. Both are numbered from 0.
@@ -35,40 +38,61 @@ const scratch_count = 3
 internal data Assignment { homes: List<Home?>, scratch: List<Size> }
 
 internal fn assign(request: Request) -> Assignment fails FitError {
-  var unpinned = List<Size>.filled_by(request.costs.size, v => v)
-  unpinned.retain(v => request.costs[v] > 0 and request.pinned[v] is none)
-  unpinned.sort_by(v => -request.costs[v])
+  claim if succeeds { result.meets(request) } else { lacks_scratch(request) }
 
-  var allowed = BitSet.full(request.budget)
-  hoped = give_lowest(request.pinned, hardest_first(unpinned, request), allowed, request.clashes)
-  if unpinned.all(v => hoped[v] is not none) { return without_spills(hoped) }
+  unpinned = costliest_first(request)
+  all = BitSet.full(request.budget)
+  hoped = give_lowest(request.pinned, hardest_first(unpinned, request), all, request.clashes)
+  if unpinned.all(v => hoped[v] is not none) { return without_spills(hoped, proof_only(request)) }
 
-  // The costliest go first, so a variable only loses a register to one that costs as much.
   scratch = scratch_for(request)
-  for register in scratch { allowed.remove(register) }
-  registers = give_lowest(request.pinned, unpinned, allowed, request.clashes)
+  registers = give_by_cost(unpinned, scratch, request)
   spilled = unpinned.filter(v => registers[v] is none)
   if not spilled.is_empty() {
-    return Assignment { homes: with_slots(registers, spilled, request.clashes), scratch }
+    assignment = Assignment { homes: with_slots(registers, spilled, request.clashes), scratch }
+    proof slots_complete_the_homes(assignment, registers, spilled, request)
+    return assignment
   }
 
   // That order was luckier, so there's no scratch to pass over after all. Taken from the lowest
   // register up, each variable finds its own still free, or else a lower one.
-  unpinned.sort_by(v => registers[v] else never)
-  lowered = give_lowest(request.pinned, unpinned, BitSet.full(request.budget), request.clashes)
+  by_register = unpinned.sorted_by(v => registers[v] else never)
+  lowered = give_lowest(request.pinned, by_register, all, request.clashes)
   if unpinned.any(v => lowered[v] is none) { panic("a variable lost its register") }
-  without_spills(lowered)
+  without_spills(lowered, proof_only(request))
+}
+
+// Lists the named variables that have no pin.
+fn costliest_first(request: Request) -> List<Size> {
+  claim are_the_unpinned(result, request) and are_by_cost(result, request)
+
+  var unpinned = List<Size>()
+  for v, cost in request.costs {
+    if cost > 0 and request.pinned[v] is none { unpinned.push(v) }
+  }
+
+  unpinned.sorted_by(v => -request.costs[v])
 }
 
 // Takes away variables that clash with fewer of those that are left than the budget has registers.
 // Each of them is sure of a register if it goes after all that were left, so they're put back in
 // reverse, after any that couldn't be taken away.
 fn hardest_first(unpinned: [Size], request: Request) -> List<Size> {
+  proved require are_the_unpinned(unpinned, request)
+  claim are_the_unpinned(result, request)
+
   var clashes_left =
     List.filled_by(request.costs.size, v => request.clashes.of(Variable(v)).count())
   var easy = unpinned.filter(v => clashes_left[v] < request.budget), taken = 0
   while taken < easy.size {
+    invariant are_the_easy(easy, clashes_left, request)
+
     for other in request.clashes.of(Variable(easy[taken])).members() {
+      invariant are_the_easy(easy, clashes_left, request) and taken < easy.size
+      invariant every v: Int {
+        if _rest.has_left(v) { request.clashes.holds(easy[taken], v) }
+      }
+
       clashes_left[other] -= 1
       is_now_easy = clashes_left[other] == request.budget - 1
       if is_now_easy and request.pinned[other] is none { easy.push(other) }
@@ -80,30 +104,84 @@ fn hardest_first(unpinned: [Size], request: Request) -> List<Size> {
   unpinned.filter(v => clashes_left[v] >= request.budget) + easy.reversed()
 }
 
+// The costliest go first, so a variable only loses a register to one that costs as much.
+fn give_by_cost(unpinned: [Size], scratch: [Size], request: Request) -> List<Size?> {
+  proved require are_the_unpinned(unpinned, request), are_by_cost(unpinned, request)
+  proved require is_the_scratch(scratch, request)
+  claim are_fair(result, scratch, request) and are_spills_fair(result, scratch, request)
+
+  var allowed = BitSet.full(request.budget)
+  for _at, register in scratch {
+    invariant allowed.limit == request.budget
+    invariant every n in 0..request.budget { allowed.has(n) != scratch[.._at].has(n) }
+
+    allowed.remove(register)
+  }
+
+  give_lowest(request.pinned, unpinned, allowed, request.clashes)
+}
+
 // Adds to the numbers that variables already have. Each in the order gets the lowest that's
 // allowed, and that nothing which clashes with it has, or else is left with none.
 fn give_lowest(given: [Size?], order: [Size], allowed: BitSet, clashes: Clashes) -> List<Size?> {
-  var numbers = copy given, free = BitSet(allowed.limit)
-  for v in order {
-    free.copy_from(allowed)
-    for other in clashes.of(Variable(v)).members() {
-      if numbers[other] is some(number) { free.remove(number) }
-    }
+  proved require given.size == clashes.variable_count(), are_apart(given, clashes)
+  proved require every v in order { v < given.size and given[v] is none }
+  claim are_given(result, given, order, order.size, allowed, clashes)
 
-    if free.members().first() is some(lowest) { numbers[v] = lowest }
+  var numbers = copy given
+  for _turn, v in order {
+    invariant are_given(numbers, given, order, _turn, allowed, clashes)
+
+    spec before = numbers
+    numbers[v] = lowest_free(v, numbers, allowed, clashes)
+    proof turn_is_taken(numbers, before, given, order, _turn, allowed, clashes)
   }
 
   numbers
 }
 
+fn lowest_free(v: Size, numbers: [Size?], allowed: BitSet, clashes: Clashes) -> Size? {
+  proved require numbers.size == clashes.variable_count()
+  claim is_lowest_free(result, v, numbers, allowed, clashes)
+
+  var free = copy allowed
+  for other in clashes.of(Variable(v)).members() {
+    invariant free.limit == allowed.limit
+    invariant every w: Int {
+      if _rest.has_left(w) { clashes.holds(v, w) }
+    }
+
+    invariant every n: Int {
+      free.has(n)
+        == (allowed.has(n) and not any w in 0..numbers.size {
+          clashes.holds(v, w) and not _rest.has_left(w) and is_number(numbers[w], n)
+        })
+    }
+
+    if numbers[other] is some(number) { free.remove(number) }
+  }
+
+  var left = free.members()
+  Size(try left.next())
+}
+
 fn scratch_for(request: Request) -> List<Size> fails FitError {
+  claim if succeeds { is_the_scratch(result, request) } else { lacks_scratch(request) }
+
   var without_pin = BitSet.full(request.budget)
-  for pin in request.pinned {
+  for _at, pin in request.pinned {
+    invariant without_pin.limit == request.budget
+    invariant every n in 0..request.budget {
+      without_pin.has(n) != any v in 0.._at { is_number(request.pinned[v], n) }
+    }
+
     if pin is some(register) { without_pin.remove(register) }
   }
 
   var scratch = List<Size>()
   for register in reverse 0..request.budget {
+    invariant scratch.size < scratch_count and are_unpinned_from(scratch, register, request)
+
     if without_pin.has(register) { scratch.insert(0, register) }
     if scratch.size == scratch_count { return scratch }
   }
@@ -111,15 +189,32 @@ fn scratch_for(request: Request) -> List<Size> fails FitError {
   fail :budget_too_small(request.budget)
 }
 
-fn without_spills(registers: [Size?]) -> Assignment {
+fn without_spills(registers: [Size?], request: ProofOnly<Request>) -> Assignment {
+  proved require are_fair(registers, [], request)
+  proved require every v, cost in request.costs { cost <= 0 or registers[v] is not none }
+  claim result.meets(request) and result.scratch.size == 0
+
   Assignment { homes: as_homes(registers), scratch: [] }
 }
 
 fn with_slots(registers: [Size?], spilled: [Size], clashes: Clashes) -> List<Home?> {
+  proved require registers.size == clashes.variable_count()
+  proved require every v in spilled { v < registers.size and registers[v] is none }
+  claim are_with_slots(result, registers, spilled, clashes)
+
   no_slots = List<Size?>.filled(registers.size, none)
   slots = give_lowest(no_slots, spilled, BitSet.full(spilled.size), clashes)
   var homes = as_homes(registers)
-  for v in spilled {
+  for _at, v in spilled {
+    invariant homes.size == registers.size
+    invariant every w, home in homes {
+      if spilled[.._at].has(w) {
+        home is some(:slot(n)) and slots[w] == n
+      } else {
+        is_register(home, registers[w])
+      }
+    }
+
     homes[v] = :slot(slots[v] else panic("there's a slot for each variable"))
   }
 
@@ -127,5 +222,8 @@ fn with_slots(registers: [Size?], spilled: [Size], clashes: Clashes) -> List<Hom
 }
 
 fn as_homes(registers: [Size?]) -> List<Home?> {
+  claim result.size == registers.size
+    and every v, home in result { is_register(home, registers[v]) }
+
   registers.map(register => register.map(number => Home.register(number)))
 }
