@@ -66,6 +66,7 @@ A store is *needed* if some path from just after it reads its variable before ov
 | A Fitted has | Which is |
 |-|-|
 | `homes` | For each variable, `:register(n)`, or `:slot(n)` if it's *spilled*. One that's never named has none, and its pin is checked and then ignored. |
+| `scratch` | The scratch registers, which are described below. There are none unless something is spilled. |
 | `spill_cost` | The spilled variables' total cost. |
 | `shader` | The same blocks, instructions and exits, with homes in place of variables. |
 | `register_count`, `slot_count` | That shader's variables are r0 up to the highest register that it uses, and then the slots from s0. |

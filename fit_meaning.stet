@@ -3,6 +3,7 @@
 
 part proofs/names
 
+import ./fitting { Fitted }
 import ./homes { Home }
 import ./meaning { clash, is_live, reads, selects, writes }
 import ./request { Pin }
@@ -52,11 +53,6 @@ pub spec fn has_pin(pins: [Pin], v: Int, register: Int) -> Bool {
   any pin in pins { Int(pin.variable) == v and pin.register == register }
 }
 
-// A pin on a variable that's never named is ignored.
-pub spec fn is_pinned_to(blocks: [Block], pins: [Pin], v: Int, register: Int) -> Bool {
-  is_named(blocks, v) and has_pin(pins, v, register)
-}
-
 pub spec fn are_valid_weights(weights: [Int]?, block_count: Int) -> Bool {
   given = weights else return true
   given.size == block_count and every weight in given { 1 <= weight <= 1_000_000_000 }
@@ -89,3 +85,101 @@ pub spec fn is_in_register(home: Home?, n: Int) -> Bool {
 pub spec fn is_in_slot(home: Home?, n: Int) -> Bool { home is some(:slot(own)) and own == n }
 
 pub spec fn is_spilled(home: Home?) -> Bool { home is some(:slot(_)) }
+
+// Each named variable has a home, which is its pin if it has one, and never a clashing variable's.
+pub spec fn are_homes_for(homes: [Home?], shader: Shader, pins: [Pin]) -> Bool {
+  blocks = shader.blocks
+  homes.size == shader.variable_names.size
+    and (every v, home in homes { (home is not none) == is_named(blocks, v) })
+    and (every pin in pins {
+      v = Int(pin.variable)
+      if is_named(blocks, v) { v < homes.size and is_in_register(homes[v], pin.register) }
+    })
+    and every a in 0..homes.size {
+      every b in 0..homes.size { homes[a] != homes[b] or not clash(blocks, a, b) }
+    }
+}
+
+// A pin on a variable that's never named is ignored.
+pub spec fn is_pinned(blocks: [Block], pins: [Pin], v: Int) -> Bool {
+  any pin in pins { Int(pin.variable) == v and is_named(blocks, v) }
+}
+
+pub spec fn is_pinned_register(blocks: [Block], pins: [Pin], register: Int) -> Bool {
+  any pin in pins {
+    pin.register == register and is_named(blocks, Int(pin.variable))
+  }
+}
+
+// Whether fewer than three registers have no pin.
+pub spec fn lacks_scratch(blocks: [Block], budget: Int, pins: [Pin]) -> Bool {
+  every a in 0..budget {
+    every b in 0..a {
+      every c in 0..b {
+        is_pinned_register(blocks, pins, a)
+          or is_pinned_register(blocks, pins, b)
+          or is_pinned_register(blocks, pins, c)
+      }
+    }
+  }
+}
+
+// If anything is spilled, scratch is the three highest registers without a pin, and nobody's home.
+pub spec fn has_its_scratch(fitted: Fitted, blocks: [Block], budget: Int, pins: [Pin]) -> Bool {
+  scratch = fitted.scratch
+  if not any home in fitted.homes { is_spilled(home) } { return scratch.size == 0 }
+  scratch.size == 3
+    and scratch[0] < scratch[1] < scratch[2] < budget
+    and (every r in scratch[0]..budget { scratch.has(r) != is_pinned_register(blocks, pins, r) })
+    and every home in fitted.homes {
+      every r in scratch { not is_in_register(home, r) }
+    }
+}
+
+// No unpinned variable passes over a lower register, scratch apart, or a lower slot, where nothing
+// clashes with it.
+pub spec fn are_lowest(fitted: Fitted, blocks: [Block], pins: [Pin]) -> Bool {
+  homes = fitted.homes
+  (every v, home in homes {
+    if home is some(:register(own)) and not is_pinned(blocks, pins, v) {
+      every n in 0..own {
+        fitted.scratch.has(n)
+          or any w, other in homes { clash(blocks, v, w) and is_in_register(other, n) }
+      }
+    }
+  })
+    and every v, home in homes {
+      if home is some(:slot(own)) {
+        every n in 0..own {
+          any w, other in homes { clash(blocks, v, w) and is_in_slot(other, n) }
+        }
+      }
+    }
+}
+
+// In each register but scratch, a spilled variable clashes with one that's pinned or costs as much.
+pub spec fn are_spills_fair(
+  fitted: Fitted,
+  blocks: [Block],
+  budget: Int,
+  pins: [Pin],
+  weights: [Int]?,
+) -> Bool {
+  every v, home in fitted.homes {
+    if is_spilled(home) {
+      every n in 0..budget {
+        fitted.scratch.has(n) or any w, other in fitted.homes {
+          is_in_register(other, n)
+            and clash(blocks, v, w)
+            and (is_pinned(blocks, pins, w)
+              or cost_of(blocks, weights, w) >= cost_of(blocks, weights, v))
+        }
+      }
+    }
+  }
+}
+
+pub spec fn spilled_cost(homes: [Home?], blocks: [Block], weights: [Int]?) -> Int {
+  range_list(0, homes.size)
+    .sum(v => if is_spilled(homes[v]) { cost_of(blocks, weights, v) } else { 0 })
+}

@@ -2,29 +2,66 @@
 
 pub module
 
+part proofs/fitting
+
+import ./clashes { Clashes }
+import ./fit_meaning {
+  are_homes_for, are_lowest, are_spills_fair, has_its_scratch, is_spilled, is_valid_request,
+  lacks_scratch, spilled_cost,
+}
 import ./homes { Assignment, Home }
 import ./layout { Layout }
-import ./request { FitError, Request }
+import ./request { FitError, Pin, Request, are_the_clashes }
 import ./shader { Shader, Variable }
 
 pub data Fitted {
   shader: Shader,  // Its variables are the registers from r0 up, and then the slots from s0 up.
   register_count: Size,
   slot_count: Size,
-  homes: List<Home?>,  // For each of the original's variables. One that's never named has none.
-  spill_cost: Int,     // The spilled variables' total cost.
+  homes: List<Home?>,   // For each of the original's variables. One that's never named has none.
+  scratch: List<Size>,  // In ascending order. There are three if anything is spilled, or else none.
+  spill_cost: Int,      // The spilled variables' total cost.
 }
 
-internal fn Fitted.new(shader: Shader, request: Request) -> Fitted fails FitError {
-  Assignment { homes: assigned, scratch } = homes.assign(request)
-  layout = Layout(shader.blocks, assigned, scratch)
-  Fitted {
+internal fn Fitted.new(
+  shader: Shader,
+  take clashes: Clashes,
+  budget: Int,
+  pins: [Pin],
+  weights: [Int]?,
+) -> Fitted fails FitError {
+  proved require are_the_clashes(clashes, shader)
+  claim if succeeds {
+    is_valid_request(shader, budget, pins, weights)
+  } else {
+    not is_valid_request(shader, budget, pins, weights)
+      or lacks_scratch(shader.blocks, budget, pins)
+  }
+
+  claim if succeeds {
+    are_homes_for(result.homes, shader, pins)
+      and has_its_scratch(result, shader.blocks, budget, pins)
+      and are_lowest(result, shader.blocks, pins)
+      and are_spills_fair(result, shader.blocks, budget, pins, weights)
+      and result.spill_cost == spilled_cost(result.homes, shader.blocks, weights)
+  }
+
+  request = Request(shader, clashes, budget, pins, weights)
+  proof pins_are_the_requests(request, shader, pins, weights)
+  assignment = homes.assign(request)
+  spec assigned = assignment
+  layout = Layout(shader.blocks, assignment.homes, assignment.scratch)
+  fitted = Fitted {
     shader: layout.rewrite(shader),
     register_count: layout.register_count,
     slot_count: layout.slot_count,
     spill_cost: spill_cost_of(layout.homes, request.costs),
     homes: layout.homes,
+    scratch: layout.scratch,
   }
+
+  proof rules_are_kept(fitted, assigned, request, shader, pins, weights)
+  fitted
 }
 
 // Returns the fitted shader's variable that's the home of one of the original's. If that one is
@@ -35,6 +72,10 @@ pub fn Fitted.variable_for(self, original: Variable) -> Variable? {
 }
 
 fn spill_cost_of(assigned: [Home?], costs: [Int]) -> Int {
+  proved require costs.size == assigned.size
+  claim result
+    == range_list(0, costs.size).sum(v => if is_spilled(assigned[v]) { costs[v] } else { 0 })
+
   var total = 0
   for v, home in assigned {
     if home is some(:slot(_)) { total += costs[v] }

@@ -8,6 +8,8 @@ import ./shader { Block, Instruction, Shader, Variable }
 pub data Layout { homes: List<Home?>, scratch: List<Size>, register_count: Size, slot_count: Size }
 
 pub fn Layout.new(blocks: [Block], take homes: List<Home?>, take scratch: List<Size>) -> Layout {
+  claim result.homes == homes and result.scratch == scratch
+
   var register_count = 0, slot_count = 0
   for home in homes {
     if home is some(:register(number)) { register_count = max(register_count, number + 1) }

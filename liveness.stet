@@ -6,12 +6,16 @@ pub module
 import ./bit_set
 import ./checkpoints { Checkpoints }
 import ./clashes
+import ./fit_meaning {
+  are_homes_for, are_lowest, are_spills_fair, has_its_scratch, is_valid_request, lacks_scratch,
+  spilled_cost,
+}
 import ./fitting
 import ./flow { LiveSets }
 import ./homes
 import ./meaning { are_the_dead_stores, are_the_useless_stores, clash, is_live, is_live_out }
 import ./narrow
-import ./request { Request }
+import ./request
 import ./shader as language
 import ./useless
 import ./wide
@@ -142,5 +146,20 @@ pub fn useless_stores(shader: Shader) -> List<Place> {
 // weight for each block, and without them, each is 1.
 pub fn fit(shader: Shader, budget: Int, pins: [Pin] = [], weights: [Int]? = none) -> Fitted
     fails FitError {
-  Fitted(shader, Request(shader, analyze(shader).clashes(), budget, pins, weights))
+  claim if succeeds {
+    is_valid_request(shader, budget, pins, weights)
+  } else {
+    not is_valid_request(shader, budget, pins, weights)
+      or lacks_scratch(shader.blocks, budget, pins)
+  }
+
+  claim if succeeds {
+    are_homes_for(result.homes, shader, pins)
+      and has_its_scratch(result, shader.blocks, budget, pins)
+      and are_lowest(result, shader.blocks, pins)
+      and are_spills_fair(result, shader.blocks, budget, pins, weights)
+      and result.spill_cost == spilled_cost(result.homes, shader.blocks, weights)
+  }
+
+  Fitted(shader, analyze(shader).clashes(), budget, pins, weights)
 }

@@ -5,8 +5,8 @@ pub module
 
 import ./clashes { Clashes }
 import ./fit_meaning {
-  are_valid_pins, are_valid_weights, cost_before, cost_of, has_pin, is_named, is_pinned_to,
-  is_valid_request, times_named, times_named_in,
+  are_valid_pins, are_valid_weights, cost_before, cost_of, has_pin, is_named, is_valid_request,
+  times_named, times_named_in,
 }
 import ./meaning { clash }
 import ./shader { Block, BlockId, Shader, Variable }
@@ -90,10 +90,11 @@ internal spec fn Request.describes(self, shader: Shader, pins: [Pin], weights: [
     and (every v, cost in @costs {
       cost == cost_of(shader.blocks, weights, v) and (cost > 0) == is_named(shader.blocks, v)
     })
+    and (every pin in pins {
+      if is_named(shader.blocks, Int(pin.variable)) { has_number(@pinned, pin) }
+    })
     and every v, pin in @pinned {
-      every register: Int {
-        (pin is some(own) and own == register) == is_pinned_to(shader.blocks, pins, v, register)
-      }
+      if pin is some(register) { has_pin(pins, v, register) }
     }
 }
 
@@ -193,13 +194,14 @@ fn register_for_each(shader: Shader, budget: Int, pins: [Pin]) -> List<Size?> fa
   pinned
 }
 
+spec fn has_number(pinned: [Size?], pin: Pin) -> Bool {
+  Int(pin.variable) < pinned.size and pinned[Int(pin.variable)] is some(own) and own == pin.register
+}
+
 spec fn are_the_pins(pinned: [Size?], pins: [Pin]) -> Bool {
-  (every pin in pins {
-    pinned.get(Int(pin.variable)) is some(some(own)) and own == pin.register
-  })
-    and every v, pin in pinned {
-      if pin is some(register) { has_pin(pins, v, register) }
-    }
+  (every pin in pins { has_number(pinned, pin) }) and every v, pin in pinned {
+    if pin is some(register) { has_pin(pins, v, register) }
+  }
 }
 
 fn check_pins_are_apart(shader: Shader, clashes: Clashes, pinned: [Size?]) fails FitError {

@@ -78,6 +78,7 @@ pub fn Rules.expect_homes(self, fitted: Fitted) {
     expect scratch.size == 3 and @may_spill()
   }
 
+  expect fitted.scratch.map(register => Int(register)) == scratch
   for v, maybe_home in homes {
     home = maybe_home else continue
     sharers = @sharers(v, homes)
