@@ -11,6 +11,7 @@ import ./fit_meaning {
 }
 import ./homes { Assignment, Home }
 import ./layout { Layout }
+import ./moves { is_laid_out }
 import ./request { FitError, Pin, Request, are_the_clashes }
 import ./shader { Shader, Variable }
 
@@ -46,11 +47,14 @@ internal fn Fitted.new(
       and result.spill_cost == spilled_cost(result.homes, shader.blocks, weights)
   }
 
+  claim if succeeds { is_laid_out(result, shader.blocks, budget) }
+
   request = Request(shader, clashes, budget, pins, weights)
   proof pins_are_the_requests(request, shader, pins, weights)
   assignment = homes.assign(request)
   spec assigned = assignment
   layout = Layout(shader.blocks, assignment.homes, assignment.scratch)
+  proof moves.named_are_housed(shader.blocks, layout)
   fitted = Fitted {
     shader: layout.rewrite(shader),
     register_count: layout.register_count,
@@ -67,6 +71,12 @@ internal fn Fitted.new(
 // Returns the fitted shader's variable that's the home of one of the original's. If that one is
 // live at the entry, this is where to give it its value.
 pub fn Fitted.variable_for(self, original: Variable) -> Variable? {
+  claim if result is some(variable) {
+    Int(variable) == moves.home_number(Int(original), moves.layout_of(self))
+  } else {
+    @homes[Int(original)] is none
+  }
+
   home = try @homes[Int(original)]
   home.variable(@register_count)
 }

@@ -1,14 +1,26 @@
 // Rewrites a shader with homes in place of its variables, and with the loads and stores that its
 // spilled variables need.
 
+import ./fit_meaning
 import ./homes { Home }
+import ./moves {
+  all_rewritten, are_rewritten, has_room, is_housed, is_rewritten, loads, names_slots_only_in_moves,
+  operands, renamed, rewritten, scratch_taken, takes_at_most, to_load,
+}
 import ./shader { Block, Instruction, Shader, Variable }
 
 // The new shader's variables are this many registers, and then this many slots.
 pub data Layout { homes: List<Home?>, scratch: List<Size>, register_count: Size, slot_count: Size }
 
 pub fn Layout.new(blocks: [Block], take homes: List<Home?>, take scratch: List<Size>) -> Layout {
-  claim result.homes == homes and result.scratch == scratch
+  proved require every j in 0..scratch.size {
+    every i in 0..j { scratch[i] < scratch[j] }
+  }
+
+  claim result.homes == homes and result.scratch == scratch and has_room(result, blocks)
+  claim result.register_count == 0
+    or scratch.has(result.register_count - 1)
+    or any home in homes { fit_meaning.is_in_register(home, result.register_count - 1) }
 
   var register_count = 0, slot_count = 0
   for home in homes {
@@ -22,23 +34,40 @@ pub fn Layout.new(blocks: [Block], take homes: List<Home?>, take scratch: List<S
     register_count = max(register_count, scratch[needed - 1] + 1)
   }
 
-  Layout { homes, scratch, register_count, slot_count }
+  if register_count + slot_count > 1 << 32 { panic("there are too many variables to number") }
+  layout = Layout { homes, scratch, register_count, slot_count }
+  prove needed <= moves.scratch_kept(layout)
+  layout
 }
 
 // Returns the most scratch registers that any instruction or exit takes.
 fn scratch_needed(blocks: [Block], homes: [Home?]) -> Int {
+  claim result >= 0 and every block in blocks { takes_at_most(result, block, homes) }
+
   var needed = 0
-  for block in blocks {
-    for instruction in block.instructions {
-      if stays_one_move(instruction, homes) { continue }
-      needed = max(needed, spilled_operands(instruction, homes).size)
-      if if_spilled(instruction.target(), homes) is not none { needed = max(needed, 1) }
+  for _number, block in blocks {
+    invariant needed >= 0 and every done in blocks[.._number] { takes_at_most(needed, done, homes) }
+
+    spec before = needed
+    for _at, instruction in block.instructions {
+      invariant needed >= before
+      invariant every done in block.instructions[.._at] { scratch_taken(done, homes) <= needed }
+
+      needed = max(needed, scratch_needed_by(instruction, homes))
     }
 
     if if_spilled(block.exit.selector(), homes) is not none { needed = max(needed, 1) }
   }
 
   needed
+}
+
+fn scratch_needed_by(instruction: Instruction, homes: [Home?]) -> Int {
+  claim result == scratch_taken(instruction, homes)
+
+  if stays_one_move(instruction, homes) { return 0 }
+  for_target = if if_spilled(instruction.target(), homes) is none { 0 } else { 1 }
+  max(spilled_operands(instruction, homes).size, for_target)
 }
 
 fn is_spilled(variable: Variable, homes: [Home?]) -> Bool { homes[Int(variable)] is some(:slot(_)) }
@@ -54,6 +83,8 @@ fn stays_one_move(instruction: Instruction, homes: [Home?]) -> Bool {
 
 // Lists each once, in the order of the operands. The nth is loaded into the nth scratch register.
 fn spilled_operands(instruction: Instruction, homes: [Home?]) -> List<Variable> {
+  claim result == to_load(operands(instruction), homes)
+
   var spilled = List<Variable>()
   instruction.each_read(operand => {
     if is_spilled(operand, homes) and not spilled.has(operand) { spilled.push(operand) }
@@ -63,14 +94,29 @@ fn spilled_operands(instruction: Instruction, homes: [Home?]) -> List<Variable> 
 }
 
 pub fn Layout.rewrite(self, shader: Shader) -> Shader {
+  proved require has_room(self, shader.blocks),
+    every block in shader.blocks { is_housed(block, self) }
+  claim result.variable_names.size == @register_count + @slot_count
+  claim are_rewritten(result.blocks, shader.blocks, self)
+  claim names_slots_only_in_moves(result.blocks, @register_count)
+
   registers = List.filled_by(@register_count, n => "{Home.register(n)}")
   slots = List.filled_by(@slot_count, n => "{Home.slot(n)}")
-  Shader(registers + slots, shader.blocks.map(block => @rewrite_block(block)))
+  blocks = shader.blocks.map(block => @rewrite_block(block))
+  proof moves.blocks_are_allowed(blocks, shader.blocks, self)
+  Shader(registers + slots, blocks)
 }
 
 fn Layout.rewrite_block(self, block: Block) -> Block {
+  claim is_rewritten(result, block, self)
+
   var instructions = List<Instruction>()
-  for instruction in block.instructions { @add_rewritten(edit instructions, instruction) }
+  for _at, instruction in block.instructions {
+    invariant identical(instructions, all_rewritten(block.instructions, _at, self))
+
+    @add_rewritten(edit instructions, instruction)
+  }
+
   if if_spilled(block.exit.selector(), @homes) is some(selector) {
     instructions.push(:move(@scratch_at(0), @home_of(selector)))
   }
@@ -87,12 +133,18 @@ fn Layout.rewrite_block(self, block: Block) -> Block {
 }
 
 fn Layout.add_rewritten(self, edit instructions: List<Instruction>, instruction: Instruction) {
+  claim identical(instructions, old instructions + rewritten(instruction, self))
+
   if stays_one_move(instruction, @homes) and instruction is :move(target, source) {
     return instructions.push(:move(@home_of(target), @home_of(source)))
   }
 
   loaded = spilled_operands(instruction, @homes)
-  for n, operand in loaded { instructions.push(:move(@scratch_at(n), @home_of(operand))) }
+  for n, operand in loaded {
+    invariant identical(instructions, old instructions + loads(loaded, n, self))
+
+    instructions.push(:move(@scratch_at(n), @home_of(operand)))
+  }
 
   // A move between two slots is just its load and its store.
   if instruction is not :move(_, _) { instructions.push(@in_registers(instruction, loaded)) }
@@ -102,6 +154,8 @@ fn Layout.add_rewritten(self, edit instructions: List<Instruction>, instruction:
 }
 
 fn Layout.in_registers(self, instruction: Instruction, loaded: [Variable]) -> Instruction {
+  claim identical(result, renamed(instruction, loaded, self))
+
   match instruction {
     :constant(target, value) => :constant(@register_for(target), value)
     :input(target, slot) => :input(@register_for(target), slot)

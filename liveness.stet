@@ -14,6 +14,7 @@ import ./fitting
 import ./flow { LiveSets }
 import ./homes
 import ./meaning { are_the_dead_stores, are_the_useless_stores, clash, is_live, is_live_out }
+import ./moves { is_laid_out }
 import ./narrow
 import ./request
 import ./shader as language
@@ -160,6 +161,8 @@ pub fn fit(shader: Shader, budget: Int, pins: [Pin] = [], weights: [Int]? = none
       and are_spills_fair(result, shader.blocks, budget, pins, weights)
       and result.spill_cost == spilled_cost(result.homes, shader.blocks, weights)
   }
+
+  claim if succeeds { is_laid_out(result, shader.blocks, budget) }
 
   Fitted(shader, analyze(shader).clashes(), budget, pins, weights)
 }
