@@ -1,12 +1,15 @@
 // The harm that a compiler must never come to by acting on the answers. These claims don't mention
-// liveness. All but the last compare what two versions of a shader do when they're run.
+// liveness. All but left_after_stripping compare what two versions of a shader do when they're run.
 
-part proofs/runs
+part proofs/runs, proofs/fitted_runs
 
 import ./bit_set { BitSet }
-import ./liveness { Clashes, analyze, useless_stores }
+import ./fit_meaning
+import ./layout { Layout }
+import ./liveness { Clashes, Fitted, Pin, analyze, fit, useless_stores }
 import ./meaning { leads_to, target_of }
-import ./shader { Block, Exit, Instruction, Place, Shader, entry_block }
+import ./moves
+import ./shader { Block, Exit, Instruction, Place, Shader, Variable, entry_block }
 
 // Dropping the stores that are listed as dead never changes what a shader does.
 pub fn without_dead_stores(shader: Shader) -> Shader {
@@ -234,4 +237,124 @@ pub fn left_after_stripping(shader: Shader) -> List<Place> {
   left = useless_stores(stripped) + analyze(stripped).dead_stores()
   prove if left.size > 0 { meaning.is_instruction(stripped.blocks, left[0]) }
   left
+}
+
+// A fitted shader does just what the original does. Only the variables that are live at the entry
+// need to be given their values in their homes, and the rest may hold anything.
+pub fn fitted_into(shader: Shader, budget: Int, pins: [Pin], weights: [Int]?) -> (Fitted, BitSet) {
+  claim if succeeds {
+    every route: List<u32> {
+      every start: Machine {
+        every fitted_start: Machine {
+          if is_route(shader.blocks, route)
+              and are_given_alike(fitted_start, start, result.0, result.1) {
+            identical(
+              run_as_written(result.0.shader.blocks, route, fitted_start).seen,
+              run_as_written(shader.blocks, route, start).seen,
+            )
+          }
+        }
+      }
+    }
+  }
+
+  // So the two have the same routes, and pick the same one for the same selectors.
+  claim if succeeds {
+    result.0.shader.blocks.size == shader.blocks.size and every n, block in shader.blocks {
+      choose_alike(result.0.shader.blocks[n].exit, block.exit)
+    }
+  }
+
+  fitted = fit(shader, budget, pins, weights)
+  preset = copy analyze(shader).live_in(entry_block)
+  spec layout = moves.layout_of(fitted)
+  proof moves.named_are_housed(shader.blocks, layout)
+  prove is_sound(layout, shader.blocks)
+  prove every route: List<u32> {
+    every start: Machine {
+      every fitted_start: Machine {
+        if is_route(shader.blocks, route) and are_given_alike(fitted_start, start, fitted, preset) {
+          identical(
+            run_as_written(fitted.shader.blocks, route, fitted_start).seen,
+            run_as_written(shader.blocks, route, start).seen,
+          )
+        }
+      }
+    }
+  } by {
+    if is_route(shader.blocks, route) and are_given_alike(fitted_start, start, fitted, preset) {
+      fitted_runs_agree(fitted.shader.blocks, shader.blocks, layout, route, fitted_start, start)
+    }
+  }
+
+  (fitted, preset)
+}
+
+pub spec fn are_given_alike(
+  machine: Machine,
+  plain: Machine,
+  fitted: Fitted,
+  preset: BitSet,
+) -> Bool {
+  identical(machine.seen, plain.seen) and every v in 0..fitted.homes.size {
+    if preset.has(v) {
+      identical(machine.at(moves.home_number(v, moves.layout_of(fitted))), plain.at(v))
+    }
+  }
+}
+
+// Whether the exits are the same, apart perhaps from their selectors.
+pub spec fn choose_alike(a: Exit, b: Exit) -> Bool {
+  match a {
+    :branch(_, then, otherwise) => b is :branch(_, x, y) and x == then and y == otherwise
+    :switch(_, cases, otherwise) => b is :switch(_, x, y) and x == cases and y == otherwise
+    :jump(_) | :finish | :discard => a == b
+  }
+}
+
+// Fitting renames variables and adds moves. So in this kind of run, a value doesn't record the
+// variables that it was made from, and a move just copies one. Each variable is its own register.
+pub spec fn run_as_written(blocks: [Block], route: [u32], start: Machine) -> Machine {
+  last = route.last() else return start
+  block = blocks.get(last) else return start
+  run_as_written(blocks, route[..route.size - 1], start)
+    .doing_all(block.instructions)
+    .leaving(block.exit)
+}
+
+spec fn Machine.at(self, v: Int) -> Value { @registers.get(v) else :junk }
+
+spec fn Machine.doing_all(self, instructions: [Instruction]) -> Machine {
+  last = instructions.last() else return self
+  @doing_all(instructions[..instructions.size - 1]).doing(last)
+}
+
+spec fn Machine.doing(self, instruction: Instruction) -> Machine {
+  value = @result_of(instruction)
+  if instruction is :output(_, _) {
+    Machine { ..self, seen: @seen + [value] }
+  } else {
+    Machine { ..self, registers: @registers.with_entry(target_of(instruction), value) }
+  }
+}
+
+spec fn Machine.result_of(self, instruction: Instruction) -> Value {
+  match instruction {
+    :constant(_, value) => :made(:constant(0, value), [])
+    :input(_, slot) => :made(:input(0, slot), [])
+    :move(_, a) => @at(Int(a))
+    :unary(_, operator, a) => :made(:unary(0, operator, 0), [@at(Int(a))])
+    :binary(_, operator, a, b) => :made(:binary(0, operator, 0, 0), [@at(Int(a)), @at(Int(b))])
+    :mix(_, a, b, c) => :made(:mix(0, 0, 0, 0), [@at(Int(a)), @at(Int(b)), @at(Int(c))])
+    :sample(_, slot, a) => :made(:sample(0, slot, 0), [@at(Int(a))])
+    :output(slot, a) => :made(:output(slot, 0), [@at(Int(a))])
+  }
+}
+
+spec fn Machine.leaving(self, exit: Exit) -> Machine {
+  if exit is :branch(a, _, _) | :switch(a, _, _) {
+    Machine { ..self, seen: @seen + [@at(Int(a))] }
+  } else {
+    self
+  }
 }

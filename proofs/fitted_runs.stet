@@ -1,0 +1,352 @@
+// Why a fitted shader's runs agree with the original's. Between one original instruction and the
+// next, each live variable's value is in its home. Scratch is nobody's home, so loads spoil
+// nothing.
+
+part of proved
+
+spec fn is_sound(layout: Layout, blocks: [Block]) -> Bool {
+  homes = layout.homes
+  moves.has_room(layout, blocks)
+    and (every block in blocks { moves.is_housed(block, layout) })
+    and keeps_scratch_apart(layout)
+    and every a in 0..homes.size {
+      every b in 0..homes.size { homes[a] != homes[b] or not meaning.clash(blocks, a, b) }
+    }
+}
+
+spec fn keeps_scratch_apart(layout: Layout) -> Bool {
+  (every j in 0..layout.scratch.size {
+    every i in 0..j { layout.scratch[i] != layout.scratch[j] }
+  })
+    and every home in layout.homes {
+      every register in layout.scratch { not fit_meaning.is_in_register(home, register) }
+    }
+}
+
+spec fn Machine.mirrors(
+  self,
+  plain: Machine,
+  layout: Layout,
+  blocks: [Block],
+  block: Int,
+  index: Int,
+) -> Bool {
+  opaque
+  identical(@seen, plain.seen) and every v in 0..layout.homes.size {
+    if moves.has_home(v, layout) and meaning.is_live(blocks, block, index, v) {
+      identical(@at(moves.home_number(v, layout)), plain.at(v))
+    }
+  }
+}
+
+// Whether it's the earlier machine, apart perhaps from scratch and one variable's home.
+spec fn Machine.keeps_homes(self, earlier: Machine, layout: Layout, except: Int) -> Bool {
+  every v in 0..layout.homes.size {
+    number = moves.home_number(v, layout)
+    if moves.has_home(v, layout) and number != moves.home_number(except, layout) {
+      identical(@at(number), earlier.at(number))
+    }
+  }
+}
+
+proof fn doing_joins(machine: Machine, first: [Instruction], second: [Instruction]) {
+  decreases second.size
+  claim identical(machine.doing_all(first + second), machine.doing_all(first).doing_all(second))
+
+  if second.size > 0 { doing_joins(machine, first, second[..second.size - 1]) }
+}
+
+proof fn doing_one(machine: Machine, instruction: Instruction) {
+  claim identical(machine.doing_all([instruction]), machine.doing(instruction))
+}
+
+proof fn loads_fill_scratch(machine: Machine, loaded: [Variable], end: Int, layout: Layout) {
+  require moves.holds_every_home(layout), keeps_scratch_apart(layout)
+  require 0 <= end <= loaded.size <= moves.scratch_kept(layout)
+  require every v in loaded { moves.has_slot(Int(v), layout.homes) }
+  decreases end
+
+  spec after = machine.doing_all(moves.loads(loaded, end, layout))
+  claim identical(after.seen, machine.seen) and after.keeps_homes(machine, layout, -1)
+  claim every n in 0..end {
+    identical(after.at(layout.scratch[n]), machine.at(moves.home_number(Int(loaded[n]), layout)))
+  }
+
+  if end > 0 {
+    loads_fill_scratch(machine, loaded, end - 1, layout)
+    spec load: Instruction =
+      :move(moves.scratch(end - 1, layout), moves.home(loaded[end - 1], layout))
+    prove identical(after, machine.doing_all(moves.loads(loaded, end - 1, layout)).doing(load))
+  }
+}
+
+// Whether the instruction's work has been done, and nothing else that matters has changed.
+spec fn Machine.has_done(
+  self,
+  earlier: Machine,
+  plain: Machine,
+  instruction: Instruction,
+  layout: Layout,
+) -> Bool {
+  target = target_of(instruction)
+  identical(@seen, plain.doing(instruction).seen)
+    and @keeps_homes(earlier, layout, target)
+    and (target < 0
+      or identical(@at(moves.home_number(target, layout)), plain.result_of(instruction)))
+}
+
+spec fn Machine.is_ready(self, plain: Machine, instruction: Instruction, layout: Layout) -> Bool {
+  moves.holds_every_home(layout)
+    and keeps_scratch_apart(layout)
+    and moves.has_homes(instruction, layout)
+    and moves.scratch_taken(instruction, layout.homes) <= moves.scratch_kept(layout)
+    and identical(@seen, plain.seen)
+    and every v in moves.operands(instruction) {
+      identical(@at(moves.home_number(Int(v), layout)), plain.at(Int(v)))
+    }
+}
+
+proof fn move_is_done(
+  machine: Machine,
+  plain: Machine,
+  target: Variable,
+  source: Variable,
+  layout: Layout,
+) {
+  spec instruction = Instruction.move(target, source)
+
+  require machine.is_ready(plain, instruction, layout)
+
+  claim machine.doing_all(moves.rewritten(instruction, layout))
+    .has_done(machine, plain, instruction, layout)
+
+  prove identical(machine.at(moves.home_number(Int(source), layout)), plain.at(Int(source)))
+  if moves.has_slot(Int(target), layout.homes) and moves.has_slot(Int(source), layout.homes) {
+    spec load: Instruction = :move(moves.scratch(0, layout), moves.home(source, layout))
+    spec store: Instruction = :move(moves.home(target, layout), moves.scratch(0, layout))
+    doing_one(machine, load)
+    prove identical(machine.doing_all([load, store]), machine.doing(load).doing(store))
+  } else {
+    doing_one(machine, :move(moves.home(target, layout), moves.home(source, layout)))
+  }
+}
+
+proof fn renaming_keeps_the_result(
+  machine: Machine,
+  plain: Machine,
+  instruction: Instruction,
+  loaded: [Variable],
+  layout: Layout,
+) {
+  require every v in moves.operands(instruction) {
+    identical(machine.at(Int(moves.read_from(v, loaded, layout))), plain.at(Int(v)))
+  }
+
+  spec renamed = moves.renamed(instruction, loaded, layout)
+  spec target = target_of(instruction)
+  claim identical(machine.result_of(renamed), plain.result_of(instruction)) by { cases instruction }
+  claim target_of(renamed)
+    == if target < 0 { -1 } else { Int(moves.held_in(moves.numbered(target), layout)) }
+
+  spec operands = moves.operands(instruction)
+  prove every n in 0..3 {
+    if n < operands.size {
+      identical(
+        machine.at(Int(moves.read_from(operands[n], loaded, layout))),
+        plain.at(Int(operands[n])),
+      )
+    }
+  }
+}
+
+proof fn operation_is_done(
+  machine: Machine,
+  plain: Machine,
+  instruction: Instruction,
+  layout: Layout,
+) {
+  require machine.is_ready(plain, instruction, layout), instruction is not :move(_, _)
+  claim machine.doing_all(moves.rewritten(instruction, layout))
+    .has_done(machine, plain, instruction, layout)
+
+  spec loaded = moves.to_load(moves.operands(instruction), layout.homes)
+  spec loads = moves.loads(loaded, loaded.size, layout)
+  spec renamed = moves.renamed(instruction, loaded, layout)
+  spec stores = moves.stores(instruction, layout)
+  spec ready = machine.doing_all(loads)
+  loads_fill_scratch(machine, loaded, loaded.size, layout)
+  prove every v in moves.operands(instruction) { moves.has_home(Int(v), layout) }
+  prove every v in moves.operands(instruction) {
+    identical(ready.at(Int(moves.read_from(v, loaded, layout))), plain.at(Int(v)))
+  }
+
+  renaming_keeps_the_result(ready, plain, instruction, loaded, layout)
+  doing_joins(machine, loads + [renamed], stores)
+  prove identical(machine.doing_all(loads + [renamed]), ready.doing(renamed))
+  result_is_stored(ready, plain, instruction, renamed, layout)
+}
+
+proof fn result_is_stored(
+  machine: Machine,
+  plain: Machine,
+  instruction: Instruction,
+  renamed: Instruction,
+  layout: Layout,
+) {
+  spec target = target_of(instruction)
+
+  require moves.holds_every_home(layout), keeps_scratch_apart(layout)
+  require target < 0 or moves.has_home(target, layout)
+  require moves.scratch_kept(layout) > 0 or not moves.has_slot(target, layout.homes)
+  require identical(machine.seen, plain.seen),
+    identical(machine.result_of(renamed), plain.result_of(instruction))
+  require target_of(renamed)
+    == if target < 0 { -1 } else { Int(moves.held_in(moves.numbered(target), layout)) }
+
+  claim machine.doing(renamed)
+    .doing_all(moves.stores(instruction, layout))
+    .has_done(machine, plain, instruction, layout)
+
+  if moves.has_slot(target, layout.homes) {
+    doing_one(machine.doing(renamed), moves.stores(instruction, layout)[0])
+  }
+}
+
+proof fn fitted_steps_agree(
+  blocks: [Block],
+  layout: Layout,
+  block: Int,
+  index: Int,
+  machine: Machine,
+  plain: Machine,
+) {
+  require is_sound(layout, blocks),
+    0 <= block < blocks.size,
+    0 <= index < blocks[block].instructions.size
+  require machine.mirrors(plain, layout, blocks, block, index)
+
+  spec instruction = blocks[block].instructions[index]
+  spec after = machine.doing_all(moves.rewritten(instruction, layout))
+  claim after.mirrors(plain.doing(instruction), layout, blocks, block, index + 1)
+
+  meaning.step_back_over(blocks, block, index)
+  prove moves.has_homes(instruction, layout)
+  prove every v in moves.operands(instruction) {
+    moves.has_home(Int(v), layout) and meaning.reads(instruction, Int(v))
+  }
+
+  prove machine.is_ready(plain, instruction, layout)
+  if instruction is :move(target, source) {
+    move_is_done(machine, plain, target, source, layout)
+  } else {
+    operation_is_done(machine, plain, instruction, layout)
+  }
+
+  // What's live afterward clashes with the target, and so is in another home.
+  meaning.store_would_overwrite(blocks, block, index)
+  spec target = target_of(instruction)
+  prove target < 0 or moves.has_home(target, layout)
+  prove every v in 0..layout.homes.size {
+    if v != target and moves.has_home(v, layout) and meaning.is_live(blocks, block, index + 1, v) {
+      moves.home_number(v, layout) != moves.home_number(target, layout)
+    }
+  }
+}
+
+proof fn fitted_instructions_agree(
+  blocks: [Block],
+  layout: Layout,
+  block: Int,
+  end: Int,
+  machine: Machine,
+  plain: Machine,
+) {
+  require is_sound(layout, blocks),
+    0 <= block < blocks.size,
+    0 <= end <= blocks[block].instructions.size
+  require machine.mirrors(plain, layout, blocks, block, 0)
+  decreases end
+
+  spec instructions = blocks[block].instructions
+  claim machine.doing_all(moves.all_rewritten(instructions, end, layout))
+    .mirrors(plain.doing_all(instructions[..end]), layout, blocks, block, end)
+
+  if end > 0 {
+    spec earlier = moves.all_rewritten(instructions, end - 1, layout)
+    fitted_instructions_agree(blocks, layout, block, end - 1, machine, plain)
+    fitted_steps_agree(
+      blocks,
+      layout,
+      block,
+      end - 1,
+      machine.doing_all(earlier),
+      plain.doing_all(instructions[..end - 1]),
+    )
+    doing_joins(machine, earlier, moves.rewritten(instructions[end - 1], layout))
+  }
+}
+
+proof fn fitted_exits_agree(
+  blocks: [Block],
+  layout: Layout,
+  block: Int,
+  machine: Machine,
+  plain: Machine,
+) {
+  require is_sound(layout, blocks), 0 <= block < blocks.size
+  require machine.mirrors(plain, layout, blocks, block, blocks[block].instructions.size)
+
+  spec exit = blocks[block].exit
+  spec loads = moves.loads_for_exit(exit, layout)
+  spec after = machine.doing_all(loads).leaving(moves.renamed_exit(exit, layout))
+  claim identical(after.seen, plain.leaving(exit).seen)
+  claim every next in 0..blocks.size {
+    if leads_to(exit, next) { after.mirrors(plain.leaving(exit), layout, blocks, next, 0) }
+  }
+
+  meaning.step_back_over_exit(blocks, block)
+  if loads.size > 0 { doing_one(machine, loads[0]) }
+  prove after.keeps_homes(machine, layout, -1)
+}
+
+proof fn fitted_runs_agree(
+  fitted: [Block],
+  blocks: [Block],
+  layout: Layout,
+  route: [u32],
+  start: Machine,
+  plain_start: Machine,
+) {
+  require is_sound(layout, blocks),
+    moves.are_rewritten(fitted, blocks, layout),
+    is_route(blocks, route)
+  require start.mirrors(plain_start, layout, blocks, 0, 0)
+  decreases route.size
+
+  spec (end, plain_end) =
+    (run_as_written(fitted, route, start), run_as_written(blocks, route, plain_start))
+  spec block = Int(route[route.size - 1])
+  claim identical(end.seen, plain_end.seen)
+  claim every next in 0..blocks.size {
+    if leads_to(blocks[block].exit, next) { end.mirrors(plain_end, layout, blocks, next, 0) }
+  }
+
+  spec earlier = route[..route.size - 1]
+  if earlier.size > 0 {
+    fitted_runs_agree(fitted, blocks, layout, earlier, start, plain_start)
+  }
+
+  spec (before, plain_before) =
+    (run_as_written(fitted, earlier, start), run_as_written(blocks, earlier, plain_start))
+  spec instructions = blocks[block].instructions
+  spec rewritten = moves.all_rewritten(instructions, instructions.size, layout)
+  fitted_instructions_agree(blocks, layout, block, instructions.size, before, plain_before)
+  fitted_exits_agree(
+    blocks,
+    layout,
+    block,
+    before.doing_all(rewritten),
+    plain_before.doing_all(instructions),
+  )
+  doing_joins(before, rewritten, moves.loads_for_exit(blocks[block].exit, layout))
+}
