@@ -124,6 +124,20 @@ pub spec fn lacks_scratch(blocks: [Block], budget: Int, pins: [Pin]) -> Bool {
   }
 }
 
+// Whether this order takes away all the unpinned variables, each clashing with fewer of those that
+// are left than the budget has registers.
+pub spec fn takes_all_away(order: [Size], shader: Shader, budget: Int, pins: [Pin]) -> Bool {
+  opaque
+  (blocks, count) = (shader.blocks, shader.variable_names.size)
+  (every v in order { v < count })
+    and (every v in 0..count {
+      order.has(v) == (is_named(blocks, v) and not is_pinned(blocks, pins, v))
+    })
+    and every i, v in order {
+      range_list(0, count).count(w => clash(blocks, v, w) and not order[..i].has(w)) < budget
+    }
+}
+
 // If anything is spilled, scratch is the three highest registers without a pin, and nobody's home.
 pub spec fn has_its_scratch(fitted: Fitted, blocks: [Block], budget: Int, pins: [Pin]) -> Bool {
   scratch = fitted.scratch

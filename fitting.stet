@@ -7,10 +7,11 @@ part proofs/fitting
 import ./clashes { Clashes }
 import ./fit_meaning {
   are_homes_for, are_lowest, are_spills_fair, has_its_scratch, is_spilled, is_valid_request,
-  lacks_scratch, spilled_cost,
+  lacks_scratch, spilled_cost, takes_all_away,
 }
 import ./homes { Assignment, Home }
 import ./layout { Layout }
+import ./meaning
 import ./moves { is_laid_out }
 import ./request { FitError, Pin, Request, are_the_clashes }
 import ./shader { Shader, Variable }
@@ -47,10 +48,23 @@ internal fn Fitted.new(
       and result.spill_cost == spilled_cost(result.homes, shader.blocks, weights)
   }
 
+  claim every order: List<Size> {
+    if is_valid_request(shader, budget, pins, weights)
+        and takes_all_away(order, shader, budget, pins) {
+      succeeds and every home in result.homes { not is_spilled(home) }
+    }
+  }
+
   claim if succeeds { is_laid_out(result, shader.blocks, budget) }
 
   request = Request(shader, clashes, budget, pins, weights)
   proof pins_are_the_requests(request, shader, pins, weights)
+  prove every order: List<Size> {
+    if takes_all_away(order, shader, budget, pins) { homes.takes_all_away(order, request) }
+  } by {
+    order_suits_the_request(order, request, shader, pins, weights)
+  }
+
   assignment = homes.assign(request)
   spec assigned = assignment
   layout = Layout(shader.blocks, assignment.homes, assignment.scratch)

@@ -3,7 +3,7 @@
 
 pub module
 
-part proofs/homes
+part proofs/homes, proofs/taking_away
 
 import ./bit_set { BitSet }
 import ./clashes { Clashes }
@@ -39,10 +39,22 @@ internal data Assignment { homes: List<Home?>, scratch: List<Size> }
 
 internal fn assign(request: Request) -> Assignment fails FitError {
   claim if succeeds { result.meets(request) } else { lacks_scratch(request) }
+  claim every order: List<Size> {
+    if takes_all_away(order, request) { succeeds and result.scratch.size == 0 }
+  }
 
   unpinned = costliest_first(request)
   all = BitSet.full(request.budget)
-  hoped = give_lowest(request.pinned, hardest_first(unpinned, request), all, request.clashes)
+  turns = hardest_first(unpinned, request)
+  hoped = give_lowest(request.pinned, turns, all, request.clashes)
+  prove if puts_back(turns, turns.reversed(), request) {
+    every turn in 0..turns.size { hoped[turns[turn]] is not none }
+  } by {
+    prove every turn in 0..turns.size { hoped[turns[turn]] is not none } by {
+      turn_finds_a_register(turn, hoped, turns, all, request)
+    }
+  }
+
   if unpinned.all(v => hoped[v] is not none) { return without_spills(hoped, proof_only(request)) }
 
   scratch = scratch_for(request)
@@ -64,7 +76,9 @@ internal fn assign(request: Request) -> Assignment fails FitError {
 
 // Lists the named variables that have no pin.
 fn costliest_first(request: Request) -> List<Size> {
-  claim are_the_unpinned(result, request) and are_by_cost(result, request)
+  claim are_the_unpinned(result, request)
+    and are_by_cost(result, request)
+    and has_no_repeats(result)
 
   var unpinned = List<Size>()
   for v, cost in request.costs {
@@ -79,29 +93,81 @@ fn costliest_first(request: Request) -> List<Size> {
 // reverse, after any that couldn't be taken away.
 fn hardest_first(unpinned: [Size], request: Request) -> List<Size> {
   proved require are_the_unpinned(unpinned, request)
+  proved require has_no_repeats(unpinned)
   claim are_the_unpinned(result, request)
+  claim every order: List<Size> {
+    if takes_all_away(order, request) { puts_back(result, result.reversed(), request) }
+  }
 
-  var clashes_left =
-    List.filled_by(request.costs.size, v => request.clashes.of(Variable(v)).count())
+  var clashes_left = count_clashes(request.clashes, request.costs.size)
   var easy = unpinned.filter(v => clashes_left[v] < request.budget), taken = 0
+  prove every v, count in clashes_left {
+    count == count_left(v, easy, 0, clashes_left.size, request.clashes)
+  } by {
+    later_ones_dont_count(v, [], easy, 0, clashes_left.size, request.clashes)
+  }
+
   while taken < easy.size {
-    invariant are_the_easy(easy, clashes_left, request)
+    invariant have_been_taken(easy, taken, clashes_left, request)
 
-    for other in request.clashes.of(Variable(easy[taken])).members() {
-      invariant are_the_easy(easy, clashes_left, request) and taken < easy.size
-      invariant every v: Int {
-        if _rest.has_left(v) { request.clashes.holds(easy[taken], v) }
-      }
-
-      clashes_left[other] -= 1
-      is_now_easy = clashes_left[other] == request.budget - 1
-      if is_now_easy and request.pinned[other] is none { easy.push(other) }
-    }
-
+    spec (easy_before, left_before) = (easy, clashes_left)
+    take_away(easy[taken], edit easy, edit clashes_left, request)
+    proof next_is_taken(easy, clashes_left, easy_before, left_before, taken, request)
     taken += 1
   }
 
-  unpinned.filter(v => clashes_left[v] >= request.budget) + easy.reversed()
+  hard = unpinned.filter(v => clashes_left[v] >= request.budget)
+  prove every order: List<Size> {
+    if takes_all_away(order, request) { hard.size == 0 }
+  } by {
+    none_is_missed(order, order.size, easy, clashes_left, request)
+    prove every v in unpinned { clashes_left[v] < request.budget }
+  }
+
+  turns = hard + easy.reversed()
+  prove if turns.size == easy.size { turns.reversed() == easy }
+  turns
+}
+
+fn count_clashes(clashes: Clashes, variable_count: Size) -> List<Int> {
+  proved require variable_count == clashes.variable_count()
+  claim result.size == variable_count
+  claim every v, count in result { count == count_left(v, [], 0, variable_count, clashes) }
+
+  var counts = List<Int>()
+  for v in 0..variable_count {
+    others = clashes.of(Variable(v))
+    proof none_gone_leaves_all(v, [], others, variable_count, clashes)
+    counts.push(others.count())
+  }
+
+  counts
+}
+
+// Lists any variables that are easy now that this one is gone.
+fn take_away(gone: Size, edit easy: List<Size>, edit clashes_left: [Int], request: Request) {
+  proved require are_the_easy(easy, clashes_left, request), has_no_repeats(easy)
+  claim are_the_easy(easy, clashes_left, request) and has_no_repeats(easy)
+  claim old easy.size <= easy.size and every i, v in old easy { easy[i] == v }
+  claim every v, count in clashes_left {
+    count == (old clashes_left)[v] - Int(request.clashes.holds(gone, v))
+  }
+
+  for other in request.clashes.of(Variable(gone)).members() {
+    invariant are_the_easy(easy, clashes_left, request) and has_no_repeats(easy)
+    invariant old easy.size <= easy.size and every i, v in old easy { easy[i] == v }
+    invariant every v: Int {
+      if _rest.has_left(v) { request.clashes.holds(gone, v) }
+    }
+
+    invariant every v, count in clashes_left {
+      count == (old clashes_left)[v] - Int(request.clashes.holds(gone, v) and not _rest.has_left(v))
+    }
+
+    clashes_left[other] -= 1
+    is_now_easy = clashes_left[other] == request.budget - 1
+    if is_now_easy and request.pinned[other] is none { easy.push(other) }
+  }
 }
 
 // The costliest go first, so a variable only loses a register to one that costs as much.

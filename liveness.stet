@@ -7,8 +7,8 @@ import ./bit_set
 import ./checkpoints { Checkpoints }
 import ./clashes
 import ./fit_meaning {
-  are_homes_for, are_lowest, are_spills_fair, has_its_scratch, is_valid_request, lacks_scratch,
-  spilled_cost,
+  are_homes_for, are_lowest, are_spills_fair, has_its_scratch, is_spilled, is_valid_request,
+  lacks_scratch, spilled_cost, takes_all_away,
 }
 import ./fitting
 import ./flow { LiveSets }
@@ -160,6 +160,13 @@ pub fn fit(shader: Shader, budget: Int, pins: [Pin] = [], weights: [Int]? = none
       and are_lowest(result, shader.blocks, pins)
       and are_spills_fair(result, shader.blocks, budget, pins, weights)
       and result.spill_cost == spilled_cost(result.homes, shader.blocks, weights)
+  }
+
+  claim every order: List<Size> {
+    if is_valid_request(shader, budget, pins, weights)
+        and takes_all_away(order, shader, budget, pins) {
+      succeeds and every home in result.homes { not is_spilled(home) }
+    }
   }
 
   claim if succeeds { is_laid_out(result, shader.blocks, budget) }
