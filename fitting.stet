@@ -11,7 +11,6 @@ import ./fit_meaning {
 }
 import ./homes { Assignment, Home }
 import ./layout { Layout }
-import ./meaning
 import ./moves { is_laid_out }
 import ./request { FitError, Pin, Request, are_the_clashes }
 import ./shader { Shader, Variable }
@@ -58,7 +57,6 @@ internal fn Fitted.new(
   claim if succeeds { is_laid_out(result, shader.blocks, budget) }
 
   request = Request(shader, clashes, budget, pins, weights)
-  proof pins_are_the_requests(request, shader, pins, weights)
   prove every order: List<Size> {
     if takes_all_away(order, shader, budget, pins) { homes.takes_all_away(order, request) }
   } by {

@@ -101,12 +101,6 @@ fn hardest_first(unpinned: [Size], request: Request) -> List<Size> {
 
   var clashes_left = count_clashes(request.clashes, request.costs.size)
   var easy = unpinned.filter(v => clashes_left[v] < request.budget), taken = 0
-  prove every v, count in clashes_left {
-    count == count_left(v, easy, 0, clashes_left.size, request.clashes)
-  } by {
-    later_ones_dont_count(v, [], easy, 0, clashes_left.size, request.clashes)
-  }
-
   while taken < easy.size {
     invariant have_been_taken(easy, taken, clashes_left, request)
 
@@ -124,9 +118,7 @@ fn hardest_first(unpinned: [Size], request: Request) -> List<Size> {
     prove every v in unpinned { clashes_left[v] < request.budget }
   }
 
-  turns = hard + easy.reversed()
-  prove if turns.size == easy.size { turns.reversed() == easy }
-  turns
+  hard + easy.reversed()
 }
 
 fn count_clashes(clashes: Clashes, variable_count: Size) -> List<Int> {
@@ -154,8 +146,6 @@ fn take_away(gone: Size, edit easy: List<Size>, edit clashes_left: [Int], reques
   }
 
   for other in request.clashes.of(Variable(gone)).members() {
-    invariant are_the_easy(easy, clashes_left, request) and has_no_repeats(easy)
-    invariant old easy.size <= easy.size and every i, v in old easy { easy[i] == v }
     invariant every v: Int {
       if _rest.has_left(v) { request.clashes.holds(gone, v) }
     }
@@ -178,7 +168,6 @@ fn give_by_cost(unpinned: [Size], scratch: [Size], request: Request) -> List<Siz
 
   var allowed = BitSet.full(request.budget)
   for _at, register in scratch {
-    invariant allowed.limit == request.budget
     invariant every n in 0..request.budget { allowed.has(n) != scratch[.._at].has(n) }
 
     allowed.remove(register)
@@ -196,6 +185,7 @@ fn give_lowest(given: [Size?], order: [Size], allowed: BitSet, clashes: Clashes)
 
   var numbers = copy given
   for _turn, v in order {
+    // Each number that a variable passed over had gone to a clashing one before its turn.
     invariant are_given(numbers, given, order, _turn, allowed, clashes)
 
     spec before = numbers
@@ -212,7 +202,6 @@ fn lowest_free(v: Size, numbers: [Size?], allowed: BitSet, clashes: Clashes) -> 
 
   var free = copy allowed
   for other in clashes.of(Variable(v)).members() {
-    invariant free.limit == allowed.limit
     invariant every w: Int {
       if _rest.has_left(w) { clashes.holds(v, w) }
     }
@@ -236,7 +225,6 @@ fn scratch_for(request: Request) -> List<Size> fails FitError {
 
   var without_pin = BitSet.full(request.budget)
   for _at, pin in request.pinned {
-    invariant without_pin.limit == request.budget
     invariant every n in 0..request.budget {
       without_pin.has(n) != any v in 0.._at { is_number(request.pinned[v], n) }
     }
@@ -272,7 +260,6 @@ fn with_slots(registers: [Size?], spilled: [Size], clashes: Clashes) -> List<Hom
   slots = give_lowest(no_slots, spilled, BitSet.full(spilled.size), clashes)
   var homes = as_homes(registers)
   for _at, v in spilled {
-    invariant homes.size == registers.size
     invariant every w, home in homes {
       if spilled[.._at].has(w) {
         home is some(:slot(n)) and slots[w] == n

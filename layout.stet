@@ -35,9 +35,7 @@ pub fn Layout.new(blocks: [Block], take homes: List<Home?>, take scratch: List<S
   }
 
   if register_count + slot_count > 1 << 32 { panic("there are too many variables to number") }
-  layout = Layout { homes, scratch, register_count, slot_count }
-  prove needed <= moves.scratch_kept(layout)
-  layout
+  Layout { homes, scratch, register_count, slot_count }
 }
 
 // Returns the most scratch registers that any instruction or exit takes.
@@ -45,9 +43,7 @@ fn scratch_needed(blocks: [Block], homes: [Home?]) -> Int {
   claim result >= 0 and every block in blocks { takes_at_most(result, block, homes) }
 
   var needed = 0
-  for _number, block in blocks {
-    invariant needed >= 0 and every done in blocks[.._number] { takes_at_most(needed, done, homes) }
-
+  for block in blocks {
     spec before = needed
     for _at, instruction in block.instructions {
       invariant needed >= before

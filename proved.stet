@@ -269,7 +269,6 @@ pub fn fitted_into(shader: Shader, budget: Int, pins: [Pin], weights: [Int]?) ->
   preset = copy analyze(shader).live_in(entry_block)
   spec layout = moves.layout_of(fitted)
   proof moves.named_are_housed(shader.blocks, layout)
-  prove is_sound(layout, shader.blocks)
   prove every route: List<u32> {
     every start: Machine {
       every fitted_start: Machine {

@@ -148,8 +148,6 @@ fn costs_of(shader: Shader, weights: [Int]?) -> List<Int> {
 
   var costs = List.filled(shader.variable_names.size, 0)
   for number, block in shader.blocks {
-    invariant every v, cost in costs { cost == cost_before(shader.blocks, weights, number, v) }
-
     add_costs(edit costs, block, if weights is some(given) { given[number] } else { 1 })
   }
 
@@ -178,9 +176,7 @@ fn register_for_each(shader: Shader, budget: Int, pins: [Pin]) -> List<Size?> fa
   }
 
   var pinned = List<Size?>.filled(shader.variable_names.size, none)
-  for _at, pin in pins {
-    invariant are_valid_pins(pins[.._at], pinned.size, budget) and are_the_pins(pinned, pins[.._at])
-
+  for pin in pins {
     v = Int(pin.variable)
     if v >= pinned.size { fail :pin_on_unknown_variable(pin.variable) }
     if not (0 <= pin.register < budget) { fail :pin_outside_budget(named(shader, v), pin.register) }
@@ -208,12 +204,6 @@ fn check_pins_are_apart(shader: Shader, clashes: Clashes, pinned: [Size?]) fails
   claim succeeds == are_apart(pinned, clashes)
 
   for a, pin in pinned {
-    invariant every done in 0..a {
-      every b in 0..pinned.size {
-        pinned[done] is none or pinned[done] != pinned[b] or not clashes.holds(done, b)
-      }
-    }
-
     register = pin else continue
     for b in clashes.of(Variable(a)).members() {
       invariant every other: Int {

@@ -56,10 +56,6 @@ proof fn doing_joins(machine: Machine, first: [Instruction], second: [Instructio
   if second.size > 0 { doing_joins(machine, first, second[..second.size - 1]) }
 }
 
-proof fn doing_one(machine: Machine, instruction: Instruction) {
-  claim identical(machine.doing_all([instruction]), machine.doing(instruction))
-}
-
 proof fn loads_fill_scratch(machine: Machine, loaded: [Variable], end: Int, layout: Layout) {
   require moves.holds_every_home(layout), keeps_scratch_apart(layout)
   require 0 <= end <= loaded.size <= moves.scratch_kept(layout)
@@ -72,12 +68,7 @@ proof fn loads_fill_scratch(machine: Machine, loaded: [Variable], end: Int, layo
     identical(after.at(layout.scratch[n]), machine.at(moves.home_number(Int(loaded[n]), layout)))
   }
 
-  if end > 0 {
-    loads_fill_scratch(machine, loaded, end - 1, layout)
-    spec load: Instruction =
-      :move(moves.scratch(end - 1, layout), moves.home(loaded[end - 1], layout))
-    prove identical(after, machine.doing_all(moves.loads(loaded, end - 1, layout)).doing(load))
-  }
+  if end > 0 { loads_fill_scratch(machine, loaded, end - 1, layout) }
 }
 
 // Whether the instruction's work has been done, and nothing else that matters has changed.
@@ -119,16 +110,6 @@ proof fn move_is_done(
 
   claim machine.doing_all(moves.rewritten(instruction, layout))
     .has_done(machine, plain, instruction, layout)
-
-  prove identical(machine.at(moves.home_number(Int(source), layout)), plain.at(Int(source)))
-  if moves.has_slot(Int(target), layout.homes) and moves.has_slot(Int(source), layout.homes) {
-    spec load: Instruction = :move(moves.scratch(0, layout), moves.home(source, layout))
-    spec store: Instruction = :move(moves.home(target, layout), moves.scratch(0, layout))
-    doing_one(machine, load)
-    prove identical(machine.doing_all([load, store]), machine.doing(load).doing(store))
-  } else {
-    doing_one(machine, :move(moves.home(target, layout), moves.home(source, layout)))
-  }
 }
 
 proof fn renaming_keeps_the_result(
@@ -144,19 +125,9 @@ proof fn renaming_keeps_the_result(
 
   spec renamed = moves.renamed(instruction, loaded, layout)
   spec target = target_of(instruction)
-  claim identical(machine.result_of(renamed), plain.result_of(instruction)) by { cases instruction }
+  claim identical(machine.result_of(renamed), plain.result_of(instruction))
   claim target_of(renamed)
     == if target < 0 { -1 } else { Int(moves.held_in(moves.numbered(target), layout)) }
-
-  spec operands = moves.operands(instruction)
-  prove every n in 0..3 {
-    if n < operands.size {
-      identical(
-        machine.at(Int(moves.read_from(operands[n], loaded, layout))),
-        plain.at(Int(operands[n])),
-      )
-    }
-  }
 }
 
 proof fn operation_is_done(
@@ -175,14 +146,9 @@ proof fn operation_is_done(
   spec stores = moves.stores(instruction, layout)
   spec ready = machine.doing_all(loads)
   loads_fill_scratch(machine, loaded, loaded.size, layout)
-  prove every v in moves.operands(instruction) { moves.has_home(Int(v), layout) }
-  prove every v in moves.operands(instruction) {
-    identical(ready.at(Int(moves.read_from(v, loaded, layout))), plain.at(Int(v)))
-  }
 
   renaming_keeps_the_result(ready, plain, instruction, loaded, layout)
   doing_joins(machine, loads + [renamed], stores)
-  prove identical(machine.doing_all(loads + [renamed]), ready.doing(renamed))
   result_is_stored(ready, plain, instruction, renamed, layout)
 }
 
@@ -206,10 +172,6 @@ proof fn result_is_stored(
   claim machine.doing(renamed)
     .doing_all(moves.stores(instruction, layout))
     .has_done(machine, plain, instruction, layout)
-
-  if moves.has_slot(target, layout.homes) {
-    doing_one(machine.doing(renamed), moves.stores(instruction, layout)[0])
-  }
 }
 
 proof fn fitted_steps_agree(
@@ -230,12 +192,7 @@ proof fn fitted_steps_agree(
   claim after.mirrors(plain.doing(instruction), layout, blocks, block, index + 1)
 
   meaning.step_back_over(blocks, block, index)
-  prove moves.has_homes(instruction, layout)
-  prove every v in moves.operands(instruction) {
-    moves.has_home(Int(v), layout) and meaning.reads(instruction, Int(v))
-  }
 
-  prove machine.is_ready(plain, instruction, layout)
   if instruction is :move(target, source) {
     move_is_done(machine, plain, target, source, layout)
   } else {
@@ -245,7 +202,6 @@ proof fn fitted_steps_agree(
   // What's live afterward clashes with the target, and so is in another home.
   meaning.store_would_overwrite(blocks, block, index)
   spec target = target_of(instruction)
-  prove target < 0 or moves.has_home(target, layout)
   prove every v in 0..layout.homes.size {
     if v != target and moves.has_home(v, layout) and meaning.is_live(blocks, block, index + 1, v) {
       moves.home_number(v, layout) != moves.home_number(target, layout)
@@ -305,8 +261,6 @@ proof fn fitted_exits_agree(
   }
 
   meaning.step_back_over_exit(blocks, block)
-  if loads.size > 0 { doing_one(machine, loads[0]) }
-  prove after.keeps_homes(machine, layout, -1)
 }
 
 proof fn fitted_runs_agree(

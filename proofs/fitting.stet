@@ -33,25 +33,6 @@ proof fn rules_are_kept(
   pins_are_the_requests(request, shader, pins, weights)
 }
 
-proof fn counts_agree(
-  v: Int,
-  order: [Size],
-  gone: Int,
-  end: Int,
-  clashes: Clashes,
-  shader: Shader,
-) {
-  require are_the_clashes(clashes, shader),
-    0 <= gone <= order.size,
-    0 <= v < shader.variable_names.size
-  require 0 <= end <= shader.variable_names.size
-  decreases end
-  claim homes.count_left(v, order, gone, end, clashes) == range_list(0, end)
-    .count(w => meaning.clash(shader.blocks, v, w) and not order[..gone].has(w))
-
-  if end > 0 { counts_agree(v, order, gone, end - 1, clashes, shader) }
-}
-
 proof fn order_suits_the_request(
   order: [Size],
   request: Request,
@@ -63,11 +44,4 @@ proof fn order_suits_the_request(
   require is_valid_request(shader, request.budget, pins, weights)
   require takes_all_away(order, shader, request.budget, pins)
   claim homes.takes_all_away(order, request)
-
-  pins_are_the_requests(request, shader, pins, weights)
-  prove every i, v in order {
-    homes.count_left(v, order, i, request.costs.size, request.clashes) < request.budget
-  } by {
-    counts_agree(v, order, i, request.costs.size, request.clashes, shader)
-  }
 }

@@ -131,11 +131,8 @@ proof fn turn_is_taken(
   require is_lowest_free(numbers[order[turn]], order[turn], before, allowed, clashes)
   claim are_given(numbers, given, order, turn + 1, allowed, clashes)
 
-  // A variable that's listed twice gets the same answer again.
+  // A variable that's listed twice gets the same number again.
   spec v = order[turn]
-  prove every i in 0..turn {
-    if order[i] == v { numbers[v] == before[v] }
-  }
 
   prove before[v] is none or numbers[v] == before[v]
 }

@@ -53,11 +53,8 @@ proof fn rewritten_is_allowed(instruction: Instruction, layout: Layout) {
       Int(read_from(v, loaded, layout)) < layout.register_count
     }
 
-    prove uses_only(renamed(instruction, loaded, layout), layout.register_count) by {
-      cases instruction
-    }
+    prove uses_only(renamed(instruction, loaded, layout), layout.register_count)
 
-    prove are_allowed([renamed(instruction, loaded, layout)], layout)
     prove are_allowed(stores(instruction, layout), layout)
   }
 }
@@ -84,7 +81,6 @@ proof fn block_is_allowed(block: Block, original: Block, layout: Layout) {
   claim are_allowed(block.instructions, layout) and selects_only(block.exit, layout.register_count)
 
   all_are_allowed(original, original.instructions.size, layout)
-  prove are_allowed(loads_for_exit(original.exit, layout), layout)
 }
 
 pub proof fn blocks_are_allowed(blocks: [Block], originals: [Block], layout: Layout) {
@@ -100,26 +96,10 @@ pub proof fn blocks_are_allowed(blocks: [Block], originals: [Block], layout: Lay
   } by {
     block_is_allowed(block, originals[n], layout)
   }
-
-  prove every block in blocks { leads_only_below(block.exit, blocks.size) }
 }
 
 pub proof fn named_are_housed(blocks: [Block], layout: Layout) {
   require meaning.is_well_formed(blocks, layout.homes.size)
   require every v, home in layout.homes { home is not none or not fit_meaning.is_named(blocks, v) }
   claim every block in blocks { is_housed(block, layout) }
-
-  prove every block in blocks {
-    every v in 0..layout.homes.size { has_home(v, layout) or not fit_meaning.is_named_in(block, v) }
-  }
-
-  prove every block in blocks {
-    every instruction in block.instructions { has_homes(instruction, layout) }
-  } by {
-    prove every v in 0..layout.homes.size {
-      if reads(instruction, v) or meaning.writes(instruction, v) { has_home(v, layout) }
-    }
-
-    cases instruction
-  }
 }

@@ -42,8 +42,13 @@ pub proof fn live_is_named(blocks: [Block], block: Int, index: Int, v: Int) {
 pub proof fn clashing_are_named(blocks: [Block], a: Int, b: Int) {
   claim if clash(blocks, a, b) { is_named(blocks, a) and is_named(blocks, b) }
 
+  // Each of a clashing pair is written, or else is live. It may be live at the entry.
   live_is_named(blocks, 0, 0, a)
+
+  // The same goes for b.
   live_is_named(blocks, 0, 0, b)
+
+  // Or it may be live after a store to the other.
   prove every number, block in blocks {
     every index in 0..block.instructions.size {
       (is_named(blocks, a) or not is_live(blocks, number, index + 1, a))

@@ -143,6 +143,8 @@ proof fn none_is_missed(
 
   if end > 0 {
     none_is_missed(order, end - 1, easy, clashes_left, request)
+
+    // All that came before it in that order are gone here too, so it has no more clashes left.
     more_gone_leaves_fewer(
       order[end - 1],
       order,
@@ -152,7 +154,6 @@ proof fn none_is_missed(
       request.costs.size,
       request.clashes,
     )
-    prove is_unpinned(order[end - 1], request) and clashes_left[order[end - 1]] < request.budget
   }
 }
 
@@ -198,25 +199,6 @@ spec fn is_held_by_one_left(
   }
 }
 
-proof fn held_number_is_counted(
-  n: Int,
-  numbers: [Size?],
-  v: Int,
-  order: [Size],
-  gone: Int,
-  end: Int,
-  clashes: Clashes,
-) {
-  decreases max(end, 0)
-  claim count_below(n + 1, numbers, v, order, gone, end, clashes)
-    >= count_below(n, numbers, v, order, gone, end, clashes)
-      + Int(is_held_by_one_left(n, numbers, v, order, gone, end, clashes))
-
-  if end > 0 {
-    held_number_is_counted(n, numbers, v, order, gone, end - 1, clashes)
-  }
-}
-
 proof fn each_number_takes_one(
   limit: Int,
   numbers: [Size?],
@@ -234,7 +216,6 @@ proof fn each_number_takes_one(
 
   if limit > 0 {
     each_number_takes_one(limit - 1, numbers, v, order, gone, clashes)
-    held_number_is_counted(limit - 1, numbers, v, order, gone, numbers.size, clashes)
   }
 }
 
@@ -257,13 +238,8 @@ proof fn turn_finds_a_register(
   if registers[v] is none {
     prove every i in 0..turn { not is_among(turns[i], easy, gone) }
     prove every w, pin in request.pinned { pin is none or not is_among(w, easy, gone) }
-    prove every n in 0..request.budget {
-      is_held_by_one_left(n, registers, v, easy, gone, registers.size, request.clashes)
-    } by {
-      prove was_taken(n, turn, registers, request.pinned, turns, request.clashes)
-    }
 
+    // Each register would be held by a different one of those that were left, which are too few.
     each_number_takes_one(request.budget, registers, v, easy, gone, request.clashes)
-    prove v == easy[gone]
   }
 }
