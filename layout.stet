@@ -12,7 +12,11 @@ import ./shader { Block, Instruction, Shader, Variable }
 // The new shader's variables are this many registers, and then this many slots.
 pub data Layout { homes: List<Home?>, scratch: List<Size>, register_count: Size, slot_count: Size }
 
-pub fn Layout.new(blocks: [Block], take homes: List<Home?>, take scratch: List<Size>) -> Layout {
+internal fn Layout.new(
+  blocks: [Block],
+  take homes: List<Home?>,
+  take scratch: List<Size>,
+) -> Layout {
   proved require every j in 0..scratch.size {
     every i in 0..j { scratch[i] < scratch[j] }
   }
@@ -89,7 +93,7 @@ fn spilled_operands(instruction: Instruction, homes: [Home?]) -> List<Variable> 
   spilled
 }
 
-pub fn Layout.rewrite(self, shader: Shader) -> Shader {
+internal fn Layout.rewrite(self, shader: Shader) -> Shader {
   proved require has_room(self, shader.blocks),
     every block in shader.blocks { is_housed(block, self) }
   claim result.variable_names.size == @register_count + @slot_count
