@@ -96,7 +96,7 @@ A useless store still clashes, so strip a shader before you fit it.
 - A store that only dead stores read is useless, but isn't dead.
 - "About a second" for useless stores covers 5,000 blocks and variables. Twice as many can take several seconds, as the table under Speed shows.
 - "About a second" doesn't cover millions of switch cases. With 5,000 blocks and variables, a hard graph settles in 0.8 s on four cores if it has a million cases, and in 8 s if it has ten million.
-- Clashes are dense however few pairs there are, and are meant for up to some tens of thousands of variables. For 100,000 they take 1.6 GB.
+- Clashes are dense however few pairs there are, and are meant for up to some tens of thousands of variables. For 100,000 they take 1.6 GB. `fit` works them out too.
 - Using another builder's variable or block is the caller's mistake. It's only noticed when its number is out of range, and otherwise stands for this builder's with that number.
 - A block that's never reached counts like any other. Its reads count, and its stores can be dead and can add clashes.
 
@@ -126,8 +126,16 @@ An analysis keeps up to a bit for each block and variable, and `clashes()` up to
 
 While it runs, it keeps three bits for each block and each variable that's needed across blocks.
 
+`fit` analyzes the shader, and then goes through each variable's clashes a few times, on one core. test/budgets.stet times it with budgets from 3 to 65,536, and test/large.stet with a budget of 64:
+
+| Blocks, and variables | Every variable clashing with every other | The eight graphs above | With their switch cases |
+|-|-|-|-|
+| 5,000 | up to 0.3 s | up to 0.3 s | up to 0.7 s |
+
+With every pair clashing, it takes up to 1 s and 74 MB for 10,000, and 3.5 s and 224 MB for 20,000.
+
 ## What's proved, and what's only tested
-The proofs cover sets and shaders of every size, and the tuned code itself, including what runs on other cores. meaning.stet defines "live", "dead", "useless" and "clash" for them in about 250 lines, so read that to see just what they say.
+The proofs cover sets and shaders of every size, and the tuned code itself, including what runs on other cores. meaning.stet defines "live", "dead", "useless" and "clash" for them in about 250 lines, so read that to see just what they say. fit_meaning.stet and moves.stet do the same for fitting.
 
 Proved about sets:
 - Each call that makes or changes a set leaves exactly the members that an array of true and false values would have, and reports a change exactly when there was one. `is_empty`, `count` and `==` are right too.
@@ -152,17 +160,25 @@ Proved about useless stores:
 - Dropping them never changes a run's outputs or the values that it branches on.
 - Once they're dropped, no store is useless or dead.
 
+Proved about fitting:
+- The fitted shader has the original's outputs and branches on the same values, whatever the operations compute, so long as a move copies. Only the variables that are live at the entry need to be given their values.
+- It's the original with homes in place of variables, and with just the moves that are listed above. It has every variable and block that it names, uses no register outside the budget, and names a slot only in a move to or from a register.
+- Just the named variables have homes, each pin on one is kept, and clashing variables never share a home. The four rules above for spills, scratch and the lowest home hold, and `spill_cost` is the spilled variables' total cost.
+- A bad budget, weight or pin is always refused, and so are clashing pins. Anything else is refused only if fewer than three registers have no pin, and the unpinned variables can't all be taken away.
+
 Where the proofs stop:
-- They're about calls that return. That a call with valid arguments doesn't panic is only tested, and so is that `useless_stores` and the rest of the analysis end. An index or a sum that isn't proved safe is checked as it runs, so such a bug would panic, and not give a wrong answer.
+- They're about calls that return. That a call with valid arguments doesn't panic is only tested, and so is that `useless_stores`, `fit` and the rest of the analysis end. An index or a sum that isn't proved safe is checked as it runs, so such a bug would panic, and not give a wrong answer.
+- That `fit` leaves no named variable without a home is checked on every call that has had to consider spilling, with a panic.
 - They assume the claims of Stet's standard library, and that work on several cores has a plain loop's result.
 
 Only tested:
-- Speed. test/large.stet fails if analyzing 5,000 blocks and variables takes more than 3 s, and both it and test/chains.stet fail if finding their useless stores does. Memory is only measured by hand.
+- Speed. test/large.stet fails if analyzing 5,000 blocks and variables takes more than 3 s, and both it and test/chains.stet fail if finding their useless stores does. It and test/budgets.stet fail if fitting them does. Memory is only measured by hand.
 - That a job sets aside room for a search just once, and only if one of its bands needs it.
 - Which fault a `BuildError` names, apart from `no_blocks`, and its message.
+- Which fault a `FitError` names, and its message. That a fitted shader has no more registers and slots than it needs, what they're called, and that the same input gives the same answer.
 - How often and in what order `each_read` visits operands, and the order in which `each_successor` visits blocks.
 - That a new project can add the package, and then prove and run the example above (test/importer.sh).
 
-The answers are also compared with versions that were written apart from the analysis and from meaning.stet. A slow search gets small random shaders, an interpreter runs shaders of up to 1,800 variables, and a plain analysis gets up to 4,000, or 20,000 for liveness and dead stores alone. All three check useless stores too, with up to 1,800 variables. In test/large.stet, liveness is compared for a sample of the variables, and test/batch.stet checks a digest of its answers.
+The answers are also compared with versions that were written apart from the analysis and from meaning.stet. A slow search gets small random shaders, an interpreter runs shaders of up to 1,800 variables, and a plain analysis gets up to 4,000, or 20,000 for liveness and dead stores alone. All three check useless stores too, with up to 1,800 variables. In test/large.stet, liveness is compared for a sample of the variables, and test/batch.stet checks a digest of its answers. Fitted shaders of up to 1,500 variables are run by the interpreter, and checked against each rule by tests/fit_rules.tests.
 
 Checked at run time, with a panic: adding or removing a number that a set has no room for, combining sets with different limits, removing an exit, and filling or looking up a block, place or variable that doesn't exist. tests/misuse.tests tries each of those.

@@ -2,7 +2,7 @@
 
 import sim
 import tasks
-import ../liveness { BitSet, BlockId, Builder, Place, Shader, Variable, analyze }
+import ../liveness { BitSet, BlockId, Builder, Place, Shader, Variable, analyze, fit }
 
 fn panics(call: concurrent fn()) -> Bool {
   sim.allow_panics(1)
@@ -100,4 +100,6 @@ test "a variable that doesn't exist can't be looked up, on either side of a clas
   expect panics(() => { _ = analyze(shader).clashes().of(variable).count() }) == (variable != 0)
   expect panics(() => { _ = analyze(shader).clashes().has(variable, 0) }) == (variable != 0)
   expect panics(() => { _ = analyze(shader).clashes().has(0, variable) }) == (variable != 0)
+  fitted = fit(shader, 1)
+  expect panics(() => { _ = fitted.variable_for(variable) }) == (variable != 0)
 }
