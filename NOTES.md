@@ -1,7 +1,7 @@
 # Notes
 
 ## Open questions
-None.
+- Should a ring of blocks keep a load? If each is entered only from the one before, the ring is never reached, and none of its loads is earlier than the others. For now each block starts with what the one before left, like any other. So two blocks that each output `a` and jump to the other both lose their load. No run can tell.
 
 ## Rules that must always hold
 1. Every set operation gives what a plain array of true and false values would, and says that it changed the set exactly when it did.
@@ -15,12 +15,14 @@ None.
 9. Exactly the useless stores are listed, so once they're dropped, no store is useless or dead. A store is needed if some path from just after it reads its variable before overwriting it, and that read is by an output, a selector or a needed store. Every other store is useless.
 10. A shader that's been fitted into a budget of registers does just what the original does, if each variable that's live at the entry is given its value in its home.
 11. A fitted shader keeps every pin, uses no register outside the budget, and names a slot only in a move to or from a register.
-12. Fitting 5,000 blocks and variables takes about a second, whatever the budget.
+12. Fitting 5,000 blocks and variables takes about a second, whatever the budget, and whatever order the blocks are in.
 13. Each named variable has one home, and clashing variables never share one. The same input always gives the same homes.
 14. Nothing is spilled if the unpinned variables can be taken away one at a time, each clashing with fewer of those that are left than the budget has registers.
 15. If anything is spilled, the three highest registers without a pin are scratch, and are nobody's home. A variable is spilled only if, in each other register, those that clash with it include a pinned one, or together cost at least as much as it does.
 16. An unpinned variable never passes over a lower register, scratch apart, or a lower slot, where nothing clashes with it.
 17. Fitting adds only the loads and stores of spilled variables, and keeps every block, instruction and exit.
+18. A load is left out exactly when the scratch register that it would fill has that variable's value already, from an earlier load or store of that variable. A block that can only be entered from one other block starts with what that one left in scratch, and any other starts with nothing.
+19. Leaving out a load changes nothing else: not the rest of the fitted shader, the homes, scratch, cost, numbers of registers and slots, or refusals.
 
 ## Other rules
 - An instruction reads its operands before it writes, so its result may take the register of an operand that dies there.
@@ -34,3 +36,7 @@ None.
 - A pin on a variable that's never named doesn't stop its register from being scratch.
 - If a call to `fit` has several faults, it reports the first of these: the budget, the weights, each pin in turn, clashing pins, and a budget that's too small.
 - A shader that rule 14 doesn't cover may still fit with no spill, but `fit` doesn't search for a way. So it may spill, or call a budget too small, where a cleverer choice of registers exists.
+- The entry starts with nothing in scratch, even if just one block leads back to it. So does a block that leads to itself.
+- After a move between two slots, the lowest scratch register has both variables' values. If the move's load was left out, it also keeps those that it had.
+- Any write to a variable makes the copies of it in scratch stale, even `a = a`. Variables that share a slot don't stand in for each other.
+- An original move from a slot to a register isn't a load that fitting adds, so it always stays as it is.
