@@ -58,17 +58,16 @@ test "five variables that clash fit five registers, and with four only the costl
 
   fitted = fit(five_at_once(), 4)
   expect homes_of(fitted) == "r0 s1 s2 s3 s0" and fitted.spill_cost == 11
-  expect counts_of(fitted) == (3, 4) and instruction_count(fitted.shader) == 10 + 10
+  expect counts_of(fitted) == (3, 4) and instruction_count(fitted.shader) == 10 + 9
   lines = lines_of(fitted.shader, 0).join("; ")
   expect lines.contains("r1 = s1; r2 = s2; r0 = mix r0 r1 r2")
-  expect lines.contains("r1 = s0; r1 = add r1 r1; s0 = r1")
+  expect lines.ends_with("r1 = s0; r1 = add r1 r1; s0 = r1; output 0 r0; output 1 r1; finish")
 }
 
 test "a loop's weight keeps its variable in a register" {
   even = fit(five_around_a_loop(), 4)
   expect homes_of(even) == "r0 s0 s1 s2 s3" and even.spill_cost == 10
-  expect lines_of(even.shader, 1).join("; ")
-    == "r1 = s0; r1 = sin r1; s0 = r1; r1 = s0; branch r1 1 2"
+  expect lines_of(even.shader, 1).join("; ") == "r1 = s0; r1 = sin r1; s0 = r1; branch r1 1 2"
   weighted = fit(five_around_a_loop(), 4, weights: [1, 10, 1])
   expect homes_of(weighted) == "s0 r0 s1 s2 s3" and weighted.spill_cost == 13
   expect lines_of(weighted.shader, 1) == ["r0 = sin r0", "branch r0 1 2"]
@@ -86,8 +85,9 @@ fn live_at_the_entry() -> Shader {
 test "scratch is below a pin on the highest register" {
   fitted = fit(live_at_the_entry(), 4, pins([(a, 3)]))
   expect homes_of(fitted) == "r3 s0 s1 s2 s3 s0" and fitted.spill_cost == 6
-  expect lines_of(fitted.shader, 0)[6..8] == ["r0 = s3", "s0 = r0"]
-  expect instruction_count(fitted.shader) == 11
+  expect lines_of(fitted.shader, 0)[6..].join("; ")
+    == "r0 = s3; s0 = r0; output 0 r0; output 0 r3; finish"
+  expect instruction_count(fitted.shader) == 10
 }
 
 test "a spilled variable that's only moved to and from registers takes no scratch" {

@@ -1,5 +1,5 @@
 // Rewrites a shader with homes in place of its variables, and with the loads and stores that its
-// spilled variables need.
+// spilled variables need. A load is left out if scratch has the value already.
 
 import ./fit_meaning
 import ./homes { Home }
@@ -7,6 +7,7 @@ import ./moves {
   all_rewritten, are_rewritten, has_room, is_housed, is_rewritten, loads, names_slots_only_in_moves,
   operands, renamed, rewritten, scratch_taken, takes_at_most, to_load,
 }
+import ./scratch { Scratch }
 import ./shader { Block, Instruction, Shader, Variable }
 
 // The new shader's variables are this many registers, and then this many slots.
@@ -72,17 +73,17 @@ fn scratch_needed_by(instruction: Instruction, homes: [Home?]) -> Int {
 
 fn is_spilled(variable: Variable, homes: [Home?]) -> Bool { homes[Int(variable)] is some(:slot(_)) }
 
-fn if_spilled(variable: Variable?, homes: [Home?]) -> Variable? {
+internal fn if_spilled(variable: Variable?, homes: [Home?]) -> Variable? {
   if is_spilled(try variable, homes) { variable } else { none }
 }
 
-fn stays_one_move(instruction: Instruction, homes: [Home?]) -> Bool {
+internal fn stays_one_move(instruction: Instruction, homes: [Home?]) -> Bool {
   instruction is :move(target, source)
     and not (is_spilled(target, homes) and is_spilled(source, homes))
 }
 
 // Lists each once, in the order of the operands. The nth is loaded into the nth scratch register.
-fn spilled_operands(instruction: Instruction, homes: [Home?]) -> List<Variable> {
+internal fn spilled_operands(instruction: Instruction, homes: [Home?]) -> List<Variable> {
   claim result == to_load(operands(instruction), homes)
 
   var spilled = List<Variable>()
@@ -110,14 +111,15 @@ internal fn Layout.rewrite(self, shader: Shader) -> Shader {
 fn Layout.rewrite_block(self, block: Block) -> Block {
   claim is_rewritten(result, block, self)
 
-  var instructions = List<Instruction>()
+  var instructions = List<Instruction>(), held = Scratch(@homes.size)
   for _at, instruction in block.instructions {
     invariant identical(instructions, all_rewritten(block.instructions, _at, self))
 
-    @add_rewritten(edit instructions, instruction)
+    @add_rewritten(edit instructions, instruction, held)
+    held.pass(instruction, @homes)
   }
 
-  if if_spilled(block.exit.selector(), @homes) is some(selector) {
+  if if_spilled(block.exit.selector(), @homes) is some(selector) and not held.has(0, selector) {
     instructions.push(:move(@scratch_at(0), @home_of(selector)))
   }
 
@@ -132,7 +134,12 @@ fn Layout.rewrite_block(self, block: Block) -> Block {
   }
 }
 
-fn Layout.add_rewritten(self, edit instructions: List<Instruction>, instruction: Instruction) {
+fn Layout.add_rewritten(
+  self,
+  edit instructions: List<Instruction>,
+  instruction: Instruction,
+  held: Scratch,
+) {
   claim identical(instructions, old instructions + rewritten(instruction, self))
 
   if stays_one_move(instruction, @homes) and instruction is :move(target, source) {
@@ -143,7 +150,7 @@ fn Layout.add_rewritten(self, edit instructions: List<Instruction>, instruction:
   for n, operand in loaded {
     invariant identical(instructions, old instructions + loads(loaded, n, self))
 
-    instructions.push(:move(@scratch_at(n), @home_of(operand)))
+    if not held.has(n, operand) { instructions.push(:move(@scratch_at(n), @home_of(operand))) }
   }
 
   // A move between two slots is just its load and its store.

@@ -52,7 +52,6 @@ add_light:
   r2 = move s1                     live: r0 r1 s0 s1 s2 s3
   r1 = dot r1 r2                   live: r0 r1 r2 s0 s2 s3
   s1 = move r1                     live: r0 r1 s0 s2 s3
-  r1 = move s1                     live: r0 s0 s1 s2 s3
   r0 = add r0 r1                   live: r0 r1 s0 s2 s3
   r1 = move s0                     live: r0 s0 s2 s3
   r2 = move s3                     live: r0 r1 s2 s3

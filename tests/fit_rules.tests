@@ -7,6 +7,7 @@ import ../liveness { Block, Exit, Fitted, Home, Instruction, Pin, Shader, Variab
 import ./machine
 import ./plain
 import ./slow_search { reads, written_by }
+import ./spare_loads { Line, without_spare_loads }
 
 pub type Rules {
   shader: read Shader,
@@ -106,11 +107,11 @@ pub fn Rules.expect_shader(self, fitted: Fitted) {
   scratch = @registers_without_pin().last_items(3).map(register => "r{register}")
   homes = fitted.homes.map(home => if home is some(found) { "{found}" } else { "-" })
   expect fitted.shader.blocks.map(block => block.name) == @shader.blocks.map(block => block.name)
+  with_every_load = @shader.blocks.map(block => rewritten(block, homes, scratch))
   var words = Set<Text>()
-  for number, block in @shader.blocks {
-    expected = rewritten(block, homes, scratch)
+  for number, expected in without_spare_loads(with_every_load) {
     expect lines_of(fitted.shader, number) == expected
-    for line in expected { words.extend(line.words().map(word => "{word}")) }
+    for line in with_every_load[number] { words.extend(line.text.words().map(word => "{word}")) }
   }
 
   expect fitted.shader.variable_names
@@ -120,31 +121,33 @@ pub fn Rules.expect_shader(self, fitted: Fitted) {
   expect fitted.slot_count == 0 or words.has("s{fitted.slot_count - 1}")
 }
 
-fn rewritten(block: Block, homes: [Text], scratch: [Text]) -> List<Text> {
-  var lines = List<Text>()
+fn rewritten(block: Block, homes: [Text], scratch: [Text]) -> List<Line> {
+  var lines = List<Line>()
   for instruction in block.instructions {
-    target = written_by(instruction).map(v => homes[Int(v)])
     if instruction is :move(to, from) {
       (left, right) = (homes[Int(to)], homes[Int(from)])
       if left.starts_with("s") and right.starts_with("s") {
-        lines.append(["{scratch[0]} = {right}", "{left} = {scratch[0]}"])
+        _ = load([from], homes, scratch, edit lines)
+        lines.push(store(to, homes, scratch))
       } else {
-        lines.push("{left} = {right}")
+        lines.push(Line { text: "{left} = {right}", effects: [:changes(to)] })
       }
 
       continue
     }
 
     operands = load(reads(instruction), homes, scratch, edit lines)
-    if target is some(slot) and slot.starts_with("s") {
-      lines.append([line_of(instruction, scratch[0], operands), "{slot} = {scratch[0]}"])
+    target = written_by(instruction)
+    if target is some(v) and homes[Int(v)].starts_with("s") {
+      text = line_of(instruction, scratch[0], operands)
+      lines.append([Line { text, effects: [:overwrites(scratch[0])] }, store(v, homes, scratch)])
     } else {
-      lines.push(line_of(instruction, target, operands))
+      lines.push(Line { text: line_of(instruction, target.map(v => homes[Int(v)]), operands) })
     }
   }
 
   selector = load(selectors(block.exit), homes, scratch, edit lines)
-  lines + [exit_line(block.exit, selector)]
+  lines + [Line { text: exit_line(block.exit, selector) }]
 }
 
 // Adds the loads for these operands, and returns the register that each is then in.
@@ -152,17 +155,22 @@ fn load(
   operands: [Variable],
   homes: [Text],
   scratch: [Text],
-  edit lines: List<Text>,
+  edit lines: List<Line>,
 ) -> List<Text> {
   var loaded = Map<Variable, Text>()
   for v in operands {
     if homes[Int(v)].starts_with("s") and not loaded.has(v) {
-      lines.push("{scratch[loaded.size]} = {homes[Int(v)]}")
-      loaded[v] = copy scratch[loaded.size]
+      register = scratch[loaded.size]
+      lines.push(Line { text: "{register} = {homes[Int(v)]}", effects: [:loads(register, v)] })
+      loaded[v] = copy register
     }
   }
 
   operands.map(v => loaded.get(v) else homes[Int(v)])
+}
+
+fn store(v: Variable, homes: [Text], scratch: [Text]) -> Line {
+  Line { text: "{homes[Int(v)]} = {scratch[0]}", effects: [:stores(scratch[0], v), :changes(v)] }
 }
 
 // Writes out a block's instructions, and then its exit.
