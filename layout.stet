@@ -3,6 +3,7 @@
 
 import ./fit_meaning
 import ./homes { Home }
+import ./leftovers { Leftovers }
 import ./moves {
   all_rewritten, are_rewritten, has_room, is_housed, is_rewritten, loads, names_slots_only_in_moves,
   operands, renamed, rewritten, scratch_taken, takes_at_most, to_load,
@@ -103,15 +104,17 @@ internal fn Layout.rewrite(self, shader: Shader) -> Shader {
 
   registers = List.filled_by(@register_count, n => "{Home.register(n)}")
   slots = List.filled_by(@slot_count, n => "{Home.slot(n)}")
-  blocks = shader.blocks.map(block => @rewrite_block(block))
+  leftovers = Leftovers(shader.blocks, @homes)
+  blocks =
+    List.filled_by(shader.blocks.size, n => @rewrite_block(shader.blocks[n], leftovers.at_start(n)))
   proof moves.blocks_are_allowed(blocks, shader.blocks, self)
   Shader(registers + slots, blocks)
 }
 
-fn Layout.rewrite_block(self, block: Block) -> Block {
+fn Layout.rewrite_block(self, block: Block, take held: Scratch) -> Block {
   claim is_rewritten(result, block, self)
 
-  var instructions = List<Instruction>(), held = Scratch(@homes.size)
+  var instructions = List<Instruction>()
   for _at, instruction in block.instructions {
     invariant identical(instructions, all_rewritten(block.instructions, _at, self))
 

@@ -4,7 +4,7 @@
 import ./bit_set { BitSet }
 import ./homes { Home }
 import ./layout { if_spilled, spilled_operands, stays_one_move }
-import ./shader { Exit, Instruction, Variable }
+import ./shader { Block, Instruction, Variable }
 
 // A move between two slots leaves both variables in the lowest register, so a run of such moves can
 // leave any number there. The other registers are only ever loaded.
@@ -22,6 +22,12 @@ internal fn Scratch.has(self, n: Int, variable: Variable) -> Bool {
     2 => @third == variable
     else => false
   }
+}
+
+// Goes past an original block's instructions, and the load for its exit.
+internal fn Scratch.pass_block(edit self, block: Block, homes: [Home?]) {
+  for instruction in block.instructions { @pass(instruction, homes) }
+  if if_spilled(block.exit.selector(), homes) is some(selector) { @load(0, selector) }
 }
 
 // Goes past an original instruction, with the loads and the store that fitting gives it.

@@ -1,4 +1,5 @@
-import ./liveness { Fitted, Pin, Shader, fit }
+import random
+import ./liveness { BlockId, Exit, Fitted, Pin, Shader, fit }
 import ./tests/fit_rules { Rules, lines_of }
 import ./tests/samples { a, b, c, d, e, f, lettered, pins }
 
@@ -95,4 +96,87 @@ test "variables that share a slot don't stand in for each other" {
   shader = lettered(6, [(outputs([a, b, c, d]), :finish), (outputs([e, f]), :finish)])
   fitted = checked_fit(shader, 3)
   expect fitted.homes[4] == fitted.homes[5] and loads_of(fitted)[1].words().count() == 2
+}
+
+test "a block with one way in starts with what's left, and one with two starts with nothing" {
+  shader = lettered(4, [
+    (outputs([b, c, d]), :switch(a, [1, 1], 2)),
+    (outputs([a]), :jump(4)),
+    ([], :jump(3)),
+    (outputs([a]), :jump(4)),
+    (outputs([a]), :finish),
+  ])
+
+  fitted = checked_fit(shader, 3)
+  expect loads_of(fitted) == ["r0=b r0=c r0=d r0=a", "", "", "", "r0=a"]
+  expect lines_of(fitted.shader, each(1, 3)) == ["output 0 r0", "jump 4"]
+}
+
+test "each scratch register is handed on, and one heir's writes don't reach another" {
+  all: List<Instruction> = [:mix(f, a, b, c)]
+  expect loads_in([(all, :branch(f, 2, 1)), (all, :finish), ([:move(b, f)] + all, :finish)])
+    == ["r0=a r1=b r2=c", "", "r1=b"]
+}
+
+test "the entry starts with nothing, even if just one block leads back to it" {
+  expect loads_in([(outputs([a]), :jump(1)), (outputs([a]), :jump(0))]) == ["r0=a", ""]
+  expect loads_in([(outputs([a]), :jump(0))]) == ["r0=a"]
+}
+
+test "a block that leads to itself starts with nothing" {
+  first: Exit = each(:jump(1), :finish)
+  expect loads_in([(outputs([a]), first), (outputs([a]), :jump(1))]) == ["r0=a", "r0=a"]
+}
+
+test "a block that's never reached is a way in like any other" {
+  once = outputs([a])
+  expect loads_in([(once, :jump(1)), (once, :finish), (once, :jump(1))]) == ["r0=a", "r0=a", "r0=a"]
+  expect loads_in([([], :finish), (once, :finish), (once, :jump(1))]) == ["", "", "r0=a"]
+}
+
+test "in a ring that's never reached, each block starts with what the one before left" {
+  expect loads_in([([], :finish), (outputs([a, b]), :jump(2)), (outputs([b, a]), :jump(1))])
+    == ["", "r0=b", "r0=a"]
+  expect loads_in([([], :finish), (outputs([a]), :jump(2)), (outputs([a]), :jump(1))])
+    == ["", "", ""]
+
+  // Nothing in this ring puts a in scratch.
+  expect loads_in([([], :finish), ([], :jump(2)), ([], :branch(f, 1, 3)), (outputs([a]), :finish)])
+    == ["", "", "", "r0=a"]
+}
+
+// Makes blocks in chains, forks and rings, in any order. Many of their instructions are moves.
+fn tangled(edit rng: random.Rng) -> List<Draft> {
+  var nexts = List.filled_by(1 + rng.below(10), n => BlockId(n))
+  rng.shuffle(edit nexts)
+  named = [a, b, c, d, e, f][rng.below(5)..]
+  nexts.map(next => {
+    instructions = List.filled_by(rng.below(4), _ => {
+      v = List.filled_by(4, _ => named[rng.below(named.size)])
+      choices: List<Instruction> = [
+        :move(v[0], v[1]),
+        :move(v[0], v[1]),
+        :output(0, v[0]),
+        :mix(f, v[1], v[2], v[3]),
+        :binary(v[0], :add, v[1], v[2]),
+      ]
+
+      choices[rng.below(choices.size)]
+    })
+
+    selector = named[rng.below(named.size)]
+    exit: Exit = match rng.below(8) {
+      0 => :finish
+      1 | 2 => :branch(selector, next, nexts[rng.below(nexts.size)])
+      3 => :switch(selector, [next, next], next)
+      else => :jump(next)
+    }
+
+    (instructions, exit)
+  })
+}
+
+test "just the spare loads are left out, however the blocks are linked" (seed: u32) {
+  var rng = random.new(seed)
+  for _ in 0..10 { _ = loads_in(tangled(edit rng)) }
 }

@@ -45,7 +45,6 @@ check:
   r1 = move s0                     live: r0 s0 s2 s3
   branch r1 add_light done         live: r0 r1 s0 s2 s3
 add_light:
-  r1 = move s0                     live: r0 s0 s2 s3
   r1 = sample 0 r1                 live: r0 r1 s0 s2 s3
   s1 = move r1                     live: r0 r1 s0 s2 s3
   r1 = move s2                     live: r0 s0 s1 s2 s3

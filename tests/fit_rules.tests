@@ -109,7 +109,7 @@ pub fn Rules.expect_shader(self, fitted: Fitted) {
   expect fitted.shader.blocks.map(block => block.name) == @shader.blocks.map(block => block.name)
   with_every_load = @shader.blocks.map(block => rewritten(block, homes, scratch))
   var words = Set<Text>()
-  for number, expected in without_spare_loads(with_every_load) {
+  for number, expected in without_spare_loads(with_every_load, @shader) {
     expect lines_of(fitted.shader, number) == expected
     for line in with_every_load[number] { words.extend(line.text.words().map(word => "{word}")) }
   }
