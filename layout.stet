@@ -83,13 +83,21 @@ internal fn stays_one_move(instruction: Instruction, homes: [Home?]) -> Bool {
     and not (is_spilled(target, homes) and is_spilled(source, homes))
 }
 
-// Lists each once, in the order of the operands. The nth is loaded into the nth scratch register.
-internal fn spilled_operands(instruction: Instruction, homes: [Home?]) -> List<Variable> {
-  claim result == to_load(operands(instruction), homes)
+// This stands in for a List, which would be allocated several times for each instruction.
+pub type Operands { room: [Variable; 3] = [0; 3], size: Size = 0 } where size <= 3
 
-  var spilled = List<Variable>()
+internal fn Operands.items(self) -> [Variable] { @room[..@size] }
+
+// Lists each once, in the order of the operands. The nth is loaded into the nth scratch register.
+internal fn spilled_operands(instruction: Instruction, homes: [Home?]) -> Operands {
+  claim result.items() == to_load(operands(instruction), homes)
+
+  var spilled = Operands {}
   instruction.each_read(operand => {
-    if is_spilled(operand, homes) and not spilled.has(operand) { spilled.push(operand) }
+    if is_spilled(operand, homes) and not spilled.items().has(operand) {
+      spilled.room[spilled.size] = operand
+      spilled.size += 1
+    }
   })
 
   spilled
@@ -149,7 +157,8 @@ fn Layout.add_rewritten(
     return instructions.push(:move(@home_of(target), @home_of(source)))
   }
 
-  loaded = spilled_operands(instruction, @homes)
+  spilled = spilled_operands(instruction, @homes)
+  loaded = spilled.items()
   for n, operand in loaded {
     invariant identical(instructions, old instructions + loads(loaded, n, self))
 

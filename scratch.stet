@@ -10,10 +10,8 @@ import ./shader { Block, Instruction, Variable }
 // leave any number there. The other registers are only ever loaded.
 pub type Scratch { lowest: BitSet, second: Variable? = none, third: Variable? = none }
 
-// Returns scratch that has nothing in it.
-internal fn Scratch.new(variable_count: Size) -> Scratch {
-  Scratch { lowest: BitSet(variable_count) }
-}
+// Returns scratch that has nothing in it, with room for the variables below this limit.
+internal fn Scratch.new(limit: Size) -> Scratch { Scratch { lowest: BitSet(limit) } }
 
 internal fn Scratch.has(self, n: Int, variable: Variable) -> Bool {
   match n {
@@ -34,7 +32,7 @@ internal fn Scratch.pass_block(edit self, block: Block, homes: [Home?]) {
 internal fn Scratch.pass(edit self, instruction: Instruction, homes: [Home?]) {
   is_one_move = stays_one_move(instruction, homes)
   if not is_one_move {
-    for n, operand in spilled_operands(instruction, homes) { @load(n, operand) }
+    for n, operand in spilled_operands(instruction, homes).items() { @load(n, operand) }
   }
 
   target = if_spilled(instruction.target(), homes) else return
