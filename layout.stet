@@ -2,13 +2,14 @@
 // spilled variables need. A load is left out if scratch has the value already.
 
 import ./fit_meaning
+import ./held { wanted_by }
 import ./homes { Home }
 import ./leftovers { Leftovers }
 import ./moves {
   all_rewritten, are_rewritten, has_room, is_housed, is_rewritten, loads, names_slots_only_in_moves,
   operands, renamed, rewritten, scratch_taken, takes_at_most, to_load,
 }
-import ./scratch { Scratch }
+import ./scratch { Scratch, exact_finds_the_spare, step_is_right }
 import ./shader { Block, Instruction, Shader, Variable }
 
 // The new shader's variables are this many registers, and then this many slots.
@@ -114,23 +115,30 @@ internal fn Layout.rewrite(self, shader: Shader) -> Shader {
   slots = List.filled_by(@slot_count, n => "{Home.slot(n)}")
   leftovers = Leftovers(shader.blocks, @homes)
   blocks =
-    List.filled_by(shader.blocks.size, n => @rewrite_block(shader.blocks[n], leftovers.at_start(n)))
+    List.filled_by(shader.blocks.size, n => @rewrite_block(shader.blocks, n, leftovers.at_start(n)))
   proof moves.blocks_are_allowed(blocks, shader.blocks, self)
   Shader(registers + slots, blocks)
 }
 
-fn Layout.rewrite_block(self, block: Block, take held: Scratch) -> Block {
-  claim is_rewritten(result, block, self)
+fn Layout.rewrite_block(self, blocks: [Block], number: Size, take start: Scratch) -> Block {
+  proved require start.is_exact(blocks, @homes, number, 0)
+  claim is_rewritten(result, blocks, number, self)
 
-  var instructions = List<Instruction>()
+  block = blocks[number]
+  var instructions = List<Instruction>(), values = start
   for _at, instruction in block.instructions {
-    invariant identical(instructions, all_rewritten(block.instructions, _at, self))
+    invariant identical(instructions, all_rewritten(blocks, number, _at, self))
+    invariant values.is_exact(blocks, @homes, number, _at)
 
-    @add_rewritten(edit instructions, instruction, held)
-    held.pass(instruction, @homes)
+    spec before = values
+    proof exact_finds_the_spare(values, blocks, @homes, number, _at)
+    @add_rewritten(edit instructions, instruction, values)
+    values.pass(instruction, @homes)
+    proof step_is_right(values, before, blocks, @homes, number, _at)
   }
 
-  if if_spilled(block.exit.selector(), @homes) is some(selector) and not held.has(0, selector) {
+  proof exact_finds_the_spare(values, blocks, @homes, number, block.instructions.size)
+  if if_spilled(block.exit.selector(), @homes) is some(selector) and not values.has(0, selector) {
     instructions.push(:move(@scratch_at(0), @home_of(selector)))
   }
 
@@ -149,9 +157,10 @@ fn Layout.add_rewritten(
   self,
   edit instructions: List<Instruction>,
   instruction: Instruction,
-  held: Scratch,
+  values: Scratch,
 ) {
-  claim identical(instructions, old instructions + rewritten(instruction, self))
+  spec spare = values.spare_among(wanted_by(instruction, @homes))
+  claim identical(instructions, old instructions + rewritten(instruction, spare, self))
 
   if stays_one_move(instruction, @homes) and instruction is :move(target, source) {
     return instructions.push(:move(@home_of(target), @home_of(source)))
@@ -160,9 +169,9 @@ fn Layout.add_rewritten(
   spilled = spilled_operands(instruction, @homes)
   loaded = spilled.items()
   for n, operand in loaded {
-    invariant identical(instructions, old instructions + loads(loaded, n, self))
+    invariant identical(instructions, old instructions + loads(loaded, spare, n, self))
 
-    if not held.has(n, operand) { instructions.push(:move(@scratch_at(n), @home_of(operand))) }
+    if not values.has(n, operand) { instructions.push(:move(@scratch_at(n), @home_of(operand))) }
   }
 
   // A move between two slots is just its load and its store.

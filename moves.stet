@@ -5,6 +5,7 @@ part proofs/moves
 
 import ./fit_meaning { is_spilled }
 import ./fitting { Fitted }
+import ./held { is_held, wanted_at, wanted_by_exit }
 import ./homes { Home }
 import ./layout { Layout }
 import ./meaning { leads_only_below, reads, selects_only, target_of, uses_only }
@@ -55,13 +56,21 @@ pub spec fn to_load(variables: [Variable], homes: [Home?]) -> [Variable] {
   if has_slot(Int(last), homes) and not earlier.has(last) { earlier + [last] } else { earlier }
 }
 
-// The moves that load the variables before end into scratch, lowest first.
-pub spec fn loads(loaded: [Variable], end: Int, layout: Layout) -> [Instruction] {
+// For each variable that this instruction or exit needs in scratch, whether its load is left out.
+pub spec fn spare_at(blocks: [Block], homes: [Home?], block: Int, index: Int) -> [Bool] {
+  if not (0 <= block < blocks.size) { return [] }
+  wanted = wanted_at(blocks[block], index, homes)
+  range_list(0, wanted.size).map(n => is_held(blocks, homes, block, index, n, wanted[n]))
+}
+
+// The moves that load the variables before end into scratch, lowest first, less the spare ones.
+pub spec fn loads(loaded: [Variable], spare: [Bool], end: Int, layout: Layout) -> [Instruction] {
   decreases max(end, 0)
 
   if not (0 < end <= loaded.size) { return [] }
+  earlier = loads(loaded, spare, end - 1, layout)
   load: Instruction = :move(scratch(end - 1, layout), home(loaded[end - 1], layout))
-  loads(loaded, end - 1, layout) + [load]
+  if spare.get(end - 1) == true { earlier } else { earlier + [load] }
 }
 
 pub spec fn read_from(variable: Variable, loaded: [Variable], layout: Layout) -> Variable {
@@ -103,38 +112,36 @@ pub spec fn stores(instruction: Instruction, layout: Layout) -> [Instruction] {
 }
 
 // What an instruction becomes.
-pub spec fn rewritten(instruction: Instruction, layout: Layout) -> [Instruction] {
+pub spec fn rewritten(instruction: Instruction, spare: [Bool], layout: Layout) -> [Instruction] {
   opaque
   if instruction is :move(target, source) {
     if not (has_slot(Int(target), layout.homes) and has_slot(Int(source), layout.homes)) {
       return [:move(home(target, layout), home(source, layout))]
     }
 
-    return [
-      :move(scratch(0, layout), home(source, layout)),
-      :move(home(target, layout), scratch(0, layout)),
-    ]
+    return loads([source], spare, 1, layout) + stores(instruction, layout)
   }
 
   loaded = to_load(operands(instruction), layout.homes)
-  loads(loaded, loaded.size, layout)
+  loads(loaded, spare, loaded.size, layout)
     + [renamed(instruction, loaded, layout)]
     + stores(instruction, layout)
 }
 
-pub spec fn all_rewritten(instructions: [Instruction], end: Int, layout: Layout) -> [Instruction] {
+// What a block's instructions before end become.
+pub spec fn all_rewritten(blocks: [Block], block: Int, end: Int, layout: Layout) -> [Instruction] {
   decreases max(end, 0)
 
-  if not (0 < end <= instructions.size) { return [] }
-  all_rewritten(instructions, end - 1, layout) + rewritten(instructions[end - 1], layout)
+  if not (0 <= block < blocks.size and 0 < end <= blocks[block].instructions.size) { return [] }
+  spare = spare_at(blocks, layout.homes, block, end - 1)
+  all_rewritten(blocks, block, end - 1, layout)
+    + rewritten(blocks[block].instructions[end - 1], spare, layout)
 }
 
-pub spec fn loads_for_exit(exit: Exit, layout: Layout) -> [Instruction] {
-  if exit is :branch(v, _, _) | :switch(v, _, _) and has_slot(Int(v), layout.homes) {
-    [:move(scratch(0, layout), home(v, layout))]
-  } else {
-    []
-  }
+pub spec fn loads_for_exit(blocks: [Block], block: Int, layout: Layout) -> [Instruction] {
+  own = blocks.get(block) else return []
+  wanted = wanted_by_exit(own.exit, layout.homes)
+  loads(wanted, spare_at(blocks, layout.homes, block, own.instructions.size), wanted.size, layout)
 }
 
 pub spec fn renamed_exit(exit: Exit, layout: Layout) -> Exit {
@@ -145,19 +152,20 @@ pub spec fn renamed_exit(exit: Exit, layout: Layout) -> Exit {
   }
 }
 
-pub spec fn is_rewritten(block: Block, original: Block, layout: Layout) -> Bool {
+pub spec fn is_rewritten(block: Block, originals: [Block], n: Int, layout: Layout) -> Bool {
+  original = originals.get(n) else return false
   block.name == original.name
     and block.exit == renamed_exit(original.exit, layout)
     and identical(
       block.instructions,
-      all_rewritten(original.instructions, original.instructions.size, layout)
-        + loads_for_exit(original.exit, layout),
+      all_rewritten(originals, n, original.instructions.size, layout)
+        + loads_for_exit(originals, n, layout),
     )
 }
 
 pub spec fn are_rewritten(blocks: [Block], originals: [Block], layout: Layout) -> Bool {
   blocks.size == originals.size
-    and every n, original in originals { is_rewritten(blocks[n], original, layout) }
+    and every n, block in blocks { is_rewritten(block, originals, n, layout) }
 }
 
 // Whether it names a slot only if it's a move, and then only on one side.

@@ -8,6 +8,7 @@ import ./held { end_of, has_after, wanted_by }
 import ./homes { Home }
 import ./layout { if_spilled, spilled_operands, stays_one_move }
 import ./meaning { Steps }
+import ./moves
 import ./shader { Block, Instruction, Variable }
 
 // A move between two slots leaves both variables in the lowest register, so a run of such moves can

@@ -62,7 +62,7 @@ proof fn loads_fill_scratch(machine: Machine, loaded: [Variable], end: Int, layo
   require every v in loaded { moves.has_slot(Int(v), layout.homes) }
   decreases end
 
-  spec after = machine.doing_all(moves.loads(loaded, end, layout))
+  spec after = machine.doing_all(moves.loads(loaded, [], end, layout))
   claim identical(after.seen, machine.seen) and after.keeps_homes(machine, layout, -1)
   claim every n in 0..end {
     identical(after.at(layout.scratch[n]), machine.at(moves.home_number(Int(loaded[n]), layout)))
@@ -108,7 +108,7 @@ proof fn move_is_done(
 
   require machine.is_ready(plain, instruction, layout)
 
-  claim machine.doing_all(moves.rewritten(instruction, layout))
+  claim machine.doing_all(moves.rewritten(instruction, [], layout))
     .has_done(machine, plain, instruction, layout)
 }
 
@@ -137,11 +137,11 @@ proof fn operation_is_done(
   layout: Layout,
 ) {
   require machine.is_ready(plain, instruction, layout), instruction is not :move(_, _)
-  claim machine.doing_all(moves.rewritten(instruction, layout))
+  claim machine.doing_all(moves.rewritten(instruction, [], layout))
     .has_done(machine, plain, instruction, layout)
 
   spec loaded = moves.to_load(moves.operands(instruction), layout.homes)
-  spec loads = moves.loads(loaded, loaded.size, layout)
+  spec loads = moves.loads(loaded, [], loaded.size, layout)
   spec renamed = moves.renamed(instruction, loaded, layout)
   spec stores = moves.stores(instruction, layout)
   spec ready = machine.doing_all(loads)
@@ -188,7 +188,7 @@ proof fn fitted_steps_agree(
   require machine.mirrors(plain, layout, blocks, block, index)
 
   spec instruction = blocks[block].instructions[index]
-  spec after = machine.doing_all(moves.rewritten(instruction, layout))
+  spec after = machine.doing_all(moves.rewritten(instruction, [], layout))
   claim after.mirrors(plain.doing(instruction), layout, blocks, block, index + 1)
 
   meaning.step_back_over(blocks, block, index)
@@ -224,11 +224,11 @@ proof fn fitted_instructions_agree(
   decreases end
 
   spec instructions = blocks[block].instructions
-  claim machine.doing_all(moves.all_rewritten(instructions, end, layout))
+  claim machine.doing_all(moves.all_rewritten(blocks, block, end, layout))
     .mirrors(plain.doing_all(instructions[..end]), layout, blocks, block, end)
 
   if end > 0 {
-    spec earlier = moves.all_rewritten(instructions, end - 1, layout)
+    spec earlier = moves.all_rewritten(blocks, block, end - 1, layout)
     fitted_instructions_agree(blocks, layout, block, end - 1, machine, plain)
     fitted_steps_agree(
       blocks,
@@ -238,7 +238,7 @@ proof fn fitted_instructions_agree(
       machine.doing_all(earlier),
       plain.doing_all(instructions[..end - 1]),
     )
-    doing_joins(machine, earlier, moves.rewritten(instructions[end - 1], layout))
+    doing_joins(machine, earlier, moves.rewritten(instructions[end - 1], [], layout))
   }
 }
 
@@ -253,7 +253,7 @@ proof fn fitted_exits_agree(
   require machine.mirrors(plain, layout, blocks, block, blocks[block].instructions.size)
 
   spec exit = blocks[block].exit
-  spec loads = moves.loads_for_exit(exit, layout)
+  spec loads = moves.loads_for_exit(blocks, block, layout)
   spec after = machine.doing_all(loads).leaving(moves.renamed_exit(exit, layout))
   claim identical(after.seen, plain.leaving(exit).seen)
   claim every next in 0..blocks.size {
@@ -293,7 +293,7 @@ proof fn fitted_runs_agree(
   spec (before, plain_before) =
     (run_as_written(fitted, earlier, start), run_as_written(blocks, earlier, plain_start))
   spec instructions = blocks[block].instructions
-  spec rewritten = moves.all_rewritten(instructions, instructions.size, layout)
+  spec rewritten = moves.all_rewritten(blocks, block, instructions.size, layout)
   fitted_instructions_agree(blocks, layout, block, instructions.size, before, plain_before)
   fitted_exits_agree(
     blocks,
@@ -302,5 +302,5 @@ proof fn fitted_runs_agree(
     before.doing_all(rewritten),
     plain_before.doing_all(instructions),
   )
-  doing_joins(before, rewritten, moves.loads_for_exit(blocks[block].exit, layout))
+  doing_joins(before, rewritten, moves.loads_for_exit(blocks, block, layout))
 }

@@ -32,23 +32,23 @@ spec fn are_allowed(instructions: [Instruction], layout: Layout) -> Bool {
   }
 }
 
-proof fn loads_are_allowed(loaded: [Variable], end: Int, layout: Layout) {
+proof fn loads_are_allowed(loaded: [Variable], spare: [Bool], end: Int, layout: Layout) {
   require holds_every_home(layout), loaded.size <= scratch_kept(layout)
   require every v in loaded { has_slot(Int(v), layout.homes) }
   decreases max(end, 0)
-  claim are_allowed(loads(loaded, end, layout), layout)
+  claim are_allowed(loads(loaded, spare, end, layout), layout)
 
-  if end > 0 { loads_are_allowed(loaded, end - 1, layout) }
+  if end > 0 { loads_are_allowed(loaded, spare, end - 1, layout) }
 }
 
-proof fn rewritten_is_allowed(instruction: Instruction, layout: Layout) {
+proof fn rewritten_is_allowed(instruction: Instruction, spare: [Bool], layout: Layout) {
   require holds_every_home(layout), has_homes(instruction, layout)
   require scratch_taken(instruction, layout.homes) <= scratch_kept(layout)
-  claim are_allowed(rewritten(instruction, layout), layout)
+  claim are_allowed(rewritten(instruction, spare, layout), layout)
 
   if instruction is not :move(_, _) {
     spec loaded = to_load(operands(instruction), layout.homes)
-    loads_are_allowed(loaded, loaded.size, layout)
+    loads_are_allowed(loaded, spare, loaded.size, layout)
     prove every v in operands(instruction) {
       Int(read_from(v, loaded, layout)) < layout.register_count
     }
@@ -59,28 +59,31 @@ proof fn rewritten_is_allowed(instruction: Instruction, layout: Layout) {
   }
 }
 
-proof fn all_are_allowed(block: Block, end: Int, layout: Layout) {
-  require holds_every_home(layout),
-    is_housed(block, layout),
-    takes_at_most(scratch_kept(layout), block, layout.homes)
-  require end <= block.instructions.size
+proof fn all_are_allowed(blocks: [Block], n: Int, end: Int, layout: Layout) {
+  require 0 <= n < blocks.size, end <= blocks[n].instructions.size
+  require has_room(layout, blocks), is_housed(blocks[n], layout)
   decreases max(end, 0)
-  claim are_allowed(all_rewritten(block.instructions, end, layout), layout)
+  claim are_allowed(all_rewritten(blocks, n, end, layout), layout)
 
   if end > 0 {
-    all_are_allowed(block, end - 1, layout)
-    rewritten_is_allowed(block.instructions[end - 1], layout)
+    all_are_allowed(blocks, n, end - 1, layout)
+    rewritten_is_allowed(
+      blocks[n].instructions[end - 1],
+      spare_at(blocks, layout.homes, n, end - 1),
+      layout,
+    )
   }
 }
 
-proof fn block_is_allowed(block: Block, original: Block, layout: Layout) {
-  require holds_every_home(layout),
-    is_housed(original, layout),
-    takes_at_most(scratch_kept(layout), original, layout.homes)
-  require is_rewritten(block, original, layout)
+proof fn block_is_allowed(block: Block, originals: [Block], n: Int, layout: Layout) {
+  require 0 <= n < originals.size, has_room(layout, originals), is_housed(originals[n], layout)
+  require is_rewritten(block, originals, n, layout)
   claim are_allowed(block.instructions, layout) and selects_only(block.exit, layout.register_count)
 
-  all_are_allowed(original, original.instructions.size, layout)
+  spec end = originals[n].instructions.size
+  spec wanted = wanted_by_exit(originals[n].exit, layout.homes)
+  all_are_allowed(originals, n, end, layout)
+  loads_are_allowed(wanted, spare_at(originals, layout.homes, n, end), wanted.size, layout)
 }
 
 pub proof fn blocks_are_allowed(blocks: [Block], originals: [Block], layout: Layout) {
@@ -94,7 +97,7 @@ pub proof fn blocks_are_allowed(blocks: [Block], originals: [Block], layout: Lay
   prove every n, block in blocks {
     are_allowed(block.instructions, layout) and selects_only(block.exit, layout.register_count)
   } by {
-    block_is_allowed(block, originals[n], layout)
+    block_is_allowed(block, originals, n, layout)
   }
 }
 

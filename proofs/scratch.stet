@@ -157,3 +157,19 @@ proof fn step_loses_nothing(
     step_covers(after, before, blocks, homes, block, index, steps.count)
   }
 }
+
+pub spec fn Scratch.spare_among(self, wanted: [Variable]) -> [Bool] {
+  range_list(0, wanted.size).map(n => 0 <= n < 3 and @has(n, wanted[n]))
+}
+
+pub proof fn exact_finds_the_spare(
+  values: Scratch,
+  blocks: [Block],
+  homes: [Home?],
+  block: Int,
+  index: Int,
+) {
+  require 0 <= block < blocks.size, values.is_exact(blocks, homes, block, index)
+  claim values.spare_among(held.wanted_at(blocks[block], index, homes))
+    == moves.spare_at(blocks, homes, block, index)
+}
