@@ -5,6 +5,7 @@ part proofs/runs, proofs/fitted_runs
 
 import ./bit_set { BitSet }
 import ./fit_meaning
+import ./held
 import ./layout { Layout }
 import ./liveness { Clashes, Fitted, Pin, analyze, fit, useless_stores }
 import ./meaning { leads_to, target_of }
