@@ -25,20 +25,12 @@ internal fn Leftovers.new(blocks: [Block], homes: [Home?]) -> Leftovers {
     nothing,
   }
 
-  if last_spilled is none {
-    proof nothing_is_held_without_slots(leftovers.nothing, blocks, homes)
-    return leftovers
-  }
+  if last_spilled is none { return leftovers }
 
   // In reverse postorder a block comes after its source, so one sweep is enough, unless it begins a
   // loop that's never reached. Then it takes up to three.
   graph = Graph(blocks)
-  loop {
-    invariant leftovers.is_sound(blocks, homes)
-
-    if leftovers.sweep(graph, blocks, homes) { break }
-  }
-
+  while not leftovers.sweep(graph, blocks, homes) {}
   proof settled_are_exact(leftovers, blocks, homes)
   leftovers
 }
@@ -53,7 +45,6 @@ fn Leftovers.sweep(edit self, graph: Graph, blocks: [Block], homes: [Home?]) -> 
 
   var is_handed_on = List.filled(blocks.size, false), is_settled = true
   for _at, node in reverse graph.nodes {
-    invariant @is_sound(blocks, homes) and is_handed_on.size == blocks.size
     invariant every block in 0..blocks.size {
       if graph.ranks[block] >= _at {
         (if is_settled { @is_up_to_date(blocks, homes, block) })

@@ -202,12 +202,6 @@ proof fn move_is_done(
   spec after = machine.doing_all(moves.rewritten(instruction, spare, layout))
   claim after.has_done(machine, plain, instruction, layout)
   claim after.keeps_scratch(machine.loading(instruction, spare, layout), plain, instruction, layout)
-
-  if not held.is_one_move(instruction, layout.homes) {
-    prove held.wanted_by(instruction, layout.homes) == [source]
-    loads_fill_scratch(machine, plain, [source], spare, 1, layout)
-    doing_joins(machine, moves.loads([source], spare, 1, layout), moves.stores(instruction, layout))
-  }
 }
 
 proof fn renaming_keeps_the_result(
@@ -327,6 +321,7 @@ proof fn held_are_still_there(
   spec plain_after = if own is some(instruction) { plain.doing(instruction) } else { plain }
   claim after.has_the_held(plain_after, layout, blocks, block, index + 1)
 
+  // What's held afterward was just stored, or was there after the loads and hasn't been written.
   prove every n in 0..moves.scratch_kept(layout) {
     every v: Variable {
       if held.is_held(blocks, layout.homes, block, index + 1, n, v) {
@@ -335,15 +330,6 @@ proof fn held_are_still_there(
     }
   } by {
     held.held_past(blocks, layout.homes, block, index, n, v)
-    prove moves.has_slot(Int(v), layout.homes)
-    prove if held.is_ready(blocks, layout.homes, block, index, n, v) {
-      identical(ready.at(layout.scratch[n]), plain.at(Int(v)))
-    }
-
-    prove if own is some(:move(target, source))
-        and not held.is_one_move(:move(target, source), layout.homes) {
-      wanted == [source]
-    }
   }
 }
 
@@ -360,6 +346,7 @@ proof fn held_are_handed_on(
   claim machine.leaving(moves.renamed_exit(blocks[block].exit, layout))
     .has_the_held(plain.leaving(blocks[block].exit), layout, blocks, next, 0)
 
+  // If the next block starts with anything, this one is its only way in.
   prove every n in 0..moves.scratch_kept(layout) {
     every v: Variable {
       if held.is_held(blocks, layout.homes, next, 0, n, v) {
@@ -369,10 +356,6 @@ proof fn held_are_handed_on(
   } by {
     held.held_at_start(blocks, layout.homes, next, n, v)
   }
-}
-
-proof fn entry_holds_nothing(machine: Machine, plain: Machine, layout: Layout, blocks: [Block]) {
-  claim machine.has_the_held(plain, layout, blocks, 0, 0)
 }
 
 proof fn fitted_steps_agree(
@@ -530,8 +513,6 @@ proof fn fitted_runs_agree(
   spec earlier = route[..route.size - 1]
   if earlier.size > 0 {
     fitted_runs_agree(fitted, blocks, layout, earlier, start, plain_start)
-  } else {
-    entry_holds_nothing(start, plain_start, layout, blocks)
   }
 
   spec (before, plain_before) =

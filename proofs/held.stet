@@ -97,14 +97,7 @@ pub proof fn held_past(
   claim is_held(blocks, homes, block, index + 1, n, v) == expected
 
   spec wanted = wanted_at(own, index, homes).get(n) else v
-  prove every steps: Steps {
-    if is_held_within(blocks, homes, block, index + 1, n, v, steps.count) { expected }
-  } by {
-    steps_show_held(blocks, homes, block, index, n, v, steps.count)
-    steps_show_held(blocks, homes, block, index, n, wanted, steps.count)
-  }
 
-  steps_show_held(blocks, homes, block, index + 1, n, v, 0)
   prove every one: Steps {
     every other: Steps {
       if is_held_within(blocks, homes, block, index, n, v, one.count)
@@ -117,7 +110,6 @@ pub proof fn held_past(
     spec most = max(one.count, other.count)
     more_steps_find_more(blocks, homes, block, index, n, one.count, most)
     more_steps_find_more(blocks, homes, block, index, n, other.count, most)
-    steps_show_held(blocks, homes, block, index + 1, n, v, most)
   }
 }
 
@@ -137,15 +129,5 @@ pub proof fn held_at_start(blocks: [Block], homes: [Home?], block: Int, n: Int, 
     }
   } by {
     steps_show_held(blocks, homes, block, 0, n, v, steps.count + 1)
-  }
-
-  prove every source in 0..blocks.size {
-    every steps: Steps {
-      if is_held_within(blocks, homes, source, end_of(blocks[source]), n, v, steps.count - 1) {
-        is_held(blocks, homes, source, end_of(blocks[source]), n, v)
-      }
-    }
-  } by {
-    steps_show_held(blocks, homes, source, end_of(blocks[source]), n, v, steps.count - 1)
   }
 }

@@ -75,7 +75,6 @@ proof fn start_covers(
   if count >= 0 and leftovers.ways_in[block] is :only_from(source) {
     spec steps = Steps { count: count - 1 }
     start_covers(leftovers, blocks, homes, source, steps.count)
-    prove leftovers.is_up_to_date(blocks, homes, source)
     prove leftovers.at_ends[source].covers(
       blocks,
       homes,
@@ -107,9 +106,4 @@ proof fn settled_are_exact(leftovers: Leftovers, blocks: [Block], homes: [Home?]
   } by {
     start_is_exact(leftovers, blocks, homes, block)
   }
-}
-
-proof fn nothing_is_held_without_slots(nothing: Scratch, blocks: [Block], homes: [Home?]) {
-  require nothing.is_empty(), every home in homes { home is not some(:slot(_)) }
-  claim every block in 0..blocks.size { nothing.is_exact(blocks, homes, block, 0) }
 }

@@ -81,9 +81,7 @@ proof fn block_is_allowed(block: Block, originals: [Block], n: Int, layout: Layo
   claim are_allowed(block.instructions, layout) and selects_only(block.exit, layout.register_count)
 
   spec end = originals[n].instructions.size
-  spec wanted = wanted_by_exit(originals[n].exit, layout.homes)
   all_are_allowed(originals, n, end, layout)
-  loads_are_allowed(wanted, spare_at(originals, layout.homes, n, end), wanted.size, layout)
 }
 
 pub proof fn blocks_are_allowed(blocks: [Block], originals: [Block], layout: Layout) {

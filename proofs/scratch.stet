@@ -121,21 +121,6 @@ pub proof fn step_is_right(
   }
 }
 
-proof fn step_covers(
-  after: Scratch,
-  before: Scratch,
-  blocks: [Block],
-  homes: [Home?],
-  block: Int,
-  index: Int,
-  steps: Int,
-) {
-  require 0 <= block < blocks.size, 0 <= index, after.follows(before, blocks[block], index, homes)
-  claim if before.covers(blocks, homes, block, index, steps) {
-    after.covers(blocks, homes, block, index + 1, steps)
-  }
-}
-
 proof fn step_loses_nothing(
   after: Scratch,
   before: Scratch,
@@ -148,14 +133,6 @@ proof fn step_loses_nothing(
   require 0 <= block < blocks.size, 0 <= index, after.follows(before, blocks[block], index, homes)
   require before.comes_from(start, blocks, homes, block, index)
   claim after.comes_from(start, blocks, homes, block, index + 1)
-
-  prove every steps: Steps {
-    if before.covers(blocks, homes, block, index, steps.count) {
-      after.covers(blocks, homes, block, index + 1, steps.count)
-    }
-  } by {
-    step_covers(after, before, blocks, homes, block, index, steps.count)
-  }
 }
 
 pub spec fn Scratch.spare_among(self, wanted: [Variable]) -> [Bool] {
