@@ -67,7 +67,7 @@ A store is *needed* if some path from just after it reads its variable before ov
 |-|-|
 | `homes` | For each variable, `:register(n)`, or `:slot(n)` if it's *spilled*. One that's never named has none, and its pin is checked and then ignored. |
 | `scratch` | The scratch registers, which are described below. There are none unless something is spilled. |
-| `spill_cost` | The spilled variables' total cost. |
+| `spill_cost` | The spilled variables' total cost, which counts even the loads that are left out. |
 | `shader` | The same blocks, instructions and exits, with homes in place of variables. |
 | `register_count`, `slot_count` | That shader's variables are r0 up to the highest register that it uses, and then the slots from s0. |
 | `variable_for(original)` | A variable's home, as one of those. If it's live at the entry, give it its value there. |
@@ -79,9 +79,14 @@ Clashing variables never share a home, and the same input always gives the same 
 - An unpinned variable never passes over a lower register, scratch apart, or a lower slot, where nothing clashes with it.
 
 Only a move names a slot, and never on both sides. So these moves are added, and no others:
-- Just before an instruction or exit, each different spilled variable that it reads is loaded into scratch, lowest first, in operand order.
+- Just before an instruction or exit, each different spilled variable that it reads is loaded into scratch, lowest first, in operand order, unless it's there already.
 - A spilled target is written to the lowest scratch register, and stored straight afterward.
-- An original move stays one move, unless both sides are spilled. Then it becomes a load and a store through the lowest scratch register.
+- An original move stays one move, unless both sides are spilled. Then it becomes a load and a store through the lowest scratch register, and that load may be left out too.
+
+A load is left out when the scratch register that it would fill has that variable's value already, from an earlier load or store of that variable. A value that's in a different scratch register is still loaded.
+- The value lasts until the register is overwritten or the variable is written. A move between two slots leaves both of its variables in the register.
+- A block that can only be entered from one other block starts with what that one left in scratch, however long such a chain is. Any other block starts with nothing, and so does the entry.
+- An exit that names a block twice counts once, and a block that's never reached counts like any other.
 
 `fit` fails with a `FitError` that says what's at fault, for:
 - a budget or weight out of range, or the wrong number of weights;
@@ -134,8 +139,10 @@ While it runs, it keeps three bits for each block and each variable that's neede
 
 With every pair clashing, it takes up to 1 s and 74 MB for 10,000, and 3.5 s and 224 MB for 20,000.
 
+To leave out loads, it goes through the blocks once more, or up to three times if a loop is never reached, and keeps up to a bit for each block and variable. test/reloads.stet times chains and rings of 5,000 blocks in several orders, which take about 10 ms at most.
+
 ## What's proved, and what's only tested
-The proofs cover sets and shaders of every size, and the tuned code itself, including what runs on other cores. meaning.stet defines "live", "dead", "useless" and "clash" for them in about 250 lines, so read that to see just what they say. fit_meaning.stet and moves.stet do the same for fitting.
+The proofs cover sets and shaders of every size, and the tuned code itself, including what runs on other cores. meaning.stet defines "live", "dead", "useless" and "clash" for them in about 250 lines, so read that to see just what they say. fit_meaning.stet, moves.stet and held.stet do the same for fitting.
 
 Proved about sets:
 - Each call that makes or changes a set leaves exactly the members that an array of true and false values would have, and reports a change exactly when there was one. `is_empty`, `count` and `==` are right too.
@@ -162,7 +169,7 @@ Proved about useless stores:
 
 Proved about fitting:
 - The fitted shader has the original's outputs and branches on the same values, whatever the operations compute, so long as a move copies. Only the variables that are live at the entry need to be given their values.
-- It's the original with homes in place of variables, and with just the moves that are listed above. It has every variable and block that it names, uses no register outside the budget, and names a slot only in a move to or from a register.
+- It's the original with homes in place of variables, and with just the moves that are listed above. So a load is left out exactly when scratch has its value already, from however many blocks back. It has every variable and block that it names, uses no register outside the budget, and names a slot only in a move to or from a register.
 - Just the named variables have homes, each pin on one is kept, and clashing variables never share a home. The four rules above for spills, scratch and the lowest home hold, and `spill_cost` is the spilled variables' total cost.
 - A bad budget, weight or pin is always refused, and so are clashing pins. Anything else is refused only if fewer than three registers have no pin, and the unpinned variables can't all be taken away.
 
@@ -172,13 +179,13 @@ Where the proofs stop:
 - They assume the claims of Stet's standard library, and that work on several cores has a plain loop's result.
 
 Only tested:
-- Speed. test/large.stet fails if analyzing 5,000 blocks and variables takes more than 3 s, and both it and test/chains.stet fail if finding their useless stores does. It and test/budgets.stet fail if fitting them does. Memory is only measured by hand.
+- Speed. test/large.stet fails if analyzing 5,000 blocks and variables takes more than 3 s, and both it and test/chains.stet fail if finding their useless stores does. It, test/budgets.stet and test/reloads.stet fail if fitting them does. Memory is only measured by hand.
 - That a job sets aside room for a search just once, and only if one of its bands needs it.
 - Which fault a `BuildError` names, apart from `no_blocks`, and its message.
-- Which fault a `FitError` names, and its message. That a fitted shader has no more registers and slots than it needs, what they're called, and that the same input gives the same answer.
+- Which fault a `FitError` names, and its message. That a fitted shader has no more registers and slots than it would need with every load, what they're called, and that the same input gives the same answer.
 - How often and in what order `each_read` visits operands, and the order in which `each_successor` visits blocks.
 - That a new project can add the package, and then prove and run the example above (test/importer.sh).
 
-The answers are also compared with versions that were written apart from the analysis and from meaning.stet. A slow search gets small random shaders, an interpreter runs shaders of up to 1,800 variables, and a plain analysis gets up to 4,000, or 20,000 for liveness and dead stores alone. All three check useless stores too, with up to 1,800 variables. In test/large.stet, liveness is compared for a sample of the variables, and test/batch.stet checks a digest of its answers. Fitted shaders of up to 1,500 variables are run by the interpreter, and checked against each rule by tests/fit_rules.tests.
+The answers are also compared with versions that were written apart from the analysis and from meaning.stet. A slow search gets small random shaders, an interpreter runs shaders of up to 1,800 variables, and a plain analysis gets up to 4,000, or 20,000 for liveness and dead stores alone. All three check useless stores too, with up to 1,800 variables. In test/large.stet, liveness is compared for a sample of the variables, and test/batch.stet checks a digest of its answers. Fitted shaders of up to 1,500 variables are run by the interpreter, and checked against each rule by tests/fit_rules.tests. The loads that they leave out are compared with a search backward from each load, in tests/spare_loads.tests.
 
 Checked at run time, with a panic: adding or removing a number that a set has no room for, combining sets with different limits, removing an exit, and filling or looking up a block, place or variable that doesn't exist. tests/misuse.tests tries each of those.
