@@ -36,7 +36,7 @@
 - A pin on a variable that's never named doesn't stop its register from being scratch.
 - If a call to `fit` has several faults, it reports the first of these: the budget, the weights, each pin in turn, clashing pins, and a budget that's too small.
 - A shader that rule 14 doesn't cover may still fit with no spill, but `fit` doesn't search for a way. So it may spill, or call a budget too small, where a cleverer choice of registers exists.
-- The entry starts with nothing in scratch, even if just one block leads back to it. So does a block that leads to itself.
-- After a move between two slots, the lowest scratch register has both variables' values. If the move's load was left out, it also keeps those that it had.
-- Any write to a variable makes the copies of it in scratch stale, even `a = a`. Variables that share a slot don't stand in for each other.
+- A block that leads to itself starts with nothing in scratch, even if nothing else leads to it.
+- `a = a` is a write like any other, so a copy of `a` in the second or third scratch register is loaded again afterward.
+- Variables that share a slot don't stand in for each other in scratch.
 - An original move from a slot to a register isn't a load that fitting adds, so it always stays as it is.
