@@ -144,6 +144,8 @@ To leave out loads, it goes through the blocks once more, or up to three times i
 ## What's proved, and what's only tested
 The proofs cover sets and shaders of every size, and the tuned code itself, including what runs on other cores. meaning.stet defines "live", "dead", "useless" and "clash" for them in about 250 lines, so read that to see just what they say. fit_meaning.stet, moves.stet and held.stet do the same for fitting.
 
+Below, a shader *does the same* if each run from the entry has the same outputs and branches on the same values, whatever the operations compute. proved.stet says what a run is.
+
 Proved about sets:
 - Each call that makes or changes a set leaves exactly the members that an array of true and false values would have, and reports a change exactly when there was one. `is_empty`, `count` and `==` are right too.
 - A spare bit in the last word is never set.
@@ -151,38 +153,43 @@ Proved about sets:
 
 Proved about shaders:
 - `build` fails exactly when there's no block, a block has no exit, or something that's used wasn't declared. Otherwise the shader has just what the builder was given.
-- `remove_instructions` removes just the instructions at its places, and keeps the rest in order. It never returns if one of the places isn't an instruction's.
+- `remove_instructions` removes just the instructions at its places, and keeps the rest in order. It never skips a place that isn't an instruction's, and panics instead.
 
 Proved about the analysis:
 - `live_in`, `live_out` and `live_before` have a variable exactly when some path from there reads it before overwriting it.
 - `dead_stores` lists every store whose variable isn't live afterward, once each and in order, and nothing else.
-- Two variables are listed as clashing exactly when the table above says that they do. So a clash goes both ways, and no variable clashes with itself. `pairs` lists each pair once, in ascending order, and `count` is their number.
+- Two different variables are listed as clashing exactly when one is written while the other is live afterward, or both are live at the entry. So a clash goes both ways, and no variable clashes with itself. `pairs` lists each pair once, in ascending order, and `count` is their number.
 - Each set that the analysis gives, including a variable's clashes, has the shader's number of variables as its limit, so any two can be combined.
-- Dropping the dead stores never changes a run's outputs or the values that it branches on. Nor does sharing registers in any way that keeps clashing variables apart. proved.stet says what a run is, and these two hold whatever the operations compute.
-- Building the graph ends, and so does settling each band of 256 variables.
-- Once a job's room has been set aside, settling its bands never allocates, in the sweeps or in the search. A job is the bands that one core takes at a time.
+- A shader does the same once its dead stores are dropped. It also does the same if its variables share registers, in any way that keeps clashing ones apart.
+- Putting the blocks in order always ends, and so does *settling*, which pushes liveness through them until nothing moves.
+- Settling never allocates once its room has been set aside. That's done for each *job*, which is the variables that one core takes at a time.
 
 Proved about useless stores:
 - `useless_stores` lists every useless store, once each and in order, and nothing else.
-- Dropping them never changes a run's outputs or the values that it branches on.
-- Once they're dropped, no store is useless or dead.
+- Once they're dropped, the shader does the same, and no store is useless or dead.
 
 Proved about fitting:
-- The fitted shader has the original's outputs and branches on the same values, whatever the operations compute, so long as a move copies. Only the variables that are live at the entry need to be given their values.
-- It's the original with homes in place of variables, and with just the moves that are listed above. So a load is left out exactly when scratch has its value already, from however many blocks back. It has every variable and block that it names, uses no register outside the budget, and names a slot only in a move to or from a register.
+- The fitted shader does the same as the original, so long as a move just copies its value.
+- It's the original with homes in place of variables, and with just the loads and stores that "Fitting a shader into registers" describes.
+- A load is left out exactly when that section says so. Some loads of a value that's in scratch still stay, as where two paths join, or where the value is in a different scratch register.
+- The fitted shader declares every variable and block that it names, uses no register outside the budget, and names a slot only in a move to or from a register.
 - Just the named variables have homes, each pin on one is kept, and clashing variables never share a home. The four rules above for spills, scratch and the lowest home hold, and `spill_cost` is the spilled variables' total cost.
-- A bad budget, weight or pin is always refused, and so are clashing pins. Anything else is refused only if fewer than three registers have no pin, and the unpinned variables can't all be taken away.
+- A bad budget, weight or pin is always refused, and so are clashing pins. Otherwise `fit` only refuses if fewer than three registers have no pin, and the first of those four rules doesn't apply.
 
 Where the proofs stop:
+- With shared registers or a fitted shader, they assume that each variable that's live at the entry starts with its value in its home. Give values to just those, since any other variable may share a home with one of them, and would overwrite it.
+- They don't say that `fit` spills as little as it could. It may spill, or call a budget too small, where a cleverer choice of registers would fit.
 - They're about calls that return. That a call with valid arguments doesn't panic is only tested, and so is that `useless_stores`, `fit` and the rest of the analysis end. An index or a sum that isn't proved safe is checked as it runs, so such a bug would panic, and not give a wrong answer.
 - That `fit` leaves no named variable without a home is checked on every call that has had to consider spilling, with a panic.
 - They assume the claims of Stet's standard library, and that work on several cores has a plain loop's result.
 
 Only tested:
 - Speed. test/large.stet fails if analyzing 5,000 blocks and variables takes more than 3 s, and both it and test/chains.stet fail if finding their useless stores does. It, test/budgets.stet and test/reloads.stet fail if fitting them does. Memory is only measured by hand.
-- That a job sets aside room for a search just once, and only if one of its bands needs it.
+- That a job sets aside room for the search that "Speed" describes just once, and only if it needs one.
 - Which fault a `BuildError` names, apart from `no_blocks`, and its message.
-- Which fault a `FitError` names, and its message. That a fitted shader has no more registers and slots than it would need with every load, what they're called, and that the same input gives the same answer.
+- Which fault a `FitError` names, and its message.
+- That a fitted shader uses its highest register and slot, counting the loads that are left out, and what its registers and slots are called.
+- That `fit` gives the same answer for the same input.
 - How often and in what order `each_read` visits operands, and the order in which `each_successor` visits blocks.
 - That a new project can add the package, and then prove and run the example above (test/importer.sh).
 
