@@ -1,0 +1,46 @@
+// Declares a shader's blocks in another order, which shouldn't change any answer or slow any call.
+
+import liveness { BlockId, Builder, Exit, Shader }
+import random
+
+// The entry always stays first. When they're strided, block n becomes block 63n modulo their
+// number, so that mustn't be a multiple of 3 or 7.
+pub type Order = forward | reversed | strided | shuffled
+
+const stride = 63
+
+// Returns each block's new number.
+pub fn Order.numbers(self, count: Size, edit rng: random.Rng) -> List<BlockId> {
+  var numbers = List.filled_by(count, n => BlockId(n))
+  match self {
+    :forward => {}
+    :reversed => numbers[1..].reverse()
+    :strided => numbers = List.filled_by(count, n => BlockId(stride * n % count))
+    :shuffled => rng.shuffle(edit numbers[1..])
+  }
+
+  numbers
+}
+
+pub fn renumbered(shader: Shader, numbers: [BlockId]) -> Shader {
+  var builder = Builder()
+  for name in shader.variable_names { _ = builder.variable(name) }
+  for n in 0..numbers.size { _ = builder.block("b{n}") }
+  for n, block in shader.blocks {
+    for instruction in block.instructions { builder.add(numbers[n], instruction) }
+    builder.set_exit(numbers[n], renumbered_exit(block.exit, numbers))
+  }
+
+  builder.build()
+}
+
+fn renumbered_exit(exit: Exit, numbers: [BlockId]) -> Exit {
+  match exit {
+    :jump(next) => :jump(numbers[Int(next)])
+    :branch(selector, then, otherwise) =>
+      :branch(selector, numbers[Int(then)], numbers[Int(otherwise)])
+    :switch(selector, cases, otherwise) =>
+      :switch(selector, cases.map(next => numbers[Int(next)]), numbers[Int(otherwise)])
+    :finish | :discard => exit
+  }
+}
