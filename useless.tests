@@ -2,6 +2,7 @@ import random
 import ./liveness { Builder, Exit, Instruction, Variable, analyze, useless_stores }
 import ./test/load/plans { Plan, Sizes }
 import ./test/load/switches { Switches, Targets }
+import ./test/load/thickets { Body, Reach, Thicket }
 import ./tests/machine
 import ./tests/plain
 import ./tests/random_shader { Width, edge_shader, random_shader, scattered_shader, wide_shader }
@@ -130,4 +131,10 @@ test "one round strips a shader like the batch's, with or without wide switches"
   sizes = Sizes { blocks: 600, variables: 1200, instructions: 3000, locals: 200 }
   added = Switches { count: each(0, 500), cases: 10, targets: each(Targets.all) }
   expect_one_round_strips(added.added_to(Plan(1, sizes, :scattered).build(), edit rng))
+}
+
+test "one round strips a shader that's thick with cases, in any order" (seed: u32, reach: Reach) {
+  var rng = random.new(seed)
+  thicket = Thicket.draw(Body.all[rng.below(Body.all.size)], reach, edit rng)
+  expect_one_round_strips(thicket.build(130, edit rng))
 }
