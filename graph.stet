@@ -9,8 +9,8 @@ import ./shader { Block, Exit }
 pub type Graph {
   pub readonly nodes: List<Node>,
   pub readonly links: List<Link>,
+  pub readonly ranks: List<u32>,
   pub readonly blocks: ProofOnly<List<Block>>,
-  pub readonly ranks: ProofOnly<List<u32>>,
 }
   claim are_chains(@links)
   // Each block has one node, which has just the block's successors, and all of its predecessors.
@@ -98,6 +98,14 @@ pub spec fn Graph.has(self, node: Node) -> Bool {
   node.block < @nodes.size and @nodes[@ranks[node.block]] == node
 }
 
+// Whether the block with one rank leads to the block with another.
+pub spec fn Graph.leads(self, from: Int, to: Int) -> Bool {
+  opaque
+  0 <= from < @nodes.size
+    and 0 <= to < @nodes.size
+    and leads_to(@blocks[@nodes[from].block].exit, @nodes[to].block)
+}
+
 pub fn Graph.new(blocks: [Block]) -> Graph {
   claim identical(result.blocks, blocks)
   claim terminates
@@ -109,8 +117,9 @@ pub fn Graph.new(blocks: [Block]) -> Graph {
 
   var ranks = List.filled(blocks.size + 1, unseen)
   var nodes = search(exits, links, edit ranks)
-  link_predecessors(edit nodes, edit links, ranks[..blocks.size])
-  Graph { nodes, links, blocks: proof_only(blocks), ranks: proof_only(ranks[..blocks.size]) }
+  ranks.truncate(blocks.size)
+  link_predecessors(edit nodes, edit links, ranks)
+  Graph { nodes, links, ranks, blocks: proof_only(blocks) }
 }
 
 inline fn successors_of(exit: Exit, end: u32, edit links: List<Link>) -> Successors {

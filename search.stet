@@ -6,12 +6,10 @@ part proofs/search
 import ./bands { band_size }
 import ./graph { Graph, Successors, is_in_chain, names, stands_for }
 import ./meaning { is_live, leads_to, overwrites, reads_first }
+import ./predecessors { Group, is_in_groups }
 import ./shader { Block }
 import ./word_sets { is_in }
 import ./worklist { Cell, is_settled, keeps_track, tracks }
-
-// The blocks in one word of a set. Many switches can lead to a block, and this takes 64 at a time.
-pub data Group { word: Size, blocks: u64 }
 
 // One variable's bit of every cell, as two sets of blocks. Each block joins the queue as it's
 // found to be live.
@@ -49,7 +47,7 @@ internal fn Search.finish(edit self, graph: Graph, edit cells: [Cell]) {
 }
 
 // The blocks are taken in order, so a list has at most one group for each word.
-pub fn predecessors_of(graph: Graph) -> List<List<Group>> {
+fn predecessors_of(graph: Graph) -> List<List<Group>> {
   claim are_predecessors(result, graph.blocks)
 
   var predecessors = List.filled(graph.nodes.size + 1, List<Group>())

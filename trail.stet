@@ -2,24 +2,23 @@
 
 part proofs/trail
 
-import ./frontier { BlockSet, Frontier }
+import ./frontier { Frontier }
+import ./graph { Graph }
 import ./marks { Marks }
 import ./meaning {
   is_in_order, is_listed, is_needed, is_useless_store, last_store, leads_to, writes,
 }
-import ./search { Group }
+import ./predecessors { Group, Predecessors }
 import ./shader { Block, BlockId, Place, Shader }
 import ./word_sets { is_in }
 
-// The frontier has reached each block whose end the variable has been followed back to. Most
-// variables never leave their block, so it and written get no room until one does.
+// The frontier has reached each block whose end the variable has been followed back to. It and
+// written go by rank. Most variables never leave their block, so they get no room until one does.
 pub type Trail { stores: List<Place>, written: List<u64> = [], frontier: Frontier = Frontier(0) }
 
 pub fn for_each_variable(shader: Shader) -> List<Trail> {
   claim result.size == shader.variable_names.size
-  claim every v, trail in result {
-    trail.belongs_to(shader.blocks, v) and every b: Int { not trail.has_reached(b) }
-  }
+  claim every v, trail in result { trail.is_new(shader.blocks, v) }
 
   stores_by_variable(shader).map(stores => Trail { stores })
 }
@@ -49,40 +48,43 @@ internal simd fn Trail.follow(
   edit self,
   place: Place,
   blocks: [Block],
-  predecessors: [BlockSet],
+  graph: Graph,
+  predecessors: Predecessors,
   edit marks: Marks,
   v: ProofOnly<Int>,
 ) {
-  proved require @belongs_to(blocks, v), @is_complete(marks, blocks, v)
-  proved require are_predecessors(predecessors, blocks), are_deserved(marks, blocks)
+  proved require @belongs_to(graph, v), @is_complete(marks, graph, v)
+  proved require identical(graph.blocks, blocks),
+    predecessors.suit(graph),
+    are_deserved(marks, blocks)
   proved require Int(place.block) < blocks.size,
     place.index <= blocks[Int(place.block)].instructions.size,
     is_needed(blocks, Int(place.block), place.index, v)
-  claim @belongs_to(blocks, v) and @is_complete(marks, blocks, v)
+  claim @belongs_to(graph, v) and @is_complete(marks, graph, v)
   claim are_deserved(marks, blocks) and marks.grew_from(old marks)
   claim every b: Int { @has_reached(b) or not (old self).has_reached(b) }
-  claim @has_followed(marks, blocks, Int(place.block), place.index, v)
+  claim @has_followed(marks, graph, Int(place.block), place.index, v)
 
   proof meaning.needed_since_last_store(blocks, Int(place.block), place.index, v)
   if last_before(place, @stores, proof_only(blocks), v) is some(store) { return marks.add(store) }
 
   if @written.is_empty() {
-    @written = blocks_of(@stores, blocks.size)
+    @written = ranks_of(@stores, graph.ranks)
     @frontier = Frontier(blocks.size)
   }
 
-  prove are_writers_of(@written, blocks, v)
-  @frontier.add(predecessors[Int(place.block)])
+  prove are_writers_of(@written, graph, v)
+  @frontier.add(predecessors.of_blocks[graph.ranks[Int(place.block)]])
   spec start = self
   while @frontier.take_group() is some(group) {
-    invariant @is_on_its_way(marks, blocks, v, Group { word: 0, blocks: 0 })
+    invariant @is_on_its_way(marks, graph, v, Group { word: 0, blocks: 0 })
     invariant @grew_from(start) and marks.grew_from(old marks)
 
     var left = copy group
     while left.blocks != 0 {
-      invariant @is_on_its_way(marks, blocks, v, left)
+      invariant @is_on_its_way(marks, graph, v, left)
 
-      @cross(take_first(edit left), blocks, predecessors, edit marks, v)
+      @cross(take_first(edit left), blocks, graph, predecessors, edit marks, v)
     }
   }
 }
@@ -90,22 +92,26 @@ internal simd fn Trail.follow(
 // Follows the variable from a block's end, to its last store there or else to the blocks before it.
 inline fn Trail.cross(
   edit self,
-  block: Size,
+  rank: Size,
   blocks: [Block],
-  predecessors: [BlockSet],
+  graph: Graph,
+  predecessors: Predecessors,
   edit marks: Marks,
   v: ProofOnly<Int>,
 ) {
-  proved require are_stores_to(@stores, blocks, v), are_writers_of(@written, blocks, v)
-  proved require are_predecessors(predecessors, blocks), are_deserved(marks, blocks)
-  proved require reaches_only_needs(@frontier, blocks, v), @has_reached(block)
-  claim reaches_only_needs(@frontier, blocks, v) and @grew_from(old self)
+  proved require are_stores_to(@stores, blocks, v), are_writers_of(@written, graph, v)
+  proved require identical(graph.blocks, blocks),
+    predecessors.suit(graph),
+    are_deserved(marks, blocks)
+  proved require reaches_only_needs(@frontier, graph, v), @has_reached(rank)
+  claim reaches_only_needs(@frontier, graph, v) and @grew_from(old self)
   claim are_deserved(marks, blocks) and marks.grew_from(old marks)
   claim every b: Int { @frontier.has_taken(b) == (old @frontier).has_taken(b) }
-  claim @has_followed(marks, blocks, block, blocks[block].instructions.size, v)
+  claim @has_crossed(marks, graph, rank, v)
 
+  block = graph.nodes[rank].block
   proof meaning.needed_since_last_store(blocks, block, blocks[block].instructions.size, v)
-  if not word_sets.has(@written, block) { return @frontier.add(predecessors[block]) }
+  if not word_sets.has(@written, rank) { return @frontier.add(predecessors.of_blocks[rank]) }
 
   end = Place { block: BlockId(block), index: blocks[block].instructions.size }
   store = last_before(end, @stores, proof_only(blocks), v)
@@ -139,13 +145,15 @@ fn last_before(
   if store.block == place.block { store } else { none }
 }
 
-fn blocks_of(places: [Place], block_count: Size) -> List<u64> {
-  claim result.size == (block_count + 63) / 64
-  claim every b: Int {
-    is_in(b, result) == any place in places { Int(place.block) == b }
+// Returns the ranks of the places' blocks.
+fn ranks_of(places: [Place], ranks: [u32]) -> List<u64> {
+  proved require every place in places { Int(place.block) < ranks.size }
+  claim result.size == (ranks.size + 63) / 64
+  claim every n: Int {
+    is_in(n, result) == any place in places { ranks[Int(place.block)] == n }
   }
 
-  var blocks = word_sets.empty(block_count)
-  for place in places { word_sets.add(edit blocks, Int(place.block)) }
-  blocks
+  var set = word_sets.empty(ranks.size)
+  for place in places { word_sets.add(edit set, ranks[Int(place.block)]) }
+  set
 }

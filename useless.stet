@@ -4,19 +4,18 @@
 
 part proofs/useless
 
-import ./frontier { BlockSet }
 import ./graph { Graph }
 import ./marks { Marks }
 import ./meaning {
   are_the_useless_stores, is_needed_within, is_useless_store, Steps, reads, selects, target_of,
   writes,
 }
-import ./search
+import ./predecessors { Predecessors }
 import ./shader { Block, BlockId, Place, Shader, Variable }
 import ./trail { Trail }
 
-// There are predecessors for each block, and a trail for each variable.
-type Tracer { predecessors: List<BlockSet>, trails: List<Trail>, marks: Marks }
+// There's a trail for each variable.
+type Tracer { graph: Graph, predecessors: Predecessors, trails: List<Trail>, marks: Marks }
 
 pub fn find(shader: Shader) -> List<Place> {
   claim are_the_useless_stores(result, shader.blocks)
@@ -33,8 +32,10 @@ fn mark_needed(shader: Shader) -> Marks {
   }
 
   blocks = shader.blocks
+  graph = Graph(blocks)
   var tracer = Tracer {
-    predecessors: predecessors_of(blocks),
+    predecessors: Predecessors(graph),
+    graph,
     trails: trail.for_each_variable(shader),
     marks: mark_outputs_and_exits(blocks),
   }
@@ -60,12 +61,6 @@ fn mark_needed(shader: Shader) -> Marks {
   }
 
   tracer.marks
-}
-
-fn predecessors_of(blocks: [Block]) -> List<BlockSet> {
-  claim trail.are_predecessors(result, blocks)
-
-  search.predecessors_of(Graph(blocks)).map(groups => BlockSet(groups, blocks.size))
 }
 
 fn mark_outputs_and_exits(blocks: [Block]) -> Marks {
@@ -98,13 +93,13 @@ fn mark_outputs_and_exits(blocks: [Block]) -> Marks {
 
 fn Tracer.follow_reads(edit self, place: Place, blocks: [Block]) {
   proved require @suits(blocks), @marks.has(Int(place.block), place.index)
-  claim @suits(blocks) and @grew_from(old self, blocks)
+  claim @suits(blocks) and @grew_from(old self)
   claim @has_followed_reads(blocks, Int(place.block), place.index)
 
   variables = read_at(place, blocks)
   for _at, variable in variables {
     invariant every k in 0.._at {
-      @has_followed(blocks, Int(place.block), place.index, Int(variables[k]))
+      @has_followed(Int(place.block), place.index, Int(variables[k]))
     }
 
     @follow(variable, place, blocks)
@@ -137,8 +132,8 @@ fn Tracer.follow(edit self, variable: Variable, place: Place, blocks: [Block]) {
   proved require @suits(blocks),
     @marks.has(block, index),
     is_read_at(blocks, block, index, Int(variable))
-  claim @suits(blocks) and @grew_from(old self, blocks)
-  claim @has_followed(blocks, block, index, Int(variable))
+  claim @suits(blocks) and @grew_from(old self)
+  claim @has_followed(block, index, Int(variable))
 
   v = Int(variable)
   proof if index < blocks[block].instructions.size {
@@ -147,5 +142,5 @@ fn Tracer.follow(edit self, variable: Variable, place: Place, blocks: [Block]) {
     meaning.needed_before_exit(blocks, block, v)
   }
 
-  @trails[v].follow(place, blocks, @predecessors, edit @marks, proof_only(v))
+  @trails[v].follow(place, blocks, @graph, @predecessors, edit @marks, proof_only(v))
 }

@@ -2,15 +2,6 @@
 
 part of search
 
-pub spec fn Group.has(self, n: Int) -> Bool {
-  n >= 0 and n / 64 == @word and has_bit(@blocks, n % 64)
-}
-
-pub spec fn is_in_groups(n: Int, groups: [Group]) -> Bool {
-  opaque
-  any group in groups { group.has(n) }
-}
-
 // Whether each block's list has just the blocks below end that lead to it.
 spec fn are_predecessors_below(lists: [List<Group>], blocks: [Block], end: Int) -> Bool {
   end <= blocks.size and lists.size == blocks.size + 1 and every to in 0..blocks.size {

@@ -37,103 +37,94 @@ spec fn are_stores_to(stores: [Place], blocks: [Block], v: Int) -> Bool {
 }
 
 // Whether the set has been given its room, and has just the blocks that write the variable.
-spec fn are_writers_of(set: [u64], blocks: [Block], v: Int) -> Bool {
-  set.size > 0 and every b in 0..blocks.size {
-    is_in(b, set) == (last_store(blocks[b], blocks[b].instructions.size, v) >= 0)
+spec fn are_writers_of(set: [u64], graph: Graph, v: Int) -> Bool {
+  set.size > 0 and every rank, node in graph.nodes {
+    block = graph.blocks[node.block]
+    is_in(rank, set) == (last_store(block, block.instructions.size, v) >= 0)
   }
 }
 
 // Whether the variable is needed at the end of each block that's been reached.
-spec fn reaches_only_needs(frontier: Frontier, blocks: [Block], v: Int) -> Bool {
-  every b: Int {
-    if frontier.has_reached(b) { is_needed_at_end(blocks, b, v) }
+spec fn reaches_only_needs(frontier: Frontier, graph: Graph, v: Int) -> Bool {
+  every rank: Int {
+    if frontier.has_reached(rank) { is_needed_at_end(graph, rank, v) }
   }
 }
 
-spec fn is_needed_at_end(blocks: [Block], block: Int, v: Int) -> Bool {
-  0 <= block < blocks.size and is_needed(blocks, block, blocks[block].instructions.size, v)
+spec fn is_needed_at_end(graph: Graph, rank: Int, v: Int) -> Bool {
+  node = graph.nodes.get(rank) else return false
+  is_needed(graph.blocks, node.block, graph.blocks[node.block].instructions.size, v)
 }
 
 // Whether a read here has been followed one step, which is to a store or out of the block.
-spec fn is_followed(
-  frontier: Frontier,
-  marks: Marks,
-  blocks: [Block],
-  block: Int,
-  index: Int,
-  v: Int,
-) -> Bool {
-  if not (0 <= block < blocks.size) { return false }
-  store = last_store(blocks[block], index, v)
-  if store >= 0 { return marks.has(block, store) }
-  every from in 0..blocks.size {
-    frontier.has_reached(from) or not leads_to(blocks[from].exit, block)
-  }
-}
-
 pub spec fn Trail.has_followed(
   self,
   marks: Marks,
-  blocks: [Block],
+  graph: Graph,
   block: Int,
   index: Int,
   v: Int,
 ) -> Bool {
-  is_followed(@frontier, marks, blocks, block, index, v)
+  if not (0 <= block < graph.blocks.size) { return false }
+  store = last_store(graph.blocks[block], index, v)
+  if store >= 0 { return marks.has(block, store) }
+  every from: Int {
+    @has_reached(from) or not graph.leads(from, graph.ranks[block])
+  }
 }
 
-pub spec fn Trail.has_reached(self, block: Int) -> Bool { @frontier.has_reached(block) }
+// The same, from the end of the block with this rank.
+pub spec fn Trail.has_crossed(self, marks: Marks, graph: Graph, rank: Int, v: Int) -> Bool {
+  node = graph.nodes.get(rank) else return false
+  @has_followed(marks, graph, node.block, graph.blocks[node.block].instructions.size, v)
+}
+
+pub spec fn Trail.has_reached(self, rank: Int) -> Bool { @frontier.has_reached(rank) }
+
+// Whether this is the variable's trail, and hasn't left any block yet.
+pub spec fn Trail.is_new(self, blocks: [Block], v: Int) -> Bool {
+  are_stores_to(@stores, blocks, v)
+    and @written.size == 0
+    and every rank: Int { not @has_reached(rank) and not @frontier.has_taken(rank) }
+}
 
 // Whether this is the variable's trail, and only goes where that's needed.
-pub spec fn Trail.belongs_to(self, blocks: [Block], v: Int) -> Bool {
+pub spec fn Trail.belongs_to(self, graph: Graph, v: Int) -> Bool {
   opaque
-  are_stores_to(@stores, blocks, v)
-    and reaches_only_needs(@frontier, blocks, v)
-    and (every b: Int { @frontier.has_taken(b) == @has_reached(b) })
+  are_stores_to(@stores, graph.blocks, v)
+    and reaches_only_needs(@frontier, graph, v)
+    and (every rank: Int { @frontier.has_taken(rank) == @has_reached(rank) })
     and if @written.size == 0 {
-      every b: Int { not @has_reached(b) }
+      every rank: Int { not @has_reached(rank) }
     } else {
-      are_writers_of(@written, blocks, v)
+      are_writers_of(@written, graph, v)
     }
 }
 
 // Whether it has gone on from the end of every block that it has reached.
-pub spec fn Trail.is_complete(self, marks: Marks, blocks: [Block], v: Int) -> Bool {
-  every b in 0..blocks.size {
-    if @has_reached(b) {
-      @has_followed(marks, blocks, b, blocks[b].instructions.size, v)
-    }
+pub spec fn Trail.is_complete(self, marks: Marks, graph: Graph, v: Int) -> Bool {
+  every rank: Int {
+    if @has_reached(rank) { @has_crossed(marks, graph, rank, v) }
   }
 }
 
 // What's true partway through following a read. Each block that's been taken has been crossed,
 // apart from those that are left.
-spec fn Trail.is_on_its_way(self, marks: Marks, blocks: [Block], v: Int, left: Group) -> Bool {
-  reaches_only_needs(@frontier, blocks, v)
-    and are_deserved(marks, blocks)
-    and (every b: Int {
-      @has_reached(b) or not (@frontier.has_taken(b) or left.has(b))
+spec fn Trail.is_on_its_way(self, marks: Marks, graph: Graph, v: Int, left: Group) -> Bool {
+  reaches_only_needs(@frontier, graph, v)
+    and are_deserved(marks, graph.blocks)
+    and (every rank: Int {
+      @has_reached(rank) or not (@frontier.has_taken(rank) or left.has(rank))
     })
-    and every b in 0..blocks.size {
-      if @frontier.has_taken(b) and not left.has(b) {
-        @has_followed(marks, blocks, b, blocks[b].instructions.size, v)
-      }
+    and every rank: Int {
+      if @frontier.has_taken(rank) and not left.has(rank) { @has_crossed(marks, graph, rank, v) }
     }
 }
 
 spec fn Trail.grew_from(self, earlier: Trail) -> Bool {
   @stores == earlier.stores
     and @written == earlier.written
-    and every b: Int { @has_reached(b) or not earlier.has_reached(b) }
-}
-
-// Whether each block's set has just the blocks that lead to it.
-pub spec fn are_predecessors(sets: [BlockSet], blocks: [Block]) -> Bool {
-  sets.size >= blocks.size and every to in 0..blocks.size {
-    every from: Int {
-      sets[to].has(from) == (0 <= from < blocks.size and leads_to(blocks[from].exit, to))
-    }
-  }
+    and every rank: Int { @has_reached(rank) or not earlier.has_reached(rank) }
 }
 
 // Whether each mark is on an exit, an output or a needed store.

@@ -22,30 +22,29 @@ spec fn has_outputs_and_exit(marks: Marks, blocks: [Block], block: Int) -> Bool 
 // What's true between one read and the next.
 spec fn Tracer.suits(self, blocks: [Block]) -> Bool {
   meaning.is_well_formed(blocks, @trails.size)
-    and trail.are_predecessors(@predecessors, blocks)
+    and identical(@graph.blocks, blocks)
+    and @predecessors.suit(@graph)
     and trail.are_deserved(@marks, blocks)
     and every v in 0..@trails.size {
-      @trails[v].belongs_to(blocks, v) and @trails[v].is_complete(@marks, blocks, v)
+      @trails[v].belongs_to(@graph, v) and @trails[v].is_complete(@marks, @graph, v)
     }
 }
 
-spec fn Tracer.has_followed(self, blocks: [Block], block: Int, index: Int, v: Int) -> Bool {
+spec fn Tracer.has_followed(self, block: Int, index: Int, v: Int) -> Bool {
   opaque
-  0 <= v < @trails.size and @trails[v].has_followed(@marks, blocks, block, index, v)
+  0 <= v < @trails.size and @trails[v].has_followed(@marks, @graph, block, index, v)
 }
 
 spec fn Tracer.has_followed_reads(self, blocks: [Block], block: Int, index: Int) -> Bool {
   every v: Int {
-    if is_read_at(blocks, block, index, v) { @has_followed(blocks, block, index, v) }
+    if is_read_at(blocks, block, index, v) { @has_followed(block, index, v) }
   }
 }
 
-spec fn Tracer.grew_from(self, earlier: Tracer, blocks: [Block]) -> Bool {
+spec fn Tracer.grew_from(self, earlier: Tracer) -> Bool {
   @marks.grew_from(earlier.marks) and every b: Int {
     every i: Int {
-      every v: Int {
-        @has_followed(blocks, b, i, v) or not earlier.has_followed(blocks, b, i, v)
-      }
+      every v: Int { @has_followed(b, i, v) or not earlier.has_followed(b, i, v) }
     }
   }
 }
@@ -71,7 +70,7 @@ proof fn needs_are_followed(
   require tracer.is_finished(blocks), is_needed_within(blocks, block, index, v, steps)
   require index <= blocks[block].instructions.size
   decreases max(steps, 0)
-  claim tracer.has_followed(blocks, block, index, v)
+  claim tracer.has_followed(block, index, v)
 
   if index < blocks[block].instructions.size {
     spec instruction = blocks[block].instructions[index]
@@ -83,7 +82,7 @@ proof fn needs_are_followed(
     }
   } else if not selects(blocks[block].exit, v) {
     prove every next in 0..blocks.size {
-      if is_needed_within(blocks, next, 0, v, steps - 1) { tracer.has_followed(blocks, next, 0, v) }
+      if is_needed_within(blocks, next, 0, v, steps - 1) { tracer.has_followed(next, 0, v) }
     } by {
       needs_are_followed(tracer, blocks, next, 0, v, steps - 1)
     }
