@@ -1,4 +1,6 @@
 import random
+import ./shader { Block }
+import ./test/load/thickets { Reach, Thicket }
 
 fn set_of(blocks: [Int], block_count: Size) -> BlockSet {
   BlockSet(blocks.map(n => Group { word: n / 64, blocks: u64(1) << (n % 64) }), block_count)
@@ -24,4 +26,44 @@ test "each block that's added is taken just once, whichever form its sets have" 
 
   while frontier.take_group() is some(group) { taken.append(members(group)) }
   expect taken.sorted() == added.keys().sorted()
+}
+
+fn plainly_reached(start: Size, stops: [u64], graph: Graph, blocks: [Block]) -> List<Int> {
+  var leading_to = List.filled(blocks.size, List<Int>())
+  for from, block in blocks {
+    block.exit.each_successor(to => leading_to[graph.ranks[Int(to)]].push(graph.ranks[from]))
+  }
+
+  var reached = Set<Int>(), unexplored = copy leading_to[start]
+  while unexplored.pop() is some(rank) {
+    if reached.add(rank) and not word_sets.has(stops, rank) { unexplored.extend(leading_to[rank]) }
+  }
+
+  reached.keys().sorted()
+}
+
+test "it reaches just what a plain search does, and gives each stop once" (
+  seed: u32,
+  reach: Reach,
+) {
+  var rng = random.new(seed)
+  size = 400
+  thicket = Thicket { ..Thicket.draw(:relay, reach, edit rng), cases: 1 + rng.below(3) }
+  blocks = thicket.build(size, edit rng).blocks
+  var stops = word_sets.empty(size)
+  for _ in 0..rng.below(1 << rng.below(9)) { word_sets.add(edit stops, rng.below(size)) }
+
+  graph = Graph(blocks)
+  predecessors = Predecessors(graph)
+  start = rng.below(size)
+  var frontier = Frontier(size), stopped = List<Int>()
+  frontier.add_predecessors(start, graph, predecessors)
+  while frontier.advance(stops, graph, predecessors, proof_only(List.filled(size, true)))
+      is some(group) {
+    stopped.append(members(group))
+  }
+
+  expected = plainly_reached(start, stops, graph, blocks)
+  expect List.filled_by(size, n => n).filter(n => frontier.has(n)) == expected
+  expect stopped.sorted() == expected.filter(n => word_sets.has(stops, n))
 }

@@ -25,6 +25,7 @@ pub type Graph {
       }
     }
   }
+  claim has_no_false_near(@nodes, @blocks)
 
 // The number after the last block's stands for the end of a run.
 pub data Node {
@@ -91,6 +92,20 @@ pub spec fn has_predecessor(node: Node, to: Int, links: [Link], from: Int) -> Bo
     has_bit(node.near_predecessors, from % 64)
   } else {
     is_in_chain(links, node.far_predecessors, from)
+  }
+}
+
+// Whether each near predecessor does lead to its node.
+pub spec fn has_no_false_near(nodes: [Node], blocks: [Block]) -> Bool {
+  opaque
+  every to, node in nodes {
+    every bit in 0..64 {
+      if has_bit(node.near_predecessors, bit) {
+        nodes.get(to / 64 * 64 + bit) is some(from)
+          and from.block < blocks.size
+          and leads_to(blocks[from.block].exit, node.block)
+      }
+    }
   }
 }
 

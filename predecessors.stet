@@ -25,7 +25,7 @@ pub spec fn BlockSet.has(self, n: Int) -> Bool { is_in_groups(n, @groups) or is_
 
 pub spec fn is_in_lanes(n: Int, lanes: u64) -> Bool { n >= 0 and has_bit(lanes, n / 64 % 64) }
 
-pub fn BlockSet.new(groups: [Group], block_count: Size) -> BlockSet {
+pub fn BlockSet.new(take groups: List<Group>, block_count: Size) -> BlockSet {
   claim every n: Int { result.has(n) == is_in_groups(n, groups) }
 
   var lanes: u64 = 0
@@ -66,74 +66,80 @@ inline fn add_groups(edit words: [u64], groups: [Group]) {
   }
 }
 
-pub type Predecessors { pub readonly of_blocks: List<BlockSet> }
+// A block is often crossed along with its neighbors, so each run of this many has one set too.
+pub const run_size = 8
 
-pub spec fn Predecessors.has(self, to: Int, from: Int) -> Bool {
-  opaque
-  0 <= to < @of_blocks.size and @of_blocks[to].has(from)
+// These leave out the predecessors in a block's own word, which its node has.
+pub data Predecessors { of_blocks: List<BlockSet>, of_runs: List<BlockSet> }
+
+pub spec fn Predecessors.suit(self, graph: Graph) -> Bool {
+  are_sets_for(@of_blocks, 1, graph) and are_sets_for(@of_runs, run_size, graph)
 }
 
-// Whether each block has just those that lead to it.
-pub spec fn Predecessors.suit(self, graph: Graph) -> Bool {
-  every to: Int {
-    every from: Int { @has(to, from) == graph.leads(from, to) }
+// Whether each run of so many blocks has a set, with just its far predecessors.
+pub spec fn are_sets_for(sets: [BlockSet], size: Int, graph: Graph) -> Bool {
+  every run, set in sets {
+    every from: Int { set.has(from) == is_far_predecessor(from, run, size, graph) }
+  }
+}
+
+// Whether the block leads to one in this run, from another word.
+pub spec fn is_far_predecessor(from: Int, run: Int, size: Int, graph: Graph) -> Bool {
+  size > 0 and any to in 0..graph.nodes.size {
+    to / size == run and to / 64 != from / 64 and graph.leads(from, to)
   }
 }
 
 pub fn Predecessors.new(graph: Graph) -> Predecessors {
   claim result.suit(graph)
+  claim terminates
 
-  Predecessors { of_blocks: grouped(graph).map(groups => BlockSet(groups, graph.nodes.size)) }
+  Predecessors { of_blocks: sets_for(1, graph), of_runs: sets_for(run_size, graph) }
 }
 
-// The blocks are taken in order, so a list has at most one group for each word.
-fn grouped(graph: Graph) -> List<List<Group>> {
-  claim are_grouped_below(result, graph, graph.nodes.size)
+// Makes a set for each run of so many blocks. The blocks that lead there are taken in order, so a
+// list has at most one group for each word.
+inline fn sets_for(size: Size, graph: Graph) -> List<BlockSet> {
+  proved require size == 1 or size == run_size
+  claim are_sets_for(result, size, graph)
 
-  var lists = List.filled(graph.nodes.size, List<Group>())
-  for from, node in graph.nodes {
-    invariant are_grouped_below(lists, graph, from)
-
-    add_edges(edit lists, from, node.successors, graph)
-  }
-
-  lists
-}
-
-// Whether each block's list has just the blocks below end that lead to it.
-spec fn are_grouped_below(lists: [List<Group>], graph: Graph, end: Int) -> Bool {
-  lists.size == graph.nodes.size and every to, groups in lists {
-    every from: Int {
-      is_in_groups(from, groups) == (from < end and graph.leads(from, to))
-    }
-  }
-}
-
-fn add_edges(edit lists: [List<Group>], block: Size, successors: Successors, graph: Graph) {
-  proved require lists.size == graph.nodes.size
-  claim every to, node in graph.nodes {
-    every from: Int {
-      is_in_groups(from, lists[to])
-        == (is_in_groups(from, (old lists)[to])
-          or (from == block and names(successors, graph.links, node.block)))
-    }
-  }
-
-  // The end of a run has no rank.
-  if graph.ranks.get(successors.first) is some(to) { add_block(edit lists[to], block) }
-  if graph.ranks.get(successors.second) is some(to) { add_block(edit lists[to], block) }
-  for next in graph.numbers_in(successors.cases) {
-    invariant every to, node in graph.nodes {
-      every from: Int {
-        (is_in_groups(from, lists[to])
-            or (from == block and is_in_chain(graph.links, _rest.rest, node.block)))
-          == (is_in_groups(from, (old lists)[to])
-            or (from == block and names(successors, graph.links, node.block)))
+  var lists = List.filled(graph.nodes.size.ceil_div(size), List<Group>())
+  for from in 0..graph.nodes.size {
+    invariant every run, groups in lists {
+      every n: Int {
+        is_in_groups(n, groups) == (n < from and is_far_predecessor(n, run, size, graph))
       }
     }
 
-    add_block(edit lists[graph.ranks[next]], block)
+    add_edges(edit lists, size, from, graph)
   }
+
+  var sets = List<BlockSet>()
+  sets.reserve_exact(lists.size)
+  for groups in take lists { sets.push(BlockSet(groups, graph.nodes.size)) }
+  sets
+}
+
+inline fn add_edges(edit lists: [List<Group>], size: Size, from: Size, graph: Graph) {
+  proved require size == 1 or size == run_size
+  claim every run, groups in lists {
+    every n: Int {
+      is_in_groups(n, groups)
+        == (is_in_groups(n, (old lists)[run])
+          or (n == from and is_far_predecessor(from, run, size, graph)))
+    }
+  }
+
+  Successors { first, second, cases } = graph.nodes[from].successors
+  add_edge(edit lists, size, from, graph.ranks.get(first))
+  add_edge(edit lists, size, from, graph.ranks.get(second))
+  for next in graph.numbers_in(cases) { add_edge(edit lists, size, from, graph.ranks.get(next)) }
+}
+
+// An exit that finishes has no successor.
+inline fn add_edge(edit lists: [List<Group>], size: Size, from: Size, successor: u32?) {
+  to = successor else return
+  if to / 64 != from / 64 { add_block(edit lists[to / size], from) }
 }
 
 inline fn add_block(edit groups: List<Group>, block: Size) {

@@ -74,47 +74,44 @@ internal simd fn Trail.follow(
   }
 
   prove are_writers_of(@written, graph, v)
-  @frontier.add(predecessors.of_blocks[graph.ranks[Int(place.block)]])
+
+  // The variable is often read in a block that it has been followed through already.
+  rank = graph.ranks[Int(place.block)]
+  if @frontier.has(rank) and not word_sets.has(@written, rank) { return }
+
+  @frontier.add_predecessors(rank, graph, predecessors)
   spec start = self
-  while @frontier.take_group() is some(group) {
+  needs: ProofOnly<List<Bool>> = proof_only(needs_at_ends(graph, v))
+  while @frontier.advance(@written, graph, predecessors, needs) is some(writers) {
     invariant @is_on_its_way(marks, graph, v, Group { word: 0, blocks: 0 })
     invariant @grew_from(start) and marks.grew_from(old marks)
 
-    var left = copy group
+    var left = copy writers
     while left.blocks != 0 {
       invariant @is_on_its_way(marks, graph, v, left)
 
-      @cross(take_first(edit left), blocks, graph, predecessors, edit marks, v)
+      mark_last(@stores, graph.nodes[take_first(edit left)].block, blocks, edit marks, v)
     }
   }
 }
 
-// Follows the variable from a block's end, to its last store there or else to the blocks before it.
-inline fn Trail.cross(
-  edit self,
-  rank: Size,
+// Marks a block's last store to the variable.
+inline fn mark_last(
+  stores: [Place],
+  block: u32,
   blocks: [Block],
-  graph: Graph,
-  predecessors: Predecessors,
   edit marks: Marks,
   v: ProofOnly<Int>,
 ) {
-  proved require are_stores_to(@stores, blocks, v), are_writers_of(@written, graph, v)
-  proved require identical(graph.blocks, blocks),
-    predecessors.suit(graph),
-    are_deserved(marks, blocks)
-  proved require reaches_only_needs(@frontier, graph, v), @has_reached(rank)
-  claim reaches_only_needs(@frontier, graph, v) and @grew_from(old self)
+  proved require are_stores_to(stores, blocks, v), are_deserved(marks, blocks), block < blocks.size
+  proved require is_needed(blocks, block, blocks[block].instructions.size, v)
   claim are_deserved(marks, blocks) and marks.grew_from(old marks)
-  claim every b: Int { @frontier.has_taken(b) == (old @frontier).has_taken(b) }
-  claim @has_crossed(marks, graph, rank, v)
+  claim last_store(blocks[block], blocks[block].instructions.size, v) >= 0
+  claim marks.has(block, last_store(blocks[block], blocks[block].instructions.size, v))
 
-  block = graph.nodes[rank].block
   proof meaning.needed_since_last_store(blocks, block, blocks[block].instructions.size, v)
-  if not word_sets.has(@written, rank) { return @frontier.add(predecessors.of_blocks[rank]) }
-
   end = Place { block: BlockId(block), index: blocks[block].instructions.size }
-  store = last_before(end, @stores, proof_only(blocks), v)
+  store = last_before(end, stores, proof_only(blocks), v)
   marks.add(store else panic("a block that writes a variable has a store to it"))
 }
 

@@ -56,6 +56,12 @@ spec fn is_needed_at_end(graph: Graph, rank: Int, v: Int) -> Bool {
   is_needed(graph.blocks, node.block, graph.blocks[node.block].instructions.size, v)
 }
 
+spec fn needs_at_ends(graph: Graph, v: Int) -> [Bool] {
+  graph.nodes.map(
+    node => is_needed(graph.blocks, node.block, graph.blocks[node.block].instructions.size, v)
+  )
+}
+
 // Whether a read here has been followed one step, which is to a store or out of the block.
 pub spec fn Trail.has_followed(
   self,
@@ -68,9 +74,7 @@ pub spec fn Trail.has_followed(
   if not (0 <= block < graph.blocks.size) { return false }
   store = last_store(graph.blocks[block], index, v)
   if store >= 0 { return marks.has(block, store) }
-  every from: Int {
-    @has_reached(from) or not graph.leads(from, graph.ranks[block])
-  }
+  @frontier.has_passed(graph.ranks[block], graph)
 }
 
 // The same, from the end of the block with this rank.
