@@ -1,7 +1,9 @@
 // Times some shaders that have many switch cases in most of their blocks, and checks their answers.
+// With an argument, it only times the ladder that has that many cases.
 import liveness { BlockId, Builder, Place, Shader }
 import random
 import ./load/orders { Order, renumbered }
+import ./load/trickles { trickle }
 
 const size = 5000
 
@@ -25,6 +27,24 @@ fn chain(cases: Size, outputs: Size) -> Shader {
   builder.build()
 }
 
+// A trickle whose blocks have more cases from the first eighth on, spread over the blocks ahead.
+fn ladder(cases: Size) -> Shader {
+  bare = trickle(size)
+  var builder = Builder()
+  for name in bare.variable_names { _ = builder.variable(name) }
+  for b, block in bare.blocks {
+    id = builder.block(block.name)
+    for instruction in block.instructions { builder.add(id, instruction) }
+    builder.set_exit(id, block.exit)
+    if b >= size / 8 and block.exit is :switch(selector, first, otherwise) {
+      ahead = List.filled_by(cases, j => BlockId(b + 997 * (j + 1) % (size - b)))
+      builder.set_exit(id, :switch(selector, first + ahead, otherwise))
+    }
+  }
+
+  builder.build()
+}
+
 // Prints the time that a call took, and returns false if its answer is wrong or late.
 fn report(name: Str, spent: Duration, is_right: Bool) -> Bool {
   Console.print("{name.pad_end(60)} {spent}")
@@ -43,12 +63,51 @@ fn chain_passes(cases: Size, outputs: Size, order: Order) -> Bool {
   report("a {order.name} chain with {cases} cases and {outputs} outputs", spent, useless == unread)
 }
 
-fn main() -> u8 {
+fn ladder_passes(cases: Size, order: Order) -> Bool {
+  var rng = random.new(1)
+  numbers = order.numbers(size, edit rng)
+  shader = renumbered(ladder(cases), numbers)
+  started = Clock.monotonic()
+  analysis = liveness.analyze(shader)
+  settled = Clock.monotonic()
+  useless = liveness.useless_stores(shader)
+  searched = Clock.monotonic()
+  fit = liveness.fit(shader, 64)
+  fitted = Clock.monotonic()
+
+  // Block 2 sets every variable.
+  is_settled = numbers.all(
+    b => analysis.live_in(b).count() == if b == numbers[2] { 0 } else { size }
+  )
+    and analysis.dead_stores() == []
+    and analysis.clashes().count() == 12_497_500
+  name = "a {order.name} ladder with {cases} cases"
+  report("{name}, settled", settled - started, is_settled)
+    & report("{name}, useless stores", searched - settled, useless == [])
+    & report("{name}, fitted", fitted - searched, (fit.slot_count, fit.spill_cost) == (4939, 9878))
+}
+
+fn all_pass() -> Bool {
   var is_passing = true
   for cases in [10, 64, 100] {
     for order in Order.all { is_passing &= chain_passes(cases, size, order) }
   }
 
   is_passing &= chain_passes(64, size / 2, :strided)
-  if is_passing { 0 } else { 1 }
+  for cases in [64, 200] {
+    is_passing &= ladder_passes(cases, :forward)
+    is_passing &= ladder_passes(cases, :strided)
+  }
+
+  is_passing
+}
+
+fn main() -> u8 {
+  text = Env.args().first() else return if all_pass() { 0 } else { 1 }
+  cases = Size.of(text.to_int() else -1) else {
+    Log.line("the number of cases has to be a whole number")
+    return 2
+  }
+
+  if ladder_passes(cases, :forward) { 0 } else { 1 }
 }
