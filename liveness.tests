@@ -1,6 +1,7 @@
 import random
 import ./test/load/plans { Numbering, Plan, Sizes }
 import ./test/load/switches { Switches, Targets }
+import ./test/load/thickets { Body, Reach, Thicket }
 import ./test/load/trickles { trickle }
 import ./tests/machine
 import ./tests/plain
@@ -280,6 +281,12 @@ test "every answer is the plain analysis's when the sweeps give up and a search 
   var rng = random.new(1)
   added = Switches { count: 400, cases: 100, targets: each(Targets.all) }
   expect_plain_answers(added.added_to(trickle(each(500, 700)), edit rng))
+}
+
+test "every answer is the plain analysis's for a shader that's thick with cases, in any order" {
+  var rng = random.new(each(1, 2))
+  thicket = Thicket.draw(each(Body.all), each(Reach.all), edit rng)
+  expect_plain_answers(thicket.build(260, edit rng))
 }
 
 // The spacing is 32 up to 4,223 variables, and at 20,000 it's more than the shortest long block.

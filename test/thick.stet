@@ -1,35 +1,49 @@
 // Times shaders that are drawn at random, up to the limits in README.md: 5,000 blocks and
-// variables, 250,000 instructions and a million switch cases. The argument is a seed.
+// variables, 250,000 instructions and a million switch cases. The arguments are a seed, and then
+// the most cases that a block may have.
 import liveness { Shader }
 import random
 import ./load/thickets { Body, Reach, Thicket }
 
 const size = 5000
+const budget = 64  // Few enough registers that fit has to spill, which is the most work.
 
 // Each call should take about a second at most. This leaves room for a slow or busy machine.
 const time_limit = 3s
 
-// Prints the time, and returns false if it's late.
+// Prints the times, and returns false if one is late.
 fn passes(shader: Shader) -> Bool {
   started = Clock.monotonic()
+  dead = liveness.analyze(shader).dead_stores()
+  settled = Clock.monotonic()
   useless = liveness.useless_stores(shader)
-  spent = Clock.monotonic() - started
-  Console.print("  found {useless.size} useless stores in {spent}")
-  if spent > time_limit { Log.line("that took more than {time_limit}") }
-  spent <= time_limit
+  searched = Clock.monotonic()
+  slots = liveness.fit(shader, budget).slot_count
+  fitted = Clock.monotonic()
+  Console.print(
+    "  settled with {dead.size} dead stores in {settled - started}"
+      + ", found {useless.size} useless stores in {searched - settled}"
+      + ", fitted with {slots} slots in {fitted - searched}"
+  )
+
+  slowest = max(settled - started, max(searched - settled, fitted - searched))
+  if slowest > time_limit { Log.line("that took more than {time_limit}") }
+  slowest <= time_limit
 }
 
 fn main() -> u8 {
-  seed = if Env.args().first() is some(text) { text.to_u64() } else { 1 }
-  var rng = random.new(seed else {
-    Log.line("the seed has to be a number")
+  args = Env.args()
+  numbers = args.filter_map(text => Size.of(try text.to_int()))
+  if numbers.size != args.size or args.size > 2 or numbers.get(1) == 0 {
+    Log.line("usage: thick [SEED [CASES]]")
     return 2
-  })
+  }
 
-  var is_passing = true
+  var rng = random.new(u64(numbers.first() else 1)), is_passing = true
   for body in Body.all {
     for reach in Reach.all {
-      thicket = Thicket.draw(body, reach, edit rng)
+      var thicket = Thicket.draw(body, reach, edit rng)
+      if numbers.get(1) is some(most) { thicket.cases = min(thicket.cases, most) }
       Console.print("{thicket}")
       is_passing &= passes(thicket.build(size, edit rng))
     }
