@@ -205,7 +205,7 @@ fn sweep_bands(edit list: Worklist, graph: Graph, edit cells: [Cell], edit is_do
 }
 
 fn finish_bands(edit search: Search, graph: Graph, edit cells: [Cell], is_done: [Bool]) {
-  proved require search.suits(graph.blocks), cells.size >= is_done.size * (graph.nodes.size + 1)
+  proved require search.suits(graph), cells.size >= is_done.size * (graph.nodes.size + 1)
   claim every band in 0..is_done.size {
     if is_done[band] {
       band_of(graph, cells, band) == band_of(graph, old cells, band)

@@ -55,6 +55,20 @@ pub inline fn Frontier.has(self, block: Size) -> Bool {
   word_sets.has(@reached, block)
 }
 
+pub inline fn Frontier.clear(edit self) {
+  claim every n: Int { not @has_reached(n) and not @has_taken(n) }
+
+  @reached.fill(0)
+  @taken.fill(0)
+}
+
+pub inline fn Frontier.add_block(edit self, block: Size) {
+  claim every n: Int { @has_reached(n) == ((old self).has_reached(n) or n == block) }
+  claim every n: Int { @has_taken(n) == (old self).has_taken(n) }
+
+  @add_group(Group { word: block / 64, blocks: u64(1) << (block % 64) })
+}
+
 inline fn Frontier.add_group(edit self, group: Group) {
   claim every n: Int {
     @has_reached(n) == ((old self).has_reached(n) or group.has(n))

@@ -2,59 +2,58 @@
 
 part of search
 
-// Whether each block's list has just the blocks below end that lead to it.
-spec fn are_predecessors_below(lists: [List<Group>], blocks: [Block], end: Int) -> Bool {
-  end <= blocks.size and lists.size == blocks.size + 1 and every to in 0..blocks.size {
-    every from: Int {
-      is_in_groups(from, lists[to]) == (0 <= from < end and leads_to(blocks[from].exit, to))
-    }
+// Whether it has what the cells say about the ranks below end, and nothing else.
+spec fn Column.is_loaded(self, bit: Int, cells: [Cell], graph: Graph, end: Int) -> Bool {
+  every rank: Int {
+    not @frontier.has_taken(rank)
+      and @frontier.has_reached(rank) == (rank < end and is_live_in(cells, bit, graph, rank))
+      and is_in(rank, @stops) == (rank < end and is_stop(cells, bit, graph, rank))
   }
 }
 
-spec fn are_predecessors(lists: [List<Group>], blocks: [Block]) -> Bool {
-  are_predecessors_below(lists, blocks, blocks.size)
+spec fn is_live_in(cells: [Cell], bit: Int, graph: Graph, rank: Int) -> Bool {
+  graph.nodes.get(rank) is some(node)
+    and cells.get(node.block) is some(cell)
+    and is_in(bit, cell.live)
 }
 
-// Whether the queue has just the live blocks.
-spec fn Column.has_queued_live(self, count: Int) -> Bool {
-  @queued <= @queue.size
-    and (every k in 0..@queued { @queue[k] < count and is_in(@queue[k], @live) })
-    and every b in 0..count {
-      if is_in(b, @live) {
-        any k in 0..@queued { @queue[k] == b }
-      }
-    }
+spec fn is_stop(cells: [Cell], bit: Int, graph: Graph, rank: Int) -> Bool {
+  graph.nodes.get(rank) is some(node)
+    and cells.get(node.block) is some(cell)
+    and is_in(bit, cell.written)
+    and not is_in(bit, cell.live)
 }
 
-// What tracks says of a bit of the cells, for a column.
-spec fn Column.follows(self, blocks: [Block], v: Int) -> Bool {
+// Whether the cells are the earlier ones, but live in the ranks below end that it has found.
+spec fn Column.is_stored(
+  self,
+  bit: Int,
+  cells: [Cell],
+  earlier: [Cell],
+  graph: Graph,
+  end: Int,
+) -> Bool {
+  cells.size == earlier.size and every b, cell in cells {
+    is_in(bit, cell.live)
+      == (is_in(bit, earlier[b].live)
+        or (graph.ranks.get(b) is some(rank)
+          and rank < end
+          and @frontier.has_reached(rank)
+          and not is_in(rank, @stops)))
+  }
+}
+
+// For each rank, whether it's a stop or else this bit's variable is live there.
+spec fn live_or_stops(cells: [Cell], bit: Int, graph: Graph) -> [Bool] {
+  graph.nodes.map(node => is_live_or_stop(cells, bit, graph.blocks, node.block))
+}
+
+spec fn is_live_or_stop(cells: [Cell], bit: Int, blocks: [Block], block: Int) -> Bool {
   opaque
-  every b in 0..blocks.size {
-    is_in(b, @written) == overwrites(blocks[b], 0, v)
-      and if is_in(b, @live) { is_live(blocks, b, 0, v) } else { not reads_first(blocks[b], 0, v) }
+  cell = cells.get(block) else return false
+  (is_in(bit, cell.written) and not is_in(bit, cell.live)) or every v: Int {
+    if tracks(cells, bit, blocks, v) { is_live(blocks, block, 0, v) }
   }
-}
-
-// Whether it's the earlier one with more blocks queued, in each of which the variable is live.
-spec fn Column.grew_from(self, earlier: Column, blocks: [Block]) -> Bool {
-  @has_queued_live(blocks.size)
-    and @written == earlier.written
-    and @queue.size == earlier.queue.size
-    and @queued >= earlier.queued
-    and (every k in 0..earlier.queued { @queue[k] == earlier.queue[k] })
-    and (every n: Int { is_in(n, @live) or not is_in(n, earlier.live) })
-    and every v: Int { @follows(blocks, v) or not earlier.follows(blocks, v) }
-}
-
-// Whether a successor has nothing more to give this block.
-spec fn Column.is_closed(self, block: Int) -> Bool { is_in(block, @live) or is_in(block, @written) }
-
-spec fn Column.has_reached(self, group: Group) -> Bool {
-  every n: Int { @is_closed(n) or not group.has(n) }
-}
-
-spec fn Column.has_passed_on(self, to: Int, blocks: [Block]) -> Bool {
-  every from in 0..blocks.size { @is_closed(from) or not leads_to(blocks[from].exit, to) }
 }
 
 // Whether this bit has crossed every edge that it can.
