@@ -67,7 +67,8 @@ const plain_sweeps = 8
 // Any order gives the same answer. But with postorder alone, liveness would cross one back edge in
 // each sweep, and a deep nest of loops would take quadratic time. So if the first few sweeps aren't
 // enough, two kinds take turns. Some graphs defeat those too, so this gives up and returns false
-// once they could have taken a step for each block and variable, as a search does.
+// once they could have taken a step for each block and variable, as a search does. With hundreds of
+// cases in each block, that's before the first sweep.
 internal simd fn Worklist.sweep(edit self, graph: Graph, edit cells: [Cell]) -> Bool {
   proved require @suits(graph.nodes.size), cells.size == graph.nodes.size + 1
   claim keeps_track(cells, old cells, graph.blocks)
@@ -82,7 +83,7 @@ internal simd fn Worklist.sweep(edit self, graph: Graph, edit cells: [Cell]) -> 
   count = graph.nodes.size
   @pending.fill(u64.max_value())
   if count % 64 != 0 { @pending[count / 64] = (u64(1) << (count % 64)) - 1 }
-  max_sweeps = plain_sweeps + band_size * count / (count + graph.links.size)
+  max_sweeps = band_size * count / (count + graph.links.size)
   for done in 0..max_sweeps {
     // Nothing is live without a path to a read, and no block that could still grow is forgotten.
     invariant keeps_track(cells, old cells, graph.blocks)
