@@ -2,6 +2,8 @@
 // Blocks join a set at a time, with no test for each, so a search of a graph that's thick with
 // switch cases stays quick.
 
+part proofs/frontier
+
 import ./graph { Graph }
 import ./predecessors { BlockSet, Group, Predecessors, is_far_predecessor, is_in_lanes, run_size }
 import ./word_sets { is_in }
@@ -21,26 +23,6 @@ pub spec fn Frontier.has_taken(self, n: Int) -> Bool { is_in(n, @taken) }
 // Whether it has reached every block that leads to this one.
 pub spec fn Frontier.has_passed(self, to: Int, graph: Graph) -> Bool {
   every from: Int { @has_reached(from) or not graph.leads(from, to) }
-}
-
-// A bound says which blocks a search may reach. It's closed if only a stop has a way out of it.
-pub spec fn is_closed(bound: [Bool], stops: [u64], graph: Graph) -> Bool {
-  every to: Int {
-    every from: Int {
-      if graph.leads(from, to) and allows(bound, to) and not is_in(to, stops) {
-        allows(bound, from)
-      }
-    }
-  }
-}
-
-pub spec fn allows(bound: [Bool], n: Int) -> Bool {
-  opaque
-  0 <= n < bound.size and bound[n]
-}
-
-pub spec fn Frontier.is_within(self, bound: [Bool]) -> Bool {
-  every n: Int { allows(bound, n) or not @has_reached(n) }
 }
 
 pub fn Frontier.new(block_count: Size) -> Frontier {
@@ -112,17 +94,16 @@ internal inline fn Frontier.advance(
   stops: [u64],
   graph: Graph,
   predecessors: Predecessors,
-  bound: ProofOnly<List<Bool>>,
 ) -> Group? {
-  proved require predecessors.suit(graph), is_closed(bound, stops, graph), @is_within(bound)
-  proved require every n: Int { @has_reached(n) or not @has_taken(n) }
-  claim @is_within(bound)
+  proved require predecessors.suit(graph), every n: Int { @has_reached(n) or not @has_taken(n) }
+  claim @stays_within(old self, stops, graph)
   claim every n: Int {
     @has_reached(n) or not ((old self).has_reached(n) or @has_taken(n))
   }
 
   claim if result is some(stopped) {
-    (every n: Int { (@has_reached(n) and is_in(n, stops)) or not stopped.has(n) })
+    @untaken() < (old self).untaken()
+      and (every n: Int { (@has_reached(n) and is_in(n, stops)) or not stopped.has(n) })
       and every n: Int {
         if @has_taken(n) and not (old self).has_taken(n) {
           if is_in(n, stops) { stopped.has(n) } else { @has_passed(n, graph) }
@@ -136,59 +117,59 @@ internal inline fn Frontier.advance(
 
   group = try @take_group()
   word = group.word
-  found = spread_in_word(group, @taken[word], stops, graph, bound)
-  @taken[word] |= found.blocks
-  @reached[word] |= found.blocks
-  @add_far(Group { word, blocks: found.blocks & ~stops[word] }, predecessors, proof_only(graph))
-  Group { word, blocks: found.blocks & stops[word] }
+  was_taken = @taken[word]
+  found = spread_in_word(group, was_taken, stops, graph)
+  @take_all(Group { word, blocks: found })
+  spec spread = self
+  @add_far(Group { word, blocks: found & ~stops[word] }, predecessors, proof_only(graph))
+  proof open_are_passed(self, spread, Group { word, blocks: found }, was_taken, stops, graph)
+  Group { word, blocks: found & stops[word] }
 }
 
-// Returns the group, and the blocks that lead to it within its word, without passing a stop or a
-// block that's been taken. Finding them all first lets whole runs of them be crossed at once.
-inline fn spread_in_word(
-  group: Group,
-  taken: u64,
-  stops: [u64],
-  graph: Graph,
-  bound: ProofOnly<List<Bool>>,
-) -> Group {
-  proved require is_closed(bound, stops, graph), is_allowed(group.word, group.blocks, bound)
-  claim result.word == group.word and group.blocks & ~result.blocks == 0
-  claim is_allowed(group.word, result.blocks, bound) and group.word < stops.size
-  claim are_near_in(result.blocks | taken, group.word, result.blocks & ~stops[group.word], graph)
+inline fn Frontier.take_all(edit self, group: Group) {
+  claim every n: Int {
+    @has_reached(n) == ((old self).has_reached(n) or group.has(n))
+  }
+
+  claim every n: Int { @has_taken(n) == ((old self).has_taken(n) or group.has(n)) }
+  claim @untaken() <= (old self).untaken()
+
+  @taken[group.word] |= group.blocks
+  @reached[group.word] |= group.blocks
+}
+
+// Returns the group's blocks, and those that lead to them within their word, without passing a stop
+// or a block that's been taken. Finding them all first lets whole runs of them be crossed at once.
+inline fn spread_in_word(group: Group, taken: u64, stops: [u64], graph: Graph) -> u64 {
+  claim group.blocks & ~result == 0 and is_bounded_by(result, group, stops, graph)
+  claim group.word < stops.size
+    and are_near_in(result | taken, group.word, result & ~stops[group.word], graph)
 
   open = ~stops[group.word]
   var found = group.blocks, left = found & open
   while left != 0 {
-    invariant is_allowed(group.word, found, bound)
-    invariant group.blocks & ~found == 0 and left & ~(found & open) == 0
-    invariant are_near_in(found | taken, group.word, found & open & ~left, graph)
+    invariant is_spreading(found, left, group, taken, stops, graph)
+    decreases ~found | left
 
     // A path mostly climbs a rank at a time, and this loop needn't wait to find out where it went.
+    spec (first, undone) = (left.trailing_zeros(), ~found | left)
     for bit in left.trailing_zeros()..64 {
+      invariant is_spreading(found, left, group, taken, stops, graph)
+      invariant if bit == first {
+        has_bit(left, bit) and ~found | left == undone
+      } else {
+        ~found | left < undone
+      }
+
       if (left >> bit) & 1 == 0 { break }
       fresh = graph.nodes[64 * group.word + bit].near_predecessors & ~(taken | found)
+      proof near_are_found(found, left, bit, group, taken, stops, graph)
       found |= fresh
       left = (left & ~(u64(1) << bit)) | (fresh & open)
     }
   }
 
-  Group { word: group.word, blocks: found }
-}
-
-spec fn is_allowed(word: Int, blocks: u64, bound: [Bool]) -> Bool {
-  every bit in 0..64 { allows(bound, 64 * word + bit) or not has_bit(blocks, bit) }
-}
-
-// Whether the set has the near predecessors of each of these blocks of one word.
-spec fn are_near_in(set: u64, word: Int, blocks: u64, graph: Graph) -> Bool {
-  every to in 0..64 {
-    every from in 0..64 {
-      if has_bit(blocks, to) and graph.leads(64 * word + from, 64 * word + to) {
-        has_bit(set, from)
-      }
-    }
-  }
+  found
 }
 
 // Reaches the blocks of other words that lead to the group.
@@ -199,31 +180,26 @@ inline fn Frontier.add_far(
   graph: ProofOnly<Graph>,
 ) {
   proved require predecessors.suit(graph)
-  claim every n: Int {
-    @has_reached(n)
-      == ((old self).has_reached(n) or is_far_from(n, group.word, group.blocks, graph))
-  }
-
-  claim @taken == old @taken
+  claim @has_added_far(old self, group.word, group.blocks, graph)
 
   var left = group.blocks
   while left != 0 {
+    invariant left & ~group.blocks == 0
+      and @has_added_far(old self, group.word, group.blocks & ~left, graph)
+    decreases left
+
     bit = left.trailing_zeros()
     run = u64((1 << run_size) - 1) << (bit - bit % run_size)
     if left & run == run {
       @add(predecessors.of_runs[(64 * group.word + bit) / run_size])
+      proof run_is_added(group, left, bit, graph)
       left &= ~run
     } else {
       @add(predecessors.of_blocks[64 * group.word + bit])
+      proof block_is_added(group, left, bit, graph)
       left &= left - 1
     }
   }
-}
-
-// Whether the block leads to one of these, from another word.
-spec fn is_far_from(from: Int, word: Int, blocks: u64, graph: Graph) -> Bool {
-  from / 64 != word
-    and any to in 64 * word..64 * word + 64 { has_bit(blocks, to % 64) and graph.leads(from, to) }
 }
 
 // Takes some blocks that have been reached, and were never taken before. The lanes take turns,
@@ -235,7 +211,7 @@ inline fn Frontier.take_group(edit self) -> Group? {
   }
 
   claim if result is some(group) {
-    every n: Int { @has_reached(n) or not group.has(n) }
+    @untaken() < (old self).untaken() and every n: Int { @has_reached(n) or not group.has(n) }
   } else {
     every n: Int { @has_taken(n) or not @has_reached(n) }
   }
@@ -244,6 +220,8 @@ inline fn Frontier.take_group(edit self) -> Group? {
     invariant every n: Int {
       is_in_lanes(n, @lanes) or is_in(n, @taken) or not is_in(n, @reached)
     }
+
+    decreases (@lanes, Int(not has_bit(@lanes, @lane)))
 
     var word: Size = @lane
     while word < @reached.size {
@@ -261,9 +239,18 @@ inline fn Frontier.take_group(edit self) -> Group? {
       word += 64
     }
 
+    proof lane_is_dropped(@lanes, @lane)
     @lanes &= ~(u64(1) << @lane)
-    @lane = (@lane + @lanes.rotate_right(@lane).trailing_zeros()) % 64
+    @lane = next_lane(@lanes, @lane)
   }
 
   none
+}
+
+// Returns the first of the lanes from this one on, going round.
+inline fn next_lane(lanes: u64, lane: Lane) -> Lane {
+  claim lanes == 0 or has_bit(lanes, result)
+
+  ahead = lanes >> lane << lane
+  (if ahead != 0 { ahead } else { lanes }).trailing_zeros() % 64
 }

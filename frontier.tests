@@ -58,8 +58,7 @@ test "it reaches just what a plain search does, and gives each stop once" (
   start = rng.below(size)
   var frontier = Frontier(size), stopped = List<Int>()
   frontier.add_predecessors(start, graph, predecessors)
-  while frontier.advance(stops, graph, predecessors, proof_only(List.filled(size, true)))
-      is some(group) {
+  while frontier.advance(stops, graph, predecessors) is some(group) {
     stopped.append(members(group))
   }
 

@@ -99,11 +99,11 @@ pub spec fn has_predecessor(node: Node, to: Int, links: [Link], from: Int) -> Bo
 pub spec fn has_no_false_near(nodes: [Node], blocks: [Block]) -> Bool {
   opaque
   every to, node in nodes {
-    every bit in 0..64 {
-      if has_bit(node.near_predecessors, bit) {
-        nodes.get(to / 64 * 64 + bit) is some(from)
-          and from.block < blocks.size
-          and leads_to(blocks[from.block].exit, node.block)
+    every from: Int {
+      if from >= 0 and from / 64 == to / 64 and has_bit(node.near_predecessors, from % 64) {
+        from < nodes.size
+          and nodes[from].block < blocks.size
+          and leads_to(blocks[nodes[from].block].exit, node.block)
       }
     }
   }
@@ -176,7 +176,9 @@ fn search(exits: [Successors], links: [Link], edit ranks: [u32]) -> List<Node> {
   proved require exits.size <= unseen, are_chains(links), every rank in ranks { rank == unseen }
   claim are_ranked(result, ranks[..exits.size])
   claim every node in result {
-    node.successors == exits[node.block] and node.far_predecessors == no_links
+    node.successors == exits[node.block]
+      and node.near_predecessors == 0
+      and node.far_predecessors == no_links
   }
 
   var nodes = List<Node>(), path = List.filled(exits.size, Visit { block: 0, untried: no_links })
@@ -232,10 +234,12 @@ type Visit { block: u32, untried: Chain }
 simd fn link_predecessors(edit nodes: [Node], edit links: List<Link>, ranks: [u32]) {
   proved require are_chains(links), are_ranked(nodes, ranks)
   proved require every node in nodes {
-    node.far_predecessors == no_links and node.successors.cases < links.size
+    node.near_predecessors == 0
+      and node.far_predecessors == no_links
+      and node.successors.cases < links.size
   }
 
-  claim adds_edges(nodes, links, old nodes, old links)
+  claim adds_edges(nodes, links, old nodes, old links) and are_near_named(nodes, old links)
   claim every from in 0..nodes.size {
     every next in 0..ranks.size {
       if names((old nodes)[from].successors, old links, next) {
@@ -252,6 +256,11 @@ simd fn link_predecessors(edit nodes: [Node], edit links: List<Link>, ranks: [u3
     var rest = cases
     while rest != no_links {
       invariant adds_edges(nodes, links, nodes_before, links_before) and rest < links_before.size
+      invariant are_near_named(nodes, old links) and rest < (old links).size
+      invariant every next: Int {
+        if is_in_chain(old links, rest, next) { is_in_chain(old links, cases, next) }
+      }
+
       invariant every next in 0..ranks.size {
         if names((old nodes)[from].successors, old links, next) {
           has_edge(nodes, links, from, ranks, next) or is_in_chain(links_before, rest, next)
@@ -271,6 +280,15 @@ inline fn add_edge(edit nodes: [Node], edit links: List<Link>, from: Size, succe
   claim adds_edges(nodes, links, old nodes, old links)
   claim if successor is some(to) {
     to < nodes.size and has_predecessor(nodes[to], to, links, from)
+  }
+
+  claim every to, node in nodes {
+    every bit in 0..64 {
+      if has_bit(node.near_predecessors, bit)
+          and not has_bit((old nodes)[to].near_predecessors, bit) {
+        successor is some(rank) and rank == to and from == to / 64 * 64 + bit
+      }
+    }
   }
 
   to = successor else return

@@ -1,7 +1,7 @@
 // The blocks that lead to each block, for a search that goes backward. They go by their ranks, so
 // that a path stays in one word for a while, whatever order the blocks were declared in.
 
-import ./graph { Graph, Successors, is_in_chain, names }
+import ./graph { Graph, Successors, is_in_chain }
 import ./word_sets { is_in }
 
 // The blocks in one word of a set. Many switches can lead to a block, and this takes 64 at a time.
@@ -120,8 +120,28 @@ inline fn sets_for(size: Size, graph: Graph) -> List<BlockSet> {
   sets
 }
 
+// Whether the lists are the earlier ones, with this block added to some of those that should have
+// it.
+spec fn has_only_edges(
+  lists: [List<Group>],
+  earlier: [List<Group>],
+  size: Int,
+  from: Int,
+  graph: Graph,
+) -> Bool {
+  lists.size == earlier.size and every run, groups in lists {
+    every n: Int {
+      if is_in_groups(n, earlier[run]) {
+        is_in_groups(n, groups)
+      } else {
+        not is_in_groups(n, groups) or (n == from and is_far_predecessor(from, run, size, graph))
+      }
+    }
+  }
+}
+
 inline fn add_edges(edit lists: [List<Group>], size: Size, from: Size, graph: Graph) {
-  proved require size == 1 or size == run_size
+  proved require size == 1 or size == run_size, lists.size == (graph.nodes.size + size - 1) / size
   claim every run, groups in lists {
     every n: Int {
       is_in_groups(n, groups)
@@ -133,11 +153,34 @@ inline fn add_edges(edit lists: [List<Group>], size: Size, from: Size, graph: Gr
   Successors { first, second, cases } = graph.nodes[from].successors
   add_edge(edit lists, size, from, graph.ranks.get(first))
   add_edge(edit lists, size, from, graph.ranks.get(second))
-  for next in graph.numbers_in(cases) { add_edge(edit lists, size, from, graph.ranks.get(next)) }
+  for next in graph.numbers_in(cases) {
+    invariant every block: Int {
+      if is_in_chain(graph.links, _rest.rest, block) { is_in_chain(graph.links, cases, block) }
+    }
+
+    invariant has_only_edges(lists, old lists, size, from, graph)
+    invariant every to, node in graph.nodes {
+      if to / 64 != from / 64 and graph.leads(from, to) {
+        is_in_groups(from, lists[to / size]) or is_in_chain(graph.links, _rest.rest, node.block)
+      }
+    }
+
+    prove next >= graph.ranks.size or graph.leads(from, graph.ranks[next])
+    add_edge(edit lists, size, from, graph.ranks.get(next))
+  }
 }
 
 // An exit that finishes has no successor.
 inline fn add_edge(edit lists: [List<Group>], size: Size, from: Size, successor: u32?) {
+  proved require size > 0
+  claim every run, groups in lists {
+    every n: Int {
+      is_in_groups(n, groups)
+        == (is_in_groups(n, (old lists)[run])
+          or (n == from and successor is some(to) and to / 64 != from / 64 and to / size == run))
+    }
+  }
+
   to = successor else return
   if to / 64 != from / 64 { add_block(edit lists[to / size], from) }
 }

@@ -57,9 +57,16 @@ simd fn Column.settle(
   claim never allocates
 
   @load(bit, cells, graph)
-  bound: ProofOnly<List<Bool>> = proof_only(live_or_stops(cells, bit, graph))
-  while @frontier.advance(@stops, graph, predecessors, bound) is not none {}
+  spec loaded = self
+  spec bound = live_or_stops(cells, bit, graph)
+  proof live_or_stops_are_closed(loaded, cells, bit, graph)
+  while @frontier.advance(@stops, graph, predecessors) is not none {
+    invariant @is_on_its_way(loaded, graph) and @frontier.is_within(bound)
+    decreases @frontier.untaken()
+  }
+
   @store(bit, edit cells, graph)
+  proof stored_has_spread(self, loaded, cells, old cells, bit, graph)
 }
 
 inline fn Column.load(edit self, bit: Size, cells: [Cell], graph: Graph) {

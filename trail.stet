@@ -81,8 +81,8 @@ internal simd fn Trail.follow(
 
   @frontier.add_predecessors(rank, graph, predecessors)
   spec start = self
-  needs: ProofOnly<List<Bool>> = proof_only(needs_at_ends(graph, v))
-  while @frontier.advance(@written, graph, predecessors, needs) is some(writers) {
+  proof needs_are_closed(@written, graph, v)
+  while @frontier.advance(@written, graph, predecessors) is some(writers) {
     invariant @is_on_its_way(marks, graph, v, Group { word: 0, blocks: 0 })
     invariant @grew_from(start) and marks.grew_from(old marks)
 

@@ -36,6 +36,7 @@ spec fn is_searched(
         and ranks[node.block] == rank
         and rank != unseen
         and node.successors == exits[node.block]
+        and node.near_predecessors == 0
         and node.far_predecessors == no_links
     })
     and (every at in 0..depth {
@@ -76,4 +77,24 @@ spec fn has_edge(nodes: [Node], links: [Link], from: Int, ranks: [u32], next: In
   0 <= next < ranks.size
     and ranks[next] < nodes.size
     and has_predecessor(nodes[ranks[next]], ranks[next], links, from)
+}
+
+pub proof fn Graph.near_are_exact(self, to: Int) {
+  require 0 <= to < @nodes.size
+  claim every from: Int {
+    if from >= 0 and from / 64 == to / 64 {
+      has_bit(@nodes[to].near_predecessors, from % 64) == @leads(from, to)
+    }
+  }
+}
+
+// Whether each near predecessor is a node whose successors name this one.
+spec fn are_near_named(nodes: [Node], links: [Link]) -> Bool {
+  every to, node in nodes {
+    every from: Int {
+      if from >= 0 and from / 64 == to / 64 and has_bit(node.near_predecessors, from % 64) {
+        from < nodes.size and names(nodes[from].successors, links, node.block)
+      }
+    }
+  }
 }

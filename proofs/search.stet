@@ -75,3 +75,68 @@ spec fn differ_only_in(bit: Int, cells: [Cell], earlier: [Cell]) -> Bool {
     }
   }
 }
+
+// Whether it has only gone on from the loaded one, and has passed each block that it took.
+spec fn Column.is_on_its_way(self, loaded: Column, graph: Graph) -> Bool {
+  @stops == loaded.stops and every rank: Int {
+    (@frontier.has_reached(rank)
+        or not (loaded.frontier.has_reached(rank) or @frontier.has_taken(rank)))
+      and if @frontier.has_taken(rank) and not is_in(rank, @stops) {
+        @frontier.has_passed(rank, graph)
+      } else {
+        true
+      }
+  }
+}
+
+proof fn live_or_stops_are_closed(loaded: Column, cells: [Cell], bit: Int, graph: Graph) {
+  require cells.size == graph.nodes.size + 1, loaded.is_loaded(bit, cells, graph, graph.nodes.size)
+
+  spec bound = live_or_stops(cells, bit, graph)
+  claim frontier.is_closed(bound, loaded.stops, graph) and loaded.frontier.is_within(bound)
+
+  prove every from in 0..graph.nodes.size {
+    every to in 0..graph.nodes.size {
+      if graph.leads(from, to) and bound[to] and not is_in(to, loaded.stops) { bound[from] }
+    }
+  } by {
+    spec block = graph.nodes[from].block
+    prove every v: Int {
+      if tracks(cells, bit, graph.blocks, v) and not is_stop(cells, bit, graph, from) {
+        is_live(graph.blocks, block, 0, v)
+      }
+    } by {
+      meaning.live_across_block(graph.blocks, block, 0, v)
+    }
+  }
+}
+
+proof fn stored_has_spread(
+  column: Column,
+  loaded: Column,
+  cells: [Cell],
+  earlier: [Cell],
+  bit: Int,
+  graph: Graph,
+) {
+  require earlier.size == graph.nodes.size + 1,
+    loaded.is_loaded(bit, earlier, graph, graph.nodes.size)
+  require column.is_on_its_way(loaded, graph),
+    column.frontier.is_within(live_or_stops(earlier, bit, graph))
+  require every rank: Int {
+    column.frontier.has_taken(rank) == column.frontier.has_reached(rank)
+  }
+
+  require differ_only_in(bit, cells, earlier),
+    column.is_stored(bit, cells, earlier, graph, graph.nodes.size)
+  claim has_spread(cells, bit, graph.blocks)
+  claim every v: Int {
+    if tracks(earlier, bit, graph.blocks, v) { tracks(cells, bit, graph.blocks, v) }
+  }
+
+  prove every from in 0..graph.nodes.size {
+    every to in 0..graph.nodes.size {
+      graph.leads(graph.ranks[from], graph.ranks[to]) == leads_to(graph.blocks[from].exit, to)
+    }
+  }
+}

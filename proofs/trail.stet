@@ -62,6 +62,29 @@ spec fn needs_at_ends(graph: Graph, v: Int) -> [Bool] {
   )
 }
 
+proof fn needs_are_closed(written: [u64], graph: Graph, v: Int) {
+  require are_writers_of(written, graph, v)
+  claim frontier.is_closed(needs_at_ends(graph, v), written, graph)
+  claim every rank: Int {
+    frontier.allows(needs_at_ends(graph, v), rank) == is_needed_at_end(graph, rank, v)
+  }
+
+  prove every to, node in graph.nodes {
+    if is_needed_at_end(graph, to, v) and not is_in(to, written) {
+      every from: Int {
+        is_needed_at_end(graph, from, v) or not graph.leads(from, to)
+      }
+    }
+  } by {
+    meaning.needed_since_last_store(
+      graph.blocks,
+      node.block,
+      graph.blocks[node.block].instructions.size,
+      v,
+    )
+  }
+}
+
 // Whether a read here has been followed one step, which is to a store or out of the block.
 pub spec fn Trail.has_followed(
   self,
