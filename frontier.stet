@@ -1,6 +1,7 @@
 // The blocks that a backward search has reached, by rank, and which of them it has yet to visit.
 // Blocks join a set at a time, with no test for each, so a search of a graph that's thick with
-// switch cases stays quick.
+// switch cases stays quick. Its caller names the stops, which are blocks that it reaches and
+// doesn't go past.
 
 part proofs/frontier
 
@@ -126,6 +127,7 @@ internal inline fn Frontier.advance(
   Group { word, blocks: found & stops[word] }
 }
 
+// Reaches these blocks, and takes them at once.
 inline fn Frontier.take_all(edit self, group: Group) {
   claim every n: Int {
     @has_reached(n) == ((old self).has_reached(n) or group.has(n))
@@ -151,10 +153,11 @@ inline fn spread_in_word(group: Group, taken: u64, stops: [u64], graph: Graph) -
     invariant is_spreading(found, left, group, taken, stops, graph)
     decreases ~found | left
 
-    // A path mostly climbs a rank at a time, and this loop needn't wait to find out where it went.
     spec (first, undone) = (left.trailing_zeros(), ~found | left)
+
+    // A path mostly climbs a rank at a time. Trying the next one is quicker than looking for the
+    // lowest that's left, since its node can be read before this one's answer is known.
     for bit in left.trailing_zeros()..64 {
-      invariant is_spreading(found, left, group, taken, stops, graph)
       invariant if bit == first {
         has_bit(left, bit) and ~found | left == undone
       } else {
@@ -239,7 +242,6 @@ inline fn Frontier.take_group(edit self) -> Group? {
       word += 64
     }
 
-    proof lane_is_dropped(@lanes, @lane)
     @lanes &= ~(u64(1) << @lane)
     @lane = next_lane(@lanes, @lane)
   }

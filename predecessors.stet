@@ -47,9 +47,7 @@ pub inline fn BlockSet.add_to(self, edit words: [u64]) {
   claim every n: Int { is_in(n, words) == (is_in(n, old words) or @has(n)) }
 
   add_groups(edit words, @groups)
-  spec before = words
   word_sets.add_all(edit words[..@words.size], @words)
-  proof word_sets.range_is_added(words, before, @words, 0, @words.size)
 }
 
 inline fn add_groups(edit words: [u64], groups: [Group]) {

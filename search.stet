@@ -58,10 +58,11 @@ simd fn Column.settle(
 
   @load(bit, cells, graph)
   spec loaded = self
-  spec bound = live_or_stops(cells, bit, graph)
   proof live_or_stops_are_closed(loaded, cells, bit, graph)
   while @frontier.advance(@stops, graph, predecessors) is not none {
-    invariant @is_on_its_way(loaded, graph) and @frontier.is_within(bound)
+    // Only a stop is reached where the variable isn't live, and a taken block has no more to give.
+    invariant @frontier.is_within(live_or_stops(cells, bit, graph))
+    invariant @is_on_its_way(loaded, graph)
     decreases @frontier.untaken()
   }
 
@@ -75,8 +76,6 @@ inline fn Column.load(edit self, bit: Size, cells: [Cell], graph: Graph) {
   @frontier.clear()
   @stops.fill(0)
   for rank, node in graph.nodes {
-    invariant @is_loaded(bit, cells, graph, rank)
-
     if word_sets.has(cells[node.block].live, bit) {
       @frontier.add_block(rank)
     } else if word_sets.has(cells[node.block].written, bit) {
@@ -91,9 +90,6 @@ inline fn Column.store(self, bit: Size, edit cells: [Cell], graph: Graph) {
     and @is_stored(bit, cells, old cells, graph, graph.nodes.size)
 
   for rank, node in graph.nodes {
-    invariant differ_only_in(bit, cells, old cells)
-      and @is_stored(bit, cells, old cells, graph, rank)
-
     if @frontier.has(rank) and not word_sets.has(@stops, rank) {
       word_sets.add(edit cells[node.block].live, bit)
     }

@@ -73,18 +73,14 @@ internal simd fn Trail.follow(
     @frontier = Frontier(blocks.size)
   }
 
-  prove are_writers_of(@written, graph, v)
-
   // The variable is often read in a block that it has been followed through already.
   rank = graph.ranks[Int(place.block)]
   if @frontier.has(rank) and not word_sets.has(@written, rank) { return }
 
   @frontier.add_predecessors(rank, graph, predecessors)
-  spec start = self
   proof needs_are_closed(@written, graph, v)
   while @frontier.advance(@written, graph, predecessors) is some(writers) {
     invariant @is_on_its_way(marks, graph, v, Group { word: 0, blocks: 0 })
-    invariant @grew_from(start) and marks.grew_from(old marks)
 
     var left = copy writers
     while left.blocks != 0 {

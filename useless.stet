@@ -97,13 +97,7 @@ fn Tracer.follow_reads(edit self, place: Place, blocks: [Block]) {
   claim @has_followed_reads(blocks, Int(place.block), place.index)
 
   variables = read_at(place, blocks)
-  for _at, variable in variables {
-    invariant every k in 0.._at {
-      @has_followed(Int(place.block), place.index, Int(variables[k]))
-    }
-
-    @follow(variable, place, blocks)
-  }
+  for variable in variables { @follow(variable, place, blocks) }
 }
 
 fn read_at(place: Place, blocks: [Block]) -> List<Variable> {

@@ -139,8 +139,6 @@ proof fn run_is_added(group: Group, left: u64, bit: Int, graph: Graph) {
       == (is_far_from(n, group.word, group.blocks & ~left, graph)
         or is_far_predecessor(n, (64 * group.word + bit) / run_size, run_size, graph))
   }
-
-  prove every k in 0..64 { has_bit(run, k) == (k / run_size == bit / run_size) }
 }
 
 proof fn block_is_added(group: Group, left: u64, bit: Int, graph: Graph) {
@@ -181,9 +179,4 @@ proof fn open_are_passed(
       }
     }
   }
-}
-
-proof fn lane_is_dropped(lanes: u64, lane: Lane) {
-  spec rest = lanes & ~(u64(1) << lane)
-  claim if has_bit(lanes, lane) { rest < lanes } else { rest == lanes }
 }

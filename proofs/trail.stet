@@ -148,12 +148,6 @@ spec fn Trail.is_on_its_way(self, marks: Marks, graph: Graph, v: Int, left: Grou
     }
 }
 
-spec fn Trail.grew_from(self, earlier: Trail) -> Bool {
-  @stores == earlier.stores
-    and @written == earlier.written
-    and every rank: Int { @has_reached(rank) or not earlier.has_reached(rank) }
-}
-
 // Whether each mark is on an exit, an output or a needed store.
 pub spec fn are_deserved(marks: Marks, blocks: [Block]) -> Bool {
   every b: Int {
