@@ -45,6 +45,33 @@ fn ladder(cases: Size) -> Shader {
   builder.build()
 }
 
+// Strands of blocks that lie side by side, so that a word of ranks has only a step or two of each.
+// The entry leads to every block. A strand ends by outputting every variable, and has cases for the
+// strands before it. The last is followed first, so a variable only crosses one strand at a time.
+fn comb(strands: Size, cases: Size) -> Shader {
+  var rng = random.new(1), builder = Builder()
+  variables = List.filled_by(size, n => builder.variable("v{n}"))
+  entry = builder.block("entry")
+  blocks = List.filled_by(size - 1, n => builder.block("b{n}"))
+  for variable in variables { builder.add(entry, :input(variable, 0)) }
+  builder.set_exit(entry, :switch(variables[0], blocks.reversed(), blocks[0]))
+  for n, block in blocks {
+    if n < strands {
+      for variable in variables { builder.add(block, :output(0, variable)) }
+      builder.set_exit(block, :finish)
+      continue
+    }
+
+    others = List.filled_by(if n % strands == 0 { 0 } else { cases }, _ => {
+      blocks[strands * rng.below(n / strands) + rng.below(n % strands)]
+    })
+
+    builder.set_exit(block, :switch(variables[0], others, blocks[n - strands]))
+  }
+
+  builder.build()
+}
+
 // Prints the time that a call took, and returns false if its answer is wrong or late.
 fn report(name: Str, spent: Duration, is_right: Bool) -> Bool {
   Console.print("{name.pad_end(60)} {spent}")
@@ -61,6 +88,13 @@ fn chain_passes(cases: Size, outputs: Size, order: Order) -> Bool {
   spent = Clock.monotonic() - started
   unread = List.filled_by(size - outputs, n => Place { block: BlockId(0), index: outputs + n })
   report("a {order.name} chain with {cases} cases and {outputs} outputs", spent, useless == unread)
+}
+
+fn comb_passes(strands: Size) -> Bool {
+  shader = comb(strands, 200)
+  started = Clock.monotonic()
+  useless = liveness.useless_stores(shader)
+  report("a comb of {strands} strands with 200 cases", Clock.monotonic() - started, useless == [])
 }
 
 fn ladder_passes(cases: Size, order: Order) -> Bool {
@@ -94,6 +128,7 @@ fn all_pass() -> Bool {
   }
 
   is_passing &= chain_passes(64, size / 2, :strided)
+  is_passing &= comb_passes(49)
   for cases in [64, 200] {
     is_passing &= ladder_passes(cases, :forward)
     is_passing &= ladder_passes(cases, :strided)

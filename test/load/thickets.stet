@@ -21,6 +21,7 @@ pub data Thicket {
   cases: Size,             // For each block but the first eighth.
   is_otherwise_new: Bool,  // Whether a switch otherwise goes to a new case, or where it used to.
   is_reached: Bool,        // If not, the entry just finishes.
+  has_dead_ends: Bool,     // If so, every eighth block with cases just finishes instead.
   order: Order,
 }
 
@@ -33,6 +34,7 @@ pub fn Thicket.draw(body: Body, reach: Reach, edit rng: random.Rng) -> Thicket {
     cases: max_cases >> (rng.below(2) * rng.below(6)),
     is_otherwise_new: rng.below(2) == 0,
     is_reached: rng.below(4) > 0,
+    has_dead_ends: rng.below(2) == 0,
     order: Order.all[rng.below(Order.all.size)],
   }
 }
@@ -56,6 +58,8 @@ pub fn Thicket.build(self, size: Size, edit rng: random.Rng) -> Shader {
 }
 
 fn Thicket.widen(self, exit: Exit, at: Size, size: Size, edit rng: random.Rng) -> Exit {
+  if @has_dead_ends and at % 8 == 0 { return :finish }
+
   var cases = List.filled_by(@cases, n => {
     BlockId(match @reach {
       :just_before => max(at - 1 - n, 0)
@@ -66,6 +70,7 @@ fn Thicket.widen(self, exit: Exit, at: Size, size: Size, edit rng: random.Rng) -
   })
 
   exit.each_successor(next => cases.push(next))
+  if @has_dead_ends and at % 8 == 7 and at + 2 < size { cases.push(BlockId(at + 2)) }
   :switch(exit.selector() else 0, cases, cases[if @is_otherwise_new { 0 } else { cases.size - 1 }])
 }
 
