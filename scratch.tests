@@ -145,6 +145,14 @@ test "in a ring that's never reached, each block starts with what the one before
     == ["", "", "", "r0=a"]
 }
 
+test "a ring that's never reached may lose all of its loads" {
+  once = outputs([a])
+  shader = lettered(4, [(outputs([b, c, d, a]), :finish), (once, :jump(2)), (once, :jump(1))])
+  fitted = checked_fit(shader, 3)
+  expect lines_of(fitted.shader, 1) == ["output 0 r0", "jump 2"]
+  expect lines_of(fitted.shader, 2) == ["output 0 r0", "jump 1"]
+}
+
 // Makes blocks in chains, forks and rings, in any order. Many of their instructions are moves.
 fn tangled(edit rng: random.Rng) -> List<Draft> {
   var nexts = List.filled_by(1 + rng.below(10), n => BlockId(n))
