@@ -106,10 +106,10 @@ A useless store still clashes, so strip a shader before you fit it.
 - A block that's never reached counts like any other. Its reads count, and its stores can be dead and can add clashes.
 
 ## Speed
-test/batch.stet times a compiler's batch of 2,000 small shaders, ten large ones and two unrolled ones. Each is built, stripped of dead stores until none are left, and then asked for every answer. Build it with `stet build test/batch.stet -o tmp/batch`, and run `tmp/batch 5`. On an x86-64 server with four cores, a batch takes 0.5 to 0.9 s, depending on how busy the machine is. It peaks at 93 MB, most of which is the benchmark's input and the longest list of pairs.
+test/batch.stet times a compiler's batch of 2,000 small shaders, ten large ones and two unrolled ones. Each is built, stripped of dead stores until none are left, and then asked for every answer. Build it with `stet build test/batch.stet -o tmp/batch`, and run `tmp/batch 5`. On an x86-64 server with four cores, a batch takes 0.5 to 0.9 s, depending on how busy the machine is. Those five batches peak at about 128 MiB of resident memory, where a single one (`tmp/batch 1`) peaks at 81 MiB.
 
-- A large shader's work is shared among idle cores. With `STET_CORES=1`, the batch takes about a quarter longer and peaks at 81 MB.
-- It's quickest to declare long-lived variables first, and each block's temporaries together. With the locals scattered among the temporaries (`tmp/batch 5 scattered`), the batch takes about half as long again and peaks at 122 MB.
+- A large shader's work is shared among idle cores. With `STET_CORES=1`, a batch takes up to a quarter longer, and five peak at about 117 MiB.
+- It's quickest to declare long-lived variables first, and each block's temporaries together. With the locals scattered among the temporaries (`tmp/batch 5 scattered`), a batch takes about half as long again, and five peak at about 147 MiB.
 
 test/large.stet times seven shapes of graph, including loops nested thousands deep and random jumps. Each block has ten instructions, and most variables are live across blocks. These are the slowest times among them:
 
@@ -137,7 +137,7 @@ While it runs, it keeps three bits for each block and each variable that's neede
 |-|-|-|-|
 | 5,000 | up to 0.3 s | up to 0.3 s | up to 0.7 s |
 
-With every pair clashing, it takes up to 1 s and 74 MB for 10,000, and 3.5 s and 224 MB for 20,000.
+With every pair clashing, it takes up to 1 s and 73 MiB for 10,000, and 3.5 s and 221 MiB for 20,000.
 
 To leave out loads, it goes through the blocks once more, or up to three times if a loop is never reached, and keeps up to a bit for each block and variable. test/reloads.stet times chains and rings of 5,000 blocks in several orders, which take about 10 ms at most.
 
