@@ -1,7 +1,7 @@
 # Notes
 
 ## Open questions
-- Should a ring of blocks keep a load? If each is entered only from the one before, the ring is never reached, and none of its loads is earlier than the others. For now each block starts with what the one before left, like any other. So two blocks that each output `a` and jump to the other both lose their load. No run can tell.
+None.
 
 ## Rules that must always hold
 1. Every set operation gives what a plain array of true and false values would, and says that it changed the set exactly when it did.
@@ -9,13 +9,13 @@
 3. A variable is reported live exactly when some path reads it before overwriting it.
 4. Dropping the stores that are listed as dead never changes what a shader does, and no dead store is missed.
 5. Two variables that aren't listed as clashing can share a register without changing what the shader does.
-6. A shader with thousands of blocks and thousands of variables settles in about a second. With up to 5,000 of each, its useless stores are found in about a second too, however long their chains are and whichever way they run.
+6. A shader with thousands of blocks and thousands of variables settles in about a second. With up to 5,000 blocks, 5,000 variables, 250,000 instructions and a million switch cases, settling and finding useless stores each take about a second on four cores, whatever order the blocks are declared in. The only exceptions are shapes that README.md names.
 7. Once its room has been set aside, settling a band never allocates, even in the search. Room is set aside at most once for each job, and not again for each band or variable.
 8. Dropping the stores that are listed as useless never changes what a shader does.
 9. Exactly the useless stores are listed, so once they're dropped, no store is useless or dead. A store is needed if some path from just after it reads its variable before overwriting it, and that read is by an output, a selector or a needed store. Every other store is useless.
 10. A shader that's been fitted into a budget of registers does just what the original does, if each variable that's live at the entry is given its value in its home.
 11. A fitted shader keeps every pin, uses no register outside the budget, and names a slot only in a move to or from a register.
-12. Fitting 5,000 blocks and variables takes about a second, whatever the budget, and whatever order the blocks are in.
+12. Within rule 6's limits, fitting takes about a second too, whatever the budget, and whatever order the blocks are in.
 13. Each named variable has one home, and clashing variables never share one. The same input always gives the same homes.
 14. Nothing is spilled if the unpinned variables can be taken away one at a time, each clashing with fewer of those that are left than the budget has registers.
 15. If anything is spilled, the three highest registers without a pin are scratch, and are nobody's home. A variable is spilled only if, in each other register, those that clash with it include a pinned one, or together cost at least as much as it does.

@@ -86,7 +86,7 @@ Only a move names a slot, and never on both sides. So these moves are added, and
 A load is left out when the scratch register that it would fill has that variable's value already, from an earlier load or store of that variable. A value that's in a different scratch register is still loaded.
 - The value lasts until the register is overwritten or the variable is written. A move between two slots leaves both of its variables in the register.
 - A block that can only be entered from one other block starts with what that one left in scratch, however long such a chain is. Any other block starts with nothing, and so does the entry.
-- An exit that names a block twice counts once, and a block that's never reached counts like any other.
+- An exit that names a block twice counts once, and a block that's never reached counts like any other. So a ring of blocks that's never reached may lose all its loads.
 
 `fit` fails with a `FitError` that says what's at fault, for:
 - a budget or weight out of range, or the wrong number of weights;
@@ -99,8 +99,8 @@ A useless store still clashes, so strip a shader before you fit it.
 ## Limits
 - A move is a store like any other. After `a = b`, with `b` still live, the two clash although they hold the same value. That's safe, but may cost a register.
 - A store that only dead stores read is useless, but isn't dead.
-- "About a second" for useless stores covers 5,000 blocks and variables. Twice as many can take several seconds, as the table under Speed shows.
-- "About a second" doesn't cover millions of switch cases. With 5,000 blocks and variables, a hard graph settles in 0.8 s on four cores if it has a million cases, and in 8 s if it has ten million.
+- Settling, finding useless stores and fitting each take about a second at most on four cores, in whatever order the blocks are declared. That covers up to 5,000 blocks, 5,000 variables, 250,000 instructions and a million switch cases. Speed, below, gives the slowest shapes that are known.
+- Past those limits, a call can take several seconds. Useless stores take about 1.4 s with a million instructions, and 4 s with three million. A hard graph with ten million cases settles in about 2 s.
 - Clashes are dense however few pairs there are, and are meant for up to some tens of thousands of variables. For 100,000 they take 1.6 GB. `fit` works them out too.
 - Using another builder's variable or block is the caller's mistake. It's only noticed when its number is out of range, and otherwise stands for this builder's with that number.
 - A block that's never reached counts like any other. Its reads count, and its stores can be dead and can add clashes.
@@ -118,16 +118,29 @@ test/large.stet times seven shapes of graph, including loops nested thousands de
 | 5,000 | 8 ms | 8 ms | 7 ms for up to 9 million |
 | 10,000 | 29 ms | 31 ms | 24 ms for up to 37 million |
 
-It also times a graph that's built to defeat the worklist's order, which settles in 0.1 s, and all eight with some 300,000 switch cases added, which take up to 0.4 s, or 1.5 s on one core. The worklist only gets so many sweeps, and then a search finishes the job, which visits each block once for each variable.
+It also times a graph that's built to defeat the worklist's order, which settles in 0.1 s, and all eight with some 300,000 switch cases added, which take up to 0.3 s, or 0.9 s on one core. The worklist only gets so many sweeps, which are fewer the more cases there are. Then a search finishes the job, which visits each block once for each variable.
+
+test/cases.stet and test/thick.stet time shaders of 5,000 blocks and variables that have up to 200 cases in most blocks, and are declared in several orders. Build them as the batch is built. `tmp/thick SEED` draws 16 shapes, with up to 250,000 instructions:
+
+| Shader | Settling | Useless stores | Fitting |
+|-|-|-|-|
+| A ladder that defeats the worklist, with 290,000 cases | 0.15 s | 0.15 s | 0.4 s |
+| The same, on one core | 0.5 s | 0.15 s | 0.7 s |
+| The ladder with 885,000 cases | 0.25 s | 0.2 s | 0.5 s |
+| The same, on one core | 0.7 s | 0.2 s | 1 s |
+| A drawn shape | up to 0.6 s | up to 0.9 s | up to 0.9 s |
+| The same, on one core | up to 1.5 s | up to 0.9 s | up to 1.8 s |
+
+A chain whose cases lead back to the 10 to 100 steps before takes 0.1 s for its useless stores, in any order. The slowest shapes that are known take up to 1.3 s for those, with a million cases and 250,000 instructions. In one, about every eighth block is a dead end, which also takes up to 0.7 s to settle and 1 s to fit. The other is dozens of separate paths side by side, each of which reads every variable.
 
 An analysis keeps up to a bit for each block and variable, and `clashes()` up to one for each ordered pair of variables, so each can take 12.5 MB at the larger size. While it runs, `analyze` needs up to three times that, and about 33 bytes for each instruction. In a block of 128 instructions or more, it keeps up to about 16 bytes for each, so that `live_before` needn't walk the whole block. `pairs()` takes 8 bytes a pair.
 
-`useless_stores` runs on one core, and shares no work with `analyze`. It crosses each block at most once for each variable, so a chain's length and direction don't matter. test/chains.stet and test/large.stet time it:
+`useless_stores` runs on one core, and shares no work with `analyze`. It crosses each block at most once for each variable, and takes them in the order of the graph. So a chain's length and direction don't matter, and nor does the order of its declarations. test/chains.stet and test/large.stet time it:
 
 | Blocks, and variables | A plain chain of stores | The eight graphs above | A chain with 10 random switch cases in each block | With 200 |
 |-|-|-|-|-|
-| 5,000 | 3 ms | up to 0.3 s | 0.5 s | 0.7 s |
-| 10,000 | 20 ms | up to 0.9 s | 2.5 s | 5 s |
+| 5,000 | 4 ms | up to 0.15 s | 0.15 s | 0.25 s |
+| 10,000 | 20 ms | up to 0.5 s | 1.2 s | 1.3 s |
 
 While it runs, it keeps three bits for each block and each variable that's needed across blocks.
 
@@ -135,11 +148,11 @@ While it runs, it keeps three bits for each block and each variable that's neede
 
 | Blocks, and variables | Every variable clashing with every other | The eight graphs above | With their switch cases |
 |-|-|-|-|
-| 5,000 | up to 0.3 s | up to 0.3 s | up to 0.7 s |
+| 5,000 | up to 0.3 s | up to 0.3 s | up to 0.4 s |
 
 With every pair clashing, it takes up to 1 s and 73 MiB for 10,000, and 3.5 s and 221 MiB for 20,000.
 
-To leave out loads, it goes through the blocks once more, or up to three times if a loop is never reached, and keeps up to a bit for each block and variable. test/reloads.stet times chains and rings of 5,000 blocks in several orders, which take about 10 ms at most.
+To leave out loads, it goes through the blocks once more, or up to three times if a loop is never reached, and keeps up to a bit for each block and variable. test/reloads.stet times chains and rings of 5,000 blocks in several orders, which take about 20 ms at most.
 
 ## What's proved, and what's only tested
 The proofs cover sets and shaders of every size, and the tuned code itself, including what runs on other cores. meaning.stet defines "live", "dead", "useless" and "clash" for them in about 250 lines, so read that to see just what they say. fit_meaning.stet, moves.stet and held.stet do the same for fitting.
@@ -184,7 +197,7 @@ Where the proofs stop:
 - They assume the claims of Stet's standard library, and that work on several cores has a plain loop's result.
 
 Only tested:
-- Speed. test/large.stet fails if analyzing 5,000 blocks and variables takes more than 3 s, and both it and test/chains.stet fail if finding their useless stores does. It, test/budgets.stet and test/reloads.stet fail if fitting them does. Memory is only measured by hand.
+- Speed. test/large.stet fails if analyzing 5,000 blocks and variables takes more than 3 s, and both it and test/chains.stet fail if finding their useless stores does. It, test/budgets.stet and test/reloads.stet fail if fitting them does. test/cases.stet and test/thick.stet hold the same calls to 3 s with up to a million switch cases, and test/one_core.sh with some 300,000 on one core. Memory is only measured by hand.
 - That a job sets aside room for the search that "Speed" describes just once, and only if it needs one.
 - Which fault a `BuildError` names, apart from `no_blocks`, and its message.
 - Which fault a `FitError` names, and its message.
