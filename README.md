@@ -131,7 +131,9 @@ test/cases.stet and test/thick.stet time shaders of 5,000 blocks and variables t
 | A drawn shape | up to 0.6 s | up to 0.9 s | up to 0.9 s |
 | The same, on one core | up to 1.5 s | up to 0.9 s | up to 1.8 s |
 
-A chain whose cases lead back to the 10 to 100 steps before takes 0.1 s for its useless stores, in any order. The slowest shapes that are known take up to 1.3 s for those, with a million cases and 250,000 instructions. In one, about every eighth block is a dead end, which also takes up to 0.7 s to settle and 1 s to fit. The other is dozens of separate paths side by side, each of which reads every variable.
+The useless stores of a chain whose cases lead back to the 10 to 100 steps before are found in 0.1 s, in any order. With a million cases and 250,000 instructions, these are the slowest shapes that are known:
+- A graph in which about every eighth block is a dead end takes up to 1.2 s for its useless stores, 0.7 s to settle and 1 s to fit.
+- Dozens of separate paths side by side, each of which reads every variable, take up to 1.3 s for their useless stores.
 
 An analysis keeps up to a bit for each block and variable, and `clashes()` up to one for each ordered pair of variables, so each can take 12.5 MB at the larger size. While it runs, `analyze` needs up to three times that, and about 33 bytes for each instruction. In a block of 128 instructions or more, it keeps up to about 16 bytes for each, so that `live_before` needn't walk the whole block. `pairs()` takes 8 bytes a pair.
 
