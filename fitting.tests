@@ -1,8 +1,12 @@
 import random
-import ./liveness { Exit, Instruction, Pin, Shader, Variable, analyze, fit, useless_stores }
+import ./liveness {
+  Exit, Instruction, NamedVariable, Pin, Shader, Variable, analyze, fit, useless_stores,
+}
 import ./tests/fit_rules { Rules, lines_of }
 import ./tests/random_shader { Width, random_shader, wide_shader }
-import ./tests/samples { a, b, c, chain, d, e, f, five_around_a_loop, lettered, pins, two_inputs }
+import ./tests/samples {
+  a, b, c, chain, d, e, f, five, five_around_a_loop, g, inputs, lettered, outputs, pins, two_inputs,
+}
 import ./tests/slow_search
 
 fn homes_of(fitted: Fitted) -> Text {
@@ -39,7 +43,6 @@ test "pins that clash are accepted once the useless store is dropped" {
 }
 
 fn five_at_once() -> Shader {
-  inputs = [a, b, c, d, e].map(v => Instruction.input(v, 0))
   rest: List<Instruction> = [
     :mix(a, a, b, c),
     :binary(a, :add, a, d),
@@ -48,7 +51,7 @@ fn five_at_once() -> Shader {
     :output(1, e),
   ]
 
-  lettered(5, [(inputs + rest, :finish)])
+  lettered(5, [(inputs([a, b, c, d, e]) + rest, :finish)])
 }
 
 test "five variables that clash fit five registers, and with four only the costliest has one" {
@@ -156,6 +159,52 @@ test "spilling takes three registers with no pin, and an ignored pin doesn't cou
   expect fit(unnamed, 4, pins([(a, 0), (b, 1)])) fails :budget_too_small(4)
   expect homes_of(fit(unnamed, 4, pins([(b, 1), (f, 0)]))) == "s0 r1 s2 s3 s1 -"
   expect homes_of(fit(unnamed, 3)) == "s0 s2 s3 s4 s1 -"
+}
+
+test "a request with several faults reports the first" {
+  both = pins([(a, 9), (g, 0)])
+  expect fit(five(), 0, both, [0]) fails :budget_out_of_range(0)
+  expect fit(five(), 4, both, [0]) fails :weight_out_of_range(0, 0)
+  expect fit(five(), 4, both) fails :pin_outside_budget(NamedVariable { variable: 0, name: "a" }, 9)
+  expect fit(five(), 4, both.reversed()) fails :pin_on_unknown_variable(6)
+}
+
+test "clashing pins are reported after a bad pin, and before a budget that's too small" {
+  expect fit(five(), 2, pins([(a, 0), (b, 0)])) fails :pins_clash(
+    NamedVariable { variable: 0, name: "a" },
+    NamedVariable { variable: 1, name: "b" },
+    0,
+  )
+  expect fit(five(), 2, pins([(a, 0), (b, 0), (c, 9)])) fails :pin_outside_budget(
+    NamedVariable { variable: 2, name: "c" },
+    9,
+  )
+}
+
+test "the two sides of a move clash only if its source is read later, and the move always stays" {
+  start: List<Instruction> = [:input(b, 0), :move(a, b)]
+  apart = lettered(2, [(start + outputs([a, b]), :finish)])
+  expect analyze(apart).clashes().has(a, b) and homes_of(fit(apart, 2)) == "r0 r1"
+
+  together = lettered(2, [(start + outputs([a]), :finish)])
+  fitted = fit(together, 2)
+  expect not analyze(together).clashes().has(a, b) and homes_of(fitted) == "r0 r0"
+  expect lines_of(fitted.shader, 0) == ["r0 = input 0", "r0 = r0", "output 0 r0", "finish"]
+}
+
+test "the scratch registers needn't be next to each other" {
+  all = [a, b, c, d, e, f, g]
+  shader = lettered(7, [(inputs(all) + outputs(all) + [:mix(c, e, f, g), :output(0, c)], :finish)])
+  fitted = fit(shader, 6, pins([(a, 5), (b, 3)]))
+  expect fitted.scratch == [1, 2, 4] and fitted.spill_cost == 11
+  expect homes_of(fitted) == "r5 r3 r0 s3 s0 s1 s2"
+  expect lines_of(fitted.shader, 0).last_items(6).join("; ")
+    == "r1 = s0; r2 = s1; r4 = s2; r0 = mix r1 r2 r4; output 0 r0; finish"
+}
+
+test "the cost of spilling can be many times the largest weight" {
+  fitted = fit(five(), 3, weights: [1_000_000_000])
+  expect homes_of(fitted) == "s0 s1 s2 s3 s4" and fitted.spill_cost == 10_000_000_000
 }
 
 // Makes a shader in which just these pairs clash. Each has a block of its own.

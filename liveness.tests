@@ -8,6 +8,7 @@ import ./tests/plain
 import ./tests/random_shader {
   Width, edge_shader, random_shader, scattered_shader, shader_of_lengths, wide_shader,
 }
+import ./tests/samples { lettered, places }
 import ./tests/slow_search
 
 test "a variable is live exactly when a slow search finds a read" (seed: u32, width: Width) {
@@ -187,6 +188,39 @@ test "a dead store clashes with what it would overwrite, and a last read doesn't
   clashes = analyze(shader).clashes()
   expect clashes.pairs() == [(kept, unused)]
   expect clashes.has(unused, kept) and not clashes.has(kept, last) and not clashes.has(kept, kept)
+}
+
+test "a switch with no cases still reads its selector" {
+  shader = lettered(1, [([:input(samples.a, 0)], :switch(samples.a, [], 1)), ([], :finish)])
+  expect analyze(shader).dead_stores() == [] and useless_stores(shader) == []
+}
+
+test "an exit that's been replaced reads nothing and leads nowhere" {
+  var builder = Builder()
+  a = builder.variable("a")
+  [start, end] = ["start", "end"].map(name => builder.block(name)) else never
+  builder.add(start, :input(a, 0))
+  builder.set_exit(end, :finish)
+  builder.set_exit(start, :switch(a, [], end))
+  builder.set_exit(start, :branch(a, 7, end))
+  builder.set_exit(start, :finish)
+
+  shader = builder.build()
+  expect analyze(shader).dead_stores() == places([(0, 0)])
+}
+
+test "a block that's never reached has its own live variables, dead stores and clashes" {
+  (a, b, c) = (samples.a, samples.b, samples.c)
+  shader = lettered(3, [
+    ([:input(a, 0), :output(0, a)], :finish),
+    ([:input(b, 0), :output(0, c)], :jump(0)),
+  ])
+
+  liveness = analyze(shader)
+  expect liveness.live_in(entry_block).is_empty()
+  expect liveness.live_in(1).members().list() == [Int(c)]
+  expect liveness.dead_stores() == places([(1, 0)]) and useless_stores(shader) == places([(1, 0)])
+  expect liveness.clashes().pairs() == [(b, c)]
 }
 
 fn expect_plain_liveness(shader: Shader, liveness: Liveness, live: [List<BitSet>]) {

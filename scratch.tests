@@ -1,7 +1,7 @@
 import random
 import ./liveness { BlockId, Exit, Fitted, Pin, Shader, fit }
 import ./tests/fit_rules { Rules, lines_of }
-import ./tests/samples { a, b, c, d, e, f, lettered, pins }
+import ./tests/samples { a, b, c, d, e, f, inputs, lettered, outputs, pins }
 
 type Draft = (List<Instruction>, Exit)
 
@@ -11,10 +11,6 @@ fn checked_fit(shader: Shader, budget: Int, pinned: [Pin] = []) -> Fitted {
   rules.expect_shader(fitted)
   rules.expect_same_runs(fitted)
   fitted
-}
-
-fn outputs(variables: [Variable]) -> List<Instruction> {
-  variables.map(v => Instruction.output(0, v))
 }
 
 // Lists each block's moves from slots, as in "r0=a r1=b". A slot goes by its first variable's name.
@@ -34,7 +30,7 @@ fn loads_of(fitted: Fitted) -> List<Text> {
 // block makes them all clash.
 fn loads_in(blocks: [Draft]) -> List<Text> {
   all = [a, b, c, d, e, f]
-  extra: Draft = (all.map(v => Instruction.input(v, 0)) + outputs(all), :finish)
+  extra: Draft = (inputs(all) + outputs(all), :finish)
   fitted = checked_fit(lettered(6, blocks + [extra]), 4, pins([(f, 3)]))
   copy loads_of(fitted)[..blocks.size]
 }

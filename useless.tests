@@ -6,6 +6,7 @@ import ./test/load/thickets { Body, Reach, Thicket }
 import ./tests/machine
 import ./tests/plain
 import ./tests/random_shader { Width, edge_shader, random_shader, scattered_shader, wide_shader }
+import ./tests/samples { places }
 import ./tests/slow_search
 
 fn shader_of(variable_count: Size, blocks: [(List<Instruction>, Exit)]) -> Shader {
@@ -21,10 +22,6 @@ fn shader_of(variable_count: Size, blocks: [(List<Instruction>, Exit)]) -> Shade
 }
 
 fn variables(count: Size) -> List<Variable> { List.filled_by(count, n => Variable(n)) }
-
-fn places(pairs: [(BlockId, Size)]) -> List<Place> {
-  pairs.map(((block, index)) => Place { block, index })
-}
 
 test "a whole chain of stores is useless, though only its last is dead" {
   [a, b, c, d] = variables(4) else never

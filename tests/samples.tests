@@ -1,7 +1,7 @@
 // Small shaders that are written out by hand.
 
 import ../request { Pin }
-import ../shader { Builder, Exit, Instruction, Shader, Variable }
+import ../shader { BlockId, Builder, Exit, Instruction, Place, Shader, Variable }
 
 pub const a = Variable(0)
 pub const b = Variable(1)
@@ -9,6 +9,7 @@ pub const c = Variable(2)
 pub const d = Variable(3)
 pub const e = Variable(4)
 pub const f = Variable(5)
+pub const g = Variable(6)
 
 // The variables are called a, b, c and so on.
 pub fn lettered(variable_count: Size, blocks: [(List<Instruction>, Exit)]) -> Shader {
@@ -21,6 +22,18 @@ pub fn lettered(variable_count: Size, blocks: [(List<Instruction>, Exit)]) -> Sh
   }
 
   builder.build() catch _ { panic("the sample shader was refused") }
+}
+
+pub fn inputs(variables: [Variable]) -> List<Instruction> {
+  variables.map(v => Instruction.input(v, 0))
+}
+
+pub fn outputs(variables: [Variable]) -> List<Instruction> {
+  variables.map(v => Instruction.output(0, v))
+}
+
+pub fn places(pairs: [(BlockId, Size)]) -> List<Place> {
+  pairs.map(((block, index)) => Place { block, index })
 }
 
 pub fn pins(pairs: [(Variable, Int)]) -> List<Pin> {
@@ -39,10 +52,15 @@ pub fn two_inputs() -> Shader {
   lettered(2, [([:input(a, 0), :input(b, 1), :output(0, a)], :finish)])
 }
 
+// All five variables clash, and each is named twice.
+pub fn five() -> Shader {
+  lettered(5, [(inputs([a, b, c, d, e]) + outputs([a, b, c, d, e]), :finish)])
+}
+
 // All five variables clash, and only b is named in the loop.
 pub fn five_around_a_loop() -> Shader {
   lettered(5, [
-    ([a, b, c, d, e].map(v => Instruction.input(v, 0)), :jump(1)),
+    (inputs([a, b, c, d, e]), :jump(1)),
     ([:unary(b, :sin, b)], :branch(b, 1, 2)),
     ([:binary(a, :add, a, a), :mix(a, a, c, d), :output(0, a), :output(1, e)], :finish),
   ])
