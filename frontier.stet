@@ -1,16 +1,15 @@
-// The blocks that a backward search has reached, by rank, and which of them it has yet to visit.
-// Blocks join a set at a time, with no test for each, so a search of a graph that's thick with
-// switch cases stays quick. Its caller names the stops, which are blocks that it reaches and
-// doesn't go past.
+// The ranks that a backward search has reached, and which of them it has yet to visit. Ranks join a
+// set at a time, with no test for each, so a search of a graph that's thick with switch cases stays
+// quick. Its caller names the stops, which are ranks that it reaches and doesn't go past.
 
 part proofs/frontier
 
 import ./graph { Graph }
-import ./predecessors { BlockSet, Group, Predecessors, is_far_predecessor, is_in_lanes, run_size }
+import ./predecessors { Group, Predecessors, RankSet, is_far_predecessor, is_in_lanes, run_size }
 import ./word_sets { is_in }
 
 pub type Frontier { reached: List<u64>, taken: List<u64>, lanes: u64 = 0, lane: Lane = 0 }
-  // A block that's waiting to be taken is always in one of the lanes that will be looked at.
+  // A rank that's waiting to be taken is always in one of the lanes that will be looked at.
   claim every n: Int {
     is_in_lanes(n, @lanes) or @has_taken(n) or not @has_reached(n)
   }
@@ -21,21 +20,21 @@ pub spec fn Frontier.has_reached(self, n: Int) -> Bool { is_in(n, @reached) }
 
 pub spec fn Frontier.has_taken(self, n: Int) -> Bool { is_in(n, @taken) }
 
-// Whether it has reached every block that leads to this one.
+// Whether it has reached every rank that leads to this one.
 pub spec fn Frontier.has_passed(self, to: Int, graph: Graph) -> Bool {
   every from: Int { @has_reached(from) or not graph.leads(from, to) }
 }
 
-pub fn Frontier.new(block_count: Size) -> Frontier {
+pub fn Frontier.new(rank_count: Size) -> Frontier {
   claim every n: Int { not result.has_reached(n) and not result.has_taken(n) }
 
-  Frontier { reached: word_sets.empty(block_count), taken: word_sets.empty(block_count) }
+  Frontier { reached: word_sets.empty(rank_count), taken: word_sets.empty(rank_count) }
 }
 
-pub inline fn Frontier.has(self, block: Size) -> Bool {
-  claim result == @has_reached(block)
+pub inline fn Frontier.has(self, rank: Size) -> Bool {
+  claim result == @has_reached(rank)
 
-  word_sets.has(@reached, block)
+  word_sets.has(@reached, rank)
 }
 
 pub inline fn Frontier.clear(edit self) {
@@ -45,11 +44,11 @@ pub inline fn Frontier.clear(edit self) {
   @taken.fill(0)
 }
 
-pub inline fn Frontier.add_block(edit self, block: Size) {
-  claim every n: Int { @has_reached(n) == ((old self).has_reached(n) or n == block) }
+pub inline fn Frontier.add_rank(edit self, rank: Size) {
+  claim every n: Int { @has_reached(n) == ((old self).has_reached(n) or n == rank) }
   claim every n: Int { @has_taken(n) == (old self).has_taken(n) }
 
-  @add_group(Group { word: block / 64, blocks: u64(1) << (block % 64) })
+  @add_group(Group { word: rank / 64, ranks: u64(1) << (rank % 64) })
 }
 
 inline fn Frontier.add_group(edit self, group: Group) {
@@ -59,11 +58,11 @@ inline fn Frontier.add_group(edit self, group: Group) {
 
   claim @taken == old @taken
 
-  @reached[group.word] |= group.blocks
+  @reached[group.word] |= group.ranks
   @lanes |= u64(1) << (group.word % 64)
 }
 
-inline fn Frontier.add(edit self, set: BlockSet) {
+inline fn Frontier.add(edit self, set: RankSet) {
   claim every n: Int { @has_reached(n) == ((old self).has_reached(n) or set.has(n)) }
   claim @taken == old @taken
 
@@ -73,22 +72,22 @@ inline fn Frontier.add(edit self, set: BlockSet) {
 
 internal inline fn Frontier.add_predecessors(
   edit self,
-  block: Size,
+  rank: Size,
   graph: Graph,
   predecessors: Predecessors,
 ) {
   proved require predecessors.suit(graph)
   claim every n: Int {
-    @has_reached(n) == ((old self).has_reached(n) or graph.leads(n, block))
+    @has_reached(n) == ((old self).has_reached(n) or graph.leads(n, rank))
   }
 
   claim every n: Int { @has_taken(n) == (old self).has_taken(n) }
 
-  @add_group(Group { word: block / 64, blocks: graph.nodes[block].near_predecessors })
-  @add(predecessors.of_blocks[block])
+  @add_group(Group { word: rank / 64, ranks: graph.nodes[rank].near_predecessors })
+  @add(predecessors.of_ranks[rank])
 }
 
-// Takes some blocks of one word, and reaches the predecessors of each that isn't a stop. Returns
+// Takes some ranks of one word, and reaches the predecessors of each that isn't a stop. Returns
 // the stops that it took, or none if there was nothing left to take.
 internal inline fn Frontier.advance(
   edit self,
@@ -120,14 +119,14 @@ internal inline fn Frontier.advance(
   word = group.word
   was_taken = @taken[word]
   found = spread_in_word(group, was_taken, stops, graph)
-  @take_all(Group { word, blocks: found })
+  @take_all(Group { word, ranks: found })
   spec spread = self
-  @add_far(Group { word, blocks: found & ~stops[word] }, predecessors, proof_only(graph))
-  proof open_are_passed(self, spread, Group { word, blocks: found }, was_taken, stops, graph)
-  Group { word, blocks: found & stops[word] }
+  @add_far(Group { word, ranks: found & ~stops[word] }, predecessors, proof_only(graph))
+  proof open_are_passed(self, spread, Group { word, ranks: found }, was_taken, stops, graph)
+  Group { word, ranks: found & stops[word] }
 }
 
-// Reaches these blocks, and takes them at once.
+// Reaches these ranks, and takes them at once.
 inline fn Frontier.take_all(edit self, group: Group) {
   claim every n: Int {
     @has_reached(n) == ((old self).has_reached(n) or group.has(n))
@@ -136,19 +135,19 @@ inline fn Frontier.take_all(edit self, group: Group) {
   claim every n: Int { @has_taken(n) == ((old self).has_taken(n) or group.has(n)) }
   claim @untaken() <= (old self).untaken()
 
-  @taken[group.word] |= group.blocks
-  @reached[group.word] |= group.blocks
+  @taken[group.word] |= group.ranks
+  @reached[group.word] |= group.ranks
 }
 
-// Returns the group's blocks, and those that lead to them within their word, without passing a stop
-// or a block that's been taken. Finding them all first lets whole runs of them be crossed at once.
+// Returns the group's ranks, and those that lead to them within their word, without passing a stop
+// or a rank that's been taken. Finding them all first lets whole runs of them be crossed at once.
 inline fn spread_in_word(group: Group, taken: u64, stops: [u64], graph: Graph) -> u64 {
-  claim group.blocks & ~result == 0 and is_bounded_by(result, group, stops, graph)
+  claim group.ranks & ~result == 0 and is_bounded_by(result, group, stops, graph)
   claim group.word < stops.size
     and are_near_in(result | taken, group.word, result & ~stops[group.word], graph)
 
   open = ~stops[group.word]
-  var found = group.blocks, left = found & open
+  var found = group.ranks, left = found & open
   while left != 0 {
     invariant is_spreading(found, left, group, taken, stops, graph)
     decreases ~found | left
@@ -175,7 +174,7 @@ inline fn spread_in_word(group: Group, taken: u64, stops: [u64], graph: Graph) -
   found
 }
 
-// Reaches the blocks of other words that lead to the group.
+// Reaches the ranks of other words that lead to the group.
 inline fn Frontier.add_far(
   edit self,
   group: Group,
@@ -183,12 +182,12 @@ inline fn Frontier.add_far(
   graph: ProofOnly<Graph>,
 ) {
   proved require predecessors.suit(graph)
-  claim @has_added_far(old self, group.word, group.blocks, graph)
+  claim @has_added_far(old self, group.word, group.ranks, graph)
 
-  var left = group.blocks
+  var left = group.ranks
   while left != 0 {
-    invariant left & ~group.blocks == 0
-      and @has_added_far(old self, group.word, group.blocks & ~left, graph)
+    invariant left & ~group.ranks == 0
+      and @has_added_far(old self, group.word, group.ranks & ~left, graph)
     decreases left
 
     bit = left.trailing_zeros()
@@ -198,14 +197,14 @@ inline fn Frontier.add_far(
       proof run_is_added(group, left, bit, graph)
       left &= ~run
     } else {
-      @add(predecessors.of_blocks[64 * group.word + bit])
-      proof block_is_added(group, left, bit, graph)
+      @add(predecessors.of_ranks[64 * group.word + bit])
+      proof rank_is_added(group, left, bit, graph)
       left &= left - 1
     }
   }
 }
 
-// Takes some blocks that have been reached, and were never taken before. The lanes take turns,
+// Takes some ranks that have been reached, and were never taken before. The lanes take turns,
 // which lets a word fill up before it's taken.
 inline fn Frontier.take_group(edit self) -> Group? {
   claim every n: Int { @has_reached(n) == (old self).has_reached(n) }
@@ -233,10 +232,10 @@ inline fn Frontier.take_group(edit self) -> Group? {
         n / 64 % 64 != @lane or is_in(n, @taken) or not is_in(n, @reached)
       }
 
-      blocks = @reached[word] & ~@taken[word]
-      if blocks != 0 {
-        @taken[word] |= blocks
-        return Group { word, blocks }
+      ranks = @reached[word] & ~@taken[word]
+      if ranks != 0 {
+        @taken[word] |= ranks
+        return Group { word, ranks }
       }
 
       word += 64

@@ -2,23 +2,23 @@ import random
 import ./shader { Block }
 import ./test/load/thickets { Reach, Thicket }
 
-fn set_of(blocks: [Int], block_count: Size) -> BlockSet {
-  BlockSet(blocks.map(n => Group { word: n / 64, blocks: u64(1) << (n % 64) }), block_count)
+fn set_of(ranks: [Int], rank_count: Size) -> RankSet {
+  RankSet(ranks.map(n => Group { word: n / 64, ranks: u64(1) << (n % 64) }), rank_count)
 }
 
 fn members(group: Group) -> List<Int> {
-  List.filled_by(64, k => 64 * group.word + k).filter(n => (group.blocks >> (n % 64)) & 1 == 1)
+  List.filled_by(64, k => 64 * group.word + k).filter(n => (group.ranks >> (n % 64)) & 1 == 1)
 }
 
-// Past 4,096 blocks, words share lanes.
-test "each block that's added is taken just once, whichever form its sets have" (seed: u32) {
-  block_count = each(1, 64, 65, 4096, 4097, 9000)
-  var rng = random.new(seed), frontier = Frontier(block_count)
+// Past 4,096 ranks, words share lanes.
+test "each rank that's added is taken just once, whichever form its sets have" (seed: u32) {
+  rank_count = each(1, 64, 65, 4096, 4097, 9000)
+  var rng = random.new(seed), frontier = Frontier(rank_count)
   var added = Set<Int>(), taken = List<Int>()
   for _ in 0..6 {
-    blocks = List.filled_by(rng.below(1 << rng.below(7)), _ => rng.below(block_count))
-    added.extend(blocks)
-    frontier.add(set_of(blocks, block_count))
+    ranks = List.filled_by(rng.below(1 << rng.below(7)), _ => rng.below(rank_count))
+    added.extend(ranks)
+    frontier.add(set_of(ranks, rank_count))
     for _ in 0..rng.below(8) {
       if frontier.take_group() is some(group) { taken.append(members(group)) }
     }

@@ -1,11 +1,13 @@
-// A shader's control flow, in the compact form that the worklist runs on.
+// A shader's control flow in a compact form, for everything that goes through its blocks in order.
+// A block has two numbers here. "block" is always the one that it was declared with, and "rank" is
+// its position in postorder. Successors are given as blocks, and predecessors as ranks.
 
 part proofs/graph
 
 import ./meaning { leads_to }
 import ./shader { Block, Exit }
 
-// The nodes are in postorder, and a node's position among them is its rank.
+// There's a node for each rank, and ranks has the rank of each block.
 pub type Graph {
   pub readonly nodes: List<Node>,
   pub readonly links: List<Link>,
@@ -33,7 +35,8 @@ pub data Node {
   successors: Successors,
 
   // Most predecessors are in the same word of ranks as their successor, and those are kept as that
-  // word's bits. The ranks of the others are in a chain.
+  // word's bits. The ranks of the others are in a chain. Every analysis builds these for the
+  // worklist, so the chains share one list. predecessors.stet says why a search has its own.
   near_predecessors: u64 = 0,
   far_predecessors: Chain = no_links,
 }
@@ -131,7 +134,7 @@ pub fn Graph.new(blocks: [Block]) -> Graph {
   for at, block in blocks { exits[at] = successors_of(block.exit, end, edit links) }
 
   var ranks = List.filled(blocks.size + 1, unseen)
-  var nodes = search(exits, links, edit ranks)
+  var nodes = rank_in_postorder(exits, links, edit ranks)
   ranks.truncate(blocks.size)
   link_predecessors(edit nodes, edit links, ranks)
   Graph { nodes, links, ranks, blocks: proof_only(blocks) }
@@ -169,9 +172,9 @@ fn prepend(edit links: List<Link>, edit chain: Chain, number: u32) {
 
 const unseen = u32.max_value()
 
-// Searches depth first from the entry, and then from each block that's left, and ranks each block
-// as the search leaves it. It keeps its own stack, since a path can be as long as the graph.
-fn search(exits: [Successors], links: [Link], edit ranks: [u32]) -> List<Node> {
+// Walks depth first from the entry, and then from each block that's left, and ranks each block as
+// the walk leaves it. It keeps its own stack, since a path can be as long as the graph.
+fn rank_in_postorder(exits: [Successors], links: [Link], edit ranks: [u32]) -> List<Node> {
   require ranks.size == exits.size + 1
   proved require exits.size <= unseen, are_chains(links), every rank in ranks { rank == unseen }
   claim are_ranked(result, ranks[..exits.size])
@@ -186,7 +189,7 @@ fn search(exits: [Successors], links: [Link], edit ranks: [u32]) -> List<Node> {
   ranks[exits.size] = 0
   spec var depths = range_list(0, exits.size)
   for root in 0..exits.size {
-    invariant is_searched(exits, ranks, nodes, path, 0, depths, -1)
+    invariant is_partly_ranked(exits, ranks, nodes, path, 0, depths, -1)
     invariant ranks.count_of(unseen) + nodes.size == exits.size
     invariant every block in 0..root { ranks[block] != unseen }
 
@@ -196,7 +199,7 @@ fn search(exits: [Successors], links: [Link], edit ranks: [u32]) -> List<Node> {
     var visit = Visit { block: u32(root), untried: exits[root].cases }, depth = 0
     ranks[root] = 0
     loop {
-      invariant is_searched(exits, ranks, nodes, path, depth, depths, visit.block)
+      invariant is_partly_ranked(exits, ranks, nodes, path, depth, depths, visit.block)
       invariant ranks.count_of(unseen) + nodes.size + depth + 1 == exits.size
       decreases 2 * ranks.count_of(unseen) + depth
 
@@ -251,8 +254,8 @@ simd fn link_predecessors(edit nodes: [Node], edit links: List<Link>, ranks: [u3
   for from in 0..nodes.size {
     Successors { first, second, cases } = nodes[from].successors
     spec (nodes_before, links_before) = (nodes, links)
-    add_edge(edit nodes, edit links, from, ranks.get(first))
-    add_edge(edit nodes, edit links, from, ranks.get(second))
+    link_predecessor(edit nodes, edit links, from, ranks.get(first))
+    link_predecessor(edit nodes, edit links, from, ranks.get(second))
     var rest = cases
     while rest != no_links {
       invariant adds_edges(nodes, links, nodes_before, links_before) and rest < links_before.size
@@ -269,13 +272,18 @@ simd fn link_predecessors(edit nodes: [Node], edit links: List<Link>, ranks: [u3
 
       decreases rest
 
-      add_edge(edit nodes, edit links, from, ranks.get(links[rest].number))
+      link_predecessor(edit nodes, edit links, from, ranks.get(links[rest].number))
       rest = links[rest].rest
     }
   }
 }
 
-inline fn add_edge(edit nodes: [Node], edit links: List<Link>, from: Size, successor: u32?) {
+inline fn link_predecessor(
+  edit nodes: [Node],
+  edit links: List<Link>,
+  from: Size,
+  successor: u32?,
+) {
   proved require are_chains(links), every node in nodes { node.far_predecessors < links.size }
   claim adds_edges(nodes, links, old nodes, old links)
   claim if successor is some(to) {

@@ -55,7 +55,7 @@ test "a node's predecessors are those with an edge to it" (pairs: List<(Pick, Pi
   expect found == Set.of(pairs.filter(pair => pair.1 == node).map(pair => spacing * pair.0))
 }
 
-test "a search from every node lists each one once" (pairs: List<(Pick, Pick)>) {
+test "the postorder lists each node once" (pairs: List<(Pick, Pick)>) {
   expect spaced_graph(pairs).postorder().sorted() == List.filled_by(node_count, n => u32(n))
 }
 

@@ -77,7 +77,7 @@ inline fn Column.load(edit self, bit: Size, cells: [Cell], graph: Graph) {
   @stops.fill(0)
   for rank, node in graph.nodes {
     if word_sets.has(cells[node.block].live, bit) {
-      @frontier.add_block(rank)
+      @frontier.add_rank(rank)
     } else if word_sets.has(cells[node.block].written, bit) {
       word_sets.add(edit @stops, rank)
     }

@@ -12,9 +12,10 @@ import ./predecessors { Group, Predecessors }
 import ./shader { Block, BlockId, Place, Shader }
 import ./word_sets { is_in }
 
-// The frontier has reached each block whose end the variable has been followed back to. It and
-// written go by rank. Most variables never leave their block, so they get no room until one does.
-pub type Trail { stores: List<Place>, written: List<u64> = [], frontier: Frontier = Frontier(0) }
+// The frontier has the rank of each block whose end the variable has been followed back to, and
+// writers has the ranks of those that store to it. Most variables never leave their block, so they
+// get no room until one does.
+pub type Trail { stores: List<Place>, writers: List<u64> = [], frontier: Frontier = Frontier(0) }
 
 pub fn for_each_variable(shader: Shader) -> List<Trail> {
   claim result.size == shader.variable_names.size
@@ -62,31 +63,32 @@ internal simd fn Trail.follow(
     is_needed(blocks, Int(place.block), place.index, v)
   claim @belongs_to(graph, v) and @is_complete(marks, graph, v)
   claim are_deserved(marks, blocks) and marks.grew_from(old marks)
-  claim every b: Int { @has_reached(b) or not (old self).has_reached(b) }
+  claim every rank: Int { @has_reached(rank) or not (old self).has_reached(rank) }
   claim @has_followed(marks, graph, Int(place.block), place.index, v)
 
   proof meaning.needed_since_last_store(blocks, Int(place.block), place.index, v)
   if last_before(place, @stores, proof_only(blocks), v) is some(store) { return marks.add(store) }
 
-  if @written.is_empty() {
-    @written = ranks_of(@stores, graph.ranks)
+  if @writers.is_empty() {
+    @writers = ranks_of(@stores, graph.ranks)
     @frontier = Frontier(blocks.size)
   }
 
   // The variable is often read in a block that it has been followed through already.
   rank = graph.ranks[Int(place.block)]
-  if @frontier.has(rank) and not word_sets.has(@written, rank) { return }
+  if @frontier.has(rank) and not word_sets.has(@writers, rank) { return }
 
   @frontier.add_predecessors(rank, graph, predecessors)
-  proof needs_are_closed(@written, graph, v)
-  while @frontier.advance(@written, graph, predecessors) is some(writers) {
-    invariant @is_on_its_way(marks, graph, v, Group { word: 0, blocks: 0 })
+  proof needs_are_closed(@writers, graph, v)
+  while @frontier.advance(@writers, graph, predecessors) is some(stopped) {
+    invariant @is_on_its_way(marks, graph, v, Group { word: 0, ranks: 0 })
 
-    var left = copy writers
-    while left.blocks != 0 {
+    var left = copy stopped
+    while left.ranks != 0 {
       invariant @is_on_its_way(marks, graph, v, left)
 
-      mark_last(@stores, graph.nodes[take_first(edit left)].block, blocks, edit marks, v)
+      block = graph.nodes[take_first_rank(edit left)].block
+      mark_last(@stores, block, blocks, edit marks, v)
     }
   }
 }
@@ -111,13 +113,13 @@ inline fn mark_last(
   marks.add(store else panic("a block that writes a variable has a store to it"))
 }
 
-inline fn take_first(edit group: Group) -> Size {
-  proved require group.blocks != 0
+inline fn take_first_rank(edit group: Group) -> Size {
+  proved require group.ranks != 0
   claim (old group).has(result)
   claim every n: Int { group.has(n) == ((old group).has(n) and n != result) }
 
-  first = 64 * group.word + group.blocks.trailing_zeros()
-  group.blocks &= group.blocks - 1
+  first = 64 * group.word + group.ranks.trailing_zeros()
+  group.ranks &= group.ranks - 1
   first
 }
 

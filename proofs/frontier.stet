@@ -1,8 +1,8 @@
-// Why a frontier reaches just the blocks that lead to where it started, and why it comes to an end.
+// Why a frontier reaches just the ranks that lead to where it started, and why it comes to an end.
 
 part of frontier
 
-// A bound says which blocks a search may reach. It's closed if only a stop has a way out of it.
+// A bound says which ranks a search may reach. It's closed if only a stop has a way out of it.
 pub spec fn is_closed(bound: [Bool], stops: [u64], graph: Graph) -> Bool {
   opaque
   every to: Int {
@@ -37,38 +37,38 @@ pub spec fn Frontier.untaken(self) -> Int {
   @taken.sum(word => Int(~word))
 }
 
-spec fn is_allowed(word: Int, blocks: u64, bound: [Bool]) -> Bool {
+spec fn is_allowed(word: Int, ranks: u64, bound: [Bool]) -> Bool {
   every n: Int {
-    if n >= 0 and n / 64 == word and has_bit(blocks, n % 64) { allows(bound, n) }
+    if n >= 0 and n / 64 == word and has_bit(ranks, n % 64) { allows(bound, n) }
   }
 }
 
-// Whether these blocks of the group's word are within each closed bound that the group is.
-spec fn is_bounded_by(blocks: u64, group: Group, stops: [u64], graph: Graph) -> Bool {
+// Whether these ranks of the group's word are within each closed bound that the group is.
+spec fn is_bounded_by(ranks: u64, group: Group, stops: [u64], graph: Graph) -> Bool {
   opaque
   every bound: List<Bool> {
-    if is_closed(bound, stops, graph) and is_allowed(group.word, group.blocks, bound) {
-      is_allowed(group.word, blocks, bound)
+    if is_closed(bound, stops, graph) and is_allowed(group.word, group.ranks, bound) {
+      is_allowed(group.word, ranks, bound)
     }
   }
 }
 
-// Whether the set has the near predecessors of each of these blocks of one word.
-spec fn are_near_in(set: u64, word: Int, blocks: u64, graph: Graph) -> Bool {
+// Whether the set has the near predecessors of each of these ranks of one word.
+spec fn are_near_in(set: u64, word: Int, ranks: u64, graph: Graph) -> Bool {
   opaque
   every to: Int {
     every from: Int {
       if graph.leads(from, to)
           and to / 64 == word
           and from / 64 == word
-          and has_bit(blocks, to % 64) {
+          and has_bit(ranks, to % 64) {
         has_bit(set, from % 64)
       }
     }
   }
 }
 
-// Each block that's been found is a stop, or is left to visit, or has had its near ones found.
+// Each rank that's been found is a stop, or is left to visit, or has had its near ones found.
 spec fn is_spreading(
   found: u64,
   left: u64,
@@ -78,7 +78,7 @@ spec fn is_spreading(
   graph: Graph,
 ) -> Bool {
   group.word < stops.size
-    and group.blocks & ~found == 0
+    and group.ranks & ~found == 0
     and left & ~(found & ~stops[group.word]) == 0
     and is_bounded_by(found, group, stops, graph)
     and are_near_in(found | taken, group.word, found & ~stops[group.word] & ~left, graph)
@@ -111,41 +111,41 @@ spec fn Frontier.has_added_far(
   self,
   earlier: Frontier,
   word: Int,
-  blocks: u64,
+  ranks: u64,
   graph: Graph,
 ) -> Bool {
   @taken == earlier.taken and every n: Int {
-    @has_reached(n) == (earlier.has_reached(n) or is_far_from(n, word, blocks, graph))
+    @has_reached(n) == (earlier.has_reached(n) or is_far_from(n, word, ranks, graph))
   }
 }
 
-// Whether the block leads to one of these, from another word.
-spec fn is_far_from(from: Int, word: Int, blocks: u64, graph: Graph) -> Bool {
+// Whether the rank leads to one of these, from another word.
+spec fn is_far_from(from: Int, word: Int, ranks: u64, graph: Graph) -> Bool {
   opaque
   from / 64 != word and any to in 0..graph.nodes.size {
-    to / 64 == word and has_bit(blocks, to % 64) and graph.leads(from, to)
+    to / 64 == word and has_bit(ranks, to % 64) and graph.leads(from, to)
   }
 }
 
 proof fn run_is_added(group: Group, left: u64, bit: Int, graph: Graph) {
-  require 0 <= bit < 64, left & ~group.blocks == 0
+  require 0 <= bit < 64, left & ~group.ranks == 0
 
   spec run = u64((1 << run_size) - 1) << (bit - bit % run_size)
 
   require left & run == run
 
   claim every n: Int {
-    is_far_from(n, group.word, group.blocks & ~(left & ~run), graph)
-      == (is_far_from(n, group.word, group.blocks & ~left, graph)
+    is_far_from(n, group.word, group.ranks & ~(left & ~run), graph)
+      == (is_far_from(n, group.word, group.ranks & ~left, graph)
         or is_far_predecessor(n, (64 * group.word + bit) / run_size, run_size, graph))
   }
 }
 
-proof fn block_is_added(group: Group, left: u64, bit: Int, graph: Graph) {
-  require left != 0, bit == left.trailing_zeros(), left & ~group.blocks == 0
+proof fn rank_is_added(group: Group, left: u64, bit: Int, graph: Graph) {
+  require left != 0, bit == left.trailing_zeros(), left & ~group.ranks == 0
   claim every n: Int {
-    is_far_from(n, group.word, group.blocks & ~(left & (left - 1)), graph)
-      == (is_far_from(n, group.word, group.blocks & ~left, graph)
+    is_far_from(n, group.word, group.ranks & ~(left & (left - 1)), graph)
+      == (is_far_from(n, group.word, group.ranks & ~left, graph)
         or is_far_predecessor(n, 64 * group.word + bit, 1, graph))
   }
 }
@@ -160,12 +160,12 @@ proof fn open_are_passed(
 ) {
   require found.word < stops.size
 
-  spec open = found.blocks & ~stops[found.word]
+  spec open = found.ranks & ~stops[found.word]
 
   require after.has_added_far(before, found.word, open, graph)
-  require are_near_in(found.blocks | taken, found.word, open, graph)
+  require are_near_in(found.ranks | taken, found.word, open, graph)
   require every n: Int {
-    if n >= 0 and n / 64 == found.word and has_bit(found.blocks | taken, n % 64) {
+    if n >= 0 and n / 64 == found.word and has_bit(found.ranks | taken, n % 64) {
       before.has_reached(n)
     }
   }
@@ -173,7 +173,7 @@ proof fn open_are_passed(
   claim every n: Int {
     if found.has(n) {
       if is_in(n, stops) {
-        has_bit(found.blocks & stops[found.word], n % 64)
+        has_bit(found.ranks & stops[found.word], n % 64)
       } else {
         after.has_passed(n, graph)
       }

@@ -15,7 +15,7 @@ spec fn extends(links: [Link], earlier: [Link]) -> Bool {
 }
 
 // Each block that has been seen is the current one, or is at its depth in the path, or is ranked.
-spec fn is_searched(
+spec fn is_partly_ranked(
   exits: [Successors],
   ranks: [u32],
   nodes: [Node],

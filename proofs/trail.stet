@@ -62,15 +62,15 @@ spec fn needs_at_ends(graph: Graph, v: Int) -> [Bool] {
   )
 }
 
-proof fn needs_are_closed(written: [u64], graph: Graph, v: Int) {
-  require are_writers_of(written, graph, v)
-  claim frontier.is_closed(needs_at_ends(graph, v), written, graph)
+proof fn needs_are_closed(writers: [u64], graph: Graph, v: Int) {
+  require are_writers_of(writers, graph, v)
+  claim frontier.is_closed(needs_at_ends(graph, v), writers, graph)
   claim every rank: Int {
     frontier.allows(needs_at_ends(graph, v), rank) == is_needed_at_end(graph, rank, v)
   }
 
   prove every to, node in graph.nodes {
-    if is_needed_at_end(graph, to, v) and not is_in(to, written) {
+    if is_needed_at_end(graph, to, v) and not is_in(to, writers) {
       every from: Int {
         is_needed_at_end(graph, from, v) or not graph.leads(from, to)
       }
@@ -111,7 +111,7 @@ pub spec fn Trail.has_reached(self, rank: Int) -> Bool { @frontier.has_reached(r
 // Whether this is the variable's trail, and hasn't left any block yet.
 pub spec fn Trail.is_new(self, blocks: [Block], v: Int) -> Bool {
   are_stores_to(@stores, blocks, v)
-    and @written.size == 0
+    and @writers.size == 0
     and every rank: Int { not @has_reached(rank) and not @frontier.has_taken(rank) }
 }
 
@@ -121,10 +121,10 @@ pub spec fn Trail.belongs_to(self, graph: Graph, v: Int) -> Bool {
   are_stores_to(@stores, graph.blocks, v)
     and reaches_only_needs(@frontier, graph, v)
     and (every rank: Int { @frontier.has_taken(rank) == @has_reached(rank) })
-    and if @written.size == 0 {
+    and if @writers.size == 0 {
       every rank: Int { not @has_reached(rank) }
     } else {
-      are_writers_of(@written, graph, v)
+      are_writers_of(@writers, graph, v)
     }
 }
 
