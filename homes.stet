@@ -32,7 +32,7 @@ internal fn Home.variable(self, register_count: Size) -> Variable {
 }
 
 // No instruction has more operands than this.
-const scratch_count = 3
+internal const scratch_count = 3
 
 // The scratch registers are in ascending order, and there are none unless something is spilled.
 internal data Assignment { homes: List<Home?>, scratch: List<Size> }

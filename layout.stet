@@ -2,14 +2,14 @@
 // spilled variables need. A load is left out if scratch has the value already.
 
 import ./fit_meaning
-import ./held { wanted_by }
 import ./homes { Home }
 import ./leftovers { Leftovers }
 import ./moves {
   all_rewritten, are_rewritten, has_room, is_housed, is_rewritten, loads, names_slots_only_in_moves,
-  operands, renamed, rewritten, scratch_taken, takes_at_most, to_load,
+  renamed, rewritten, scratch_taken, takes_at_most,
 }
 import ./scratch { Scratch, exact_finds_the_spare, step_is_right }
+import ./scratch_use { ScratchUse }
 import ./shader { Block, Instruction, Shader, Variable }
 
 // The new shader's variables are this many registers, and then this many slots.
@@ -56,52 +56,13 @@ fn scratch_needed(blocks: [Block], homes: [Home?]) -> Int {
       invariant needed >= before
       invariant every done in block.instructions[.._at] { scratch_taken(done, homes) <= needed }
 
-      needed = max(needed, scratch_needed_by(instruction, homes))
+      needed = max(needed, scratch_use.by_instruction(instruction, homes).register_count())
     }
 
-    if if_spilled(block.exit.selector(), homes) is not none { needed = max(needed, 1) }
+    needed = max(needed, scratch_use.by_exit(block.exit, homes).register_count())
   }
 
   needed
-}
-
-fn scratch_needed_by(instruction: Instruction, homes: [Home?]) -> Int {
-  claim result == scratch_taken(instruction, homes)
-
-  if stays_one_move(instruction, homes) { return 0 }
-  for_target = if if_spilled(instruction.target(), homes) is none { 0 } else { 1 }
-  max(spilled_operands(instruction, homes).size, for_target)
-}
-
-fn is_spilled(variable: Variable, homes: [Home?]) -> Bool { homes[Int(variable)] is some(:slot(_)) }
-
-internal fn if_spilled(variable: Variable?, homes: [Home?]) -> Variable? {
-  if is_spilled(try variable, homes) { variable } else { none }
-}
-
-internal fn stays_one_move(instruction: Instruction, homes: [Home?]) -> Bool {
-  instruction is :move(target, source)
-    and not (is_spilled(target, homes) and is_spilled(source, homes))
-}
-
-// This stands in for a List, which would be allocated several times for each instruction.
-pub type Operands { room: [Variable; 3] = [0; 3], size: Size = 0 } where size <= 3
-
-internal fn Operands.items(self) -> [Variable] { @room[..@size] }
-
-// Lists each once, in the order of the operands. The nth is loaded into the nth scratch register.
-internal fn spilled_operands(instruction: Instruction, homes: [Home?]) -> Operands {
-  claim result.items() == to_load(operands(instruction), homes)
-
-  var spilled = Operands {}
-  instruction.each_read(operand => {
-    if is_spilled(operand, homes) and not spilled.items().has(operand) {
-      spilled.room[spilled.size] = operand
-      spilled.size += 1
-    }
-  })
-
-  spilled
 }
 
 internal fn Layout.rewrite(self, shader: Shader) -> Shader {
@@ -132,22 +93,21 @@ fn Layout.rewrite_block(self, blocks: [Block], number: Size, take start: Scratch
 
     spec before = values
     proof exact_finds_the_spare(values, blocks, @homes, number, _at)
-    @add_rewritten(edit instructions, instruction, values)
-    values.pass(instruction, @homes)
+    usage = scratch_use.by_instruction(instruction, @homes)
+    @add_rewritten(edit instructions, instruction, usage, values)
+    values.pass(usage)
     proof step_is_right(values, before, blocks, @homes, number, _at)
   }
 
   proof exact_finds_the_spare(values, blocks, @homes, number, block.instructions.size)
-  if if_spilled(block.exit.selector(), @homes) is some(selector) and not values.has(0, selector) {
-    instructions.push(:move(@scratch_at(0), @home_of(selector)))
-  }
-
+  usage = scratch_use.by_exit(block.exit, @homes)
+  @add_loads(edit instructions, usage, values)
   Block {
     name: block.name,
     instructions,
     exit: match block.exit {
-      :branch(selector, then, otherwise) => :branch(@register_for(selector), then, otherwise)
-      :switch(selector, cases, otherwise) => :switch(@register_for(selector), cases, otherwise)
+      :branch(selector, then, otherwise) => :branch(@operand(selector, usage), then, otherwise)
+      :switch(selector, cases, otherwise) => :switch(@operand(selector, usage), cases, otherwise)
       :jump(_) | :finish | :discard => block.exit
     },
   }
@@ -157,54 +117,69 @@ fn Layout.add_rewritten(
   self,
   edit instructions: List<Instruction>,
   instruction: Instruction,
+  usage: ScratchUse,
   values: Scratch,
 ) {
-  spec spare = values.spare_among(wanted_by(instruction, @homes))
+  spec spare = values.spare_among(usage.loads())
+
+  proved require usage.is_for(instruction, @homes)
   claim identical(instructions, old instructions + rewritten(instruction, spare, self))
 
-  if stays_one_move(instruction, @homes) and instruction is :move(target, source) {
-    return instructions.push(:move(@home_of(target), @home_of(source)))
-  }
-
-  spilled = spilled_operands(instruction, @homes)
-  loaded = spilled.items()
-  for n, operand in loaded {
-    invariant identical(instructions, old instructions + loads(loaded, spare, n, self))
-
-    if not values.has(n, operand) { instructions.push(:move(@scratch_at(n), @home_of(operand))) }
-  }
-
-  // A move between two slots is just its load and its store.
-  if instruction is not :move(_, _) { instructions.push(@in_registers(instruction, loaded)) }
-  if if_spilled(instruction.target(), @homes) is some(target) {
+  @add_loads(edit instructions, usage, values)
+  if usage.store is not :copied(_) { instructions.push(@with_homes(instruction, usage)) }
+  if usage.store is :copied(target) | :computed(target) {
     instructions.push(:move(@home_of(target), @scratch_at(0)))
   }
 }
 
-fn Layout.in_registers(self, instruction: Instruction, loaded: [Variable]) -> Instruction {
-  claim identical(result, renamed(instruction, loaded, self))
+fn Layout.add_loads(
+  self,
+  edit instructions: List<Instruction>,
+  usage: ScratchUse,
+  values: Scratch,
+) {
+  spec spare = values.spare_among(usage.loads())
+  claim identical(
+    instructions,
+    old instructions + loads(usage.loads(), spare, usage.loads().size, self),
+  )
 
-  match instruction {
-    :constant(target, value) => :constant(@register_for(target), value)
-    :input(target, slot) => :input(@register_for(target), slot)
-    :move(target, a) => :move(@register_for(target), @operand(a, loaded))
-    :unary(target, operator, a) => :unary(@register_for(target), operator, @operand(a, loaded))
-    :binary(target, operator, a, b) =>
-      :binary(@register_for(target), operator, @operand(a, loaded), @operand(b, loaded))
-    :mix(target, a, b, c) =>
-      :mix(@register_for(target), @operand(a, loaded), @operand(b, loaded), @operand(c, loaded))
-    :sample(target, slot, a) => :sample(@register_for(target), slot, @operand(a, loaded))
-    :output(slot, a) => :output(slot, @operand(a, loaded))
+  for n, operand in usage.loads() {
+    invariant identical(instructions, old instructions + loads(usage.loads(), spare, n, self))
+
+    if not values.has(n, operand) { instructions.push(:move(@scratch_at(n), @home_of(operand))) }
   }
 }
 
-fn Layout.operand(self, variable: Variable, loaded: [Variable]) -> Variable {
-  if loaded.find(variable) is some(n) { @scratch_at(n) } else { @home_of(variable) }
+// Returns the instruction with a home or a scratch register in place of each variable.
+fn Layout.with_homes(self, instruction: Instruction, usage: ScratchUse) -> Instruction {
+  proved require usage.is_for(instruction, @homes), usage.store is not :copied(_)
+  claim if instruction is :move(target, source) {
+    identical(result, :move(moves.home(target, self), moves.home(source, self)))
+  } else {
+    identical(result, renamed(instruction, usage.loads(), self))
+  }
+
+  match instruction {
+    :constant(target, value) => :constant(@target(target, usage), value)
+    :input(target, slot) => :input(@target(target, usage), slot)
+    :move(target, a) => :move(@target(target, usage), @operand(a, usage))
+    :unary(target, operator, a) => :unary(@target(target, usage), operator, @operand(a, usage))
+    :binary(target, operator, a, b) =>
+      :binary(@target(target, usage), operator, @operand(a, usage), @operand(b, usage))
+    :mix(target, a, b, c) =>
+      :mix(@target(target, usage), @operand(a, usage), @operand(b, usage), @operand(c, usage))
+    :sample(target, slot, a) => :sample(@target(target, usage), slot, @operand(a, usage))
+    :output(slot, a) => :output(slot, @operand(a, usage))
+  }
 }
 
-// A spilled target or selector goes through the lowest scratch register.
-fn Layout.register_for(self, variable: Variable) -> Variable {
-  if is_spilled(variable, @homes) { @scratch_at(0) } else { @home_of(variable) }
+fn Layout.operand(self, variable: Variable, usage: ScratchUse) -> Variable {
+  if usage.loads().find(variable) is some(n) { @scratch_at(n) } else { @home_of(variable) }
+}
+
+fn Layout.target(self, variable: Variable, usage: ScratchUse) -> Variable {
+  if usage.store is :computed(_) { @scratch_at(0) } else { @home_of(variable) }
 }
 
 fn Layout.scratch_at(self, n: Size) -> Variable { Variable(@scratch[n]) }

@@ -1,19 +1,22 @@
 // Follows which spilled variables' values are in the scratch registers, so that fitting needn't
-// load them again. Here the registers are numbered 0, 1 and 2, from the lowest.
+// load them again. Here the registers are numbered from 0, which is the lowest.
 
 part proofs/scratch
 
 import ./bit_set { BitSet }
-import ./held { end_of, has_after, wanted_by }
-import ./homes { Home }
-import ./layout { if_spilled, spilled_operands, stays_one_move }
+import ./held { end_of }
+import ./homes { Home, scratch_count }
 import ./meaning { Steps }
 import ./moves
-import ./shader { Block, Instruction, Variable }
+import ./scratch_use { ScratchUse, Store }
+import ./shader { Block, Variable }
 
 // A move between two slots leaves both variables in the lowest register, so a run of such moves can
 // leave any number there. The other registers are only ever loaded.
-pub type Scratch { lowest: BitSet, second: Variable? = none, third: Variable? = none }
+pub type Scratch {
+  lowest: BitSet,
+  others: [Variable?; scratch_count - 1] = [none; scratch_count - 1],
+}
 
 // Returns scratch that has nothing in it, with room for the variables below this limit.
 internal fn Scratch.new(limit: Size) -> Scratch {
@@ -23,7 +26,7 @@ internal fn Scratch.new(limit: Size) -> Scratch {
 }
 
 pub spec fn Scratch.is_empty(self) -> Bool {
-  every n in 0..3 {
+  every n in 0..scratch_count {
     every v: Variable { not @has(n, v) }
   }
 }
@@ -33,12 +36,21 @@ pub spec fn Scratch.has_once_loaded(self, wanted: [Variable], n: Int, v: Variabl
   if wanted.get(n) is some(operand) and not @has(n, operand) { operand == v } else { @has(n, v) }
 }
 
+// Whether register n has v's value after this store, given whether it had it before.
+pub spec fn has_once_stored(store: Store, n: Int, v: Variable, had_it: Bool) -> Bool {
+  match store {
+    :nothing => had_it
+    :direct(target) => had_it and v != target
+    :copied(target) => if v == target { n == 0 } else { had_it }
+    :computed(target) => if v == target { n == 0 } else { had_it and n != 0 }
+  }
+}
+
 internal fn Scratch.has(self, n: Int, variable: Variable) -> Bool {
-  match n {
-    0 => @lowest.has(Int(variable))
-    1 => @second == variable
-    2 => @third == variable
-    else => false
+  if n == 0 {
+    @lowest.has(Int(variable))
+  } else {
+    0 < n < scratch_count and @others[n - 1] == variable
   }
 }
 
@@ -55,52 +67,55 @@ internal fn Scratch.pass_block(edit self, blocks: [Block], number: Size, homes: 
       and @comes_from(old self, blocks, homes, number, _at)
 
     spec before = self
-    @pass(instruction, homes)
+    @pass(scratch_use.by_instruction(instruction, homes))
     proof step_is_right(self, before, blocks, homes, number, _at)
     proof step_loses_nothing(self, before, old self, blocks, homes, number, _at)
   }
 
   spec before = self
-  if if_spilled(block.exit.selector(), homes) is some(selector) { @load(0, selector) }
+  @pass(scratch_use.by_exit(block.exit, homes))
   proof step_is_right(self, before, blocks, homes, number, block.instructions.size)
   proof step_loses_nothing(self, before, old self, blocks, homes, number, block.instructions.size)
 }
 
-// Goes past an original instruction, with the loads and the store that fitting gives it.
-internal fn Scratch.pass(edit self, instruction: Instruction, homes: [Home?]) {
-  spec wanted = wanted_by(instruction, homes)
-  claim every n in 0..3 {
+// Goes past an original instruction or exit, with the loads and the store that fitting gives it.
+internal fn Scratch.pass(edit self, usage: ScratchUse) {
+  spec wanted = usage.loads()
+  claim every n in 0..scratch_count {
     every v: Variable {
-      @has(n, v) == has_after(instruction, homes, n, v, (old self).has_once_loaded(wanted, n, v))
+      @has(n, v) == has_once_stored(usage.store, n, v, (old self).has_once_loaded(wanted, n, v))
     }
   }
 
-  is_one_move = stays_one_move(instruction, homes)
-  if not is_one_move {
-    for at, operand in spilled_operands(instruction, homes).items() {
-      invariant every n in 0..3 {
-        every v: Variable {
-          @has(n, v)
-            == if n < at { (old self).has_once_loaded(wanted, n, v) } else { (old self).has(n, v) }
-        }
+  for at, operand in usage.loads() {
+    invariant every n in 0..scratch_count {
+      every v: Variable {
+        @has(n, v)
+          == if n < at { (old self).has_once_loaded(wanted, n, v) } else { (old self).has(n, v) }
       }
-
-      @load(at, operand)
     }
+
+    @load(at, operand)
   }
 
-  target = if_spilled(instruction.target(), homes) else return
-  @forget(target)
-  if is_one_move { return }
-
-  // A move stores the value that's there, and anything else computes a new one over it.
-  if instruction is not :move(_, _) { @lowest.clear() }
-  @lowest.add(Int(target))
+  match usage.store {
+    :nothing => {}
+    :direct(target) => @forget(target)
+    :copied(target) => {
+      @forget(target)
+      @lowest.add(Int(target))
+    }
+    :computed(target) => {
+      @forget(target)
+      @lowest.clear()
+      @lowest.add(Int(target))
+    }
+  }
 }
 
 // A load that's left out overwrites nothing.
 fn Scratch.load(edit self, n: Int, variable: Variable) {
-  claim every m in 0..3 {
+  claim every m in 0..scratch_count {
     every v: Variable {
       @has(m, v)
         == if m == n and not (old self).has(n, variable) {
@@ -112,23 +127,21 @@ fn Scratch.load(edit self, n: Int, variable: Variable) {
   }
 
   if @has(n, variable) { return }
-  match n {
-    0 => {
-      @lowest.clear()
-      @lowest.add(Int(variable))
-    }
-    1 => @second = variable
-    2 => @third = variable
-    else => panic("no instruction has more than three operands")
+  if n == 0 {
+    @lowest.clear()
+    @lowest.add(Int(variable))
+  } else {
+    @others[n - 1] = variable
   }
 }
 
 fn Scratch.forget(edit self, variable: Variable) {
-  claim every n in 0..3 {
+  claim every n in 0..scratch_count {
     every v: Variable { @has(n, v) == ((old self).has(n, v) and v != variable) }
   }
 
   @lowest.remove(Int(variable))
-  if @second == variable { @second = none }
-  if @third == variable { @third = none }
+  for edit other in @others {
+    if other == variable { other = none }
+  }
 }

@@ -1,5 +1,5 @@
 import random
-import ./liveness { BlockId, Exit, Fitted, Pin, Shader, fit }
+import ./liveness { BlockId, Exit, Fitted, Instruction, Pin, Shader, fit }
 import ./tests/fit_rules { Rules, lines_of }
 import ./tests/samples { a, b, c, d, e, f, inputs, lettered, outputs, pins }
 

@@ -11,7 +11,7 @@ pub spec fn Scratch.is_sound(
   index: Int,
 ) -> Bool {
   opaque
-  every n in 0..3 {
+  every n in 0..scratch_count {
     every v: Variable {
       if @has(n, v) { held.is_held(blocks, homes, block, index, n, v) }
     }
@@ -28,7 +28,7 @@ pub spec fn Scratch.covers(
   steps: Int,
 ) -> Bool {
   opaque
-  every n in 0..3 {
+  every n in 0..scratch_count {
     every v: Variable {
       if held.is_held_within(blocks, homes, block, index, n, v, steps) { @has(n, v) }
     }
@@ -60,7 +60,7 @@ pub spec fn Scratch.is_exact(
   index: Int,
 ) -> Bool {
   opaque
-  every n in 0..3 {
+  every n in 0..scratch_count {
     every v: Variable {
       @has(n, v) == held.is_held(blocks, homes, block, index, n, v)
     }
@@ -74,7 +74,7 @@ pub spec fn Scratch.follows(
   index: Int,
   homes: [Home?],
 ) -> Bool {
-  every n in 0..3 {
+  every n in 0..scratch_count {
     every v: Variable {
       @has(n, v) == held.has_past(
         block,
@@ -105,7 +105,7 @@ pub proof fn step_is_right(
     after.is_exact(blocks, homes, block, index + 1)
   }
 
-  prove every n in 0..3 {
+  prove every n in 0..scratch_count {
     every v: Variable {
       held.is_held(blocks, homes, block, index + 1, n, v) == held.has_past(
         blocks[block],
@@ -136,7 +136,7 @@ proof fn step_loses_nothing(
 }
 
 pub spec fn Scratch.spare_among(self, wanted: [Variable]) -> [Bool] {
-  range_list(0, wanted.size).map(n => 0 <= n < 3 and @has(n, wanted[n]))
+  range_list(0, wanted.size).map(n => 0 <= n < scratch_count and @has(n, wanted[n]))
 }
 
 pub proof fn exact_finds_the_spare(
