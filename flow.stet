@@ -12,15 +12,16 @@ import ./shader { Block, BlockId, Shader }
 import ./word_sets { is_in }
 import ./worklist { Cell, Worklist, is_exact, is_settled, is_summary, keeps_track, settles }
 
-// Each variable that might be live between blocks has a slot, which is its bit among the bands.
+// Each variable that might be live between blocks has a column, which is its bit among the bands.
+// It's the same bit for every block.
 pub data Flow {
   // Each band has a cell for each block, and then one for the end of a run.
   cells: List<Cell>,
   cells_per_band: Size,
   band_count: Size,
-  // The variable in each slot, or none if each variable's slot is its own number.
+  // The variable in each column, or none if each variable's column is its own number.
   variables: List<u32>?,
-  // Each variable that has a slot is below this.
+  // Each variable that has a column is below this.
   variable_limit: Size,
 }
 
@@ -33,25 +34,25 @@ pub spec fn chunk_of<T: Exact>(items: [T], number: Int, size: Int) -> [T] {
 
 pub spec fn Flow.cells_of(self, band: Int) -> [Cell] { chunk_of(@cells, band, @cells_per_band) }
 
-// A slot that's left over stands for -1, which nothing reads or writes.
-pub spec fn variable_in(variables: List<u32>?, slot: Int) -> Int {
-  listed = variables else return slot
-  if 0 <= slot < listed.size { Int(listed[slot]) } else { -1 }
+// A column that's left over stands for -1, which nothing reads or writes.
+pub spec fn variable_in(variables: List<u32>?, column: Int) -> Int {
+  listed = variables else return column
+  if 0 <= column < listed.size { Int(listed[column]) } else { -1 }
 }
 
 pub spec fn Flow.is_shaped_for(self, block_count: Int) -> Bool {
-  slot_count = if @variables is some(variables) { variables.size } else { @variable_limit }
+  column_count = if @variables is some(variables) { variables.size } else { @variable_limit }
   @cells_per_band == block_count + 1
-    and @band_count == (slot_count + band_size - 1) / band_size
+    and @band_count == (column_count + band_size - 1) / band_size
     and @cells.size == @band_count * @cells_per_band
 }
 
-// Whether each variable that some block reads before writing it has a slot, and none has two.
-pub spec fn Flow.has_slots_for(self, blocks: [Block]) -> Bool {
-  are_slots_for(blocks, @variables, @variable_limit)
+// Whether each variable that some block reads before writing it has a column, and none has two.
+pub spec fn Flow.has_columns_for(self, blocks: [Block]) -> Bool {
+  are_columns_for(blocks, @variables, @variable_limit)
 }
 
-pub spec fn are_slots_for(blocks: [Block], variables: List<u32>?, limit: Int) -> Bool {
+pub spec fn are_columns_for(blocks: [Block], variables: List<u32>?, limit: Int) -> Bool {
   (every block in blocks {
     every v: Int {
       if reads_first(block, 0, v) {
@@ -77,18 +78,18 @@ pub spec fn are_distinct(variables: [u32]) -> Bool {
   }
 }
 
-// Whether it's ready to be settled, with what each block reads and writes in every slot.
+// Whether it's ready to be settled, with what each block reads and writes in every column.
 pub spec fn Flow.summarizes(self, blocks: [Block]) -> Bool {
-  @is_shaped_for(blocks.size) and @has_slots_for(blocks) and every band in 0..@band_count {
+  @is_shaped_for(blocks.size) and @has_columns_for(blocks) and every band in 0..@band_count {
     every bit in 0..band_size {
       is_summary(@cells_of(band), bit, blocks, variable_in(@variables, band_size * band + bit))
     }
   }
 }
 
-// Whether each slot's bit is set just where its variable is live.
+// Whether each column's bit is set just where its variable is live.
 pub spec fn Flow.is_settled_for(self, blocks: [Block]) -> Bool {
-  @is_shaped_for(blocks.size) and @has_slots_for(blocks) and every band in 0..@band_count {
+  @is_shaped_for(blocks.size) and @has_columns_for(blocks) and every band in 0..@band_count {
     every bit in 0..band_size {
       is_exact(@cells_of(band), bit, blocks, variable_in(@variables, band_size * band + bit))
     }
@@ -307,7 +308,7 @@ internal fn Flow.live_sets(self, shader: Shader) -> LiveSets {
     equal_bands_are_equal_sets(self, shader, sets[set_numbers[b]], owners[set_numbers[b]], b)
   }
 
-  proof only_slots_are_live(self, shader.blocks)
+  proof only_columns_are_live(self, shader.blocks)
   LiveSets { sets, set_numbers, used_words: @variable_limit.ceil_div(64) }
 }
 
@@ -385,7 +386,7 @@ inline fn Flow.make_set(self, block: u32, shader: Shader) -> BitSet {
   claim is_live_in(result, shader, block)
 
   proof bands_hold_live(self, shader.blocks, block)
-  proof only_slots_are_live(self, shader.blocks)
+  proof only_columns_are_live(self, shader.blocks)
   var words = word_sets.empty(shader.variable_names.size)
   for band in 0..@band_count {
     invariant every v in 0..64 * words.size {

@@ -1,5 +1,5 @@
-// Analyzes a shader that has so few variables that all of them can have slots. A block's sets then
-// stay in registers, and a read is one vector instruction.
+// Analyzes a shader that has so few variables that all of them can have columns. A block's sets
+// then stay in registers, and a read is one vector instruction.
 
 part proofs/narrow
 
@@ -60,7 +60,7 @@ pub fn analyze(shader: Shader) -> (Flow, List<Place>) {
     }
   }
 
-  proof flow.declared_have_slots(shader)
+  proof flow.declared_have_columns(shader)
   found.settle(graph)
   dead = find_dead_stores(shader.blocks, graph, found, unread, edit has_dead_store)
   (found, dead)
@@ -217,7 +217,7 @@ inline fn add_dead_stores(edit dead: List<Place>, id: BlockId, blocks: [Block], 
     prove every next in 0..blocks.size {
       if is_live(blocks, next, 0, v) { 0 <= v < settled.variable_limit }
     } by {
-      flow.live_has_slot(blocks, none, settled.variable_limit, next, v)
+      flow.live_has_column(blocks, none, settled.variable_limit, next, v)
     }
   }
 

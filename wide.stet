@@ -1,7 +1,7 @@
 // Analyzes a shader that has any number of variables. Only one that some block reads before writing
-// it can be live between blocks, and temporaries aren't, so most variables need no slot.
+// it can be live between blocks, and temporaries aren't, so most variables need no column.
 
-part proofs/scan, proofs/slots
+part proofs/columns, proofs/scan
 
 import masks
 import parallel
@@ -16,7 +16,7 @@ import ./shader { Block, BlockId, Place, Shader }
 import ./word_sets { is_in }
 import ./worklist { Cell, is_summary }
 
-// The last band of numbers is left out, so that no_variable is never a slot.
+// The last band of numbers is left out, so that no_variable is never a column.
 const max_variables = (1 << 32) - band_size
 
 // Returns the settled flow and the dead stores.
@@ -28,7 +28,7 @@ pub fn analyze(shader: Shader) -> (Flow, List<Place>) {
 
   (graph, scanned) = parallel.both_complete(() => Graph(shader.blocks), () => scan_in_parts(shader))
   var parts = scanned
-  var found = assign_slots(edit parts, shader)
+  var found = assign_columns(edit parts, shader)
   proof nothing_is_summarized(found, shader.blocks)
   for _n, part in parts {
     invariant is_summarized_below(found, shader.blocks, start_of(parts, _n))
@@ -189,11 +189,11 @@ simd fn scan(
   found
 }
 
-// Returns an empty flow, and leaves slots in place of the variables in the accesses.
-simd fn assign_slots(edit parts: [Accesses], shader: Shader) -> Flow {
+// Returns an empty flow, and leaves columns in place of the variables in the accesses.
+simd fn assign_columns(edit parts: [Accesses], shader: Shader) -> Flow {
   proved require shader.variable_names.size <= max_variables, describe(parts, shader.blocks, none)
   claim describe(parts, shader.blocks, result.variables)
-  claim result.is_shaped_for(shader.blocks.size) and result.has_slots_for(shader.blocks)
+  claim result.is_shaped_for(shader.blocks.size) and result.has_columns_for(shader.blocks)
   claim result.variable_limit <= shader.variable_names.size
     and band_size * result.band_count <= max_variables
   claim every cell in result.cells { cell == Cell {} }
@@ -216,28 +216,28 @@ simd fn assign_slots(edit parts: [Accesses], shader: Shader) -> Flow {
 
   if limit <= 2 * band_size { return Flow(block_count, limit) }
 
-  var slots = List.filled(limit, no_variable), variables = List<u32>()
+  var columns = List.filled(limit, no_variable), variables = List<u32>()
   for _n, part in parts {
-    invariant slots.size == limit and is_numbering(slots, variables)
-    invariant every done in 0.._n { have_slots(parts[done].incoming, slots) }
+    invariant columns.size == limit and is_numbering(columns, variables)
+    invariant every done in 0.._n { have_columns(parts[done].incoming, columns) }
 
     for _at, access in part.incoming {
-      invariant slots.size == limit and is_numbering(slots, variables)
-      invariant have_slots(part.incoming[.._at], slots)
+      invariant columns.size == limit and is_numbering(columns, variables)
+      invariant have_columns(part.incoming[.._at], columns)
 
-      if slots[access.variable] != no_variable { continue }
-      slots[access.variable] = u32(variables.size)
+      if columns[access.variable] != no_variable { continue }
+      columns[access.variable] = u32(variables.size)
       variables.push(access.variable)
     }
   }
 
-  // Renumbering has to be undone for each set, so it's only worth it if it saves many slots.
+  // Renumbering has to be undone for each set, so it's only worth it if it saves many columns.
   if variables.size > limit / 2 { return Flow(block_count, limit) }
-  proof incoming_have_slots(parts, shader.blocks, variables, limit)
+  proof incoming_have_columns(parts, shader.blocks, variables, limit)
   parts.parallel_each((n, edit part) => {
-    invariant every done in 0..n { parts[done].is_renumbered((old parts)[done], slots) }
+    invariant every done in 0..n { parts[done].is_renumbered((old parts)[done], columns) }
 
-    part.renumber(slots)
+    part.renumber(columns)
   })
 
   prove every n, part in parts { part.describes_its_run(shader.blocks, variables) } by {
@@ -245,7 +245,7 @@ simd fn assign_slots(edit parts: [Accesses], shader: Shader) -> Flow {
       part,
       (old parts)[n],
       shader.blocks[part.first_block..part.end_block()],
-      slots,
+      columns,
       variables,
     )
   }
@@ -253,16 +253,16 @@ simd fn assign_slots(edit parts: [Accesses], shader: Shader) -> Flow {
   Flow(block_count, limit, variables)
 }
 
-inline fn Accesses.renumber(edit self, slots: [u32]) {
-  claim @is_renumbered(old self, slots)
+inline fn Accesses.renumber(edit self, columns: [u32]) {
+  claim @is_renumbered(old self, columns)
 
-  for edit access in @incoming { access.variable = slots[access.variable] }
+  for edit access in @incoming { access.variable = columns[access.variable] }
   for edit access in @writes {
-    access.variable = slots.get(access.variable) else no_variable
+    access.variable = columns.get(access.variable) else no_variable
   }
 }
 
-// Fills in the cells. A variable with no slot adds no bit to the last one, which saves a branch.
+// Fills in the cells. A variable with no column adds no bit to the last one, which saves a branch.
 simd fn Accesses.summarize(self, edit found: Flow) {
   proved require found.cells.size == found.band_count * found.cells_per_band
   proved require every access in @incoming { access.block < found.cells_per_band }
@@ -281,20 +281,20 @@ simd fn Accesses.summarize(self, edit found: Flow) {
   if found.band_count == 0 { return }
 
   stride = u32(found.cells_per_band)
-  last_slot = u32(found.band_count * band_size - 1)
+  last_column = u32(found.band_count * band_size - 1)
   edit cells = found.cells[..]
-  for _at, Access { variable: slot, block } in @incoming {
+  for _at, Access { variable: column, block } in @incoming {
     spec before = cells
-    edit cell = cells[Int(slot / band_size) * stride + block]
-    cell.live[slot / 64 % band_words] |= u64(1) << (slot % 64)
+    edit cell = cells[Int(column / band_size) * stride + block]
+    cell.live[column / 64 % band_words] |= u64(1) << (column % 64)
     proof adds_read(cells, before, old found.cells, old found.band_count, stride, @incoming, _at)
   }
 
   for _at, Access { variable, block } in @writes {
     spec before = cells
-    slot = min(variable, last_slot)
-    edit cell = cells[Int(slot / band_size) * stride + block]
-    cell.written[slot / 64 % band_words] |= u64(slot == variable) << (slot % 64)
+    column = min(variable, last_column)
+    edit cell = cells[Int(column / band_size) * stride + block]
+    cell.written[column / 64 % band_words] |= u64(column == variable) << (column % 64)
     proof adds_write(
       cells,
       before,
@@ -377,11 +377,11 @@ simd fn Accesses.find_dead_stores(
 
       k = masks.first_set_bit(unused)
       unused = masks.clear_first_set_bit(unused)
-      Access { variable: slot, block } = @writes[64 * group + k]
-      at = Int(slot / band_size) * block_count + block
+      Access { variable: column, block } = @writes[64 * group + k]
+      at = Int(column / band_size) * block_count + block
       is_live = fates[k] == open
         and at < live_out.size
-        and (live_out[at][slot / 64 % band_words] >> (slot % 64)) & 1 == 1
+        and (live_out[at][column / 64 % band_words] >> (column % 64)) & 1 == 1
       proof used_are_not_dead(self, dead, blocks, 64 * group + next, 64 * group + k)
       proof store_is_judged(self, blocks, live_out, settled, 64 * group + k)
       prove is_live == not @is_dead_at(blocks, 64 * group + k)

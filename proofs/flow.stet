@@ -116,14 +116,14 @@ proof fn bands_hold_live(settled: Flow, blocks: [Block], block: Int) {
   }
 }
 
-proof fn only_slots_are_live(settled: Flow, blocks: [Block]) {
-  require settled.has_slots_for(blocks)
+proof fn only_columns_are_live(settled: Flow, blocks: [Block]) {
+  require settled.has_columns_for(blocks)
   claim every b in 0..blocks.size {
     every v: Int {
       if is_live(blocks, b, 0, v) { 0 <= v < settled.variable_limit }
     }
   } by {
-    live_has_slot(blocks, settled.variables, settled.variable_limit, b, v)
+    live_has_column(blocks, settled.variables, settled.variable_limit, b, v)
   }
 }
 
@@ -164,16 +164,16 @@ proof fn live_in_equal_bands(settled: Flow, blocks: [Block], a: Int, b: Int, v: 
 
   claim is_live(blocks, b, 0, v)
 
-  live_has_slot(blocks, settled.variables, settled.variable_limit, a, v)
+  live_has_column(blocks, settled.variables, settled.variable_limit, a, v)
   bands_hold_live(settled, blocks, a)
   bands_hold_live(settled, blocks, b)
-  spec slot = if settled.variables is some(listed) {
+  spec column = if settled.variables is some(listed) {
     listed.find_where(other => Int(other) == v) else 0
   } else {
     v
   }
 
-  prove is_in(slot % band_size, settled.live_at(slot / band_size, a))
+  prove is_in(column % band_size, settled.live_at(column / band_size, a))
 }
 
 spec fn Flow.can_make_sets(self, blocks: [u32], shader: Shader) -> Bool {
@@ -186,8 +186,8 @@ spec fn are_live_in(sets: [BitSet], shader: Shader, blocks: [u32]) -> Bool {
   sets.size == blocks.size and every n, set in sets { is_live_in(set, shader, blocks[n]) }
 }
 
-// Whether the words have what's live at the next block for the slots below end, and what's live at
-// the previous one for the others.
+// Whether the words have what's live at the next block for the columns below end, and what's live
+// at the previous one for the others.
 spec fn is_between(
   words: [u64],
   variables: [u32],
@@ -196,8 +196,8 @@ spec fn is_between(
   next: Int,
   end: Int,
 ) -> Bool {
-  (every slot, v in variables {
-    is_in(v, words) == is_live(blocks, if slot < end { next } else { previous }, 0, v)
+  (every column, v in variables {
+    is_in(v, words) == is_live(blocks, if column < end { next } else { previous }, 0, v)
   })
     and every v: Int {
       if is_in(v, words) {
@@ -253,14 +253,20 @@ proof fn toggled_is_live(
   end: Int,
 ) {
   require is_between(words, variables, blocks, previous, next, end), end >= variables.size
-  require 0 <= next < blocks.size, are_slots_for(blocks, variables, limit)
+  require 0 <= next < blocks.size, are_columns_for(blocks, variables, limit)
   claim every v: Int { is_in(v, words) == is_live(blocks, next, 0, v) } by {
-    if is_live(blocks, next, 0, v) { live_has_slot(blocks, variables, limit, next, v) }
+    if is_live(blocks, next, 0, v) { live_has_column(blocks, variables, limit, next, v) }
   }
 }
 
-pub proof fn live_has_slot(blocks: [Block], variables: List<u32>?, limit: Int, block: Int, v: Int) {
-  require are_slots_for(blocks, variables, limit),
+pub proof fn live_has_column(
+  blocks: [Block],
+  variables: List<u32>?,
+  limit: Int,
+  block: Int,
+  v: Int,
+) {
+  require are_columns_for(blocks, variables, limit),
     0 <= block < blocks.size,
     is_live(blocks, block, 0, v)
   claim 0 <= v < limit
@@ -273,6 +279,6 @@ pub proof fn live_has_slot(blocks: [Block], variables: List<u32>?, limit: Int, b
   }
 }
 
-pub proof fn declared_have_slots(shader: Shader) {
-  claim are_slots_for(shader.blocks, none, shader.variable_names.size)
+pub proof fn declared_have_columns(shader: Shader) {
+  claim are_columns_for(shader.blocks, none, shader.variable_names.size)
 }

@@ -1,5 +1,5 @@
 // What a scan finds out about a run of blocks. Where these take variables, that's the variable in
-// each slot, or none before the accesses are renumbered.
+// each column, or none before the accesses are renumbered.
 
 part of wide
 
@@ -132,18 +132,18 @@ spec fn has_stores_of(
         writes[k] == no_write and fates[k] == used
       } else {
         writes[k].block == id
-          and is_slot_of(variables, writes[k].variable, v)
+          and is_column_of(variables, writes[k].variable, v)
           and fates[k] == fate_from(block, k - first + 1, v)
       }
     }
 }
 
-spec fn is_slot_of(variables: List<u32>?, slot: Int, v: Int) -> Bool {
-  listed = variables else return slot == v
-  if slot == no_variable {
+spec fn is_column_of(variables: List<u32>?, column: Int, v: Int) -> Bool {
+  listed = variables else return column == v
+  if column == no_variable {
     every other in listed { Int(other) != v }
   } else {
-    0 <= slot < listed.size and listed[slot] == v
+    0 <= column < listed.size and listed[column] == v
   }
 }
 

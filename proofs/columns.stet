@@ -10,22 +10,22 @@ proof fn incoming_are_declared(parts: [Accesses], shader: Shader) {
   require describe(parts, shader.blocks, none)
   claim every part in parts { are_below(part.incoming, shader.variable_names.size) }
 
-  flow.declared_have_slots(shader)
+  flow.declared_have_columns(shader)
 }
 
 // Whether each of these is the other's inverse.
-spec fn is_numbering(slots: [u32], variables: [u32]) -> Bool {
-  slots.size <= max_variables
-    and slots.count_of(no_variable) + variables.size == slots.size
-    and (every slot, v in variables { v < slots.size and slots[v] == slot })
-    and every v, slot in slots {
-      slot == no_variable or (slot < variables.size and variables[slot] == v)
+spec fn is_numbering(columns: [u32], variables: [u32]) -> Bool {
+  columns.size <= max_variables
+    and columns.count_of(no_variable) + variables.size == columns.size
+    and (every column, v in variables { v < columns.size and columns[v] == column })
+    and every v, column in columns {
+      column == no_variable or (column < variables.size and variables[column] == v)
     }
 }
 
-spec fn have_slots(accesses: [Access], slots: [u32]) -> Bool {
+spec fn have_columns(accesses: [Access], columns: [u32]) -> Bool {
   every access in accesses {
-    access.variable < slots.size and slots[access.variable] != no_variable
+    access.variable < columns.size and columns[access.variable] != no_variable
   }
 }
 
@@ -38,7 +38,7 @@ proof fn block_has_part(parts: [Accesses], block: Int, end: Int) {
   if block < parts[end - 1].first_block { block_has_part(parts, block, end - 1) }
 }
 
-proof fn incoming_have_slots(
+proof fn incoming_have_columns(
   parts: [Accesses],
   blocks: [Block],
   variables: List<u32>?,
@@ -53,7 +53,7 @@ proof fn incoming_have_slots(
     true
   }
 
-  claim flow.are_slots_for(blocks, variables, limit)
+  claim flow.are_columns_for(blocks, variables, limit)
 
   prove every b, block in blocks {
     every v: Int {
@@ -71,16 +71,16 @@ proof fn incoming_have_slots(
   }
 }
 
-spec fn Accesses.is_renumbered(self, original: Accesses, slots: [u32]) -> Bool {
+spec fn Accesses.is_renumbered(self, original: Accesses, columns: [u32]) -> Bool {
   self == Accesses { ..original, incoming: @incoming, writes: @writes }
-    and are_renumbered(@incoming, original.incoming, slots)
-    and are_renumbered(@writes, original.writes, slots)
+    and are_renumbered(@incoming, original.incoming, columns)
+    and are_renumbered(@writes, original.writes, columns)
 }
 
-spec fn are_renumbered(accesses: [Access], originals: [Access], slots: [u32]) -> Bool {
+spec fn are_renumbered(accesses: [Access], originals: [Access], columns: [u32]) -> Bool {
   accesses.size == originals.size and every at in 0..accesses.size {
     accesses[at].block == originals[at].block
-      and accesses[at].variable == (slots.get(originals[at].variable) else no_variable)
+      and accesses[at].variable == (columns.get(originals[at].variable) else no_variable)
   }
 }
 
@@ -88,11 +88,11 @@ proof fn renumbering_keeps_description(
   part: Accesses,
   original: Accesses,
   run: [Block],
-  slots: [u32],
+  columns: [u32],
   variables: List<u32>,
 ) {
-  require part.is_renumbered(original, slots), original.describes(run, none)
-  require is_numbering(slots, variables), have_slots(original.incoming, slots)
+  require part.is_renumbered(original, columns), original.describes(run, none)
+  require is_numbering(columns, variables), have_columns(original.incoming, columns)
   claim part.describes(run, variables)
 
   prove every at, access in original.incoming {
@@ -100,10 +100,10 @@ proof fn renumbering_keeps_description(
   }
 }
 
-// The cell that has this slot's bit for this block.
-spec fn cell_at(cells: [Cell], stride: Int, slot: Int, block: Int) -> Cell {
+// The cell that has this column's bit for this block.
+spec fn cell_at(cells: [Cell], stride: Int, column: Int, block: Int) -> Cell {
   opaque
-  cells.get(slot / band_size * stride + block) else Cell {}
+  cells.get(column / band_size * stride + block) else Cell {}
 }
 
 spec fn has_bits_added(
@@ -115,41 +115,41 @@ spec fn has_bits_added(
   writes: [Access],
 ) -> Bool {
   opaque
-  every slot in 0..band_size * band_count {
+  every column in 0..band_size * band_count {
     every block in 0..stride {
-      (cell, was) = (cell_at(cells, stride, slot, block), cell_at(earlier, stride, slot, block))
-      bit = slot % band_size
-      is_in(bit, cell.live) == (is_in(bit, was.live) or has_access(incoming, block, slot, none))
+      (cell, was) = (cell_at(cells, stride, column, block), cell_at(earlier, stride, column, block))
+      bit = column % band_size
+      is_in(bit, cell.live) == (is_in(bit, was.live) or has_access(incoming, block, column, none))
         and is_in(bit, cell.written)
-          == (is_in(bit, was.written) or has_access(writes, block, slot, none))
+          == (is_in(bit, was.written) or has_access(writes, block, column, none))
     }
   }
 }
 
-spec fn with_slot(band: Band, slot: u32, is_set: Bool) -> [u64] {
+spec fn with_column(band: Band, column: u32, is_set: Bool) -> [u64] {
   claim every bit in 0..band_size {
-    is_in(bit, result) == (is_in(bit, band) or (is_set and bit == slot % band_size))
+    is_in(bit, result) == (is_in(bit, band) or (is_set and bit == column % band_size))
   }
 
-  k = slot / 64 % band_words
-  band.with_item_at(k, band[k] | (u64(is_set) << (slot % 64)))
+  k = column / 64 % band_words
+  band.with_item_at(k, band[k] | (u64(is_set) << (column % 64)))
 }
 
 // Changing the cell of one band and one block leaves the others alone.
-proof fn one_cell_changes(cells: [Cell], before: [Cell], stride: Int, slot: Int, block: Int) {
-  spec at = slot / band_size * stride + block
+proof fn one_cell_changes(cells: [Cell], before: [Cell], stride: Int, column: Int, block: Int) {
+  spec at = column / band_size * stride + block
 
-  require slot >= 0,
+  require column >= 0,
     0 <= block < stride,
     0 <= at < cells.size,
     cells.size == before.size,
     cells == before.with_item_at(at, cells[at])
 
-  claim cell_at(before, stride, slot, block) == before[at]
+  claim cell_at(before, stride, column, block) == before[at]
   claim every other: Int {
     every b in 0..stride {
       if other >= 0 {
-        if other / band_size == slot / band_size and b == block {
+        if other / band_size == column / band_size and b == block {
           cell_at(cells, stride, other, b) == cells[at]
             and cell_at(before, stride, other, b) == before[at]
         } else {
@@ -173,19 +173,19 @@ proof fn adds_read(
     0 <= band_count <= 1 << 32,
     has_bits_added(before, earlier, band_count, stride, incoming[..n], [])
 
-  spec slot = incoming[n].variable
-  spec at = Int(slot) / band_size * stride + incoming[n].block
+  spec column = incoming[n].variable
+  spec at = Int(column) / band_size * stride + incoming[n].block
 
   require incoming[n].block < stride,
     0 <= at < cells.size,
     cells.size == before.size,
     cells == before.with_item_at(at, cells[at])
   require cells[at].written == before[at].written,
-    cells[at].live == with_slot(before[at].live, slot, true)
+    cells[at].live == with_column(before[at].live, column, true)
 
   claim has_bits_added(cells, earlier, band_count, stride, incoming[..n + 1], [])
 
-  one_cell_changes(cells, before, stride, slot, incoming[n].block)
+  one_cell_changes(cells, before, stride, column, incoming[n].block)
 }
 
 proof fn adds_write(
@@ -202,31 +202,31 @@ proof fn adds_write(
     0 < band_count <= 1 << 24,
     has_bits_added(before, earlier, band_count, stride, incoming, writes[..n])
 
-  spec slot = min(writes[n].variable, u32(band_count * band_size - 1))
-  spec at = Int(slot) / band_size * stride + writes[n].block
+  spec column = min(writes[n].variable, u32(band_count * band_size - 1))
+  spec at = Int(column) / band_size * stride + writes[n].block
 
   require writes[n].block < stride,
     0 <= at < cells.size,
     cells.size == before.size,
     cells == before.with_item_at(at, cells[at])
   require cells[at].live == before[at].live,
-    cells[at].written == with_slot(before[at].written, slot, slot == writes[n].variable)
+    cells[at].written == with_column(before[at].written, column, column == writes[n].variable)
 
   claim has_bits_added(cells, earlier, band_count, stride, incoming, writes[..n + 1])
 
-  one_cell_changes(cells, before, stride, slot, writes[n].block)
+  one_cell_changes(cells, before, stride, column, writes[n].block)
 }
 
 // Whether the blocks below end have their summaries, and the other cells are still empty.
 spec fn is_summarized_below(found: Flow, blocks: [Block], end: Int) -> Bool {
   opaque
-  every slot in 0..band_size * found.band_count {
+  every column in 0..band_size * found.band_count {
     every b in 0..blocks.size + 1 {
-      cell = cell_at(found.cells, found.cells_per_band, slot, b)
-      v = variable_in(found.variables, slot)
-      is_in(slot % band_size, cell.live)
+      cell = cell_at(found.cells, found.cells_per_band, column, b)
+      v = variable_in(found.variables, column)
+      is_in(column % band_size, cell.live)
           == (b < min(end, blocks.size) and reads_first(blocks[b], 0, v))
-        and is_in(slot % band_size, cell.written)
+        and is_in(column % band_size, cell.written)
           == (b < min(end, blocks.size) and overwrites(blocks[b], 0, v))
     }
   }
@@ -278,7 +278,7 @@ spec fn Accesses.is_store(self, blocks: [Block], variables: List<u32>?, k: Int) 
   if not (0 <= index < blocks[b].instructions.size) { return false }
   v = target_of(blocks[b].instructions[index])
   v >= 0
-    and is_slot_of(variables, @writes[k].variable, v)
+    and is_column_of(variables, @writes[k].variable, v)
     and @fates[k] == fate_from(blocks[b], index + 1, v)
 }
 
@@ -315,25 +315,26 @@ proof fn accesses_are_in_blocks(part: Accesses, blocks: [Block], variables: List
   }
 }
 
-proof fn slot_is_summarized(
+proof fn column_is_summarized(
   part: Accesses,
   blocks: [Block],
   variables: List<u32>?,
-  slot: Int,
+  column: Int,
   b: Int,
 ) {
-  require part.describes_its_run(blocks, variables), 0 <= slot < no_variable
+  require part.describes_its_run(blocks, variables), 0 <= column < no_variable
   require if variables is some(listed) { flow.are_distinct(listed) } else { true }
 
-  spec v = variable_in(variables, slot)
+  spec v = variable_in(variables, column)
   spec is_its_block = part.first_block <= b < part.end_block()
-  claim has_access(part.incoming, b, slot, none) == (is_its_block and reads_first(blocks[b], 0, v))
-  claim has_access(part.writes, b, slot, none) == (is_its_block and overwrites(blocks[b], 0, v))
+  claim has_access(part.incoming, b, column, none)
+    == (is_its_block and reads_first(blocks[b], 0, v))
+  claim has_access(part.writes, b, column, none) == (is_its_block and overwrites(blocks[b], 0, v))
 
   if is_its_block { overwrites_is_a_store(blocks[b], 0, v) }
 
   prove every k, access in part.writes {
-    if access.block == b and access.variable == slot {
+    if access.block == b and access.variable == column {
       is_its_block and overwrites(blocks[b], 0, v)
     }
   } by {
@@ -344,7 +345,7 @@ proof fn slot_is_summarized(
 proof fn part_is_summarized(part: Accesses, before: Flow, found: Flow, blocks: [Block]) {
   require found == Flow { ..before, cells: found.cells },
     found.is_shaped_for(blocks.size),
-    found.has_slots_for(blocks)
+    found.has_columns_for(blocks)
   require band_size * found.band_count <= max_variables,
     part.describes_its_run(blocks, found.variables)
   require is_summarized_below(before, blocks, part.first_block)
@@ -353,22 +354,23 @@ proof fn part_is_summarized(part: Accesses, before: Flow, found: Flow, blocks: [
   )
   claim is_summarized_below(found, blocks, part.end_block())
 
-  prove every slot in 0..band_size * found.band_count {
+  prove every column in 0..band_size * found.band_count {
     every b in 0..blocks.size + 1 {
-      cell = cell_at(found.cells, found.cells_per_band, slot, b)
-      v = variable_in(found.variables, slot)
-      is_in(slot % band_size, cell.live) == (b < part.end_block() and reads_first(blocks[b], 0, v))
-        and is_in(slot % band_size, cell.written)
+      cell = cell_at(found.cells, found.cells_per_band, column, b)
+      v = variable_in(found.variables, column)
+      is_in(column % band_size, cell.live)
+          == (b < part.end_block() and reads_first(blocks[b], 0, v))
+        and is_in(column % band_size, cell.written)
           == (b < part.end_block() and overwrites(blocks[b], 0, v))
     }
   } by {
-    slot_is_summarized(part, blocks, found.variables, slot, b)
+    column_is_summarized(part, blocks, found.variables, column, b)
   }
 }
 
 proof fn all_is_summarized(found: Flow, blocks: [Block]) {
   require found.is_shaped_for(blocks.size),
-    found.has_slots_for(blocks),
+    found.has_columns_for(blocks),
     is_summarized_below(found, blocks, blocks.size)
   claim found.summarizes(blocks)
 
@@ -424,20 +426,22 @@ proof fn store_is_judged(part: Accesses, blocks: [Block], live_out: [Band], sett
   require settled.is_settled_for(blocks), band_size * settled.band_count <= max_variables
   require 0 <= k < part.writes.size, k < part.fates.size, part.fates[k] != used
 
-  spec slot = Int(part.writes[k].variable)
-  spec at = slot / band_size * blocks.size + part.block_at(k)
+  spec column = Int(part.writes[k].variable)
+  spec at = column / band_size * blocks.size + part.block_at(k)
   claim part.is_dead_at(blocks, k)
-    == not (part.fates[k] == open and at < live_out.size and is_in(slot % band_size, live_out[at]))
+    == not (part.fates[k] == open
+      and at < live_out.size
+      and is_in(column % band_size, live_out[at]))
 
   number_is_store(part, blocks, settled.variables, k)
   spec (b, index) = (part.block_at(k), part.index_at(k))
   spec v = target_of(blocks[b].instructions[index])
   meaning.live_across_block(blocks, b, index + 1, v)
-  if slot / band_size < settled.band_count {
-    flow.chunk_is_there(live_out, settled.band_count, blocks.size, slot / band_size)
+  if column / band_size < settled.band_count {
+    flow.chunk_is_there(live_out, settled.band_count, blocks.size, column / band_size)
   } else {
     prove every next in 0..blocks.size { not is_live(blocks, next, 0, v) } by {
-      flow.live_has_slot(blocks, settled.variables, settled.variable_limit, next, v)
+      flow.live_has_column(blocks, settled.variables, settled.variable_limit, next, v)
     }
   }
 }
