@@ -10,6 +10,7 @@ import ./meaning {
   are_the_dead_stores, comes_before, holds_live, is_dead_store, is_listed, is_live,
   is_live_after_first, is_live_out, overwrites, reads_first, target_of,
 }
+import ./settling
 import ./shader { Block, BlockId, Exit, Place, Shader }
 import ./word_sets { is_in }
 import ./worklist { Cell, is_exact, is_summary }
@@ -61,7 +62,7 @@ pub fn analyze(shader: Shader) -> (Flow, List<Place>) {
   }
 
   proof flow.declared_have_columns(shader)
-  found.settle(graph)
+  settling.settle(edit found, graph)
   dead = find_dead_stores(shader.blocks, graph, found, unread, edit has_dead_store)
   (found, dead)
 }

@@ -12,6 +12,7 @@ import ./meaning {
   are_the_dead_stores, comes_before, is_dead_store, is_in_order, is_listed, is_live, is_live_out,
   overwrites, reads_first, target_of,
 }
+import ./settling
 import ./shader { Block, BlockId, Place, Shader }
 import ./word_sets { is_in }
 import ./worklist { Cell, is_summary }
@@ -40,7 +41,7 @@ pub fn analyze(shader: Shader) -> (Flow, List<Place>) {
   }
 
   proof all_is_summarized(found, shader.blocks)
-  found.settle(graph)
+  settling.settle(edit found, graph)
 
   live_out = find_live_out(graph, found)
   settled: ProofOnly<Flow> = proof_only(found)

@@ -1,7 +1,10 @@
 import random
 import sim
+import ./bands { band_size }
+import ./shader { Shader }
 import ./test/load/switches { Switches }
 import ./test/load/trickles { trickle }
+import ./word_sets
 
 // What each block of a trickle does with the first band's variables.
 fn first_band(shader: Shader) -> List<Cell> {
