@@ -1,7 +1,7 @@
 // The live variables at every so many instructions of a long block, counting back from its end.
 // Without them, asking about each instruction of an unrolled shader would take quadratic time.
 
-import ./flow { LiveSets }
+import ./live_sets { LiveSets }
 import ./meaning { comes_before, holds_live }
 import ./shader { BlockId, Place, Shader }
 import ./word_sets

@@ -7,7 +7,7 @@ part proofs/clashes, proofs/pairs
 import masks
 import parallel
 import ./bit_set { BitSet }
-import ./flow { LiveSets }
+import ./live_sets { LiveSets }
 import ./meaning { clash, holds_live, is_live, target_of, would_overwrite }
 import ./shader { Block, Shader, Variable, entry_block }
 import ./word_sets { is_in, ones_below }

@@ -11,8 +11,8 @@ import ./fit_meaning {
   lacks_scratch, spilled_cost, takes_all_away,
 }
 import ./fitting
-import ./flow { LiveSets }
 import ./homes
+import ./live_sets { LiveSets }
 import ./meaning { are_the_dead_stores, are_the_useless_stores, clash, is_live, is_live_out }
 import ./moves { is_laid_out }
 import ./narrow
@@ -69,7 +69,7 @@ pub fn analyze(shader: Shader) -> Liveness {
     wide.analyze(shader)
   }
 
-  live = settled.live_sets(shader)
+  live = LiveSets(settled, shader)
   Liveness { shader, dead, checkpoints: Checkpoints(shader, live), live }
 }
 
