@@ -16,6 +16,7 @@ import ./live_sets { LiveSets }
 import ./meaning { are_the_dead_stores, are_the_useless_stores, clash, is_live, is_live_out }
 import ./moves { is_laid_out }
 import ./narrow
+import ./one_way
 import ./request
 import ./shader as language
 import ./useless
@@ -130,7 +131,7 @@ pub fn Liveness.clashes(self) -> Clashes {
     every b: Int { result.holds(a, b) == clash(@shader.blocks, a, b) }
   }
 
-  Clashes(@shader, @live)
+  one_way.find_clashes(@shader, @live)
 }
 
 // Returns the stores that aren't needed, in the shader's order. A store is needed if some path from

@@ -18,6 +18,15 @@ pub fn empty(limit: Size) -> List<u64> {
   List.filled(limit.ceil_div(64), u64(0))
 }
 
+// Returns a copy that has this many words.
+pub fn widened(set: [u64], size: Size) -> List<u64> {
+  claim result.size == size and every n: Int { is_in(n, result) == is_in(n, set) }
+
+  var words = List.filled(size, u64(0))
+  words[..set.size].copy_from(set)
+  words
+}
+
 pub inline fn has(set: [u64], n: Size) -> Bool {
   claim result == is_in(n, set)
 

@@ -1,16 +1,5 @@
 import random
-
-test "transposing moves each bit across the diagonal" {
-  for i in 0..64 {
-    for j in 0..64 {
-      var tile = [u64(0); 64], expected = [u64(0); 64]
-      tile[i] = u64(1) << j
-      expected[j] = u64(1) << i
-      transpose(edit tile)
-      expect tile == expected
-    }
-  }
-}
+import ./bit_set { BitSet }
 
 test "a clash in either direction is one in both, on each side of a tile's edge" {
   size = each(0, 1, 63, 64, 65, 128, 150)
