@@ -1,11 +1,7 @@
 // Times fit on a shader whose variables all clash, from the smallest budget that it can have to the
 // largest. The argument is the number of blocks and of variables.
 import liveness { Builder, Pin, Shader, Variable }
-
-const default_size = 5000
-
-// The call should take about a second at most. This leaves room for a slow or busy machine.
-const time_limit = 3s
+import ./timing
 
 // Each block makes a new variable an input, and the last then outputs them all.
 fn all_at_once(size: Size) -> Shader {
@@ -45,21 +41,11 @@ fn passes(shader: Shader, budget: Int, pin_count: Size) -> Bool {
     return false
   }
 
-  if size <= default_size and spent > time_limit {
-    Log.line("that took more than {time_limit}")
-    return false
-  }
-
-  true
+  timing.is_in_time(spent, size)
 }
 
 fn main() -> u8 {
-  size = if Env.args().first() is some(text) { text.to_int() else 0 } else { default_size }
-  if not (100 <= size <= liveness.max_budget) {
-    Log.line("the size has to be a number from 100 to {liveness.max_budget}")
-    return 2
-  }
-
+  size = timing.size_argument(least: 100, most: liveness.max_budget) else return 2
   shader = all_at_once(size)
   var is_passing = true
   for budget in [3, 64, size / 2, size - 1, size, liveness.max_budget] {

@@ -2,13 +2,12 @@
 // With an argument, it only times the ladder that has that many cases.
 import liveness { BlockId, Builder, Place, Shader }
 import random
+import ./load/copies { with_exits }
 import ./load/orders { Order, renumbered }
 import ./load/trickles { trickle }
+import ./timing
 
-const size = 5000
-
-// Each call should take about a second at most. This leaves room for a slow or busy machine.
-const time_limit = 3s
+const size = timing.full_size
 
 // The first step makes every variable an input, and the last outputs some of them. Each other step
 // leads to the next, and has cases for the steps just before it.
@@ -29,20 +28,12 @@ fn chain(cases: Size, outputs: Size) -> Shader {
 
 // A trickle whose blocks have more cases from the first eighth on, spread over the blocks ahead.
 fn ladder(cases: Size) -> Shader {
-  bare = trickle(size)
-  var builder = Builder()
-  for name in bare.variable_names { _ = builder.variable(name) }
-  for b, block in bare.blocks {
-    id = builder.block(block.name)
-    for instruction in block.instructions { builder.add(id, instruction) }
-    builder.set_exit(id, block.exit)
-    if b >= size / 8 and block.exit is :switch(selector, first, otherwise) {
-      ahead = List.filled_by(cases, j => BlockId(b + 997 * (j + 1) % (size - b)))
-      builder.set_exit(id, :switch(selector, first + ahead, otherwise))
-    }
-  }
-
-  builder.build()
+  with_exits(trickle(size), (b, exit) => {
+    if b < size / 8 { return exit }
+    :switch(selector, first, otherwise) = exit else return exit
+    ahead = List.filled_by(cases, j => BlockId(b + 997 * (j + 1) % (size - b)))
+    :switch(selector, first + ahead, otherwise)
+  })
 }
 
 // Strands of blocks that lie side by side, so that a word of ranks has only a step or two of each.
@@ -76,8 +67,7 @@ fn comb(strands: Size, cases: Size) -> Shader {
 fn report(name: Str, spent: Duration, is_right: Bool) -> Bool {
   Console.print("{name.pad_end(60)} {spent}")
   if not is_right { Log.line("that isn't the answer") }
-  if spent > time_limit { Log.line("that took more than {time_limit}") }
-  is_right and spent <= time_limit
+  timing.is_in_time(spent) and is_right
 }
 
 fn chain_passes(cases: Size, outputs: Size, order: Order) -> Bool {

@@ -2,14 +2,8 @@
 // variable is output. The argument is the length of a chain.
 import liveness { BlockId, Builder, Place, Shader }
 import random
-
-const default_size = 5000
-
-// The call should take about a second at most. This leaves room for a slow or busy machine.
-const time_limit = 3s
-
-// The order in which the blocks after the entry are declared.
-type Order = forward | reversed | shuffled
+import ./load/orders { Order }
+import ./timing
 
 // Each block has one link of the chain, and leads to the next block. With cases, it also leads to
 // that many others, so that every variable has to be followed through every block.
@@ -17,12 +11,8 @@ fn across_blocks(size: Size, order: Order, cases: Size, is_output: Bool) -> Shad
   var rng = random.new(1), builder = Builder()
   variables = List.filled_by(size, n => builder.variable("v{n}"))
   selector = builder.variable("selector")
-  var blocks = List.filled_by(size, n => builder.block("b{n}"))
-  match order {
-    :forward => {}
-    :reversed => blocks[1..].reverse()
-    :shuffled => rng.shuffle(edit blocks[1..])
-  }
+  for n in 0..size { _ = builder.block("b{n}") }
+  blocks = order.numbers(size, edit rng)
 
   builder.add(blocks[0], :input(variables[0], 0))
   for n in 1..size {
@@ -75,25 +65,15 @@ fn passes(name: Str, shader: Shader, size: Size, is_output: Bool) -> Bool {
     return false
   }
 
-  if size <= default_size and spent > time_limit {
-    Log.line("that took more than {time_limit}")
-    return false
-  }
-
-  true
+  timing.is_in_time(spent, size)
 }
 
 fn main() -> u8 {
-  size = if Env.args().first() is some(text) { text.to_int() else 0 } else { default_size }
-  if size < 1 {
-    Log.line("the length has to be a number, and at least 1")
-    return 2
-  }
-
+  size = timing.size_argument(least: 1, name: "length") else return 2
   var is_passing = true
   for is_output in [false, true] {
     is_passing &= passes("around a loop", around_a_loop(size, is_output), size, is_output)
-    for order in Order.all {
+    for order in orders.unstrided {
       for cases in [0, 10, 200] {
         shader = across_blocks(size, order, cases, is_output)
         is_passing &= passes("{order.name}, {cases} cases each", shader, size, is_output)

@@ -4,15 +4,12 @@ import liveness { BlockId, Builder, Exit, Instruction, Liveness, Shader, Variabl
 import random
 import ./load/switches { Switches, Targets }
 import ./load/trickles { trickle }
+import ./timing
 
-const default_size = 5000
 const instructions_per_block = 10
 const cases_per_block = 64  // On average, once switches have been added.
 const variables_checked = 40
 const budget = 64  // Few enough registers that fit has to spill, which is the most work.
-
-// SPEC.md asks for about a second. This leaves room for a slow or busy machine.
-const time_limit = 3s
 
 type Shape =
   | small_loops
@@ -141,13 +138,7 @@ fn passes(name: Str, shader: Shader) -> Bool {
     return false
   }
 
-  slowest = max(compared - started, max(searched - listed, fitted - searched))
-  if size <= default_size and slowest > time_limit {
-    Log.line("that took more than {time_limit}")
-    return false
-  }
-
-  true
+  timing.is_in_time(max(compared - started, max(searched - listed, fitted - searched)), size)
 }
 
 // The same, and then with switches of every kind added, in numbers that are drawn at random.
@@ -163,12 +154,7 @@ fn passes_with_any_switches(name: Str, shader: Shader, edit rng: random.Rng) -> 
 }
 
 fn main() -> u8 {
-  size = if Env.args().first() is some(text) { text.to_int() else 0 } else { default_size }
-  if size < variables_checked {
-    Log.line("the size has to be a number, and at least {variables_checked}")
-    return 2
-  }
-
+  size = timing.size_argument(least: variables_checked) else return 2
   var rng = random.new(1), is_passing = true
   for shape in Shape.all {
     is_passing &= passes_with_any_switches(shape.name, generate(shape, size), edit rng)

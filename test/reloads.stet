@@ -2,14 +2,8 @@
 // scratch. The argument is the number of blocks and of variables.
 import liveness { Builder, Shader }
 import random
-
-const default_size = 5000
-
-// The call should take about a second at most. This leaves room for a slow or busy machine.
-const time_limit = 3s
-
-// The order in which the blocks after the entry are declared.
-type Order = forward | reversed | shuffled
+import ./load/orders { Order }
+import ./timing
 
 // How the chain is entered. The last two are never reached, and the chain's first block is entered
 // from its last or from its second.
@@ -21,12 +15,8 @@ type Start = from_the_entry | as_a_ring | from_a_small_ring
 fn chain(size: Size, order: Order, start: Start, has_copies: Bool) -> Shader {
   var rng = random.new(1), builder = Builder()
   variables = List.filled_by(size, n => builder.variable("v{n}"))
-  var blocks = List.filled_by(size, n => builder.block("b{n}"))
-  match order {
-    :forward => {}
-    :reversed => blocks[1..].reverse()
-    :shuffled => rng.shuffle(edit blocks[1..])
-  }
+  for n in 0..size { _ = builder.block("b{n}") }
+  blocks = order.numbers(size, edit rng)
 
   for n in [1, 2, 3, 0] { builder.add(blocks[0], :output(0, variables[n])) }
   for n in 1..size {
@@ -69,25 +59,15 @@ fn passes(size: Size, order: Order, start: Start, has_copies: Bool) -> Bool {
     return false
   }
 
-  if size <= default_size and spent > time_limit {
-    Log.line("that took more than {time_limit}")
-    return false
-  }
-
-  true
+  timing.is_in_time(spent, size)
 }
 
 fn main() -> u8 {
-  size = if Env.args().first() is some(text) { text.to_int() else 0 } else { default_size }
-  if size < 4 {
-    Log.line("the size has to be a number, and at least 4")
-    return 2
-  }
-
+  size = timing.size_argument(least: 4) else return 2
   var is_passing = true
   for has_copies in [false, true] {
     for start in Start.all {
-      for order in Order.all { is_passing &= passes(size, order, start, has_copies) }
+      for order in orders.unstrided { is_passing &= passes(size, order, start, has_copies) }
     }
   }
 

@@ -4,12 +4,10 @@
 import liveness { Shader }
 import random
 import ./load/thickets { Body, Reach, Thicket }
+import ./timing
 
-const size = 5000
+const size = timing.full_size
 const budget = 64  // Few enough registers that fit has to spill, which is the most work.
-
-// Each call should take about a second at most. This leaves room for a slow or busy machine.
-const time_limit = 3s
 
 // Prints the times, and returns false if one is late.
 fn passes(shader: Shader) -> Bool {
@@ -26,9 +24,7 @@ fn passes(shader: Shader) -> Bool {
       + ", fitted with {slots} slots in {fitted - searched}"
   )
 
-  slowest = max(settled - started, max(searched - settled, fitted - searched))
-  if slowest > time_limit { Log.line("that took more than {time_limit}") }
-  slowest <= time_limit
+  timing.is_in_time(max(settled - started, max(searched - settled, fitted - searched)))
 }
 
 fn main() -> u8 {

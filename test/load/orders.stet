@@ -1,13 +1,17 @@
 // Declares a shader's blocks in another order, which shouldn't change any answer or slow any call.
 
-import liveness { BlockId, Builder, Exit, Shader }
+import liveness { BlockId, Exit, Shader }
 import random
+import ./copies { moved_with_exits }
 
 // The entry always stays first. When they're strided, block n becomes block 63n modulo their
 // number, so that mustn't be a multiple of 3 or 7.
 pub type Order = forward | reversed | strided | shuffled
 
 const stride = 63
+
+// These suit any number of blocks.
+pub const unstrided: List<Order> = [:forward, :reversed, :shuffled]
 
 // Returns each block's new number.
 pub fn Order.numbers(self, count: Size, edit rng: random.Rng) -> List<BlockId> {
@@ -23,15 +27,7 @@ pub fn Order.numbers(self, count: Size, edit rng: random.Rng) -> List<BlockId> {
 }
 
 pub fn renumbered(shader: Shader, numbers: [BlockId]) -> Shader {
-  var builder = Builder()
-  for name in shader.variable_names { _ = builder.variable(name) }
-  for n in 0..numbers.size { _ = builder.block("b{n}") }
-  for n, block in shader.blocks {
-    for instruction in block.instructions { builder.add(numbers[n], instruction) }
-    builder.set_exit(numbers[n], renumbered_exit(block.exit, numbers))
-  }
-
-  builder.build()
+  moved_with_exits(shader, numbers, (_, exit) => renumbered_exit(exit, numbers))
 }
 
 fn renumbered_exit(exit: Exit, numbers: [BlockId]) -> Exit {

@@ -1,7 +1,8 @@
 // Adds switches to a shader of any shape, so that each sweep over it costs more.
 
-import liveness { BlockId, Builder, Exit, Shader }
+import liveness { BlockId, Exit, Shader }
 import random
+import ./copies { with_exits }
 
 // The cases all lead forward, so they give liveness no shortcut across the back edges.
 pub type Targets = consecutive | scattered | repeated
@@ -17,21 +18,10 @@ pub fn Switches.draw(all_cases: Size, targets: Targets, edit rng: random.Rng) ->
 
 // The switches end a run of blocks that starts an eighth of the way through the shader.
 pub fn Switches.added_to(self, shader: Shader, edit rng: random.Rng) -> Shader {
-  var builder = Builder()
-  for name in shader.variable_names { _ = builder.variable(name) }
-
   size = shader.blocks.size
-  for at, block in shader.blocks {
-    id = builder.block(block.name)
-    for instruction in block.instructions { builder.add(id, instruction) }
-    is_chosen = size / 8 <= at < size / 8 + @count
-    builder.set_exit(
-      id,
-      if is_chosen { @widen(block.exit, at, size, edit rng) } else { block.exit },
-    )
-  }
-
-  builder.build()
+  with_exits(shader, (at, exit) => {
+    if size / 8 <= at < size / 8 + @count { @widen(exit, at, size, edit rng) } else { exit }
+  })
 }
 
 fn Switches.widen(self, exit: Exit, at: Size, size: Size, edit rng: random.Rng) -> Exit {

@@ -2,6 +2,7 @@
 
 import liveness { BlockId, Builder, Exit, Shader, Variable }
 import random
+import ./copies { with_exits }
 import ./orders { Order, renumbered }
 import ./trickles { trickle }
 
@@ -42,19 +43,12 @@ pub fn Thicket.draw(body: Body, reach: Reach, edit rng: random.Rng) -> Thicket {
 // The size is the number of blocks, and of variables.
 pub fn Thicket.build(self, size: Size, edit rng: random.Rng) -> Shader {
   bare = if @body == :trickle { trickle(size) } else { chain(@body, size, edit rng) }
-  var builder = Builder()
-  for name in bare.variable_names { _ = builder.variable(name) }
-  for at, block in bare.blocks {
-    id = builder.block(block.name)
-    for instruction in block.instructions { builder.add(id, instruction) }
-    builder.set_exit(
-      id,
-      if at < size / 8 { block.exit } else { @widen(block.exit, at, size, edit rng) },
-    )
-  }
+  thick = with_exits(bare, (at, exit) => {
+    if at == 0 and not @is_reached { return :finish }
+    if at < size / 8 { exit } else { @widen(exit, at, size, edit rng) }
+  })
 
-  if not @is_reached { builder.set_exit(liveness.entry_block, :finish) }
-  renumbered(builder.build(), @order.numbers(size, edit rng))
+  renumbered(thick, @order.numbers(size, edit rng))
 }
 
 fn Thicket.widen(self, exit: Exit, at: Size, size: Size, edit rng: random.Rng) -> Exit {
