@@ -281,7 +281,7 @@ test "every answer about a shader like the batch's is the plain analysis's" {
   expect_plain_answers_around_a_round(Plan(1, sizes, each(Numbering.all)).build())
 }
 
-test "liveness crosses a long ladder of back edges, however many variables there are" {
+test "liveness crosses a long run of back edges, however many variables there are" {
   var builder = Builder()
   variables = List.filled_by(each(1, 64, 256, 257, 512, 513, 1024), n => builder.variable("v{n}"))
   blocks = List.filled_by(300, n => builder.block("b{n}"))

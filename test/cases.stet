@@ -1,5 +1,5 @@
 // Times some shaders that have many switch cases in most of their blocks, and checks their answers.
-// With an argument, it only times the ladder that has that many cases.
+// With an argument, it only times the trickle that has that many cases.
 import liveness { BlockId, Builder, Place, Shader }
 import random
 import ./load/copies { with_exits }
@@ -11,7 +11,7 @@ const size = timing.full_size
 
 // The first step makes every variable an input, and the last outputs some of them. Each other step
 // leads to the next, and has cases for the steps just before it.
-fn chain(cases: Size, outputs: Size) -> Shader {
+fn backtrack(cases: Size, outputs: Size) -> Shader {
   var builder = Builder()
   variables = List.filled_by(size, n => builder.variable("v{n}"))
   steps = List.filled_by(size, n => builder.block("b{n}"))
@@ -27,7 +27,7 @@ fn chain(cases: Size, outputs: Size) -> Shader {
 }
 
 // A trickle whose blocks have more cases from the first eighth on, spread over the blocks ahead.
-fn ladder(cases: Size) -> Shader {
+fn trickle_with_cases(cases: Size) -> Shader {
   with_exits(trickle(size), (b, exit) => {
     if b < size / 8 { return exit }
     :switch(selector, first, otherwise) = exit else return exit
@@ -70,14 +70,18 @@ fn report(name: Str, spent: Duration, is_right: Bool) -> Bool {
   timing.is_in_time(spent) and is_right
 }
 
-fn chain_passes(cases: Size, outputs: Size, order: Order) -> Bool {
+fn backtrack_passes(cases: Size, outputs: Size, order: Order) -> Bool {
   var rng = random.new(1)
-  shader = renumbered(chain(cases, outputs), order.numbers(size, edit rng))
+  shader = renumbered(backtrack(cases, outputs), order.numbers(size, edit rng))
   started = Clock.monotonic()
   useless = liveness.useless_stores(shader)
   spent = Clock.monotonic() - started
   unread = List.filled_by(size - outputs, n => Place { block: BlockId(0), index: outputs + n })
-  report("a {order.name} chain with {cases} cases and {outputs} outputs", spent, useless == unread)
+  report(
+    "a {order.name} backtrack with {cases} cases and {outputs} outputs",
+    spent,
+    useless == unread,
+  )
 }
 
 fn comb_passes(strands: Size) -> Bool {
@@ -87,10 +91,10 @@ fn comb_passes(strands: Size) -> Bool {
   report("a comb of {strands} strands with 200 cases", Clock.monotonic() - started, useless == [])
 }
 
-fn ladder_passes(cases: Size, order: Order) -> Bool {
+fn trickle_passes(cases: Size, order: Order) -> Bool {
   var rng = random.new(1)
   numbers = order.numbers(size, edit rng)
-  shader = renumbered(ladder(cases), numbers)
+  shader = renumbered(trickle_with_cases(cases), numbers)
   started = Clock.monotonic()
   analysis = liveness.analyze(shader)
   settled = Clock.monotonic()
@@ -105,7 +109,7 @@ fn ladder_passes(cases: Size, order: Order) -> Bool {
   )
     and analysis.dead_stores() == []
     and analysis.clashes().count() == 12_497_500
-  name = "a {order.name} ladder with {cases} cases"
+  name = "a {order.name} trickle with {cases} cases"
   report("{name}, settled", settled - started, is_settled)
     & report("{name}, useless stores", searched - settled, useless == [])
     & report("{name}, fitted", fitted - searched, (fit.slot_count, fit.spill_cost) == (4939, 9878))
@@ -114,14 +118,14 @@ fn ladder_passes(cases: Size, order: Order) -> Bool {
 fn all_pass() -> Bool {
   var is_passing = true
   for cases in [10, 64, 100] {
-    for order in Order.all { is_passing &= chain_passes(cases, size, order) }
+    for order in Order.all { is_passing &= backtrack_passes(cases, size, order) }
   }
 
-  is_passing &= chain_passes(64, size / 2, :strided)
+  is_passing &= backtrack_passes(64, size / 2, :strided)
   is_passing &= comb_passes(49)
   for cases in [64, 200] {
-    is_passing &= ladder_passes(cases, :forward)
-    is_passing &= ladder_passes(cases, :strided)
+    is_passing &= trickle_passes(cases, :forward)
+    is_passing &= trickle_passes(cases, :strided)
   }
 
   is_passing
@@ -134,5 +138,5 @@ fn main() -> u8 {
     return 2
   }
 
-  if ladder_passes(cases, :forward) { 0 } else { 1 }
+  if trickle_passes(cases, :forward) { 0 } else { 1 }
 }

@@ -15,7 +15,7 @@ type Shape =
   | small_loops
   | nested_loops
   | restarted_loops
-  | ladder
+  | back_and_forth
   | overlapping_loops
   | wide_switch
   | tangle
@@ -33,7 +33,7 @@ fn exit_of(shape: Shape, at: Int, size: Int, selector: Variable, edit rng: rando
       if shape == :restarted_loops and at == size / 2 { return :branch(selector, head, BlockId(0)) }
       return :jump(head)
     }
-    :ladder => max(at - 1, 0)
+    :back_and_forth => max(at - 1, 0)
     :overlapping_loops => max(at - rng.below(6), 0)
     :wide_switch => {
       if at > 0 { return :jump(BlockId(0)) }

@@ -1,18 +1,18 @@
-// Times fit on long chains of blocks, each of which starts with what the one before left in
+// Times fit on long paths of blocks, each of which starts with what the one before left in
 // scratch. The argument is the number of blocks and of variables.
 import liveness { Builder, Shader }
 import random
 import ./load/orders { Order }
 import ./timing
 
-// How the chain is entered. The last two are never reached, and the chain's first block is entered
+// How the path is entered. The last two are never reached, and the path's first block is entered
 // from its last or from its second.
 type Start = from_the_entry | as_a_ring | from_a_small_ring
 
 // The entry outputs the first four variables, and ends with the very first. Each other block
 // outputs that one again. With copies, it first moves it on to one more variable, so that ever more
 // of them are in the same scratch register.
-fn chain(size: Size, order: Order, start: Start, has_copies: Bool) -> Shader {
+fn handover(size: Size, order: Order, start: Start, has_copies: Bool) -> Shader {
   var rng = random.new(1), builder = Builder()
   variables = List.filled_by(size, n => builder.variable("v{n}"))
   for n in 0..size { _ = builder.block("b{n}") }
@@ -39,7 +39,7 @@ fn chain(size: Size, order: Order, start: Start, has_copies: Bool) -> Shader {
 
 // Prints the time, and returns false if the answer is wrong or late.
 fn passes(size: Size, order: Order, start: Start, has_copies: Bool) -> Bool {
-  shader = chain(size, order, start, has_copies)
+  shader = handover(size, order, start, has_copies)
   started = Clock.monotonic()
   fitted = liveness.fit(shader, 3)
   spent = Clock.monotonic() - started

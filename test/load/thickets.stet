@@ -6,7 +6,7 @@ import ./copies { with_exits }
 import ./orders { Order, renumbered }
 import ./trickles { trickle }
 
-// What the shader is before it gets its cases. All but the trickle are a chain of blocks.
+// What the shader is before it gets its cases. All but the trickle are a straight line of blocks.
 pub type Body =
   | spanning  // The first block makes every variable an input, and the last outputs them all.
   | relay     // Each block makes one variable from the one before.
@@ -42,7 +42,7 @@ pub fn Thicket.draw(body: Body, reach: Reach, edit rng: random.Rng) -> Thicket {
 
 // The size is the number of blocks, and of variables.
 pub fn Thicket.build(self, size: Size, edit rng: random.Rng) -> Shader {
-  bare = if @body == :trickle { trickle(size) } else { chain(@body, size, edit rng) }
+  bare = if @body == :trickle { trickle(size) } else { straight_line(@body, size, edit rng) }
   thick = with_exits(bare, (at, exit) => {
     if at == 0 and not @is_reached { return :finish }
     if at < size / 8 { exit } else { @widen(exit, at, size, edit rng) }
@@ -68,7 +68,7 @@ fn Thicket.widen(self, exit: Exit, at: Size, size: Size, edit rng: random.Rng) -
   :switch(exit.selector() else 0, cases, cases[if @is_otherwise_new { 0 } else { cases.size - 1 }])
 }
 
-fn chain(body: Body, size: Size, edit rng: random.Rng) -> Shader {
+fn straight_line(body: Body, size: Size, edit rng: random.Rng) -> Shader {
   var builder = Builder()
   variables = List.filled_by(size, n => builder.variable("v{n}"))
   blocks = List.filled_by(size, n => builder.block("b{n}"))
