@@ -210,4 +210,4 @@ Only tested:
 
 The answers are also compared with versions that were written apart from the analysis and from meaning.stet. A slow search gets small random shaders, an interpreter runs shaders of up to 1,800 variables, and a plain analysis gets up to 4,000, or 20,000 for liveness and dead stores alone. All three check useless stores too, with up to 1,800 variables. In test/large.stet, liveness is compared for a sample of the variables, and test/batch.stet checks a digest of its answers. Fitted shaders of up to 1,500 variables are run by the interpreter, and checked against each rule by tests/fit_rules.tests. The loads that they leave out are compared with a search backward from each load, in tests/spare_loads.tests.
 
-Checked at run time, with a panic: adding or removing a number that a set has no room for, combining sets with different limits, removing an exit, and filling or looking up a block, place or variable that doesn't exist. tests/misuse.tests tries each of those.
+Checked at run time, with a panic: adding or removing a number that a set has no room for, combining sets with different limits, removing an exit, and filling or looking up a block, place or variable that doesn't exist. callers/misuse.tests tries each of those.

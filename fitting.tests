@@ -2,12 +2,12 @@ import random
 import ./liveness {
   Exit, Instruction, NamedVariable, Pin, Shader, Variable, analyze, fit, useless_stores,
 }
-import ./tests/fit_rules { Rules, lines_of }
-import ./tests/random_shader { Width, random_shader, wide_shader }
-import ./tests/samples {
+import ./models/fit_rules { Rules, lines_of }
+import ./samples/random_shader { Width, random_shader, wide_shader }
+import ./samples/samples {
   a, b, c, chain, d, e, f, five, five_around_a_loop, g, inputs, lettered, outputs, pins, two_inputs,
 }
-import ./tests/slow_search
+import ./models/slow_search
 
 fn homes_of(fitted: Fitted) -> Text {
   fitted.homes.map(home => if home is some(found) { "{found}" } else { "-" }).join(" ")

@@ -3,13 +3,13 @@ import ./test/load/plans { Numbering, Plan, Sizes }
 import ./test/load/switches { Switches, Targets }
 import ./test/load/thickets { Body, Reach, Thicket }
 import ./test/load/trickles { trickle }
-import ./tests/machine
-import ./tests/plain
-import ./tests/random_shader {
+import ./models/machine
+import ./models/plain
+import ./samples/random_shader {
   Width, edge_shader, random_shader, scattered_shader, shader_of_lengths, wide_shader,
 }
-import ./tests/samples { lettered, places }
-import ./tests/slow_search
+import ./samples/samples { lettered, places }
+import ./models/slow_search
 
 test "a variable is live exactly when a slow search finds a read" (seed: u32, width: Width) {
   shader = random_shader(seed, width)

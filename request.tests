@@ -1,5 +1,5 @@
 import ./liveness { analyze }
-import ./tests/samples { a, b, chain, d, e, five_around_a_loop, pins, two_inputs }
+import ./samples/samples { a, b, chain, d, e, five_around_a_loop, pins, two_inputs }
 
 fn ask(shader: Shader, budget: Int, pinned: [Pin] = [], weights: [Int]? = none) -> Request {
   Request(shader, analyze(shader).clashes(), budget, pinned, weights)

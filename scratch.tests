@@ -1,7 +1,7 @@
 import random
 import ./liveness { BlockId, Exit, Fitted, Instruction, Pin, Shader, fit }
-import ./tests/fit_rules { Rules, lines_of }
-import ./tests/samples { a, b, c, d, e, f, inputs, lettered, outputs, pins }
+import ./models/fit_rules { Rules, lines_of }
+import ./samples/samples { a, b, c, d, e, f, inputs, lettered, outputs, pins }
 
 type Draft = (List<Instruction>, Exit)
 

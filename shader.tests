@@ -1,6 +1,6 @@
-import ./tests/plain
-import ./tests/random_shader { random_shader }
-import ./tests/slow_search
+import ./models/plain
+import ./samples/random_shader { random_shader }
+import ./models/slow_search
 
 test "blocks can be filled in any order" {
   var builder = Builder()

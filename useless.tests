@@ -3,11 +3,11 @@ import ./liveness { Builder, Exit, Instruction, Variable, analyze, useless_store
 import ./test/load/plans { Plan, Sizes }
 import ./test/load/switches { Switches, Targets }
 import ./test/load/thickets { Body, Reach, Thicket }
-import ./tests/machine
-import ./tests/plain
-import ./tests/random_shader { Width, edge_shader, random_shader, scattered_shader, wide_shader }
-import ./tests/samples { places }
-import ./tests/slow_search
+import ./models/machine
+import ./models/plain
+import ./samples/random_shader { Width, edge_shader, random_shader, scattered_shader, wide_shader }
+import ./samples/samples { places }
+import ./models/slow_search
 
 fn shader_of(variable_count: Size, blocks: [(List<Instruction>, Exit)]) -> Shader {
   var builder = Builder()
