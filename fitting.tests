@@ -2,12 +2,13 @@ import random
 import ./liveness {
   Exit, Instruction, NamedVariable, Pin, Shader, Variable, analyze, fit, useless_stores,
 }
-import ./models/fit_rules { Rules, lines_of }
+import ./models/checked_fit { checked_fit }
+import ./models/fit_rules { lines_of }
+import ./models/slow_search
 import ./samples/random_shader { Width, random_shader, wide_shader }
 import ./samples/samples {
   a, b, c, chain, d, e, f, five, five_around_a_loop, g, inputs, lettered, outputs, pins, two_inputs,
 }
-import ./models/slow_search
 
 fn homes_of(fitted: Fitted) -> Text {
   fitted.homes.map(home => if home is some(found) { "{found}" } else { "-" }).join(" ")
@@ -97,7 +98,7 @@ test "a spilled variable that's only moved to and from registers takes no scratc
   saves = [b, c, d, e].map(v => Instruction.move(v, a))
   restores = [b, c, d, e].map(v => Instruction.move(a, v))
   shader = lettered(5, [(saves + [:output(0, a)] + restores, :finish)])
-  fitted = checked_fit(shader, 4, [], [1]) else never
+  fitted = checked_fit(shader, 4, [], [1])
   expect counts_of(fitted) == (1, 4)
     and instruction_count(fitted.shader) == instruction_count(shader)
 }
@@ -116,7 +117,7 @@ test "each instruction keeps what it computes, even with three operands in slots
   ]
 
   shader = lettered(5, [(instructions, :switch(e, [1, 0], 1)), ([], :discard)])
-  expect checked_fit(shader, each(3, 4, 5), [], [1, 1]) is not none
+  _ = checked_fit(shader, each(3, 4, 5), [], [1, 1])
 }
 
 test "the other calls accept a fitted shader, even with the highest register that there is" {
@@ -219,27 +220,6 @@ fn clashing(variable_count: Size, pairs: [(Int, Int)]) -> Shader {
   lettered(variable_count, blocks)
 }
 
-// Returns the fitted shader, or none if it was refused, and checks that either was allowed.
-fn checked_fit(shader: Shader, budget: Int, pinned: [Pin], weights: [Int]) -> Fitted? {
-  rules = Rules(shader, budget, pinned, weights)
-  fitted = fit(shader, budget, pinned, weights) catch error {
-    if rules.has_clashing_pins() {
-      expect error is :pins_clash(_, _, _)
-    } else {
-      expect error == :budget_too_small(budget)
-      expect rules.may_spill() and rules.registers_without_pin().size < 3
-    }
-
-    return none
-  }
-
-  rules.expect_homes(fitted)
-  rules.expect_shader(fitted)
-  rules.expect_same_runs(fitted)
-  expect fit(shader, budget, pinned, weights) == fitted
-  fitted
-}
-
 test "when going by cost spills nothing after all, no register is left as scratch" {
   // Each even variable below 12 clashes with five odd ones, so in turn they'd need six registers.
   var pairs = List<(Int, Int)>()
@@ -262,7 +242,7 @@ test "when going by cost spills nothing after all, no register is left as scratc
     100 * (if x < 12 { 12 - x } else { 20 })
   })
 
-  fitted = checked_fit(clashing(19, pairs), 5, pins([(18, 4)]), weights) else never
+  fitted = checked_fit(clashing(19, pairs), 5, pins([(18, 4)]), weights)
   expect homes_of(fitted) == "r0 r1 ".repeat(6) + "r0 ".repeat(6) + "r4"
 }
 
@@ -279,7 +259,8 @@ fn expect_any_request_is_met(shader: Shader, most_registers: Int, edit rng: rand
     }
   }
 
-  _ = checked_fit(shader, budget, pinned, weights)
+  // A refusal has been checked too.
+  _ = checked_fit(shader, budget, pinned, weights) catch FitError(_) { return }
 }
 
 test "a small shader is fitted within the rules" (seed: u32, width: Width) {

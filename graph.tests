@@ -1,22 +1,13 @@
+import ./samples/samples { empty_block }
 import ./shader { BlockId }
 
-// Gives each node the kind of exit that suits its number of edges.
 fn graph_of(size: Size, edges: [(u32, u32)]) -> Graph {
   var successors = List.filled(size, List<BlockId>())
   for (from, to) in edges { successors[from].push(BlockId(to)) }
-  Graph(successors.map(next => Block { name: "", instructions: [], exit: exit_to(next) }))
+  Graph(successors.map(empty_block))
 }
 
 fn Graph.postorder(self) -> List<u32> { @nodes.map(node => node.block) }
-
-fn exit_to(blocks: [BlockId]) -> Exit {
-  match blocks {
-    [] => :finish
-    [next] => :jump(next)
-    [then, otherwise] => :branch(0, then, otherwise)
-    else => :switch(0, blocks[1..], blocks[0])
-  }
-}
 
 // Edges join only a few nodes, so that they often meet, but those are in several words of ranks.
 type Pick = u32 where it < 8

@@ -1,15 +1,15 @@
 import random
-import ./test/load/plans { Numbering, Plan, Sizes }
-import ./test/load/switches { Switches, Targets }
-import ./test/load/thickets { Body, Reach, Thicket }
-import ./test/load/trickles { trickle }
 import ./models/machine
 import ./models/plain
+import ./models/slow_search
 import ./samples/random_shader {
   Width, edge_shader, random_shader, scattered_shader, shader_of_lengths, wide_shader,
 }
 import ./samples/samples { lettered, places }
-import ./models/slow_search
+import ./test/load/plans { Numbering, Plan, Sizes }
+import ./test/load/switches { Switches, Targets }
+import ./test/load/thickets { Body, Reach, Thicket }
+import ./test/load/trickles { trickle }
 
 test "a variable is live exactly when a slow search finds a read" (seed: u32, width: Width) {
   shader = random_shader(seed, width)
@@ -80,10 +80,7 @@ fn expect_same_runs_without_dead_stores(original: Shader) {
     shader.remove_instructions(dead)
   }
 
-  registers = List.filled_by(shader.variable_names.size, n => n)
-  for run in 0..4 {
-    expect machine.run(shader, registers, run) == machine.run(original, registers, run)
-  }
+  machine.expect_same_runs(shader, original)
 }
 
 test "dropping dead stores never changes what a small shader does" (seed: u32, width: Width) {

@@ -1,17 +1,10 @@
 import random
-import ./liveness { BlockId, Exit, Fitted, Instruction, Pin, Shader, fit }
-import ./models/fit_rules { Rules, lines_of }
+import ./liveness { BlockId, Exit, Fitted, Instruction, Shader }
+import ./models/checked_fit { checked_fit }
+import ./models/fit_rules { lines_of }
 import ./samples/samples { a, b, c, d, e, f, inputs, lettered, outputs, pins }
 
 type Draft = (List<Instruction>, Exit)
-
-fn checked_fit(shader: Shader, budget: Int, pinned: [Pin] = []) -> Fitted {
-  fitted = fit(shader, budget, pinned)
-  rules = Rules(shader, budget, pinned, shader.blocks.map(_ => 1))
-  rules.expect_shader(fitted)
-  rules.expect_same_runs(fitted)
-  fitted
-}
 
 // Lists each block's moves from slots, as in "r0=a r1=b". A slot goes by its first variable's name.
 fn loads_of(fitted: Fitted) -> List<Text> {

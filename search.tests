@@ -1,4 +1,5 @@
 import random
+import ./samples/samples { empty_block }
 import ./shader { BlockId }
 
 // Most edges are short, so that paths are long, and the rest can cross several words of blocks.
@@ -8,16 +9,7 @@ fn random_blocks(count: Size, edit rng: random.Rng) -> List<Block> {
       BlockId((at + rng.below(if rng.below(4) == 0 { count } else { 4 })) % count)
     })
 
-    Block {
-      name: "",
-      instructions: [],
-      exit: match next {
-        [] => :finish
-        [only] => :jump(only)
-        [then, otherwise] => :branch(0, then, otherwise)
-        else => :switch(0, next[1..], next[0])
-      },
-    }
+    empty_block(next)
   })
 }
 

@@ -1,6 +1,6 @@
 import ./models/plain
-import ./samples/random_shader { random_shader }
 import ./models/slow_search
+import ./samples/random_shader { random_shader }
 
 test "blocks can be filled in any order" {
   var builder = Builder()

@@ -1,31 +1,19 @@
 import random
-import ./liveness { Builder, Exit, Instruction, Variable, analyze, useless_stores }
+import ./liveness { Exit, Variable, analyze, useless_stores }
+import ./models/machine
+import ./models/plain
+import ./models/slow_search
+import ./samples/random_shader { Width, edge_shader, random_shader, scattered_shader, wide_shader }
+import ./samples/samples { lettered, places }
 import ./test/load/plans { Plan, Sizes }
 import ./test/load/switches { Switches, Targets }
 import ./test/load/thickets { Body, Reach, Thicket }
-import ./models/machine
-import ./models/plain
-import ./samples/random_shader { Width, edge_shader, random_shader, scattered_shader, wide_shader }
-import ./samples/samples { places }
-import ./models/slow_search
-
-fn shader_of(variable_count: Size, blocks: [(List<Instruction>, Exit)]) -> Shader {
-  var builder = Builder()
-  for n in 0..variable_count { _ = builder.variable("v{n}") }
-  for (instructions, exit) in blocks {
-    block = builder.block("")
-    for instruction in instructions { builder.add(block, instruction) }
-    builder.set_exit(block, exit)
-  }
-
-  builder.build()
-}
 
 fn variables(count: Size) -> List<Variable> { List.filled_by(count, n => Variable(n)) }
 
 test "a whole chain of stores is useless, though only its last is dead" {
   [a, b, c, d] = variables(4) else never
-  shader = shader_of(4, [
+  shader = lettered(4, [
     (
       [:input(a, 0), :unary(b, :sin, a), :binary(c, :add, b, b), :input(d, 1), :output(0, d)],
       :finish,
@@ -38,7 +26,7 @@ test "a whole chain of stores is useless, though only its last is dead" {
 
 test "a total that's added up in a loop and never output is useless, though it's live" {
   [n, one, fog, s] = variables(4) else never
-  var shader = shader_of(4, [
+  var shader = lettered(4, [
     ([:input(n, 0), :constant(one, 1.0), :constant(fog, 0.0)], :jump(1)),
     ([], :branch(n, 2, 3)),
     ([:sample(s, 0, n), :binary(fog, :add, fog, s), :binary(n, :subtract, n, one)], :jump(1)),
@@ -55,7 +43,7 @@ test "a total that's added up in a loop and never output is useless, though it's
 
 test "a store can be useless when a later one to its variable is needed" {
   [a, x, y] = variables(3) else never
-  shader = shader_of(3, [
+  shader = lettered(3, [
     ([:input(a, 0), :unary(x, :sin, a), :move(y, x), :constant(x, 1.0), :output(0, x)], :finish),
   ])
 
@@ -65,7 +53,7 @@ test "a store can be useless when a later one to its variable is needed" {
 test "a selector counts, and so does an output before a discard" {
   [a, c, x, y, z] = variables(5) else never
   choice: Exit = each(:branch(c, 1, 2), :switch(c, [1], 2))
-  shader = shader_of(5, [
+  shader = lettered(5, [
     ([:input(a, 0), :unary(c, :floor, a), :constant(x, 1.0), :constant(y, 2.0)], choice),
     ([:output(0, x)], :discard),
     ([:binary(z, :add, x, y)], :finish),
@@ -76,7 +64,7 @@ test "a selector counts, and so does an output before a discard" {
 
 test "an output counts in an endless loop that's never reached" {
   [a, b, c] = variables(3) else never
-  shader = shader_of(3, [
+  shader = lettered(3, [
     ([], :finish),
     ([:input(a, 0), :output(0, a), :unary(b, :sin, a), :move(c, b)], :jump(1)),
   ])
@@ -85,7 +73,7 @@ test "an output counts in an endless loop that's never reached" {
 }
 
 test "a shader with no variables has no useless stores" {
-  expect useless_stores(shader_of(0, [([], :finish)])) == []
+  expect useless_stores(lettered(0, [([], :finish)])) == []
 }
 
 test "a store is listed as useless exactly when a slow search finds no need for it" (
@@ -104,10 +92,7 @@ fn expect_one_round_strips(original: Shader) {
 
   shader.remove_instructions(useless)
   expect useless_stores(shader) == [] and analyze(shader).dead_stores() == []
-  registers = List.filled_by(shader.variable_names.size, n => n)
-  for run in 0..4 {
-    expect machine.run(shader, registers, run) == machine.run(original, registers, run)
-  }
+  machine.expect_same_runs(shader, original)
 }
 
 test "one round strips a small shader" (seed: u32, width: Width) {

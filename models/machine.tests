@@ -56,6 +56,14 @@ pub fn run_given(
   seen
 }
 
+// Compares a few runs of two shaders that have the same variables, each in a register of its own.
+pub fn expect_same_runs(shader: Shader, original: Shader) {
+  registers = List.filled_by(shader.variable_names.size, n => n)
+  for seed in 0..4 {
+    expect run(shader, registers, seed) == run(original, registers, seed)
+  }
+}
+
 type Machine { registers: [Int], values: List<u64> }
 
 fn Machine.get(self, variable: Variable) -> u64 { @values[@registers[Int(variable)]] }

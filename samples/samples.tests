@@ -1,7 +1,7 @@
 // Small shaders that are written out by hand.
 
 import ../request { Pin }
-import ../shader { BlockId, Builder, Exit, Instruction, Place, Shader, Variable }
+import ../shader { Block, BlockId, Builder, Exit, Instruction, Place, Shader, Variable }
 
 pub const a = Variable(0)
 pub const b = Variable(1)
@@ -22,6 +22,18 @@ pub fn lettered(variable_count: Size, blocks: [(List<Instruction>, Exit)]) -> Sh
   }
 
   builder.build() catch _ { panic("the sample shader was refused") }
+}
+
+// Its exit is the kind that suits its number of successors.
+pub fn empty_block(successors: [BlockId]) -> Block {
+  exit: Exit = match successors {
+    [] => :finish
+    [next] => :jump(next)
+    [then, otherwise] => :branch(a, then, otherwise)
+    else => :switch(a, successors[1..], successors[0])
+  }
+
+  Block { name: "", instructions: [], exit }
 }
 
 pub fn inputs(variables: [Variable]) -> List<Instruction> {
