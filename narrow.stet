@@ -7,11 +7,11 @@ import ./bands { Band, band_size, band_words, intersection, is_empty, union, wit
 import ./flow { Flow, chunk_of }
 import ./graph { Graph }
 import ./meaning {
-  are_the_dead_stores, comes_before, holds_live, is_dead_store, is_listed, is_live,
-  is_live_after_first, is_live_out, overwrites, reads_first, target_of,
+  are_the_dead_stores, comes_before, holds_live, is_dead_store, is_listed, is_live, is_live_out,
+  overwrites, reads_first, target_of,
 }
 import ./settling
-import ./shader { Block, BlockId, Exit, Place, Shader }
+import ./shader { Block, BlockId, Place, Shader }
 import ./word_sets { is_in }
 import ./worklist { Cell, is_exact, is_summary }
 
@@ -184,7 +184,9 @@ simd fn find_dead_stores(
     // A block that isn't marked has no dead store, so skipping it misses none.
     invariant are_dead_from(dead, blocks, number, 0)
 
-    if has_dead_store[number] { add_dead_stores(edit dead, BlockId(number), blocks, settled) }
+    if has_dead_store[number] {
+      add_dead_stores(edit dead, BlockId(number), blocks, graph, settled)
+    }
   }
 
   dead.reverse()
@@ -192,21 +194,34 @@ simd fn find_dead_stores(
 }
 
 // Adds one block's dead stores, the last of them first.
-inline fn add_dead_stores(edit dead: List<Place>, id: BlockId, blocks: [Block], settled: Flow) {
+inline fn add_dead_stores(
+  edit dead: List<Place>,
+  id: BlockId,
+  blocks: [Block],
+  graph: Graph,
+  settled: Flow,
+) {
+  proved require identical(graph.blocks, blocks)
   proved require is_by_number(settled, blocks),
     meaning.is_well_formed(blocks, settled.variable_limit)
   proved require are_dead_from(dead, blocks, Int(id) + 1, 0)
   claim are_dead_from(dead, blocks, Int(id), 0)
 
   block = blocks[Int(id)]
+  node = graph.nodes[graph.ranks[Int(id)]]
   var live = [u64(0); max_variables / 64]
   for band in 0..settled.band_count {
     invariant every v: Int {
       is_in(v, live) == (0 <= v < band_size * band and is_live_out(blocks, Int(id), v))
     }
 
-    after = live_after(block.exit, settled.band(band), proof_only(blocks), proof_only(band))
-    proof meaning.live_after_all(blocks, Int(id), meaning.successors(block.exit).size)
+    cells = settled.band(band)
+    prove cells == settled.cells_of(band)
+    after = worklist.live_after(graph, cells, node)
+    prove every bit in 0..band_size {
+      is_in(bit, after) == is_live_out(blocks, Int(id), band_size * band + bit)
+    }
+
     spec before = live
     live.chunk(band, band_words).copy_from(after)
     proof bands.is_stored(live, before, band, after)
@@ -239,33 +254,4 @@ inline fn add_dead_stores(edit dead: List<Place>, id: BlockId, blocks: [Block], 
       word_sets.step_back(edit live, variable, is_write)
     })
   }
-}
-
-// Returns one band of what's live once this exit has been taken.
-inline fn live_after(
-  exit: Exit,
-  cells: [Cell],
-  blocks: ProofOnly<List<Block>>,
-  band: ProofOnly<Int>,
-) -> Band {
-  proved require meaning.leads_only_below(exit, blocks.size)
-  proved require every bit in 0..band_size { is_exact(cells, bit, blocks, band_size * band + bit) }
-  claim every bit in 0..band_size {
-    is_in(bit, result)
-      == is_live_after_first(blocks, exit, meaning.successors(exit).size, band_size * band + bit)
-  }
-
-  var after = bands.empty
-  spec var visited = 0
-  exit.each_successor(next => {
-    invariant every bit in 0..band_size {
-      is_in(bit, after) == is_live_after_first(blocks, exit, visited, band_size * band + bit)
-    }
-
-    prove meaning.successors(exit).get(visited) == next
-    after = union(after, cells[Int(next)].live)
-    spec visited += 1
-  })
-
-  after
 }

@@ -49,10 +49,9 @@ pub type Worklist { pending: List<u64>, stacked: List<u64>, stack: List<u32> }
 pub fn Worklist.new(block_count: Size) -> Worklist {
   claim result.suits(block_count)
 
-  words = block_count.ceil_div(64)
   Worklist {
-    pending: List.filled(words, u64(0)),
-    stacked: List.filled(words, u64(0)),
+    pending: word_sets.empty(block_count),
+    stacked: word_sets.empty(block_count),
     stack: List.filled(block_count, u32(0)),
   }
 }
@@ -143,7 +142,7 @@ simd fn gather(edit pending: [u64], graph: Graph, edit cells: [Cell]) {
           }
         }
 
-        pending[far / 64] |= u64(1) << (far % 64)
+        word_sets.add(edit pending, far)
       }
 
       // Every predecessor is now waiting, whether it's near or far.
@@ -189,7 +188,7 @@ simd fn Worklist.spread(edit self, graph: Graph, edit cells: [Cell]) {
 
         depth -= 1
         rank = @stack[depth]
-        @pending[rank / 64] &= ~(u64(1) << (rank % 64))
+        word_sets.remove(edit @pending, rank)
         node = graph.nodes[rank]
         if not visit(graph, edit cells, node) { continue }
 
@@ -264,6 +263,7 @@ inline fn visit(graph: Graph, edit cells: [Cell], node: Node) -> Bool {
   not is_empty(added)
 }
 
+// Returns one band of what's live once the node's exit has been taken.
 internal inline fn live_after(graph: Graph, cells: [Cell], node: Node) -> Band {
   proved require graph.has(node), cells.size == graph.nodes.size + 1
   claim every bit in 0..band_size {
