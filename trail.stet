@@ -12,10 +12,12 @@ import ./predecessors { Group, Predecessors }
 import ./shader { Block, BlockId, Place, Shader }
 import ./word_sets { is_in }
 
+// Most variables never leave their block, so a trail has no room until its variable does.
+pub type Trail { stores: List<Place>, room: Room? = none }
+
 // The frontier has the rank of each block whose end the variable has been followed back to, and
-// writers has the ranks of those that store to it. Most variables never leave their block, so they
-// get no room until one does.
-pub type Trail { stores: List<Place>, writers: List<u64> = [], frontier: Frontier = Frontier(0) }
+// writers has the ranks of those that store to it.
+type Room { frontier: Frontier, writers: List<u64> }
 
 pub fn for_each_variable(shader: Shader) -> List<Trail> {
   claim result.size == shader.variable_names.size
@@ -69,13 +71,43 @@ internal simd fn Trail.follow(
   proof meaning.needed_since_last_store(blocks, Int(place.block), place.index, v)
   if last_before(place, @stores, proof_only(blocks), v) is some(store) { return marks.add(store) }
 
-  if @writers.is_empty() {
-    @writers = ranks_of(@stores, graph.ranks)
-    @frontier = Frontier(blocks.size)
+  if @room is none {
+    @room = Room { frontier: Frontier(blocks.size), writers: ranks_of(@stores, graph.ranks) }
   }
 
-  // The variable is often read in a block that it has been followed through already.
+  edit room = @room else never
   rank = graph.ranks[Int(place.block)]
+  room.follow_from(rank, @stores, blocks, graph, predecessors, edit marks, v)
+}
+
+// Marks the stores that may supply the variable at the start of the block with this rank.
+inline fn Room.follow_from(
+  edit self,
+  rank: Size,
+  stores: [Place],
+  blocks: [Block],
+  graph: Graph,
+  predecessors: Predecessors,
+  edit marks: Marks,
+  v: ProofOnly<Int>,
+) {
+  proved require @belongs_to(graph, v), @is_complete(marks, graph, v)
+  proved require identical(graph.blocks, blocks), predecessors.suit(graph)
+  proved require are_stores_to(stores, blocks, v), are_deserved(marks, blocks)
+  proved require rank < graph.nodes.size
+  proved require every from: Int {
+    is_needed_at_end(graph, from, v) or not graph.leads(from, rank)
+  }
+
+  claim @belongs_to(graph, v) and @is_complete(marks, graph, v)
+  claim are_deserved(marks, blocks) and marks.grew_from(old marks)
+  claim every n: Int {
+    @frontier.has_reached(n) or not (old @frontier).has_reached(n)
+  }
+
+  claim @frontier.has_passed(rank, graph)
+
+  // The variable is often read in a block that it has been followed through already.
   if @frontier.has(rank) and not word_sets.has(@writers, rank) { return }
 
   @frontier.add_predecessors(rank, graph, predecessors)
@@ -88,7 +120,7 @@ internal simd fn Trail.follow(
       invariant @is_on_its_way(marks, graph, v, left)
 
       block = graph.nodes[take_first_rank(edit left)].block
-      mark_last(@stores, block, blocks, edit marks, v)
+      mark_last(stores, block, blocks, edit marks, v)
     }
   }
 }

@@ -36,9 +36,9 @@ spec fn are_stores_to(stores: [Place], blocks: [Block], v: Int) -> Bool {
   are_stores_before(stores, blocks, v, blocks.size, 0)
 }
 
-// Whether the set has been given its room, and has just the blocks that write the variable.
+// Whether the set has just the ranks of the blocks that write the variable.
 spec fn are_writers_of(set: [u64], graph: Graph, v: Int) -> Bool {
-  set.size > 0 and every rank, node in graph.nodes {
+  every rank, node in graph.nodes {
     block = graph.blocks[node.block]
     is_in(rank, set) == (last_store(block, block.instructions.size, v) >= 0)
   }
@@ -97,51 +97,58 @@ pub spec fn Trail.has_followed(
   if not (0 <= block < graph.blocks.size) { return false }
   store = last_store(graph.blocks[block], index, v)
   if store >= 0 { return marks.has(block, store) }
-  @frontier.has_passed(graph.ranks[block], graph)
+  every from: Int {
+    @has_reached(from) or not graph.leads(from, graph.ranks[block])
+  }
 }
 
 // The same, from the end of the block with this rank.
-pub spec fn Trail.has_crossed(self, marks: Marks, graph: Graph, rank: Int, v: Int) -> Bool {
+spec fn Room.has_crossed(self, marks: Marks, graph: Graph, rank: Int, v: Int) -> Bool {
   node = graph.nodes.get(rank) else return false
-  @has_followed(marks, graph, node.block, graph.blocks[node.block].instructions.size, v)
+  block = graph.blocks[node.block]
+  store = last_store(block, block.instructions.size, v)
+  if store >= 0 { marks.has(node.block, store) } else { @frontier.has_passed(rank, graph) }
 }
 
-pub spec fn Trail.has_reached(self, rank: Int) -> Bool { @frontier.has_reached(rank) }
+pub spec fn Trail.has_reached(self, rank: Int) -> Bool {
+  @room is some(room) and room.frontier.has_reached(rank)
+}
 
 // Whether this is the variable's trail, and hasn't left any block yet.
 pub spec fn Trail.is_new(self, blocks: [Block], v: Int) -> Bool {
-  are_stores_to(@stores, blocks, v)
-    and @writers.size == 0
-    and every rank: Int { not @has_reached(rank) and not @frontier.has_taken(rank) }
+  are_stores_to(@stores, blocks, v) and @room is none
 }
 
 // Whether this is the variable's trail, and only goes where that's needed.
 pub spec fn Trail.belongs_to(self, graph: Graph, v: Int) -> Bool {
   opaque
-  are_stores_to(@stores, graph.blocks, v)
-    and reaches_only_needs(@frontier, graph, v)
-    and (every rank: Int { @frontier.has_taken(rank) == @has_reached(rank) })
-    and if @writers.size == 0 {
-      every rank: Int { not @has_reached(rank) }
-    } else {
-      are_writers_of(@writers, graph, v)
-    }
+  are_stores_to(@stores, graph.blocks, v) and if @room is some(room) { room.belongs_to(graph, v) }
+}
+
+spec fn Room.belongs_to(self, graph: Graph, v: Int) -> Bool {
+  reaches_only_needs(@frontier, graph, v)
+    and (every rank: Int { @frontier.has_taken(rank) == @frontier.has_reached(rank) })
+    and are_writers_of(@writers, graph, v)
 }
 
 // Whether it has gone on from the end of every block that it has reached.
 pub spec fn Trail.is_complete(self, marks: Marks, graph: Graph, v: Int) -> Bool {
+  if @room is some(room) { room.is_complete(marks, graph, v) } else { true }
+}
+
+spec fn Room.is_complete(self, marks: Marks, graph: Graph, v: Int) -> Bool {
   every rank: Int {
-    if @has_reached(rank) { @has_crossed(marks, graph, rank, v) }
+    if @frontier.has_reached(rank) { @has_crossed(marks, graph, rank, v) }
   }
 }
 
 // What's true partway through following a read. Each block that's been taken has been crossed,
 // apart from those that are left.
-spec fn Trail.is_on_its_way(self, marks: Marks, graph: Graph, v: Int, left: Group) -> Bool {
+spec fn Room.is_on_its_way(self, marks: Marks, graph: Graph, v: Int, left: Group) -> Bool {
   reaches_only_needs(@frontier, graph, v)
     and are_deserved(marks, graph.blocks)
     and (every rank: Int {
-      @has_reached(rank) or not (@frontier.has_taken(rank) or left.has(rank))
+      @frontier.has_reached(rank) or not (@frontier.has_taken(rank) or left.has(rank))
     })
     and every rank: Int {
       if @frontier.has_taken(rank) and not left.has(rank) { @has_crossed(marks, graph, rank, v) }
