@@ -237,8 +237,6 @@ inline fn toggle_changes(edit words: [u64], before: Band, after: Band, variables
   claim is_toggled(words, old words, before, after, variables, band_size)
 
   for k in 0..band_words {
-    invariant is_toggled(words, old words, before, after, variables, 64 * k)
-
     var changed = before[k] ^ after[k]
     spec var next = 0
     while changed != 0 {

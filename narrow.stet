@@ -149,10 +149,6 @@ simd fn find_dead_stores(
   claim are_the_dead_stores(result, blocks)
 
   for band in 0..settled.band_count {
-    invariant every b in 0..blocks.size {
-      has_dead_store[b] or has_no_dead_below(band_size * band, blocks, b)
-    }
-
     cells = settled.band(band)
     unused = unread.chunk(band, blocks.size)
     prove cells == settled.cells_of(band) and unused == chunk_of(unread, band, blocks.size)
@@ -222,9 +218,7 @@ inline fn add_dead_stores(
       is_in(bit, after) == is_live_out(blocks, Int(id), band_size * band + bit)
     }
 
-    spec before = live
     live.chunk(band, band_words).copy_from(after)
-    proof bands.is_stored(live, before, band, after)
   }
 
   prove every v: Int {

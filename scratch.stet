@@ -69,7 +69,6 @@ internal fn Scratch.pass_block(edit self, blocks: [Block], number: Size, homes: 
     spec before = self
     @pass(scratch_use.by_instruction(instruction, homes))
     proof step_is_right(self, before, blocks, homes, number, _at)
-    proof step_loses_nothing(self, before, old self, blocks, homes, number, _at)
   }
 
   spec before = self

@@ -60,9 +60,8 @@ simd fn Column.settle(
   spec loaded = self
   proof live_or_stops_are_closed(loaded, cells, bit, graph)
   while @frontier.advance(@stops, graph, predecessors) is not none {
-    // Only a stop is reached where the variable isn't live, and a taken block has no more to give.
+    // Only a stop is reached where the variable isn't live.
     invariant @frontier.is_within(live_or_stops(cells, bit, graph))
-    invariant @is_on_its_way(loaded, graph)
     decreases @frontier.untaken()
   }
 

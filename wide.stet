@@ -203,7 +203,6 @@ simd fn assign_columns(edit parts: [Accesses], shader: Shader) -> Flow {
   var limit: Size = 0
   proof incoming_are_declared(parts, shader)
   for _n, part in parts {
-    invariant limit <= shader.variable_names.size
     invariant every done in 0.._n { are_below(parts[done].incoming, limit) }
 
     spec before = limit
@@ -223,7 +222,6 @@ simd fn assign_columns(edit parts: [Accesses], shader: Shader) -> Flow {
     invariant every done in 0.._n { have_columns(parts[done].incoming, columns) }
 
     for _at, access in part.incoming {
-      invariant columns.size == limit and is_numbering(columns, variables)
       invariant have_columns(part.incoming[.._at], columns)
 
       if columns[access.variable] != no_variable { continue }

@@ -373,17 +373,6 @@ proof fn all_is_summarized(found: Flow, blocks: [Block]) {
     found.has_columns_for(blocks),
     is_summarized_below(found, blocks, blocks.size)
   claim found.summarizes(blocks)
-
-  prove every band in 0..found.band_count {
-    every bit in 0..band_size {
-      is_summary(
-        found.cells_of(band),
-        bit,
-        blocks,
-        variable_in(found.variables, band_size * band + bit),
-      )
-    }
-  }
 }
 
 spec fn is_live_out_of(live_out: [Band], settled: Flow, blocks: [Block]) -> Bool {

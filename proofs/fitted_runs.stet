@@ -328,8 +328,6 @@ proof fn held_are_still_there(
         identical(after.at(layout.scratch[n]), plain_after.at(Int(v)))
       }
     }
-  } by {
-    held.held_past(blocks, layout.homes, block, index, n, v)
   }
 }
 
@@ -353,8 +351,6 @@ proof fn held_are_handed_on(
         held.is_held(blocks, layout.homes, block, held.end_of(blocks[block]), n, v)
       }
     }
-  } by {
-    held.held_at_start(blocks, layout.homes, next, n, v)
   }
 }
 

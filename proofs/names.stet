@@ -56,6 +56,5 @@ pub proof fn clashing_are_named(blocks: [Block], a: Int, b: Int) {
     }
   } by {
     live_is_named(blocks, number, index + 1, a)
-    live_is_named(blocks, number, index + 1, b)
   }
 }

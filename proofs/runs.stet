@@ -61,7 +61,6 @@ proof fn steps_agree(
 
   // What's needed is live, so it clashes with this store's variable and is in another register.
   meaning.needed_is_live(shader.blocks, block, index + 1)
-  meaning.store_would_overwrite(shader.blocks, block, index)
 }
 
 proof fn instructions_agree(
